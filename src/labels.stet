@@ -1,0 +1,119 @@
+// The labels that name the parts of a contract, such as Schedule 2, 7.3 and (b).
+import ./tokens { Token, key_at }
+
+// From the widest to the narrowest.
+pub type Unit = schedule | annex | part | article | clause | item
+
+pub fn Unit.is_attachment(self) -> Bool { self is :schedule | :annex }
+
+// The words that may stand before a part's number.
+pub table Noun | title: Str   | plural: Str     | unit: Unit {
+  schedule     | "Schedule"   | "schedules"     | :schedule
+  exhibit      | "Exhibit"    | "exhibits"      | :schedule
+  addendum     | "Addendum"   | "addenda"       | :schedule
+  annex        | "Annex"      | "annexes"       | :annex
+  appendix     | "Appendix"   | "appendices"    | :annex
+  attachment   | "Attachment" | "attachments"   | :annex
+  part         | "Part"       | "parts"         | :part
+  article      | "Article"    | "articles"      | :article
+  clause       | "clause"     | "clauses"       | :clause
+  section      | "Section"    | "sections"      | :clause
+  paragraph    | "paragraph"  | "paragraphs"    | :clause
+  subclause    | "clause"     | "subclauses"    | :clause
+  subsection   | "Section"    | "subsections"   | :clause
+  subparagraph | "paragraph"  | "subparagraphs" | :clause
+}
+
+const nouns: Map<Text, Noun> =
+  Map.of_pairs(Noun.all.flat_map(noun => [("{noun.name}", noun), ("{noun.plural}", noun)]))
+
+// Returns the noun that's spelled so, in the singular or the plural.
+pub fn noun_of(key: Str) -> Noun? { nouns.get(key) }
+
+// `id` is in lower case, and is empty for a bullet. `end` is the position after the label.
+pub data Label { unit: Unit, noun: Noun? = none, id: Text, is_upper: Bool = false, end: Int }
+
+pub fn is_roman(id: Str) -> Bool {
+  id.size > 0 and id.bytes.all(byte => byte is 'i' | 'v' | 'x')
+}
+
+// Reads the 7.2 of "clause 7.2", the IV of "Article IV" or the A-1 of "Exhibit A-1".
+pub fn read_id(tokens: [Token], at: Int, noun: Noun?) -> Label? {
+  token = try tokens.get(at)
+  is_letters = token.is_capitalized() and (token.key.size == 1 or is_roman(token.key))
+  if token.shape != :number and not (is_letters and noun is not none) { return none }
+
+  var label = Label { unit: noun?.unit else :clause, noun, id: token.key, end: at + 1 }
+  if label.unit.is_attachment()
+      and tokens.get(at + 1) is some(next)
+      and next.gap == :hyphen
+      and next.shape == :number {
+    label.id += "-{next.key}"
+    label.end += 1
+  }
+
+  label
+}
+
+// Reads a label such as (b), (iv), (2) or b).
+pub fn read_item(tokens: [Token], at: Int) -> Label? {
+  inside = if key_at(tokens, at) == "(" { at + 1 } else { at }
+  token = try tokens.get(inside)
+  if token.kind != :word or key_at(tokens, inside + 1) != ")" { return none }
+
+  id = token.key
+  is_counter = if token.shape == :number {
+    id.size <= 2
+  } else {
+    id.size == 1 or is_roman(id) or id.count(id.first_chars(1)) == id.size
+  }
+
+  if not is_counter { return none }
+  Label { unit: :item, id, is_upper: token.is_capitalized(), end: inside + 2 }
+}
+
+// Reads what looks like a label at the start of a line. `tokens` ends where the line does.
+pub fn read_label(tokens: [Token], at: Int) -> Label? {
+  first = try tokens.get(at)
+  if ["-", "*", "•", "·", "–", "▪"].has(first.key) {
+    return Label { unit: :item, id: "", end: at + 1 }
+  }
+
+  if read_item(tokens, at) is some(item) { return item }
+  if first.kind == :word
+      and first.key.size == 1
+      and first.shape == :lower
+      and key_at(tokens, at + 1) == "." {
+    return Label { unit: :item, id: first.key, end: at + 2 }
+  }
+
+  noun = if first.is_capitalized() { noun_of(first.key) } else { none }
+  var label = try read_id(tokens, if noun is none { at } else { at + 1 }, noun)
+  if noun is none and numbers_of(label.id) is none { return none }
+  if key_at(tokens, label.end) is "." | ":" | "-" | "–" | "—" {
+    label.end += 1
+  } else if tokens.get(label.end)?.gap is some(:nothing | :hyphen) {
+    return none  // This is a quantity, such as 99.5% or 30-day.
+  }
+
+  label
+}
+
+// Returns the numbers in an id such as 7.2.1.
+pub fn numbers_of(id: Str) -> List<u16>? {
+  var numbers = List<u16>()
+  for digits in id.split('.') { numbers.push(try u16.of(try digits.parse_digits(10))) }
+  numbers
+}
+
+// Whether `next` could be the very next clause, as 7.2.1, 7.3 and 8 could after 7.2.
+pub fn is_next(previous: [u16], next: [u16]) -> Bool {
+  for depth, number in next {
+    before = previous.get(depth) else 0
+    if number != before {
+      return Int(number) == Int(before) + 1 and next[depth + 1..].all(deeper => deeper == 1)
+    }
+  }
+
+  false
+}
