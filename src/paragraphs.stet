@@ -1,0 +1,211 @@
+// Groups a file's lines into paragraphs, and finds each one's label and heading. The text may be
+// wrapped at a margin, so a line that starts with "7.2" or "Schedule 1" may just go on a sentence.
+import ./english
+import ./labels { Label }
+import ./tokens { Span, Token, key_at }
+
+// A paragraph is its label, then its heading, and then its body. Any of them may be missing.
+pub data Paragraph { start: Int, label: Label?, heading: Span, body: Span }
+
+// A longer line isn't taken for a heading, so that no wording escapes the audit.
+const max_title_words = 12
+const max_caption_words = 8
+
+fn lines_of(tokens: [Token], start: Int) -> List<Span> {
+  var lines = List<Span>()
+  for at in start..tokens.size {
+    if tokens[at].starts_line() { lines.push(Span { start: at, end: at }) }
+    lines[lines.size - 1].end = at + 1
+  }
+
+  lines
+}
+
+// Whether these words could name something, and don't state anything.
+fn is_phrase(words: [Token], max_words: Int) -> Bool {
+  1 <= words.count(token => token.kind == :word) <= max_words
+    and words[words.size - 1].key is not "," | ";" | "and" | "or"
+    and words.all(
+      token => token.kind is :word | :mark and token.key != "|" and not english.verbs.has(token.key)
+    )
+}
+
+// As in "Limits on Liability", but not "In this Schedule".
+fn is_title(words: [Token]) -> Bool {
+  is_phrase(words, max_title_words)
+    and not words[0].is_lower_word()
+    and not (words[0].key is "in" | "for"
+      and words.any(token => labels.noun_of(token.key) is not none or token.key == "agreement"))
+    and words.all(token => not token.is_lower_word() or english.minor_words.has(token.key))
+}
+
+// As in "Limits on liability".
+fn is_caption(words: [Token]) -> Bool {
+  is_phrase(words, max_caption_words)
+    and words[0].is_capitalized()
+    and not english.determiners.has(words[0].key)
+    and words[words.size - 1].key is not "." | ":"
+}
+
+// Whether the text before `end` leads into the next entry of a list.
+fn leads_into_list(tokens: [Token], end: Int) -> Bool {
+  match key_at(tokens, end - 1) {
+    ":" | ";" | "—" | "–" | "-" => true
+    "and" | "or" => key_at(tokens, end - 2) is ";" | ","
+    else => false
+  }
+}
+
+// Whether the text before `end` finishes a sentence, or an entry of a list.
+fn is_finished(tokens: [Token], end: Int) -> Bool {
+  last = if end > 0 and tokens[end - 1].kind == :close_quote { end - 2 } else { end - 1 }
+  key_at(tokens, last) is "." | "?" | "!" | "|" or leads_into_list(tokens, end)
+}
+
+// Whether the line's last words are carried on by the next line.
+fn runs_on(tokens: [Token], line: Span) -> Bool {
+  next = tokens.get(line.end) else return false
+  if next.gap == :blank_line or next.kind == :mark { return false }
+  last = tokens[line.end - 1]
+  if next.shape == :number {
+    return last.is_lower_word() and labels.noun_of(last.key) is not none
+  }
+
+  if next.is_lower_word() { return labels.read_label(tokens, line.end) is none }
+  if last.is_lower_word() and english.minor_words.has(last.key) { return true }
+  last.shape == :upper
+    and next.shape == :upper
+    and labels.noun_of(next.key) is none
+    and tokens.get(line.end + 1)?.shape is not some(:lower | :capital)
+}
+
+type Reader {
+  tokens: [Token],
+  paragraphs: List<Paragraph> = [],
+  clause_numbers: List<u16> = [],  // The number of the latest clause.
+  is_open: Bool = false,           // Whether the latest paragraph can take another line.
+}
+
+fn Reader.is_in_list(self, line: Span) -> Bool {
+  @paragraphs.last() is some(last)
+    and not last.body.is_empty()
+    and leads_into_list(@tokens, line.start)
+}
+
+// Whether the line before this one is complete.
+fn Reader.is_at_break(self, line: Span) -> Bool {
+  not @is_open or @tokens[line.start].gap == :blank_line or is_finished(@tokens, line.start)
+}
+
+// Whether what looks like a label at the start of this line really is one.
+fn Reader.accepts(self, label: Label, line: Span) -> Bool {
+  rest = @tokens[label.end..line.end]
+  is_at_break = @is_at_break(line)
+  follows_word = not is_at_break
+    and (@tokens[line.start - 1].is_lower_word() or @tokens[line.start - 1].key == ",")
+  starts_afresh = rest.first() is none or rest[0].is_capitalized() or rest[0].kind == :open_quote
+  match label.unit {
+    :schedule | :annex | :part | :article => {
+      is_listed = @is_in_list(line) and @tokens[line.start].gap == :line
+      has_separator = @tokens[label.end - 1].kind == :mark
+      is_named =
+        is_title(rest) or is_caption(rest) or (has_separator and is_phrase(rest, max_title_words))
+      not follows_word
+        and not is_listed
+        and (rest.is_empty() or (is_named and not runs_on(@tokens, line)))
+    }
+    :clause => {
+      numbers = labels.numbers_of(label.id) else return is_at_break and starts_afresh
+      is_next = labels.is_next(@clause_numbers, numbers)
+      is_bare = label.noun is none and numbers.size == 1 and @tokens[label.end - 1].kind == :word
+      if label.noun is not none { return not follows_word and starts_afresh }
+      if is_bare { return is_at_break and is_next and starts_afresh }
+      if is_at_break { return is_next or starts_afresh }
+      is_next and labels.noun_of(key_at(@tokens, line.start - 1)) is none
+    }
+    :item => {
+      follows_item = @paragraphs.last()?.label?.unit == :item
+      is_at_break or label.id.is_empty() or (follows_item and labels.numbers_of(label.id) is none)
+    }
+  }
+}
+
+// Returns where the heading ends, which is `rest.start` if the line has none.
+fn Reader.heading_end(self, line: Span, label: Label?, rest: Span) -> Int {
+  words = @tokens[rest.start..rest.end]
+  if @tokens[line.start].key == "#" or label?.unit is some(:schedule | :annex | :part | :article) {
+    return rest.end
+  }
+
+  is_clause = label?.unit == :clause
+  is_top_clause = label is some(found) and is_clause and not found.id.has('.')
+  if @is_in_list(line) and not is_top_clause and key_at(@tokens, line.start - 1) != ":" {
+    return rest.start
+  }
+
+  // A heading may run into its text, as in "7.2 Late Payment. Interest accrues daily."
+  if label is not none and words.find_where(token => token.key is "." | ":") is some(stop) {
+    if is_title(words[..stop])
+        and words.get(stop + 1) is some(next)
+        and not next.is_lower_word()
+        and next.key != "." {
+      return rest.start + stop + 1
+    }
+  }
+
+  if (@is_in_list(line) and not is_top_clause) or runs_on(@tokens, line) { return rest.start }
+  is_heading = if is_clause {
+    is_title(words) or is_caption(words)
+  } else {
+    label is none and is_title(words) and key_at(@tokens, rest.end - 1) != "."
+  }
+
+  if is_heading { rest.end } else { rest.start }
+}
+
+// Whether a line that has no label begins a paragraph.
+fn Reader.begins_paragraph(self, line: Span) -> Bool {
+  first = @tokens[line.start]
+  if not @is_open or first.key is "#" | "|" { return true }
+  if is_finished(@tokens, line.start) {
+    return first.gap == :blank_line or first.kind == :open_quote
+  }
+
+  // A page break may leave a blank line in the middle of a sentence.
+  first.gap == :blank_line and not first.is_lower_word()
+}
+
+fn Reader.add_line(edit self, line: Span) {
+  words = @tokens[line.start..line.end]
+  if words.size > 2 and words.all(token => token.key is "-" | "=" | "|" | ":") {
+    @is_open = false  // This line is a rule.
+    return
+  }
+
+  start = line.start + (words.find_where(token => token.key != "#") else words.size)
+  var label = labels.read_label(@tokens[..line.end], start)
+  if label is some(found) and start == line.start and not @accepts(found, line) { label = none }
+  if label is none and not @begins_paragraph(line) {
+    @paragraphs[@paragraphs.size - 1].body.end = line.end
+    return
+  }
+
+  rest = Span { start: label?.end else start, end: line.end }
+  heading = Span { start: rest.start, end: @heading_end(line, label, rest) }
+  body = Span { start: heading.end, end: line.end }
+  if label is some(found) and found.unit == :clause {
+    @clause_numbers = labels.numbers_of(found.id) else []
+  } else if label?.unit is some(:schedule | :annex) {
+    @clause_numbers = []
+  }
+
+  @is_open = not body.is_empty() or (heading.is_empty() and label?.unit is some(:clause | :item))
+  @paragraphs.push(Paragraph { start: line.start, label, heading, body })
+}
+
+// Reads the file whose tokens go from `start` to the end of the list.
+pub fn read(tokens: [Token], start: Int) -> List<Paragraph> {
+  var reader = Reader { tokens }
+  for line in lines_of(tokens, start) { reader.add_line(line) }
+  reader.paragraphs
+}
