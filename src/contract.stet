@@ -1,0 +1,75 @@
+// An agreement and its schedules, as one list of tokens with an outline over it.
+import ./outline { Outline, Part, PartId }
+import ./paragraphs { Paragraph }
+import ./source { Quote, Source }
+import ./tokens { Span, Token }
+
+pub data File { source: Source, span: Span, paragraphs: List<Paragraph> }
+
+pub type Contract {
+  pub readonly files: List<File>,
+  pub readonly tokens: List<Token>,
+  pub readonly outline: Outline,
+}
+
+// Returns the heading that names a schedule which is in a file of its own.
+fn File.title(self) -> read Paragraph? {
+  first = try @paragraphs.first_where(each => each.label is not none or not each.body.is_empty())
+  if (try first.label).unit.is_attachment() { first } else { none }
+}
+
+fn outline_of(files: [File]) -> Outline {
+  var tree = Outline()
+  for index, file in files {
+    if index > 0 {
+      if file.title()?.label is some(label) {
+        tree.open(label, file.span.start)
+      } else {
+        tree.open_unlabeled_schedule(file.source.name, file.span.start)
+      }
+    }
+
+    for paragraph in file.paragraphs {
+      if paragraph.label is some(label) {
+        tree.open(label, paragraph.start)
+      } else {
+        tree.close_items(paragraph.start)
+      }
+    }
+
+    tree.close_file(file.span.end)
+  }
+
+  tree
+}
+
+// The first source is the agreement, and each of the others is a schedule.
+pub fn Contract.new(take sources: List<Source>) -> Contract {
+  var files = List<File>(), all_tokens = List<Token>()
+  for text in take sources {
+    start = all_tokens.size
+    all_tokens.append(tokens.scan(text.text))
+    span = Span { start, end: all_tokens.size }
+    files.push(File { source: text, span, paragraphs: paragraphs.read(all_tokens, start) })
+  }
+
+  tree = outline_of(files)
+  Contract { files, tokens: all_tokens, outline: tree }
+}
+
+pub fn Contract.key(self, at: Int) -> Str { tokens.key_at(@tokens, at) }
+
+pub fn Contract.file_at(self, at: Int) -> read File {
+  @files[@files.partition_point(file => file.span.end <= at)]
+}
+
+// Returns the narrowest part that a token is in.
+pub fn Contract.part_at(self, at: Int) -> PartId { @outline.part_at(at) }
+
+pub fn Contract.part(self, id: PartId) -> read Part { @outline.parts[id] }
+
+pub fn Contract.quote(self, span: Span) -> Quote {
+  require not span.is_empty()
+
+  @file_at(span.start).source.quote(@tokens[span.start].start, @tokens[span.end - 1].end)
+}

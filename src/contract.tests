@@ -1,0 +1,47 @@
+import ./helpers { contract_of }
+
+// Returns the name of the part that each x is in.
+fn places(texts: [Str]) -> Text {
+  read = contract_of(texts)
+  var names = List<Text>()
+  for at, token in read.tokens {
+    if token.key == "x" { names.push(read.part(read.part_at(at)).name) }
+  }
+
+  names.join("; ")
+}
+
+test "clauses and items nest" {
+  expect places([
+    "It is x.\n1. Fees\nIt is x.\n1.1 It is x:\n(a) x:\n(i) x;\n(ii) x;\n(b) x.\n\nSo x.\n2. It is x.",
+  ])
+    == "the agreement; clause 1; clause 1.1; clause 1.1(a); clause 1.1(a)(i); clause 1.1(a)(ii); "
+      + "clause 1.1(b); clause 1.1; clause 2"
+  expect places(["1. It is:\n(h) x;\n(i) x;\n- x"]) == "clause 1(h); clause 1(i); clause 1(i)"
+  expect places(["(A) It is x.\n\nARTICLE II\nIt is x.\nSection 2.1 It is x."])
+    == "paragraph (A); Article II; Section 2.1"
+}
+
+test "a schedule runs to the next one, and holds its parts and annexes" {
+  expect places([
+    "1. It is x.\nSchedule 1\nIt is x.\nPart A\n1. It is x.\nAnnex 1\nIt is x.\nSchedule 2\nIt is x.",
+  ]) == "clause 1; Schedule 1; Schedule 1, Part A, clause 1; Schedule 1, Annex 1; Schedule 2"
+}
+
+test "each later file is a schedule, named by its heading or else by the file" {
+  expect places(["1. It is x.", "Acme\n\nAnnex B\n1. It is x.", "", "It is x.\n1. It is x."])
+    == "clause 1; Annex B, clause 1; d; d, clause 1"
+}
+
+test "a reference finds a clause only in the document that it names" {
+  tree = contract_of(["1.1 It is.", "Schedule 1\n1.1 It is.\n1.2 It is."]).outline
+  [schedule] = tree.find("schedule 1", outline.whole_contract) else panic("one schedule")
+  expect tree.find("1", outline.whole_contract).map(id => "{tree.parts[id].name}") == ["clause 1"]
+  expect tree.find("1.1", schedule).map(id => "{tree.parts[id].name}") == ["Schedule 1, clause 1.1"]
+  expect tree.find("1.2", outline.whole_contract).is_empty()
+}
+
+test "a quote comes from the file that has the words" {
+  quote = contract_of(["one two", "", "three\nfour  five"]).quote(Span { start: 3, end: 5 })
+  expect quote.file == "c" and quote.line == 2 and quote.words == "four  five"
+}

@@ -1,0 +1,177 @@
+// The tree of a contract's parts: its schedules, clauses and lettered items.
+import ./labels { Label, Noun, Unit }
+import ./tokens { Span }
+
+// A position in `Outline.parts`.
+pub type PartId = Int
+
+// The agreement, together with all of its schedules.
+pub const whole_contract: PartId = 0
+
+// How the items of one list are counted.
+pub type Counter = letter | roman | capital | capital_roman | digits | bullet
+
+pub data Part {
+  name: Text,      // as in "Schedule 1, clause 2.1(a)"
+  key: Text = "",  // what a reference finds it by, as in "schedule 1" or "2.1(a)"
+  label: Label? = none,
+  counter: Counter? = none,
+  parent: PartId? = none,
+  span: Span,
+}
+
+// A file of its own that has no heading is a schedule without a label.
+pub fn Part.unit(self) -> Unit { @label?.unit else :schedule }
+
+pub type Outline {
+  pub readonly parts: List<Part>,
+  by_key: Map<Text, List<PartId>> = Map(),
+  current: PartId = whole_contract,  // The narrowest part that's still open.
+}
+
+pub fn Outline.new() -> Outline {
+  Outline { parts: [Part { name: "the agreement", span: Span { start: 0, end: 0 } }] }
+}
+
+// Returns a part and those that it's inside, from the narrowest out, without the whole contract.
+pub fn Outline.enclosing(self, part: PartId) -> List<PartId> {
+  var chain = List<PartId>(), at = part
+  while @parts[at].parent is some(parent) {
+    chain.push(at)
+    at = parent
+  }
+
+  chain
+}
+
+// Returns the narrowest schedule or annex that a part is or is in, or else the whole contract.
+pub fn Outline.home(self, part: PartId) -> PartId {
+  @enclosing(part).first_where(id => @parts[id].unit().is_attachment()) else whole_contract
+}
+
+// Returns the parts with this key in `within`. A schedule's clauses aren't the agreement's.
+pub fn Outline.find(self, key: Str, within: PartId) -> List<PartId> {
+  found = @by_key.get(key) else return []
+  span = @parts[within].span
+  first = found.partition_point(id => id <= within)
+  end = found.partition_point(id => @parts[id].span.start < span.end)
+  found[first..max(first, end)].filter(
+    id => @parts[id].unit().is_attachment() or @home(id) == @home(within)
+  )
+}
+
+pub fn key_of(label: Label) -> Text {
+  match label.unit {
+    :clause => label.id
+    :item => if label.id.is_empty() { "" } else { "({label.id})" }
+    :schedule | :annex | :part | :article => "{label.noun?.name else ""} {label.id}"
+  }
+}
+
+// Returns the narrowest part that a token is in.
+pub fn Outline.part_at(self, at: Int) -> PartId {
+  latest = @parts.partition_point(part => part.span.start <= at) - 1
+  @enclosing(latest).first_where(id => @parts[id].span.has(at)) else whole_contract
+}
+
+// Ends the open parts at `end`, from the narrowest out, for as long as they pass the test.
+fn Outline.close_while(edit self, end: Int, should_close: fn(PartId, Part) -> Bool) {
+  while @parts[@current].parent is some(parent) and should_close(@current, @parts[@current]) {
+    @parts[@current].span.end = end
+    @current = parent
+  }
+}
+
+// A paragraph without a label comes after a list, and isn't in its last item.
+pub fn Outline.close_items(edit self, end: Int) {
+  @close_while(end, (_, part) => part.unit() == :item)
+}
+
+pub fn Outline.close_file(edit self, end: Int) {
+  @close_while(end, (_, _) => true)
+  @parts[whole_contract].span.end = end
+}
+
+fn Outline.push(edit self, take part: Part) {
+  part.parent = @current
+  @current = @parts.size
+  @by_key.get_or_insert(part.key, []).push(@current)
+  @parts.push(part)
+}
+
+pub fn Outline.open_unlabeled_schedule(edit self, name: Str, start: Int) {
+  @push(Part { name, span: Span { start, end: start } })
+}
+
+fn Outline.counter_of(self, item: Label) -> Counter {
+  first = item.id.get(0) else return :bullet
+  if first.is_digit() { return :digits }
+
+  // (i) is a letter if it comes after (h).
+  follows_letter = item.id.size == 1 and @enclosing(@current).any(id => {
+    @parts[id].counter is some(:letter | :capital) and @parts[id].label?.id.get(0) == first - 1
+  })
+
+  if labels.is_roman(item.id) and not follows_letter {
+    if item.is_upper { :capital_roman } else { :roman }
+  } else {
+    if item.is_upper { :capital } else { :letter }
+  }
+}
+
+fn Outline.open_item(edit self, item: Label, start: Int) {
+  counter = @counter_of(item)
+  if @enclosing(@current).first_where(id => @parts[id].counter == counter) is some(sibling) {
+    @close_while(start, (id, _) => id >= sibling)
+  }
+
+  parent = @parts[@current]
+  written = if item.is_upper { key_of(item).upper_ascii() } else { key_of(item) }
+  is_suffix = parent.unit() is :clause | :item or written.is_empty()
+  @push(Part {
+    name: if is_suffix { "{parent.name}{written}" } else { "{@prefix()}paragraph {written}" },
+    key: if is_suffix and not written.is_empty() {
+      parent.key + key_of(item)
+    } else {
+      key_of(item)
+    },
+    label: item,
+    counter,
+    span: Span { start, end: start },
+  })
+}
+
+// Returns the "Schedule 1, " that begins the name of a part that's opened now.
+fn Outline.prefix(self) -> Text {
+  outer = @enclosing(@current).first_where(id => @parts[id].unit() is :schedule | :annex | :part)
+    else return ""
+  "{@parts[outer].name}, "
+}
+
+fn can_hold(outer: Part, inner: Label) -> Bool {
+  if outer.unit() == :clause and inner.unit == :clause {
+    return inner.id.starts_with("{outer.key}.")
+  }
+
+  Int(outer.unit()) < Int(inner.unit)
+}
+
+// Begins the part that has this label, and ends those that it can't be inside.
+pub fn Outline.open(edit self, label: Label, start: Int) {
+  if label.unit == :item { return @open_item(label, start) }
+
+  // A schedule's heading may be repeated on each of its pages.
+  key = key_of(label)
+  if label.unit.is_attachment() and @enclosing(@current).any(id => @parts[id].key == key) { return }
+
+  @close_while(start, (_, part) => not can_hold(part, label))
+
+  // Clause 7.1 is in clause 7, even if that has no heading.
+  (top, rest) = label.id.cut('.')
+  if label.unit == :clause and rest is not none and @parts[@current].unit() != :clause {
+    @open(Label { ..label, noun: none, id: top }, start)
+  }
+
+  name = "{@prefix()}{(label.noun else Noun.clause).title} {label.id.upper_ascii()}"
+  @push(Part { name, key, label, span: Span { start, end: start } })
+}
