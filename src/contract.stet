@@ -1,4 +1,5 @@
 // An agreement and its schedules, as one list of tokens with an outline over it.
+import ./contents
 import ./outline { Outline, Part, PartId }
 import ./paragraphs { Paragraph }
 import ./source { Quote, Source }
@@ -45,6 +46,8 @@ fn outline_of(files: [File]) -> Outline {
 
 // The first source is the agreement, and each of the others is a schedule.
 pub fn Contract.new(take sources: List<Source>) -> Contract {
+  require sources.size > 0
+
   var files = List<File>(), all_tokens = List<Token>()
   for text in take sources {
     start = all_tokens.size
@@ -53,6 +56,9 @@ pub fn Contract.new(take sources: List<Source>) -> Contract {
     files.push(File { source: text, span, paragraphs: paragraphs.read(all_tokens, start) })
   }
 
+  titles =
+    Set.of(files[1..].filter_map(file => file.title()?.label.map(label => outline.key_of(label))))
+  contents.unlabel_entries(all_tokens, edit files[0].paragraphs, titles)
   tree = outline_of(files)
   Contract { files, tokens: all_tokens, outline: tree }
 }

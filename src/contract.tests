@@ -45,3 +45,33 @@ test "a quote comes from the file that has the words" {
   quote = contract_of(["one two", "", "three\nfour  five"]).quote(Span { start: 3, end: 5 })
   expect quote.file == "c" and quote.line == 2 and quote.words == "four  five"
 }
+
+test "a table of contents opens no clause or schedule" {
+  text = """
+    Contents
+
+    1. Fees ..... 2
+    2. Law ..... 3
+    Schedule 1 - Prices ..... 4
+
+    It is x.
+
+    1. Fees
+    It is x.
+
+    Schedule 1 - Prices
+    It is x.
+    """
+  expect places([text]) == "the agreement; clause 1; Schedule 1"
+}
+
+test "a list of the schedules opens none of them" {
+  expect places(["1. These are attached.\n\nSchedule 1\nSchedule 2\n\n2. It is x."]) == "clause 2"
+  expect places(["1. See below.\n\nSchedule 1\n\n2. It is x.", "Schedule 1\nIt is x."])
+    == "clause 2; Schedule 1"
+}
+
+test "a heading that's repeated on each page is one schedule" {
+  expect places(["1. It is.\n\nSchedule 1\n1. It is x.\n\nSchedule 1 (continued)\n\nIt is x."])
+    == "Schedule 1, clause 1; Schedule 1, clause 1"
+}
