@@ -2,6 +2,7 @@
 import ./contents
 import ./outline { Outline, Part, PartId }
 import ./paragraphs { Paragraph }
+import ./sentences { Sentence }
 import ./source { Quote, Source }
 import ./tokens { Span, Token }
 
@@ -11,6 +12,7 @@ pub type Contract {
   pub readonly files: List<File>,
   pub readonly tokens: List<Token>,
   pub readonly outline: Outline,
+  pub readonly sentences: List<Sentence>,  // All the text that isn't a label or a heading.
 }
 
 // Returns the heading that names a schedule which is in a file of its own.
@@ -60,7 +62,9 @@ pub fn Contract.new(take sources: List<Source>) -> Contract {
     Set.of(files[1..].filter_map(file => file.title()?.label.map(label => outline.key_of(label))))
   contents.unlabel_entries(all_tokens, edit files[0].paragraphs, titles)
   tree = outline_of(files)
-  Contract { files, tokens: all_tokens, outline: tree }
+  prose =
+    files.flat_map(file => file.paragraphs.flat_map(each => sentences.split(all_tokens, each)))
+  Contract { files, tokens: all_tokens, outline: tree, sentences: prose }
 }
 
 pub fn Contract.key(self, at: Int) -> Str { tokens.key_at(@tokens, at) }

@@ -11,3 +11,17 @@ pub const minor_words = word_set(
 pub const verbs = word_set("shall will must may is are has have means mean agrees")
 
 pub const determiners = word_set("a an the this these each any all every no such either neither")
+
+// A full stop after one of these needn't end the sentence.
+pub const abbreviations =
+  word_set("inc ltd co corp no nos mr mrs ms dr st etc art sec para cl approx incl v vs")
+
+// Words that are never a term by themselves, and that have a capital only to start a sentence.
+pub const common_words = minor_words.union(verbs).union(determiners).union(word_set("""
+  i it its we our us you your he his she her they their them that those there here both some other
+  another none nothing anything not nor but so if unless until when whenever where whereas whether
+  while which what who how why although though because since once except subject notwithstanding
+  provided pursuant following during before after within throughout against despite given save
+  however accordingly also further furthermore moreover otherwise then thereafter therefore only
+  now please see should can could would do does be been was were
+  """))

@@ -147,17 +147,27 @@ fn Reader.heading_end(self, line: Span, label: Label?, rest: Span) -> Int {
   if label is not none and words.find_where(token => token.key is "." | ":") is some(stop) {
     if is_title(words[..stop])
         and words.get(stop + 1) is some(next)
-        and not next.is_lower_word()
-        and next.key != "." {
+        and (next.is_capitalized()
+          or next.kind == :open_quote
+          or (next.key == "(" and words[stop].key == ".")) {
       return rest.start + stop + 1
     }
   }
 
   if (@is_in_list(line) and not is_top_clause) or runs_on(@tokens, line) { return rest.start }
+
+  // Words before a colon may be the subject of a list, as in "7.2 The Supplier:".
+  last = @tokens[line.end - 1]
+  if last.key == ":"
+      and (is_clause
+        or words.any(token => token.is_lower_word() or english.determiners.has(token.key))) {
+    return rest.start
+  }
+
   is_heading = if is_clause {
     is_title(words) or is_caption(words)
   } else {
-    label is none and is_title(words) and key_at(@tokens, rest.end - 1) != "."
+    label is none and is_title(words) and last.key != "."
   }
 
   if is_heading { rest.end } else { rest.start }

@@ -35,6 +35,8 @@ test "statements and the entries of a list aren't headings" {
   expect layout("1.1 It gives:\n1.1.1 Reports; and\n1.1.2 Service Credits.")
     == "1.1:it 1.1.1:reports 1.1.2:service"
   expect layout("It gives:\n(a) Reports\n(b) Service Credits") == "it a:reports b:service"
+  expect layout("1.1 The Supplier:\n(a) pays") == "1.1:the a:pays"
+  expect layout("1.1 The Supplier: (a) pays") == "1.1:the"
   expect layout("| Service Credit | Fee |") == "|"
   expect layout("IN NO EVENT DOES THE\nSUPPLIER PAY.") == "in"
 }
