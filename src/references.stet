@@ -1,0 +1,196 @@
+// References to parts of the contract, such as "this clause" and "paragraph 2(a) of Schedule 1".
+import ./contract { Contract }
+import ./labels { Noun }
+import ./outline { PartId }
+import ./tokens { Span, Token, key_at }
+
+// One part, or all from the first to the last, by their keys in the outline.
+data Range { first: Text, last: Text }
+
+type Target =
+  | agreement
+  | this(Noun)
+  | this_definition
+  | numbered(Noun, List<Range>)
+  | other_document  // as in "of the Companies Act"
+
+// `path` goes from the narrowest part out.
+pub type Reference { path: List<Target>, pub readonly span: Span }
+
+// A stretch of the contract that a reference leads to.
+pub data Place { name: Text, span: Span }
+
+// Reads a number with any items after it, such as 7.2(a)(i). Returns its key, and where it ends.
+fn read_key(tokens: [Token], at: Int, noun: Noun) -> (Text, Int)? {
+  label = try labels.read_id(tokens, at, noun)
+  var key = outline.key_of(label), end = label.end
+  while noun.unit == :clause and key_at(tokens, end) == "(" and tokens[end].gap == :nothing {
+    item = labels.read_item(tokens, end) else break
+    key += outline.key_of(item)
+    end = item.end
+  }
+
+  (key, end)
+}
+
+// Reads "clause 5", "clause 5 or clause 6" or "clauses 5, 6 and 8 to 10".
+fn read_numbered(tokens: [Token], at: Int, noun: Noun) -> (Target, Int)? {
+  is_plural = tokens[at].key == noun.plural
+  (first, first_end) = try read_key(tokens, at + 1, noun)
+  var ranges: List<Range> = [Range { first, last: first }], end = first_end
+  loop {
+    link = key_at(tokens, end)
+    is_range = is_plural and link is "to" | "through" | "-" | "–"
+    if not is_range and link is not "and" | "or" and not (is_plural and link == ",") { break }
+
+    var next = end + 1
+    if link == "," and key_at(tokens, next) is "and" | "or" { next += 1 }
+    if labels.noun_of(key_at(tokens, next)) == noun { next += 1 }
+    (key, key_end) = read_key(tokens, next, noun) else break
+    if is_range {
+      ranges[ranges.size - 1].last = key
+    } else {
+      ranges.push(Range { first: key, last: key })
+    }
+
+    end = key_end
+  }
+
+  (:numbered(noun, ranges), end)
+}
+
+fn read_target(tokens: [Token], start: Int) -> (Target, Int)? {
+  determiner = key_at(tokens, start)
+  var at = if determiner is "this" | "the" { start + 1 } else { start }
+  if key_at(tokens, at) == "main" { at += 1 }
+  if at > start and key_at(tokens, at) is "agreement" | "contract" { return (:agreement, at + 1) }
+  if determiner == "this" and key_at(tokens, at) == "definition" {
+    return (:this_definition, at + 1)
+  }
+
+  is_sub = key_at(tokens, at) == "sub"
+  if is_sub { at += 1 }
+  noun = try labels.noun_of(if is_sub { "sub{key_at(tokens, at)}" } else { key_at(tokens, at) })
+  if read_numbered(tokens, at, noun) is some(numbered) { return numbered }
+  if determiner == "this" { (:this(noun), at + 1) } else { none }
+}
+
+// Steps over the title in "clause 5 (Payment)".
+fn after_title(tokens: [Token], at: Int) -> Int {
+  if key_at(tokens, at) != "(" or tokens.get(at + 1)?.shape is not some(:capital | :upper) {
+    return at
+  }
+
+  end = at
+    + 1
+    + (tokens[at + 1..].find_where(
+      token => token.kind != :word and token.key is not "," | "&" | "/"
+    ) else return at)
+  if tokens[end].key == ")" { end + 1 } else { at }
+}
+
+// Reads the reference that begins at `start`, if there is one.
+pub fn read(tokens: [Token], start: Int) -> Reference? {
+  (first, first_end) = try read_target(tokens, start)
+  var path: List<Target> = [first], end = first_end
+  while path[path.size - 1] is :numbered(_, _) {
+    end = after_title(tokens, end)
+    link = key_at(tokens, end)
+    if link is not "of" | "to" | "in" | "," { break }
+
+    is_of_document = link == "of"
+      and (key_at(tokens, end + 1) == "the"
+        or tokens.get(end + 1)?.shape is some(:capital | :upper))
+    (next, next_end) = read_target(tokens, end + 1) else {
+      if is_of_document { path.push(:other_document) }
+      break
+    }
+
+    if link != "," {
+      path.push(next)
+    } else if is_wider(path[0], next) {
+      path.insert(0, next)  // as in "Schedule 1, paragraph 2"
+    } else {
+      break
+    }
+
+    end = next_end
+  }
+
+  Reference { path, span: Span { start, end } }
+}
+
+fn is_wider(outer: Target, inner: Target) -> Bool {
+  outer is :numbered(wide, _)
+    and inner is :numbered(narrow, _)
+    and Int(wide.unit) < Int(narrow.unit)
+}
+
+pub fn Reference.is_to_other_document(self) -> Bool { @path.last() is some(:other_document) }
+
+// Returns the part that "this clause" or the like means, when it's said in the part `here`.
+fn this_part(contract: Contract, noun: Noun, here: PartId) -> PartId? {
+  chain = contract.outline.enclosing(here)
+  is_narrowest = noun is :subclause | :subsection | :subparagraph
+    or (noun == :paragraph and contract.outline.home(here) == outline.whole_contract)
+  if is_narrowest { return chain.first() }
+  if chain.first_where(id => contract.part(id).label?.noun == noun) is some(named) { return named }
+  if noun.unit.is_attachment() { return contract.outline.home(here) }
+  chain.last_where(
+    id => contract.part(id).unit() == noun.unit
+      or (noun == :article and contract.part(id).unit() == :clause)
+  )
+}
+
+pub fn place_of(contract: Contract, id: PartId) -> Place {
+  Place { name: contract.part(id).name, span: contract.part(id).span }
+}
+
+// Looks in each of `areas` in turn, and returns the parts from the first that has any.
+fn find_nearest(contract: Contract, key: Str, areas: [PartId]) -> List<PartId> {
+  for area in areas {
+    found = contract.outline.find(key, area)
+    if not found.is_empty() { return found }
+  }
+
+  []
+}
+
+fn range_places(contract: Contract, range: Range, areas: [PartId]) -> List<Place> {
+  firsts = find_nearest(contract, range.first, areas).map(id => place_of(contract, id))
+  if range.first == range.last { return firsts }
+
+  first = firsts.first() else return []
+  last = contract.part(find_nearest(contract, range.last, areas).last() else return [])
+  [Place { name: "{first.name} to {last.name}", span: Span { ..first.span, end: last.span.end } }]
+}
+
+fn parts_of(contract: Contract, target: Target, here: PartId, areas: [PartId]) -> List<PartId> {
+  match target {
+    :agreement => [outline.whole_contract]
+    :this(noun) => if this_part(contract, noun, here) is some(part) { [part] } else { [] }
+    :numbered(_, ranges) => ranges.flat_map(range => find_nearest(contract, range.first, areas))
+    :this_definition | :other_document => []
+  }
+}
+
+// Returns the places that a reference leads to, if it's made in this paragraph. A clause's number
+// is looked up in the paragraph's own schedule first, and then in the agreement.
+pub fn Reference.resolve(self, contract: Contract, paragraph: Span) -> List<Place> {
+  here = contract.part_at(paragraph.start)
+  var areas = contract.outline.enclosing(here) + [outline.whole_contract]
+  for outer in reverse @path[1..] { areas = parts_of(contract, outer, here, areas) }
+
+  target = @path[0]
+  if target is :numbered(_, ranges) {
+    return ranges.flat_map(range => range_places(contract, range, areas))
+  }
+
+  // Where there's no numbered clause, "this clause" is the paragraph.
+  parts = parts_of(contract, target, here, areas)
+  if parts.is_empty() {
+    return [Place { name: "its own paragraph", span: paragraph }]
+  }
+
+  parts.map(id => place_of(contract, id))
+}
