@@ -1,0 +1,155 @@
+// Finds the longest known phrase at a point in the text.
+import ./english
+import ./plurals
+import ./tokens { Shape, Token }
+
+// Which capitals a word of the text needs. Any word may have more, as at the start of a sentence.
+type Capitals = any_case | first | all
+
+data Word { spellings: List<Text>, capitals: Capitals, is_possessive: Bool }
+
+pub type Phrase { words: List<Word> } where words.size > 0
+
+// An acronym such as IT needs all its capitals, but a SUPPLIER may be called the Supplier.
+const max_acronym_bytes = 4
+
+fn capitals_of(token: Token) -> Capitals {
+  match token.shape {
+    :lower | :number => :any_case
+    :capital => :first
+    :upper => if token.key.size <= max_acronym_bytes { :all } else { :first }
+  }
+}
+
+// The words that may be plural are the last, an owner, and one such as the first in Event of
+// Default.
+pub fn Phrase.of(written: [Token]) -> Phrase {
+  require written.size > 0
+
+  Phrase {
+    words: List.filled_by(written.size, i => {
+      token = written[i]
+      is_noun =
+        i == written.size - 1 or token.is_possessive or english.minor_words.has(written[i + 1].key)
+      is_link = 0 < i < written.size - 1 and english.minor_words.has(token.key)
+      Word {
+        spellings: if is_noun { plurals.spellings(token.key) } else { [token.key] },
+        capitals: if is_link { :any_case } else { capitals_of(token) },
+        is_possessive: token.is_possessive,
+      }
+    }),
+  }
+}
+
+pub fn Phrase.size(self) -> Size { @words.size }
+
+table has_capitals(needed: Capitals, shape: Shape) -> Bool {
+  :any_case | _                  => true
+  :first    | :capital or :upper => true
+  :all      | :upper             => true
+  _         | _                  => false
+}
+
+// Only a phrase's last word can be made possessive: the Customer's Data isn't the Customer Data.
+fn Word.fits(self, token: Token, is_last: Bool) -> Bool {
+  @spellings.has(token.key)
+    and has_capitals(@capitals, token.shape)
+    and (token.is_possessive == @is_possessive or (is_last and token.is_possessive))
+}
+
+pub fn Phrase.begins(self, text: [Token]) -> Bool {
+  claim if result {
+    @words.size <= text.size and @words[0].spellings.has(text[0].key)
+  }
+
+  @words.size <= text.size
+    and every i in 0..@words.size { @words[i].fits(text[i], i == @words.size - 1) }
+}
+
+type Index = Map<Text, List<Size>>
+
+spec fn is_listed(index: Index, spelling: Text, id: Int) -> Bool {
+  index.get(spelling) is some(ids) and any listed in ids { listed == id }
+}
+
+fn list_under(edit index: Index, spelling: Text, id: Size) {
+  claim is_listed(index, spelling, id)
+  claim every word: Text, other: Int {
+    is_listed(index, word, other)
+      == (is_listed(old index, word, other) or (word == spelling and other == id))
+  }
+
+  index.get_or_insert(spelling, []).push(id)
+}
+
+pub type PhraseBook { pub readonly phrases: List<Phrase> = [], by_first_word: Index = Map() }
+  claim every word: Text, id: Int {
+    is_listed(@by_first_word, word, id)
+      == (0 <= id < @phrases.size and @phrases[id].words[0].spellings.has(word))
+  }
+
+pub fn PhraseBook.new() -> PhraseBook { PhraseBook {} }
+
+fn list_under_all(edit index: Index, spellings: [Text], id: Size) {
+  claim every word: Text, other: Int {
+    is_listed(index, word, other)
+      == (is_listed(old index, word, other) or (spellings.has(word) and other == id))
+  }
+
+  for at, spelling in spellings {
+    invariant every word: Text, other: Int {
+      is_listed(index, word, other)
+        == (is_listed(old index, word, other) or (spellings[..at].has(word) and other == id))
+    }
+
+    list_under(edit index, spelling, id)
+  }
+}
+
+pub fn PhraseBook.add(edit self, phrase: Phrase) {
+  claim @phrases == old @phrases + [phrase]
+
+  list_under_all(edit @by_first_word, phrase.words[0].spellings, @phrases.size)
+  @phrases.push(phrase)
+}
+
+// Returns the positions in `phrases` of all that the text begins with.
+fn PhraseBook.fitting(self, text: [Token]) -> List<Size> {
+  claim every id in result { id < @phrases.size and @phrases[id].begins(text) }
+  claim every id in 0..@phrases.size {
+    if @phrases[id].begins(text) { result.has(id) }
+  }
+
+  first = text.first() else return []
+  prove every id in 0..@phrases.size {
+    if @phrases[id].begins(text) { is_listed(@by_first_word, first.key, id) }
+  }
+
+  candidates = @by_first_word.get(first.key) else return []
+  prove every id in candidates { is_listed(@by_first_word, first.key, id) }
+  candidates.filter(id => @phrases[id].begins(text))
+}
+
+// Returns the positions in `phrases` of the longest ones that the text begins with. There are
+// several if they differ only as Party and Parties do.
+pub fn PhraseBook.longest(self, text: [Token]) -> List<Size> {
+  claim every id in result { id < @phrases.size and @phrases[id].begins(text) }
+
+  // A phrase never wins where a longer one fits.
+  claim every id in result {
+    every other in @phrases {
+      if other.begins(text) { other.size() <= @phrases[id].size() }
+    }
+  }
+
+  // A phrase that fits only ever loses to a longer one.
+  claim every id in 0..@phrases.size {
+    if @phrases[id].begins(text) {
+      result.has(id) or (result.size > 0 and @phrases[result[0]].size() > @phrases[id].size())
+    }
+  }
+
+  fitting = @fitting(text)
+  longest = fitting.max_by(id => @phrases[id].size()) else return []
+  fitting.filter(id => @phrases[id].size() == @phrases[longest].size())
+}
