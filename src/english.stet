@@ -25,3 +25,5 @@ pub const common_words = minor_words.union(verbs).union(determiners).union(word_
   however accordingly also further furthermore moreover otherwise then thereafter therefore only
   now please see should can could would do does be been was were
   """))
+
+pub const articles = word_set("a an the this")

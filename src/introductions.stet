@@ -1,0 +1,304 @@
+// Finds the wording by which a sentence introduces a term.
+import ./english
+import ./labels
+import ./tokens { Span, Token, key_at }
+
+// `is_passing` says that the meaning comes before the term. Wording that isn't `is_sure` may be
+// just a use of a term that's defined elsewhere.
+pub table Form | is_passing: Bool | is_sure: Bool {
+  stated       | false            | true   // "Fees" means
+  pointer      | false            | true   // "Fees" has the meaning given in
+  extension    | false            | true   // "Fees" includes
+  loose        | false            | false  // The "Fees" are
+  passing      | true             | true   // (the "Fees")
+  unquoted     | true             | false  // (the Fees)
+  bare         | true             | false  // (Fees)
+}
+
+// `head` is the terms with their verb, or the parenthesis that they're in.
+pub data Introduction { terms: List<Span>, form: Form, head: Span }
+
+const verb_phrases: List<(Text, Form)> = [
+  ("means", :stated),
+  ("mean", :stated),
+  ("is defined as", :stated),
+  ("are defined as", :stated),
+  ("be defined as", :stated),
+  ("refers to", :stated),
+  ("refer to", :stated),
+  ("has the meaning", :pointer),
+  ("have the meaning", :pointer),
+  ("has the meanings", :pointer),
+  ("have the meanings", :pointer),
+  ("has the same meaning", :pointer),
+  ("have the same meaning", :pointer),
+  ("is defined in", :pointer),
+  ("are defined in", :pointer),
+  ("as defined in", :pointer),
+  ("is as defined in", :pointer),
+  ("includes", :extension),
+  ("include", :extension),
+  ("also includes", :extension),
+  ("excludes", :extension),
+  ("does not include", :extension),
+  ("do not include", :extension),
+  ("not include", :extension),
+  ("is", :loose),
+  ("are", :loose),
+  ("be", :loose),
+]
+
+const alias_links = english.word_set(", / ( ) or and the a an")
+
+const naming_words =
+  english.word_set("called hereinafter hereafter each together collectively individually jointly")
+
+// Returns the form that the verb at `start` gives a definition, and where the verb ends.
+fn read_verb(tokens: [Token], start: Int) -> (Form, Int)? {
+  var at = start
+  while key_at(tokens, at) is "shall" | "will" | "each" { at += 1 }
+  for (phrase, form) in verb_phrases {
+    if not phrase.starts_with(key_at(tokens, at)) { continue }
+    words = phrase.words().list()
+    if every i in 0..words.size { key_at(tokens, at + i) == words[i] } {
+      return (form, at + words.size)
+    }
+  }
+
+  none
+}
+
+// As `read_verb`, for a verb that can only define. It may come after a comma or a colon.
+fn read_defining_verb(tokens: [Token], start: Int) -> (Form, Int)? {
+  (form, end) =
+    try read_verb(tokens, if key_at(tokens, start) is "," | ":" | "|" { start + 1 } else { start })
+  if form is :stated | :pointer and key_at(tokens, end) != "of" { (form, end) } else { none }
+}
+
+// Returns the words in the quotation that opens at `at`, and the position after it.
+fn read_quoted(tokens: [Token], at: Int) -> (Span, Int)? {
+  if tokens.get(at)?.kind != :open_quote or tokens.get(at + 1)?.kind != :word { return none }
+  close =
+    at + 1 + try tokens[at + 1..].find_where(token => token.kind is :open_quote | :close_quote)
+  if tokens[close].kind != :close_quote { return none }
+
+  var end = close
+  while tokens[end - 1].key is "," | "." | ":" | ";" { end -= 1 }
+  (Span { start: at + 1, end }, close + 1)
+}
+
+// Reads one quoted term, or several names for one thing, as in "Fees" or "Charges".
+fn read_quoted_terms(tokens: [Token], start: Int) -> (List<Span>, Int)? {
+  (first, first_end) = try read_quoted(tokens, start)
+  var terms: List<Span> = [first], end = first_end
+  loop {
+    var next = end
+    while alias_links.has(key_at(tokens, next)) { next += 1 }
+    (alias, alias_end) = read_quoted(tokens, next) else return (terms, end)
+    terms.push(alias)
+    end = alias_end
+  }
+}
+
+// Returns where a run of capitalized words ends. It may have links inside, as in Change of Control.
+fn capitals_end(tokens: [Token], start: Int) -> Int {
+  var end = start
+  for at in start..tokens.size {
+    if tokens[at].is_capitalized() or (at > start and tokens[at].gap == :hyphen) {
+      end = at + 1
+    } else if at != end
+        or at == start
+        or tokens[at].key is not "of" | "and" | "for" | "in" | "to" | "&" {
+      break
+    }
+  }
+
+  end
+}
+
+// `tokens` ends where the sentence does.
+type Reader { tokens: [Token], start: Int, starts_paragraph: Bool }
+
+// Whether a term at this position would be the subject of a statement.
+fn Reader.is_subject(self, term: Int) -> Bool {
+  var at = term
+  if at > @start
+      and @tokens[at - 1].key is "term" | "terms" | "word" | "words" | "expression" | "phrase" {
+    at -= 1
+  }
+
+  if at > @start and english.articles.has(@tokens[at - 1].key) { at -= 1 }
+  at == @start or @tokens[at - 1].key is "," | ":" | ";" | "|"
+}
+
+// Reads a statement whose verb may be further on, as in "Group", for any company, means.
+fn Reader.read_statement(self, quoted: Span) -> (Form, Int)? {
+  if not @is_subject(quoted.start) { return none }
+  for at in quoted.end..@tokens.size {
+    if @tokens[at].kind == :open_quote or @tokens[at].key is ";" | ":" { break }
+    is_noun = @tokens[at - 1].key is "by" | "other" | "electronic" | "which" | "that"
+      or english.determiners.has(@tokens[at - 1].key)
+    if not is_noun and read_defining_verb(@tokens, at) is some(verb) { return verb }
+  }
+
+  if read_verb(@tokens, quoted.end) is some(verb) { return verb }
+
+  // A list or a table of definitions may have no verbs.
+  is_entry = quoted.start == @start or @tokens[quoted.start - 1].key != ","
+  if is_entry and key_at(@tokens, quoted.end) is ":" | "|" | "-" | "–" | "—" {
+    return (:stated, quoted.end + 1)
+  }
+
+  if @starts_paragraph and quoted.start == @start and quoted.end < @tokens.size {
+    (:loose, quoted.end)
+  } else {
+    none
+  }
+}
+
+// Returns the position before a term's article and comma.
+fn Reader.before_article(self, term: Int) -> Int {
+  var at = term - 1
+  if english.articles.has(key_at(@tokens, at)) { at -= 1 }
+  if key_at(@tokens, at) == "," { at - 1 } else { at }
+}
+
+// As in: together the "Parties", or referred to below as the "Buyer".
+fn Reader.is_named_at(self, term: Int) -> Bool {
+  before = @before_article(term)
+  if before < @start { return false }
+  if @tokens[before].key != "as" { return naming_words.has(@tokens[before].key) }
+  @tokens[@start..before].last_items(8).any(token => token.key is "referred" | "known")
+}
+
+// Whether a parenthesis names something, as (the "Fees") does and (see the "Fees" table) doesn't.
+fn Reader.is_naming(self, open: Int, quoted: Span) -> Bool {
+  is_example = key_at(@tokens, open + 1) is "see" | "e.g" | "including" | "except" | "excluding"
+    or key_at(@tokens, open + 2) is "example" | "than"
+    or (key_at(@tokens, open + 1) == "such" and key_at(@tokens, open + 2) == "as")
+  before = @before_article(quoted.start)
+  is_led_in = before == open
+    or @is_subject(quoted.start)
+    or @is_named_at(quoted.start)
+    or @tokens[before].key is "and" | "or" | "being"
+  not is_example and is_led_in
+}
+
+// `open` is the parenthesis that the quotation is in, if any.
+fn Reader.read_quotation(self, terms: List<Span>, quoted: Span, open: Span?) -> Introduction? {
+  after = if key_at(@tokens, quoted.end) == ")" { quoted.end + 1 } else { quoted.end }
+  if read_defining_verb(@tokens, after) is some((form, end)) and (open is none or form == :stated) {
+    return Introduction { terms, form, head: Span { start: quoted.start, end } }
+  }
+
+  if open is some(brackets) {
+    return if @is_naming(brackets.start, quoted) {
+      Introduction { terms, form: :passing, head: brackets }
+    } else {
+      none
+    }
+  }
+
+  if @is_named_at(quoted.start) and @tokens[terms[0].start].is_capitalized() {
+    return Introduction { terms, form: :passing, head: quoted }
+  }
+
+  (form, end) = try @read_statement(Span { start: quoted.start, end: after })
+  Introduction { terms, form, head: Span { start: quoted.start, end } }
+}
+
+// Reads a statement such as: Business Day means.
+fn Reader.read_unquoted_statement(self, at: Int) -> Introduction? {
+  if not @tokens[at].is_capitalized()
+      or english.common_words.has(@tokens[at].key)
+      or not @is_subject(at) {
+    return none
+  }
+
+  term = Span { start: at, end: capitals_end(@tokens, at) }
+  (form, end) = try read_defining_verb(@tokens, term.end)
+  is_plain = @tokens[end - 1].key is "means" | "mean" | "meaning" and key_at(@tokens, end) != "that"
+  if is_plain {
+    Introduction { terms: [term], form, head: Span { start: at, end } }
+  } else {
+    none
+  }
+}
+
+// Reads a parenthesis such as (the Supplier) or (SLA), but not the title in "clause 5 (Payment)".
+fn Reader.read_unquoted_parenthesis(self, brackets: Span) -> Introduction? {
+  var at = brackets.start + 1
+  while naming_words.has(@tokens[at].key)
+      or english.articles.has(@tokens[at].key)
+      or @tokens[at].key is "," | "referred" | "to" | "as" {
+    at += 1
+  }
+
+  term = Span { start: at, end: capitals_end(@tokens, at) }
+  is_label = labels.read_item(@tokens, brackets.start) is not none
+    or labels.noun_of(@tokens[at].key) is not none
+      and labels.read_id(@tokens, at + 1, labels.noun_of(@tokens[at].key)) is not none
+  if term.is_empty() or term.end != brackets.end - 1 or is_label or brackets.start == @start {
+    return none
+  }
+
+  if at > brackets.start + 1 and @tokens[at - 1].is_lower_word() {
+    return Introduction { terms: [term], form: :unquoted, head: brackets }
+  }
+
+  before = @tokens[brackets.start - 1]
+  is_title = before.shape == :number
+    or before.key == ")"
+    or labels.noun_of(key_at(@tokens, brackets.start - 2)) is not none
+  is_inside_name = @tokens.get(brackets.end) is some(next) and next.is_capitalized()
+  if is_title or is_inside_name or at > brackets.start + 1 {
+    none
+  } else {
+    Introduction { terms: [term], form: :bare, head: brackets }
+  }
+}
+
+// Returns the parentheses that are closed, by where they open.
+fn parentheses(tokens: [Token], start: Int) -> Map<Int, Span> {
+  var found = Map<Int, Span>(), open = List<Int>()
+  for at in start..tokens.size {
+    if tokens[at].key == "(" { open.push(at) }
+    if tokens[at].key == ")" and open.pop() is some(first) {
+      found[first] = Span { start: first, end: at + 1 }
+    }
+  }
+
+  found
+}
+
+pub fn find(tokens: [Token], sentence: Span, starts_paragraph: Bool) -> List<Introduction> {
+  reader = Reader { tokens: tokens[..sentence.end], start: sentence.start, starts_paragraph }
+  all_brackets = parentheses(reader.tokens, sentence.start)
+  var found = List<Introduction>(), open = List<Span>(), at = sentence.start
+  while at < sentence.end {
+    while open.last() is some(last) and last.end <= at { _ = open.pop() }
+
+    var introduction: Introduction? = none, next = at + 1
+    if all_brackets.get(at) is some(brackets) {
+      open.push(brackets)
+      introduction = reader.read_unquoted_parenthesis(brackets)
+    } else if read_quoted_terms(reader.tokens, at) is some((terms, end)) {
+      introduction = reader.read_quotation(terms, Span { start: at, end }, open.last())
+      next = end
+    } else {
+      introduction = reader.read_unquoted_statement(at)
+    }
+
+    at = next
+    new = introduction else continue
+    if edit found.last() is some(last) and last.head == new.head {
+      last.terms.extend(new.terms)
+    } else {
+      found.push(new)
+    }
+
+    if new.form != :passing { at = max(at, new.head.end) }
+  }
+
+  found
+}

@@ -1,0 +1,83 @@
+import ./tokens { scan }
+
+fn introduced(text: Str) -> Text {
+  words = scan(text)
+  find(words, Span { start: 0, end: words.size }, starts_paragraph: true)
+    .map(found => {
+      names = found.terms.map(term => "{text[words[term.start].start..words[term.end - 1].end]}")
+      "{found.form.name} {names.join("/")}"
+    })
+    .join("; ")
+}
+
+test "a term in quotation marks, with its verb" {
+  expect introduced(
+    each(
+      `"Fee" means x`,
+      `“Fee” shall mean x`,
+      `'Fee': x`,
+      `| "Fee" | x |`,
+      `The term "Fee" refers to x`,
+      `"Fee," for a year, means x`,
+      `In this clause "Fee" means x`,
+      `"Fee" of a party means x`,
+    )
+  ) == "stated Fee"
+  expect introduced(`"Fee" shall have the meaning given in clause 2`) == "pointer Fee"
+  expect introduced(each(`"Fee" includes tax`, `"Fee" shall not include tax`)) == "extension Fee"
+  expect introduced(each(`The "Fee" is ten`, `"Fee" the sum paid by any means`)) == "loose Fee"
+  expect introduced(`"A" means x; and "control" means y`) == "stated A; stated control"
+}
+
+test "several names for one meaning" {
+  expect introduced(`"Fees" or "Charges" means x`) == "stated Fees/Charges"
+  expect introduced(`"You" (or "Your") means x`) == "stated You/Your"
+  expect introduced(`us (each a "Party," and together, the "Parties")`) == "passing Party/Parties"
+}
+
+test "a term in a passing parenthesis" {
+  expect introduced(`Acme Inc. ("Acme") and Bo (the "Buyer") is here`)
+    == "passing Acme; passing Buyer"
+  expect introduced(
+    each(
+      `x (hereinafter referred to as the "Site")`,
+      `x (such place, the "Site")`,
+      `x, referred to below as the "Site", is`,
+      `x (in this clause, a "Site")`,
+      `x (the "Site", as defined in law)`,
+    )
+  ) == "passing Site"
+  expect introduced(each("x (the Change of Control)", "x (each a Change of Control)"))
+    == "unquoted Change of Control"
+  expect introduced("a service level agreement (SLA) applies") == "bare SLA"
+}
+
+test "a statement without quotation marks" {
+  expect introduced(
+    each("Business Day means x", "A Business Day shall mean x", "Here, Business Day means x")
+  ) == "stated Business Day"
+}
+
+test "quotations and parentheses that define nothing" {
+  expect introduced(
+    each(
+      `It is marked "Confidential" or "Secret"`,
+      `x (see the "Fees" table)`,
+      `x (such as "Gold")`,
+      `x (e.g., "Gold")`,
+      `x (marked "Secret")`,
+      `see clause 5 (Payment)`,
+      `see Annex A (Prices)`,
+      `x (Schedule A)`,
+      `Acme (UK) Limited`,
+      `x (A) y`,
+      `x (the Fees are due)`,
+      `This means x`,
+      `Default means that x`,
+      `Notice refers to x`,
+      `"" means x`,
+      `"Fee means x`,
+      `x ()`,
+    )
+  ) == ""
+}
