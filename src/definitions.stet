@@ -1,0 +1,161 @@
+// The contract's definitions, and the words that each one covers.
+import ./contract { Contract }
+import ./introductions { Form, Introduction }
+
+import ./sentences { Sentence }
+import ./tokens { Span }
+
+pub data Definition {
+  term: Span,
+  form: Form,
+  head: Span,     // The term with its verb, or its parenthesis.
+  meaning: Span,  // The words that the term stands for. A circle goes through these.
+  // All that a reader needs, which is the head, the meaning and any remarks after it.
+  passage: Span,
+}
+
+// An introduction, with the position of its sentence, and where its passage starts.
+data Found { introduction: Introduction, sentence: Int, start: Int }
+
+// Returns the position after the last wanted word in a span.
+fn after_last(contract: Contract, span: Span, is_wanted: fn(Str) -> Bool) -> Int? {
+  for at in reverse span.start..span.end {
+    if is_wanted(contract.key(at)) { return at + 1 }
+  }
+
+  none
+}
+
+fn find_introductions(contract: Contract) -> List<Found> {
+  var all = List<Found>()
+  for index, sentence in contract.sentences {
+    starts_paragraph = sentence.span.start == sentence.paragraph.start
+    var free = sentence.span.start  // No earlier head reaches past this.
+    for introduction in introductions.find(contract.tokens, sentence.span, starts_paragraph) {
+      head = introduction.head
+      var start = min(free, head.start)
+      if free > sentence.span.start {
+        after_semicolon = after_last(contract, Span { start, end: head.start }, key => key == ";")
+        start = after_semicolon else (if introduction.form.is_passing { start } else { head.start })
+      }
+
+      while start < head.start and contract.key(start) is "," | "and" | "or" { start += 1 }
+      free = max(free, head.end)
+      all.push(Found { introduction, sentence: index, start })
+    }
+  }
+
+  all
+}
+
+// Whether `next` is in a list that hangs from the sentence `opening`.
+fn is_in_list_of(contract: Contract, opening: Sentence, next: Sentence) -> Bool {
+  own = contract.part_at(opening.span.start)
+  part = contract.part_at(next.span.start)
+  if part == own or not contract.part(own).span.has(next.span.start) { return false }
+  if contract.outline.home(part) != contract.outline.home(own) { return false }
+
+  // A numbered clause is an entry only if it's led into.
+  is_item =
+    contract.outline.enclosing(part).all(id => id <= own or contract.part(id).unit() == :item)
+  is_item
+    or (contract.part(own).unit() == :clause and opening.last_key(contract.tokens) is not "." | ";")
+}
+
+// Returns where a statement ends, with any list that it leads into, but no later than `limit`.
+// `goes_on` says whether a later sentence of its paragraph belongs to it.
+fn statement_end(contract: Contract, first: Int, limit: Int, goes_on: fn(Sentence) -> Bool) -> Int {
+  var opening = first, last = first
+  while contract.sentences.get(last + 1) is some(next) and next.span.start < limit {
+    if next.paragraph == contract.sentences[first].paragraph {
+      if not goes_on(next) { break }
+      opening = last + 1
+    } else if not is_in_list_of(contract, contract.sentences[opening], next) {
+      // The last words of a statement may come after its list.
+      is_tail = next.span.start == contract.sentences[last].span.end
+        and contract.tokens[next.span.start].is_lower_word()
+        and contract.sentences[last].last_key(contract.tokens) != "."
+      if not is_tail { break }
+    }
+
+    last += 1
+  }
+
+  min(contract.sentences[last].span.end, limit)
+}
+
+// Whether a sentence goes on about the one before, as "It excludes tax" does.
+fn is_about_previous(contract: Contract, sentence: Sentence) -> Bool {
+  contract.key(sentence.span.start) is "it" | "they" | "this" | "these"
+    and contract.tokens.get(sentence.span.start + 1)?.shape == :lower
+}
+
+// Returns the meaning and the passage of a definition such as: "Fees" means.
+fn stated_extent(contract: Contract, found: Found, limit: Int) -> (Span, Span) {
+  head = found.introduction.head
+  meaning_end =
+    statement_end(contract, found.sentence, limit, next => is_about_previous(contract, next))
+  passage_end = statement_end(contract, found.sentence, limit, _ => true)
+  meaning = Span { start: head.end, end: max(head.end, meaning_end) }
+  (meaning, Span { start: found.start, end: max(head.end, passage_end) })
+}
+
+// Returns where a list begins, if the sentence is the last of its items and `head` sums them all
+// up.
+fn summed_list_start(contract: Contract, found: Found) -> Int? {
+  head = found.introduction.head
+  if not contract.tokens[head.start..head.end].any(
+    token => token.key is "together" | "collectively"
+  ) {
+    return none
+  }
+
+  if found.start != contract.sentences[found.sentence].paragraph.start { return none }
+
+  item = contract.part(contract.part_at(found.start))
+  if item.unit() != :item { return none }
+  for earlier in reverse contract.sentences[..found.sentence] {
+    if contract.part_at(earlier.span.start) == item.parent {
+      return if earlier.last_key(contract.tokens) == "." { none } else { earlier.span.start }
+    }
+
+    if not contract.part(try item.parent).span.has(earlier.span.start) { break }
+  }
+
+  none
+}
+
+// Returns the meaning and the passage of a definition such as (the "Fees"). In "the Buyer shall pay
+// the sums (the "Fees")", the Buyer is no part of the meaning.
+fn passing_extent(contract: Contract, found: Found) -> (Span, Span) {
+  head = found.introduction.head
+  start = summed_list_start(contract, found) else found.start
+  after_verb = after_last(
+    contract,
+    Span { start, end: head.start },
+    key => key is "shall" | "will" | "must" | "may" | "agrees",
+  )
+  (Span { start: after_verb else start, end: head.start }, Span { start, end: head.end })
+}
+
+// Returns the definitions in the order of the text. Some may turn out to be uses: see `Form`.
+pub fn find(contract: Contract) -> List<Definition> {
+  var all = List<Definition>(), limit = contract.tokens.size
+  for found in reverse find_introductions(contract) {
+    form = found.introduction.form
+    (meaning, passage) = if form.is_passing {
+      passing_extent(contract, found)
+    } else {
+      stated_extent(contract, found, min(limit, contract.file_at(found.start).span.end))
+    }
+
+    if not form.is_passing { limit = found.start }
+
+    for term in reverse found.introduction.terms {
+      all.push(Definition { term, form, head: found.introduction.head, meaning, passage })
+    }
+  }
+
+  all.reverse()
+  all
+}
