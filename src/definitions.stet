@@ -2,6 +2,7 @@
 import ./contract { Contract }
 import ./introductions { Form, Introduction }
 
+import ./references { Place }
 import ./sentences { Sentence }
 import ./tokens { Span }
 
@@ -12,6 +13,7 @@ pub data Definition {
   meaning: Span,  // The words that the term stands for. A circle goes through these.
   // All that a reader needs, which is the head, the meaning and any remarks after it.
   passage: Span,
+  scope: List<Place> = [],  // Where it applies. The scopes module fills this in.
 }
 
 // An introduction, with the position of its sentence, and where its passage starts.

@@ -1,0 +1,179 @@
+// Works out where each definition applies, from wording such as "In this clause".
+import ./contract { Contract }
+import ./definitions { Definition }
+import ./outline { PartId }
+import ./references { Place, Reference }
+import ./sentences { Sentence }
+import ./tokens { Span }
+
+// Wording that sets the scope of the definitions after it, up to `end`.
+data LeadIn { scope: List<Place>, home: PartId, end: Int }
+
+// Reads the reference after the "purposes of" or the "in" at this position.
+fn reference_after(contract: Contract, at: Int, end: Int) -> Reference? {
+  is_purpose = contract.key(at) == "of" and contract.key(at - 1) is "purpose" | "purposes"
+  is_applied = contract.key(at) == "to" and contract.key(at - 1) is "apply" | "applies" | "only"
+  if not is_purpose and not is_applied and contract.key(at) is not "in" | "within" | "throughout" {
+    return none
+  }
+
+  reference = try references.read(contract.tokens[..end], at + 1)
+  if reference.is_to_other_document() { none } else { reference }
+}
+
+// Whether the word at this position begins a limit, unlike the "in" of "the sums set out in".
+fn begins_limit(contract: Contract, at: Int, start: Int) -> Bool {
+  // After "have the following meanings", "in" says where they apply.
+  at == start
+    or contract.key(at - 2) == "following"
+    or contract.key(at) == "of"
+    or contract.tokens[at - 1].kind == :close_quote
+    or contract.key(at - 1) is "," | "(" | "used" | "apply" | "applies" | "only" | "solely"
+}
+
+// Returns the last limit in these words.
+fn limit_in(contract: Contract, words: Span) -> Reference? {
+  for at in reverse words.start..words.end {
+    if begins_limit(contract, at, words.start)
+        and reference_after(contract, at, words.end) is some(limit) {
+      return limit
+    }
+  }
+
+  none
+}
+
+// Returns the limit that these words open with, if they do.
+fn opening_limit(contract: Contract, words: Span) -> Reference? {
+  var at = words.start
+  while at < words.end
+      and contract.key(at) is "," | "solely" | "only" | "as" | "when" | "used" | "for" | "the"
+        | "purpose" | "purposes" {
+    at += 1
+  }
+
+  reference_after(contract, at, words.end)
+}
+
+// Returns a limit that comes after the meaning, as in "for the purposes of this clause only" and
+// "This definition applies in Schedule 2".
+fn closing_limit(contract: Contract, words: Span) -> Reference? {
+  for at in words.start..words.end {
+    limit = reference_after(contract, at, words.end) else continue
+    before = contract.tokens[words.start..at].last_items(4)
+    is_purpose = contract.key(at) == "of"
+    is_own_part = contract.key(at + 1) == "this"
+    is_only =
+      contract.key(limit.span.end) == "only" or before.any(token => token.key is "only" | "solely")
+    is_aside = before.any(token => token.key is "," | "(")
+    is_about_definition =
+      before.any(token => token.key == "definition") and before.any(token => token.key == "applies")
+    if is_about_definition or (is_purpose and (is_only or (is_aside and is_own_part))) {
+      return limit
+    }
+  }
+
+  none
+}
+
+// Returns the limit that a definition's own words set.
+fn own_limit(contract: Contract, definition: Definition) -> Reference? {
+  passage = definition.passage
+  if definition.form.is_passing { return limit_in(contract, definition.head) }
+
+  // The "in clause 5" after "has the meaning" says where the meaning is.
+  after_head = Span { start: definition.head.end, end: passage.end }
+  if definition.form != :pointer
+      and opening_limit(contract, after_head) is some(limit)
+      and (contract.key(limit.span.start) == "this"
+        or contract.key(limit.span.end) is "," | "only") {
+    return limit
+  }
+
+  limit_in(contract, Span { start: passage.start, end: definition.head.end })
+    else closing_limit(contract, after_head)
+}
+
+fn home_at(contract: Contract, at: Int) -> PartId { contract.outline.home(contract.part_at(at)) }
+
+// Whether these words announce definitions, as "In this clause:" does.
+fn announces(contract: Contract, words: Span) -> Bool {
+  contract.tokens[words.start..words.end].any(
+    token => token.key is ":" | "—" | "–" | "following" | "below" | "definitions"
+  ) or contract.key(words.end - 1) is "," | "-"
+}
+
+// Reads the words of a sentence that come before any definition in it. A lead-in that announces
+// definitions lasts through its clause, and one that's part of a definition through its paragraph.
+fn read_lead_in(contract: Contract, sentence: Sentence, end: Int) -> LeadIn? {
+  words = Span { start: sentence.span.start, end }
+  limit = try limit_in(contract, words)
+  scope = limit.resolve(contract, sentence.paragraph)
+  home = home_at(contract, words.start)
+  is_in_definition = end < sentence.span.end
+  if is_in_definition and contract.key(end - 1) != ":" {
+    return LeadIn { scope, home, end: sentence.paragraph.end }
+  }
+
+  if not announces(contract, words) { return none }
+
+  // Paragraphs without labels follow an item, and aren't in it.
+  own = contract.part(contract.part_at(words.start))
+  next = contract.part(contract.part_at(sentence.paragraph.end))
+  LeadIn {
+    scope,
+    home,
+    end: if own.unit() == :item and next.span.has(words.start) {
+      next.span.end
+    } else {
+      own.span.end
+    },
+  }
+}
+
+// A definition that sets no limit applies throughout its own schedule, or if it's in the agreement,
+// throughout that and all the schedules.
+fn scope_of(
+  contract: Contract,
+  definition: Definition,
+  sentence: Sentence,
+  lead_in: LeadIn?,
+) -> List<Place> {
+  if own_limit(contract, definition) is some(limit) {
+    return limit.resolve(contract, sentence.paragraph)
+  }
+
+  home = home_at(contract, definition.term.start)
+  if definition.form.is_passing {
+    // "In Schedule 2 it lists the sites (the "Sites")" only says where they're listed.
+    if opening_limit(contract, sentence.span) is some(limit)
+        and (contract.key(limit.span.start) == "this"
+          or contract.key(limit.span.start - 1) == "of") {
+      return limit.resolve(contract, sentence.paragraph)
+    }
+  } else if lead_in is some(led) and led.home == home {
+    return led.scope
+  }
+
+  [references.place_of(contract, home)]
+}
+
+// Fills in the scope of each definition. They have to be in the order of the text.
+pub fn assign(contract: Contract, edit all: List<Definition>) {
+  var lead_ins = List<LeadIn>(), next = 0
+  for sentence in contract.sentences {
+    first = next
+    while next < all.size and all[next].term.start < sentence.span.end { next += 1 }
+
+    while lead_ins.last() is some(last) and last.end <= sentence.span.start { _ = lead_ins.pop() }
+    statement = all[first..next].first_where(definition => not definition.form.is_passing)
+    if read_lead_in(contract, sentence, statement?.head.start else sentence.span.end)
+        is some(lead_in) {
+      lead_ins.push(lead_in)
+    }
+
+    for edit definition in all[first..next] {
+      definition.scope = scope_of(contract, definition, sentence, lead_ins.last())
+    }
+  }
+}

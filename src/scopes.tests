@@ -1,0 +1,76 @@
+import ./helpers { contract_of }
+
+// Returns where each definition applies.
+fn scopes_in(texts: [Str]) -> Text {
+  read = contract_of(texts)
+  var all = definitions.find(read)
+  assign(read, edit all)
+  all.map(definition => definition.scope.map(place => "{place.name}").join(" + ")).join("; ")
+}
+
+test "a definition applies in the document that it's in" {
+  expect scopes_in([
+    "1. \"A\" means x.\nSchedule 1\n\"B\" means x.\nAnnex A\nIt is y (\"C\").",
+    `"D" means x.`,
+  ]) == "the agreement; Schedule 1; Schedule 1, Annex A; b"
+}
+
+test "a definition may limit itself" {
+  definition = each(
+    `In this clause, "A" means x.`,
+    `For the purposes of this clause 2 "A" means x.`,
+    `As used in this Section, the term "A" means x.`,
+    `"A" in this clause means x.`,
+    `"A" means, in this clause, x.`,
+    `"A" means x, for the purposes of this clause.`,
+    `"A" means x for the purposes of clause 2 only.`,
+    `"A" means x. This definition applies only in clause 2.`,
+    `It is x (in this clause, the "A").`,
+    `For purposes of this clause, it is x (the "A").`,
+    `In this clause, "A" has the meaning in clause 1.`,
+  )
+
+  expect scopes_in(["1. It is.\n2.1 {definition}"]) == "clause 2"
+}
+
+test "a mention of a clause isn't a limit" {
+  definition = each(
+    `"A" means the sums set out in clause 2.`,
+    `"A" has the meaning in clause 2, as amended.`,
+    `In clause 1 it lists the sites (the "A").`,
+    `"A" means one chosen for the purposes of this clause.`,
+    `The sums that apply in this clause (the "A") are due.`,
+    `For the purposes of section 2 of the Companies Act, "A" means x.`,
+    "The definitions in this clause apply in this Agreement.\n\n\"A\" means x.",
+    "Terms used in clause 1 have their usual sense.\n\n\"A\" means x.",
+  )
+
+  expect scopes_in(["1. It is.\n2.1 {definition}"]) == "the agreement"
+}
+
+test "a lead-in lasts through its clause" {
+  expect scopes_in([
+    "1.1 In this clause:\n(a) \"A\" means x;\n(b) \"B\" means y.\n1.2 \"C\" means z.",
+  ]) == "clause 1; clause 1; the agreement"
+  expect scopes_in([
+    "1.1 It is.\n(a) The following apply in this clause.\n\n\"A\" means x.\n\n\"B\" means y.",
+  ]) == "clause 1; clause 1"
+  expect scopes_in(["1. It is.\nIn clause 1:\n\n\"A\" means x.\n\nSchedule 1\n\"B\" means y."])
+    == "clause 1; Schedule 1"
+}
+
+test "a lead-in that's part of a definition lasts through its paragraph" {
+  expect scopes_in(["1.1 In this clause, \"A\" means x. \"B\" means y.\n\n\"C\" means z."])
+    == "clause 1; clause 1; the agreement"
+}
+
+test "a definition may name other places, even wider ones" {
+  expect scopes_in([
+    "1. For the purposes of clause 2 and clause 3, \"A\" means x.\n2. It is.\n3. It is.",
+  ]) == "clause 2 + clause 3"
+  expect scopes_in([
+    "1. In Schedule 1, \"A\" means x.",
+    "Schedule 1\nIn this Agreement, \"B\" means y.",
+  ]) == "Schedule 1; the agreement"
+  expect scopes_in([`1. In clause 9, "A" means x.`]) == ""
+}
