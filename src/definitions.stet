@@ -16,6 +16,20 @@ pub data Definition {
   scope: List<Place> = [],  // Where it applies. The scopes module fills this in.
 }
 
+pub fn Definition.applies_at(self, at: Int) -> Bool { @scope.any(place => place.span.has(at)) }
+
+// Returns the size of the narrowest place in the scope that has this position.
+pub fn Definition.reach(self, at: Int) -> Int {
+  require @applies_at(at)
+
+  var narrowest = Int.max_value()
+  for place in @scope {
+    if place.span.has(at) { narrowest = min(narrowest, place.span.size()) }
+  }
+
+  narrowest
+}
+
 // An introduction, with the position of its sentence, and where its passage starts.
 data Found { introduction: Introduction, sentence: Int, start: Int }
 

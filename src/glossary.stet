@@ -1,0 +1,113 @@
+// Links a phrase in the text to the definition that governs it there.
+import ./contract { Contract }
+import ./definitions { Definition }
+import ./phrases { Phrase, PhraseBook }
+import ./scopes
+import ./tokens { Span, Token }
+
+// A position in `Glossary.definitions`.
+pub type DefinitionId = Int
+
+pub type Glossary {
+  pub readonly definitions: List<Definition>,
+  book: PhraseBook,
+  by_phrase: List<List<DefinitionId>>,  // The definitions of each phrase in the book.
+}
+
+// The longest phrase that's defined anywhere. If no definition of it applies where it's used, it
+// has no meaning there, and still isn't taken for a shorter one.
+pub data Match { span: Span, definition: DefinitionId?, candidates: List<DefinitionId> }
+
+fn index(text: [Token], take all: List<Definition>) -> Glossary {
+  var ids_by_phrase = Map<Phrase, List<DefinitionId>>(), book = PhraseBook()
+  for id, definition in all {
+    ids_by_phrase.get_or_insert(Phrase.of(text[definition.term.start..definition.term.end]), [])
+      .push(id)
+  }
+
+  for phrase, _ in ids_by_phrase { book.add(phrase) }
+  Glossary { definitions: all, book, by_phrase: ids_by_phrase.values() }
+}
+
+// Returns the longest phrase at `at`, and all its definitions.
+fn Glossary.longest(self, text: [Token], at: Int) -> (Span, List<DefinitionId>)? {
+  found = @book.longest(text[at..])
+  size = @book.phrases[try found.first()].size()
+  (Span { start: at, end: at + size }, found.flat_map(phrase => @by_phrase[phrase]))
+}
+
+// Returns every definition of the same term as this one, in the singular or the plural.
+pub fn Glossary.namesakes(self, text: [Token], id: DefinitionId) -> List<DefinitionId> {
+  term = @definitions[id].term
+  (_, ids) = @longest(text[..term.end], term.start) else panic("a term fits its own phrase")
+  ids.filter(other => other != id)
+}
+
+// Whether a definition adds nothing to another of the same term, and so is no definition at all.
+fn is_redundant(definition: Definition, other: Definition) -> Bool {
+  is_earlier = other.term.start < definition.term.start
+
+  // as in: a "Party", together the "Parties"
+  if definition.head == other.head { return is_earlier }
+  if definition.form.is_sure or not (other.form.is_sure or is_earlier) { return false }
+  if definition.form == :bare { return other.applies_at(definition.term.start) }
+  other.scope == definition.scope and other.form is not :pointer | :extension
+}
+
+pub fn Glossary.new(contract: Contract) -> Glossary {
+  var all = definitions.find(contract)
+  scopes.assign(contract, edit all)
+
+  draft = index(contract.tokens, all)
+  var kept = List<Definition>()
+  for id, definition in draft.definitions {
+    if not draft.namesakes(contract.tokens, id)
+        .any(other => is_redundant(definition, draft.definitions[other])) {
+      kept.push(definition)
+    }
+  }
+
+  index(contract.tokens, kept)
+}
+
+// Of two definitions that both apply, the one with the lower rank governs.
+// - A schedule that says "Services" means the Services and training refers to the outer Services.
+// - The narrower scope wins.
+// - If Service and Services are both defined, each is taken as it's spelled.
+// - A full definition comes before one that only adds to it or points to it, and then the first.
+fn rank(definition: Definition, at: Int, is_exact: Bool) -> (Bool, Int, Bool, Bool, Int) {
+  is_partial = definition.form is :pointer | :extension
+  (
+    definition.meaning.has(at),
+    definition.reach(at),
+    not is_exact,
+    is_partial,
+    definition.term.start,
+  )
+}
+
+// Returns the candidate that gives a phrase its meaning at `at`.
+fn governing(
+  text: [Token],
+  all: [Definition],
+  candidates: [DefinitionId],
+  use: Span,
+) -> DefinitionId? {
+  candidates
+    .filter(id => all[id].applies_at(use.start))
+    .min_by(id => rank(all[id], use.start, is_spelled_as(text, all[id].term, use)))
+}
+
+fn is_spelled_as(text: [Token], term: Span, use: Span) -> Bool {
+  every i in 0..term.size() {
+    text[term.start + i].key == text[use.start + i].key
+      and text[term.start + i].is_capitalized() == text[use.start + i].is_capitalized()
+  }
+}
+
+// Looks up the words at `at`. `text` is the contract's tokens, as far as the phrase may reach.
+pub fn Glossary.look_up(self, text: [Token], at: Int) -> Match? {
+  (span, candidates) = try @longest(text, at)
+  definition = governing(text, @definitions, candidates, span)
+  Match { span, definition, candidates }
+}
