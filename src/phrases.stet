@@ -11,7 +11,7 @@ data Word { spellings: List<Text>, capitals: Capitals, is_possessive: Bool }
 pub type Phrase { words: List<Word> } where words.size > 0
 
 // An acronym such as IT needs all its capitals, but a SUPPLIER may be called the Supplier.
-const max_acronym_bytes = 4
+const max_acronym_bytes = 3
 
 fn capitals_of(token: Token) -> Capitals {
   match token.shape {

@@ -32,6 +32,6 @@ test "the plural is on the phrase's noun" {
 
 test "a use has at least the capitals of its term" {
   expect fits("control", "Control") and fits("SUPPLIER", "Supplier") and fits("SLA", "SLAs")
-  expect fits("Sub-contractor", "Sub-Contractors") and fits("USER DATA", "USER DATA")
+  expect fits("Sub-contractor", "Sub-Contractors") and fits("USER DATA", "User Data")
   expect not fits("Business Day", "Business day") and not fits("IT", each("It", "Its"))
 }

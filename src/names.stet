@@ -1,0 +1,88 @@
+// Capitalized phrases that aren't terms, because they're the names of things.
+import ./contract { Contract }
+import ./english
+import ./labels
+import ./phrases { Phrase, PhraseBook }
+import ./tokens { Span, Token, key_at }
+
+const well_known = """
+  January, February, March, April, May, June, July, August, September, October, November, December,
+  Monday, Tuesday, Wednesday, Thursday, Friday, Saturday, Sunday, Christmas Day, Easter,
+  England, Wales, Scotland, Ireland, Northern Ireland, Great Britain, United Kingdom, London,
+  United States, America, California, Delaware, Illinois, Massachusetts, New York, Texas, Washington,
+  Australia, Canada, China, France, Germany, India, Japan, Netherlands, New Zealand, Singapore,
+  Switzerland, Europe, European Union, European Economic Area, English, French, German, Spanish,
+  Dollar, Euro, Pound, Sterling, Internet, UK, US, USA, EU, EEA, EUR, GBP, USD, GMT, UTC, CET
+  """
+
+const company_endings =
+  english.word_set("limited ltd inc incorporated llc llp plc corp corporation gmbh pty")
+
+const address_endings = english.word_set("street road avenue lane boulevard square")
+const law_endings = english.word_set("act code directive order regulation regulations rules")
+const honorifics = english.word_set("mr mrs ms dr")
+
+pub type Names { book: PhraseBook }
+
+fn Names.add(edit self, written: [Token]) {
+  if not written.is_empty() { @book.add(Phrase.of(written)) }
+}
+
+// `listed` has the auditor's own names, one on each line. The agreement's title is a name too.
+pub fn Names.new(contract: Contract, listed: Str) -> Names {
+  var names = Names { book: PhraseBook() }
+  for name in well_known.split(',') { names.add(tokens.scan(name)) }
+  for name in listed.lines() { names.add(tokens.scan(name)) }
+
+  if contract.files[0].paragraphs.first() is some(first) and first.label is none {
+    title = contract.tokens[first.heading.start..first.heading.end]
+    if key_at(title, title.size - 1) is "agreement" | "contract" { names.add(title) }
+  }
+
+  names
+}
+
+// Returns the size of the longest known name that the text begins with, or 0.
+pub fn Names.size_at(self, text: [Token]) -> Int {
+  @book.phrases[@book.longest(text).first() else return 0].size()
+}
+
+// Whether a run of capitalized words has the form of a company, an address, a law or a person.
+pub fn has_form_of_name(text: [Token], run: Span) -> Bool {
+  last = text[run.end - 1].key
+  after = if key_at(text, run.end) is "," | "of" { run.end + 1 } else { run.end }
+  before = if key_at(text, run.start - 1) == "." { run.start - 2 } else { run.start - 1 }
+  next = text.get(after)
+  is_dated = next?.shape == :number and key_at(text, after).size == 4
+  is_company = company_endings.has(last)
+    or (next?.shape is some(:capital | :upper) and company_endings.has(key_at(text, after)))
+  is_law = law_endings.has(last) and (is_dated or (last == "act" and run.size() > 1))
+  is_person = honorifics.has(text[run.start].key) or honorifics.has(key_at(text, before))
+  is_company or is_law or is_person or (run.size() > 1 and address_endings.has(last))
+}
+
+// Whether a word could be a term all by itself, unlike Schedule, IV, EC1A or You.
+pub fn can_stand_alone(word: Token) -> Bool {
+  is_code = word.key.char_count() == 1
+    or word.key.bytes.any(byte => byte.is_digit() or byte is '.' | '@')
+    or (word.shape == :upper and labels.is_roman(word.key))
+  not is_code
+    and labels.noun_of(word.key) is none
+    and not english.common_words.has(word.key)
+    and not english.abbreviations.has(word.key)
+    and word.key is not "recital" | "recitals"
+}
+
+// Whether a run is the full name of the term in the parenthesis after it, as in Acme ("Buyer"), the
+// Statement of Work ("SOW") and this Hosting Agreement (the "Agreement").
+pub fn is_full_name(text: [Token], run: Span, term: Span) -> Bool {
+  words = text[run.start..run.end]
+  short = text[term.start..term.end]
+  is_acronym =
+    short[0].shape == :upper and short[0].key.first_chars(1) == words[0].key.first_chars(1)
+  is_shortened = short.all(part => words.any(word => word.key == part.key))
+  is_acronym
+    or is_shortened
+    or (not english.determiners.has(key_at(text, run.start - 1))
+      and not words[words.size - 1].key.ends_with("s"))
+}
