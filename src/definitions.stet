@@ -8,6 +8,7 @@ import ./tokens { Span }
 
 pub data Definition {
   term: Span,
+  is_capitalized: Bool,  // False for a term such as "control".
   form: Form,
   head: Span,     // The term with its verb, or its parenthesis.
   meaning: Span,  // The words that the term stands for. A circle goes through these.
@@ -168,7 +169,15 @@ pub fn find(contract: Contract) -> List<Definition> {
     if not form.is_passing { limit = found.start }
 
     for term in reverse found.introduction.terms {
-      all.push(Definition { term, form, head: found.introduction.head, meaning, passage })
+      is_capitalized = contract.tokens[term.start..term.end].any(token => token.is_capitalized())
+      all.push(Definition {
+        term,
+        is_capitalized,
+        form,
+        head: found.introduction.head,
+        meaning,
+        passage,
+      })
     }
   }
 

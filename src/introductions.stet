@@ -1,6 +1,7 @@
 // Finds the wording by which a sentence introduces a term.
 import ./english
 import ./labels
+import ./references
 import ./tokens { Span, Token, key_at }
 
 // `is_passing` says that the meaning comes before the term. Wording that isn't `is_sure` may be
@@ -246,10 +247,7 @@ fn Reader.read_unquoted_parenthesis(self, brackets: Span) -> Introduction? {
     return Introduction { terms: [term], form: :unquoted, head: brackets }
   }
 
-  before = @tokens[brackets.start - 1]
-  is_title = before.shape == :number
-    or before.key == ")"
-    or labels.noun_of(key_at(@tokens, brackets.start - 2)) is not none
+  is_title = references.follows_number(@tokens, brackets.start)
   is_inside_name = @tokens.get(brackets.end) is some(next) and next.is_capitalized()
   if is_title or is_inside_name or at > brackets.start + 1 {
     none

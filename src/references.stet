@@ -75,8 +75,16 @@ fn read_target(tokens: [Token], start: Int) -> (Target, Int)? {
   if determiner == "this" { (:this(noun), at + 1) } else { none }
 }
 
+// Whether the token before `at` could end a part's number, as in 7.2, 7.2(a) and Annex B.
+pub fn follows_number(tokens: [Token], at: Int) -> Bool {
+  tokens.get(at - 1)?.shape == :number
+    or (at >= 3 and labels.read_item(tokens, at - 3)?.end == at)
+    or (labels.noun_of(key_at(tokens, at - 2)) is some(noun)
+      and labels.read_id(tokens, at - 1, noun) is not none)
+}
+
 // Steps over the title in "clause 5 (Payment)".
-fn after_title(tokens: [Token], at: Int) -> Int {
+pub fn after_title(tokens: [Token], at: Int) -> Int {
   if key_at(tokens, at) != "(" or tokens.get(at + 1)?.shape is not some(:capital | :upper) {
     return at
   }
