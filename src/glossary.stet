@@ -10,6 +10,8 @@ pub type DefinitionId = Int
 
 pub type Glossary {
   pub readonly definitions: List<Definition>,
+  // The words that are being defined, and so aren't uses, by where they start.
+  pub readonly defining: Map<Int, Span>,
   book: PhraseBook,
   by_phrase: List<List<DefinitionId>>,  // The definitions of each phrase in the book.
 }
@@ -18,7 +20,7 @@ pub type Glossary {
 // has no meaning there, and still isn't taken for a shorter one.
 pub data Match { span: Span, definition: DefinitionId?, candidates: List<DefinitionId> }
 
-fn index(text: [Token], take all: List<Definition>) -> Glossary {
+fn index(text: [Token], take all: List<Definition>, take defining: Map<Int, Span>) -> Glossary {
   var ids_by_phrase = Map<Phrase, List<DefinitionId>>(), book = PhraseBook()
   for id, definition in all {
     ids_by_phrase.get_or_insert(Phrase.of(text[definition.term.start..definition.term.end]), [])
@@ -26,7 +28,7 @@ fn index(text: [Token], take all: List<Definition>) -> Glossary {
   }
 
   for phrase, _ in ids_by_phrase { book.add(phrase) }
-  Glossary { definitions: all, book, by_phrase: ids_by_phrase.values() }
+  Glossary { definitions: all, defining, book, by_phrase: ids_by_phrase.values() }
 }
 
 // Returns the longest phrase at `at`, and all its definitions.
@@ -58,7 +60,13 @@ pub fn Glossary.new(contract: Contract) -> Glossary {
   var all = definitions.find(contract)
   scopes.assign(contract, edit all)
 
-  draft = index(contract.tokens, all)
+  // The "Parties" after "Party" is neither a definition nor a use.
+  var defining = Map<Int, Span>()
+  for definition in all {
+    if definition.form.is_sure { defining[definition.term.start] = definition.term }
+  }
+
+  draft = index(contract.tokens, all, Map())
   var kept = List<Definition>()
   for id, definition in draft.definitions {
     if not draft.namesakes(contract.tokens, id)
@@ -67,7 +75,8 @@ pub fn Glossary.new(contract: Contract) -> Glossary {
     }
   }
 
-  index(contract.tokens, kept)
+  for definition in kept { defining[definition.term.start] = definition.term }
+  index(contract.tokens, kept, defining)
 }
 
 // Of two definitions that both apply, the one with the lower rank governs.

@@ -99,19 +99,12 @@ fn are_joined(text: [Token], left: Piece, right: Piece) -> Bool {
     and names.can_stand_alone(last)
 }
 
-// `text` ends where the sentence does. `defining` has the terms that are being defined, by where
-// they start, since those aren't uses.
-pub fn find(
-  text: [Token],
-  start: Int,
-  terms: Glossary,
-  known: Names,
-  defining: Map<Int, Span>,
-) -> List<Run> {
+// `text` ends where the sentence does.
+pub fn find(text: [Token], start: Int, terms: Glossary, known: Names) -> List<Run> {
   loud = shouted(text, start)
   var runs = List<Run>(), at = start, cites_clause = false
   while at < text.size {
-    if defining.get(at) is some(term) {
+    if terms.defining.get(at) is some(term) {
       at = term.end
       continue
     }

@@ -1,0 +1,143 @@
+// Decides what each run of capitalized words is: uses of terms, an undefined term, or neither.
+import ./contract { Contract }
+import ./glossary { DefinitionId, Glossary }
+import ./labels
+import ./names { Names }
+import ./phrases { Phrase, PhraseBook }
+import ./runs { Piece, Run, span_of }
+import ./tokens { Span, Token }
+
+pub data Use { span: Span, definition: DefinitionId }
+
+// `term` numbers the undefined terms from 0, and is the same for a singular and its plural.
+pub data Unlinked { span: Span, term: Int }
+
+// Both lists are in the order of the text.
+pub data Mentions { uses: List<Use>, undefined: List<Unlinked> }
+
+type Collector {
+  text: [Token],
+  terms: read Glossary,
+  uses: List<Use> = [],
+  undefined: List<Unlinked> = [],
+  seen: PhraseBook = PhraseBook(),  // The undefined terms so far.
+}
+
+fn Collector.seen_as(self, span: Span) -> Size? {
+  @seen.longest(@text[span.start..span.end])
+    .first_where(id => @seen.phrases[id].size() == span.size())
+}
+
+fn Collector.add_undefined(edit self, span: Span) {
+  term = @seen_as(span) else @seen.phrases.size
+  if term == @seen.phrases.size {
+    var words = copy @text[span.start..span.end]
+    words[words.size - 1].is_possessive = false
+    @seen.add(Phrase.of(words))
+  }
+
+  @undefined.push(Unlinked { span, term })
+}
+
+fn are_all_terms(pieces: [Piece]) -> Bool { pieces.all(piece => piece.reading is :term(_)) }
+
+// Adds pieces whose capitals were chosen. If Service is defined and Service Level isn't, that's one
+// undefined term, and not a use of Service.
+fn Collector.add(edit self, pieces: [Piece]) {
+  if not are_all_terms(pieces) {
+    span = span_of(pieces)
+    if span.size() > 1 or names.can_stand_alone(@text[span.start]) { @add_undefined(span) }
+    return
+  }
+
+  for piece in pieces {
+    :term(found) = piece.reading else panic("they're all terms")
+    id = found.definition else {
+      @add_undefined(found.span)
+      continue
+    }
+
+    // In "control" means the power to control, the second is the ordinary word.
+    definition = @terms.definitions[id]
+    if definition.is_capitalized or not definition.meaning.has(found.span.start) {
+      @uses.push(Use { span: found.span, definition: id })
+    }
+  }
+}
+
+// Adds pieces whose first capital may merely start a sentence. The rest of the contract decides.
+fn Collector.add_doubtful(edit self, pieces: [Piece]) {
+  rest = pieces[1..]
+  if @seen_as(span_of(pieces)) is not none { return @add(pieces) }
+  if rest.is_empty() { return }
+
+  gap = @text[rest[0].span.start].gap
+  is_after_of = rest[0].span.start > pieces[0].span.end
+  stands_apart = gap != :hyphen
+    and (is_after_of
+      or are_all_terms(rest)
+      or @seen_as(span_of(rest)) is not none
+      or (rest.size == 1 and not names.can_stand_alone(@text[rest[0].span.start])))
+  @add(if stands_apart { rest } else { pieces })
+}
+
+// Returns what's left of a run without the names in it. `named` is the term of each parenthesis
+// that defines one, by where it opens.
+fn without_names(text: [Token], run: Run, named: Map<Int, Span>) -> List<Run> {
+  span = span_of(run.pieces)
+  is_named = named.get(span.end) is some(term) and names.is_full_name(text, span, term)
+  if not are_all_terms(run.pieces) and (is_named or names.has_form_of_name(text, span)) {
+    return []
+  }
+
+  var left = List<Run>(), first = 0
+  for end in 0..=run.pieces.size {
+    next = run.pieces.get(end)
+    if next is some(piece) and piece.reading is not :name { continue }
+
+    // The State of New York is a name as a whole.
+    is_of_name = next is some(name)
+      and end > first
+      and name.span.start > run.pieces[end - 1].span.end
+      and labels.noun_of(text[name.span.start].key) is none
+    if end > first and not is_of_name {
+      left.push(Run { pieces: run.pieces[first..end], is_initial: run.is_initial and first == 0 })
+    }
+
+    first = end + 1
+  }
+
+  left
+}
+
+pub fn find(contract: Contract, terms: Glossary, known: Names) -> Mentions {
+  text = contract.tokens
+  named = Map.of(
+    terms.definitions.filter(definition => definition.form.is_passing),
+    definition => (definition.head.start, definition.term),
+  )
+
+  var collector = Collector { text, terms }, doubtful = List<Run>()
+  for sentence in contract.sentences {
+    words = text[..sentence.span.end]
+    for whole in runs.find(words, sentence.span.start, terms, known) {
+      for run in without_names(words, whole, named) {
+        first = run.pieces[0]
+        if run.is_initial
+            and first.reading is :unknown
+            and text[first.span.start].shape == :capital {
+          doubtful.push(run)
+        } else {
+          collector.add(run.pieces)
+        }
+      }
+    }
+  }
+
+  for run in doubtful { collector.add_doubtful(run.pieces) }
+
+  Mentions {
+    uses: collector.uses.sorted_by(use => use.span.start),
+    undefined: collector.undefined.sorted_by(unlinked => unlinked.span.start),
+  }
+}

@@ -1,0 +1,59 @@
+import ./helpers { contract_of }
+
+const preamble =
+  `"Service" means x. "Service Credit" means x. "Fees" means x. "control" means to control. `
+
+// Returns the words of each use, and then of each undefined term with its number.
+fn mentioned(text: Str) -> Text {
+  read = contract_of([preamble + text])
+  found = find(read, Glossary(read), Names(read, "Jo Bloggs"))
+  uses = found.uses.map(use => "{read.quote(use.span).words}")
+  undefined = found.undefined.map(each => "{read.quote(each.span).words}?{each.term}")
+  (uses + undefined).join(", ")
+}
+
+test "uses, in the plural and the possessive" {
+  expect mentioned("Services earn a Fee, and the Service Credits' value controls it.")
+    == "Services, Fee, Service Credits', controls"
+  expect mentioned(`We (a "Party", together the "Parties") agree.`) == ""
+}
+
+test "a capital that merely starts a sentence is no term" {
+  expect mentioned(
+    "Payment is due. Third-party tools are free. Each day counts. Late Schedules fail."
+  ) == ""
+  expect mentioned("Unpaid Fees grow. Payment of Fees is due. The Service runs.")
+    == "Fees, Fees, Service"
+}
+
+test "a word that's capitalized elsewhere is a term at the start of a sentence too" {
+  expect mentioned("Deliverables are due. Check the Deliverable's size. Late Deliverables fail.")
+    == "Deliverables?0, Deliverable's?0, Deliverables?0"
+  expect mentioned("Unpaid Fees grow. Pay the Unpaid Fees.") == "Unpaid Fees?0, Unpaid Fees?0"
+  expect mentioned("Statements of Work bind. Sign a Statement of Work.")
+    == "Statements of Work?0, Statement of Work?0"
+}
+
+test "several capitals at the start of a sentence are a term" {
+  expect mentioned("Business Days count. VAT is due. Non-Service work is free.")
+    == "Business Days?1, VAT?0, Non-Service?2"
+}
+
+test "a longer undefined phrase isn't a use of the term inside it" {
+  expect mentioned("Meet the Service Level and the Service Credit Cap.")
+    == "Service Level?0, Service Credit Cap?1"
+}
+
+test "names aren't terms" {
+  expect mentioned(
+    `Ask Acme Services Limited, Jo Bloggs or Bo Peep ("Bo") in the State of New York on Monday.`
+  ) == ""
+  expect mentioned("See this Schedule, Annex B and the Bribery Act 2010.") == ""
+  expect mentioned("Pay the Fees Monday, at the Rate of Schedule 2.") == "Fees, Rate?0"
+}
+
+test "a local term is undefined outside its scope, unless it's an ordinary word" {
+  expect mentioned(
+    "Uptime is high. Load the site.\nSchedule 1\n\"Uptime\" means x. \"load\" means x."
+  ) == "Uptime?0"
+}
