@@ -53,7 +53,7 @@ fn is_redundant(definition: Definition, other: Definition) -> Bool {
   if definition.head == other.head { return is_earlier }
   if definition.form.is_sure or not (other.form.is_sure or is_earlier) { return false }
   if definition.form == :bare { return other.applies_at(definition.term.start) }
-  other.scope == definition.scope and other.form is not :pointer | :extension
+  other.scope == definition.scope and not other.form.is_partial()
 }
 
 pub fn Glossary.new(contract: Contract) -> Glossary {
@@ -85,12 +85,11 @@ pub fn Glossary.new(contract: Contract) -> Glossary {
 // - If Service and Services are both defined, each is taken as it's spelled.
 // - A full definition comes before one that only adds to it or points to it, and then the first.
 fn rank(definition: Definition, at: Int, is_exact: Bool) -> (Bool, Int, Bool, Bool, Int) {
-  is_partial = definition.form is :pointer | :extension
   (
     definition.meaning.has(at),
     definition.reach(at),
     not is_exact,
-    is_partial,
+    definition.form.is_partial(),
     definition.term.start,
   )
 }

@@ -16,6 +16,9 @@ pub table Form | is_passing: Bool | is_sure: Bool {
   bare         | true             | false  // (Fees)
 }
 
+// Whether a definition of this form leaves the meaning, or most of it, to another.
+pub fn Form.is_partial(self) -> Bool { self is :pointer | :extension }
+
 // `head` is the terms with their verb, or the parenthesis that they're in.
 pub data Introduction { terms: List<Span>, form: Form, head: Span }
 

@@ -1,0 +1,119 @@
+// How the definitions of one term lead to each other.
+import ./contract { Contract }
+import ./glossary { DefinitionId, Glossary }
+import ./outline
+import ./references { Place, Reference }
+import ./tokens { Span }
+
+// `reference` is the "clause 5" of: "Fees" has the meaning given in clause 5.
+pub data DeadEnd { definition: DefinitionId, reference: Span, is_place_found: Bool }
+
+// The lists have an entry for each definition.
+pub data Referrals {
+  // The definition that governs among those with the same spelling and scope.
+  principal: List<DefinitionId>,
+  // The definitions that it points to, or the wider one that it adds to.
+  targets: List<List<DefinitionId>>,
+  dead_ends: List<DeadEnd>,
+}
+
+fn principals(contract: Contract, terms: Glossary) -> List<DefinitionId> {
+  keys = terms.definitions.map(definition => {
+    words = contract.tokens[definition.term.start..definition.term.end]
+    (
+      words.map(word => (copy word.key, word.is_capitalized())),
+      definition.scope.map(place => place.span),
+    )
+  })
+
+  var best = Map<(List<(Text, Bool)>, List<Span>), DefinitionId>()
+  for id, definition in terms.definitions {
+    edit leader = best.get_or_insert(keys[id], id)
+    if terms.definitions[leader].form.is_partial() and not definition.form.is_partial() {
+      leader = id
+    }
+  }
+
+  keys.map(key => best[key])
+}
+
+// Returns the part of this contract that a pointer names. It's none for "the meaning given in the
+// Companies Act", and for "the meaning given to "Charges" in clause 5", which is a use of Charges.
+fn pointer_reference(contract: Contract, meaning: Span) -> Reference? {
+  for at in meaning.start - 1..meaning.end {
+    if contract.tokens[at].kind == :open_quote { break }
+    if contract.key(at) is "in" | "at" | "under" {
+      reference = try references.read(contract.tokens[..meaning.end], at + 1)
+      return if reference.is_to_other_document() { none } else { reference }
+    }
+  }
+
+  none
+}
+
+// A schedule's "clause 5" may be its own, or the agreement's.
+fn readings(contract: Contract, reference: Reference, passage: Span) -> List<List<Place>> {
+  [reference.resolve(contract, passage), reference.resolve(contract, Span { start: 0, end: 0 })]
+}
+
+fn defined_in(
+  contract: Contract,
+  terms: Glossary,
+  namesakes: [DefinitionId],
+  place: Place,
+) -> List<DefinitionId> {
+  is_agreement = place.span == contract.part(outline.whole_contract).span
+  namesakes.filter(id => {
+    definition = terms.definitions[id]
+    if is_agreement { definition.scope.has(place) } else { place.span.has(definition.term.start) }
+  })
+}
+
+// Returns the narrowest definition around an extension, as for a schedule's: "Fees" includes tax.
+fn extended(contract: Contract, terms: Glossary, id: DefinitionId) -> DefinitionId? {
+  definition = terms.definitions[id]
+  at = (try definition.scope.first()).span.start
+  if not definition.applies_at(at) { return none }
+  terms.namesakes(contract.tokens, id)
+    .filter(
+      other => terms.definitions[other].applies_at(at)
+        and terms.definitions[other].reach(at) > definition.reach(at)
+    )
+    .min_by(
+      other => (terms.definitions[other].reach(at), terms.definitions[other].form.is_partial())
+    )
+}
+
+pub fn find(contract: Contract, terms: Glossary) -> Referrals {
+  var found = Referrals {
+    principal: principals(contract, terms),
+    targets: List.filled(terms.definitions.size, []),
+    dead_ends: [],
+  }
+
+  for id, definition in terms.definitions {
+    if definition.form == :extension
+        and found.principal[id] == id
+        and extended(contract, terms, id) is some(outer) {
+      found.targets[id].push(outer)
+    }
+
+    if definition.form != :pointer { continue }
+    reference = pointer_reference(contract, definition.meaning) else continue
+    namesakes = terms.namesakes(contract.tokens, id)
+    choices = readings(contract, reference, definition.passage)
+    targets =
+      choices.map(places => places.flat_map(place => defined_in(contract, terms, namesakes, place)))
+    if targets.first_where(ids => not ids.is_empty()) is some(ids) {
+      found.targets[id] = ids
+    } else {
+      found.dead_ends.push(DeadEnd {
+        definition: id,
+        reference: reference.span,
+        is_place_found: choices.any(places => not places.is_empty()),
+      })
+    }
+  }
+
+  found
+}
