@@ -4,17 +4,29 @@ import ./introductions { Form, Introduction }
 
 import ./references { Place }
 import ./sentences { Sentence }
-import ./tokens { Span }
+import ./tokens { Span, Token }
+
+pub data SpelledWord { key: Text, is_capitalized: Bool }
 
 pub data Definition {
   term: Span,
-  is_capitalized: Bool,  // False for a term such as "control".
+  spelling: List<SpelledWord>,
   form: Form,
   head: Span,     // The term with its verb, or its parenthesis.
   meaning: Span,  // The words that the term stands for. A circle goes through these.
   // All that a reader needs, which is the head, the meaning and any remarks after it.
   passage: Span,
   scope: List<Place> = [],  // Where it applies. The scopes module fills this in.
+}
+
+// This is false for a term such as "control".
+pub fn Definition.is_capitalized(self) -> Bool { @spelling.any(word => word.is_capitalized) }
+
+// Whether a use is in the same number as the term, and has the same capitals.
+pub fn Definition.is_spelled_as(self, use: [Token]) -> Bool {
+  use.size == @spelling.size and every i in 0..use.size {
+    use[i].key == @spelling[i].key and use[i].is_capitalized() == @spelling[i].is_capitalized
+  }
 }
 
 pub fn Definition.applies_at(self, at: Int) -> Bool { @scope.any(place => place.span.has(at)) }
@@ -169,15 +181,12 @@ pub fn find(contract: Contract) -> List<Definition> {
     if not form.is_passing { limit = found.start }
 
     for term in reverse found.introduction.terms {
-      is_capitalized = contract.tokens[term.start..term.end].any(token => token.is_capitalized())
-      all.push(Definition {
-        term,
-        is_capitalized,
-        form,
-        head: found.introduction.head,
-        meaning,
-        passage,
+      spelling = contract.tokens[term.start..term.end].map(word => SpelledWord {
+        key: word.key,
+        is_capitalized: word.is_capitalized(),
       })
+
+      all.push(Definition { term, spelling, form, head: found.introduction.head, meaning, passage })
     }
   }
 

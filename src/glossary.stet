@@ -96,26 +96,19 @@ fn rank(definition: Definition, at: Int, is_exact: Bool) -> (Bool, Int, Bool, Bo
 
 // Returns the candidate that gives a phrase its meaning at `at`.
 fn governing(
-  text: [Token],
   all: [Definition],
   candidates: [DefinitionId],
-  use: Span,
+  at: Int,
+  use: [Token],
 ) -> DefinitionId? {
   candidates
-    .filter(id => all[id].applies_at(use.start))
-    .min_by(id => rank(all[id], use.start, is_spelled_as(text, all[id].term, use)))
-}
-
-fn is_spelled_as(text: [Token], term: Span, use: Span) -> Bool {
-  every i in 0..term.size() {
-    text[term.start + i].key == text[use.start + i].key
-      and text[term.start + i].is_capitalized() == text[use.start + i].is_capitalized()
-  }
+    .filter(id => all[id].applies_at(at))
+    .min_by(id => rank(all[id], at, all[id].is_spelled_as(use)))
 }
 
 // Looks up the words at `at`. `text` is the contract's tokens, as far as the phrase may reach.
 pub fn Glossary.look_up(self, text: [Token], at: Int) -> Match? {
   (span, candidates) = try @longest(text, at)
-  definition = governing(text, @definitions, candidates, span)
+  definition = governing(@definitions, candidates, at, text[at..span.end])
   Match { span, definition, candidates }
 }

@@ -59,7 +59,7 @@ fn Collector.add(edit self, pieces: [Piece]) {
 
     // In "control" means the power to control, the second is the ordinary word.
     definition = @terms.definitions[id]
-    if definition.is_capitalized or not definition.meaning.has(found.span.start) {
+    if definition.is_capitalized() or not definition.meaning.has(found.span.start) {
       @uses.push(Use { span: found.span, definition: id })
     }
   }

@@ -1,5 +1,6 @@
 // How the definitions of one term lead to each other.
 import ./contract { Contract }
+import ./definitions { SpelledWord }
 import ./glossary { DefinitionId, Glossary }
 import ./outline
 import ./references { Place, Reference }
@@ -17,16 +18,9 @@ pub data Referrals {
   dead_ends: List<DeadEnd>,
 }
 
-fn principals(contract: Contract, terms: Glossary) -> List<DefinitionId> {
-  keys = terms.definitions.map(definition => {
-    words = contract.tokens[definition.term.start..definition.term.end]
-    (
-      words.map(word => (copy word.key, word.is_capitalized())),
-      definition.scope.map(place => place.span),
-    )
-  })
-
-  var best = Map<(List<(Text, Bool)>, List<Span>), DefinitionId>()
+fn principals(terms: Glossary) -> List<DefinitionId> {
+  keys = terms.definitions.map(each => (copy each.spelling, each.scope.map(place => place.span)))
+  var best = Map<(List<SpelledWord>, List<Span>), DefinitionId>()
   for id, definition in terms.definitions {
     edit leader = best.get_or_insert(keys[id], id)
     if terms.definitions[leader].form.is_partial() and not definition.form.is_partial() {
@@ -86,7 +80,7 @@ fn extended(contract: Contract, terms: Glossary, id: DefinitionId) -> Definition
 
 pub fn find(contract: Contract, terms: Glossary) -> Referrals {
   var found = Referrals {
-    principal: principals(contract, terms),
+    principal: principals(terms),
     targets: List.filled(terms.definitions.size, []),
     dead_ends: [],
   }

@@ -56,8 +56,8 @@ fn has_capital(text: [Token], span: Span) -> Bool {
 // A term in lower case, such as "control", is an ordinary word outside its scope.
 fn term_at(text: [Token], terms: Glossary, at: Int) -> Match? {
   found = try terms.look_up(text, at)
-  is_term =
-    found.definition is not none or found.candidates.any(id => terms.definitions[id].is_capitalized)
+  is_term = found.definition is not none
+    or found.candidates.any(id => terms.definitions[id].is_capitalized())
   if is_term { found } else { none }
 }
 

@@ -1,0 +1,137 @@
+// What's wrong with a contract's terms, and what its definitions rely on.
+import graph { Graph }
+import ./contract { Contract }
+import ./definitions { Definition }
+import ./glossary { DefinitionId, Glossary }
+import ./mentions { Mentions, Unlinked, Use }
+import ./names { Names }
+import ./referrals { Referrals }
+import ./tokens { Span }
+
+pub type Audit {
+  pub readonly contract: Contract,
+  pub readonly terms: Glossary,
+  pub readonly mentions: Mentions,
+  pub readonly referrals: Referrals,
+  // For each definition, the others that have the same spelling and scope and give way to it.
+  companions: List<List<DefinitionId>>,
+}
+
+// The words by which one definition depends on another.
+pub data Link { source: DefinitionId, target: DefinitionId, words: Span }
+
+// `listed_names` has phrases that aren't terms, one on each line.
+pub fn Audit.new(take contract: Contract, listed_names: Str) -> Audit {
+  terms = Glossary(contract)
+  found = mentions.find(contract, terms, Names(contract, listed_names))
+  leads = referrals.find(contract, terms)
+
+  var companions = List.filled(terms.definitions.size, List<DefinitionId>())
+  for id, principal in leads.principal {
+    if principal != id { companions[principal].push(id) }
+  }
+
+  Audit { contract, terms, mentions: found, referrals: leads, companions }
+}
+
+pub fn Audit.definition(self, id: DefinitionId) -> read Definition { @terms.definitions[id] }
+
+pub fn Audit.uses_in(self, span: Span) -> [Use] {
+  all = @mentions.uses
+  all[
+    all.partition_point(use => use.span.start < span.start)..all.partition_point(
+      use => use.span.start < span.end
+    )
+  ]
+}
+
+pub fn Audit.undefined_in(self, span: Span) -> [Unlinked] {
+  all = @mentions.undefined
+  all[
+    all.partition_point(each => each.span.start < span.start)..all.partition_point(
+      each => each.span.start < span.end
+    )
+  ]
+}
+
+// Returns whether each definition is used anywhere but in its own meaning.
+fn used_directly(all: [Definition], uses: [Use]) -> List<Bool> {
+  var is_used = List.filled(all.size, false)
+  for use in uses {
+    if not all[use.definition].meaning.has(use.span.start) { is_used[use.definition] = true }
+  }
+
+  is_used
+}
+
+// A pointer and its target are one meaning, so a use of either counts for both.
+pub fn Audit.unused(self) -> List<DefinitionId> {
+  targets = @referrals.targets
+  principal = @referrals.principal
+  leads = Graph.filled_by(targets.size, (edges, id) => {
+    edges.add_all(targets[id])
+    edges.add(principal[id])
+  })
+
+  is_used = leads.descendants(used_directly(@terms.definitions, @mentions.uses))
+  List.filled_by(targets.size, id => id).filter(id => {
+    is_signpost = @definition(id).form == :pointer and targets[id].any(target => is_used[target])
+    principal[id] == id and not is_used[id] and not is_signpost
+  })
+}
+
+// Returns each set of full definitions that have the same spelling and scope. The first governs.
+pub fn Audit.duplicates(self) -> List<List<DefinitionId>> {
+  var sets = List<List<DefinitionId>>()
+  for id, others in @companions {
+    rivals = others.filter(other => not @definition(other).form.is_partial())
+    if not rivals.is_empty() { sets.push([id] + rivals) }
+  }
+
+  sets
+}
+
+// Returns what a definition can't be understood without.
+fn Audit.links_from(self, source: DefinitionId) -> List<Link> {
+  definition = @definition(source)
+  var links = List<Link>()
+  for use in @uses_in(definition.meaning) {
+    // Neither This Agreement (the "Agreement") nor "Fees" excludes late Fees is a circle.
+    is_renamed = definition.form.is_passing and @definition(use.definition).head == definition.head
+    is_extended = definition.form == :extension
+      and @referrals.principal[use.definition] == @referrals.principal[source]
+    if not is_renamed and not is_extended {
+      links.push(Link { source, target: use.definition, words: use.span })
+    }
+  }
+
+  for target in @referrals.targets[source] {
+    links.push(Link { source, target, words: definition.passage })
+  }
+
+  for target in @companions[source] {
+    if @definition(target).form == :extension {
+      links.push(Link { source, target, words: @definition(target).head })
+    }
+  }
+
+  links
+}
+
+// Returns each group of definitions that depend on each other, as the links between them.
+pub fn Audit.circles(self) -> List<List<Link>> {
+  links = List.filled_by(@terms.definitions.size, id => @links_from(id))
+  group_of = Graph.of_lists(links.map(each => each.map(link => link.target))).cycles()
+
+  var groups = Map<Int, List<Link>>(), seen = Set<(DefinitionId, DefinitionId)>()
+  for id, own_links in links {
+    group = group_of[id] else continue
+    for link in own_links {
+      if group_of[link.target] == group and seen.add((id, link.target)) {
+        groups.get_or_insert(group, []).push(link)
+      }
+    }
+  }
+
+  groups.values()
+}

@@ -1,0 +1,79 @@
+import ./helpers { contract_of }
+
+fn audit_of(text: Str) -> Audit { Audit(contract_of([text]), "") }
+
+// Returns a definition's term and line, as in Fee:2.
+fn Audit.tag(self, id: DefinitionId) -> Text {
+  quote = @contract.quote(@definition(id).term)
+  "{quote.words}:{quote.line}"
+}
+
+fn unused_in(text: Str) -> Text {
+  found = audit_of(text)
+  found.unused().map(id => found.tag(id)).join(" ")
+}
+
+fn circles_in(text: Str) -> Text {
+  found = audit_of(text)
+  found.circles()
+    .map(links => links.map(link => "{found.tag(link.source)}>{found.tag(link.target)}").join(" "))
+    .join("; ")
+}
+
+test "a term is unused unless something outside its own meaning uses it" {
+  expect unused_in(`"Fee" means x. "Tax" means tax on Fees and Tax. "Site" means x. Visit Sites.`)
+    == "Tax:1"
+  expect unused_in("1. Fees\n\"Fees\" means x. See clause 1 (Fees).") == "Fees:2"
+  expect unused_in(`"Service" means x. "Service Credit" means y. Pay Service Credits.`)
+    == "Service:1"
+}
+
+test "a use counts only for the definition that governs it" {
+  expect unused_in("\"Fee\" means x.\nSchedule 1\n\"Fee\" means y. Pay Fees.") == "Fee:1"
+  expect unused_in("\"Fee\" means x. Pay Fees.\nSchedule 1\n\"Fee\" means y.") == "Fee:3"
+}
+
+test "a use counts for a pointer and for its target" {
+  pointer = "\"Fee\" has the meaning in Schedule 1.\n"
+  expect unused_in(pointer + "Pay Fees.\nSchedule 1\n\"Fee\" means y.") == ""
+  expect unused_in(pointer + "Schedule 1\n\"Fee\" means y. Pay Fees.") == ""
+  expect unused_in(pointer + "Schedule 1\n\"Fee\" means y.") == "Fee:1 Fee:3"
+}
+
+test "only full definitions with one scope are duplicates" {
+  found = audit_of(
+    "\"Fee\" means x. \"Fee\" includes y. \"Fees\" means z.\nPay it (the \"Fee\").\nSchedule 1\n\"Fee\" means y."
+  )
+  expect found.duplicates().map(ids => ids.map(id => found.tag(id)).join(" ")) == ["Fee:1 Fee:2"]
+}
+
+test "circles of one, two and three" {
+  expect circles_in(`"Fee" means the Fees due.`) == "Fee:1>Fee:1"
+  expect circles_in(
+    `"Fee" means a Tax or Tax. "Tax" means a Fee at a Site. "Site" means x. "Bill" means a Fee.`
+  ) == "Fee:1>Tax:1 Tax:1>Fee:1"
+  expect circles_in(
+    "\"Fee\" means:\n(a) a Tax.\n\nPay a sum on Sites (the \"Tax\").\n\"Site\" means x. It has a Fee."
+  ) == "Fee:1>Tax:4 Tax:4>Site:5 Site:5>Fee:1"
+}
+
+test "a circle may go through a pointer, an extension or a schedule" {
+  expect circles_in(
+    "\"Fee\" has the meaning in Schedule 1.\nSchedule 1\n\"Fee\" has the meaning in the Agreement."
+  ) == "Fee:1>Fee:3 Fee:3>Fee:1"
+  expect circles_in("\"Fee\" means x.\n\"Fee\" includes Tax.\n\"Tax\" means a Fee.")
+    == "Fee:1>Fee:2 Fee:2>Tax:3 Tax:3>Fee:1"
+}
+
+test "what only looks like a circle" {
+  expect circles_in(
+    each(
+      `"Fee" means x. The Fee is due.`,
+      `This Agreement (the "Agreement") binds us.`,
+      `"Fee" means x. "Fee" excludes late Fees.`,
+      `"Service" means work for a Service Credit. "Service Credit" means a rebate.`,
+      "\"Fee\" means a Tax. \"Tax\" means x.\nSchedule 1\n\"Tax\" means a Fee.",
+      "\"Fee\" means x.\nSchedule 1\n\"Fee\" means the Fee less tax.",
+    )
+  ) == ""
+}
