@@ -38,11 +38,15 @@ fn Glossary.longest(self, text: [Token], at: Int) -> (Span, List<DefinitionId>)?
   (Span { start: at, end: at + size }, found.flat_map(phrase => @by_phrase[phrase]))
 }
 
-// Returns every definition of the same term as this one, in the singular or the plural.
+// Returns every definition of exactly these words, in the singular or the plural.
+pub fn Glossary.definitions_of(self, text: [Token], words: Span) -> List<DefinitionId> {
+  (span, ids) = @longest(text[..words.end], words.start) else return []
+  if span == words { ids.sorted() } else { [] }
+}
+
+// Returns the other definitions of the same term as this one.
 pub fn Glossary.namesakes(self, text: [Token], id: DefinitionId) -> List<DefinitionId> {
-  term = @definitions[id].term
-  (_, ids) = @longest(text[..term.end], term.start) else panic("a term fits its own phrase")
-  ids.filter(other => other != id)
+  @definitions_of(text, @definitions[id].term).filter(other => other != id)
 }
 
 // Whether a definition adds nothing to another of the same term, and so is no definition at all.

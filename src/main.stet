@@ -2,15 +2,24 @@
 import cli
 import io
 import system
+import ./audit { Audit }
+import ./contract { Contract }
+import ./report
 import ./source { Source }
 
-// Audits the defined terms of an agreement and its schedules.
-data Options { files: Files }
+// Audits the defined terms of an agreement. Give the agreement first, and then any schedules that
+// are in files of their own.
+data Options {
+  names: cli.File?,  // a list of names that aren't terms, one on each line
+  command: Command,
+}
 
-// The agreement, and then any schedules that are in files of their own.
+type Command =
+  | report(files: Files)  // list the undefined, unused and circular terms
+
 type Files = List<cli.File> where it.size > 0
 
-Options is cli.Cli { files as "FILE" }
+Options is cli.Cli { command as "COMMAND" }
 
 // Why the command couldn't do its job.
 type Refusal { message: Text }
@@ -33,14 +42,33 @@ fn read_sources(files: Files) -> List<Source> {
   sources
 }
 
+fn read_audit(files: Files, names: cli.File?) -> Audit {
+  listed_names = if names is some(file) { io.read_text(file.path()) } else { "" }
+  Audit(Contract(read_sources(files)), listed_names)
+}
+
+// Returns what to print, and the exit code.
+fn run(options: Options) -> (Text, u8) {
+  match options.command {
+    :report(files) => {
+      found = report.findings(read_audit(files, options.names))
+      (found.text, if found.finding_count > 0 { 1 } else { 0 })
+    }
+  }
+}
+
 fn main() -> u8 {
   options = cli.read<Options>("terms") catch e { return cli.report(e) }
-  _ = read_sources(options.files) catch failure {
+  (output, exit_code) = run(options) catch failure {
     return match failure {
       io.Error(reason) => io.report(2, "terms: {reason}")
       Refusal(refusal) => io.report(2, "terms: {system.unquoted_line(refusal.message)}")
     }
   }
 
-  0
+  io.with_stdout(add => add(output)) catch e {
+    return io.report(3, "terms: the output is incomplete: {e}")
+  }
+
+  exit_code
 }

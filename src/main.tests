@@ -12,10 +12,106 @@ fn refused(message: Str) -> CommandResult {
 test "files that can't be audited are refused" with scenarios {
   with_files([("a", "Text.")], () => {
     write_file("latin", [u8(0x93), 'A', 0x94])
-    expect run_command("a") == CommandResult {}
-    expect run_command("a x") == refused(`"x": no such file or folder`)
-    expect run_command("latin") == refused(`"latin": it isn't UTF-8 text`)
-    expect run_command("a ./a") == refused("./a is given twice")
-    expect run_command("").exit_code == 2
+    expect run_command("report a x") == refused(`"x": no such file or folder`)
+    expect run_command("report latin") == refused(`"latin": it isn't UTF-8 text`)
+    expect run_command("report a ./a") == refused("./a is given twice")
+    expect run_command("report").exit_code == 2
+  })
+}
+
+const agreement: [u8] = embed "../sample/agreement.txt"
+const schedule_1: [u8] = embed "../sample/schedule-1.txt"
+const schedule_2: [u8] = embed "../sample/schedule-2.txt"
+
+// The sample's files are named a, 1 and 2.
+fn with_sample(scene: fn()) {
+  with_files([("a", agreement), ("1", schedule_1), ("2", schedule_2)], scene)
+}
+
+test "the report on the sample" with scenarios {
+  expected = """
+    UNDEFINED
+
+    "Service Levels" is not defined
+      a:27: "Service Levels" in: Failures to meet the Service Levels earn the Customer one Service Credit each.
+
+    "Due Dates" is not defined where it's used
+      a:39: "Due Dates" in: misses two Due Dates; or
+      The definition at a:32 applies only in clause 3.
+
+    "Outage" is not defined where it's used
+      2:6: "Outage" in: … payable for a day that has an Outage.
+      The definition at 1:7 applies only in Schedule 1.
+
+    UNUSED
+
+    "Affiliate" applies throughout, and is never used
+      a:11: "Affiliate" in: "Affiliate" means a company that controls, …
+
+    CIRCULAR
+
+    "Charges" and "Service Credit" depend on each other
+      "Charges" relies on "Service Credit"
+        a:15: "Service Credits" in: … means the Monthly Fee, less any Service Credits.
+      "Service Credit" relies on "Charges"
+        a:21: "Charges" in: … rebate of five per cent of the Charges.
+
+    12 definitions and 23 uses: 3 undefined, 1 unused, 1 circular, 0 duplicated.
+
+    """
+
+  with_sample(() => {
+    expect run_command("report a 1 2") == CommandResult { exit_code: 1, stdout: expected }
+  })
+}
+
+test "a pointer that leads nowhere, a circle of one and a duplicate" with scenarios {
+  text = """
+    1. "Fee" has the meaning in clause 2.
+    2. "Tax" means Tax.
+    3. "Site" means x. Pay Fees and Tax there
+    (the "Site") at Sites.
+    """
+
+  expected = """
+    UNDEFINED
+
+    "Fee" points to clause 2, which doesn't define it
+      a:1: "Fee" in: "Fee" has the meaning in clause 2.
+
+    CIRCULAR
+
+    "Tax" depends on itself
+      "Tax" relies on "Tax"
+        a:2: "Tax" in: "Tax" means Tax.
+
+    DUPLICATED
+
+    "Site" has 2 definitions that apply throughout
+      a:3: "Site" in: "Site" means x.
+      a:4: "Site" in: … Fees and Tax there (the "Site") at Sites.
+
+    4 definitions and 4 uses: 1 undefined, 0 unused, 1 circular, 1 duplicated.
+
+    """
+
+  with_files([("a", text.replace("\n", "\r\n"))], () => {
+    expect run_command("report a") == CommandResult { exit_code: 1, stdout: expected }
+  })
+}
+
+test "a contract with nothing wrong exits with 0" with scenarios {
+  clean = "0 definitions and 0 uses: 0 undefined, 0 unused, 0 circular, 0 duplicated.\n"
+  with_files([("empty", ""), ("a", "Ask Jo Bloggs."), ("names", "Jo Bloggs\n")], () => {
+    expect run_command("report empty") == CommandResult { stdout: clean }
+    expect run_command("report a").exit_code == 1
+    expect run_command("report a --names names") == CommandResult { stdout: clean }
+  })
+}
+
+test "a file's control characters don't reach the terminal" with scenarios {
+  with_files([("a", "Pay \u{1b}[2J any Late\nFee.")], () => {
+    expect run_command("report a").stdout
+      .contains("a:1: \"Late Fee\" in: Pay \u{fffd}[2J any Late Fee.\n")
   })
 }

@@ -55,7 +55,8 @@ pub fn has_form_of_name(text: [Token], run: Span) -> Bool {
   next = text.get(after)
   is_dated = next?.shape == :number and key_at(text, after).size == 4
   is_company = company_endings.has(last)
-    or (next?.shape is some(:capital | :upper) and company_endings.has(key_at(text, after)))
+    or (company_endings.has(key_at(text, after))
+      and (next?.shape != :lower or key_at(text, after) != "limited"))
   is_law = law_endings.has(last) and (is_dated or (last == "act" and run.size() > 1))
   is_person = honorifics.has(text[run.start].key) or honorifics.has(key_at(text, before))
   is_company or is_law or is_person or (run.size() > 1 and address_endings.has(last))

@@ -17,6 +17,7 @@ test "companies, addresses, laws and people" {
   expect is_name(
     each(
       "x Acme Ltd",
+      "x Acme Foods plc",
       "x Acme Tools, Inc.",
       "x High Street",
       "x Bribery Act",

@@ -11,6 +11,9 @@ pub data Paragraph { start: Int, label: Label?, heading: Span, body: Span }
 const max_title_words = 12
 const max_caption_words = 8
 
+// A line of this many bytes has probably been wrapped at the margin.
+const full_line_bytes = 60
+
 fn lines_of(tokens: [Token], start: Int) -> List<Span> {
   var lines = List<Span>()
   for at in start..tokens.size {
@@ -72,6 +75,12 @@ fn runs_on(tokens: [Token], line: Span) -> Bool {
   }
 
   if next.is_lower_word() { return labels.read_label(tokens, line.end) is none }
+  if last.end - tokens[line.start].start >= full_line_bytes
+      and not english.common_words.has(next.key)
+      and labels.noun_of(next.key) is none {
+    return true
+  }
+
   if last.is_lower_word() and english.minor_words.has(last.key) { return true }
   last.shape == :upper
     and next.shape == :upper

@@ -37,6 +37,8 @@ test "statements and the entries of a list aren't headings" {
   expect layout("It gives:\n(a) Reports\n(b) Service Credits") == "it a:reports b:service"
   expect layout("1.1 The Supplier:\n(a) pays") == "1.1:the a:pays"
   expect layout("1.1 The Supplier: (a) pays") == "1.1:the"
+  expect layout("1.1 The Supplier and the Customer Representatives and the Service\nManager meet.")
+    == "1.1:the"
   expect layout("| Service Credit | Fee |") == "|"
   expect layout("IN NO EVENT DOES THE\nSUPPLIER PAY.") == "in"
 }

@@ -166,8 +166,9 @@ pub fn assign(contract: Contract, edit all: List<Definition>) {
     while next < all.size and all[next].term.start < sentence.span.end { next += 1 }
 
     while lead_ins.last() is some(last) and last.end <= sentence.span.start { _ = lead_ins.pop() }
-    statement = all[first..next].first_where(definition => not definition.form.is_passing)
-    if read_lead_in(contract, sentence, statement?.head.start else sentence.span.end)
+    statements =
+      all[first..next].filter_map(each => if each.form.is_passing { none } else { each.head.start })
+    if read_lead_in(contract, sentence, statements.first() else sentence.span.end)
         is some(lead_in) {
       lead_ins.push(lead_in)
     }

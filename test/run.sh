@@ -18,7 +18,7 @@ expect_text() {
   grep -qF -- "$2" "$1" || { echo "expected '$2' in $1, but got: $(cat "$1")"; exit 1; }
 }
 
-expect_exit 2 "$PROGRAM" missing
+expect_exit 2 "$PROGRAM" report missing
 expect_text err 'no such file or folder'
 
 expect_exit 0 "$PROGRAM" --help
