@@ -4,6 +4,7 @@ import io
 import system
 import ./audit { Audit }
 import ./contract { Contract }
+import ./listing
 import ./report
 import ./source { Source }
 
@@ -16,6 +17,7 @@ data Options {
 
 type Command =
   | report(files: Files)  // list the undefined, unused and circular terms
+  | list(files: Files)    // list each definition with its uses
 
 type Files = List<cli.File> where it.size > 0
 
@@ -54,6 +56,7 @@ fn run(options: Options) -> (Text, u8) {
       found = report.findings(read_audit(files, options.names))
       (found.text, if found.finding_count > 0 { 1 } else { 0 })
     }
+    :list(files) => (listing.definitions_with_uses(read_audit(files, options.names)), 0)
   }
 }
 

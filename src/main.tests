@@ -115,3 +115,25 @@ test "a file's control characters don't reach the terminal" with scenarios {
       .contains("a:1: \"Late Fee\" in: Pay \u{fffd}[2J any Late Fee.\n")
   })
 }
+
+test "the list links each use to its definition" with scenarios {
+  expected = """
+    "Fee", defined at a:1, applies throughout
+      a:2: "Fees" in: Pay the Fees.
+
+    "Tax", defined at a:3, applies throughout
+
+    "Fee", defined at b:2, applies in Annex A
+      b:3: "Fee's" in: The Fee's size is fixed.
+
+    """
+
+  files: [(Str, [u8])] = [
+    ("a", "\"Fee\" means x.\nPay the Fees.\n\"Tax\" means y."),
+    ("b", "Annex A\n\"Fee\" means z.\nThe Fee's size is fixed."),
+  ]
+
+  with_files(files, () => {
+    expect run_command("list a b") == CommandResult { stdout: expected }
+  })
+}
