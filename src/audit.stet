@@ -135,3 +135,20 @@ pub fn Audit.circles(self) -> List<List<Link>> {
 
   groups.values()
 }
+
+// Returns every definition that a reader of these words needs, with those that they use first.
+pub fn Audit.relied_on(self, span: Span) -> List<DefinitionId> {
+  needs = Graph.filled_by(@terms.definitions.size, (edges, id) => {
+    edges.add_all(@uses_in(@definition(id).passage).map(use => use.definition))
+    edges.add_all(@referrals.targets[id])
+    edges.add_all(@companions[id])
+    edges.add(@referrals.principal[id])
+  })
+
+  var starts = @uses_in(span).map(use => use.definition)
+  for id, definition in @terms.definitions {
+    if span.has(definition.term.start) { starts.extend(@referrals.targets[id]) }
+  }
+
+  needs.reachable(starts).map(id => Int(id))
+}

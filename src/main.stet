@@ -3,13 +3,14 @@ import cli
 import io
 import system
 import ./audit { Audit }
+import ./clause
 import ./contract { Contract }
 import ./listing
 import ./report
 import ./source { Source }
 
 // Audits the defined terms of an agreement. Give the agreement first, and then any schedules that
-// are in files of their own.
+// are in files of their own. A CLAUSE is written as 4.2, "Schedule 1, clause 2" or FILE:LINE.
 data Options {
   names: cli.File?,  // a list of names that aren't terms, one on each line
   command: Command,
@@ -18,6 +19,8 @@ data Options {
 type Command =
   | report(files: Files)  // list the undefined, unused and circular terms
   | list(files: Files)    // list each definition with its uses
+  // print a clause with the definitions that it relies on
+  | show(clause: Text, files: Files)
 
 type Files = List<cli.File> where it.size > 0
 
@@ -57,6 +60,11 @@ fn run(options: Options) -> (Text, u8) {
       (found.text, if found.finding_count > 0 { 1 } else { 0 })
     }
     :list(files) => (listing.definitions_with_uses(read_audit(files, options.names)), 0)
+    :show(wanted, files) => {
+      found = read_audit(files, options.names)
+      place = clause.find(found.contract, wanted) catch e { fail Refusal { message: e.message() } }
+      (clause.show(found, place), 0)
+    }
   }
 }
 

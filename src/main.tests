@@ -137,3 +137,32 @@ test "the list links each use to its definition" with scenarios {
     expect run_command("list a b") == CommandResult { stdout: expected }
   })
 }
+
+test "a clause is shown with the definitions that govern there" with scenarios {
+  expected = """
+    Schedule 2, clause 2, at 2:6
+        6 | 2. Nothing is payable for a day that has an Outage.
+
+    UNDEFINED
+
+    "Outage" is not defined where it's used
+      2:6: "Outage" in: … payable for a day that has an Outage.
+      The definition at 1:7 applies only in Schedule 1.
+
+    It relies on 0 definitions.
+
+    """
+
+  with_sample(() => {
+    expect run_command("show 'Schedule 2, clause 2' a 1 2") == CommandResult { stdout: expected }
+
+    shown = run_command("show 3.2 a 1 2").stdout
+    expect shown.contains(
+      "\"Business Day\", defined at a:13, applies throughout\n   13 | \"Business Day\" means a day on which"
+    )
+    expect shown.contains("\"Charges\" and \"Service Credit\" depend on each other\n")
+    expect shown.ends_with("It relies on 6 definitions.\n")
+
+    expect run_command("show 9 a 1 2") == refused(`there's no clause "9" in these files`)
+  })
+}

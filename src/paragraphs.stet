@@ -88,6 +88,12 @@ fn runs_on(tokens: [Token], line: Span) -> Bool {
     and tokens.get(line.end + 1)?.shape is not some(:lower | :capital)
 }
 
+// Whether the next line is in this clause. If it isn't, "7. Pay the Fees." is all the clause says.
+fn has_text_below(tokens: [Token], clause: Label, line: Span) -> Bool {
+  next = labels.read_label(tokens, line.end) else return line.end < tokens.size
+  next.unit == :item or next.id.starts_with("{clause.id}.")
+}
+
 type Reader {
   tokens: [Token],
   paragraphs: List<Paragraph> = [],
@@ -173,8 +179,12 @@ fn Reader.heading_end(self, line: Span, label: Label?, rest: Span) -> Int {
     return rest.start
   }
 
-  is_heading = if is_clause {
-    is_title(words) or is_caption(words)
+  is_heading = if label is some(clause) and is_clause {
+    if last.key == "." {
+      is_title(words) and has_text_below(@tokens, clause, line)
+    } else {
+      is_title(words) or is_caption(words)
+    }
   } else {
     label is none and is_title(words) and last.key != "."
   }

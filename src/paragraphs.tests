@@ -39,6 +39,7 @@ test "statements and the entries of a list aren't headings" {
   expect layout("1.1 The Supplier: (a) pays") == "1.1:the"
   expect layout("1.1 The Supplier and the Customer Representatives and the Service\nManager meet.")
     == "1.1:the"
+  expect layout("1. Fees.\n1.1 Pay the Fees.\n1.2 Pay the Tax.") == "1:[Fees.] 1.1:pay 1.2:pay"
   expect layout("| Service Credit | Fee |") == "|"
   expect layout("IN NO EVENT DOES THE\nSUPPLIER PAY.") == "in"
 }

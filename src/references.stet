@@ -182,23 +182,26 @@ fn parts_of(contract: Contract, target: Target, here: PartId, areas: [PartId]) -
   }
 }
 
-// Returns the places that a reference leads to, if it's made in this paragraph. A clause's number
-// is looked up in the paragraph's own schedule first, and then in the agreement.
-pub fn Reference.resolve(self, contract: Contract, paragraph: Span) -> List<Place> {
-  here = contract.part_at(paragraph.start)
+// Returns the places that a reference leads to, if it's made in the part `here`. A clause's number
+// is looked up in the same schedule first, and then in the agreement.
+pub fn Reference.places_from(self, contract: Contract, here: PartId) -> List<Place> {
   var areas = contract.outline.enclosing(here) + [outline.whole_contract]
   for outer in reverse @path[1..] { areas = parts_of(contract, outer, here, areas) }
 
-  target = @path[0]
-  if target is :numbered(_, ranges) {
+  if @path[0] is :numbered(_, ranges) {
     return ranges.flat_map(range => range_places(contract, range, areas))
   }
 
-  // Where there's no numbered clause, "this clause" is the paragraph.
-  parts = parts_of(contract, target, here, areas)
-  if parts.is_empty() {
+  parts_of(contract, @path[0], here, areas).map(id => place_of(contract, id))
+}
+
+// As `places_from`, in a paragraph. If that's in no numbered clause, "this clause" is the
+// paragraph.
+pub fn Reference.resolve(self, contract: Contract, paragraph: Span) -> List<Place> {
+  places = @places_from(contract, contract.part_at(paragraph.start))
+  if places.is_empty() and @path[0] is :this(_) | :this_definition {
     return [Place { name: "its own paragraph", span: paragraph }]
   }
 
-  parts.map(id => place_of(contract, id))
+  places
 }

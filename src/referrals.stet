@@ -47,7 +47,7 @@ fn pointer_reference(contract: Contract, meaning: Span) -> Reference? {
 
 // A schedule's "clause 5" may be its own, or the agreement's.
 fn readings(contract: Contract, reference: Reference, passage: Span) -> List<List<Place>> {
-  [reference.resolve(contract, passage), reference.resolve(contract, Span { start: 0, end: 0 })]
+  [reference.resolve(contract, passage), reference.places_from(contract, outline.whole_contract)]
 }
 
 fn defined_in(

@@ -1,0 +1,69 @@
+import ./helpers { contract_of }
+
+const agreement = "It opens\nhere.\n\n1. Fees\n1.1 Pay:\n(a) now.\n2. Law\nIt applies."
+const schedule = "Schedule A\nPart 1\n1. It is.\nPart 2\n1. It is."
+
+fn found(wanted: Str) -> Text {
+  read = contract_of([agreement, schedule])
+  place = find(read, wanted) catch e { return e.message() }
+  citations.words(read, place.span)
+}
+
+test "a clause is found by its name or its line" {
+  expect found(each("1", "1.", "clause 1", "Section 1", "a:4")) == "1. Fees 1.1 Pay: (a) now."
+  expect found(each("1.1(a)", "a:6")) == "(a) now."
+  expect found("a:2") == "It opens here."
+  expect found(each("schedule a, part 2, clause 1", "paragraph 1 of Part 2 of Schedule A", "b:5"))
+    == "1. It is."
+}
+
+test "a name has to fit exactly one clause" {
+  wanted = each(
+    "3",
+    "1 x",
+    "",
+    "a:3",
+    "a:99",
+    "a:-1",
+    "c:1",
+    "clauses 2 to 1",
+    "the agreement",
+    "this clause",
+  )
+  expect found(wanted) == "there's no clause \"{wanted}\" in these files"
+  expect found("Schedule A, clause 1")
+    == `"Schedule A, clause 1" could be any of these, so give one in its place: b:3, b:5`
+}
+
+fn lines_relied_on(text: Str, wanted: Str) -> List<Int> {
+  audited = Audit(contract_of([text]), "")
+  audited.relied_on(find(audited.contract, wanted).span)
+    .map(id => audited.contract.quote(audited.definition(id).term).line)
+}
+
+test "a definition's own words are read in its own scope" {
+  text = """
+    "Fee" means a sum for each Day.
+    "Day" means a weekday.
+    Schedule 1
+    1. "Day" means any day.
+    2. Pay the Fee.
+    """
+
+  expect lines_relied_on(text, "Schedule 1, clause 2") == [1, 2]
+}
+
+test "pointers, extensions and rival definitions are all shown" {
+  text = """
+    1. Pay the Fee.
+    2. "Fee" has the meaning in Schedule 1.
+    3. "Tax" means x.
+    4. "Tax" includes duty.
+    5. "Tax" means y.
+    Schedule 1
+    "Fee" means a sum with Tax.
+    """
+
+  expect lines_relied_on(text, "1") == [2, 7, 3, 4, 5]
+  expect lines_relied_on(text, "2") == [7, 3, 4, 5]
+}
