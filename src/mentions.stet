@@ -85,7 +85,9 @@ fn Collector.add_doubtful(edit self, pieces: [Piece]) {
 // that defines one, by where it opens.
 fn without_names(text: [Token], run: Run, named: Map<Int, Span>) -> List<Run> {
   span = span_of(run.pieces)
-  is_named = named.get(span.end) is some(term) and names.is_full_name(text, span, term)
+  is_named = span.end < text.size
+    and named.get(span.end) is some(term)
+    and names.is_full_name(text, span, term)
   if not are_all_terms(run.pieces) and (is_named or names.has_form_of_name(text, span)) {
     return []
   }

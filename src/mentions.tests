@@ -57,3 +57,7 @@ test "a local term is undefined outside its scope, unless it's an ordinary word"
     "Uptime is high. Load the site.\nSchedule 1\n\"Uptime\" means x. \"load\" means x."
   ) == "Uptime?0"
 }
+
+test "a parenthesis in the next paragraph names nothing in this one" {
+  expect mentioned("Pay the Tax\n\n(the \"Cap\")") == "Tax?0"
+}

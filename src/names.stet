@@ -81,9 +81,10 @@ pub fn is_full_name(text: [Token], run: Span, term: Span) -> Bool {
   short = text[term.start..term.end]
   is_acronym =
     short[0].shape == :upper and short[0].key.first_chars(1) == words[0].key.first_chars(1)
-  is_shortened = short.all(part => words.any(word => word.key == part.key))
-  is_acronym
-    or is_shortened
-    or (not english.determiners.has(key_at(text, run.start - 1))
-      and not words[words.size - 1].key.ends_with("s"))
+  last = words[words.size - 1].key
+  if is_acronym or last == short[short.size - 1].key { return true }
+
+  // Any other phrase with "the", or in the plural, is more likely a term that nobody defined.
+  if english.determiners.has(key_at(text, run.start - 1)) { return false }
+  not last.ends_with("s") or short[0].key == words[0].key
 }

@@ -43,5 +43,9 @@ test "the full name before a parenthesis" {
     run,
     term,
   )
-  expect not is_full_name(scan(each("the Late Sum Interest", "on Late Sums Interest")), run, term)
+  expect not is_full_name(
+    scan(each("the Late Sum Interest", "on Late Sums Interest", "the Service Credit Service")),
+    run,
+    term,
+  )
 }

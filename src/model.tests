@@ -1,0 +1,240 @@
+// Compares the audit of a generated contract with a slow model, which knows what each line was
+// meant to say and reads no text.
+import ./audit { Audit }
+import ./citations
+import ./clause
+import ./helpers { contract_of }
+import ./listing
+import ./report
+
+table Term | singular: Str      | plural: Str {
+  service  | "Service"          | "Services"
+  credit   | "Service Credit"   | "Service Credits"
+  party    | "Party"            | "Parties"
+  event    | "Event of Default" | "Events of Default"
+}
+
+type Inflection = singular | plural | possessive
+data Mention { term: Term, inflection: Inflection }
+type Wording = means | local | parenthesis
+
+type Step = define(Term, Wording, Mentions) | say(Mentions) | next_clause | next_schedule
+
+// The model is slow, so these are short. test/large.py tries a long contract.
+type Mentions = List<Mention> where it.size <= 4
+type Steps = List<Step> where it.size <= 24
+
+// A numbered line of the contract. Schedule 0 is the agreement.
+data Line {
+  number: Int,
+  schedule: Int,
+  clause: Int,
+  defines: Term?,
+  wording: Wording,
+  mentions: List<Mention>,
+}
+
+fn Mention.text(self) -> Text {
+  match @inflection {
+    :singular => @term.singular
+    :plural => @term.plural
+    :possessive => "{@term.singular}'s"
+  }
+}
+
+fn sentence(line: Line) -> Text {
+  things = (["some work"] + line.mentions.map(mention => "the {mention.text()}")).join(", ")
+  term = line.defines else return "Payment is for {things}."
+  match line.wording {
+    :means => "\"{term.singular}\" means {things}."
+    :local => "In this clause, “{term.singular}” shall mean {things}."
+    :parenthesis => "Somebody shall do {things} (the \"{term.singular}\")."
+  }
+}
+
+fn write(steps: [Step]) -> (Text, List<Line>) {
+  var rows: List<Text> = ["It is agreed."], lines = List<Line>(), schedule = 0, top = 1, sub = 0
+  for step in steps {
+    var line = Line {
+      number: rows.size + 1,
+      schedule,
+      clause: top,
+      defines: none,
+      wording: :means,
+      mentions: [],
+    }
+
+    match step {
+      :next_clause => {
+        top += 1
+        sub = 0
+        continue
+      }
+      :next_schedule => {
+        schedule += 1
+        top = 1
+        sub = 0
+        rows.extend(["Schedule {schedule}", "It is attached."])
+        continue
+      }
+      :say(mentions) => line.mentions = mentions
+      :define(term, wording, mentions) => line = Line { ..line, defines: term, wording, mentions }
+    }
+
+    sub += 1
+    rows.push("{top}.{sub} {sentence(line)}")
+    lines.push(line)
+  }
+
+  (rows.join("\n"), lines)
+}
+
+fn Line.width(self) -> Int {
+  if @wording == :local { 0 } else if @schedule > 0 { 1 } else { 2 }
+}
+
+fn Line.covers(self, other: Line) -> Bool {
+  @width() == 2 or (@schedule == other.schedule and (@width() == 1 or @clause == other.clause))
+}
+
+// Returns the line of the definition that a term has on this line.
+fn meaning(lines: [Line], term: Term, here: Line) -> Int? {
+  applying = lines.filter(line => line.defines == term and line.covers(here))
+  applying.min_by(line => (line.number == here.number, line.width(), line.number))?.number
+}
+
+fn meanings(lines: [Line], here: Line) -> List<Int> {
+  here.mentions.filter_map(mention => meaning(lines, mention.term, here))
+}
+
+// Returns the lines that define the same term for the same scope as this one, with this one.
+fn rivals(lines: [Line], line: Line) -> List<Int> {
+  lines
+    .filter(
+      other => other.defines == line.defines
+        and other.width() == line.width()
+        and other.covers(line)
+    )
+    .map(other => other.number)
+}
+
+fn closure(lines: [Line], starts: [Int], next: fn(Line) -> List<Int>) -> List<Int> {
+  var reached = Set.of(starts)
+  for _ in lines {
+    for line in lines {
+      if reached.has(line.number) { reached.extend(next(line)) }
+    }
+  }
+
+  reached.keys().sorted()
+}
+
+// A parenthesis that repeats its own term only renames it.
+fn dependencies(lines: [Line], line: Line) -> List<Int> {
+  meanings(lines, line).filter(number => number != line.number or line.wording != :parenthesis)
+}
+
+test "the audit agrees with the model" (steps: Steps) {
+  (text, lines) = write(steps)
+  defining = lines.filter(line => line.defines is not none)
+  contract = contract_of([text])
+  found = Audit(contract, "")
+  line_of = found.terms.definitions.map(definition => contract.quote(definition.term).line)
+  expect line_of == defining.map(line => line.number)
+
+  var uses = List<(Int, Text, Int)>(), undefined = List<(Int, Text)>()
+  for line in lines {
+    for mention in line.mentions {
+      if meaning(lines, mention.term, line) is some(number) {
+        uses.push((line.number, mention.text(), number))
+      } else {
+        undefined.push((line.number, mention.text()))
+      }
+    }
+  }
+
+  expect uses == found.mentions.uses.map(
+    use => (
+      contract.quote(use.span).line,
+      citations.words(contract, use.span),
+      line_of[use.definition],
+    )
+  )
+  expect undefined == found.mentions.undefined.map(
+    each => (contract.quote(each.span).line, citations.words(contract, each.span))
+  )
+
+  unused = defining.filter(line => {
+    same = rivals(lines, line)
+    same[0] == line.number
+      and not uses.any(((number, _, target)) => number != target and same.has(target))
+  })
+
+  expect found.unused().map(id => line_of[id]) == unused.map(line => line.number)
+
+  circular = defining.filter(
+    line => closure(lines, dependencies(lines, line), each => dependencies(lines, each))
+      .has(line.number)
+  )
+  var members = found.circles().flat_map(links => links.map(link => line_of[link.source])).sorted()
+  members.dedup()
+  expect members == circular.map(line => line.number)
+
+  for line in lines {
+    relied_on = found.relied_on(clause.find(contract, "a:{line.number}").span)
+    expect relied_on.map(id => line_of[id]).sorted()
+      == closure(lines, meanings(lines, line), each => meanings(lines, each) + rivals(lines, each))
+  }
+}
+
+// Pieces of a contract, which make nonsense in a random order.
+const fragments: List<Text> = """
+  "Fee"|"Fee Cap"|"|'|(|)|(a)|(i)|1.|1.1|2.|.|,|;|:|-|#|*|’s|Fee|Fees|Cap|FEE CAP|The|the|of|
+  or|Acme Ltd|means|includes|is|has the meaning in|In this clause|for the purposes of|
+  clause 1|clauses 2 to 1|Schedule 1|Schedules 1 to 2|Schedule 2|Annex A|Contents|together|
+  referred to as|(the "Cap")|(Fee)|shall|é
+  """.split('|')
+  .map(piece => "{piece.trim()}")
+
+table Spacing | text: Str {
+  space       | " "
+  nothing     | ""
+  line        | "\n"
+  paragraph   | "\n\n"
+}
+
+test "any text can be audited, and each finding's words are on its line" (
+  files: [List<(u8, Spacing)>; 3],
+) {
+  texts = files.map(
+    pieces => pieces
+      .map(((index, spacing)) => fragments[Int(index) % fragments.size] + spacing.text)
+      .join("")
+  )
+  contract = contract_of([texts[0], texts[1], texts[2]])
+  found = Audit(contract, "")
+  _ = listing.definitions_with_uses(found)
+
+  for row in report.findings(found).text.lines() {
+    (place, some(rest)) = row.trim().cut_text(": ") else continue
+    (name, some(digits)) = place.cut(':') else continue
+    file = ["a", "b", "c"].find(name) else continue
+    line = digits.to_int() else panic("a location has a line")
+    words = if rest.cut_text("\" in: ") is (quoted, some(_)) {
+      quoted.trim_prefix("\"")
+    } else {
+      rest
+    }
+
+    from_line = texts[file].lines()[line - 1..]
+    expect from_line[0].contains(words.cut(' ').0)
+    expect citations.one_line(from_line.join(" ")).contains(words)
+  }
+
+  for file in contract.files {
+    for paragraph in file.paragraphs {
+      line = file.source.line_at(contract.tokens[paragraph.start].start)
+      _ = clause.show(found, clause.find(contract, "{file.source.name}:{line}"))
+    }
+  }
+}

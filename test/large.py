@@ -1,0 +1,47 @@
+#!/usr/bin/env python3
+# Runs each command on a contract far larger than a real one: a chain of 5,000 definitions that
+# closes into a circle, 20,000 clauses, and 200 schedules that redefine a term.
+import os
+import subprocess
+
+TERMS, CLAUSES, SCHEDULES = 5000, 20000, 200
+
+
+def term(number):
+    letters = "".join(chr(ord("a") + int(digit)) for digit in f"{number % TERMS:04}")
+    return f"Service Z{letters}"
+
+
+def run(*arguments):
+    done = subprocess.run([os.environ["PROGRAM"], *arguments, *files], capture_output=True, text=True)
+    assert done.stderr == "", done.stderr
+    return done.returncode, done.stdout
+
+
+lines = ["1. Definitions", '"Fee" means money.', '"Spare" means nothing.']
+lines += [f'"{term(n)}" means more than a {term(n + 1)}.' for n in range(TERMS)]
+for n in range(CLAUSES):
+    lines.append(f"{n // 100 + 2}.{n % 100 + 1} Payment of the Fees for each {term(n)} is due on time,")
+    lines.append("and in full, without any deduction or withholding that the law does not call for.")
+lines.append("Nobody defined the Last Word.")
+
+files = ["agreement.txt"] + [f"schedule-{n}.txt" for n in range(1, SCHEDULES + 1)]
+with open(files[0], "w") as agreement:
+    agreement.write("\n".join(lines))
+for n, name in enumerate(files[1:], start=1):
+    with open(name, "w") as schedule:
+        schedule.write(f'Schedule {n}\n1. "Fee" means other money.\n2. All Fees are due.\n')
+
+definitions, uses = TERMS + 2 + SCHEDULES, TERMS + 2 * CLAUSES + SCHEDULES
+code, report = run("report")
+assert code == 1
+assert report.endswith(
+    f"{definitions:,} definitions and {uses:,} uses: 1 undefined, 1 unused, 1 circular, 0 duplicated.\n"
+), report[-200:]
+assert f'agreement.txt:{len(lines)}: "Last Word"' in report
+
+code, listing = run("list")
+assert code == 0 and listing.count("\n  ") == uses
+
+code, shown = run("show", "2.1")
+assert code == 0 and shown.endswith(f"It relies on {TERMS + 1:,} definitions.\n"), shown[-200:]
