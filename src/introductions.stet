@@ -52,7 +52,7 @@ const verb_phrases: List<(Text, Form)> = [
   ("be", :loose),
 ]
 
-const alias_links = english.word_set(", / ( ) or and the a an")
+const alias_links = english.word_set(", / ( ) or and the a an together collectively")
 
 const naming_words =
   english.word_set("called hereinafter hereafter each together collectively individually jointly")

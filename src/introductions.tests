@@ -31,6 +31,8 @@ test "a term in quotation marks, with its verb" {
 
 test "several names for one meaning" {
   expect introduced(`"Fees" or "Charges" means x`) == "stated Fees/Charges"
+  expect introduced(`We are each a "Party" and collectively the "Parties"`)
+    == "passing Party/Parties"
   expect introduced(`"You" (or "Your") means x`) == "stated You/Your"
   expect introduced(`us (each a "Party," and together, the "Parties")`) == "passing Party/Parties"
 }

@@ -37,9 +37,18 @@ pub fn is_roman(id: Str) -> Bool {
   id.size > 0 and id.bytes.all(byte => byte is 'i' | 'v' | 'x')
 }
 
+const number_words: List<Text> =
+  "one two three four five six seven eight nine ten eleven twelve".words().map(word => "{word}")
+
 // Reads the 7.2 of "clause 7.2", the IV of "Article IV" or the A-1 of "Exhibit A-1".
 pub fn read_id(tokens: [Token], at: Int, noun: Noun?) -> Label? {
   token = try tokens.get(at)
+  if noun is some(named)
+      and token.is_capitalized()
+      and number_words.find(token.key) is some(index) {
+    return Label { unit: named.unit, noun, id: "{index + 1}", end: at + 1 }
+  }
+
   is_letters = token.is_capitalized() and (token.key.size == 1 or is_roman(token.key))
   if token.shape != :number and not (is_letters and noun is not none) { return none }
 

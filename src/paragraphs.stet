@@ -196,8 +196,16 @@ fn Reader.heading_end(self, line: Span, label: Label?, rest: Span) -> Int {
 fn Reader.begins_paragraph(self, line: Span) -> Bool {
   first = @tokens[line.start]
   if not @is_open or first.key is "#" | "|" { return true }
-  if is_finished(@tokens, line.start) {
-    return first.gap == :blank_line or first.kind == :open_quote
+  if is_finished(@tokens, line.start) and (first.gap == :blank_line or first.kind == :open_quote) {
+    return true
+  }
+
+  // Each field of a form, such as "Name: Jo Bloggs", is on a line of its own.
+  follows_field = key_at(@tokens, @paragraphs[@paragraphs.size - 1].start + 1) == ":"
+  if key_at(@tokens, line.start + 1) == ":"
+      and first.is_capitalized()
+      and (follows_field or is_finished(@tokens, line.start)) {
+    return true
   }
 
   // A page break may leave a blank line in the middle of a sentence.

@@ -60,3 +60,8 @@ test "a label may be alone on its line, and a page may break a sentence" {
 test "a definition on a line of its own is a paragraph" {
   expect layout("In this Schedule:\n\"A\" means x;\n\"B\" means the\n\"C\".") == "in \" \""
 }
+
+test "the fields of a signature block are headings" {
+  expect layout("ACME, INC.\nBy: ____\nName: Jo Bloggs\nTitle: Chief Executive")
+    == "acme [By:] [Name: Jo Bloggs] [Title: Chief Executive]"
+}
