@@ -56,6 +56,14 @@ pub fn Audit.undefined_in(self, span: Span) -> [Unlinked] {
 
 // Returns whether each definition is used anywhere but in its own meaning.
 fn used_directly(all: [Definition], uses: [Use]) -> List<Bool> {
+  claim result.size == all.size
+  claim every id in 0..all.size {
+    result[id] == uses.any(
+      use => use.definition == id
+        and not all[id].meaning.start <= use.span.start < all[id].meaning.end
+    )
+  }
+
   var is_used = List.filled(all.size, false)
   for use in uses {
     if not all[use.definition].meaning.has(use.span.start) { is_used[use.definition] = true }

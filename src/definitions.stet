@@ -34,13 +34,16 @@ pub fn Definition.applies_at(self, at: Int) -> Bool { @scope.any(place => place.
 // Returns the size of the narrowest place in the scope that has this position.
 pub fn Definition.reach(self, at: Int) -> Int {
   require @applies_at(at)
-
-  var narrowest = Int.max_value()
-  for place in @scope {
-    if place.span.has(at) { narrowest = min(narrowest, place.span.size()) }
+  claim every place in @scope {
+    if place.span.start <= at < place.span.end { result <= place.span.end - place.span.start }
   }
 
-  narrowest
+  claim any place in @scope {
+    place.span.start <= at < place.span.end and result == place.span.end - place.span.start
+  }
+
+  sizes = @scope.filter(place => place.span.has(at)).map(place => place.span.size())
+  sizes.min() else panic("the definition applies here")
 }
 
 // An introduction, with the position of its sentence, and where its passage starts.

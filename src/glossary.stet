@@ -98,6 +98,10 @@ fn rank(definition: Definition, at: Int, is_exact: Bool) -> (Bool, Int, Bool, Bo
   )
 }
 
+spec fn is_in_scope(definition: Definition, at: Int) -> Bool {
+  any place in definition.scope { place.span.start <= at < place.span.end }
+}
+
 // Returns the candidate that gives a phrase its meaning at `at`.
 fn governing(
   all: [Definition],
@@ -105,6 +109,23 @@ fn governing(
   at: Int,
   use: [Token],
 ) -> DefinitionId? {
+  // A definition never applies outside its own schedule or clause.
+  claim if result is some(id) { candidates.has(id) and is_in_scope(all[id], at) }
+
+  // A term is never called undefined where one of its definitions applies.
+  claim if result is none {
+    every id in candidates { not is_in_scope(all[id], at) }
+  }
+
+  // A wider definition never beats a narrower one, except inside the narrower one's own meaning.
+  claim if result is some(id) {
+    every other in candidates {
+      if is_in_scope(all[other], at) and not all[other].meaning.has(at) {
+        all[id].reach(at) <= all[other].reach(at)
+      }
+    }
+  }
+
   candidates
     .filter(id => all[id].applies_at(at))
     .min_by(id => rank(all[id], at, all[id].is_spelled_as(use)))
@@ -112,6 +133,17 @@ fn governing(
 
 // Looks up the words at `at`. `text` is the contract's tokens, as far as the phrase may reach.
 pub fn Glossary.look_up(self, text: [Token], at: Int) -> Match? {
+  claim if result is some(found) and found.definition is some(id) {
+    is_in_scope(@definitions[id], at)
+  }
+
+  // The words that are linked are never fewer than those of a defined phrase that fits.
+  claim every phrase in @book.phrases {
+    if phrase.begins(text[at..]) {
+      result is some(found) and found.span.start == at and found.span.end >= at + phrase.size()
+    }
+  }
+
   (span, candidates) = try @longest(text, at)
   definition = governing(@definitions, candidates, at, text[at..span.end])
   Match { span, definition, candidates }
