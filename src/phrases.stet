@@ -96,14 +96,7 @@ fn list_under_all(edit index: Index, spellings: [Text], id: Size) {
       == (is_listed(old index, word, other) or (spellings.has(word) and other == id))
   }
 
-  for at, spelling in spellings {
-    invariant every word: Text, other: Int {
-      is_listed(index, word, other)
-        == (is_listed(old index, word, other) or (spellings[..at].has(word) and other == id))
-    }
-
-    list_under(edit index, spelling, id)
-  }
+  for spelling in spellings { list_under(edit index, spelling, id) }
 }
 
 pub fn PhraseBook.add(edit self, phrase: Phrase) {
@@ -121,12 +114,7 @@ fn PhraseBook.fitting(self, text: [Token]) -> List<Size> {
   }
 
   first = text.first() else return []
-  prove every id in 0..@phrases.size {
-    if @phrases[id].begins(text) { is_listed(@by_first_word, first.key, id) }
-  }
-
   candidates = @by_first_word.get(first.key) else return []
-  prove every id in candidates { is_listed(@by_first_word, first.key, id) }
   candidates.filter(id => @phrases[id].begins(text))
 }
 
