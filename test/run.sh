@@ -18,6 +18,14 @@ expect_text() {
   grep -qF -- "$2" "$1" || { echo "expected '$2' in $1, but got: $(cat "$1")"; exit 1; }
 }
 
+printf '"Fee" means money.\nPay the Fees to Jo Bloggs now.\n' > agreement
+expect_exit 1 "$PROGRAM" report agreement
+expect_text out 'agreement:2: "Jo Bloggs" in: Pay the Fees to Jo Bloggs now.'
+
+echo 'Jo Bloggs' > names
+expect_exit 0 "$PROGRAM" report --names names agreement
+expect_text out '1 definition and 1 use: 0 undefined'
+
 expect_exit 2 "$PROGRAM" report missing
 expect_text err 'no such file or folder'
 
