@@ -1,7 +1,17 @@
 # Notes
 
 ## Open questions about the spec
-None yet.
+- If Service is defined and Service Level isn't, is "Service Level" a use of Service? Here it's one
+  undefined term, and no use. Likewise a Service Credit that's defined only in Schedule 1 is
+  undefined elsewhere, and is never counted as Service.
+- Is `"Services" means the Services and training` circular in a schedule? Here it builds on the
+  agreement's Services, and is circular only if there's no other definition to build on.
+- Does "this clause" in 7.2 mean 7.2 or 7? Here it's all of clause 7. "This clause 7.2", "this
+  sub-clause", and "this Section" under a label such as Section 7.2, mean the narrower one. So does
+  "this paragraph" in the agreement, but in a schedule it's the whole numbered paragraph.
+- "Unpaid Fees grow" may use Fees, or an undefined Unpaid Fees. Here it uses Fees, unless Unpaid
+  Fees also appears in the middle of a sentence. So an undefined word that only ever starts
+  sentences is missed.
 
 ## Rules that must always hold
 1. The longest defined phrase wins. Service Credit is never counted as Service.
@@ -12,3 +22,29 @@ None yet.
 5. A term that I use is never called unused, and one that I don't use always is.
 6. Every circle of definitions is reported, and nothing else is called circular.
 7. A clause is shown with every definition that it relies on, however indirectly.
+
+## Other rules
+- Of two defined phrases that overlap, the one that starts first wins.
+- A use needs its term's capitals, so "Service credit" is a use of Service. A defined term at the
+  start of a sentence is a use, and so is one in a passage in FULL CAPITALS, where nothing is
+  reported as undefined.
+- Headings, tables of contents and the title in "clause 5 (Payment)" hold no uses. A short line in
+  title case that stands alone is a heading.
+- Dates, some places and currencies, companies, laws, addresses and the agreement's title aren't
+  terms. Nor is the full name before a parenthesis that shortens it. Other acronyms are.
+- `Fee: the sum payable`, with neither quotation marks nor "means", isn't a definition.
+- `The "Fee" is` and `(the Fee)` are uses if Fee has another definition with the same scope, and
+  `(Fee)` is a use if any other definition applies there.
+- A stated meaning is its sentence, any list that hangs from it, and following sentences that begin
+  with It, They, This or These. `show` prints and follows the rest of its paragraph too.
+- A parenthesis stands for the words before it in its sentence, back to the previous definition or
+  to a verb such as "shall". Repeating its own term there isn't a circle.
+- A use inside a term's own meaning doesn't make it used. A use in another definition does, even if
+  that one is unused.
+- `"Fee" includes` adds to another definition of Fee, if there's one with the same or a wider scope.
+- A pointer and its target are used together. A pointer to another document isn't checked.
+- If a term is defined twice for one scope, uses go to the first, and `show` prints both. Service
+  and Services may be defined separately, and each is then taken as it's spelled.
+- "In this Agreement" inside a schedule makes a definition apply throughout.
+- An Annex, Appendix or Attachment that follows a Schedule in the same file is inside it.
+- A finding shows a line break or a run of spaces as one space, and a control character as U+FFFD.
