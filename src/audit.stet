@@ -158,5 +158,6 @@ pub fn Audit.relied_on(self, span: Span) -> List<DefinitionId> {
     if span.has(definition.term.start) { starts.extend(@referrals.targets[id]) }
   }
 
+  // allow(slow-guard): the check runs once for each command, and costs less than the search.
   needs.reachable(starts).map(id => Int(id))
 }
