@@ -1,17 +1,7 @@
 # Notes
 
 ## Open questions about the spec
-- If Service is defined and Service Level isn't, is "Service Level" a use of Service? Here it's one
-  undefined term, and no use. Likewise a Service Credit that's defined only in Schedule 1 is
-  undefined elsewhere, and is never counted as Service.
-- Is `"Services" means the Services and training` circular in a schedule? Here it builds on the
-  agreement's Services, and is circular only if there's no other definition to build on.
-- Does "this clause" in 7.2 mean 7.2 or 7? Here it's all of clause 7. "This clause 7.2", "this
-  sub-clause", and "this Section" under a label such as Section 7.2, mean the narrower one. So does
-  "this paragraph" in the agreement, but in a schedule it's the whole numbered paragraph.
-- "Unpaid Fees grow" may use Fees, or an undefined Unpaid Fees. Here it uses Fees, unless Unpaid
-  Fees also appears in the middle of a sentence. So an undefined word that only ever starts
-  sentences is missed.
+None.
 
 ## Rules that must always hold
 1. The longest defined phrase wins. Service Credit is never counted as Service.
@@ -24,6 +14,16 @@
 7. A clause is shown with every definition that it relies on, however indirectly.
 
 ## Other rules
+- If Service is defined and Service Level isn't, "Service Level" is one undefined term, and no use.
+  Likewise a Service Credit that's defined only in Schedule 1 is undefined elsewhere, and is never
+  counted as Service.
+- In a schedule, `"Services" means the Services and training` builds on the agreement's Services.
+  It's circular only if there's no other definition to build on.
+- "This clause" in 7.2 is all of clause 7. "This clause 7.2", "this sub-clause", and "this Section"
+  under a label such as Section 7.2, mean the narrower one. So does "this paragraph" in the
+  agreement, but in a schedule it's the whole numbered paragraph.
+- "Unpaid Fees grow" uses Fees, unless Unpaid Fees also appears in the middle of a sentence. So an
+  undefined word that only ever starts sentences is missed.
 - Of two defined phrases that overlap, the one that starts first wins.
 - A use needs its term's capitals, so "Service credit" is a use of Service. A defined term at the
   start of a sentence is a use, and so is one in a passage in FULL CAPITALS, where nothing is
