@@ -166,3 +166,71 @@ test "a clause is shown with the definitions that govern there" with scenarios {
     expect run_command("show 9 a 1 2") == refused(`there's no clause "9" in these files`)
   })
 }
+
+test "words that are construed accordingly make no circle, and aren't undefined" with scenarios {
+  text = """
+    1.1 "Control" means the power to direct a company, and "Controls" and "Controlled" shall be construed accordingly.
+
+    1.2 A company that is Controlled by a bank must say who has Control.
+
+    """
+
+  expected = """
+    1 definition and 2 uses: 0 undefined, 0 unused, 0 circular, 0 duplicated.
+
+    """
+
+  with_files([("a.txt", text)], () => {
+    expect run_command("report a.txt") == CommandResult { stdout: expected }
+  })
+}
+
+test "words that are construed accordingly aren't definitions, even at the start of a line"
+    with scenarios {
+  text = """
+    1.1 "Control" means the power to direct a company, and
+    "Controls" and "Controlled" shall be construed accordingly.
+
+    1.2 It is Controlled by whoever Controls it.
+
+    """
+
+  expected = """
+    "Control", defined at a.txt:1, applies throughout
+      a.txt:4: "Controlled" in: It is Controlled by whoever Controls it.
+      a.txt:4: "Controls" in: It is Controlled by whoever Controls it.
+
+    """
+
+  with_files([("a.txt", text)], () => {
+    expect run_command("list a.txt") == CommandResult { stdout: expected }
+  })
+}
+
+test "the other forms of a term have its scope" with scenarios {
+  text = """
+    1.1 Nothing is Processed abroad.
+
+    SCHEDULE 1
+
+    1. "Process" means to store or read (and "Processing" and "Processed" shall be interpreted accordingly).
+
+    2. All files are Processed here.
+
+    """
+
+  expected = """
+    UNDEFINED
+
+    "Processed" is not defined where it's used
+      a.txt:1: "Processed" in: Nothing is Processed abroad.
+      The definition at a.txt:5 applies only in Schedule 1.
+
+    1 definition and 1 use: 1 undefined, 0 unused, 0 circular, 0 duplicated.
+
+    """
+
+  with_files([("a.txt", text)], () => {
+    expect run_command("report a.txt") == CommandResult { exit_code: 1, stdout: expected }
+  })
+}
