@@ -7,18 +7,29 @@ import ./helpers { contract_of }
 import ./listing
 import ./report
 
-table Term | singular: Str      | plural: Str {
-  service  | "Service"          | "Services"
-  credit   | "Service Credit"   | "Service Credits"
-  party    | "Party"            | "Parties"
-  event    | "Event of Default" | "Events of Default"
+table Term | singular: Str      | plural: Str         | participle: Str {
+  service  | "Service"          | "Services"          | "Serviced"
+  credit   | "Service Credit"   | "Service Credits"   | "Service Credited"
+  party    | "Party"            | "Parties"           | "Joined"
+  event    | "Event of Default" | "Events of Default" | "Defaulted"
 }
 
-type Inflection = singular | plural | possessive
+// A participle has a meaning only where a remark gives it one.
+type Inflection = singular | plural | possessive | participle
 data Mention { term: Term, inflection: Inflection }
 type Wording = means | local | parenthesis
 
-type Step = define(Term, Wording, Mentions) | say(Mentions) | next_clause | next_schedule
+// The words around a term's plural and participle that make them other forms of it.
+table Remark | opening: Str      | link: Str        | closing: Str {
+  plain      | ", and "          | " and "          | " shall be construed accordingly"
+  wrapped    | ", and\n"         | " and\n"         | " shall be construed\naccordingly"
+  aside      | " (and "          | " and "          | " shall be interpreted accordingly)"
+  bare       | " ("              | " or "           | " being construed accordingly)"
+  apart      | ";\n"             | ", "             | " and related words are to be interpreted accordingly"
+  wordy      | " and the terms " | " and the word " | " will each be construed accordingly"
+}
+
+type Step = define(Term, Wording, Mentions, Remark?) | say(Mentions) | next_clause | next_schedule
 
 // The model is slow, so these are short. test/large.py tries a long contract.
 type Mentions = List<Mention> where it.size <= 4
@@ -32,6 +43,7 @@ data Line {
   defines: Term?,
   wording: Wording,
   mentions: List<Mention>,
+  remark: Remark? = none,
 }
 
 fn Mention.text(self) -> Text {
@@ -39,16 +51,23 @@ fn Mention.text(self) -> Text {
     :singular => @term.singular
     :plural => @term.plural
     :possessive => "{@term.singular}'s"
+    :participle => @term.participle
   }
 }
 
 fn sentence(line: Line) -> Text {
   things = (["some work"] + line.mentions.map(mention => "the {mention.text()}")).join(", ")
   term = line.defines else return "Payment is for {things}."
+  ending = if line.remark is some(remark) {
+    "{remark.opening}\"{term.plural}\"{remark.link}\"{term.participle}\"{remark.closing}."
+  } else {
+    "."
+  }
+
   match line.wording {
-    :means => "\"{term.singular}\" means {things}."
-    :local => "In this clause, “{term.singular}” shall mean {things}."
-    :parenthesis => "Somebody shall do {things} (the \"{term.singular}\")."
+    :means => "\"{term.singular}\" means {things}{ending}"
+    :local => "In this clause, “{term.singular}” shall mean {things}{ending}"
+    :parenthesis => "Somebody shall do {things} (the \"{term.singular}\"){ending}"
   }
 }
 
@@ -78,11 +97,13 @@ fn write(steps: [Step]) -> (Text, List<Line>) {
         continue
       }
       :say(mentions) => line.mentions = mentions
-      :define(term, wording, mentions) => line = Line { ..line, defines: term, wording, mentions }
+      :define(term, wording, mentions, remark) => {
+        line = Line { ..line, defines: term, wording, mentions, remark }
+      }
     }
 
     sub += 1
-    rows.push("{top}.{sub} {sentence(line)}")
+    for row in "{top}.{sub} {sentence(line)}".lines() { rows.push(row) }
     lines.push(line)
   }
 
@@ -97,14 +118,18 @@ fn Line.covers(self, other: Line) -> Bool {
   @width() == 2 or (@schedule == other.schedule and (@width() == 1 or @clause == other.clause))
 }
 
-// Returns the line of the definition that a term has on this line.
-fn meaning(lines: [Line], term: Term, here: Line) -> Int? {
-  applying = lines.filter(line => line.defines == term and line.covers(here))
+// Returns the line of the definition that a mention has on this line.
+fn meaning(lines: [Line], mention: Mention, here: Line) -> Int? {
+  applying = lines.filter(
+    line => line.defines == mention.term
+      and line.covers(here)
+      and (mention.inflection != :participle or line.remark is not none)
+  )
   applying.min_by(line => (line.number == here.number, line.width(), line.number))?.number
 }
 
 fn meanings(lines: [Line], here: Line) -> List<Int> {
-  here.mentions.filter_map(mention => meaning(lines, mention.term, here))
+  here.mentions.filter_map(mention => meaning(lines, mention, here))
 }
 
 // Returns the lines that define the same term for the same scope as this one, with this one.
@@ -145,7 +170,7 @@ test "the audit agrees with the model" (steps: Steps) {
   var uses = List<(Int, Text, Int)>(), undefined = List<(Int, Text)>()
   for line in lines {
     for mention in line.mentions {
-      if meaning(lines, mention.term, line) is some(number) {
+      if meaning(lines, mention, line) is some(number) {
         uses.push((line.number, mention.text(), number))
       } else {
         undefined.push((line.number, mention.text()))
@@ -192,7 +217,7 @@ const fragments: List<Text> = """
   "Fee"|"Fee Cap"|"|'|(|)|(a)|(i)|1.|1.1|2.|.|,|;|:|-|#|*|’s|Fee|Fees|Cap|FEE CAP|The|the|of|
   or|Acme Ltd|means|includes|is|has the meaning in|In this clause|for the purposes of|
   clause 1|clauses 2 to 1|Schedule 1|Schedules 1 to 2|Schedule 2|Annex A|Contents|together|
-  referred to as|(the "Cap")|(Fee)|shall|é
+  referred to as|(the "Cap")|(Fee)|shall|é|and|, and "Capped"|Capped|shall be construed accordingly
   """.split('|')
   .map(piece => "{piece.trim()}")
 
