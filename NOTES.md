@@ -42,6 +42,10 @@ None.
 - A use inside a term's own meaning doesn't make it used. A use in another definition does, even if
   that one is unused.
 - `"Fee" includes` adds to another definition of Fee, if there's one with the same or a wider scope.
+- The sentence that gives a term's other forms takes in its list. If it defines several terms, each
+  form goes to the one that it's spelled most like, or else to the nearest statement. Unquoted words
+  aren't forms, and nor are those in a sentence of their own.
+- A form that has its own definition for the same scope keeps that. A pointer may lead to a form.
 - A pointer and its target are used together. A pointer to another document isn't checked.
 - If a term is defined twice for one scope, uses go to the first, and `show` prints both. Service
   and Services may be defined separately, and each is then taken as it's spelled.

@@ -3,10 +3,14 @@ import ./contract { Contract }
 import ./introductions { Form, Introduction }
 
 import ./references { Place }
+import ./remarks { Remark }
 import ./sentences { Sentence }
 import ./tokens { Span, Token }
 
 pub data SpelledWord { key: Text, is_capitalized: Bool }
+
+// Another form of a term, such as Controlled for Control, and the remark that gives it.
+pub data Variant { words: Span, spelling: List<SpelledWord>, remark: Span }
 
 pub data Definition {
   term: Span,
@@ -16,16 +20,26 @@ pub data Definition {
   meaning: Span,  // The words that the term stands for. A circle goes through these.
   // All that a reader needs, which is the head, the meaning and any remarks after it.
   passage: Span,
+  variants: List<Variant> = [],
   scope: List<Place> = [],  // Where it applies. The scopes module fills this in.
 }
 
-// This is false for a term such as "control".
-pub fn Definition.is_capitalized(self) -> Bool { @spelling.any(word => word.is_capitalized) }
+// Returns the spelling of one of the variants, or else of the term itself.
+pub fn Definition.spelling_of(self, variant: Int?) -> [SpelledWord] {
+  if variant is some(index) { @variants[index].spelling } else { @spelling }
+}
 
-// Whether a use is in the same number as the term, and has the same capitals.
-pub fn Definition.is_spelled_as(self, use: [Token]) -> Bool {
-  use.size == @spelling.size and every i in 0..use.size {
-    use[i].key == @spelling[i].key and use[i].is_capitalized() == @spelling[i].is_capitalized
+fn spelling_at(contract: Contract, words: Span) -> List<SpelledWord> {
+  contract.tokens[words.start..words.end].map(word => SpelledWord {
+    key: word.key,
+    is_capitalized: word.is_capitalized(),
+  })
+}
+
+// Whether a use is in the same number as the spelling, and has the same capitals.
+pub fn is_spelled_as(spelling: [SpelledWord], use: [Token]) -> Bool {
+  use.size == spelling.size and every i in 0..use.size {
+    use[i].key == spelling[i].key and use[i].is_capitalized() == spelling[i].is_capitalized
   }
 }
 
@@ -58,12 +72,47 @@ fn after_last(contract: Contract, span: Span, is_wanted: fn(Str) -> Bool) -> Int
   none
 }
 
-fn find_introductions(contract: Contract) -> List<Found> {
-  var all = List<Found>()
+// A remark, which is about one of the terms that are introduced between `start` and itself.
+data Addition { remark: Remark, start: Int }
+
+// Returns where a statement starts, if its meaning reaches a later sentence, as through a list.
+fn start_if_reaching(contract: Contract, statement: Found?, sentence: Sentence) -> Int? {
+  found = try statement
+  limit = contract.file_at(found.start).span.end
+  end = meaning_end(contract, found, min(limit, sentence.span.end))
+  if end > sentence.span.start { found.start } else { none }
+}
+
+// Returns a sentence's introductions and remarks. `statement` is the latest one before it. A remark
+// that comes after no definition is read as ordinary words.
+fn read_sentence(
+  contract: Contract,
+  sentence: Sentence,
+  statement: Found?,
+) -> (List<Introduction>, List<Addition>) {
+  starts_paragraph = sentence.span.start == sentence.paragraph.start
+  var said = remarks.find(contract.tokens, sentence.span)
+  var introduced = introductions.find(contract.tokens, sentence.span, starts_paragraph, said)
+  first_remark = said.first()?.span else return (introduced, [])
+
+  reaching = start_if_reaching(contract, statement, sentence)
+  first_term = introduced.first().map(first => first.terms[0].start) else sentence.span.end
+  if reaching is none and first_remark.start < first_term {
+    said.retain(remark => remark.span.start > first_term)
+    introduced = introductions.find(contract.tokens, sentence.span, starts_paragraph, said)
+  }
+
+  start = reaching else sentence.span.start
+  (introduced, said.map(remark => Addition { remark, start }))
+}
+
+fn find_introductions(contract: Contract) -> (List<Found>, List<Addition>) {
+  var all = List<Found>(), additions = List<Addition>(), statement: Found? = none
   for index, sentence in contract.sentences {
-    starts_paragraph = sentence.span.start == sentence.paragraph.start
+    (introduced, said) = read_sentence(contract, sentence, statement)
+    additions.extend(said)
     var free = sentence.span.start  // No earlier head reaches past this.
-    for introduction in introductions.find(contract.tokens, sentence.span, starts_paragraph) {
+    for introduction in introduced {
       head = introduction.head
       var start = min(free, head.start)
       if free > sentence.span.start {
@@ -73,11 +122,13 @@ fn find_introductions(contract: Contract) -> List<Found> {
 
       while start < head.start and contract.key(start) is "," | "and" | "or" { start += 1 }
       free = max(free, head.end)
-      all.push(Found { introduction, sentence: index, start })
+      found = Found { introduction, sentence: index, start }
+      if not introduction.form.is_passing { statement = found }
+      all.push(found)
     }
   }
 
-  all
+  (all, additions)
 }
 
 // Whether `next` is in a list that hangs from the sentence `opening`.
@@ -122,13 +173,15 @@ fn is_about_previous(contract: Contract, sentence: Sentence) -> Bool {
     and contract.tokens.get(sentence.span.start + 1)?.shape == :lower
 }
 
+fn meaning_end(contract: Contract, found: Found, limit: Int) -> Int {
+  statement_end(contract, found.sentence, limit, next => is_about_previous(contract, next))
+}
+
 // Returns the meaning and the passage of a definition such as: "Fees" means.
 fn stated_extent(contract: Contract, found: Found, limit: Int) -> (Span, Span) {
   head = found.introduction.head
-  meaning_end =
-    statement_end(contract, found.sentence, limit, next => is_about_previous(contract, next))
   passage_end = statement_end(contract, found.sentence, limit, _ => true)
-  meaning = Span { start: head.end, end: max(head.end, meaning_end) }
+  meaning = Span { start: head.end, end: max(head.end, meaning_end(contract, found, limit)) }
   (meaning, Span { start: found.start, end: max(head.end, passage_end) })
 }
 
@@ -170,10 +223,45 @@ fn passing_extent(contract: Contract, found: Found) -> (Span, Span) {
   (Span { start: after_verb else start, end: head.start }, Span { start, end: head.end })
 }
 
+// Returns how many bytes of a term a variant lacks, or none if it lacks half or more.
+fn distance(term: [SpelledWord], variant: [SpelledWord]) -> Int? {
+  lacking = term.sum(word => {
+    var stem = word.key.bytes
+    while not stem.is_empty() and not variant.any(other => other.key.bytes.starts_with(stem)) {
+      stem = stem[..stem.size - 1]
+    }
+
+    word.key.size - stem.size
+  })
+
+  if 2 * lacking < term.sum(word => word.key.size) { lacking } else { none }
+}
+
+// Gives each variant to the term that it's most like. Failing that, it goes to the parenthesis that
+// the remark is in, to the latest statement, or else to the latest parenthesis.
+fn add_variants(contract: Contract, edit all: List<Definition>, addition: Addition) {
+  remark = addition.remark.span
+  first = all.partition_point(each => each.term.start < addition.start)
+  end = all.partition_point(each => each.term.start < remark.start)
+  for words in addition.remark.variants {
+    spelling = spelling_at(contract, words)
+    owner = all[first..end].find_min_by(
+      each => (
+        distance(each.spelling, spelling) else Int.max_value(),
+        not each.head.has(remark.start),
+        each.form.is_passing,
+        -each.head.start,
+      )
+    ) else panic("a remark comes after a term")
+    all[first + owner].variants.push(Variant { words, spelling, remark })
+  }
+}
+
 // Returns the definitions in the order of the text. Some may turn out to be uses: see `Form`.
 pub fn find(contract: Contract) -> List<Definition> {
+  (introduced, additions) = find_introductions(contract)
   var all = List<Definition>(), limit = contract.tokens.size
-  for found in reverse find_introductions(contract) {
+  for found in reverse introduced {
     form = found.introduction.form
     (meaning, passage) = if form.is_passing {
       passing_extent(contract, found)
@@ -184,15 +272,12 @@ pub fn find(contract: Contract) -> List<Definition> {
     if not form.is_passing { limit = found.start }
 
     for term in reverse found.introduction.terms {
-      spelling = contract.tokens[term.start..term.end].map(word => SpelledWord {
-        key: word.key,
-        is_capitalized: word.is_capitalized(),
-      })
-
+      spelling = spelling_at(contract, term)
       all.push(Definition { term, spelling, form, head: found.introduction.head, meaning, passage })
     }
   }
 
   all.reverse()
+  for addition in additions { add_variants(contract, edit all, addition) }
   all
 }

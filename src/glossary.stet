@@ -1,6 +1,6 @@
 // Links a phrase in the text to the definition that governs it there.
 import ./contract { Contract }
-import ./definitions { Definition }
+import ./definitions { Definition, Variant }
 import ./phrases { Phrase, PhraseBook }
 import ./scopes
 import ./tokens { Span, Token }
@@ -8,40 +8,57 @@ import ./tokens { Span, Token }
 // A position in `Glossary.definitions`.
 pub type DefinitionId = Int
 
+// A definition's term, or else one of its variants.
+pub data Entry { definition: DefinitionId, variant: Int? = none }
+
 pub type Glossary {
   pub readonly definitions: List<Definition>,
-  // The words that are being defined, and so aren't uses, by where they start.
+  // The words that are being defined and the remarks, which hold no uses, by where they start.
   pub readonly defining: Map<Int, Span>,
   book: PhraseBook,
-  by_phrase: List<List<DefinitionId>>,  // The definitions of each phrase in the book.
+  by_phrase: List<List<Entry>>,  // The entries for each phrase in the book.
 }
 
 // The longest phrase that's defined anywhere. If no definition of it applies where it's used, it
 // has no meaning there, and still isn't taken for a shorter one.
-pub data Match { span: Span, definition: DefinitionId?, candidates: List<DefinitionId> }
+pub data Match { span: Span, entry: Entry?, candidates: List<Entry> }
 
 fn index(text: [Token], take all: List<Definition>, take defining: Map<Int, Span>) -> Glossary {
-  var ids_by_phrase = Map<Phrase, List<DefinitionId>>(), book = PhraseBook()
+  var entries = Map<Phrase, List<Entry>>(), book = PhraseBook()
   for id, definition in all {
-    ids_by_phrase.get_or_insert(Phrase.of(text[definition.term.start..definition.term.end]), [])
-      .push(id)
+    for at, words in [definition.term] + definition.variants.map(variant => variant.words) {
+      entry = Entry { definition: id, variant: if at > 0 { at - 1 } else { none } }
+      entries.get_or_insert(Phrase.of(text[words.start..words.end]), []).push(entry)
+    }
   }
 
-  for phrase, _ in ids_by_phrase { book.add(phrase) }
-  Glossary { definitions: all, defining, book, by_phrase: ids_by_phrase.values() }
+  for phrase, _ in entries { book.add(phrase) }
+  Glossary { definitions: all, defining, book, by_phrase: entries.values() }
 }
 
-// Returns the longest phrase at `at`, and all its definitions.
-fn Glossary.longest(self, text: [Token], at: Int) -> (Span, List<DefinitionId>)? {
+// This is false for a term such as "control".
+pub fn Glossary.is_capitalized(self, entry: Entry) -> Bool {
+  @definitions[entry.definition].spelling_of(entry.variant).any(word => word.is_capitalized)
+}
+
+// Returns the longest phrase at `at`, and all its entries.
+fn Glossary.longest(self, text: [Token], at: Int) -> (Span, List<Entry>)? {
   found = @book.longest(text[at..])
   size = @book.phrases[try found.first()].size()
   (Span { start: at, end: at + size }, found.flat_map(phrase => @by_phrase[phrase]))
 }
 
-// Returns every definition of exactly these words, in the singular or the plural.
+// Returns every entry for exactly these words, in the singular or the plural.
+fn Glossary.entries_for(self, text: [Token], words: Span) -> List<Entry> {
+  (span, entries) = @longest(text[..words.end], words.start) else return []
+  if span == words { entries } else { [] }
+}
+
+// Returns every definition that has exactly these words as its term or as a variant.
 pub fn Glossary.definitions_of(self, text: [Token], words: Span) -> List<DefinitionId> {
-  (span, ids) = @longest(text[..words.end], words.start) else return []
-  if span == words { ids.sorted() } else { [] }
+  var ids = @entries_for(text, words).map(entry => entry.definition).sorted()
+  ids.dedup()
+  ids
 }
 
 // Returns the other definitions of the same term as this one.
@@ -60,6 +77,27 @@ fn is_redundant(definition: Definition, other: Definition) -> Bool {
   other.scope == definition.scope and not other.form.is_partial()
 }
 
+// A variant is no rival to a definition, but (Processed) is a use of it.
+fn Glossary.is_mere_use(self, text: [Token], id: DefinitionId) -> Bool {
+  definition = @definitions[id]
+  @entries_for(text, definition.term).any(
+    other => other.definition != id
+      and (other.variant is none or definition.form == :bare)
+      and is_redundant(definition, @definitions[other.definition])
+  )
+}
+
+// Whether a variant of `owner` has a full definition of its own for the same scope.
+fn Glossary.has_own_definition(self, text: [Token], owner: Definition, variant: Variant) -> Bool {
+  @entries_for(text, variant.words).any(entry => {
+    other = @definitions[entry.definition]
+    entry.variant is none
+      and other.form != :bare
+      and not other.form.is_partial()
+      and other.scope == owner.scope
+  })
+}
+
 pub fn Glossary.new(contract: Contract) -> Glossary {
   var all = definitions.find(contract)
   scopes.assign(contract, edit all)
@@ -73,10 +111,18 @@ pub fn Glossary.new(contract: Contract) -> Glossary {
   draft = index(contract.tokens, all, Map())
   var kept = List<Definition>()
   for id, definition in draft.definitions {
-    if not draft.namesakes(contract.tokens, id)
-        .any(other => is_redundant(definition, draft.definitions[other])) {
-      kept.push(definition)
+    variants = definition.variants.filter(
+      variant => not draft.has_own_definition(contract.tokens, definition, variant)
+    )
+    if not draft.is_mere_use(contract.tokens, id) {
+      kept.push(Definition { ..definition, variants })
+    } else if edit kept.last() is some(alias) and alias.head == definition.head {
+      alias.variants.extend(variants)
+    } else {
+      continue
     }
+
+    for variant in definition.variants { defining[variant.remark.start] = variant.remark }
   }
 
   for definition in kept { defining[definition.term.start] = definition.term }
@@ -86,13 +132,20 @@ pub fn Glossary.new(contract: Contract) -> Glossary {
 // Of two definitions that both apply, the one with the lower rank governs.
 // - A schedule that says "Services" means the Services and training refers to the outer Services.
 // - The narrower scope wins.
+// - A term comes before a variant of another.
 // - If Service and Services are both defined, each is taken as it's spelled.
 // - A full definition comes before one that only adds to it or points to it, and then the first.
-fn rank(definition: Definition, at: Int, is_exact: Bool) -> (Bool, Int, Bool, Bool, Int) {
+fn rank(
+  definition: Definition,
+  variant: Int?,
+  at: Int,
+  use: [Token],
+) -> (Bool, Int, Bool, Bool, Bool, Int) {
   (
     definition.meaning.has(at),
     definition.reach(at),
-    not is_exact,
+    variant is not none,
+    not definitions.is_spelled_as(definition.spelling_of(variant), use),
     definition.form.is_partial(),
     definition.term.start,
   )
@@ -103,38 +156,35 @@ spec fn is_in_scope(definition: Definition, at: Int) -> Bool {
 }
 
 // Returns the candidate that gives a phrase its meaning at `at`.
-fn governing(
-  all: [Definition],
-  candidates: [DefinitionId],
-  at: Int,
-  use: [Token],
-) -> DefinitionId? {
+fn governing(all: [Definition], candidates: [Entry], at: Int, use: [Token]) -> Entry? {
   // A definition never applies outside its own schedule or clause.
-  claim if result is some(id) { candidates.has(id) and is_in_scope(all[id], at) }
+  claim if result is some(entry) {
+    candidates.has(entry) and is_in_scope(all[entry.definition], at)
+  }
 
   // A term is never called undefined where one of its definitions applies.
   claim if result is none {
-    every id in candidates { not is_in_scope(all[id], at) }
+    every entry in candidates { not is_in_scope(all[entry.definition], at) }
   }
 
   // A wider definition never beats a narrower one, except inside the narrower one's own meaning.
-  claim if result is some(id) {
+  claim if result is some(entry) {
     every other in candidates {
-      if is_in_scope(all[other], at) and not all[other].meaning.has(at) {
-        all[id].reach(at) <= all[other].reach(at)
+      if is_in_scope(all[other.definition], at) and not all[other.definition].meaning.has(at) {
+        all[entry.definition].reach(at) <= all[other.definition].reach(at)
       }
     }
   }
 
   candidates
-    .filter(id => all[id].applies_at(at))
-    .min_by(id => rank(all[id], at, all[id].is_spelled_as(use)))
+    .filter(entry => all[entry.definition].applies_at(at))
+    .min_by(entry => rank(all[entry.definition], entry.variant, at, use))
 }
 
 // Looks up the words at `at`. `text` is the contract's tokens, as far as the phrase may reach.
 pub fn Glossary.look_up(self, text: [Token], at: Int) -> Match? {
-  claim if result is some(found) and found.definition is some(id) {
-    is_in_scope(@definitions[id], at)
+  claim if result is some(found) and found.entry is some(entry) {
+    is_in_scope(@definitions[entry.definition], at)
   }
 
   // The words that are linked are never fewer than those of a defined phrase that fits.
@@ -145,6 +195,6 @@ pub fn Glossary.look_up(self, text: [Token], at: Int) -> Match? {
   }
 
   (span, candidates) = try @longest(text, at)
-  definition = governing(@definitions, candidates, at, text[at..span.end])
-  Match { span, definition, candidates }
+  entry = governing(@definitions, candidates, at, text[at..span.end])
+  Match { span, entry, candidates }
 }

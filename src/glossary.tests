@@ -9,8 +9,8 @@ fn links(text: Str) -> Text {
     if token.key != "use" { continue }
     found = terms.look_up(read.tokens, at + 1) else panic("the phrase is defined somewhere")
     lines.push(
-      if found.definition is some(id) {
-        "{read.quote(terms.definitions[id].term).line}"
+      if found.entry is some(entry) {
+        "{read.quote(terms.definitions[entry.definition].term).line}"
       } else {
         "?"
       }

@@ -2,6 +2,7 @@
 import ./english
 import ./labels
 import ./references
+import ./remarks { Remark }
 import ./tokens { Span, Token, key_at }
 
 // `is_passing` says that the meaning comes before the term. Wording that isn't `is_sure` may be
@@ -58,7 +59,7 @@ const naming_words =
   english.word_set("called hereinafter hereafter each together collectively individually jointly")
 
 // Returns the form that the verb at `start` gives a definition, and where the verb ends.
-fn read_verb(tokens: [Token], start: Int) -> (Form, Int)? {
+pub fn read_verb(tokens: [Token], start: Int) -> (Form, Int)? {
   var at = start
   while key_at(tokens, at) is "shall" | "will" | "each" { at += 1 }
   for (phrase, form) in verb_phrases {
@@ -80,7 +81,7 @@ fn read_defining_verb(tokens: [Token], start: Int) -> (Form, Int)? {
 }
 
 // Returns the words in the quotation that opens at `at`, and the position after it.
-fn read_quoted(tokens: [Token], at: Int) -> (Span, Int)? {
+pub fn read_quoted(tokens: [Token], at: Int) -> (Span, Int)? {
   if tokens.get(at)?.kind != :open_quote or tokens.get(at + 1)?.kind != :word { return none }
   close =
     at + 1 + try tokens[at + 1..].find_where(token => token.kind is :open_quote | :close_quote)
@@ -89,19 +90,6 @@ fn read_quoted(tokens: [Token], at: Int) -> (Span, Int)? {
   var end = close
   while tokens[end - 1].key is "," | "." | ":" | ";" { end -= 1 }
   (Span { start: at + 1, end }, close + 1)
-}
-
-// Reads one quoted term, or several names for one thing, as in "Fees" or "Charges".
-fn read_quoted_terms(tokens: [Token], start: Int) -> (List<Span>, Int)? {
-  (first, first_end) = try read_quoted(tokens, start)
-  var terms: List<Span> = [first], end = first_end
-  loop {
-    var next = end
-    while alias_links.has(key_at(tokens, next)) { next += 1 }
-    (alias, alias_end) = read_quoted(tokens, next) else return (terms, end)
-    terms.push(alias)
-    end = alias_end
-  }
 }
 
 // Returns where a run of capitalized words ends. It may have links inside, as in Change of Control.
@@ -121,7 +109,26 @@ fn capitals_end(tokens: [Token], start: Int) -> Int {
 }
 
 // `tokens` ends where the sentence does.
-type Reader { tokens: [Token], start: Int, starts_paragraph: Bool }
+type Reader {
+  tokens: [Token],
+  start: Int,
+  starts_paragraph: Bool,
+  remark_ends: Map<Int, Int>,  // Where each remark ends, by its first quotation mark.
+}
+
+// Reads one quoted term, or several names for one thing, as in "Fees" or "Charges".
+fn Reader.read_quoted_terms(self, start: Int) -> (List<Span>, Int)? {
+  (first, first_end) = try read_quoted(@tokens, start)
+  var terms: List<Span> = [first], end = first_end
+  loop {
+    var next = end
+    while alias_links.has(key_at(@tokens, next)) { next += 1 }
+    if @remark_ends.has(next) { return (terms, end) }
+    (alias, alias_end) = read_quoted(@tokens, next) else return (terms, end)
+    terms.push(alias)
+    end = alias_end
+  }
+}
 
 // Whether a term at this position would be the subject of a statement.
 fn Reader.is_subject(self, term: Int) -> Bool {
@@ -138,7 +145,10 @@ fn Reader.is_subject(self, term: Int) -> Bool {
 // Reads a statement whose verb may be further on, as in "Group", for any company, means.
 fn Reader.read_statement(self, quoted: Span) -> (Form, Int)? {
   if not @is_subject(quoted.start) { return none }
+  var remark_end = quoted.end
   for at in quoted.end..@tokens.size {
+    remark_end = @remark_ends.get(at) else remark_end
+    if at < remark_end { continue }
     if @tokens[at].kind == :open_quote or @tokens[at].key is ";" | ":" { break }
     is_noun = @tokens[at - 1].key is "by" | "other" | "electronic" | "which" | "that"
       or english.determiners.has(@tokens[at - 1].key)
@@ -272,8 +282,20 @@ fn parentheses(tokens: [Token], start: Int) -> Map<Int, Span> {
   found
 }
 
-pub fn find(tokens: [Token], sentence: Span, starts_paragraph: Bool) -> List<Introduction> {
-  reader = Reader { tokens: tokens[..sentence.end], start: sentence.start, starts_paragraph }
+// The `remarks` in the sentence introduce nothing.
+pub fn find(
+  tokens: [Token],
+  sentence: Span,
+  starts_paragraph: Bool,
+  remarks: [Remark] = [],
+) -> List<Introduction> {
+  reader = Reader {
+    tokens: tokens[..sentence.end],
+    start: sentence.start,
+    starts_paragraph,
+    remark_ends: Map.of(remarks, remark => (remark.first_quote(), remark.span.end)),
+  }
+
   all_brackets = parentheses(reader.tokens, sentence.start)
   var found = List<Introduction>(), open = List<Span>(), at = sentence.start
   while at < sentence.end {
@@ -283,7 +305,9 @@ pub fn find(tokens: [Token], sentence: Span, starts_paragraph: Bool) -> List<Int
     if all_brackets.get(at) is some(brackets) {
       open.push(brackets)
       introduction = reader.read_unquoted_parenthesis(brackets)
-    } else if read_quoted_terms(reader.tokens, at) is some((terms, end)) {
+    } else if reader.remark_ends.get(at) is some(end) {
+      next = end
+    } else if reader.read_quoted_terms(at) is some((terms, end)) {
       introduction = reader.read_quotation(terms, Span { start: at, end }, open.last())
       next = end
     } else {

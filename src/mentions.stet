@@ -52,15 +52,15 @@ fn Collector.add(edit self, pieces: [Piece]) {
 
   for piece in pieces {
     :term(found) = piece.reading else panic("they're all terms")
-    id = found.definition else {
+    entry = found.entry else {
       @add_undefined(found.span)
       continue
     }
 
     // In "control" means the power to control, the second is the ordinary word.
-    definition = @terms.definitions[id]
-    if definition.is_capitalized() or not definition.meaning.has(found.span.start) {
-      @uses.push(Use { span: found.span, definition: id })
+    definition = @terms.definitions[entry.definition]
+    if @terms.is_capitalized(entry) or not definition.meaning.has(found.span.start) {
+      @uses.push(Use { span: found.span, definition: entry.definition })
     }
   }
 }

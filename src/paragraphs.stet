@@ -2,6 +2,7 @@
 // wrapped at a margin, so a line that starts with "7.2" or "Schedule 1" may just go on a sentence.
 import ./english
 import ./labels { Label }
+import ./remarks
 import ./tokens { Span, Token, key_at }
 
 // A paragraph is its label, then its heading, and then its body. Any of them may be missing.
@@ -196,6 +197,13 @@ fn Reader.heading_end(self, line: Span, label: Label?, rest: Span) -> Int {
 fn Reader.begins_paragraph(self, line: Span) -> Bool {
   first = @tokens[line.start]
   if not @is_open or first.key is "#" | "|" { return true }
+
+  // A remark about a term's other forms isn't the next definition in a list.
+  if key_at(@tokens, line.start - 1) is "," | ";" | "and" | "or"
+      and remarks.goes_on_at(@tokens, line.start) {
+    return false
+  }
+
   if is_finished(@tokens, line.start) and (first.gap == :blank_line or first.kind == :open_quote) {
     return true
   }

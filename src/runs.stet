@@ -56,8 +56,7 @@ fn has_capital(text: [Token], span: Span) -> Bool {
 // A term in lower case, such as "control", is an ordinary word outside its scope.
 fn term_at(text: [Token], terms: Glossary, at: Int) -> Match? {
   found = try terms.look_up(text, at)
-  is_term = found.definition is not none
-    or found.candidates.any(id => terms.definitions[id].is_capitalized())
+  is_term = found.entry is not none or found.candidates.any(entry => terms.is_capitalized(entry))
   if is_term { found } else { none }
 }
 
@@ -89,6 +88,13 @@ fn piece_at(text: [Token], terms: Glossary, known: Names, at: Int) -> Piece? {
 fn are_joined(text: [Token], left: Piece, right: Piece) -> Bool {
   last = text[left.span.end - 1]
   if last.is_possessive or not has_capital(text, left.span) or not has_capital(text, right.span) {
+    return false
+  }
+
+  // A variant such as "Controlled by" is no part of the name after it.
+  if left.reading is :term(found)
+      and found.entry?.variant is not none
+      and english.minor_words.has(last.key) {
     return false
   }
 
@@ -126,7 +132,7 @@ pub fn find(text: [Token], start: Int, terms: Glossary, known: Names) -> List<Ru
     at = piece.span.end
     first = text[piece.span.start]
     if loud.has(piece.span.start) {
-      if piece.reading is :term(found) and found.definition is not none {
+      if piece.reading is :term(found) and found.entry is not none {
         runs.push(Run { pieces: [piece], is_initial: false })
       }
     } else if edit runs.last() is some(run)

@@ -1,0 +1,146 @@
+// Finds remarks such as: and "Controls" and "Controlled" shall be construed accordingly. The quoted
+// words are other forms of a term, which the code calls its variants.
+import ./english
+import ./introductions { read_quoted, read_verb }
+import ./tokens { Span, Token, key_at }
+
+pub data Remark { span: Span, variants: List<Span> }
+
+// Returns the position of the remark's first quotation mark.
+pub fn Remark.first_quote(self) -> Int { @variants[0].start - 1 }
+
+// What may stand before a variant, as in: any reference to the related term "Controlled".
+const lead_words = english.determiners.union(english.word_set("""
+  term terms word words expression expressions phrase phrases form forms variant variants verb noun
+  variation variations derivative derivatives cognate cognates related similar corresponding other
+  grammatical its their both as including reference references to in agreement
+  """))
+
+const auxiliaries = english.word_set("shall will must should is are be being")
+
+const verb_fillers =
+  english.word_set("to each all both also likewise read and or construed interpreted")
+
+// The words in a quotation, and the position after its closing mark.
+data Quotation { words: Span, end: Int }
+
+// Reads quotations that have only links and lead words between them.
+fn read_list(tokens: [Token], start: Int) -> List<Quotation> {
+  var list = List<Quotation>(), at = start
+  while read_quoted(tokens, at) is some((words, end)) {
+    list.push(Quotation { words, end })
+    at = end
+    while key_at(tokens, at) is "," | "/" | "and" | "or" or lead_words.has(key_at(tokens, at)) {
+      at += 1
+    }
+  }
+
+  list
+}
+
+// Steps over words that widen the subject, such as "and related expressions".
+fn after_aside(tokens: [Token], start: Int) -> Int {
+  first = if key_at(tokens, start) is "," | "(" { start + 1 } else { start }
+  if key_at(tokens, first) is not "and" | "or" | "in" | "when" | "where" { return start }
+
+  for at in first + 1..tokens.size {
+    key = tokens[at].key
+    is_allowed_mark =
+      (key == "," and key_at(tokens, at + 1) != "and") or (key == ")" and tokens[start].key == "(")
+    if tokens[at].kind != :word and not is_allowed_mark { break }
+    if auxiliaries.has(key) or read_verb(tokens, at) is not none { return at }
+  }
+
+  start
+}
+
+// Reads "shall be construed accordingly" or the like, and returns where it ends.
+fn read_predicate(tokens: [Token], start: Int) -> Int? {
+  var at = if key_at(tokens, start) == "," { start + 1 } else { start }
+  while auxiliaries.has(key_at(tokens, at)) or verb_fillers.has(key_at(tokens, at)) {
+    at += 1
+
+    // As in: shall, where the context permits, be construed accordingly.
+    if key_at(tokens, at) == "," and auxiliaries.has(tokens[at - 1].key) {
+      at += 2 + try tokens[at + 1..].find_where(token => token.kind != :word)
+      if tokens[at - 1].key != "," { return none }
+    }
+  }
+
+  is_whole =
+    key_at(tokens, at - 1) is "construed" | "interpreted" and key_at(tokens, at) == "accordingly"
+  if is_whole { at + 1 } else { none }
+}
+
+// Returns where the lead words before a quotation begin.
+fn lead_start(tokens: [Token], sentence_start: Int, quotation: Quotation) -> Int {
+  var at = quotation.words.start - 1
+  while at > sentence_start and lead_words.has(tokens[at - 1].key) { at -= 1 }
+  at
+}
+
+// How clearly the words before a quotation open a new clause. A list may begin in the meaning, as
+// in: papers marked "Private", and "Secrets" shall be construed accordingly.
+type Opening = clear | possible | unlikely
+
+fn opening_of(tokens: [Token], sentence_start: Int, list: [Quotation], index: Int) -> Opening {
+  lead = lead_start(tokens, sentence_start, list[index])
+  if lead == sentence_start { return :possible }
+
+  link = tokens[lead - 1].key
+  before_link = if tokens.get(lead - 2)?.kind == :close_quote { lead - 3 } else { lead - 2 }
+  ends_series = index > 1
+    and not tokens[list[index - 2].end..list[index - 1].words.start].any(
+      token => token.key is "and" | "or"
+    )
+  if link is "and" | "with" and key_at(tokens, before_link) is "," | ";" | "(" and not ends_series {
+    return :clear
+  }
+
+  // An article marks a term that's being used or named, as in (the "Fee" and "Fees" shall ...).
+  has_article = english.articles.has(key_at(tokens, list[index].words.start - 2))
+  is_link = link == "and" or (index == 0 and link is "," | ";" | "(")
+  if is_link and not has_article { :possible } else { :unlikely }
+}
+
+// Returns the remark that a list of quotations is, or ends with.
+fn read_remark(tokens: [Token], sentence_start: Int, list: [Quotation]) -> Remark? {
+  list_end = (try list.last()).end
+  verb = after_aside(tokens, list_end)
+  end = try read_predicate(tokens, verb)
+
+  openings = List.filled_by(list.size, index => opening_of(tokens, sentence_start, list, index))
+  first = openings.find(:clear) else (openings.find(:possible) else (list.size - 1))
+
+  // In `marked "Private", and related words shall be ...`, the subject has no quotation.
+  is_sure = openings[first] == :clear or (first == 0 and openings[first] == :possible)
+  if verb > list_end and not is_sure { return none }
+
+  Remark {
+    span: Span { start: lead_start(tokens, sentence_start, list[first]), end },
+    variants: list[first..].map(quotation => quotation.words),
+  }
+}
+
+pub fn find(tokens: [Token], sentence: Span) -> List<Remark> {
+  words = tokens[..sentence.end]
+  var found = List<Remark>(), at = sentence.start
+  while at < sentence.end {
+    list = read_list(words, at)
+    at = list.last()?.end else (at + 1)
+    if read_remark(words, sentence.start, list) is some(remark) { found.push(remark) }
+  }
+
+  found
+}
+
+// Whether the text at this position is a remark, or the rest of one.
+pub fn goes_on_at(tokens: [Token], start: Int) -> Bool {
+  var at = start
+  if key_at(tokens, at) == "(" {
+    at += 1
+    while key_at(tokens, at) == "and" or lead_words.has(key_at(tokens, at)) { at += 1 }
+  }
+
+  read_remark(tokens, start, read_list(tokens, at)) is not none
+}

@@ -1,0 +1,114 @@
+import ./audit { Audit }
+import ./citations
+import ./helpers { contract_of }
+import ./tokens { scan }
+
+fn variants(text: Str) -> Text {
+  words = scan(text)
+  find(words, Span { start: 0, end: words.size })
+    .flat_map(remark => copy remark.variants)
+    .map(span => "{text[words[span.start].start..words[span.end - 1].end]}")
+    .join("/")
+}
+
+test "a remark has many wordings" {
+  remark = each(
+    `, and "B" and "C" shall be construed accordingly`,
+    `, and “B,” and “C” are to be interpreted accordingly`,
+    `; the words "B", "C" and related expressions will be read and construed accordingly`,
+    ` ("B" or "C" being construed accordingly)`,
+    `, with "B" and the expression "C" to be construed accordingly`,
+    `, and "B" and "C" (and cognate terms) shall, where it fits, be construed accordingly`,
+  )
+  expect variants(`"A" means x` + remark) == "B/C"
+  expect variants(`"A" means x and "B", "C", and "D" shall be construed accordingly`) == "B/C/D"
+}
+
+test "a quotation in the meaning isn't a variant" {
+  start = each(
+    `"A" means those marked "X",`,
+    `"A" means those marked "X"`,
+    `"A" means those marked "X" and "Y",`,
+    `"A" means tiers, such as "X", "Y" or "Z,"`,
+    `x (the "A"`,
+    `x ("A",`,
+  )
+  expect variants(start + ` and "B" and "C" shall be construed accordingly`) == "B/C"
+}
+
+test "what isn't a remark" {
+  expect variants(
+    each(
+      `"A" means x, and "B" shall be construed in accordance with law`,
+      `"A" means those marked "X" and "Y", and related terms shall be construed accordingly`,
+      `"A" means x; "B" means y and related terms shall be construed accordingly`,
+      `"A" means x; "B", in each case, includes y and shall be construed accordingly`,
+      `x ("A" and its grounds), and the lease shall be construed accordingly`,
+    )
+  ) == ""
+}
+
+// Returns the terms, then each use with its term, and then what's undefined.
+fn linked(text: Str) -> Text {
+  found = Audit(contract_of([text]), "")
+  terms = found.terms.definitions.map(each => citations.words(found.contract, each.term))
+  uses = found.mentions.uses.map(
+    use => "{citations.words(found.contract, use.span)}>{terms[use.definition]}"
+  )
+  undefined = found.mentions.undefined.map(each => "{citations.words(found.contract, each.span)}?")
+  expect found.referrals.dead_ends.is_empty()
+  (terms + uses + undefined).join(", ")
+}
+
+const held = `"Held" shall be construed accordingly`
+
+test "a remark may be anywhere in its definition's sentence" {
+  definition = each(
+    "\"Hold\" means:\n(a) x; or\n(b) y,\n\nand {held}.",
+    "\"Hold\" means:\n(a) x; or\n(b) y;\n\nand {held}.",
+    "\"Hold\" means:\n(a) x; or\n(b) y,\n\n(and {held}).",
+    "\"Hold\" (and {held}) means x.",
+    "\"Hold\" has the meaning in the law, and any reference in this Agreement to {held}.",
+    "Hold means x; and\n\n{held}.",
+    "We keep it (the \"Hold\", and {held}).",
+    "We keep it (a \"Hold\", together the \"Holds\", and {held}).",
+  )
+  expect linked("1.1 {definition}\n1.2 All is Held.") == "Hold, Held>Hold"
+}
+
+test "a remark outside a definition's sentence gives no variant" {
+  expect linked("\"Hold\" means x. {held}. All is Held.") == "Hold, Held, Held>Held"
+  expect linked("We keep it, and {held}. All is Held.") == "Held?, Held?"
+  expect linked("{held}, Own means x, and \"Owned\" is construed accordingly. All is Owned.")
+    == "Held, Owned>Held, Own?"
+}
+
+test "a variant goes to the term that it's most like, or else to the statement" {
+  expect linked(
+    `"Processor" and "Process" mean x, and "Processed" is construed accordingly. All is Processed.`
+  ) == "Processor, Process, Processed>Process"
+  expect linked(
+    `"Own" means x (the "Site"), and "Held" and "Sited" are construed accordingly. All is Held, Sited.`
+  ) == "Own, Site, Held>Own, Sited>Site"
+}
+
+test "a variant keeps its own definition, but only for the same scope or a narrower one" {
+  hold = "\"Hold\" means x, and {held}.\n"
+  expect linked(hold + `"Held" means not Held. All is Held.`) == "Hold, Held, Held>Held, Held>Held"
+  expect linked(hold + "All is Held.\nSchedule 1\n\"Held\" means y. All is Held.")
+    == "Hold, Held, Held>Hold, Held>Held"
+  expect linked("\"Held\" means y. All is Held.\nSchedule 1\n{hold}All is Held.")
+    == "Held, Hold, Held>Held, Held>Hold"
+  expect linked(hold + "We list it (Held).") == "Hold, Held>Hold"
+  expect linked("1. {hold}2. \"Held\" has the meaning in clause 1.") == "Hold, Held"
+}
+
+test "a variant has its own capitals, and may be several words" {
+  expect linked(`"Hold" means to be held, and "held" is construed accordingly. All is held.`)
+    == "Hold, held>Hold"
+  expect linked(
+    "All is held.\nSchedule 1\n\"Hold\" means x, and \"held\" is construed accordingly."
+  ) == "Hold"
+  expect linked(`"Hold" means x, and "Held by" is construed accordingly. All is Held by Acme Ltd.`)
+    == "Hold, Held by>Hold"
+}
