@@ -234,3 +234,31 @@ test "the other forms of a term have its scope" with scenarios {
     expect run_command("report a.txt") == CommandResult { exit_code: 1, stdout: expected }
   })
 }
+
+test "a meaning may speak of its own term without being circular" with scenarios {
+  text = """
+    1.1 "Agreement" means this Agreement and its schedules.
+
+    1.2 "Confidential Information" means secret papers, but Confidential Information does not include public papers.
+
+    1.3 "Software" means any update to the Software.
+
+    2.1 This Agreement covers the Software and the Confidential Information.
+
+    """
+
+  expected = """
+    CIRCULAR
+
+    "Software" depends on itself
+      "Software" relies on "Software"
+        a.txt:5: "Software" in: "Software" means any update to the Software.
+
+    3 definitions and 6 uses: 0 undefined, 0 unused, 1 circular, 0 duplicated.
+
+    """
+
+  with_files([("a.txt", text)], () => {
+    expect run_command("report a.txt") == CommandResult { exit_code: 1, stdout: expected }
+  })
+}
