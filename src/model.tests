@@ -16,7 +16,22 @@ table Term | singular: Str      | plural: Str         | participle: Str {
 
 // A participle has a meaning only where a remark gives it one.
 type Inflection = singular | plural | possessive | participle
-data Mention { term: Term, inflection: Inflection }
+
+// The words around a mention. Some only say what the term covers, and don't rely on it.
+table Frame | before: Str                   | after: Str               | relies: Bool {
+  plain     | "the "                        | ""                       | true
+  object    | "the cost of the "            | " includes tax"          | true
+  acting    | "but the "                    | " covers tax"            | true
+  this      | "part of this "               | ""                       | false
+  includes  | "but the "                    | " includes tax"          | false
+  exclude   | "and "                        | " exclude tax"           | false
+  does_not  | ""                            | " does not include tax"  | false
+  do_not    | "provided that "              | " do not include tax"    | false
+  shall_not | "for the avoidance of doubt " | " shall not include tax" | false
+  will      | "though any "                 | " will exclude tax"      | false
+}
+
+data Mention { term: Term, inflection: Inflection, frame: Frame }
 type Wording = means | local | parenthesis
 
 // The words around a term's plural and participle that make them other forms of it.
@@ -56,7 +71,8 @@ fn Mention.text(self) -> Text {
 }
 
 fn sentence(line: Line) -> Text {
-  things = (["some work"] + line.mentions.map(mention => "the {mention.text()}")).join(", ")
+  framed = line.mentions.map(each => "{each.frame.before}{each.text()}{each.frame.after}")
+  things = (["some work"] + framed).join(", ")
   term = line.defines else return "Payment is for {things}."
   ending = if line.remark is some(remark) {
     "{remark.opening}\"{term.plural}\"{remark.link}\"{term.participle}\"{remark.closing}."
@@ -67,7 +83,11 @@ fn sentence(line: Line) -> Text {
   match line.wording {
     :means => "\"{term.singular}\" means {things}{ending}"
     :local => "In this clause, “{term.singular}” shall mean {things}{ending}"
-    :parenthesis => "Somebody shall do {things} (the \"{term.singular}\"){ending}"
+    :parenthesis => {
+      // A later "shall" or "will" would begin the meaning again.
+      words = things.replace("shall", "does").replace("will ", "")
+      "Somebody shall do {words} (the \"{term.singular}\"){ending}"
+    }
   }
 }
 
@@ -118,13 +138,21 @@ fn Line.covers(self, other: Line) -> Bool {
   @width() == 2 or (@schedule == other.schedule and (@width() == 1 or @clause == other.clause))
 }
 
+fn Line.gives(self, mention: Mention) -> Bool {
+  @defines == mention.term and (mention.inflection != :participle or @remark is not none)
+}
+
+// Returns the line without the mentions that only say what its own term covers.
+fn Line.relying(self) -> Line {
+  Line {
+    ..self,
+    mentions: @mentions.filter(mention => mention.frame.relies or not @gives(mention)),
+  }
+}
+
 // Returns the line of the definition that a mention has on this line.
 fn meaning(lines: [Line], mention: Mention, here: Line) -> Int? {
-  applying = lines.filter(
-    line => line.defines == mention.term
-      and line.covers(here)
-      and (mention.inflection != :participle or line.remark is not none)
-  )
+  applying = lines.filter(line => line.gives(mention) and line.covers(here))
   applying.min_by(line => (line.number == here.number, line.width(), line.number))?.number
 }
 
@@ -156,7 +184,8 @@ fn closure(lines: [Line], starts: [Int], next: fn(Line) -> List<Int>) -> List<In
 
 // A parenthesis that repeats its own term only renames it.
 fn dependencies(lines: [Line], line: Line) -> List<Int> {
-  meanings(lines, line).filter(number => number != line.number or line.wording != :parenthesis)
+  meanings(lines, line.relying())
+    .filter(number => number != line.number or line.wording != :parenthesis)
 }
 
 test "the audit agrees with the model" (steps: Steps) {
@@ -191,8 +220,10 @@ test "the audit agrees with the model" (steps: Steps) {
 
   unused = defining.filter(line => {
     same = rivals(lines, line)
-    same[0] == line.number
-      and not uses.any(((number, _, target)) => number != target and same.has(target))
+    same[0] == line.number and not lines.any(user => {
+      targets = meanings(lines, if same.has(user.number) { user.relying() } else { user })
+      targets.any(target => user.number != target and same.has(target))
+    })
   })
 
   expect found.unused().map(id => line_of[id]) == unused.map(line => line.number)
