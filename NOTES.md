@@ -1,7 +1,7 @@
 # Notes
 
 ## Open questions about the spec
-None.
+- Is `"Terms" means these Terms` a circle? Here "these" is the plural of "this", so it isn't.
 
 ## Rules that must always hold
 1. The longest defined phrase wins. Service Credit is never counted as Service.
@@ -39,6 +39,9 @@ None.
   with It, They, This or These. `show` prints and follows the rest of its paragraph too.
 - A parenthesis stands for the words before it in its sentence, back to the previous definition or
   to a verb such as "shall". Repeating its own term there isn't a circle.
+- In its own meaning, a term makes no circle straight after "this", or as the subject straight before
+  "includes", "excludes" or "does not include" (also in the plural, or with "shall" or "will"). It's
+  still a use. In "tax on the Fee includes", Fee isn't the subject.
 - A use inside a term's own meaning doesn't make it used. A use in another definition does, even if
   that one is unused.
 - `"Fee" includes` adds to another definition of Fee, if there's one with the same or a wider scope.

@@ -2,6 +2,7 @@
 import graph { Graph }
 import ./contract { Contract }
 import ./definitions { Definition }
+import ./descriptions
 import ./glossary { DefinitionId, Glossary }
 import ./mentions { Mentions, Unlinked, Use }
 import ./names { Names }
@@ -54,6 +55,42 @@ pub fn Audit.undefined_in(self, span: Span) -> [Unlinked] {
   ]
 }
 
+// Whether a use in a definition's meaning only describes that definition's own term. It may be
+// linked to another definition of the term, such as a pointer to this one.
+fn Audit.describes(self, id: DefinitionId, use: Use) -> Bool {
+  text = @contract.tokens
+  if not descriptions.is_description(text, @contract.sentence_at(use.span.start), use.span) {
+    return false
+  }
+
+  entries = @terms.entries_for(text, use.span)
+  own = entries.filter(entry => @definition(entry.definition).head == @definition(id).head)
+
+  // If Service and Services are defined separately, each is a term of its own.
+  words = text[use.span.start..use.span.end]
+  is_other_term = not own.any(entry => @terms.is_spelled_as(entry, words))
+    and not @definition(use.definition).form.is_partial()
+    and @definition(use.definition).spelling != @definition(id).spelling
+    and entries.any(
+      entry => entry.definition == use.definition and @terms.is_spelled_as(entry, words)
+    )
+  not own.is_empty() and not is_other_term
+}
+
+// Returns the uses, without the descriptions that lead back to the definition that they're in.
+fn Audit.outside_uses(self) -> List<Use> {
+  var inside = Set<Int>()
+  for id, definition in @terms.definitions {
+    for use in @uses_in(definition.meaning) {
+      leads_back = @referrals.principal[use.definition] == @referrals.principal[id]
+        or @referrals.targets[use.definition].has(id)
+      if leads_back and @describes(id, use) { inside.add(use.span.start) }
+    }
+  }
+
+  @mentions.uses.filter(use => not inside.has(use.span.start))
+}
+
 // Returns whether each definition is used anywhere but in its own meaning.
 fn used_directly(all: [Definition], uses: [Use]) -> List<Bool> {
   claim result.size == all.size
@@ -81,7 +118,7 @@ pub fn Audit.unused(self) -> List<DefinitionId> {
     edges.add(principal[id])
   })
 
-  is_used = leads.descendants(used_directly(@terms.definitions, @mentions.uses))
+  is_used = leads.descendants(used_directly(@terms.definitions, @outside_uses()))
   List.filled_by(targets.size, id => id).filter(id => {
     is_signpost = @definition(id).form == :pointer and targets[id].any(target => is_used[target])
     principal[id] == id and not is_used[id] and not is_signpost
@@ -108,7 +145,7 @@ fn Audit.links_from(self, source: DefinitionId) -> List<Link> {
     is_renamed = definition.form.is_passing and @definition(use.definition).head == definition.head
     is_extended = definition.form == :extension
       and @referrals.principal[use.definition] == @referrals.principal[source]
-    if not is_renamed and not is_extended {
+    if not is_renamed and not is_extended and not @describes(source, use) {
       links.push(Link { source, target: use.definition, words: use.span })
     }
   }

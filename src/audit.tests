@@ -77,3 +77,36 @@ test "what only looks like a circle" {
     )
   ) == ""
 }
+
+test "a meaning may describe its own term, however that term is linked" {
+  text = each(
+    `"Fee" means x, but "Fee" shall exclude y.`,
+    `"Fees" means these Fees and tax.`,
+    `"Fee" means x, and the term Fee will not include y.`,
+    "1.1 \"Fee\" means:\n1.1.1 x; but\n1.1.2 Fees include y.",
+    `"Fee" means x. "Fee" means this Fee. "Fee" includes y.`,
+    `"Fee" means x, but Fees exclude y. "Fee" includes z.`,
+    "1. \"Fees\" has the meaning in clause 2.\n2. \"Fee\" means x, but Fees do not include y.",
+    `"Fee" or "Charge" means x, but Fees exclude y and Charges exclude z.`,
+    `"Fee" means x, but Paid excludes y, and "Paid" shall be construed accordingly.`,
+  )
+  expect circles_in(text) == ""
+  expect unused_in(text).starts_with("Fee")
+}
+
+test "a description hides no real circle" {
+  meaning = each(
+    "any update to the Fee",
+    "this Fee and the other Fee",
+    "x, where tax on the Fee includes y",
+    "x, and sums that exceed the Fee include y",
+    "x, and each of Fee includes y",
+    "the Fee, including y",
+    "the Fee and includes y",
+  )
+  expect circles_in("\"Fee\" means {meaning}.") == "Fee:1>Fee:1"
+  expect circles_in(`"Fee" means this Tax. "Tax" means x, but Fees exclude y.`)
+    == "Fee:1>Tax:1 Tax:1>Fee:1"
+  expect circles_in(`"Work" means one of these Works. "Works" means each Work.`)
+    == "Work:1>Works:1 Works:1>Work:1"
+}

@@ -21,9 +21,8 @@ pub fn location(contract: Contract, span: Span) -> Text {
 
 // Returns the words with their neighbors in the sentence, and marks where that's cut short.
 fn context(contract: Contract, span: Span) -> Text {
-  all = contract.sentences
-  first = all[all.partition_point(each => each.span.end <= span.start)].span.start
-  last = all[all.partition_point(each => each.span.end < span.end)].span.end
+  first = contract.sentence_at(span.start).start
+  last = contract.sentence_at(span.end - 1).end
 
   // Marks and hyphenated words stay whole, unless they go on for as long again.
   var start = max(first, span.start - context_size), end = min(last, span.end + context_size)

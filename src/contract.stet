@@ -73,6 +73,11 @@ pub fn Contract.file_at(self, at: Int) -> read File {
   @files[@files.partition_point(file => file.span.end <= at)]
 }
 
+// Returns the sentence that a token is in, or else the next one.
+pub fn Contract.sentence_at(self, at: Int) -> Span {
+  @sentences[@sentences.partition_point(each => each.span.end <= at)].span
+}
+
 // Returns the narrowest part that a token is in.
 pub fn Contract.part_at(self, at: Int) -> PartId { @outline.part_at(at) }
 

@@ -41,6 +41,10 @@ pub fn Glossary.is_capitalized(self, entry: Entry) -> Bool {
   @definitions[entry.definition].spelling_of(entry.variant).any(word => word.is_capitalized)
 }
 
+pub fn Glossary.is_spelled_as(self, entry: Entry, use: [Token]) -> Bool {
+  definitions.is_spelled_as(@definitions[entry.definition].spelling_of(entry.variant), use)
+}
+
 // Returns the longest phrase at `at`, and all its entries.
 fn Glossary.longest(self, text: [Token], at: Int) -> (Span, List<Entry>)? {
   found = @book.longest(text[at..])
@@ -49,7 +53,7 @@ fn Glossary.longest(self, text: [Token], at: Int) -> (Span, List<Entry>)? {
 }
 
 // Returns every entry for exactly these words, in the singular or the plural.
-fn Glossary.entries_for(self, text: [Token], words: Span) -> List<Entry> {
+pub fn Glossary.entries_for(self, text: [Token], words: Span) -> List<Entry> {
   (span, entries) = @longest(text[..words.end], words.start) else return []
   if span == words { entries } else { [] }
 }
