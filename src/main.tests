@@ -262,3 +262,74 @@ test "a meaning may speak of its own term without being circular" with scenarios
     expect run_command("report a.txt") == CommandResult { exit_code: 1, stdout: expected }
   })
 }
+
+test "a term goes on over a page break" with scenarios {
+  text = """
+    1.1 "Service" means hosting.
+
+    1.2 "Service Credit" means a rebate.
+
+    2.1 We shall pay you a Service
+
+    Page 3 of 12
+
+    \u{c}Credit at once.
+
+    2.2 The Service goes on.
+
+    """
+
+  expected = """
+    "Service", defined at a.txt:1, applies throughout
+      a.txt:11: "Service" in: The Service goes on.
+
+    "Service Credit", defined at a.txt:3, applies throughout
+      a.txt:5: "Service Credit" in: We shall pay you a Service Credit at once.
+
+    """
+
+  with_files([("a.txt", text)], () => {
+    expect run_command("list a.txt") == CommandResult { stdout: expected }
+  })
+}
+
+test "a finding shows a page break as a space, and a schedule starts at the top of a page"
+    with scenarios {
+  text = """
+    1.1 "Fee" means money.
+
+    1.2 You shall pay the Fee and the Late
+
+    - 4 -
+
+    \u{c}Charge on time.
+
+    Signed for the bank
+
+    5
+
+    \u{c}SCHEDULE 1
+
+    1. "Fee" means gold.
+
+    """
+
+  expected = """
+    UNDEFINED
+
+    "Late Charge" is not defined
+      a.txt:3: "Late Charge" in: You shall pay the Fee and the Late Charge on time.
+
+    UNUSED
+
+    "Fee" applies in Schedule 1, and is never used
+      a.txt:15: "Fee" in: "Fee" means gold.
+
+    2 definitions and 1 use: 1 undefined, 1 unused, 0 circular, 0 duplicated.
+
+    """
+
+  with_files([("a.txt", text)], () => {
+    expect run_command("report a.txt") == CommandResult { exit_code: 1, stdout: expected }
+  })
+}
