@@ -243,6 +243,44 @@ test "the audit agrees with the model" (steps: Steps) {
   }
 }
 
+table PageBreak | text: Str {
+  bare          | "\u{c}"
+  tight         | "\n\u{c}"
+  spaced        | "\n\n\u{c}\n"
+  number        | "\n3\u{c}"
+  dashes        | "\r\n\r\n   - 14 -  \r\n\r\n\u{c}"
+  page          | "\n\nPage 2\n\u{c}\n\n"
+  blank_page    | "\n\nPage 3 of 12\n\n\u{c}\n\nPage 4 of 12\n\u{c}"
+}
+
+// Returns all that `report` and `list` print, but for the line numbers.
+fn findings_in(text: Str) -> List<Text> {
+  found = Audit(contract_of([text]), "")
+  (report.findings(found).text + listing.definitions_with_uses(found)).split_text("a:")
+    .map(piece => "{piece.trim_start_chars(ascii_set("0123456789"))}")
+}
+
+// The breaks are used in turn, one for each gap between two words. A clause may have no full stop.
+test "it makes no difference where the pages end" (
+  steps: Steps,
+  breaks: [PageBreak?; 5],
+  has_stops: Bool,
+) {
+  (written, _) = write(steps)
+  whole = if has_stops { written } else { written.replace(".\n", "\n\n") }
+
+  var paged = "", count = 0, rest = whole[..]
+  while rest.find_in(ascii_set(" \n")) is some(gap) {
+    next = rest.skip(gap, ascii_set(" \n"))
+    page_break = if rest.starts_with("Schedule ") { none } else { breaks[count % breaks.size] }
+    paged += rest[..gap] + (page_break?.text else rest[gap..next])
+    rest = rest[next..]
+    count += 1
+  }
+
+  expect findings_in(paged + rest) == findings_in(whole)
+}
+
 // Pieces of a contract, which make nonsense in a random order.
 const fragments: List<Text> = """
   "Fee"|"Fee Cap"|"|'|(|)|(a)|(i)|1.|1.1|2.|.|,|;|:|-|#|*|’s|Fee|Fees|Cap|FEE CAP|The|the|of|
@@ -257,6 +295,7 @@ table Spacing | text: Str {
   nothing     | ""
   line        | "\n"
   paragraph   | "\n\n"
+  page        | "\n\nPage 9\n\u{c}"
 }
 
 test "any text can be audited, and each finding's words are on its line" (
@@ -284,7 +323,7 @@ test "any text can be audited, and each finding's words are on its line" (
 
     from_line = texts[file].lines()[line - 1..]
     expect from_line[0].contains(words.cut(' ').0)
-    expect citations.one_line(from_line.join(" ")).contains(words)
+    expect citations.one_line(from_line.join(" ").replace("Page 9", "")).contains(words)
   }
 
   for file in contract.files {
