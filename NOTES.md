@@ -4,7 +4,7 @@
 - Is `"Terms" means these Terms` a circle? Here "these" is the plural of "this", so it isn't.
 
 ## Rules that must always hold
-1. The longest defined phrase wins. Service Credit is never counted as Service.
+1. The longest defined phrase wins. Service Credit is never counted as Service, wherever a page ends.
 2. A local definition applies only within its own schedule or clause, and there it beats a wider one.
 3. Every finding quotes the exact words and gives their line.
 4. A plural or a possessive is a use of its term, and a capital that merely starts a sentence is
@@ -54,4 +54,9 @@
   and Services may be defined separately, and each is then taken as it's spelled.
 - "In this Agreement" inside a schedule makes a definition apply throughout.
 - An Annex, Appendix or Attachment that follows a Schedule in the same file is inside it.
-- A finding shows a line break or a run of spaces as one space, and a control character as U+FFFD.
+- After an unfinished sentence, a clause, item, schedule or definition still starts at the top of a
+  page, unless it reads as the rest of that sentence: "set out in / Schedule 1", "thirty / (30) days",
+  or the rest of a defined phrase. A heading without a label doesn't start there.
+- After a finished sentence, a page break that has a blank line ends the paragraph.
+- A finding shows a line break, a page break or a run of spaces as one space, and a control
+  character as U+FFFD. `show` prints a break's lines and page number, and U+FFFD for the form feed.

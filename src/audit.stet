@@ -21,9 +21,21 @@ pub type Audit {
 // The words by which one definition depends on another.
 pub data Link { source: DefinitionId, target: DefinitionId, words: Span }
 
+// The layout is read before any term is known, so "The Service" at the foot of a page may be taken
+// for a heading though "Credit" comes next. If so, this reads the contract again.
+fn with_whole_phrases(take draft: Contract) -> (Contract, Glossary) {
+  draft_terms = Glossary(draft)
+  cuts = draft_terms.cuts_in(draft)
+  if cuts.is_empty() { return (draft, draft_terms) }
+
+  joined = draft.joined_at(cuts)
+  terms = Glossary(joined)
+  (joined, terms)
+}
+
 // `listed_names` has phrases that aren't terms, one on each line.
-pub fn Audit.new(take contract: Contract, listed_names: Str) -> Audit {
-  terms = Glossary(contract)
+pub fn Audit.new(take draft: Contract, listed_names: Str) -> Audit {
+  (contract, terms) = with_whole_phrases(draft)
   found = mentions.find(contract, terms, Names(contract, listed_names))
   leads = referrals.find(contract, terms)
 

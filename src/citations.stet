@@ -3,6 +3,7 @@ import printf
 import ./contract { Contract }
 import ./definitions { Definition }
 import ./outline
+import ./pages
 import ./tokens { Span }
 
 // How many words and marks are shown on each side of a finding.
@@ -11,7 +12,10 @@ const context_size = 7
 // Puts text on one line, and makes it safe for a terminal.
 pub fn one_line(text: Str) -> Text { printf.replace_control_chars(text.words().list().join(" ")) }
 
-pub fn words(contract: Contract, span: Span) -> Text { one_line(contract.quote(span).words) }
+pub fn words(contract: Contract, span: Span) -> Text {
+  breaks = contract.file_at(span.start).page_breaks
+  one_line(pages.closed_up(contract.quote(span).words, contract.tokens[span.start].start, breaks))
+}
 
 // As in agreement.txt:14.
 pub fn location(contract: Contract, span: Span) -> Text {

@@ -51,7 +51,8 @@ fn listed_schedules(
     is_introduced =
       at > 0 and (paragraphs[at - 1].body.is_empty() or tokens[paragraph.start - 1].key == ":")
     precedes_entry = paragraphs.get(at + 1)?.label?.noun == paragraph.label?.noun
-    follows_entry = entries.last() == at - 1 and tokens[paragraph.start].gap == :line
+    first = tokens[paragraph.start]
+    follows_entry = entries.last() == at - 1 and first.gap == :line and not first.starts_page
     if not (later_titles.has(key)
         or (is_repeated and is_introduced)
         or precedes_entry

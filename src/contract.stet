@@ -1,12 +1,18 @@
 // An agreement and its schedules, as one list of tokens with an outline over it.
 import ./contents
 import ./outline { Outline, Part, PartId }
+import ./pages { PageBreak }
 import ./paragraphs { Paragraph }
 import ./sentences { Sentence }
 import ./source { Quote, Source }
 import ./tokens { Span, Token }
 
-pub data File { source: Source, span: Span, paragraphs: List<Paragraph> }
+pub data File {
+  source: Source,
+  page_breaks: List<PageBreak>,
+  span: Span,
+  paragraphs: List<Paragraph> = [],
+}
 
 pub type Contract {
   pub readonly files: List<File>,
@@ -46,16 +52,9 @@ fn outline_of(files: [File]) -> Outline {
   tree
 }
 
-// The first source is the agreement, and each of the others is a schedule.
-pub fn Contract.new(take sources: List<Source>) -> Contract {
-  require sources.size > 0
-
-  var files = List<File>(), all_tokens = List<Token>()
-  for text in take sources {
-    start = all_tokens.size
-    all_tokens.append(tokens.scan(text.text))
-    span = Span { start, end: all_tokens.size }
-    files.push(File { source: text, span, paragraphs: paragraphs.read(all_tokens, start) })
+fn lay_out(take files: List<File>, take all_tokens: List<Token>) -> Contract {
+  for edit file in files {
+    file.paragraphs = paragraphs.read(all_tokens[..file.span.end], file.span.start)
   }
 
   titles =
@@ -65,6 +64,32 @@ pub fn Contract.new(take sources: List<Source>) -> Contract {
   prose =
     files.flat_map(file => file.paragraphs.flat_map(each => sentences.split(all_tokens, each)))
   Contract { files, tokens: all_tokens, outline: tree, sentences: prose }
+}
+
+// The first source is the agreement, and each of the others is a schedule.
+pub fn Contract.new(take sources: List<Source>) -> Contract {
+  require sources.size > 0
+
+  var files = List<File>(), all_tokens = List<Token>()
+  for text in take sources {
+    start = all_tokens.size
+    all_tokens.append(tokens.scan(text.text))
+    page_breaks = pages.breaks_in(text.text)
+    files.push(File { source: text, page_breaks, span: Span { start, end: all_tokens.size } })
+  }
+
+  lay_out(files, all_tokens)
+}
+
+// Reads the contract again, as if the page break before each of these tokens were a space.
+pub fn Contract.joined_at(take self, page_tops: [Int]) -> Contract {
+  var all_tokens = take @tokens
+  for at in page_tops {
+    all_tokens[at].gap = :space
+    all_tokens[at].starts_page = false
+  }
+
+  lay_out(take @files, all_tokens)
 }
 
 pub fn Contract.key(self, at: Int) -> Str { tokens.key_at(@tokens, at) }

@@ -202,3 +202,27 @@ pub fn Glossary.look_up(self, text: [Token], at: Int) -> Match? {
   entry = governing(@definitions, candidates, at, text[at..span.end])
   Match { span, entry, candidates }
 }
+
+// Returns the first token of each page that was taken to begin a paragraph in the middle of a
+// phrase. The heading of a schedule or the like is never part of one.
+pub fn Glossary.cuts_in(self, contract: Contract) -> List<Int> {
+  longest = @book.phrases.map(phrase => phrase.size()).max() else return []
+  var cuts = List<Int>()
+  for file in contract.files {
+    text = contract.tokens[..file.span.end]
+    for at in 1..file.paragraphs.size {
+      top = file.paragraphs[at].start
+      if text[top].starts_page
+          and file.paragraphs[at - 1..=at].all(
+            each => each.label?.unit is none | some(:clause | :item)
+          )
+          and any start in max(file.span.start, top - longest)..top {
+            @longest(text, start) is some((span, _)) and span.end > top
+          } {
+        cuts.push(top)
+      }
+    }
+  }
+
+  cuts
+}

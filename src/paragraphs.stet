@@ -2,6 +2,7 @@
 // wrapped at a margin, so a line that starts with "7.2" or "Schedule 1" may just go on a sentence.
 import ./english
 import ./labels { Label }
+import ./page_tops { follows_blank_line, is_carried_over }
 import ./remarks
 import ./tokens { Span, Token, key_at }
 
@@ -69,20 +70,27 @@ fn is_finished(tokens: [Token], end: Int) -> Bool {
 // Whether the line's last words are carried on by the next line.
 fn runs_on(tokens: [Token], line: Span) -> Bool {
   next = tokens.get(line.end) else return false
-  if next.gap == :blank_line or next.kind == :mark { return false }
+  if follows_blank_line(tokens, line.end) or next.kind == :mark { return false }
   last = tokens[line.end - 1]
   if next.shape == :number {
     return last.is_lower_word() and labels.noun_of(last.key) is not none
   }
 
   if next.is_lower_word() { return labels.read_label(tokens, line.end) is none }
-  if last.end - tokens[line.start].start >= full_line_bytes
+  if last.is_lower_word() and english.minor_words.has(last.key) { return true }
+
+  // A cover page or a schedule's title may be all that's on its page.
+  first = tokens[line.start]
+  if next.starts_page and first.shape != :number and not english.common_words.has(first.key) {
+    return false
+  }
+
+  if last.end - first.start >= full_line_bytes
       and not english.common_words.has(next.key)
       and labels.noun_of(next.key) is none {
     return true
   }
 
-  if last.is_lower_word() and english.minor_words.has(last.key) { return true }
   last.shape == :upper
     and next.shape == :upper
     and labels.noun_of(next.key) is none
@@ -99,6 +107,7 @@ type Reader {
   tokens: [Token],
   paragraphs: List<Paragraph> = [],
   clause_numbers: List<u16> = [],  // The number of the latest clause.
+  has_bare_numbers: Bool = false,  // Whether any clause has had a number such as 7, with no stop.
   is_open: Bool = false,           // Whether the latest paragraph can take another line.
 }
 
@@ -110,19 +119,43 @@ fn Reader.is_in_list(self, line: Span) -> Bool {
 
 // Whether the line before this one is complete.
 fn Reader.is_at_break(self, line: Span) -> Bool {
-  not @is_open or @tokens[line.start].gap == :blank_line or is_finished(@tokens, line.start)
+  not @is_open or follows_blank_line(@tokens, line.start) or is_finished(@tokens, line.start)
+}
+
+fn Reader.is_bare(self, label: Label) -> Bool {
+  label.unit == :clause
+    and label.noun is none
+    and not label.id.has('.')
+    and @tokens[label.end - 1].kind == :word
+}
+
+// Whether a label begins its part at the top of a page, though the sentence before is unfinished.
+fn Reader.opens_page(self, label: Label, line: Span) -> Bool {
+  if not is_carried_over(@tokens, line.start) { return false }
+
+  // A bare number may be a quantity, as in "3 Service Credits."
+  rest = @tokens[label.end..line.end]
+  is_quantity = @is_bare(label)
+    and not @has_bare_numbers
+    and rest.first() is some(first)
+    and first.kind == :word
+    and not english.common_words.has(first.key)
+    and not (is_title(rest) and rest[rest.size - 1].key != "." and not runs_on(@tokens, line))
+  not is_quantity and page_tops.allows_label(@tokens, label, line)
 }
 
 // Whether what looks like a label at the start of this line really is one.
 fn Reader.accepts(self, label: Label, line: Span) -> Bool {
   rest = @tokens[label.end..line.end]
-  is_at_break = @is_at_break(line)
+  opens_page = @opens_page(label, line)
+  is_at_break = @is_at_break(line) or opens_page
   follows_word = not is_at_break
     and (@tokens[line.start - 1].is_lower_word() or @tokens[line.start - 1].key == ",")
   starts_afresh = rest.first() is none or rest[0].is_capitalized() or rest[0].kind == :open_quote
   match label.unit {
     :schedule | :annex | :part | :article => {
-      is_listed = @is_in_list(line) and @tokens[line.start].gap == :line
+      is_listed =
+        @is_in_list(line) and not follows_blank_line(@tokens, line.start) and not opens_page
       has_separator = @tokens[label.end - 1].kind == :mark
       is_named =
         is_title(rest) or is_caption(rest) or (has_separator and is_phrase(rest, max_title_words))
@@ -133,9 +166,8 @@ fn Reader.accepts(self, label: Label, line: Span) -> Bool {
     :clause => {
       numbers = labels.numbers_of(label.id) else return is_at_break and starts_afresh
       is_next = labels.is_next(@clause_numbers, numbers)
-      is_bare = label.noun is none and numbers.size == 1 and @tokens[label.end - 1].kind == :word
       if label.noun is not none { return not follows_word and starts_afresh }
-      if is_bare { return is_at_break and is_next and starts_afresh }
+      if @is_bare(label) { return is_at_break and is_next and starts_afresh }
       if is_at_break { return is_next or starts_afresh }
       is_next and labels.noun_of(key_at(@tokens, line.start - 1)) is none
     }
@@ -204,7 +236,15 @@ fn Reader.begins_paragraph(self, line: Span) -> Bool {
     return false
   }
 
-  if is_finished(@tokens, line.start) and (first.gap == :blank_line or first.kind == :open_quote) {
+  is_set_apart = follows_blank_line(@tokens, line.start)
+  is_after_end = is_finished(@tokens, line.start)
+  if is_after_end and (is_set_apart or first.kind == :open_quote) { return true }
+  if is_carried_over(@tokens, line.start)
+      and page_tops.begins_definition(
+        @tokens,
+        @paragraphs[@paragraphs.size - 1].body,
+        is_after_end,
+      ) {
     return true
   }
 
@@ -212,12 +252,12 @@ fn Reader.begins_paragraph(self, line: Span) -> Bool {
   follows_field = key_at(@tokens, @paragraphs[@paragraphs.size - 1].start + 1) == ":"
   if key_at(@tokens, line.start + 1) == ":"
       and first.is_capitalized()
-      and (follows_field or is_finished(@tokens, line.start)) {
+      and (follows_field or is_after_end) {
     return true
   }
 
-  // A page break may leave a blank line in the middle of a sentence.
-  first.gap == :blank_line and not first.is_lower_word()
+  // A page break that has no form feed may leave a blank line in the middle of a sentence.
+  is_set_apart and not first.is_lower_word()
 }
 
 fn Reader.add_line(edit self, line: Span) {
@@ -240,6 +280,7 @@ fn Reader.add_line(edit self, line: Span) {
   body = Span { start: heading.end, end: line.end }
   if label is some(found) and found.unit == :clause {
     @clause_numbers = labels.numbers_of(found.id) else []
+    if @is_bare(found) { @has_bare_numbers = true }
   } else if label?.unit is some(:schedule | :annex) {
     @clause_numbers = []
   }

@@ -27,17 +27,21 @@ fn is_abbreviation(word: Token) -> Bool {
   word.shape != :number and (english.abbreviations.has(word.key) or word.key.get(1) == '.')
 }
 
+// Whether a stop that isn't an abbreviation's comes before `at`, and after `start`.
+pub fn has_stop_before(tokens: [Token], start: Int, at: Int) -> Bool {
+  stop = last_before(tokens, start, at)
+  if stop == start or tokens[stop].key is not "." | "?" | "!" { return false }
+  not is_abbreviation(tokens[stop - 1])
+    or tokens[at].kind == :open_quote
+    or english.common_words.has(tokens[at].key)
+}
+
 // Whether a new sentence begins at `at`, given that the latest one began at `start`.
 fn begins_sentence(tokens: [Token], start: Int, at: Int) -> Bool {
   first = tokens[at]
   if first.gap == :nothing and first.kind != :word { return false }
   if not first.is_capitalized() and first.kind != :open_quote { return false }
-
-  stop = last_before(tokens, start, at)
-  if stop == start or tokens[stop].key is not "." | "?" | "!" { return false }
-  not is_abbreviation(tokens[stop - 1])
-    or first.kind == :open_quote
-    or english.common_words.has(first.key)
+  has_stop_before(tokens, start, at)
 }
 
 pub fn split(tokens: [Token], paragraph: Paragraph) -> List<Sentence> {

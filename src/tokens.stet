@@ -1,5 +1,6 @@
 // Splits text into words, quotation marks and other marks.
 import unicode
+import ./pages { PageBreak }
 
 pub type Kind = word | open_quote | close_quote | mark
 
@@ -15,6 +16,8 @@ pub data Token {
   shape: Shape = :lower,
   is_possessive: Bool = false,
   gap: Gap,
+  // If so, the gap is a page break, and counts as a line or a blank one.
+  starts_page: Bool = false,
   start: Size,  // These two count bytes in the token's file.
   end: Size,
 }
@@ -48,6 +51,7 @@ type Scanner {
   text: Str,
   at: Size = 0,
   gap: Gap = :blank_line,
+  is_at_page_top: Bool = false,
   tokens: List<Token> = [],
   is_in_double_quotes: Bool = false,
   is_in_single_quotes: Bool = false,
@@ -163,8 +167,10 @@ fn Scanner.read_mark(edit self, mark: Char) {
 }
 
 fn Scanner.push(edit self, take token: Token) {
+  token.starts_page = @is_at_page_top
   @at = token.end
   @gap = :nothing
+  @is_at_page_top = false
   @tokens.push(token)
 }
 
@@ -183,19 +189,32 @@ fn Scanner.gap_with(self, c: Char) -> Gap? {
   }
 }
 
+// A quotation that was never closed doesn't spoil the next paragraph.
+fn Scanner.end_quotations(edit self) {
+  @is_in_double_quotes = false
+  @is_in_single_quotes = false
+}
+
+fn Scanner.turn_page(edit self, page_break: PageBreak) {
+  @at = page_break.end
+  last = @tokens.last() else return
+  @gap = if page_break.has_blank_line { :blank_line } else { :line }
+  @is_at_page_top = true
+  if page_break.has_blank_line and last.key == "." { @end_quotations() }
+}
+
 pub fn scan(text: Str) -> List<Token> {
-  var scanner = Scanner { text }
+  breaks = pages.breaks_in(text)
+  var scanner = Scanner { text }, next_break = 0
   while scanner.at < text.size {
     c = scanner.char_at(scanner.at)
-    if scanner.gap_with(c) is some(gap) {
+    if breaks.get(next_break) is some(page_break) and page_break.start == scanner.at {
+      scanner.turn_page(page_break)
+      next_break += 1
+    } else if scanner.gap_with(c) is some(gap) {
       scanner.gap = gap
       scanner.at += c.utf8_size()
-
-      // A quotation that was never closed doesn't spoil the next paragraph.
-      if gap == :blank_line {
-        scanner.is_in_double_quotes = false
-        scanner.is_in_single_quotes = false
-      }
+      if gap == :blank_line and not scanner.is_at_page_top { scanner.end_quotations() }
     } else if is_word_char(c) {
       scanner.read_word()
     } else {

@@ -1,0 +1,88 @@
+import ./audit { Audit }
+import ./citations
+import ./helpers { contract_of }
+
+// In these tests, ^ is a page break.
+fn audit_of(text: Str) -> Audit {
+  Audit(contract_of([text.replace("^", each("\u{c}", "\n\u{c}", "\n\n- 7 -\n\n\u{c}\n"))]), "")
+}
+
+fn starts_paragraph(text: Str) -> Bool {
+  read = audit_of(text).contract
+  read.files[0].paragraphs.any(paragraph => read.tokens[paragraph.start].starts_page)
+}
+
+test "an unfinished sentence goes on" {
+  expect not starts_paragraph(
+    each(
+      "1.1 We shall pay the Fee, and^Taxes too.",
+      "1.1 We shall pay Acme Ltd.^(the \"Buyer\") now.",
+      "1.1 It is set out in^Schedule 1.",
+      "1.1 It is set out in^Schedule 1\n1.2 It is.",
+      "1.1 You must read^Schedule 1.",
+      "1.1 We shall see clause 3, and^Schedule 1.",
+      "1.1 It is in^Section 3. We pay.",
+      "1.1 We shall see clause^1.2. We pay.",
+      "1.1 We shall pay within thirty^(30) days.",
+      "1.1 We shall pay you^2 Service Credits.",
+      "1.1 It is due on 1 June^2027. We pay.",
+      "1.1 It is called the^\"Fee\".",
+      "1.1 We shall keep all papers marked^\"Secret\" safe.",
+      "1.1 It is agreed that papers marked^\"Secret\" are safe.",
+      "1.1 It is so. For the purposes of clause 5^\"Fee\" means x.",
+      "1.1 It is so. The term^\"Fee\" means x.",
+      "1.1 \"Fee\" or^\"Charge\" means x.",
+      "1.1 \"Own\" means x, and^\"Owned\" shall be construed accordingly.",
+      "1.1 The Buyer^pays.",
+      "1.1 IN NO EVENT DOES THE^BUYER PAY.",
+    )
+  )
+}
+
+test "a clause, an item, a schedule or a definition starts after an unfinished sentence" {
+  top = each(
+    "1.2 We pay.",
+    "3.1 We pay.",
+    "2 Payment\n2.1 We pay.",
+    "2 We pay.",
+    "Section 2.1 We pay.",
+    "(a) we pay.",
+    "(1) we pay.",
+    "SCHEDULE 1",
+    "Schedule 1 - Prices\n1. We pay.",
+    "\"Fee\" means x.",
+    "\"Fee\": x.",
+    "The \"Fee\" is x.",
+    "Late Fee means x.",
+    "In this clause, \"Fee\"\nmeans x.",
+  )
+  foot =
+    each("1.1 It is signed for the bank", "1.1 \"Tax\" means the Duty", "1.1 It is as follows:")
+  expect starts_paragraph("{foot}^{top}")
+}
+
+test "a title stays one at the foot of a page" {
+  expect starts_paragraph(
+    each(
+      "SCHEDULE 1 - HOSTING^SERVICE LEVELS\nIt is.",
+      "2. Payment^Invoices are due.",
+      "Signed by ___^Schedule 1",
+    )
+  )
+}
+
+fn uses_in(text: Str) -> List<Text> {
+  found = audit_of("1.1 \"Service\" means x.\n1.2 Service Credit means y.\n{text}")
+  found.mentions.uses.map(use => citations.words(found.contract, use.span))
+}
+
+test "a defined phrase stays whole where a line break would end a heading" {
+  expect uses_in(each("2.1 The Service^Credit is due.", "\nService^Credit is due."))
+    == ["Service Credit"]
+}
+
+test "a quotation goes on over a page" {
+  found = audit_of("1.1 'Late^Fees' means x.\n1.2 Pay the Late Fees.")
+  expect found.terms.definitions.map(each => citations.words(found.contract, each.term))
+    == ["Late Fees"]
+}
