@@ -333,3 +333,43 @@ test "a finding shows a page break as a space, and a schedule starts at the top 
     expect run_command("report a.txt") == CommandResult { exit_code: 1, stdout: expected }
   })
 }
+
+test "a missing numbered term is reported whole" with scenarios {
+  text = """
+    1.1 "Incident" means a fault.
+
+    1.2 "Priority 1 Incident" means a total loss.
+
+    2.1 We fix each Priority 1 Incident at once.
+
+    2.2 We fix each Priority 2 Incident in a day.
+
+    2.3 Priority 2 Incidents are logged.
+
+    2.4 We may ignore Priority 3 Incidents.
+
+    """
+
+  expected = """
+    UNDEFINED
+
+    "Priority 2 Incident" is not defined
+      a.txt:7: "Priority 2 Incident" in: We fix each Priority 2 Incident in a day.
+      a.txt:9: "Priority 2 Incidents" in: Priority 2 Incidents are logged.
+
+    "Priority 3 Incidents" is not defined
+      a.txt:11: "Priority 3 Incidents" in: We may ignore Priority 3 Incidents.
+
+    UNUSED
+
+    "Incident" applies throughout, and is never used
+      a.txt:1: "Incident" in: "Incident" means a fault.
+
+    2 definitions and 1 use: 2 undefined, 1 unused, 0 circular, 0 duplicated.
+
+    """
+
+  with_files([("a.txt", text)], () => {
+    expect run_command("report a.txt") == CommandResult { exit_code: 1, stdout: expected }
+  })
+}
