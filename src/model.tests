@@ -12,6 +12,8 @@ table Term | singular: Str      | plural: Str         | participle: Str {
   credit   | "Service Credit"   | "Service Credits"   | "Service Credited"
   party    | "Party"            | "Parties"           | "Joined"
   event    | "Event of Default" | "Events of Default" | "Defaulted"
+  tier_1   | "Tier 1 Service"   | "Tier 1 Services"   | "Raised"
+  tier_22  | "Tier 22 Service"  | "Tier 22 Services"  | "Lowered"
 }
 
 // A participle has a meaning only where a remark gives it one.
@@ -89,6 +91,13 @@ fn sentence(line: Line) -> Text {
       "Somebody shall do {words} (the \"{term.singular}\"){ending}"
     }
   }
+}
+
+// Unless some tier is defined, a tier is the undefined word Tier, a number, and a plain Service.
+fn is_in_pieces(lines: [Line], mention: Mention) -> Bool {
+  mention.term is :tier_1 | :tier_22
+    and mention.inflection != :participle
+    and not lines.any(line => line.defines is some(:tier_1 | :tier_22))
 }
 
 fn write(steps: [Step]) -> (Text, List<Line>) {
@@ -189,7 +198,16 @@ fn dependencies(lines: [Line], line: Line) -> List<Int> {
 }
 
 test "the audit agrees with the model" (steps: Steps) {
-  (text, lines) = write(steps)
+  (text, written) = write(steps)
+  lines = written.map(line => Line {
+    ..line,
+    mentions: line.mentions.map(mention => if is_in_pieces(written, mention) {
+      Mention { ..mention, term: :service, frame: :plain }
+    } else {
+      mention
+    }),
+  })
+
   defining = lines.filter(line => line.defines is not none)
   contract = contract_of([text])
   found = Audit(contract, "")
@@ -197,8 +215,9 @@ test "the audit agrees with the model" (steps: Steps) {
   expect line_of == defining.map(line => line.number)
 
   var uses = List<(Int, Text, Int)>(), undefined = List<(Int, Text)>()
-  for line in lines {
-    for mention in line.mentions {
+  for row, line in lines {
+    for at, mention in line.mentions {
+      if is_in_pieces(written, written[row].mentions[at]) { undefined.push((line.number, "Tier")) }
       if meaning(lines, mention, line) is some(number) {
         uses.push((line.number, mention.text(), number))
       } else {
@@ -217,6 +236,14 @@ test "the audit agrees with the model" (steps: Steps) {
   expect undefined == found.mentions.undefined.map(
     each => (contract.quote(each.span).line, citations.words(contract, each.span))
   )
+
+  // One finding is never about two tiers, and one tier never has two findings.
+  tiers = found.mentions.undefined.filter_map(each => {
+    words = citations.words(contract, each.span)
+    if words.starts_with("Tier ") { (each.term, words.starts_with("Tier 1 ")) } else { none }
+  })
+
+  expect tiers.all(one => tiers.all(other => (one.0 == other.0) == (one.1 == other.1)))
 
   unused = defining.filter(line => {
     same = rivals(lines, line)
@@ -272,7 +299,11 @@ test "it makes no difference where the pages end" (
   var paged = "", count = 0, rest = whole[..]
   while rest.find_in(ascii_set(" \n")) is some(gap) {
     next = rest.skip(gap, ascii_set(" \n"))
-    page_break = if rest.starts_with("Schedule ") { none } else { breaks[count % breaks.size] }
+
+    // A heading stays on one page, and a number that's alone on a page would be its page number.
+    is_number_at_top = rest[..gap].to_int() is not none and not paged.ends_with(" ")
+    is_kept = rest.starts_with("Schedule ") or is_number_at_top
+    page_break = if is_kept { none } else { breaks[count % breaks.size] }
     paged += rest[..gap] + (page_break?.text else rest[gap..next])
     rest = rest[next..]
     count += 1
@@ -286,7 +317,7 @@ const fragments: List<Text> = """
   "Fee"|"Fee Cap"|"|'|(|)|(a)|(i)|1.|1.1|2.|.|,|;|:|-|#|*|’s|Fee|Fees|Cap|FEE CAP|The|the|of|
   or|Acme Ltd|means|includes|is|has the meaning in|In this clause|for the purposes of|
   clause 1|clauses 2 to 1|Schedule 1|Schedules 1 to 2|Schedule 2|Annex A|Contents|together|
-  referred to as|(the "Cap")|(Fee)|shall|é|and|, and "Capped"|Capped|shall be construed accordingly
+  referred to as|(the "Cap")|(Fee)|shall|é|and|, and "Capped"|Capped|"Fee 1 Cap"|2|shall be construed accordingly
   """.split('|')
   .map(piece => "{piece.trim()}")
 
