@@ -2,6 +2,8 @@
 
 ## Open questions about the spec
 - Is `"Terms" means these Terms` a circle? Here "these" is the plural of "this", so it isn't.
+- Does a number "after its first word" have to be a term's second word? Here it may be any later
+  one, so with Severity Level 1 defined, Severity Level 2 is one undefined term.
 
 ## Rules that must always hold
 1. The longest defined phrase wins. Service Credit is never counted as Service, wherever a page ends.
@@ -25,6 +27,9 @@
 - "Unpaid Fees grow" uses Fees, unless Unpaid Fees also appears in the middle of a sentence. So an
   undefined word that only ever starts sentences is missed.
 - Of two defined phrases that overlap, the one that starts first wins.
+- Where a defined term has a whole number after its first word, the same words with another whole
+  number are one phrase, and a different term. A reference such as Section 3, a law and a listed
+  name are still names.
 - A use needs its term's capitals, so "Service credit" is a use of Service. A defined term at the
   start of a sentence is a use, and so is one in a passage in FULL CAPITALS, where nothing is
   reported as undefined.

@@ -17,10 +17,14 @@ pub type Glossary {
   pub readonly defining: Map<Int, Span>,
   book: PhraseBook,
   by_phrase: List<List<Entry>>,  // The entries for each phrase in the book.
+  // The book also has each numbered term with any numbers. Those come after the phrases that have
+  // entries, and these are the entries that they were made from.
+  by_pattern: List<List<Entry>>,
 }
 
 // The longest phrase that's defined anywhere. If no definition of it applies where it's used, it
-// has no meaning there, and still isn't taken for a shorter one.
+// has no meaning there, and still isn't taken for a shorter one. It has no candidates if it's
+// only defined with another number, as Priority 2 Incident may be.
 pub data Match { span: Span, entry: Entry?, candidates: List<Entry> }
 
 fn index(text: [Token], take all: List<Definition>, take defining: Map<Int, Span>) -> Glossary {
@@ -32,8 +36,22 @@ fn index(text: [Token], take all: List<Definition>, take defining: Map<Int, Span
     }
   }
 
-  for phrase, _ in entries { book.add(phrase) }
-  Glossary { definitions: all, defining, book, by_phrase: entries.values() }
+  var patterns = Map<Phrase, List<Entry>>()
+  for phrase, own in entries {
+    book.add(phrase)
+    if phrase.with_any_numbers() is some(pattern) {
+      patterns.get_or_insert(pattern, []).extend(own)
+    }
+  }
+
+  for pattern, _ in patterns { book.add(pattern) }
+  Glossary {
+    definitions: all,
+    defining,
+    book,
+    by_phrase: entries.values(),
+    by_pattern: patterns.values(),
+  }
 }
 
 // This is false for a term such as "control".
@@ -49,7 +67,23 @@ pub fn Glossary.is_spelled_as(self, entry: Entry, use: [Token]) -> Bool {
 fn Glossary.longest(self, text: [Token], at: Int) -> (Span, List<Entry>)? {
   found = @book.longest(text[at..])
   size = @book.phrases[try found.first()].size()
-  (Span { start: at, end: at + size }, found.flat_map(phrase => @by_phrase[phrase]))
+  exact = found.filter(phrase => phrase < @by_phrase.size)
+  (Span { start: at, end: at + size }, exact.flat_map(phrase => @by_phrase[phrase]))
+}
+
+// Whether the words that were found are a term, whether or not it has a meaning there. One in lower
+// case, such as "control", is an ordinary word outside its scope.
+pub fn Glossary.is_term(self, text: [Token], found: Match) -> Bool {
+  at = found.span.start
+  if not found.candidates.is_empty() {
+    return found.entry is not none or found.candidates.any(entry => @is_capitalized(entry))
+  }
+
+  @book.longest(text[at..]).any(
+    pattern => @by_pattern[pattern - @by_phrase.size].any(
+      entry => @is_capitalized(entry) or @definitions[entry.definition].applies_at(at)
+    )
+  )
 }
 
 // Returns every entry for exactly these words, in the singular or the plural.

@@ -41,6 +41,10 @@ fn Collector.add_undefined(edit self, span: Span) {
 
 fn are_all_terms(pieces: [Piece]) -> Bool { pieces.all(piece => piece.reading is :term(_)) }
 
+fn are_all_known(pieces: [Piece]) -> Bool {
+  pieces.all(piece => piece.reading is :term(_) | :renumbered)
+}
+
 // Adds pieces whose capitals were chosen. If Service is defined and Service Level isn't, that's one
 // undefined term, and not a use of Service.
 fn Collector.add(edit self, pieces: [Piece]) {
@@ -75,7 +79,7 @@ fn Collector.add_doubtful(edit self, pieces: [Piece]) {
   is_after_of = rest[0].span.start > pieces[0].span.end
   stands_apart = gap != :hyphen
     and (is_after_of
-      or are_all_terms(rest)
+      or are_all_known(rest)
       or @seen_as(span_of(rest)) is not none
       or (rest.size == 1 and not names.can_stand_alone(@text[rest[0].span.start])))
   @add(if stands_apart { rest } else { pieces })
@@ -88,7 +92,7 @@ fn without_names(text: [Token], run: Run, named: Map<Int, Span>) -> List<Run> {
   is_named = span.end < text.size
     and named.get(span.end) is some(term)
     and names.is_full_name(text, span, term)
-  if not are_all_terms(run.pieces) and (is_named or names.has_form_of_name(text, span)) {
+  if not are_all_known(run.pieces) and (is_named or names.has_form_of_name(text, span)) {
     return []
   }
 

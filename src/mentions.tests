@@ -61,3 +61,31 @@ test "a local term is undefined outside its scope, unless it's an ordinary word"
 test "a parenthesis in the next paragraph names nothing in this one" {
   expect mentioned("Pay the Tax\n\n(the \"Cap\")") == "Tax?0"
 }
+
+test "a defined term with another whole number is one undefined term" {
+  defined = `"Level 1 Service" means x. "Fee Band 1" means x. `
+  expect mentioned(
+    defined + "Level 2 Services stop. Late Level 2 Service's end is Level 30 Service."
+  ) == "Level 2 Services?0, Level 2 Service's?0, Level 30 Service?1"
+  expect mentioned(defined + "Pay Fee Band 2s, Fee Band 2 and Fee Band 1.")
+    == "Fee Band 1, Fee Band 2s?0, Fee Band 2?0"
+  expect mentioned(defined + `We buy Level 2 Service (the "Low Service").`) == "Level 2 Service?0"
+  expect mentioned(defined + "NO LEVEL 2 SERVICE IS DUE.") == ""
+}
+
+test "other numbers make no phrase" {
+  defined = `"Level 1 Service" means x. "30 Day Service" means x. "Zone 1.5 Fee" means x. `
+  expect mentioned(
+    defined + "We buy Level 2.5 Service, 60 Day Service, Level 2 Fees and Zone 2 Fees."
+  ) == "Service, Fees, Fees, Level?0, Day Service?1, Level?0, Zone?2"
+}
+
+test "a numbered term in lower case has others only in its scope" {
+  expect mentioned("We pay tier 2.\nSchedule 1\n\"tier 1\" means x. We pay tier 3.") == "tier 3?0"
+}
+
+test "a reference or a law with another number is still a name" {
+  expect mentioned(
+    `"Section 75" means x. "Bribery Act 2010" means x. See Section 3 and the Bribery Act 1906.`
+  ) == ""
+}

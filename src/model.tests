@@ -16,6 +16,8 @@ table Term | singular: Str      | plural: Str         | participle: Str {
   tier_22  | "Tier 22 Service"  | "Tier 22 Services"  | "Lowered"
 }
 
+fn Term.is_tier(self) -> Bool { self is :tier_1 | :tier_22 }
+
 // A participle has a meaning only where a remark gives it one.
 type Inflection = singular | plural | possessive | participle
 
@@ -88,16 +90,20 @@ fn sentence(line: Line) -> Text {
     :parenthesis => {
       // A later "shall" or "will" would begin the meaning again.
       words = things.replace("shall", "does").replace("will ", "")
-      "Somebody shall do {words} (the \"{term.singular}\"){ending}"
+
+      // An undefined Service straight before the parenthesis could be the term's full name.
+      is_near_tier = term.is_tier() or (line.mentions.last() is some(last) and last.term.is_tier())
+      gap = if is_near_tier { " too " } else { " " }
+      "Somebody shall do {words}{gap}(the \"{term.singular}\"){ending}"
     }
   }
 }
 
 // Unless some tier is defined, a tier is the undefined word Tier, a number, and a plain Service.
 fn is_in_pieces(lines: [Line], mention: Mention) -> Bool {
-  mention.term is :tier_1 | :tier_22
+  mention.term.is_tier()
     and mention.inflection != :participle
-    and not lines.any(line => line.defines is some(:tier_1 | :tier_22))
+    and not lines.any(line => line.defines is some(term) and term.is_tier())
 }
 
 fn write(steps: [Step]) -> (Text, List<Line>) {

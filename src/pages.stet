@@ -15,7 +15,7 @@ fn is_page_number(line: Str) -> Bool {
   }
 }
 
-pub fn is_whole_number(word: Str) -> Bool {
+fn is_whole_number(word: Str) -> Bool {
   not word.is_empty() and word.bytes.all(byte => byte.is_digit())
 }
 

@@ -6,9 +6,17 @@ import ./tokens { Shape, Token }
 // Which capitals a word of the text needs. Any word may have more, as at the start of a sentence.
 type Capitals = any_case | first | all
 
-data Word { spellings: List<Text>, capitals: Capitals, is_possessive: Bool }
+// If a word stands for any whole number, its spellings are what may follow the digits.
+data Word {
+  spellings: List<Text>,
+  capitals: Capitals,
+  is_possessive: Bool,
+  is_any_number: Bool = false,
+}
 
-pub type Phrase { words: List<Word> } where words.size > 0
+pub type Phrase { words: List<Word> } where words.size > 0 and not words[0].is_any_number
+
+const digits = ascii_set("0123456789")
 
 // An acronym such as IT needs all its capitals, but a SUPPLIER may be called the Supplier.
 const max_acronym_bytes = 3
@@ -41,6 +49,19 @@ pub fn Phrase.of(written: [Token]) -> Phrase {
   }
 }
 
+// Returns the same phrase with any whole numbers, if it has one after its first word.
+pub fn Phrase.with_any_numbers(self) -> Phrase? {
+  var words = @words
+  for edit word in words[1..] {
+    if word.spellings[0].trim_start_chars(digits).is_empty() {
+      word.spellings = word.spellings.map(spelling => "{spelling.trim_start_chars(digits)}")
+      word.is_any_number = true
+    }
+  }
+
+  if words.any(word => word.is_any_number) { Phrase { words } } else { none }
+}
+
 pub fn Phrase.size(self) -> Size { @words.size }
 
 table has_capitals(needed: Capitals, shape: Shape) -> Bool {
@@ -52,7 +73,13 @@ table has_capitals(needed: Capitals, shape: Shape) -> Bool {
 
 // Only a phrase's last word can be made possessive: the Customer's Data isn't the Customer Data.
 fn Word.fits(self, token: Token, is_last: Bool) -> Bool {
-  @spellings.has(token.key)
+  is_spelled = if @is_any_number {
+    token.shape == :number and @spellings.has(token.key.trim_start_chars(digits))
+  } else {
+    @spellings.has(token.key)
+  }
+
+  is_spelled
     and has_capitals(@capitals, token.shape)
     and (token.is_possessive == @is_possessive or (is_last and token.is_possessive))
 }

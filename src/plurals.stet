@@ -32,7 +32,7 @@ pub fn spellings(word: Str) -> List<Text> {
   var all: List<Text> = [word]
   if not word.ends_with("s") {
     all.push("{word}s")
-  } else if not word.ends_with("ss") and word.size > 2 {
+  } else if not word.ends_with("ss") and (word.size > 2 or word[0].is_digit()) {
     all.push(word[..word.size - 1])
   }
 
@@ -62,6 +62,7 @@ test "a plural and its singular lead to each other" {
     ("analysis", "analyses"),
     ("index", "indices"),
     ("sla", "slas"),
+    ("2", "2s"),
     ("criterion", "criteria"),
     ("addendum", "addenda"),
     ("person", "people"),

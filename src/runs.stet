@@ -6,7 +6,8 @@ import ./names { Names }
 import ./references
 import ./tokens { Span, Token, key_at }
 
-pub type Reading = term(Match) | name | unknown
+// A `renumbered` phrase is a defined term with another number, which nothing defines.
+pub type Reading = term(Match) | renumbered | name | unknown
 pub data Piece { span: Span, reading: Reading }
 
 // `is_initial` says that the first word would have a capital anyway.
@@ -53,30 +54,39 @@ fn has_capital(text: [Token], span: Span) -> Bool {
   text[span.start..span.end].any(token => token.is_capitalized())
 }
 
-// A term in lower case, such as "control", is an ordinary word outside its scope.
-fn term_at(text: [Token], terms: Glossary, at: Int) -> Match? {
-  found = try terms.look_up(text, at)
-  is_term = found.entry is not none or found.candidates.any(entry => terms.is_capitalized(entry))
-  if is_term { found } else { none }
+// Returns the size of a reference such as Schedule 2 at `at`, or 0.
+fn reference_size(text: [Token], at: Int) -> Int {
+  noun = labels.noun_of(text[at].key) else return 0
+  label = labels.read_id(text, at + 1, noun) else return 0
+  if text[at].is_capitalized() { label.end - at } else { 0 }
+}
+
+// Defining Section 75 or the Companies Act 2006 doesn't make terms of other sections or laws.
+fn renumbered_piece(text: [Token], span: Span) -> Piece {
+  is_law = text[span.end - 1].shape == :number
+    and names.has_form_of_name(text, Span { ..span, end: span.end - 1 })
+  is_name = is_law or reference_size(text, span.start) == span.size()
+  Piece { span, reading: if is_name { :name } else { :renumbered } }
 }
 
 fn piece_at(text: [Token], terms: Glossary, known: Names, at: Int) -> Piece? {
   if text[at].kind != :word { return none }
 
   name_size = known.size_at(text[at..])
-  if term_at(text, terms, at) is some(found) and found.span.size() >= name_size {
-    return Piece { span: found.span, reading: :term(found) }
+  if terms.look_up(text, at) is some(found) and terms.is_term(text, found) {
+    if found.candidates.is_empty() {
+      if found.span.size() > name_size { return renumbered_piece(text, found.span) }
+    } else if found.span.size() >= name_size {
+      return Piece { span: found.span, reading: :term(found) }
+    }
   }
 
-  if name_size > 0 {
-    return Piece { span: Span { start: at, end: at + name_size }, reading: :name }
+  size = if name_size > 0 { name_size } else { reference_size(text, at) }
+  if size > 0 {
+    return Piece { span: Span { start: at, end: at + size }, reading: :name }
   }
 
   if not text[at].is_capitalized() { return none }
-  if labels.noun_of(text[at].key) is some(noun)
-      and labels.read_id(text, at + 1, noun) is some(label) {
-    return Piece { span: Span { start: at, end: label.end }, reading: :name }
-  }
 
   // Sub-processor is one word.
   var end = at + 1

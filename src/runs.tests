@@ -1,6 +1,7 @@
 import ./helpers { contract_of }
 
-// Writes each run in brackets, with ^ if it's initial. A name ends in @, and an unknown word in ?.
+// Writes each run in brackets, with ^ if it's initial. A name ends in @, an unknown word in ?, and
+// a term with another number in #.
 fn cut_up(sentence: Str) -> Text {
   read = contract_of([
     `"Service" means x. "Service Credit" means x. "Buyer" means x. "day" means x. ` + sentence,
@@ -11,6 +12,7 @@ fn cut_up(sentence: Str) -> Text {
       pieces = run.pieces.map(piece => {
         sign = match piece.reading {
           :term(_) => ""
+          :renumbered => "#"
           :name => "@"
           :unknown => "?"
         }
