@@ -25,6 +25,7 @@ test "an unfinished sentence goes on" {
       "1.1 We shall see clause^1.2. We pay.",
       "1.1 We shall pay within thirty^(30) days.",
       "1.1 We shall pay you^2 Service Credits.",
+      "1.1 We shall pay you^2.5 Service Credits for each day that is lost.",
       "1.1 It is due on 1 June^2027. We pay.",
       "1.1 It is called the^\"Fee\".",
       "1.1 We shall keep all papers marked^\"Secret\" safe.",
@@ -43,6 +44,7 @@ test "a clause, an item, a schedule or a definition starts after an unfinished s
   top = each(
     "1.2 We pay.",
     "3.1 We pay.",
+    "3.1 Late Fees are due.",
     "2 Payment\n2.1 We pay.",
     "2 We pay.",
     "Section 2.1 We pay.",

@@ -52,6 +52,15 @@ fn is_caption(words: [Token]) -> Bool {
     and words[words.size - 1].key is not "." | ":"
 }
 
+// As in "The Buyer pays" and "Service Credits are", but not "Service Credits for each day".
+fn starts_statement(words: [Token]) -> Bool {
+  first = words.first() else return true
+  first.kind != :word
+    or english.common_words.has(first.key)
+    or (words.first_where(token => not token.is_capitalized()) is some(next)
+      and english.verbs.has(next.key))
+}
+
 // Whether the text before `end` leads into the next entry of a list.
 fn leads_into_list(tokens: [Token], end: Int) -> Bool {
   match key_at(tokens, end - 1) {
@@ -133,14 +142,14 @@ fn Reader.is_bare(self, label: Label) -> Bool {
 fn Reader.opens_page(self, label: Label, line: Span) -> Bool {
   if not is_carried_over(@tokens, line.start) { return false }
 
-  // A bare number may be a quantity, as in "3 Service Credits."
+  // A number with no stop may be a quantity, as in "3 Service Credits" and "2.5 Service Credits".
   rest = @tokens[label.end..line.end]
-  is_quantity = @is_bare(label)
-    and not @has_bare_numbers
-    and rest.first() is some(first)
-    and first.kind == :word
-    and not english.common_words.has(first.key)
-    and not (is_title(rest) and rest[rest.size - 1].key != "." and not runs_on(@tokens, line))
+  is_like_quantity = label.unit == :clause
+    and label.noun is none
+    and @tokens[label.end - 1].kind == :word
+    and not (@is_bare(label) and @has_bare_numbers)
+  is_heading = is_title(rest) and rest[rest.size - 1].key != "." and not runs_on(@tokens, line)
+  is_quantity = is_like_quantity and not is_heading and not starts_statement(rest)
   not is_quantity and page_tops.allows_label(@tokens, label, line)
 }
 
