@@ -1,6 +1,7 @@
 #!/usr/bin/env python3
 # Runs each command on a contract far larger than a real one: a chain of 5,000 definitions that
-# closes into a circle, 20,000 clauses, and 200 schedules that redefine a term.
+# closes into a circle, 20,000 clauses, and 200 schedules that redefine a term. Then it reports on
+# one of the same size that has page breaks.
 import os
 import subprocess
 
@@ -45,3 +46,21 @@ assert code == 0 and listing.count("\n  ") == uses
 
 code, shown = run("show", "2.1")
 assert code == 0 and shown.endswith(f"It relies on {TERMS + 1:,} definitions.\n"), shown[-200:]
+
+# Every definition has another form, and every clause has a page break in the middle of a term.
+lines = ['"Priority 1 Incident" means a fault.', "We shall fix each Priority 1 Incident."]
+for n in range(TERMS):
+    lines.append(f'"{term(n)}" means this {term(n)}, and\n"{term(n)}ed" shall be construed accordingly.')
+for n in range(CLAUSES):
+    cut = term(n).replace(" ", f"\n\nPage {n}\n\n\f")
+    lines.append(f"{n // 100 + 1}.{n % 100 + 1} The {cut}ed work is for a Priority 2 Incident.")
+
+files = ["paged.txt"]
+with open(files[0], "w") as paged:
+    paged.write("\n".join(lines))
+
+code, report = run("report")
+assert code == 1
+assert report.endswith(
+    f"{TERMS + 1:,} definitions and {TERMS + CLAUSES + 1:,} uses: 1 undefined, 0 unused, 0 circular, 0 duplicated.\n"
+), report[-200:]
