@@ -45,6 +45,7 @@ test "a clause, an item, a schedule or a definition starts after an unfinished s
     "1.2 We pay.",
     "3.1 We pay.",
     "3.1 Late Fees are due.",
+    "3.1 Late Fees\nare due.",
     "2 Payment\n2.1 We pay.",
     "2 We pay.",
     "Section 2.1 We pay.",

@@ -54,7 +54,7 @@ fn is_caption(words: [Token]) -> Bool {
 
 // As in "The Buyer pays" and "Service Credits are", but not "Service Credits for each day".
 fn starts_statement(words: [Token]) -> Bool {
-  first = words.first() else return true
+  first = words[0]
   first.kind != :word
     or english.common_words.has(first.key)
     or (words.first_where(token => not token.is_capitalized()) is some(next)
@@ -149,7 +149,10 @@ fn Reader.opens_page(self, label: Label, line: Span) -> Bool {
     and @tokens[label.end - 1].kind == :word
     and not (@is_bare(label) and @has_bare_numbers)
   is_heading = is_title(rest) and rest[rest.size - 1].key != "." and not runs_on(@tokens, line)
-  is_quantity = is_like_quantity and not is_heading and not starts_statement(rest)
+  is_quantity = is_like_quantity
+    and not rest.is_empty()
+    and not is_heading
+    and not starts_statement(@tokens[label.end..])
   not is_quantity and page_tops.allows_label(@tokens, label, line)
 }
 
