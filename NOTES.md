@@ -6,8 +6,10 @@
   one, so with Severity Level 1 defined, Severity Level 2 is one undefined term.
 
 ## Rules that must always hold
-1. The longest defined phrase wins. Service Credit is never counted as Service, wherever a page ends.
-2. A local definition applies only within its own schedule or clause, and there it beats a wider one.
+1. The longest defined phrase wins. Service Credit is never counted as Service, wherever a page
+   ends.
+2. A local definition applies only within its own schedule or clause, and there it beats a wider
+   one.
 3. Every finding quotes the exact words and gives their line.
 4. A plural or a possessive is a use of its term, and a capital that merely starts a sentence is
    not a term.
@@ -44,9 +46,9 @@
   with It, They, This or These. `show` prints and follows the rest of its paragraph too.
 - A parenthesis stands for the words before it in its sentence, back to the previous definition or
   to a verb such as "shall". Repeating its own term there isn't a circle.
-- In its own meaning, a term makes no circle straight after "this", or as the subject straight before
-  "includes", "excludes" or "does not include" (also in the plural, or with "shall" or "will"). It's
-  still a use. In "tax on the Fee includes", Fee isn't the subject.
+- In its own meaning, a term makes no circle straight after "this", or as the subject straight
+  before "includes", "excludes" or "does not include" (also in the plural, or with "shall" or
+  "will"). It's still a use. In "tax on the Fee includes", Fee isn't the subject.
 - A use inside a term's own meaning doesn't make it used. A use in another definition does, even if
   that one is unused.
 - `"Fee" includes` adds to another definition of Fee, if there's one with the same or a wider scope.
@@ -60,8 +62,8 @@
 - "In this Agreement" inside a schedule makes a definition apply throughout.
 - An Annex, Appendix or Attachment that follows a Schedule in the same file is inside it.
 - After an unfinished sentence, a clause, item, schedule or definition still starts at the top of a
-  page, unless it reads as the rest of that sentence: "set out in / Schedule 1", "thirty / (30) days",
-  or the rest of a defined phrase. A heading without a label doesn't start there.
+  page, unless it reads as the rest of that sentence: "set out in / Schedule 1", "thirty / (30)
+  days", or the rest of a defined phrase. A heading without a label doesn't start there.
 - After a finished sentence, a page break that has a blank line ends the paragraph.
 - A finding shows a line break, a page break or a run of spaces as one space, and a control
   character as U+FFFD. `show` prints a break's lines and page number, and U+FFFD for the form feed.

@@ -6,11 +6,11 @@ import ./tokens { Span, Token, key_at }
 // The words that a subject may follow: conjunctions, and the ends of stock phrases such as "for the
 // avoidance of doubt". After any other word, as in "an update to the Software", it's no subject.
 const clause_openers = english.word_set("""
-  and or but yet so nor that which what whatever where when whenever wherever whereby if unless until
-  while whilst whereas although though albeit because provided providing save except however then
-  also thus hence therefore otherwise nevertheless nonetheless moreover furthermore further
-  accordingly additionally specifically generally doubt clarity certainty case event purpose purposes
-  particular addition example foregoing above herein
+  and or but yet so nor that which what whatever where when whenever wherever whereby if unless
+  until while whilst whereas although though albeit because provided providing save except however
+  then also thus hence therefore otherwise nevertheless nonetheless moreover furthermore further
+  accordingly additionally specifically generally doubt clarity certainty case event purpose
+  purposes particular addition example foregoing above herein
   """)
 
 fn is_quotation_mark(token: Token) -> Bool { token.kind is :open_quote | :close_quote }
