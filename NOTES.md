@@ -1,21 +1,20 @@
 # Notes
 
 ## Open questions about the spec
-- Is `"Terms" means these Terms` a circle? Here "these" is the plural of "this", so it isn't.
-- Does a number "after its first word" have to be a term's second word? Here it may be any later
-  one, so with Severity Level 1 defined, Severity Level 2 is one undefined term.
+None.
 
 ## Rules that must always hold
 1. The longest defined phrase wins. Service Credit is never counted as Service, wherever a page
    ends.
-2. A local definition applies only within its own schedule or clause, and there it beats a wider
-   one.
+2. A local definition and its forms apply only within their own schedule or clause, and there they
+   beat a wider one.
 3. Every finding quotes the exact words and gives their line.
 4. A plural or a possessive is a use of its term, and a capital that merely starts a sentence is
    not a term.
-5. A term that I use is never called unused, and one that I don't use always is.
+5. A term that I use, in any of its forms, is never called unused, and one that I don't use always is.
 6. Every circle of definitions is reported, and nothing else is called circular.
 7. A clause is shown with every definition that it relies on, however indirectly.
+8. A term is never called undefined where one of its definitions applies.
 
 ## Other rules
 - If Service is defined and Service Level isn't, "Service Level" is one undefined term, and no use.
@@ -29,9 +28,9 @@
 - "Unpaid Fees grow" uses Fees, unless Unpaid Fees also appears in the middle of a sentence. So an
   undefined word that only ever starts sentences is missed.
 - Of two defined phrases that overlap, the one that starts first wins.
-- Where a defined term has a whole number after its first word, the same words with another whole
-  number are one phrase, and a different term. A reference such as Section 3, a law and a listed
-  name are still names.
+- Where a defined term has a whole number anywhere after its first word, as Severity Level 1 does,
+  the same words with another whole number are one phrase, and a different term. A reference such as
+  Section 3, a law and a listed name are still names.
 - A use needs its term's capitals, so "Service credit" is a use of Service. A defined term at the
   start of a sentence is a use, and so is one in a passage in FULL CAPITALS, where nothing is
   reported as undefined.
@@ -46,9 +45,9 @@
   with It, They, This or These. `show` prints and follows the rest of its paragraph too.
 - A parenthesis stands for the words before it in its sentence, back to the previous definition or
   to a verb such as "shall". Repeating its own term there isn't a circle.
-- In its own meaning, a term makes no circle straight after "this", or as the subject straight
-  before "includes", "excludes" or "does not include" (also in the plural, or with "shall" or
-  "will"). It's still a use. In "tax on the Fee includes", Fee isn't the subject.
+- In its own meaning, a term makes no circle straight after "this" or "these", or as the subject
+  straight before "includes", "excludes" or "does not include" (also in the plural, or with "shall"
+  or "will"). It's still a use. In "tax on the Fee includes", Fee isn't the subject.
 - A use inside a term's own meaning doesn't make it used. A use in another definition does, even if
   that one is unused.
 - `"Fee" includes` adds to another definition of Fee, if there's one with the same or a wider scope.
