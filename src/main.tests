@@ -373,3 +373,81 @@ test "a missing numbered term is reported whole" with scenarios {
     expect run_command("report a.txt") == CommandResult { exit_code: 1, stdout: expected }
   })
 }
+
+test "a parenthesis names a term straight after a quotation" with scenarios {
+  text = """
+    1.1 We may disclose papers, whether or not marked "confidential" (collectively, "Confidential Information").
+
+    1.2 You shall guard the Confidential Information.
+
+    """
+
+  expected = """
+    1 definition and 1 use: 0 undefined, 0 unused, 0 circular, 0 duplicated.
+
+    """
+
+  with_files([("a.txt", text)], () => {
+    expect run_command("report a.txt") == CommandResult { stdout: expected }
+  })
+}
+
+test "a parenthesis after a quotation stands for the words before it" with scenarios {
+  text = """
+    1.1 "Affiliate" means a sister company.
+
+    1.2 Papers of an Affiliate that are marked "secret" (the "Secret Papers") stay here.
+
+    2.1 You shall guard the Secret Papers.
+
+    """
+
+  expected = """
+    clause 2.1, at a.txt:5
+        5 | 2.1 You shall guard the Secret Papers.
+
+    DEFINITIONS
+
+    "Secret Papers", defined at a.txt:3, applies throughout
+        3 | Papers of an Affiliate that are marked "secret" (the "Secret Papers")
+
+    "Affiliate", defined at a.txt:1, applies throughout
+        1 | "Affiliate" means a sister company.
+
+    It relies on 2 definitions.
+
+    """
+
+  with_files([("a.txt", text)], () => {
+    expect run_command("show 2.1 a.txt") == CommandResult { stdout: expected }
+  })
+}
+
+test "a quotation that's being defined shares its meaning with its parenthesis" with scenarios {
+  text = """
+    1.1 "Statement of Work" ("SOW") means an order.
+
+    1.2 We sign each SOW.
+
+    1.3 We sell goods marked "urgent" (the "Rush Goods").
+
+    1.4 Rush Goods ship under a Statement of Work.
+
+    """
+
+  expected = """
+    "Statement of Work", defined at a.txt:1, applies throughout
+      a.txt:7: "Statement of Work" in: Rush Goods ship under a Statement of Work.
+
+    "SOW", defined at a.txt:1, applies throughout
+      a.txt:3: "SOW" in: We sign each SOW.
+
+    "Rush Goods", defined at a.txt:5, applies throughout
+      a.txt:7: "Rush Goods" in: Rush Goods ship under a Statement of Work.
+
+    """
+
+  with_files([("a.txt", text)], () => {
+    expect run_command("list a.txt") == CommandResult { stdout: expected }
+  })
+}
