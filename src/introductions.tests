@@ -83,3 +83,52 @@ test "quotations and parentheses that define nothing" {
     )
   ) == ""
 }
+
+// What a parenthesis may come after. None of these is being defined.
+table Thing | text: Str {
+  plain     | "the papers"
+  marked    | `papers marked "secret"`
+  quotation | `“Acme Cloud”`
+  choice    | `the "red" or "blue,"`
+  aside     | `Acme (trading as "Acme Cloud")`
+}
+
+table Parenthesis | text: Str                                     | form: Form | term_count: Int {
+  alone           | `("Fee")`                                     | :passing   | 1
+  article         | `(the "Fee")`                                 | :passing   | 1
+  collective      | `(collectively, "Fees")`                      | :passing   | 1
+  choice          | `(the "Fee" or the "Charge")`                 | :passing   | 2
+  together        | `(a "Fee", together the "Fees")`              | :passing   | 2
+  local           | `(in this clause, a "Fee")`                   | :passing   | 1
+  wordy           | `(hereinafter referred to as the "Late Fee")` | :passing   | 1
+  unquoted        | "(the Fee)"                                   | :unquoted  | 1
+}
+
+table Link | text: Str {
+  comma    | ", "
+  both     | " and "
+  either   | ", or "
+  words    | " as well as "
+}
+
+test "each parenthesis names its own terms and no others, whatever it comes after" (
+  items: List<(Thing, Parenthesis, Link)>,
+) {
+  var text = "We keep ", expected = List<(Text, Form, Int)>()
+  for (thing, parenthesis, link) in items {
+    text += "{thing.text} {parenthesis.text}{link.text}"
+    expected.push((parenthesis.text, parenthesis.form, parenthesis.term_count))
+  }
+
+  text += "the rest."
+  words = scan(text)
+  found = find(words, Span { start: 0, end: words.size }, starts_paragraph: true)
+  expect found.all(each => each.terms.all(term => each.head.has(term.start)))
+  expect expected == found.map(
+    each => (
+      "{text[words[each.head.start].start..words[each.head.end - 1].end]}",
+      each.form,
+      each.terms.size,
+    )
+  )
+}

@@ -36,7 +36,9 @@ table Frame | before: Str                   | after: Str               | relies:
 }
 
 data Mention { term: Term, inflection: Inflection, frame: Frame }
-type Wording = means | local | parenthesis
+type Wording = means | local | parenthesis | after_quotation
+
+fn Wording.is_passing(self) -> Bool { self is :parenthesis | :after_quotation }
 
 // The words around a term's plural and participle that make them other forms of it.
 table Remark | opening: Str      | link: Str        | closing: Str {
@@ -87,14 +89,15 @@ fn sentence(line: Line) -> Text {
   match line.wording {
     :means => "\"{term.singular}\" means {things}{ending}"
     :local => "In this clause, “{term.singular}” shall mean {things}{ending}"
-    :parenthesis => {
+    :parenthesis | :after_quotation => {
       // A later "shall" or "will" would begin the meaning again.
       words = things.replace("shall", "does").replace("will ", "")
 
       // An undefined Service straight before the parenthesis could be the term's full name.
       is_near_tier = term.is_tier() or (line.mentions.last() is some(last) and last.term.is_tier())
       gap = if is_near_tier { " too " } else { " " }
-      "Somebody shall do {words}{gap}(the \"{term.singular}\"){ending}"
+      quotation = if line.wording == :after_quotation { "marked \"urgent\" " } else { "" }
+      "Somebody shall do {words}{gap}{quotation}(the \"{term.singular}\"){ending}"
     }
   }
 }
@@ -200,7 +203,7 @@ fn closure(lines: [Line], starts: [Int], next: fn(Line) -> List<Int>) -> List<In
 // A parenthesis that repeats its own term only renames it.
 fn dependencies(lines: [Line], line: Line) -> List<Int> {
   meanings(lines, line.relying())
-    .filter(number => number != line.number or line.wording != :parenthesis)
+    .filter(number => number != line.number or not line.wording.is_passing())
 }
 
 test "the audit agrees with the model" (steps: Steps) {
