@@ -45,6 +45,8 @@ None.
   with It, They, This or These. `show` prints and follows the rest of its paragraph too.
 - A parenthesis stands for the words before it in its sentence, back to the previous definition or
   to a verb such as "shall". Repeating its own term there isn't a circle.
+- A parenthesis names a term after a quotation as after any other word, and the quotation is read as
+  it would be without it. If the quotation is itself being defined, the two share one meaning.
 - In its own meaning, a term makes no circle straight after "this" or "these", or as the subject
   straight before "includes", "excludes" or "does not include" (also in the plural, or with "shall"
   or "will"). It's still a use. In "tax on the Fee includes", Fee isn't the subject.

@@ -113,21 +113,29 @@ type Reader {
   tokens: [Token],
   start: Int,
   starts_paragraph: Bool,
+  parentheses: Map<Int, Span>,
   remark_ends: Map<Int, Int>,  // Where each remark ends, by its first quotation mark.
 }
 
-// Reads one quoted term, or several names for one thing, as in "Fees" or "Charges".
-fn Reader.read_quoted_terms(self, start: Int) -> (List<Span>, Int)? {
-  (first, first_end) = try read_quoted(@tokens, start)
+// Reads one quoted term, or several names for one thing, as in "Fees" or "Charges". `are_apart` is
+// given the links between two quotations, and says whether the names stop there.
+fn Reader.read_quoted_terms(self, start: Int, are_apart: fn(Span) -> Bool) -> (List<Span>, Int) {
+  (first, first_end) = read_quoted(@tokens, start) else panic("a quotation starts here")
   var terms: List<Span> = [first], end = first_end
   loop {
     var next = end
     while alias_links.has(key_at(@tokens, next)) { next += 1 }
     if @remark_ends.has(next) { return (terms, end) }
     (alias, alias_end) = read_quoted(@tokens, next) else return (terms, end)
+    if are_apart(Span { start: end, end: next }) { return (terms, end) }
     terms.push(alias)
     end = alias_end
   }
+}
+
+// Returns where quotations that define nothing end. A parenthesis after them is read by itself.
+fn Reader.plain_quotations_end(self, start: Int) -> Int {
+  @read_quoted_terms(start, links => @tokens[links.start..links.end].any(link => link.key == "(")).1
 }
 
 // Whether a term at this position would be the subject of a statement.
@@ -186,39 +194,58 @@ fn Reader.is_named_at(self, term: Int) -> Bool {
 }
 
 // Whether a parenthesis names something, as (the "Fees") does and (see the "Fees" table) doesn't.
-fn Reader.is_naming(self, open: Int, quoted: Span) -> Bool {
+fn Reader.is_naming(self, open: Int, term: Int) -> Bool {
   is_example = key_at(@tokens, open + 1) is "see" | "e.g" | "including" | "except" | "excluding"
     or key_at(@tokens, open + 2) is "example" | "than"
     or (key_at(@tokens, open + 1) == "such" and key_at(@tokens, open + 2) == "as")
-  before = @before_article(quoted.start)
+  before = @before_article(term)
   is_led_in = before == open
-    or @is_subject(quoted.start)
-    or @is_named_at(quoted.start)
+    or @is_subject(term)
+    or @is_named_at(term)
     or @tokens[before].key is "and" | "or" | "being"
   not is_example and is_led_in
 }
 
-// `open` is the parenthesis that the quotation is in, if any.
-fn Reader.read_quotation(self, terms: List<Span>, quoted: Span, open: Span?) -> Introduction? {
+// Whether a quotation names what comes before it. `open` is the parenthesis that it's in, if any.
+fn Reader.is_passing(self, term: Int, open: Span?) -> Bool {
+  if open is some(brackets) { return @is_naming(brackets.start, term) }
+  @is_named_at(term) and @tokens[term + 1].is_capitalized()
+}
+
+// Reads quotations as the subject of a statement.
+fn Reader.read_stated(self, terms: List<Span>, quoted: Span, open: Span?) -> Introduction? {
   after = if key_at(@tokens, quoted.end) == ")" { quoted.end + 1 } else { quoted.end }
   if read_defining_verb(@tokens, after) is some((form, end)) and (open is none or form == :stated) {
     return Introduction { terms, form, head: Span { start: quoted.start, end } }
   }
 
-  if open is some(brackets) {
-    return if @is_naming(brackets.start, quoted) {
-      Introduction { terms, form: :passing, head: brackets }
-    } else {
-      none
-    }
-  }
-
-  if @is_named_at(quoted.start) and @tokens[terms[0].start].is_capitalized() {
-    return Introduction { terms, form: :passing, head: quoted }
-  }
-
+  if open is not none or @is_passing(quoted.start, open) { return none }
   (form, end) = try @read_statement(Span { start: quoted.start, end: after })
   Introduction { terms, form, head: Span { start: quoted.start, end } }
+}
+
+// Whether the quotation after these links is about something other than the parenthesis before
+// them, as "b" is in: marked "a" (the "Papers") or "b", and in: Acme (the "Firm") and "b" ("Bo").
+fn Reader.leaves_parenthesis(self, brackets: Span, links: Span) -> Bool {
+  last_bracket = @tokens[links.start..links.end].last_where(link => link.key is "(" | ")")
+  if links.end < brackets.end or last_bracket?.key != ")" or @is_named_at(links.end) {
+    return false
+  }
+
+  if @tokens.get(brackets.start - 1)?.kind == :close_quote { return true }
+  next = @parentheses.get(@plain_quotations_end(links.end)) else return false
+  @tokens[next.start..next.end].any(token => token.kind == :open_quote)
+    or @read_unquoted_parenthesis(next) is not none
+}
+
+// Reads quotations that aren't the subject of a statement, and returns where they end.
+fn Reader.read_passing(self, start: Int, open: Span?) -> (Introduction?, Int) {
+  if not @is_passing(start, open) { return (none, @plain_quotations_end(start)) }
+  (terms, end) = @read_quoted_terms(
+    start,
+    links => open is some(brackets) and @leaves_parenthesis(brackets, links),
+  )
+  (Introduction { terms, form: :passing, head: open else Span { start, end } }, end)
 }
 
 // Reads a statement such as: Business Day means.
@@ -293,23 +320,29 @@ pub fn find(
     tokens: tokens[..sentence.end],
     start: sentence.start,
     starts_paragraph,
+    parentheses: parentheses(tokens[..sentence.end], sentence.start),
     remark_ends: Map.of(remarks, remark => (remark.first_quote(), remark.span.end)),
   }
 
-  all_brackets = parentheses(reader.tokens, sentence.start)
   var found = List<Introduction>(), open = List<Span>(), at = sentence.start
+  var tried_to = at  // Linked quotations are tried as a subject just once, from the first of them.
   while at < sentence.end {
     while open.last() is some(last) and last.end <= at { _ = open.pop() }
 
     var introduction: Introduction? = none, next = at + 1
-    if all_brackets.get(at) is some(brackets) {
+    if reader.parentheses.get(at) is some(brackets) {
       open.push(brackets)
       introduction = reader.read_unquoted_parenthesis(brackets)
     } else if reader.remark_ends.get(at) is some(end) {
       next = end
-    } else if reader.read_quoted_terms(at) is some((terms, end)) {
-      introduction = reader.read_quotation(terms, Span { start: at, end }, open.last())
-      next = end
+    } else if read_quoted(reader.tokens, at) is not none {
+      if at >= tried_to {
+        (terms, end) = reader.read_quoted_terms(at, _ => false)
+        introduction = reader.read_stated(terms, Span { start: at, end }, open.last())
+        tried_to = end
+      }
+
+      if introduction is none { (introduction, next) = reader.read_passing(at, open.last()) }
     } else {
       introduction = reader.read_unquoted_statement(at)
     }

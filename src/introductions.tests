@@ -54,6 +54,22 @@ test "a term in a passing parenthesis" {
   expect introduced("a service level agreement (SLA) applies") == "bare SLA"
 }
 
+test "a quotation keeps its own reading before a parenthesis" {
+  expect introduced(`Acme Ltd, trading as "Acme Cloud" (the "Supplier")`) == "passing Supplier"
+  expect introduced(`It is marked "a" (the "Papers") or "b"`) == "passing Papers"
+  expect introduced(`Those marked "a" ("Red"), "b" ("Blue") are kept`)
+    == "passing Red; passing Blue"
+  expect introduced(`It is marked "a" (see "b")`) == ""
+  expect introduced(`"Statement of Work" ("SOW") means x`) == "stated Statement of Work/SOW"
+  expect introduced(`Acme, known as "Acme Cloud" (the "Firm")`) == "passing Acme Cloud/Firm"
+}
+
+test "another name may come after a parenthesis" {
+  expect introduced(`Acme (the "Firm") or the "Vendor" (as it fits)`) == "passing Firm/Vendor"
+  expect introduced(`We pay "Acme" (the "Firm") ("Vendor")`) == "passing Firm/Vendor"
+  expect introduced(`We pay "Acme" (a "Party"), together the "Parties"`) == "passing Party/Parties"
+}
+
 test "a statement without quotation marks" {
   expect introduced(
     each("Business Day means x", "A Business Day shall mean x", "Here, Business Day means x")
