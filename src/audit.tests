@@ -78,6 +78,15 @@ test "what only looks like a circle" {
   ) == ""
 }
 
+test "a parenthesis after a quoted use stands for the words before it" {
+  plan = each(`The "Gold Plan"`, `"Gold Plans"`)
+  named = each(`(the "Plan")`, `("Plan")`)
+  text = "1.1 \"Gold Plan\" means x.\n1.2 {plan} {named} is sold with the Plan's guide."
+  expect circles_in(text) == "" and unused_in(text) == ""
+  expect circles_in(text.replace("means x", "means a Plan"))
+    == "Gold Plan:1>Plan:2 Plan:2>Gold Plan:1"
+}
+
 test "a meaning may describe its own term, however that term is linked" {
   text = each(
     `"Fee" means x, but "Fee" shall exclude y.`,
