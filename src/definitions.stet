@@ -89,27 +89,30 @@ fn read_sentence(
   contract: Contract,
   sentence: Sentence,
   statement: Found?,
+  known_uses: Set<Int>,
 ) -> (List<Introduction>, List<Addition>) {
   starts_paragraph = sentence.span.start == sentence.paragraph.start
   var said = remarks.find(contract.tokens, sentence.span)
-  var introduced = introductions.find(contract.tokens, sentence.span, starts_paragraph, said)
+  var introduced =
+    introductions.find(contract.tokens, sentence.span, starts_paragraph, said, known_uses)
   first_remark = said.first()?.span else return (introduced, [])
 
   reaching = start_if_reaching(contract, statement, sentence)
   first_term = introduced.first().map(first => first.terms[0].start) else sentence.span.end
   if reaching is none and first_remark.start < first_term {
     said.retain(remark => remark.span.start > first_term)
-    introduced = introductions.find(contract.tokens, sentence.span, starts_paragraph, said)
+    introduced =
+      introductions.find(contract.tokens, sentence.span, starts_paragraph, said, known_uses)
   }
 
   start = reaching else sentence.span.start
   (introduced, said.map(remark => Addition { remark, start }))
 }
 
-fn find_introductions(contract: Contract) -> (List<Found>, List<Addition>) {
+fn find_introductions(contract: Contract, known_uses: Set<Int>) -> (List<Found>, List<Addition>) {
   var all = List<Found>(), additions = List<Addition>(), statement: Found? = none
   for index, sentence in contract.sentences {
-    (introduced, said) = read_sentence(contract, sentence, statement)
+    (introduced, said) = read_sentence(contract, sentence, statement, known_uses)
     additions.extend(said)
     var free = sentence.span.start  // No earlier head reaches past this.
     for introduction in introduced {
@@ -258,8 +261,9 @@ fn add_variants(contract: Contract, edit all: List<Definition>, addition: Additi
 }
 
 // Returns the definitions in the order of the text. Some may turn out to be uses: see `Form`.
-pub fn find(contract: Contract) -> List<Definition> {
-  (introduced, additions) = find_introductions(contract)
+// `known_uses` has the first word of each quotation that has already turned out to be one.
+pub fn find(contract: Contract, known_uses: Set<Int> = Set()) -> List<Definition> {
+  (introduced, additions) = find_introductions(contract, known_uses)
   var all = List<Definition>(), limit = contract.tokens.size
   for found in reverse introduced {
     form = found.introduction.form

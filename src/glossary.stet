@@ -136,17 +136,41 @@ fn Glossary.has_own_definition(self, text: [Token], owner: Definition, variant: 
   })
 }
 
-pub fn Glossary.new(contract: Contract) -> Glossary {
-  var all = definitions.find(contract)
+// Returns where a quotation that's a mere use shares its statement with the parenthesis after it,
+// as in: The "Fee" (the "Price") is due.
+fn Glossary.renamed_uses(self, contract: Contract) -> Set<Int> {
+  var starts = Set<Int>()
+  for id, definition in @definitions {
+    if definition.form == :loose
+        and definition.term.start == definition.head.start + 1
+        and contract.key(definition.term.end + 1) == "("
+        and @definitions.get(id + 1)?.head == definition.head
+        and @is_mere_use(contract.tokens, id) {
+      starts.add(definition.term.start)
+    }
+  }
+
+  starts
+}
+
+// Returns a glossary that still has the definitions which are mere uses.
+fn draft_of(contract: Contract, known_uses: Set<Int>) -> Glossary {
+  var all = definitions.find(contract, known_uses)
   scopes.assign(contract, edit all)
+  index(contract.tokens, all, Map())
+}
+
+pub fn Glossary.new(contract: Contract) -> Glossary {
+  var draft = draft_of(contract, Set())
+  known_uses = draft.renamed_uses(contract)
+  if not known_uses.is_empty() { draft = draft_of(contract, known_uses) }
 
   // The "Parties" after "Party" is neither a definition nor a use.
   var defining = Map<Int, Span>()
-  for definition in all {
+  for definition in draft.definitions {
     if definition.form.is_sure { defining[definition.term.start] = definition.term }
   }
 
-  draft = index(contract.tokens, all, Map())
   var kept = List<Definition>()
   for id, definition in draft.definitions {
     variants = definition.variants.filter(

@@ -309,12 +309,14 @@ fn parentheses(tokens: [Token], start: Int) -> Map<Int, Span> {
   found
 }
 
-// The `remarks` in the sentence introduce nothing.
+// The `remarks` in the sentence introduce nothing. The quoted words that start at one of
+// `known_uses` aren't the subject of a statement.
 pub fn find(
   tokens: [Token],
   sentence: Span,
   starts_paragraph: Bool,
   remarks: [Remark] = [],
+  known_uses: Set<Int> = Set(),
 ) -> List<Introduction> {
   reader = Reader {
     tokens: tokens[..sentence.end],
@@ -338,8 +340,10 @@ pub fn find(
     } else if read_quoted(reader.tokens, at) is not none {
       if at >= tried_to {
         (terms, end) = reader.read_quoted_terms(at, _ => false)
-        introduction = reader.read_stated(terms, Span { start: at, end }, open.last())
         tried_to = end
+        if not known_uses.has(terms[0].start) {
+          introduction = reader.read_stated(terms, Span { start: at, end }, open.last())
+        }
       }
 
       if introduction is none { (introduction, next) = reader.read_passing(at, open.last()) }
