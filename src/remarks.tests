@@ -112,3 +112,11 @@ test "a variant has its own capitals, and may be several words" {
   expect linked(`"Hold" means x, and "Held by" is construed accordingly. All is Held by Acme Ltd.`)
     == "Hold, Held by>Hold"
 }
+
+test "words that have correlative meanings are other forms" {
+  expect linked("""
+    "Control" means the power to direct a company, and "Controlling" and "Controlled" have
+    correlative meanings. All is Controlled.
+    """)
+    == "Control, Controlled>Control"
+}
