@@ -40,14 +40,21 @@ type Wording = means | local | parenthesis | after_quotation
 
 fn Wording.is_passing(self) -> Bool { self is :parenthesis | :after_quotation }
 
-// The words around a term's plural and participle that make them other forms of it.
-table Remark | opening: Str      | link: Str        | closing: Str {
-  plain      | ", and "          | " and "          | " shall be construed accordingly"
-  wrapped    | ", and\n"         | " and\n"         | " shall be construed\naccordingly"
-  aside      | " (and "          | " and "          | " shall be interpreted accordingly)"
-  bare       | " ("              | " or "           | " being construed accordingly)"
-  apart      | ";\n"             | ", "             | " and related words are to be interpreted accordingly"
-  wordy      | " and the terms " | " and the word " | " will each be construed accordingly"
+// The words around a term's plural and participle that make them other forms of it. TERM stands
+// for the term itself.
+table Remark | opening: Str      | link: Str                | closing: Str {
+  plain      | ", and "          | " and "                  | " shall be construed accordingly"
+  wrapped    | ", and\n"         | " and\n"                 | " shall be construed\naccordingly"
+  aside      | " (and "          | " and "                  | " shall be interpreted accordingly)"
+  bare       | " ("              | " or "                   | " being construed accordingly)"
+  apart      | ";\n"             | ", "                     | " and related words are to be interpreted accordingly"
+  wordy      | " and the terms " | " and the word "         | " will each be construed accordingly"
+  american   | ", and "          | " and "                  | " have correlative meanings"
+  thereto    | "; and\n"         | " and "                  | " shall have the meanings correlative thereto"
+  singular   | " (and the term " | " or "                   | " has a correlative meaning)"
+  to_it      | ", and "          | " and the related term " | " will each have a meaning correlative to it"
+  named      | ", and "          | " and "                  | " have meanings correlative to TERM"
+  quoted     | "; "              | " and "                  | " have meanings correlative to that of \"TERM\""
 }
 
 type Step = define(Term, Wording, Mentions, Remark?) | say(Mentions) | next_clause | next_schedule
@@ -81,7 +88,10 @@ fn sentence(line: Line) -> Text {
   things = (["some work"] + framed).join(", ")
   term = line.defines else return "Payment is for {things}."
   ending = if line.remark is some(remark) {
-    "{remark.opening}\"{term.plural}\"{remark.link}\"{term.participle}\"{remark.closing}."
+    "{remark.opening}\"{term.plural}\"{remark.link}\"{term.participle}\"{remark.closing}.".replace(
+      "TERM",
+      term.singular,
+    )
   } else {
     "."
   }
@@ -326,7 +336,8 @@ const fragments: List<Text> = """
   "Fee"|"Fee Cap"|"|'|(|)|(a)|(i)|1.|1.1|2.|.|,|;|:|-|#|*|’s|Fee|Fees|Cap|FEE CAP|The|the|of|
   or|Acme Ltd|means|includes|is|has the meaning in|In this clause|for the purposes of|
   clause 1|clauses 2 to 1|Schedule 1|Schedules 1 to 2|Schedule 2|Annex A|Contents|together|
-  referred to as|(the "Cap")|(Fee)|shall|é|and|, and "Capped"|Capped|"Fee 1 Cap"|2|shall be construed accordingly
+  referred to as|(the "Cap")|(Fee)|shall|é|and|, and "Capped"|Capped|"Fee 1 Cap"|2|shall be construed accordingly|
+  have correlative meanings|has a meaning correlative to
   """.split('|')
   .map(piece => "{piece.trim()}")
 
