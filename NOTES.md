@@ -56,6 +56,9 @@ None.
 - The sentence that gives a term's other forms takes in its list. If it defines several terms, each
   form goes to the one that it's spelled most like, or else to the nearest statement. Unquoted words
   aren't forms, and nor are those in a sentence of their own.
+- A remark that names a term, as "correlative to Control" does, gives its forms to that one, and is
+  no use of it. If that term is defined somewhere else, the remark is ordinary words. "Having"
+  correlative meanings counts as "have".
 - A form that has its own definition for the same scope keeps that. A pointer may lead to a form.
 - A pointer and its target are used together. A pointer to another document isn't checked.
 - If a term is defined twice for one scope, uses go to the first, and `show` prints both. Service

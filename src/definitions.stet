@@ -83,36 +83,39 @@ fn start_if_reaching(contract: Contract, statement: Found?, sentence: Sentence) 
   if end > sentence.span.start { found.start } else { none }
 }
 
-// Returns a sentence's introductions and remarks. `statement` is the latest one before it. A remark
-// that comes after no definition is read as ordinary words.
+// Returns a sentence's introductions and remarks. `earlier` has the introductions before it, and
+// `statement` is the latest statement. A remark that's about no term is read as ordinary words.
 fn read_sentence(
   contract: Contract,
   sentence: Sentence,
+  earlier: [Found],
   statement: Found?,
   known_uses: Set<Int>,
 ) -> (List<Introduction>, List<Addition>) {
   starts_paragraph = sentence.span.start == sentence.paragraph.start
   var said = remarks.find(contract.tokens, sentence.span)
-  var introduced =
-    introductions.find(contract.tokens, sentence.span, starts_paragraph, said, known_uses)
-  first_remark = said.first()?.span else return (introduced, [])
-
-  reaching = start_if_reaching(contract, statement, sentence)
-  first_term = introduced.first().map(first => first.terms[0].start) else sentence.span.end
-  if reaching is none and first_remark.start < first_term {
-    said.retain(remark => remark.span.start > first_term)
+  loop {
     introduced =
       introductions.find(contract.tokens, sentence.span, starts_paragraph, said, known_uses)
-  }
+    if said.is_empty() { return (introduced, []) }
 
-  start = reaching else sentence.span.start
-  (introduced, said.map(remark => Addition { remark, start }))
+    start = start_if_reaching(contract, statement, sentence) else sentence.span.start
+    first = earlier.partition_point(found => found.introduction.terms[0].start < start)
+    terms = earlier[first..].flat_map(found => copy found.introduction.terms)
+      + introduced.flat_map(introduction => copy introduction.terms)
+
+    count = said.size
+    said.retain(remark => terms.any(term => remark.may_be_about(contract.tokens, term)))
+    if said.size == count {
+      return (introduced, said.map(remark => Addition { remark, start }))
+    }
+  }
 }
 
 fn find_introductions(contract: Contract, known_uses: Set<Int>) -> (List<Found>, List<Addition>) {
   var all = List<Found>(), additions = List<Addition>(), statement: Found? = none
   for index, sentence in contract.sentences {
-    (introduced, said) = read_sentence(contract, sentence, statement, known_uses)
+    (introduced, said) = read_sentence(contract, sentence, all, statement, known_uses)
     additions.extend(said)
     var free = sentence.span.start  // No earlier head reaches past this.
     for introduction in introduced {
@@ -240,23 +243,30 @@ fn distance(term: [SpelledWord], variant: [SpelledWord]) -> Int? {
   if 2 * lacking < term.sum(word => word.key.size) { lacking } else { none }
 }
 
-// Gives each variant to the term that it's most like. Failing that, it goes to the parenthesis that
-// the remark is in, to the latest statement, or else to the latest parenthesis.
+// Gives each variant to the term that its remark names, or else that it's most like. Failing that,
+// it goes to the parenthesis that the remark is in, to the latest statement, or else to the latest
+// parenthesis.
 fn add_variants(contract: Contract, edit all: List<Definition>, addition: Addition) {
-  remark = addition.remark.span
+  var remark = addition.remark.span
   first = all.partition_point(each => each.term.start < addition.start)
   end = all.partition_point(each => each.term.start < remark.start)
   for words in addition.remark.variants {
     spelling = spelling_at(contract, words)
     owner = all[first..end].find_min_by(
       each => (
+        not addition.remark.names(contract.tokens, each.term),
         distance(each.spelling, spelling) else Int.max_value(),
         not each.head.has(remark.start),
         each.form.is_passing,
         -each.head.start,
       )
     ) else panic("a remark comes after a term")
-    all[first + owner].variants.push(Variant { words, spelling, remark })
+    edit definition = all[first + owner]
+    if addition.remark.object is some(object) {
+      remark.end = max(remark.end, object.start + definition.term.size())
+    }
+
+    definition.variants.push(Variant { words, spelling, remark })
   }
 }
 

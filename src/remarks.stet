@@ -1,10 +1,24 @@
-// Finds remarks such as: and "Controls" and "Controlled" shall be construed accordingly. The quoted
-// words are other forms of a term, which the code calls its variants.
+// Finds remarks such as: and "Controls" and "Controlled" shall be construed accordingly, or have
+// correlative meanings. The quoted words are other forms of a term, which the code calls its
+// variants.
 import ./english
 import ./introductions { read_quoted, read_verb }
+import ./phrases { Phrase }
 import ./tokens { Span, Token, key_at }
 
-pub data Remark { span: Span, variants: List<Span> }
+// If the remark names its term, as "correlative to Control" does, `object` begins with that.
+pub data Remark { span: Span, variants: List<Span>, object: Span? = none }
+
+pub fn Remark.names(self, tokens: [Token], term: Span) -> Bool {
+  object = @object else return false
+  words = tokens[object.start..object.end]
+  Phrase.of(tokens[term.start..term.end]).begins(words)
+    and not (words.get(term.size()) is some(next) and next.is_capitalized())
+}
+
+pub fn Remark.may_be_about(self, tokens: [Token], term: Span) -> Bool {
+  term.start < @span.start and (@object is none or @names(tokens, term))
+}
 
 // Returns the position of the remark's first quotation mark.
 pub fn Remark.first_quote(self) -> Int { @variants[0].start - 1 }
@@ -20,6 +34,10 @@ const auxiliaries = english.word_set("shall will must should is are be being")
 
 const verb_fillers =
   english.word_set("to each all both also likewise read and or construed interpreted")
+
+// What may stand between "correlative to" and a term, or in its place.
+const object_leads =
+  english.word_set("it the that those of term word meaning meanings definition foregoing")
 
 // The words in a quotation, and the position after its closing mark.
 data Quotation { words: Span, end: Int }
@@ -48,14 +66,47 @@ fn after_aside(tokens: [Token], start: Int) -> Int {
     is_allowed_mark =
       (key == "," and key_at(tokens, at + 1) != "and") or (key == ")" and tokens[start].key == "(")
     if tokens[at].kind != :word and not is_allowed_mark { break }
-    if auxiliaries.has(key) or read_verb(tokens, at) is not none { return at }
+    if auxiliaries.has(key)
+        or read_verb(tokens, at) is not none
+        or read_correlative(tokens, at) is not none {
+      return at
+    }
   }
 
   start
 }
 
-// Reads "shall be construed accordingly" or the like, and returns where it ends.
-fn read_predicate(tokens: [Token], start: Int) -> Int? {
+// Where the verb of a remark ends, with the words that go with it. See `Remark` for `object`.
+data Predicate { end: Int, object: Span? = none }
+
+// Reads what comes after "correlative to".
+fn read_object(tokens: [Token], start: Int) -> Predicate {
+  var at = start
+  while object_leads.has(key_at(tokens, at)) { at += 1 }
+  if read_quoted(tokens, at) is some((words, end)) { return Predicate { end, object: words } }
+
+  is_named = tokens.get(at) is some(word) and word.is_capitalized()
+  Predicate { end: at, object: if is_named { Span { start: at, end: tokens.size } } else { none } }
+}
+
+// Reads "have correlative meanings" or "have meanings correlative", or their singulars.
+fn read_correlative(tokens: [Token], start: Int) -> Predicate? {
+  if key_at(tokens, start) is not "have" | "has" | "having" { return none }
+  at = if english.articles.has(key_at(tokens, start + 1)) { start + 2 } else { start + 1 }
+  match (key_at(tokens, at), key_at(tokens, at + 1)) {
+    ("correlative", "meaning" | "meanings") | ("meaning" | "meanings", "correlative") => {}
+    else => return none
+  }
+
+  if key_at(tokens, at + 2) == "to" {
+    read_object(tokens, at + 3)
+  } else {
+    Predicate { end: at + 2 }
+  }
+}
+
+// Reads "shall be construed accordingly", "shall have correlative meanings" or the like.
+fn read_predicate(tokens: [Token], start: Int) -> Predicate? {
   var at = if key_at(tokens, start) == "," { start + 1 } else { start }
   while auxiliaries.has(key_at(tokens, at)) or verb_fillers.has(key_at(tokens, at)) {
     at += 1
@@ -69,7 +120,7 @@ fn read_predicate(tokens: [Token], start: Int) -> Int? {
 
   is_whole =
     key_at(tokens, at - 1) is "construed" | "interpreted" and key_at(tokens, at) == "accordingly"
-  if is_whole { at + 1 } else { none }
+  if is_whole { Predicate { end: at + 1 } } else { read_correlative(tokens, at) }
 }
 
 // Returns where the lead words before a quotation begin.
@@ -107,7 +158,7 @@ fn opening_of(tokens: [Token], sentence_start: Int, list: [Quotation], index: In
 fn read_remark(tokens: [Token], sentence_start: Int, list: [Quotation]) -> Remark? {
   list_end = (try list.last()).end
   verb = after_aside(tokens, list_end)
-  end = try read_predicate(tokens, verb)
+  predicate = try read_predicate(tokens, verb)
 
   openings = List.filled_by(list.size, index => opening_of(tokens, sentence_start, list, index))
   first = openings.find(:clear) else (openings.find(:possible) else (list.size - 1))
@@ -117,8 +168,9 @@ fn read_remark(tokens: [Token], sentence_start: Int, list: [Quotation]) -> Remar
   if verb > list_end and not is_sure { return none }
 
   Remark {
-    span: Span { start: lead_start(tokens, sentence_start, list[first]), end },
+    span: Span { start: lead_start(tokens, sentence_start, list[first]), end: predicate.end },
     variants: list[first..].map(quotation => quotation.words),
+    object: predicate.object,
   }
 }
 

@@ -19,6 +19,9 @@ test "a remark has many wordings" {
     ` ("B" or "C" being construed accordingly)`,
     `, with "B" and the expression "C" to be construed accordingly`,
     `, and "B" and "C" (and cognate terms) shall, where it fits, be construed accordingly`,
+    `, and “B,” and “C” shall have correlative meanings`,
+    `; the words "B", "C" and related expressions have meanings correlative to the foregoing`,
+    ` (with "B" or "C" having a correlative meaning)`,
   )
   expect variants(`"A" means x` + remark) == "B/C"
   expect variants(`"A" means x and "B", "C", and "D" shall be construed accordingly`) == "B/C/D"
@@ -40,6 +43,8 @@ test "what isn't a remark" {
   expect variants(
     each(
       `"A" means x, and "B" shall be construed in accordance with law`,
+      `"A" means x, and "B" has correlative duties`,
+      `"A" means x, and "B" has the meaning in the law`,
       `"A" means those marked "X" and "Y", and related terms shall be construed accordingly`,
       `"A" means x; "B" means y and related terms shall be construed accordingly`,
       `"A" means x; "B", in each case, includes y and shall be construed accordingly`,
@@ -119,4 +124,15 @@ test "words that have correlative meanings are other forms" {
     correlative meanings. All is Controlled.
     """)
     == "Control, Controlled>Control"
+}
+
+test "a remark that names a term is about that one" {
+  own = `"Own" means x, "Keep" means y`
+  expect linked(own + `, and "Held" has a meaning correlative to Own. All is Held.`)
+    == "Own, Keep, Held>Own"
+  expect linked(own + `, and "Held" has a meaning correlative to Own Goods. All is Held.`)
+    == "Own, Keep, Held?, Own Goods?, Held?"
+  expect linked(
+    "1. \"Hold\" means z.\n2. {own}; \"Held\" has the meaning correlative to \"Hold\". All is Held."
+  ) == "Hold, Own, Keep, Held, Hold>Hold, Held>Held"
 }
