@@ -451,3 +451,31 @@ test "a quotation that's being defined shares its meaning with its parenthesis" 
     expect run_command("list a.txt") == CommandResult { stdout: expected }
   })
 }
+
+test "a remark may be a sentence of its own" with scenarios {
+  text = """
+    1.1 Nothing is Processed abroad.
+
+    SCHEDULE 1
+
+    1. "Process" means to store or read. "Processing" and "Processed" have meanings correlative thereto.
+
+    2. All files are Processed here.
+
+    """
+
+  expected = """
+    UNDEFINED
+
+    "Processed" is not defined where it's used
+      a.txt:1: "Processed" in: Nothing is Processed abroad.
+      The definition at a.txt:5 applies only in Schedule 1.
+
+    1 definition and 1 use: 1 undefined, 0 unused, 0 circular, 0 duplicated.
+
+    """
+
+  with_files([("a.txt", text)], () => {
+    expect run_command("report a.txt") == CommandResult { exit_code: 1, stdout: expected }
+  })
+}
