@@ -42,19 +42,23 @@ fn Wording.is_passing(self) -> Bool { self is :parenthesis | :after_quotation }
 
 // The words around a term's plural and participle that make them other forms of it. TERM stands
 // for the term itself.
-table Remark | opening: Str      | link: Str                | closing: Str {
-  plain      | ", and "          | " and "                  | " shall be construed accordingly"
-  wrapped    | ", and\n"         | " and\n"                 | " shall be construed\naccordingly"
-  aside      | " (and "          | " and "                  | " shall be interpreted accordingly)"
-  bare       | " ("              | " or "                   | " being construed accordingly)"
-  apart      | ";\n"             | ", "                     | " and related words are to be interpreted accordingly"
-  wordy      | " and the terms " | " and the word "         | " will each be construed accordingly"
-  american   | ", and "          | " and "                  | " have correlative meanings"
-  thereto    | "; and\n"         | " and "                  | " shall have the meanings correlative thereto"
-  singular   | " (and the term " | " or "                   | " has a correlative meaning)"
-  to_it      | ", and "          | " and the related term " | " will each have a meaning correlative to it"
-  named      | ", and "          | " and "                  | " have meanings correlative to TERM"
-  quoted     | "; "              | " and "                  | " have meanings correlative to that of \"TERM\""
+table Remark | opening: Str       | link: Str                | closing: Str {
+  plain      | ", and "           | " and "                  | " shall be construed accordingly"
+  wrapped    | ", and\n"          | " and\n"                 | " shall be construed\naccordingly"
+  aside      | " (and "           | " and "                  | " shall be interpreted accordingly)"
+  bare       | " ("               | " or "                   | " being construed accordingly)"
+  apart      | ";\n"              | ", "                     | " and related words are to be interpreted accordingly"
+  wordy      | " and the terms "  | " and the word "         | " will each be construed accordingly"
+  american   | ", and "           | " and "                  | " have correlative meanings"
+  thereto    | "; and\n"          | " and "                  | " shall have the meanings correlative thereto"
+  singular   | " (and the term "  | " or "                   | " has a correlative meaning)"
+  to_it      | ", and "           | " and the related term " | " will each have a meaning correlative to it"
+  named      | ", and "           | " and "                  | " have meanings correlative to TERM"
+  quoted     | "; "               | " and "                  | " have meanings correlative to that of \"TERM\""
+  sentence   | ". "               | " and "                  | " have meanings correlative thereto"
+  new_line   | ".\n"              | ", and "                 | " shall be construed accordingly"
+  terms      | ". The terms "     | " and\n"                 | " will have correlative meanings"
+  led_in     | ". As used here, " | " or "                   | " is interpreted accordingly"
 }
 
 type Step = define(Term, Wording, Mentions, Remark?) | say(Mentions) | next_clause | next_schedule
@@ -322,7 +326,12 @@ test "it makes no difference where the pages end" (
     // A heading stays on one page, and a number that's alone on a page would be its page number.
     is_number_at_top = rest[..gap].to_int() is not none and not paged.ends_with(" ")
     is_kept = rest.starts_with("Schedule ") or is_number_at_top
-    page_break = if is_kept { none } else { breaks[count % breaks.size] }
+
+    // After a full stop, a blank line would put a remark in a paragraph of its own.
+    drawn = breaks[count % breaks.size]
+    is_before_remark = rest[..gap].ends_with(".") and rest.get(next) is some('"' | 'T' | 'A')
+    is_kept_close = is_before_remark and drawn is some(:spaced | :dashes | :page | :blank_page)
+    page_break = if is_kept or is_kept_close { none } else { drawn }
     paged += rest[..gap] + (page_break?.text else rest[gap..next])
     rest = rest[next..]
     count += 1
