@@ -54,8 +54,10 @@ None.
   that one is unused.
 - `"Fee" includes` adds to another definition of Fee, if there's one with the same or a wider scope.
 - The sentence that gives a term's other forms takes in its list. If it defines several terms, each
-  form goes to the one that it's spelled most like, or else to the nearest statement. Unquoted words
-  aren't forms, and nor are those in a sentence of their own.
+  form goes to the one that it's spelled most like, or else to the nearest statement.
+- A remark may be the sentence straight after a definition, or after another such remark, in the
+  same paragraph. It may begin a line, or follow a phrase such as "As used here,". After a blank
+  line or any other sentence it gives no forms.
 - A remark that names a term, as "correlative to Control" does, gives its forms to that one, and is
   no use of it. If that term is defined somewhere else, the remark is ordinary words. "Having"
   correlative meanings counts as "have".

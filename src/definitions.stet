@@ -75,33 +75,44 @@ fn after_last(contract: Contract, span: Span, is_wanted: fn(Str) -> Bool) -> Int
 // A remark, which is about one of the terms that are introduced between `start` and itself.
 data Addition { remark: Remark, start: Int }
 
-// Returns where a statement starts, if its meaning reaches a later sentence, as through a list.
-fn start_if_reaching(contract: Contract, statement: Found?, sentence: Sentence) -> Int? {
-  found = try statement
+// What the sentences so far have said. `statement` is the latest of `found` that is one.
+data Reading { found: List<Found> = [], additions: List<Addition> = [], statement: Found? = none }
+
+// Returns where the definitions begin that a sentence is part of. The latest statement is among
+// them if its meaning reaches that far, as through a list.
+fn Reading.definitions_start(self, contract: Contract, sentence: Span) -> Int {
+  if @additions.last() is some(last) and sentence.has(last.remark.span.start) { return last.start }
+
+  found = @statement else return sentence.start
   limit = contract.file_at(found.start).span.end
-  end = meaning_end(contract, found, min(limit, sentence.span.end))
-  if end > sentence.span.start { found.start } else { none }
+  end = meaning_end(contract, found, min(limit, sentence.end))
+  if end > sentence.start { min(found.start, sentence.start) } else { sentence.start }
 }
 
-// Returns a sentence's introductions and remarks. `earlier` has the introductions before it, and
-// `statement` is the latest statement. A remark that's about no term is read as ordinary words.
-fn read_sentence(
+// Returns a sentence's introductions and remarks. A remark that's about no term is read as ordinary
+// words, and one that opens the sentence may be about a term in the sentence before.
+fn Reading.read_sentence(
+  self,
   contract: Contract,
-  sentence: Sentence,
-  earlier: [Found],
-  statement: Found?,
+  index: Int,
   known_uses: Set<Int>,
 ) -> (List<Introduction>, List<Addition>) {
-  starts_paragraph = sentence.span.start == sentence.paragraph.start
-  var said = remarks.find(contract.tokens, sentence.span)
+  sentence = contract.sentences[index].span
+  starts_paragraph = sentence.start == contract.sentences[index].paragraph.start
+  var said = remarks.find(contract.tokens, sentence)
   loop {
-    introduced =
-      introductions.find(contract.tokens, sentence.span, starts_paragraph, said, known_uses)
-    if said.is_empty() { return (introduced, []) }
+    introduced = introductions.find(contract.tokens, sentence, starts_paragraph, said, known_uses)
+    opening = said.first()?.span else return (introduced, [])
 
-    start = start_if_reaching(contract, statement, sentence) else sentence.span.start
-    first = earlier.partition_point(found => found.introduction.terms[0].start < start)
-    terms = earlier[first..].flat_map(found => copy found.introduction.terms)
+    var start = @definitions_start(contract, sentence)
+    if not starts_paragraph
+        and said[0].opens(contract.tokens, sentence)
+        and introduced.all(introduction => introduction.head.start > opening.start) {
+      start = min(start, @definitions_start(contract, contract.sentences[index - 1].span))
+    }
+
+    first = @found.partition_point(found => found.introduction.terms[0].start < start)
+    terms = @found[first..].flat_map(found => copy found.introduction.terms)
       + introduced.flat_map(introduction => copy introduction.terms)
 
     count = said.size
@@ -113,10 +124,10 @@ fn read_sentence(
 }
 
 fn find_introductions(contract: Contract, known_uses: Set<Int>) -> (List<Found>, List<Addition>) {
-  var all = List<Found>(), additions = List<Addition>(), statement: Found? = none
+  var reading = Reading {}
   for index, sentence in contract.sentences {
-    (introduced, said) = read_sentence(contract, sentence, all, statement, known_uses)
-    additions.extend(said)
+    (introduced, said) = reading.read_sentence(contract, index, known_uses)
+    reading.additions.extend(said)
     var free = sentence.span.start  // No earlier head reaches past this.
     for introduction in introduced {
       head = introduction.head
@@ -129,12 +140,12 @@ fn find_introductions(contract: Contract, known_uses: Set<Int>) -> (List<Found>,
       while start < head.start and contract.key(start) is "," | "and" | "or" { start += 1 }
       free = max(free, head.end)
       found = Found { introduction, sentence: index, start }
-      if not introduction.form.is_passing { statement = found }
-      all.push(found)
+      if not introduction.form.is_passing { reading.statement = found }
+      reading.found.push(found)
     }
   }
 
-  (all, additions)
+  (reading.found, reading.additions)
 }
 
 // Whether `next` is in a list that hangs from the sentence `opening`.

@@ -310,6 +310,11 @@ fn findings_in(text: Str) -> List<Text> {
     .map(piece => "{piece.trim_start_chars(ascii_set("0123456789"))}")
 }
 
+// A line that begins with a quotation is a remark, and the stop before that stays.
+fn without_last_stops(text: Str) -> Text {
+  text.split_text(".\n\"").map(piece => piece.replace(".\n", "\n\n")).join(".\n\"")
+}
+
 // The breaks are used in turn, one for each gap between two words. A clause may have no full stop.
 test "it makes no difference where the pages end" (
   steps: Steps,
@@ -317,7 +322,7 @@ test "it makes no difference where the pages end" (
   has_stops: Bool,
 ) {
   (written, _) = write(steps)
-  whole = if has_stops { written } else { written.replace(".\n", "\n\n") }
+  whole = if has_stops { written } else { without_last_stops(written) }
 
   var paged = "", count = 0, rest = whole[..]
   while rest.find_in(ascii_set(" \n")) is some(gap) {

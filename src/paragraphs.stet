@@ -4,6 +4,7 @@ import ./english
 import ./labels { Label }
 import ./page_tops { follows_blank_line, is_carried_over }
 import ./remarks
+import ./sentences
 import ./tokens { Span, Token, key_at }
 
 // A paragraph is its label, then its heading, and then its body. Any of them may be missing.
@@ -243,12 +244,11 @@ fn Reader.begins_paragraph(self, line: Span) -> Bool {
   if not @is_open or first.key is "#" | "|" { return true }
 
   // A remark about a term's other forms isn't the next definition in a list.
-  if key_at(@tokens, line.start - 1) is "," | ";" | "and" | "or"
-      and remarks.goes_on_at(@tokens, line.start) {
-    return false
-  }
-
   is_set_apart = follows_blank_line(@tokens, line.start)
+  may_be_remark = key_at(@tokens, line.start - 1) is "," | ";" | "and" | "or" | "term" | "terms"
+    or (not is_set_apart and sentences.has_stop_before(@tokens, 0, line.start))
+  if may_be_remark and remarks.goes_on_at(@tokens, line.start) { return false }
+
   is_after_end = is_finished(@tokens, line.start)
   if is_after_end and (is_set_apart or first.kind == :open_quote) { return true }
   if is_carried_over(@tokens, line.start)

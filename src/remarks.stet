@@ -23,6 +23,13 @@ pub fn Remark.may_be_about(self, tokens: [Token], term: Span) -> Bool {
 // Returns the position of the remark's first quotation mark.
 pub fn Remark.first_quote(self) -> Int { @variants[0].start - 1 }
 
+// Whether the remark opens its sentence, but for a phrase such as "As used here,".
+pub fn Remark.opens(self, tokens: [Token], sentence: Span) -> Bool {
+  before = tokens[sentence.start..@span.start]
+  last = before.last() else return true
+  last.key == "," and not before.any(token => english.verbs.has(token.key))
+}
+
 // What may stand before a variant, as in: any reference to the related term "Controlled".
 const lead_words = english.determiners.union(english.word_set("""
   term terms word words expression expressions phrase phrases form forms variant variants verb noun
@@ -136,7 +143,9 @@ type Opening = clear | possible | unlikely
 
 fn opening_of(tokens: [Token], sentence_start: Int, list: [Quotation], index: Int) -> Opening {
   lead = lead_start(tokens, sentence_start, list[index])
-  if lead == sentence_start { return :possible }
+  if lead == sentence_start {
+    return if key_at(tokens, lead - 1) == "." { :clear } else { :possible }
+  }
 
   link = tokens[lead - 1].key
   before_link = if tokens.get(lead - 2)?.kind == :close_quote { lead - 3 } else { lead - 2 }

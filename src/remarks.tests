@@ -81,8 +81,27 @@ test "a remark may be anywhere in its definition's sentence" {
   expect linked("1.1 {definition}\n1.2 All is Held.") == "Hold, Held>Hold"
 }
 
-test "a remark outside a definition's sentence gives no variant" {
-  expect linked("\"Hold\" means x. {held}. All is Held.") == "Hold, Held, Held>Held"
+test "a remark may be the sentence after its definition" {
+  definition = each(
+    `"Hold" means x.`,
+    `"Hold" means x. It excludes y.`,
+    `"Hold" means those marked "x."`,
+    "\"Hold\" means:\n(a) x; or\n(b) y.",
+    "\"Hold\" means:\n(a) x; or\n(b) y,\n\nin each case z.",
+    `We keep it (the "Hold") safe.`,
+    `"Hold" means x. "Holding" has a correlative meaning.`,
+  )
+  gap = each(" ", "\n", "\n\u{c}")
+  remark = each(held, `"Held" has a correlative meaning`, "For this purpose, the term {held}")
+  expect linked("1.1 {definition}{gap}{remark}.\n1.2 All is Held.") == "Hold, Held>Hold"
+  expect linked("\"Held\" means x. \"Own\" means y. \"Helder\" has a correlative meaning. Helder.")
+    == "Held, Own, Helder>Own"
+}
+
+test "a remark that isn't straight after a definition in its paragraph gives no variant" {
+  between = each(" We keep it. ", "\n\n", "\n1.2 ")
+  expect linked("1.1 \"Hold\" means x.{between}{held}. All is Held.") == "Hold, Held, Held>Held"
+  expect linked("\"Hold\" means x. We keep it, and {held}. All is Held.") == "Hold, Held?, Held?"
   expect linked("We keep it, and {held}. All is Held.") == "Held?, Held?"
   expect linked("{held}, Own means x, and \"Owned\" is construed accordingly. All is Owned.")
     == "Held, Owned>Held, Own?"
