@@ -479,3 +479,48 @@ test "a remark may be a sentence of its own" with scenarios {
     expect run_command("report a.txt") == CommandResult { exit_code: 1, stdout: expected }
   })
 }
+
+test "a parenthesis before the verb may give a term's other forms" with scenarios {
+  text = """
+    1.1 The term "Control" (including the terms "Controlled by" and "under common Control with") means the power to direct a company.
+
+    1.2 No bank has Control.
+
+    1.3 It is Controlled by us.
+
+    1.4 It is under common Control with us.
+
+    """
+
+  expected = """
+    "Control", defined at a.txt:1, applies throughout
+      a.txt:3: "Control" in: No bank has Control.
+      a.txt:5: "Controlled by" in: It is Controlled by us.
+      a.txt:7: "under common Control with" in: It is under common Control with us.
+
+    """
+
+  with_files([("a.txt", text)], () => {
+    expect run_command("list a.txt") == CommandResult { stdout: expected }
+  })
+}
+
+test "forms with correlative meanings make their term used" with scenarios {
+  text = """
+    1.1 "Control" (including, with correlative meanings, the terms "Controlling" and "Controlled") means the power to direct a company.
+
+    1.2 "Process" means to store or read, and "Processing" and "Processed" have correlative meanings.
+
+    2.1 It is Controlled by us, and its files are Processed here.
+
+    """
+
+  expected = """
+    2 definitions and 2 uses: 0 undefined, 0 unused, 0 circular, 0 duplicated.
+
+    """
+
+  with_files([("a.txt", text)], () => {
+    expect run_command("report a.txt") == CommandResult { stdout: expected }
+  })
+}
