@@ -42,24 +42,31 @@ fn Wording.is_passing(self) -> Bool { self is :parenthesis | :after_quotation }
 
 // The words around a term's plural and participle that make them other forms of it. TERM stands
 // for the term itself.
-table Remark | opening: Str       | link: Str                | closing: Str {
-  plain      | ", and "           | " and "                  | " shall be construed accordingly"
-  wrapped    | ", and\n"          | " and\n"                 | " shall be construed\naccordingly"
-  aside      | " (and "           | " and "                  | " shall be interpreted accordingly)"
-  bare       | " ("               | " or "                   | " being construed accordingly)"
-  apart      | ";\n"              | ", "                     | " and related words are to be interpreted accordingly"
-  wordy      | " and the terms "  | " and the word "         | " will each be construed accordingly"
-  american   | ", and "           | " and "                  | " have correlative meanings"
-  thereto    | "; and\n"          | " and "                  | " shall have the meanings correlative thereto"
-  singular   | " (and the term "  | " or "                   | " has a correlative meaning)"
-  to_it      | ", and "           | " and the related term " | " will each have a meaning correlative to it"
-  named      | ", and "           | " and "                  | " have meanings correlative to TERM"
-  quoted     | "; "               | " and "                  | " have meanings correlative to that of \"TERM\""
-  sentence   | ". "               | " and "                  | " have meanings correlative thereto"
-  new_line   | ".\n"              | ", and "                 | " shall be construed accordingly"
-  terms      | ". The terms "     | " and\n"                 | " will have correlative meanings"
-  led_in     | ". As used here, " | " or "                   | " is interpreted accordingly"
+table Remark | opening: Str             | link: Str                           | closing: Str {
+  plain      | ", and "                 | " and "                             | " shall be construed accordingly"
+  wrapped    | ", and\n"                | " and\n"                            | " shall be construed\naccordingly"
+  aside      | " (and "                 | " and "                             | " shall be interpreted accordingly)"
+  bare       | " ("                     | " or "                              | " being construed accordingly)"
+  apart      | ";\n"                    | ", "                                | " and related words are to be interpreted accordingly"
+  wordy      | " and the terms "        | " and the word "                    | " will each be construed accordingly"
+  american   | ", and "                 | " and "                             | " have correlative meanings"
+  thereto    | "; and\n"                | " and "                             | " shall have the meanings correlative thereto"
+  singular   | " (and the term "        | " or "                              | " has a correlative meaning)"
+  to_it      | ", and "                 | " and the related term "            | " will each have a meaning correlative to it"
+  named      | ", and "                 | " and "                             | " have meanings correlative to TERM"
+  quoted     | "; "                     | " and "                             | " have meanings correlative to that of \"TERM\""
+  sentence   | ". "                     | " and "                             | " have meanings correlative thereto"
+  new_line   | ".\n"                    | ", and "                            | " shall be construed accordingly"
+  terms      | ". The terms "           | " and\n"                            | " will have correlative meanings"
+  led_in     | ". As used here, "       | " or "                              | " is interpreted accordingly"
+  including  | " (including the terms " | " and "                             | ")"
+  one_each   | " (including the term "  | ", and\n"                           | ")"
+  with_words | " (including, with correlative meanings, the terms " | " and " | "),"
+  after      | " (and "                 | " or "                              | ", as correlative forms of the TERM)"
 }
+
+// These go between a term and its verb, so a definition that has no verb can't have one.
+fn Remark.is_before_verb(self) -> Bool { self is :including | :one_each | :with_words | :after }
 
 type Step = define(Term, Wording, Mentions, Remark?) | say(Mentions) | next_clause | next_schedule
 
@@ -91,18 +98,18 @@ fn sentence(line: Line) -> Text {
   framed = line.mentions.map(each => "{each.frame.before}{each.text()}{each.frame.after}")
   things = (["some work"] + framed).join(", ")
   term = line.defines else return "Payment is for {things}."
-  ending = if line.remark is some(remark) {
-    "{remark.opening}\"{term.plural}\"{remark.link}\"{term.participle}\"{remark.closing}.".replace(
+  forms = line.remark.map(
+    remark => "{remark.opening}\"{term.plural}\"{remark.link}\"{term.participle}\"{remark.closing}".replace(
       "TERM",
       term.singular,
     )
-  } else {
-    "."
-  }
+  ) else ""
+  is_before_verb = line.remark is some(remark) and remark.is_before_verb()
+  (aside, ending) = if is_before_verb { (forms, ".") } else { ("", "{forms}.") }
 
   match line.wording {
-    :means => "\"{term.singular}\" means {things}{ending}"
-    :local => "In this clause, “{term.singular}” shall mean {things}{ending}"
+    :means => "\"{term.singular}\"{aside} means {things}{ending}"
+    :local => "In this clause, “{term.singular}”{aside} shall mean {things}{ending}"
     :parenthesis | :after_quotation => {
       // A later "shall" or "will" would begin the meaning again.
       words = things.replace("shall", "does").replace("will ", "")
@@ -151,6 +158,9 @@ fn write(steps: [Step]) -> (Text, List<Line>) {
       :say(mentions) => line.mentions = mentions
       :define(term, wording, mentions, remark) => {
         line = Line { ..line, defines: term, wording, mentions, remark }
+        if wording.is_passing() and remark is some(drawn) and drawn.is_before_verb() {
+          line.remark = none
+        }
       }
     }
 
@@ -351,7 +361,7 @@ const fragments: List<Text> = """
   or|Acme Ltd|means|includes|is|has the meaning in|In this clause|for the purposes of|
   clause 1|clauses 2 to 1|Schedule 1|Schedules 1 to 2|Schedule 2|Annex A|Contents|together|
   referred to as|(the "Cap")|(Fee)|shall|é|and|, and "Capped"|Capped|"Fee 1 Cap"|2|shall be construed accordingly|
-  have correlative meanings|has a meaning correlative to
+  have correlative meanings|has a meaning correlative to|(including the term|(including the term "Capped")
   """.split('|')
   .map(piece => "{piece.trim()}")
 
