@@ -61,6 +61,10 @@ None.
 - A remark that names a term, as "correlative to Control" does, gives its forms to that one, and is
   no use of it. If that term is defined somewhere else, the remark is ordinary words. "Having"
   correlative meanings counts as "have".
+- In a parenthesis that gives forms before the verb, any other term is used as usual. A word such as
+  Correlative inside the quotation marks doesn't make it such a parenthesis.
+- A form such as "Controlled by" or "under common Control with" is no part of the name beside its
+  lower-case end.
 - A form that has its own definition for the same scope keeps that. A pointer may lead to a form.
 - A pointer and its target are used together. A pointer to another document isn't checked.
 - If a term is defined twice for one scope, uses go to the first, and `show` prints both. Service

@@ -20,6 +20,7 @@ pub data Definition {
   meaning: Span,  // The words that the term stands for. A circle goes through these.
   // All that a reader needs, which is the head, the meaning and any remarks after it.
   passage: Span,
+  asides: List<Span>,  // The parentheses before the verb that give its variants.
   variants: List<Variant> = [],
   scope: List<Place> = [],  // Where it applies. The scopes module fills this in.
 }
@@ -81,12 +82,15 @@ data Reading { found: List<Found> = [], additions: List<Addition> = [], statemen
 // Returns where the definitions begin that a sentence is part of. The latest statement is among
 // them if its meaning reaches that far, as through a list.
 fn Reading.definitions_start(self, contract: Contract, sentence: Span) -> Int {
-  if @additions.last() is some(last) and sentence.has(last.remark.span.start) { return last.start }
+  var start = sentence.start
+  if @additions.last() is some(last) and sentence.has(last.remark.span.start) {
+    start = min(start, last.start)
+  }
 
-  found = @statement else return sentence.start
+  found = @statement else return start
   limit = contract.file_at(found.start).span.end
   end = meaning_end(contract, found, min(limit, sentence.end))
-  if end > sentence.start { min(found.start, sentence.start) } else { sentence.start }
+  if end > sentence.start { min(start, found.start) } else { start }
 }
 
 // Returns a sentence's introductions and remarks. A remark that's about no term is read as ordinary
@@ -142,6 +146,11 @@ fn find_introductions(contract: Contract, known_uses: Set<Int>) -> (List<Found>,
       found = Found { introduction, sentence: index, start }
       if not introduction.form.is_passing { reading.statement = found }
       reading.found.push(found)
+      for aside in introduction.asides {
+        for remark in remarks.in_parenthesis(contract.tokens, aside) {
+          reading.additions.push(Addition { remark, start: head.start })
+        }
+      }
     }
   }
 
@@ -288,6 +297,8 @@ pub fn find(contract: Contract, known_uses: Set<Int> = Set()) -> List<Definition
   var all = List<Definition>(), limit = contract.tokens.size
   for found in reverse introduced {
     form = found.introduction.form
+    head = found.introduction.head
+    asides = found.introduction.asides
     (meaning, passage) = if form.is_passing {
       passing_extent(contract, found)
     } else {
@@ -298,7 +309,7 @@ pub fn find(contract: Contract, known_uses: Set<Int> = Set()) -> List<Definition
 
     for term in reverse found.introduction.terms {
       spelling = spelling_at(contract, term)
-      all.push(Definition { term, spelling, form, head: found.introduction.head, meaning, passage })
+      all.push(Definition { term, spelling, form, head, meaning, passage, asides })
     }
   }
 

@@ -136,6 +136,19 @@ fn Glossary.has_own_definition(self, text: [Token], owner: Definition, variant: 
   })
 }
 
+// Returns where a definition's asides speak of its own term, as in (and other forms of Control).
+fn Glossary.own_words_in_asides(self, text: [Token], id: DefinitionId) -> List<Span> {
+  var found = List<Span>()
+  for aside in @definitions[id].asides {
+    for at in aside.start..aside.end {
+      (span, entries) = @longest(text, at) else continue
+      if entries.any(entry => entry.definition == id) { found.push(span) }
+    }
+  }
+
+  found
+}
+
 // Returns where a quotation that's a mere use shares its statement with the parenthesis after it,
 // as in: The "Fee" (the "Price") is due.
 fn Glossary.renamed_uses(self, contract: Contract) -> Set<Int> {
@@ -184,6 +197,7 @@ pub fn Glossary.new(contract: Contract) -> Glossary {
       continue
     }
 
+    for words in draft.own_words_in_asides(contract.tokens, id) { defining[words.start] = words }
     for variant in definition.variants { defining[variant.remark.start] = variant.remark }
   }
 

@@ -20,8 +20,9 @@ pub table Form | is_passing: Bool | is_sure: Bool {
 // Whether a definition of this form leaves the meaning, or most of it, to another.
 pub fn Form.is_partial(self) -> Bool { self is :pointer | :extension }
 
-// `head` is the terms with their verb, or the parenthesis that they're in.
-pub data Introduction { terms: List<Span>, form: Form, head: Span }
+// `head` is the terms with their verb, or the parenthesis that they're in. `asides` are the
+// parentheses before the verb that give other forms.
+pub data Introduction { terms: List<Span>, form: Form, head: Span, asides: List<Span> = [] }
 
 const verb_phrases: List<(Text, Form)> = [
   ("means", :stated),
@@ -117,6 +118,33 @@ type Reader {
   remark_ends: Map<Int, Int>,  // Where each remark ends, by its first quotation mark.
 }
 
+// Returns the parenthesis that opens at this position, if it gives other forms of a term.
+fn Reader.aside_at(self, at: Int) -> Span? {
+  brackets = try @parentheses.get(at)
+  if remarks.in_parenthesis(@tokens, brackets).is_empty() { none } else { brackets }
+}
+
+fn Reader.after_asides(self, start: Int) -> Int {
+  var end = start
+  while @aside_at(if key_at(@tokens, end) == "," { end + 1 } else { end }) is some(aside) {
+    end = aside.end
+  }
+
+  end
+}
+
+// Returns a statement, with the asides that come after its first term.
+fn Reader.statement(self, terms: List<Span>, form: Form, head: Span) -> Introduction {
+  var asides = List<Span>(), at = terms[0].end
+  while at < head.end {
+    aside = @aside_at(at)
+    if aside is some(brackets) { asides.push(brackets) }
+    at = aside?.end else (at + 1)
+  }
+
+  Introduction { terms, form, head, asides }
+}
+
 // Reads one quoted term, or several names for one thing, as in "Fees" or "Charges". `are_apart` is
 // given the links between two quotations, and says whether the names stop there.
 fn Reader.read_quoted_terms(self, start: Int, are_apart: fn(Span) -> Bool) -> (List<Span>, Int) {
@@ -124,7 +152,7 @@ fn Reader.read_quoted_terms(self, start: Int, are_apart: fn(Span) -> Bool) -> (L
   var terms: List<Span> = [first], end = first_end
   loop {
     var next = end
-    while alias_links.has(key_at(@tokens, next)) { next += 1 }
+    while alias_links.has(key_at(@tokens, next)) { next = @aside_at(next)?.end else (next + 1) }
     if @remark_ends.has(next) { return (terms, end) }
     (alias, alias_end) = read_quoted(@tokens, next) else return (terms, end)
     if are_apart(Span { start: end, end: next }) { return (terms, end) }
@@ -155,7 +183,10 @@ fn Reader.read_statement(self, quoted: Span) -> (Form, Int)? {
   if not @is_subject(quoted.start) { return none }
   var remark_end = quoted.end
   for at in quoted.end..@tokens.size {
-    remark_end = @remark_ends.get(at) else remark_end
+    if at >= remark_end {
+      remark_end = @aside_at(at)?.end else (@remark_ends.get(at) else at)
+    }
+
     if at < remark_end { continue }
     if @tokens[at].kind == :open_quote or @tokens[at].key is ";" | ":" { break }
     is_noun = @tokens[at - 1].key is "by" | "other" | "electronic" | "which" | "that"
@@ -214,14 +245,15 @@ fn Reader.is_passing(self, term: Int, open: Span?) -> Bool {
 
 // Reads quotations as the subject of a statement.
 fn Reader.read_stated(self, terms: List<Span>, quoted: Span, open: Span?) -> Introduction? {
-  after = if key_at(@tokens, quoted.end) == ")" { quoted.end + 1 } else { quoted.end }
+  after =
+    @after_asides(if key_at(@tokens, quoted.end) == ")" { quoted.end + 1 } else { quoted.end })
   if read_defining_verb(@tokens, after) is some((form, end)) and (open is none or form == :stated) {
-    return Introduction { terms, form, head: Span { start: quoted.start, end } }
+    return @statement(terms, form, Span { start: quoted.start, end })
   }
 
   if open is not none or @is_passing(quoted.start, open) { return none }
   (form, end) = try @read_statement(Span { start: quoted.start, end: after })
-  Introduction { terms, form, head: Span { start: quoted.start, end } }
+  @statement(terms, form, Span { start: quoted.start, end })
 }
 
 // Whether the quotation after these links is about something other than the parenthesis before
@@ -257,13 +289,9 @@ fn Reader.read_unquoted_statement(self, at: Int) -> Introduction? {
   }
 
   term = Span { start: at, end: capitals_end(@tokens, at) }
-  (form, end) = try read_defining_verb(@tokens, term.end)
+  (form, end) = try read_defining_verb(@tokens, @after_asides(term.end))
   is_plain = @tokens[end - 1].key is "means" | "mean" | "meaning" and key_at(@tokens, end) != "that"
-  if is_plain {
-    Introduction { terms: [term], form, head: Span { start: at, end } }
-  } else {
-    none
-  }
+  if is_plain { @statement([term], form, Span { start: at, end }) } else { none }
 }
 
 // Reads a parenthesis such as (the Supplier) or (SLA), but not the title in "clause 5 (Payment)".

@@ -172,6 +172,12 @@ fn write(steps: [Step]) -> (Text, List<Line>) {
   (rows.join("\n"), lines)
 }
 
+// The mentions come after any line break that's before the verb.
+fn Line.row_of_mentions(self) -> Int {
+  remark = @remark else return @number
+  if remark.is_before_verb() { @number + remark.link.count("\n") } else { @number }
+}
+
 fn Line.width(self) -> Int {
   if @wording == :local { 0 } else if @schedule > 0 { 1 } else { 2 }
 }
@@ -250,11 +256,14 @@ test "the audit agrees with the model" (steps: Steps) {
   var uses = List<(Int, Text, Int)>(), undefined = List<(Int, Text)>()
   for row, line in lines {
     for at, mention in line.mentions {
-      if is_in_pieces(written, written[row].mentions[at]) { undefined.push((line.number, "Tier")) }
+      if is_in_pieces(written, written[row].mentions[at]) {
+        undefined.push((line.row_of_mentions(), "Tier"))
+      }
+
       if meaning(lines, mention, line) is some(number) {
-        uses.push((line.number, mention.text(), number))
+        uses.push((line.row_of_mentions(), mention.text(), number))
       } else {
-        undefined.push((line.number, mention.text()))
+        undefined.push((line.row_of_mentions(), mention.text()))
       }
     }
   }

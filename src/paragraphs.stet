@@ -238,17 +238,25 @@ fn Reader.heading_end(self, line: Span, label: Label?, rest: Span) -> Int {
   if is_heading { rest.end } else { rest.start }
 }
 
+// Whether a line goes on giving a term's other forms, and so isn't the next definition in a list.
+fn Reader.is_about_forms(self, line: Span) -> Bool {
+  may_be_remark = key_at(@tokens, line.start - 1) is "," | ";" | "and" | "or" | "term" | "terms"
+    or (not follows_blank_line(@tokens, line.start)
+      and sentences.has_stop_before(@tokens, 0, line.start))
+  (may_be_remark and remarks.goes_on_at(@tokens, line.start))
+    or remarks.is_parenthesis_open(@tokens, @paragraphs[@paragraphs.size - 1].body)
+}
+
 // Whether a line that has no label begins a paragraph.
 fn Reader.begins_paragraph(self, line: Span) -> Bool {
+  if not @is_open or @tokens[line.start].key is "#" | "|" { return true }
+  @looks_new(line) and not @is_about_forms(line)
+}
+
+// Whether a line looks like the start of a paragraph, though the latest one could take it.
+fn Reader.looks_new(self, line: Span) -> Bool {
   first = @tokens[line.start]
-  if not @is_open or first.key is "#" | "|" { return true }
-
-  // A remark about a term's other forms isn't the next definition in a list.
   is_set_apart = follows_blank_line(@tokens, line.start)
-  may_be_remark = key_at(@tokens, line.start - 1) is "," | ";" | "and" | "or" | "term" | "terms"
-    or (not is_set_apart and sentences.has_stop_before(@tokens, 0, line.start))
-  if may_be_remark and remarks.goes_on_at(@tokens, line.start) { return false }
-
   is_after_end = is_finished(@tokens, line.start)
   if is_after_end and (is_set_apart or first.kind == :open_quote) { return true }
   if is_carried_over(@tokens, line.start)

@@ -205,3 +205,36 @@ pub fn goes_on_at(tokens: [Token], start: Int) -> Bool {
 
   read_remark(tokens, start, read_list(tokens, at)) is not none
 }
+
+// Reads a parenthesis such as (including the terms "Controls" and "Controlled"), which gives forms
+// only between a term and its verb. Each quotation in it is a remark by itself.
+pub fn in_parenthesis(tokens: [Token], brackets: Span) -> List<Remark> {
+  inside = tokens[..brackets.end]
+  var found = List<Remark>(), is_about_forms = false, at = brackets.start
+  while at < brackets.end {
+    if read_quoted(inside, at) is some((words, end)) {
+      found.push(Remark { span: words, variants: [words] })
+      at = end
+      continue
+    }
+
+    is_including = inside[at].key == "including"
+      and key_at(inside, at + 1) == "the"
+      and key_at(inside, at + 2) is "term" | "terms"
+    if is_including or inside[at].key == "correlative" { is_about_forms = true }
+    at += 1
+  }
+
+  if is_about_forms { found } else { [] }
+}
+
+// Whether such a parenthesis opens in these words, and goes on after them.
+pub fn is_parenthesis_open(tokens: [Token], words: Span) -> Bool {
+  before = tokens[words.start..words.end].find_last_where(token => token.key is "(" | ")")
+  start = words.start + (before else return false)
+  if tokens[start].key != "(" { return false }
+
+  after = tokens[words.end..].find_where(token => token.key is "(" | ")" | ".")
+  close = words.end + (after else return false)
+  tokens[close].key == ")" and not in_parenthesis(tokens, Span { start, end: close + 1 }).is_empty()
+}

@@ -155,3 +155,41 @@ test "a remark that names a term is about that one" {
     "1. \"Hold\" means z.\n2. {own}; \"Held\" has the meaning correlative to \"Hold\". All is Held."
   ) == "Hold, Own, Keep, Held, Hold>Hold, Held>Held"
 }
+
+const aside = `(including the terms "Held by" and "under a Hold from")`
+
+test "a parenthesis between a term and its verb may give variants" {
+  definition = each(
+    "The term \"Hold\" {aside} means x",
+    "For this purpose \"Hold\", {aside}, means x",
+    "\"Hold\" {aside}, as used of a firm, shall mean x",
+    "\"Hold\" of a firm {aside} means x",
+    "\"Hold\" or \"Holds\" {aside} has the meaning in the law",
+    "\"Hold\" {aside} includes x",
+    "\"Hold\" {aside}: x",
+    "Hold {aside} means x",
+    `"Hold" (and "Held by" and "under a Hold from" have correlative meanings) means x`,
+    `"Hold" (and the correlative terms “Held by,” “under a Hold from” (as verbs)) means x`,
+  )
+  expect linked("1.1 {definition}.\n1.2 All is Held by Acme Ltd under a Hold from Bo Ltd.")
+    == "Hold, Held by>Hold, under a Hold from>Hold"
+}
+
+test "any other parenthesis gives none" {
+  expect linked(`"Buyer" (including any Agent) means x.`) == "Buyer, Agent?"
+  expect linked(`"Hold" (including the term Held) means x.`) == "Hold, Held?"
+  expect linked(`"Right" (the "Correlative Right") means x.`) == "Right, Correlative Right"
+  expect linked(`"Hold" means x (including the term "Held"). All is Held.`) == "Hold, Held?, Held?"
+  expect linked(`We have a "hold" (including the term "Held"). All is Held.`) == "Held?, Held?"
+}
+
+test "a parenthesis that gives variants may use other terms" {
+  expect linked(`"Hold" (including the term "Held", of a Firm's Hold) means x. "Firm" means y.`)
+    == "Hold, Firm, Firm's>Firm"
+}
+
+test "a limit after such a parenthesis holds for the term and its variants" {
+  expect linked(
+    "1. \"Hold\" {aside} in this clause means x. All is Held by us.\n2. A Hold is Held by us."
+  ) == "Hold, Held by>Hold, Hold?, Held by?"
+}

@@ -108,6 +108,13 @@ fn are_joined(text: [Token], left: Piece, right: Piece) -> Bool {
     return false
   }
 
+  // Nor is "under common Control with" part of the name before it.
+  if right.reading is :term(found)
+      and found.entry?.variant is not none
+      and text[right.span.start].is_lower_word() {
+    return false
+  }
+
   if right.span.start == left.span.end { return true }
   right.span.start == left.span.end + 1
     and text[left.span.end].key == "of"

@@ -90,6 +90,13 @@ fn own_limit(contract: Contract, definition: Definition) -> Reference? {
     return limit
   }
 
+  // As in: "Control" (including the term "Controlled") in this clause means.
+  if definition.asides.last() is some(aside)
+      and opening_limit(contract, Span { start: aside.end, end: definition.head.end })
+        is some(limit) {
+    return limit
+  }
+
   limit_in(contract, Span { start: passage.start, end: definition.head.end })
     else closing_limit(contract, after_head)
 }
