@@ -26,6 +26,8 @@ test "an unfinished sentence goes on" {
       "1.1 We shall pay within thirty^(30) days.",
       "1.1 We shall pay you^2 Service Credits.",
       "1.1 We shall pay you^2.5 Service Credits for each day that is lost.",
+      "1.1 It is agreed that Priority^2 Incidents are logged.",
+      "21.1 Payment is for some work, for the avoidance of doubt Tier^22 Service shall not include tax.",
       "1.1 It is due on 1 June^2027. We pay.",
       "1.1 It is called the^\"Fee\".",
       "1.1 We shall keep all papers marked^\"Secret\" safe.",
