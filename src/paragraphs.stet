@@ -150,10 +150,18 @@ fn Reader.opens_page(self, label: Label, line: Span) -> Bool {
     and @tokens[label.end - 1].kind == :word
     and not (@is_bare(label) and @has_bare_numbers)
   is_heading = is_title(rest) and rest[rest.size - 1].key != "." and not runs_on(@tokens, line)
+
+  // In clause 1.1, "Priority / 2 Incidents are" has a numbered term for its subject.
+  is_in_term = @is_bare(label)
+    and @clause_numbers.size > 1
+    and @tokens[line.start - 1].is_capitalized()
+    and rest.first() is some(next)
+    and next.is_capitalized()
+    and not english.common_words.has(next.key)
   is_quantity = is_like_quantity
     and not rest.is_empty()
     and not is_heading
-    and not starts_statement(@tokens[label.end..])
+    and (is_in_term or not starts_statement(@tokens[label.end..]))
   not is_quantity and page_tops.allows_label(@tokens, label, line)
 }
 
