@@ -524,3 +524,37 @@ test "forms with correlative meanings make their term used" with scenarios {
     expect run_command("report a.txt") == CommandResult { stdout: expected }
   })
 }
+
+test "a clause is shown without its form feeds" with scenarios {
+  text = """
+    1.1 "Fee" means money.
+
+    2.1 You shall pay the
+
+    4
+
+    \u{c}Fee now, and\u{c}not later.
+
+    """
+
+  expected = """
+    clause 2.1, at a.txt:3
+        3 | 2.1 You shall pay the
+        4 |
+        5 | 4
+        6 |
+        7 | Fee now, and not later.
+
+    DEFINITIONS
+
+    "Fee", defined at a.txt:1, applies throughout
+        1 | "Fee" means money.
+
+    It relies on 1 definition.
+
+    """
+
+  with_files([("a.txt", text)], () => {
+    expect run_command("show 2.1 a.txt") == CommandResult { stdout: expected }
+  })
+}
