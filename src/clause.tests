@@ -67,3 +67,30 @@ test "pointers, extensions and rival definitions are all shown" {
   expect lines_relied_on(text, "1") == [2, 7, 3, 4, 5]
   expect lines_relied_on(text, "2") == [7, 3, 4, 5]
 }
+
+// What a line may hold, and how that's shown in the middle of one.
+table Piece | written: Str | shown: Str {
+  word      | "pay"        | "pay"
+  digit     | "4"          | "4"
+  space     | " "          | " "
+  tab       | "\t"         | "    "
+  form_feed | "\u{c}"      | " "
+  escape    | "\u{1b}"     | "\u{fffd}"
+  bell      | "\u{7}"      | "\u{fffd}"
+}
+
+test "each line is shown as it's written, but for its control characters" (
+  lines: List<List<Piece>>,
+  has_returns: Bool,
+) {
+  var written: List<Text> = ["It opens"], expected = "    1 | It opens\n"
+  for pieces in lines + [[Piece.word]] {
+    written.push(pieces.map(piece => "{piece.written}").join(""))
+    first = pieces.find_where(piece => piece != :form_feed) else pieces.size
+    shown = pieces[first..].map(piece => "{piece.shown}").join("")
+    expected += "{"{written.size}".pad_start(5)} | {shown}".trim_end() + "\n"
+  }
+
+  read = contract_of([written.join(if has_returns { "\r\n" } else { "\n" })])
+  expect numbered_lines(read, Span { start: 0, end: read.tokens.size }) == expected
+}
