@@ -1,7 +1,10 @@
 # Notes
 
 ## Open questions about the spec
-None.
+- Is the second of two form feeds that begin a line, as after a blank page, "at the start" of it?
+  Here it is, so `show` leaves out both.
+- Is a remark at the top of a page in "the same paragraph" as a definition that ended the page
+  before? Here it isn't if the break has a blank line, as for any other sentence.
 
 ## Rules that must always hold
 1. The longest defined phrase wins. Service Credit is never counted as Service, wherever a page
@@ -77,4 +80,5 @@ None.
   had a number without a stop. A heading without a label doesn't start there.
 - After a finished sentence, a page break that has a blank line ends the paragraph.
 - A finding shows a line break, a page break or a run of spaces as one space, and a control
-  character as U+FFFD. `show` prints a break's lines and page number, and U+FFFD for the form feed.
+  character as U+FFFD. `show` prints a break's lines and page number. It leaves out the form feeds
+  at the start of a line, and prints any other as one space.

@@ -67,7 +67,8 @@ fn numbered_lines(contract: Contract, span: Span) -> Text {
   quote = contract.quote(span)
   var text = ""
   for offset, line in quote.words.lines() {
-    shown = printf.replace_control_chars(line.replace("\t", "    "))
+    unpaged = line.trim_start_chars("\u{c}").replace("\u{c}", " ")
+    shown = printf.replace_control_chars(unpaged.replace("\t", "    "))
     text += "{"{quote.line + offset}".pad_start(5)} | {shown}".trim_end() + "\n"
   }
 
