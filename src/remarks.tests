@@ -193,3 +193,9 @@ test "a limit after such a parenthesis holds for the term and its variants" {
     "1. \"Hold\" {aside} in this clause means x. All is Held by us.\n2. A Hold is Held by us."
   ) == "Hold, Held by>Hold, Hold?, Held by?"
 }
+
+test "outside its scope too, a variant is no part of the names beside it" {
+  expect linked(
+    "\"Firm\" means y. A Firm under a Hold from Bo Ltd is Held by Acme Ltd.\nSchedule 1\n\"Hold\" {aside} means x."
+  ) == "Firm, Hold, Firm>Firm, under a Hold from?, Held by?"
+}
