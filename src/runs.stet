@@ -94,6 +94,13 @@ fn piece_at(text: [Token], terms: Glossary, known: Names, at: Int) -> Piece? {
   Piece { span: Span { start: at, end }, reading: :unknown }
 }
 
+// Whether a piece is another form of a term, even one that has no meaning there.
+fn is_variant(piece: Piece) -> Bool {
+  :term(found) = piece.reading else return false
+  entry = found.entry else return found.candidates.any(each => each.variant is not none)
+  entry.variant is not none
+}
+
 // Whether two pieces are in one phrase. An unknown word takes an "of", as in Change of Control.
 fn are_joined(text: [Token], left: Piece, right: Piece) -> Bool {
   last = text[left.span.end - 1]
@@ -101,17 +108,9 @@ fn are_joined(text: [Token], left: Piece, right: Piece) -> Bool {
     return false
   }
 
-  // A variant such as "Controlled by" is no part of the name after it.
-  if left.reading is :term(found)
-      and found.entry?.variant is not none
-      and english.minor_words.has(last.key) {
-    return false
-  }
-
-  // Nor is "under common Control with" part of the name before it.
-  if right.reading is :term(found)
-      and found.entry?.variant is not none
-      and text[right.span.start].is_lower_word() {
+  // "Under common Control with" is no part of the name before it, or of the one after it.
+  if (is_variant(left) and english.minor_words.has(last.key))
+      or (is_variant(right) and text[right.span.start].is_lower_word()) {
     return false
   }
 
