@@ -1,7 +1,7 @@
 #!/usr/bin/env python3
 # Runs each command on a contract far larger than a real one: a chain of 5,000 definitions that
 # closes into a circle, 20,000 clauses, and 200 schedules that redefine a term. Then it reports on
-# one of the same size that has page breaks.
+# one of the same size that has page breaks, and on one in American wording.
 import os
 import subprocess
 
@@ -64,3 +64,28 @@ assert code == 1
 assert report.endswith(
     f"{TERMS + 1:,} definitions and {TERMS + CLAUSES + 1:,} uses: 1 undefined, 0 unused, 0 circular, 0 duplicated.\n"
 ), report[-200:]
+
+# Every definition has forms before its verb and in the next sentence, and one sentence has a
+# parenthesis after each of its 5,000 quotations.
+words = [term(n).split()[1] for n in range(TERMS)]
+lines = []
+for n in range(TERMS):
+    lines.append(f'"{words[n]}" (including the term "{words[n]}ed") means work.')
+    lines.append(f'"{words[n]}ing" has a correlative meaning.')
+lines.append("1.1 We keep " + " or ".join(f'"secret" (the "{words[n]} Paper")' for n in range(TERMS)) + ".")
+for n in range(CLAUSES):
+    word = words[n % TERMS]
+    lines.append(f"{n // 100 + 2}.{n % 100 + 1} Each {word} Paper is {word}ed by\n\f{word}ing.")
+
+files = ["american.txt"]
+with open(files[0], "w") as american:
+    american.write("\n".join(lines))
+
+code, report = run("report")
+assert code == 0
+assert report == (
+    f"{2 * TERMS:,} definitions and {3 * CLAUSES:,} uses: 0 undefined, 0 unused, 0 circular, 0 duplicated.\n"
+), report[-200:]
+
+code, shown = run("show", "2.1")
+assert code == 0 and f" | {words[0]}ing.\n" in shown and shown.endswith("It relies on 2 definitions.\n"), shown
