@@ -14,7 +14,8 @@
 3. Every finding quotes the exact words and gives their line.
 4. A plural or a possessive is a use of its term, and a capital that merely starts a sentence is
    not a term.
-5. A term that I use, in any of its forms, is never called unused, and one that I don't use always is.
+5. A term that I use, in any of its forms, is never called unused, and one that I don't use always
+   is.
 6. Every circle of definitions is reported, and nothing else is called circular.
 7. A clause is shown with every definition that it relies on, however indirectly.
 8. A term is never called undefined where one of its definitions applies.

@@ -76,7 +76,7 @@ fn after_last(contract: Contract, span: Span, is_wanted: fn(Str) -> Bool) -> Int
 // A remark, which is about one of the terms that are introduced between `start` and itself.
 data Addition { remark: Remark, start: Int }
 
-// What the sentences so far have said. `statement` is the latest of `found` that is one.
+// What the sentences so far have said. `statement` is the latest statement in `found`.
 data Reading { found: List<Found> = [], additions: List<Addition> = [], statement: Found? = none }
 
 // Returns where the definitions begin that a sentence is part of. The latest statement is among

@@ -369,8 +369,9 @@ const fragments: List<Text> = """
   "Fee"|"Fee Cap"|"|'|(|)|(a)|(i)|1.|1.1|2.|.|,|;|:|-|#|*|’s|Fee|Fees|Cap|FEE CAP|The|the|of|
   or|Acme Ltd|means|includes|is|has the meaning in|In this clause|for the purposes of|
   clause 1|clauses 2 to 1|Schedule 1|Schedules 1 to 2|Schedule 2|Annex A|Contents|together|
-  referred to as|(the "Cap")|(Fee)|shall|é|and|, and "Capped"|Capped|"Fee 1 Cap"|2|shall be construed accordingly|
-  have correlative meanings|has a meaning correlative to|(including the term|(including the term "Capped")
+  referred to as|(the "Cap")|(Fee)|shall|é|and|, and "Capped"|Capped|"Fee 1 Cap"|2|
+  shall be construed accordingly|have correlative meanings|has a meaning correlative to|
+  (including the term|(including the term "Capped")
   """.split('|')
   .map(piece => "{piece.trim()}")
 
