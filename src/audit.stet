@@ -148,6 +148,11 @@ pub fn Audit.duplicates(self) -> List<List<DefinitionId>> {
   sets
 }
 
+// A form that an extension gives is a form of the definition that it adds to.
+fn Audit.whole_of(self, id: DefinitionId) -> DefinitionId {
+  if @definition(id).form == :extension { @referrals.principal[id] } else { id }
+}
+
 // Returns what a definition can't be understood without.
 fn Audit.links_from(self, source: DefinitionId) -> List<Link> {
   definition = @definition(source)
@@ -158,7 +163,7 @@ fn Audit.links_from(self, source: DefinitionId) -> List<Link> {
     is_extended = definition.form == :extension
       and @referrals.principal[use.definition] == @referrals.principal[source]
     if not is_renamed and not is_extended and not @describes(source, use) {
-      links.push(Link { source, target: use.definition, words: use.span })
+      links.push(Link { source, target: @whole_of(use.definition), words: use.span })
     }
   }
 

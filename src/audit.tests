@@ -65,6 +65,36 @@ test "a circle may go through a pointer, an extension or a schedule" {
     == "Fee:1>Fee:2 Fee:2>Tax:3 Tax:3>Fee:1"
 }
 
+test "an extension hides no circle in the definition that it adds to" {
+  circular = `"Software" means any update to the Software.`
+  extension = each(`"Software" includes manuals.`, `"Software" does not include manuals.`)
+  expect circles_in("1.1 {circular}\n1.2 {extension}") == "Software:1>Software:1"
+  expect circles_in("1.1 {extension}\n1.2 {circular}") == "Software:2>Software:2"
+  expect unused_in("1.1 {circular}\n1.2 {extension}") == "Software:1"
+}
+
+test "a schedule builds on the agreement's definition, and not on its own extension" {
+  text = """
+    "Services" means hosting.
+    Schedule 1
+    1. "Services" means the Services and training.
+    2. "Services" includes support.
+    3. We give the Services.
+    """
+
+  expect circles_in(text) == "" and unused_in(text) == ""
+}
+
+test "a circle may go through a form that an extension gives" {
+  text = """
+    "Fee" means a Tax.
+    "Fee" includes x, and "Paid" shall be construed accordingly.
+    "Tax" means what is Paid.
+    """
+
+  expect circles_in(text) == "Fee:1>Tax:3 Tax:3>Fee:1"
+}
+
 test "what only looks like a circle" {
   expect circles_in(
     each(

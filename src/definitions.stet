@@ -46,6 +46,14 @@ pub fn is_spelled_as(spelling: [SpelledWord], use: [Token]) -> Bool {
 
 pub fn Definition.applies_at(self, at: Int) -> Bool { @scope.any(place => place.span.has(at)) }
 
+// Whether this only adds to a full definition, and so has no meaning apart from that one.
+pub fn Definition.defers_to(self, full: Definition) -> Bool {
+  @form == :extension
+    and not full.form.is_partial()
+    and @spelling == full.spelling
+    and @scope == full.scope
+}
+
 // Returns the size of the narrowest place in the scope that has this position.
 pub fn Definition.reach(self, at: Int) -> Int {
   require @applies_at(at)

@@ -207,6 +207,7 @@ pub fn Glossary.new(contract: Contract) -> Glossary {
 
 // Of two definitions that both apply, the one with the lower rank governs.
 // - A schedule that says "Services" means the Services and training refers to the outer Services.
+//   What only adds to the definition that the use is in comes last of all.
 // - The narrower scope wins.
 // - A term comes before a variant of another.
 // - If Service and Services are both defined, each is taken as it's spelled.
@@ -214,10 +215,12 @@ pub fn Glossary.new(contract: Contract) -> Glossary {
 fn rank(
   definition: Definition,
   variant: Int?,
+  is_deferring: Bool,
   at: Int,
   use: [Token],
-) -> (Bool, Int, Bool, Bool, Bool, Int) {
+) -> (Bool, Bool, Int, Bool, Bool, Bool, Int) {
   (
+    is_deferring,
     definition.meaning.has(at),
     definition.reach(at),
     variant is not none,
@@ -229,6 +232,18 @@ fn rank(
 
 spec fn is_in_scope(definition: Definition, at: Int) -> Bool {
   any place in definition.scope { place.span.start <= at < place.span.end }
+}
+
+// Whether `at` is in a definition's own meaning, or in that of a candidate which it defers to.
+spec fn is_being_defined(
+  all: [Definition],
+  candidates: [Entry],
+  definition: Definition,
+  at: Int,
+) -> Bool {
+  definition.meaning.has(at) or any entry in candidates {
+    all[entry.definition].meaning.has(at) and definition.defers_to(all[entry.definition])
+  }
 }
 
 // Returns the candidate that gives a phrase its meaning at `at`.
@@ -243,18 +258,22 @@ fn governing(all: [Definition], candidates: [Entry], at: Int, use: [Token]) -> E
     every entry in candidates { not is_in_scope(all[entry.definition], at) }
   }
 
-  // A wider definition never beats a narrower one, except inside the narrower one's own meaning.
+  // A wider definition never beats a narrower one, except where the narrower one is being defined.
   claim if result is some(entry) {
     every other in candidates {
-      if is_in_scope(all[other.definition], at) and not all[other.definition].meaning.has(at) {
+      if is_in_scope(all[other.definition], at)
+          and not is_being_defined(all, candidates, all[other.definition], at) {
         all[entry.definition].reach(at) <= all[other.definition].reach(at)
       }
     }
   }
 
-  candidates
-    .filter(entry => all[entry.definition].applies_at(at))
-    .min_by(entry => rank(all[entry.definition], entry.variant, at, use))
+  around = candidates.filter(entry => all[entry.definition].meaning.has(at))
+  candidates.filter(entry => all[entry.definition].applies_at(at)).min_by(entry => {
+    definition = all[entry.definition]
+    is_deferring = around.any(outer => definition.defers_to(all[outer.definition]))
+    rank(definition, entry.variant, is_deferring, at, use)
+  })
 }
 
 // Looks up the words at `at`. `text` is the contract's tokens, as far as the phrase may reach.
