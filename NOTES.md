@@ -26,7 +26,7 @@
   counted as Service.
 - In a schedule, `"Services" means the Services and training` builds on the agreement's Services.
   It's circular only if there's no other definition to build on. `"Services" includes` with the same
-  scope isn't one, since it only adds to this definition.
+  scope isn't one, since it only adds to this definition, and nor is a pointer to this one.
 - "This clause" in 7.2 is all of clause 7. "This clause 7.2", "this sub-clause", and "this Section"
   under a label such as Section 7.2, mean the narrower one. So does "this paragraph" in the
   agreement, but in a schedule it's the whole numbered paragraph.

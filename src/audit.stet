@@ -89,14 +89,16 @@ fn Audit.describes(self, id: DefinitionId, use: Use) -> Bool {
   not own.is_empty() and not is_other_term
 }
 
-// Returns the uses, without the descriptions that lead back to the definition that they're in.
+// Returns the uses, without those that lead back to the definition that they're in. One that's
+// linked to a definition with the same scope counts, unless it's only a description.
 fn Audit.outside_uses(self) -> List<Use> {
   var inside = Set<Int>()
   for id, definition in @terms.definitions {
     for use in @uses_in(definition.meaning) {
-      leads_back = @referrals.principal[use.definition] == @referrals.principal[id]
-        or @referrals.targets[use.definition].has(id)
-      if leads_back and @describes(id, use) { inside.add(use.span.start) }
+      is_same_term = @referrals.principal[use.definition] == @referrals.principal[id]
+      if @referrals.targets[use.definition].has(id) or (is_same_term and @describes(id, use)) {
+        inside.add(use.span.start)
+      }
     }
   }
 

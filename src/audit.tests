@@ -73,16 +73,35 @@ test "an extension hides no circle in the definition that it adds to" {
   expect unused_in("1.1 {circular}\n1.2 {extension}") == "Software:1"
 }
 
-test "a schedule builds on the agreement's definition, and not on its own extension" {
+test "a schedule builds on the agreement's definition, and not on what leads back to its own" {
   text = """
     "Services" means hosting.
     Schedule 1
     1. "Services" means the Services and training.
-    2. "Services" includes support.
+    2. "Services" {each("includes support", "has the meaning in paragraph 1")}.
     3. We give the Services.
     """
 
   expect circles_in(text) == "" and unused_in(text) == ""
+}
+
+test "a definition may build on a pointer that leads somewhere else" {
+  text = """
+    "Data" means any record.
+    Schedule 1
+    1. "Data" has the meaning in the Data Act 2018.
+    2. "Data" means the Data that we hold.
+    3. We guard the Data.
+    """
+
+  expect circles_in(text) == "" and unused_in(text) == "Data:1"
+}
+
+test "a pointer doesn't make a use in its target's own meaning count" {
+  pointer = "\"Fee\" has the meaning in Schedule 1.\nSchedule 1\n"
+  expect unused_in(pointer + `"Fee" means half the Fee.`) == "Fee:1 Fee:3"
+  expect circles_in(pointer + `"Fee" means half the Fee.`) == "Fee:3>Fee:3"
+  expect unused_in(pointer + `In Schedule 2, "Fee" means half the Fee.`) == "Fee:1 Fee:3"
 }
 
 test "a circle may go through a form that an extension gives" {

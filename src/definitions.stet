@@ -3,6 +3,7 @@ import ./contract { Contract }
 import ./introductions { Form, Introduction }
 
 import ./references { Place }
+import ./referrals
 import ./remarks { Remark }
 import ./sentences { Sentence }
 import ./tokens { Span, Token }
@@ -20,7 +21,8 @@ pub data Definition {
   meaning: Span,  // The words that the term stands for. A circle goes through these.
   // All that a reader needs, which is the head, the meaning and any remarks after it.
   passage: Span,
-  asides: List<Span>,  // The parentheses before the verb that give its variants.
+  asides: List<Span>,     // The parentheses before the verb that give its variants.
+  points_at: List<Span>,  // The clauses or schedules that it names, if it's a pointer.
   variants: List<Variant> = [],
   scope: List<Place> = [],  // Where it applies. The scopes module fills this in.
 }
@@ -46,12 +48,10 @@ pub fn is_spelled_as(spelling: [SpelledWord], use: [Token]) -> Bool {
 
 pub fn Definition.applies_at(self, at: Int) -> Bool { @scope.any(place => place.span.has(at)) }
 
-// Whether this only adds to a full definition, and so has no meaning apart from that one.
+// Whether this only adds to a full definition or points to it, and so has no meaning apart from it.
 pub fn Definition.defers_to(self, full: Definition) -> Bool {
-  @form == :extension
-    and not full.form.is_partial()
-    and @spelling == full.spelling
-    and @scope == full.scope
+  is_addition = @form == :extension and @spelling == full.spelling and @scope == full.scope
+  not full.form.is_partial() and (is_addition or @points_at.any(part => part.has(full.term.start)))
 }
 
 // Returns the size of the narrowest place in the scope that has this position.
@@ -315,9 +315,15 @@ pub fn find(contract: Contract, known_uses: Set<Int> = Set()) -> List<Definition
 
     if not form.is_passing { limit = found.start }
 
+    points_at = if form == :pointer {
+      referrals.parts_named(contract, meaning, passage)
+    } else {
+      []
+    }
+
     for term in reverse found.introduction.terms {
       spelling = spelling_at(contract, term)
-      all.push(Definition { term, spelling, form, head, meaning, passage, asides })
+      all.push(Definition { term, spelling, form, head, meaning, passage, asides, points_at })
     }
   }
 

@@ -207,7 +207,7 @@ pub fn Glossary.new(contract: Contract) -> Glossary {
 
 // Of two definitions that both apply, the one with the lower rank governs.
 // - A schedule that says "Services" means the Services and training refers to the outer Services.
-//   What only adds to the definition that the use is in comes last of all.
+//   What only adds or points to the definition that the use is in comes last of all.
 // - The narrower scope wins.
 // - A term comes before a variant of another.
 // - If Service and Services are both defined, each is taken as it's spelled.
@@ -234,7 +234,12 @@ spec fn is_in_scope(definition: Definition, at: Int) -> Bool {
   any place in definition.scope { place.span.start <= at < place.span.end }
 }
 
-// Whether `at` is in a definition's own meaning, or in that of a candidate which it defers to.
+spec fn adds_or_points_to(definition: Definition, other: Definition) -> Bool {
+  (definition.form == :extension and definition.scope == other.scope)
+    or any part in definition.points_at { part.start <= other.term.start < part.end }
+}
+
+// Whether `at` is in a definition's own meaning, or in that of a candidate which it leads back to.
 spec fn is_being_defined(
   all: [Definition],
   candidates: [Entry],
@@ -242,7 +247,7 @@ spec fn is_being_defined(
   at: Int,
 ) -> Bool {
   definition.meaning.has(at) or any entry in candidates {
-    all[entry.definition].meaning.has(at) and definition.defers_to(all[entry.definition])
+    all[entry.definition].meaning.has(at) and adds_or_points_to(definition, all[entry.definition])
   }
 }
 

@@ -50,6 +50,14 @@ fn readings(contract: Contract, reference: Reference, passage: Span) -> List<Lis
   [reference.resolve(contract, passage), reference.places_from(contract, outline.whole_contract)]
 }
 
+// Returns every part that a pointer may mean, other than the whole agreement.
+pub fn parts_named(contract: Contract, meaning: Span, passage: Span) -> List<Span> {
+  reference = pointer_reference(contract, meaning) else return []
+  readings(contract, reference, passage)
+    .flat_map(places => places.map(place => place.span))
+    .filter(span => span != contract.part(outline.whole_contract).span)
+}
+
 fn defined_in(
   contract: Contract,
   terms: Glossary,
