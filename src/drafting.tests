@@ -1,4 +1,5 @@
 // Writes a contract from generated steps, and records what each line was meant to say.
+import ./helpers
 
 pub table Term | singular: Str      | plural: Str         | participle: Str {
   service      | "Service"          | "Services"          | "Serviced"
@@ -29,7 +30,7 @@ pub table Frame | before: Str                   | after: Str               | rel
 }
 
 pub data Mention { term: Term, inflection: Inflection, frame: Frame }
-pub type Wording = means | local | parenthesis | after_quotation
+pub type Wording = means | shall_mean | parenthesis | after_quotation
 
 pub fn Wording.is_passing(self) -> Bool { self is :parenthesis | :after_quotation }
 
@@ -61,24 +62,40 @@ pub table Remark | opening: Str             | link: Str                         
 // These go between a term and its verb, so a definition that has no verb can't have one.
 fn Remark.is_before_verb(self) -> Bool { self is :including | :one_each | :with_words | :after }
 
+// Where a definition says that it applies. `unsaid` is its own schedule, or else throughout.
+pub table Limit | words: Str {
+  unsaid        | ""
+  clause        | "this clause"
+  sub_clause    | "this sub-clause"
+  agreement     | "this Agreement"
+}
+
+pub type Filing = same_file | own_file | untitled_file
+
 pub type Step =
-  | define(Term, Wording, Mentions, Remark?)
+  | define(Term, Wording, Limit, Mentions, Remark?)
   | say(Mentions)
   | next_clause
-  | next_schedule
+  | next_schedule(Filing)
 
 // The model is slow, so these are short. test/large.py tries a long contract.
 pub type Mentions = List<Mention> where it.size <= 4
 pub type Steps = List<Step> where it.size <= 24
 
-// A numbered line of the contract. Schedule 0 is the agreement.
+// A file's name, and a line in it.
+pub type Spot = (Text, Int)
+
+// Schedule 0 is the agreement, and clause 0 is the words before the first clause.
+pub data Address { schedule: Int, clause: Int = 0, sub_clause: Int = 0 }
+
+// One paragraph of the contract.
 pub data Line {
-  number: Int,
-  schedule: Int,
-  clause: Int,
-  defines: Term?,
-  wording: Wording,
-  mentions: List<Mention>,
+  spot: Spot,
+  address: Address,
+  defines: Term? = none,
+  wording: Wording = :means,
+  limit: Limit = :unsaid,
+  mentions: List<Mention> = [],
   remark: Remark? = none,
 }
 
@@ -104,9 +121,12 @@ fn sentence(line: Line) -> Text {
   is_before_verb = line.remark is some(remark) and remark.is_before_verb()
   (aside, ending) = if is_before_verb { (forms, ".") } else { ("", "{forms}.") }
 
+  limit = if line.limit == :unsaid { "" } else { "in {line.limit.words}, " }
+  opening = limit.replace("in ", "In ")
+
   match line.wording {
-    :means => "\"{term.singular}\"{aside} means {things}{ending}"
-    :local => "In this clause, “{term.singular}”{aside} shall mean {things}{ending}"
+    :means => "{opening}\"{term.singular}\"{aside} means {things}{ending}"
+    :shall_mean => "{opening}“{term.singular}”{aside} shall mean {things}{ending}"
     :parenthesis | :after_quotation => {
       // A later "shall" or "will" would begin the meaning again.
       words = things.replace("shall", "does").replace("will ", "")
@@ -115,55 +135,81 @@ fn sentence(line: Line) -> Text {
       is_near_tier = term.is_tier() or (line.mentions.last() is some(last) and last.term.is_tier())
       gap = if is_near_tier { " too " } else { " " }
       quotation = if line.wording == :after_quotation { "marked \"urgent\" " } else { "" }
-      "Somebody shall do {words}{gap}{quotation}(the \"{term.singular}\"){ending}"
+      "Somebody shall do {words}{gap}{quotation}({limit}the \"{term.singular}\"){ending}"
     }
   }
 }
 
-pub fn write(steps: [Step]) -> (Text, List<Line>) {
-  var rows: List<Text> = ["It is agreed."], lines = List<Line>(), schedule = 0, top = 1, sub = 0
-  for step in steps {
-    var line = Line {
-      number: rows.size + 1,
-      schedule,
-      clause: top,
-      defines: none,
-      wording: :means,
-      mentions: [],
-    }
+pub data Draft {
+  files: List<List<Text>> = [[]],  // The rows of each file.
+  lines: List<Line> = [],
+  address: Address = Address { schedule: 0 },  // That of the latest line.
+}
 
-    match step {
-      :next_clause => {
-        top += 1
-        sub = 0
-        continue
-      }
-      :next_schedule => {
-        schedule += 1
-        top = 1
-        sub = 0
-        rows.extend(["Schedule {schedule}", "It is attached."])
-        continue
-      }
-      :say(mentions) => line.mentions = mentions
-      :define(term, wording, mentions, remark) => {
-        line = Line { ..line, defines: term, wording, mentions, remark }
-        if wording.is_passing() and remark is some(drawn) and drawn.is_before_verb() {
-          line.remark = none
-        }
-      }
-    }
+pub fn Draft.texts(self) -> List<Text> { @files.map(rows => rows.join("\n")) }
 
-    sub += 1
-    for row in "{top}.{sub} {sentence(line)}".lines() { rows.push(row) }
-    lines.push(line)
+// Returns a line that says nothing, at the next row.
+fn Draft.next_line(self) -> Line {
+  Line {
+    spot: (helpers.file_name(@files.size - 1), @files[@files.size - 1].size + 1),
+    address: @address,
   }
+}
 
-  (rows.join("\n"), lines)
+fn Draft.add_rows(edit self, text: Str) {
+  for row in text.lines() { @files[@files.size - 1].push(row) }
+}
+
+fn Draft.add(edit self, line: Line, text: Str) {
+  @lines.push(line)
+  @add_rows(text)
+}
+
+fn Draft.open_document(edit self, words: Str) {
+  @add(@next_line(), words)
+  @address.clause = 1
+}
+
+fn Draft.next_label(edit self) -> Text {
+  @address.sub_clause += 1
+  "{@address.clause}.{@address.sub_clause}"
+}
+
+fn Draft.take_step(edit self, step: Step) {
+  match step {
+    :next_clause => @address = Address { ..@address, clause: @address.clause + 1, sub_clause: 0 }
+    :next_schedule(filing) => {
+      @address = Address { schedule: @address.schedule + 1 }
+      if filing != :same_file { @files.push([]) }
+      if filing != :untitled_file { @add_rows("Schedule {@address.schedule}") }
+      @open_document("It is attached.")
+    }
+    :say(mentions) => {
+      label = @next_label()
+      line = Line { ..@next_line(), mentions }
+      @add(line, "{label} {sentence(line)}")
+    }
+    :define(term, wording, limit, mentions, remark) => {
+      label = @next_label()
+      var line = Line { ..@next_line(), defines: term, wording, limit, mentions, remark }
+      if wording.is_passing() and remark is some(drawn) and drawn.is_before_verb() {
+        line.remark = none
+      }
+
+      @add(line, "{label} {sentence(line)}")
+    }
+  }
+}
+
+pub fn write(steps: [Step]) -> Draft {
+  var draft = Draft {}
+  draft.open_document("It is agreed.")
+  for step in steps { draft.take_step(step) }
+  draft
 }
 
 // The mentions come after any line break that's before the verb.
-pub fn Line.row_of_mentions(self) -> Int {
-  remark = @remark else return @number
-  if remark.is_before_verb() { @number + remark.link.count("\n") } else { @number }
+pub fn Line.spot_of_mentions(self) -> Spot {
+  remark = @remark else return @spot
+  if remark.is_before_verb() { (@spot.0, @spot.1 + remark.link.count("\n")) } else { @spot }
 }

@@ -3,10 +3,11 @@
 import ./audit { Audit }
 import ./citations
 import ./clause
-import ./drafting { Line, Mention, Steps, write }
+import ./drafting { Line, Mention, Spot, Step, Steps, write }
 import ./helpers { contract_of }
 import ./listing
 import ./report
+import ./tokens { Span }
 
 // Unless some tier is defined, a tier is the undefined word Tier, a number, and a plain Service.
 fn is_in_pieces(lines: [Line], mention: Mention) -> Bool {
@@ -15,12 +16,19 @@ fn is_in_pieces(lines: [Line], mention: Mention) -> Bool {
     and not lines.any(line => line.defines is some(term) and term.is_tier())
 }
 
-fn Line.width(self) -> Int {
-  if @wording == :local { 0 } else if @schedule > 0 { 1 } else { 2 }
+fn Line.covers(self, other: Line) -> Bool {
+  is_same_schedule = @address.schedule == other.address.schedule
+  match @limit {
+    :agreement => true
+    :unsaid => @address.schedule == 0 or is_same_schedule
+    :clause => is_same_schedule and @address.clause == other.address.clause
+    :sub_clause => @address == other.address
+  }
 }
 
-fn Line.covers(self, other: Line) -> Bool {
-  @width() == 2 or (@schedule == other.schedule and (@width() == 1 or @clause == other.clause))
+// A clause that has just one sub-clause is the same scope as that.
+fn Line.scope(self, lines: [Line]) -> List<Spot> {
+  lines.filter_map(line => if @covers(line) { line.spot } else { none })
 }
 
 fn Line.gives(self, mention: Mention) -> Bool {
@@ -36,118 +44,146 @@ fn Line.relying(self) -> Line {
 }
 
 // Returns the line of the definition that a mention has on this line.
-fn meaning(lines: [Line], mention: Mention, here: Line) -> Int? {
+fn meaning(lines: [Line], mention: Mention, here: Line) -> Spot? {
   applying = lines.filter(line => line.gives(mention) and line.covers(here))
-  applying.min_by(line => (line.number == here.number, line.width(), line.number))?.number
+  applying.min_by(line => (line.spot == here.spot, line.scope(lines).size, line.spot))?.spot
 }
 
-fn meanings(lines: [Line], here: Line) -> List<Int> {
+fn meanings(lines: [Line], here: Line) -> List<Spot> {
   here.mentions.filter_map(mention => meaning(lines, mention, here))
 }
 
 // Returns the lines that define the same term for the same scope as this one, with this one.
-fn rivals(lines: [Line], line: Line) -> List<Int> {
+fn rivals(lines: [Line], line: Line) -> List<Spot> {
   lines
-    .filter(
-      other => other.defines == line.defines
-        and other.width() == line.width()
-        and other.covers(line)
-    )
-    .map(other => other.number)
+    .filter(other => other.defines == line.defines and other.scope(lines) == line.scope(lines))
+    .map(other => other.spot)
 }
 
-fn closure(lines: [Line], starts: [Int], next: fn(Line) -> List<Int>) -> List<Int> {
-  var reached = Set.of(starts)
-  for _ in lines {
-    for line in lines {
-      if reached.has(line.number) { reached.extend(next(line)) }
-    }
+// `next` has the lines that each line leads to.
+fn closure(next: Map<Spot, List<Spot>>, starts: [Spot]) -> List<Spot> {
+  var reached = Set.of(starts), count = 0
+  while count < reached.size {
+    count = reached.size
+    for spot in reached.keys() { reached.extend(next[spot]) }
   }
 
   reached.keys().sorted()
 }
 
 // A parenthesis that repeats its own term only renames it.
-fn dependencies(lines: [Line], line: Line) -> List<Int> {
-  meanings(lines, line.relying())
-    .filter(number => number != line.number or not line.wording.is_passing())
+fn dependencies(lines: [Line], line: Line) -> List<Spot> {
+  meanings(lines, line.relying()).filter(spot => spot != line.spot or not line.wording.is_passing())
 }
 
-test "the audit agrees with the model" (steps: Steps) {
-  (text, written) = write(steps)
-  lines = written.map(line => Line {
+// A contract as the model knows it, and as the program read it.
+type Comparison { written: List<Line>, lines: List<Line>, defining: List<Line>, found: Audit }
+
+fn Comparison.new(steps: [Step]) -> Comparison {
+  draft = write(steps)
+  lines = draft.lines.map(line => Line {
     ..line,
-    mentions: line.mentions.map(mention => if is_in_pieces(written, mention) {
+    mentions: line.mentions.map(mention => if is_in_pieces(draft.lines, mention) {
       Mention { ..mention, term: :service, frame: :plain }
     } else {
       mention
     }),
   })
 
-  defining = lines.filter(line => line.defines is not none)
-  contract = contract_of([text])
-  found = Audit(contract, "")
-  line_of = found.terms.definitions.map(definition => contract.quote(definition.term).line)
-  expect line_of == defining.map(line => line.number)
+  texts = draft.texts()
+  Comparison {
+    written: draft.lines,
+    lines,
+    defining: lines.filter(line => line.defines is not none),
+    found: Audit(contract_of(texts.map(text => text[..])), listed_names: "Agreement"),
+  }
+}
 
-  var uses = List<(Int, Text, Int)>(), undefined = List<(Int, Text)>()
-  for row, line in lines {
+fn Comparison.spot_at(self, span: Span) -> Spot {
+  quote = @found.contract.quote(span)
+  (quote.file, quote.line)
+}
+
+fn Comparison.spot_of(self, id: Int) -> Spot { @spot_at(@found.definition(id).term) }
+
+fn Comparison.words(self, span: Span) -> Text { citations.words(@found.contract, span) }
+
+fn Comparison.expect_mentions(self) {
+  var uses = List<(Spot, Text, Spot)>(), undefined = List<(Spot, Text)>()
+  for row, line in @lines {
     for at, mention in line.mentions {
-      if is_in_pieces(written, written[row].mentions[at]) {
-        undefined.push((line.row_of_mentions(), "Tier"))
-      }
+      spot = line.spot_of_mentions()
+      if is_in_pieces(@written, @written[row].mentions[at]) { undefined.push((spot, "Tier")) }
 
-      if meaning(lines, mention, line) is some(number) {
-        uses.push((line.row_of_mentions(), mention.text(), number))
+      if meaning(@lines, mention, line) is some(definition) {
+        uses.push((spot, mention.text(), definition))
       } else {
-        undefined.push((line.row_of_mentions(), mention.text()))
+        undefined.push((spot, mention.text()))
       }
     }
   }
 
-  expect uses == found.mentions.uses.map(
-    use => (
-      contract.quote(use.span).line,
-      citations.words(contract, use.span),
-      line_of[use.definition],
-    )
-  )
-  expect undefined == found.mentions.undefined.map(
-    each => (contract.quote(each.span).line, citations.words(contract, each.span))
-  )
+  found = @found.mentions
+  expect uses
+    == found.uses.map(use => (@spot_at(use.span), @words(use.span), @spot_of(use.definition)))
+  expect undefined == found.undefined.map(each => (@spot_at(each.span), @words(each.span)))
 
   // One finding is never about two tiers, and one tier never has two findings.
-  tiers = found.mentions.undefined.filter_map(each => {
-    words = citations.words(contract, each.span)
+  tiers = found.undefined.filter_map(each => {
+    words = @words(each.span)
     if words.starts_with("Tier ") { (each.term, words.starts_with("Tier 1 ")) } else { none }
   })
 
   expect tiers.all(one => tiers.all(other => (one.0 == other.0) == (one.1 == other.1)))
+}
 
-  unused = defining.filter(line => {
-    same = rivals(lines, line)
-    same[0] == line.number and not lines.any(user => {
-      targets = meanings(lines, if same.has(user.number) { user.relying() } else { user })
-      targets.any(target => user.number != target and same.has(target))
+fn Comparison.expect_unused(self) {
+  unused = @defining.filter(line => {
+    same = rivals(@lines, line)
+    same[0] == line.spot and not @lines.any(user => {
+      targets = meanings(@lines, if same.has(user.spot) { user.relying() } else { user })
+      targets.any(target => user.spot != target and same.has(target))
     })
   })
 
-  expect found.unused().map(id => line_of[id]) == unused.map(line => line.number)
+  expect @found.unused().map(id => @spot_of(id)) == unused.map(line => line.spot)
+}
 
-  circular = defining.filter(
-    line => closure(lines, dependencies(lines, line), each => dependencies(lines, each))
-      .has(line.number)
-  )
-  var members = found.circles().flat_map(links => links.map(link => line_of[link.source])).sorted()
-  members.dedup()
-  expect members == circular.map(line => line.number)
+fn Comparison.expect_circles(self) {
+  next = Map.of(@defining, line => (line.spot, dependencies(@lines, line)))
+  var circles = Set<List<(Spot, Spot)>>()
+  for spot, targets in next {
+    members = closure(next, targets).filter(other => closure(next, [other]).has(spot))
+    links = members.flat_map(
+      source => members.filter(target => next[source].has(target)).map(target => (source, target))
+    )
+    if not links.is_empty() { circles.add(links) }
+  }
 
-  for line in lines {
-    relied_on = found.relied_on(clause.find(contract, "a:{line.number}").span)
-    expect relied_on.map(id => line_of[id]).sorted()
-      == closure(lines, meanings(lines, line), each => meanings(lines, each) + rivals(lines, each))
+  expect circles.keys() == @found.circles()
+    .map(links => links.map(link => (@spot_of(link.source), @spot_of(link.target))).sorted())
+}
+
+fn Comparison.expect_relied_on(self) {
+  next = Map.of(@defining, line => (line.spot, meanings(@lines, line) + rivals(@lines, line)))
+  for line in @lines {
+    place = clause.find(@found.contract, "{line.spot.0}:{line.spot.1}")
+    expect @found.relied_on(place.span).map(id => @spot_of(id)).sorted()
+      == closure(next, meanings(@lines, line))
   }
 }
+
+fn expect_agreement(steps: [Step]) {
+  both = Comparison(steps)
+  expect both.found.terms.definitions.map(definition => both.spot_at(definition.term))
+    == both.defining.map(line => line.spot)
+  both.expect_mentions()
+  both.expect_unused()
+  both.expect_circles()
+  both.expect_relied_on()
+}
+
+test "the audit agrees with the model" (steps: Steps) { expect_agreement(steps) }
 
 // Pieces of a contract, which make nonsense in a random order.
 const fragments: List<Text> = """

@@ -16,10 +16,10 @@ table PageBreak | text: Str {
 }
 
 // Returns all that `report` and `list` print, but for the line numbers.
-fn findings_in(text: Str) -> List<Text> {
-  found = Audit(contract_of([text]), "")
-  (report.findings(found).text + listing.definitions_with_uses(found)).split_text("a:")
-    .map(piece => "{piece.trim_start_chars(ascii_set("0123456789"))}")
+fn findings_in(texts: [Text]) -> Text {
+  found = Audit(contract_of(texts.map(text => text[..])), "")
+  pieces = (report.findings(found).text + listing.definitions_with_uses(found)).split(':').list()
+  pieces.map(piece => "{piece.trim_start_chars(ascii_set("0123456789"))}").join(":")
 }
 
 // A line that begins with a quotation is a remark, and the stop before that stays.
@@ -27,16 +27,9 @@ fn without_last_stops(text: Str) -> Text {
   text.split_text(".\n\"").map(piece => piece.replace(".\n", "\n\n")).join(".\n\"")
 }
 
-// The breaks are used in turn, one for each gap between two words. A clause may have no full stop.
-test "it makes no difference where the pages end" (
-  steps: Steps,
-  breaks: [PageBreak?; 5],
-  has_stops: Bool,
-) {
-  (written, _) = write(steps)
-  whole = if has_stops { written } else { without_last_stops(written) }
-
-  var paged = "", count = 0, rest = whole[..]
+// The breaks are used in turn, one for each gap between two words.
+fn on_pages(whole: Str, breaks: [PageBreak?]) -> Text {
+  var paged = "", count = 0, rest = whole
   while rest.find_in(ascii_set(" \n")) is some(gap) {
     next = rest.skip(gap, ascii_set(" \n"))
 
@@ -54,5 +47,15 @@ test "it makes no difference where the pages end" (
     count += 1
   }
 
-  expect findings_in(paged + rest) == findings_in(whole)
+  paged + rest
+}
+
+// A clause may have no full stop.
+test "it makes no difference where the pages end" (
+  steps: Steps,
+  breaks: [PageBreak?; 5],
+  has_stops: Bool,
+) {
+  whole = write(steps).texts().map(text => if has_stops { text } else { without_last_stops(text) })
+  expect findings_in(whole.map(text => on_pages(text, breaks))) == findings_in(whole)
 }
