@@ -63,18 +63,19 @@ pub table Remark | opening: Str             | link: Str                         
 fn Remark.is_before_verb(self) -> Bool { self is :including | :one_each | :with_words | :after }
 
 // Where a definition says that it applies. `unsaid` is its own schedule, or else throughout.
-pub table Limit | words: Str {
-  unsaid        | ""
-  clause        | "this clause"
-  sub_clause    | "this sub-clause"
-  agreement     | "this Agreement"
-}
+// `first` is the first sub-clause of its clause, by number, so it may not apply where it's stated.
+pub type Limit = unsaid | clause | sub_clause | first | agreement
+
+// Whether a sentence has its mentions in one paragraph, or in a list that hangs from it.
+pub type Layout = inline | listed
 
 pub type Filing = same_file | own_file | untitled_file
 
 pub type Step =
-  | define(Term, Wording, Limit, Mentions, Remark?)
-  | say(Mentions)
+  | define(Term, Wording, Limit, Mentions, Layout, Remark?)
+  | say(Mentions, Layout)
+  | open_list(Limit)  // The lines after this are lettered items under one lead-in.
+  | close_list
   | next_clause
   | next_schedule(Filing)
 
@@ -85,17 +86,45 @@ pub type Steps = List<Step> where it.size <= 24
 // A file's name, and a line in it.
 pub type Spot = (Text, Int)
 
-// Schedule 0 is the agreement, and clause 0 is the words before the first clause.
-pub data Address { schedule: Int, clause: Int = 0, sub_clause: Int = 0 }
+// The numbers of a schedule, a clause, a sub-clause and an item, as far as they go. Schedule 0 is
+// the agreement's own clauses, and an empty address is the whole contract.
+pub type Address = List<Int>
 
-// One paragraph of the contract.
+fn Limit.words(self, address: Address) -> Text {
+  match self {
+    :unsaid => ""
+    :clause => "in this clause, "
+    :sub_clause => "in this sub-clause, "
+    :first => "for the purposes of clause {address[1]}.1, "
+    :agreement => "in this Agreement, "
+  }
+}
+
+// Returns the part that a limit means, when it's said at this address.
+fn Limit.part(self, address: Address) -> Address {
+  match self {
+    :unsaid => if address[0] == 0 { [] } else { address[..1] }
+    :clause => address[..2]
+    :sub_clause => address
+    :first => address[..2] + [1]
+    :agreement => []
+  }
+}
+
+fn capitalized(words: Str) -> Text {
+  words.first_bytes(1).upper_ascii() + words[min(1, words.size)..]
+}
+
+// One statement of the contract, with any list that hangs from it.
 pub data Line {
   spot: Spot,
   address: Address,
   defines: Term? = none,
   wording: Wording = :means,
   limit: Limit = :unsaid,
+  applies_in: Address = [],
   mentions: List<Mention> = [],
+  layout: Layout = :inline,
   remark: Remark? = none,
 }
 
@@ -110,8 +139,13 @@ pub fn Mention.text(self) -> Text {
 
 fn sentence(line: Line) -> Text {
   framed = line.mentions.map(each => "{each.frame.before}{each.text()}{each.frame.after}")
-  things = (["some work"] + framed).join(", ")
-  term = line.defines else return "Payment is for {things}."
+  things = match line.layout {
+    :inline => " " + (["some work"] + framed).join(", ")
+    :listed => ":\n(A) some work"
+      + List.filled_by(framed.size, i => ";\n({Char(u8('B' + i))}) more work, {framed[i]}").join("")
+  }
+
+  term = line.defines else return "Payment is for{things}."
   forms = line.remark.map(
     remark => "{remark.opening}\"{term.plural}\"{remark.link}\"{term.participle}\"{remark.closing}".replace(
       "TERM",
@@ -121,12 +155,12 @@ fn sentence(line: Line) -> Text {
   is_before_verb = line.remark is some(remark) and remark.is_before_verb()
   (aside, ending) = if is_before_verb { (forms, ".") } else { ("", "{forms}.") }
 
-  limit = if line.limit == :unsaid { "" } else { "in {line.limit.words}, " }
-  opening = limit.replace("in ", "In ")
+  limit = line.limit.words(line.address)
+  opening = capitalized(limit)
 
   match line.wording {
-    :means => "{opening}\"{term.singular}\"{aside} means {things}{ending}"
-    :shall_mean => "{opening}“{term.singular}”{aside} shall mean {things}{ending}"
+    :means => "{opening}\"{term.singular}\"{aside} means{things}{ending}"
+    :shall_mean => "{opening}“{term.singular}”{aside} shall mean{things}{ending}"
     :parenthesis | :after_quotation => {
       // A later "shall" or "will" would begin the meaning again.
       words = things.replace("shall", "does").replace("will ", "")
@@ -135,7 +169,7 @@ fn sentence(line: Line) -> Text {
       is_near_tier = term.is_tier() or (line.mentions.last() is some(last) and last.term.is_tier())
       gap = if is_near_tier { " too " } else { " " }
       quotation = if line.wording == :after_quotation { "marked \"urgent\" " } else { "" }
-      "Somebody shall do {words}{gap}{quotation}({limit}the \"{term.singular}\"){ending}"
+      "Somebody shall do{words}{gap}{quotation}({limit}the \"{term.singular}\"){ending}"
     }
   }
 }
@@ -143,7 +177,8 @@ fn sentence(line: Line) -> Text {
 pub data Draft {
   files: List<List<Text>> = [[]],  // The rows of each file.
   lines: List<Line> = [],
-  address: Address = Address { schedule: 0 },  // That of the latest line.
+  address: Address = [0],  // That of the latest line.
+  lead_in: Limit? = none,  // That of the list, if one is open.
 }
 
 pub fn Draft.texts(self) -> List<Text> { @files.map(rows => rows.join("\n")) }
@@ -167,33 +202,62 @@ fn Draft.add(edit self, line: Line, text: Str) {
 
 fn Draft.open_document(edit self, words: Str) {
   @add(@next_line(), words)
-  @address.clause = 1
+  @address += [1, 0]
 }
 
+// Moves on to the next item if a list is open, and otherwise to the next sub-clause.
 fn Draft.next_label(edit self) -> Text {
-  @address.sub_clause += 1
-  "{@address.clause}.{@address.sub_clause}"
+  @address[@address.size - 1] += 1
+  if @lead_in is none { return "{@address[1]}.{@address[2]}" }
+  "({Char(u8('a' + @address[3] - 1))})"
+}
+
+// A list is never left empty, since a "Schedule 1" straight after its colon would be its entry.
+fn Draft.close_list(edit self) {
+  if @address.get(3) == 0 { @take_step(:say([], :inline)) }
+  @address.truncate(3)
+  @lead_in = none
+}
+
+// A lead-in is for the statements in its list that have no limit of their own.
+fn Draft.part_for(self, wording: Wording, limit: Limit) -> Address {
+  if @lead_in is some(led) and limit == :unsaid and not wording.is_passing() {
+    return led.part(@address[..3])
+  }
+
+  limit.part(@address)
 }
 
 fn Draft.take_step(edit self, step: Step) {
+  if step is not :say(_, _) | :define(_, _, _, _, _, _) { @close_list() }
+
   match step {
-    :next_clause => @address = Address { ..@address, clause: @address.clause + 1, sub_clause: 0 }
+    :close_list => {}
+    :open_list(limit) => {
+      label = @next_label()
+      @add(@next_line(), "{label} {capitalized("{limit.words(@address)}it is agreed that:")}")
+      @address.push(0)
+      @lead_in = limit
+    }
+    :next_clause => @address = [@address[0], @address[1] + 1, 0]
     :next_schedule(filing) => {
-      @address = Address { schedule: @address.schedule + 1 }
+      @address = [@address[0] + 1]
       if filing != :same_file { @files.push([]) }
-      if filing != :untitled_file { @add_rows("Schedule {@address.schedule}") }
+      if filing != :untitled_file { @add_rows("Schedule {@address[0]}") }
       @open_document("It is attached.")
     }
-    :say(mentions) => {
+    :say(mentions, layout) => {
       label = @next_label()
-      line = Line { ..@next_line(), mentions }
+      line = Line { ..@next_line(), mentions, layout }
       @add(line, "{label} {sentence(line)}")
     }
-    :define(term, wording, limit, mentions, remark) => {
+    :define(term, wording, limit, mentions, layout, remark) => {
       label = @next_label()
-      var line = Line { ..@next_line(), defines: term, wording, limit, mentions, remark }
-      if wording.is_passing() and remark is some(drawn) and drawn.is_before_verb() {
-        line.remark = none
+      var line = Line { ..@next_line(), defines: term, wording, limit, mentions, layout, remark }
+      line.applies_in = @part_for(wording, limit)
+      if wording.is_passing() {
+        line.layout = :inline
+        if remark is some(drawn) and drawn.is_before_verb() { line.remark = none }
       }
 
       @add(line, "{label} {sentence(line)}")
@@ -209,7 +273,11 @@ pub fn write(steps: [Step]) -> Draft {
 }
 
 // The mentions come after any line break that's before the verb.
-pub fn Line.spot_of_mentions(self) -> Spot {
-  remark = @remark else return @spot
-  if remark.is_before_verb() { (@spot.0, @spot.1 + remark.link.count("\n")) } else { @spot }
+pub fn Line.spot_of_mention(self, index: Int) -> Spot {
+  var row = @spot.1
+  if @remark is some(remark) and remark.is_before_verb() { row += remark.link.count("\n") }
+  if @layout == :listed { row += 2 + index }
+  (@spot.0, row)
 }
+
+pub fn Line.is_in(self, part: Address) -> Bool { @address.first_items(part.size) == part }

@@ -16,15 +16,7 @@ fn is_in_pieces(lines: [Line], mention: Mention) -> Bool {
     and not lines.any(line => line.defines is some(term) and term.is_tier())
 }
 
-fn Line.covers(self, other: Line) -> Bool {
-  is_same_schedule = @address.schedule == other.address.schedule
-  match @limit {
-    :agreement => true
-    :unsaid => @address.schedule == 0 or is_same_schedule
-    :clause => is_same_schedule and @address.clause == other.address.clause
-    :sub_clause => @address == other.address
-  }
-}
+fn Line.covers(self, other: Line) -> Bool { other.is_in(@applies_in) }
 
 // A clause that has just one sub-clause is the same scope as that.
 fn Line.scope(self, lines: [Line]) -> List<Spot> {
@@ -112,7 +104,7 @@ fn Comparison.expect_mentions(self) {
   var uses = List<(Spot, Text, Spot)>(), undefined = List<(Spot, Text)>()
   for row, line in @lines {
     for at, mention in line.mentions {
-      spot = line.spot_of_mentions()
+      spot = line.spot_of_mention(at)
       if is_in_pieces(@written, @written[row].mentions[at]) { undefined.push((spot, "Tier")) }
 
       if meaning(@lines, mention, line) is some(definition) {
@@ -168,8 +160,14 @@ fn Comparison.expect_relied_on(self) {
   next = Map.of(@defining, line => (line.spot, meanings(@lines, line) + rivals(@lines, line)))
   for line in @lines {
     place = clause.find(@found.contract, "{line.spot.0}:{line.spot.1}")
+    shown = if line.address.size == 1 {
+      [line]
+    } else {
+      @lines.filter(each => each.is_in(line.address))
+    }
+
     expect @found.relied_on(place.span).map(id => @spot_of(id)).sorted()
-      == closure(next, meanings(@lines, line))
+      == closure(next, shown.flat_map(each => meanings(@lines, each)))
   }
 }
 

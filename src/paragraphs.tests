@@ -47,6 +47,7 @@ test "statements and the entries of a list aren't headings" {
 test "a wrapped line isn't taken for a label" {
   expect layout("1.1 See clause\n1.2 Always.") == "1.1:see"
   expect layout("1.1 It is set out in\nSchedule 2.") == "1.1:it"
+  expect layout("1.1 These are attached:\nSchedule 1;\nSchedule 2") == "1.1:these"
   expect layout("1.1 It ends in May\n2027. Then it stops.") == "1.1:it"
   expect layout("(a) within thirty\n(30) days") == "a:within"
   expect layout("It is so.\nSchedule 2 sets out the Fees.\nSection 3 applies.") == "it"
