@@ -124,13 +124,14 @@ fn Reader.aside_at(self, at: Int) -> Span? {
   if remarks.in_parenthesis(@tokens, brackets).is_empty() { none } else { brackets }
 }
 
+// Steps over such parentheses, and the commas around them.
 fn Reader.after_asides(self, start: Int) -> Int {
   var end = start
   while @aside_at(if key_at(@tokens, end) == "," { end + 1 } else { end }) is some(aside) {
     end = aside.end
   }
 
-  end
+  if end > start and key_at(@tokens, end) == "," { end + 1 } else { end }
 }
 
 // Returns a statement, with the asides that come after its first term.

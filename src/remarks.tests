@@ -175,6 +175,11 @@ test "a parenthesis between a term and its verb may give variants" {
     == "Hold, Held by>Hold, under a Hold from>Hold"
 }
 
+test "a comma after that parenthesis hides no verb" {
+  verb = each("means", "includes", "does not include", "is")
+  expect linked("We agree. \"Hold\", {aside}, {verb} x. All is Held by us.") == "Hold, Held by>Hold"
+}
+
 test "any other parenthesis gives none" {
   expect linked(`"Buyer" (including any Agent) means x.`) == "Buyer, Agent?"
   expect linked(`"Hold" (including the term Held) means x.`) == "Hold, Held?"
