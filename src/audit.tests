@@ -73,6 +73,11 @@ test "an extension hides no circle in the definition that it adds to" {
   expect unused_in("1.1 {circular}\n1.2 {extension}") == "Software:1"
 }
 
+test "an extension's scope may be the same under another name" {
+  text = `1.1 In this clause, "Fee" means half the Fee. In this sub-clause, "Fee" includes tax.`
+  expect circles_in(text) == "Fee:1>Fee:1"
+}
+
 test "a schedule builds on the agreement's definition, and not on what leads back to its own" {
   text = """
     "Services" means hosting.

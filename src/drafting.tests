@@ -30,7 +30,19 @@ pub table Frame | before: Str                   | after: Str               | rel
 }
 
 pub data Mention { term: Term, inflection: Inflection, frame: Frame }
-pub type Wording = means | shall_mean | parenthesis | after_quotation
+
+// What a pointer names. A clause is the schedule's own, or else the agreement's.
+pub table Target | words: Str          | numbers: List<Int> {
+  clause_1       | "clause 1"          | [1]
+  clause_2       | "clause 2"          | [2]
+  clause_1_1     | "clause 1.1"        | [1, 1]
+  clause_1_2     | "clause 1.2"        | [1, 2]
+  schedule_1     | "Schedule 1"        | [1]
+  agreement      | "the Agreement"     | []
+  law            | "the Data Act 2018" | []
+}
+
+pub type Wording = means | shall_mean | parenthesis | after_quotation | includes | pointer(Target)
 
 pub fn Wording.is_passing(self) -> Bool { self is :parenthesis | :after_quotation }
 
@@ -161,6 +173,9 @@ fn sentence(line: Line) -> Text {
   match line.wording {
     :means => "{opening}\"{term.singular}\"{aside} means{things}{ending}"
     :shall_mean => "{opening}“{term.singular}”{aside} shall mean{things}{ending}"
+    :includes => "{opening}\"{term.singular}\"{aside} includes{things}{ending}"
+    :pointer(target) =>
+      "{opening}\"{term.singular}\"{aside} has the meaning in {target.words}{ending}"
     :parenthesis | :after_quotation => {
       // A later "shall" or "will" would begin the meaning again.
       words = things.replace("shall", "does").replace("will ", "")
@@ -178,6 +193,7 @@ pub data Draft {
   files: List<List<Text>> = [[]],  // The rows of each file.
   lines: List<Line> = [],
   address: Address = [0],  // That of the latest line.
+  titled: List<Int> = [],  // The schedules that have a title.
   lead_in: Limit? = none,  // That of the list, if one is open.
 }
 
@@ -243,7 +259,11 @@ fn Draft.take_step(edit self, step: Step) {
     :next_schedule(filing) => {
       @address = [@address[0] + 1]
       if filing != :same_file { @files.push([]) }
-      if filing != :untitled_file { @add_rows("Schedule {@address[0]}") }
+      if filing != :untitled_file {
+        @add_rows("Schedule {@address[0]}")
+        @titled.push(@address[0])
+      }
+
       @open_document("It is attached.")
     }
     :say(mentions, layout) => {
@@ -255,6 +275,7 @@ fn Draft.take_step(edit self, step: Step) {
       label = @next_label()
       var line = Line { ..@next_line(), defines: term, wording, limit, mentions, layout, remark }
       line.applies_in = @part_for(wording, limit)
+      if wording is :pointer(_) { line.mentions = [] }
       if wording.is_passing() {
         line.layout = :inline
         if remark is some(drawn) and drawn.is_before_verb() { line.remark = none }

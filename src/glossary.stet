@@ -235,7 +235,8 @@ spec fn is_in_scope(definition: Definition, at: Int) -> Bool {
 }
 
 spec fn adds_or_points_to(definition: Definition, other: Definition) -> Bool {
-  (definition.form == :extension and definition.scope == other.scope)
+  (definition.form == :extension
+      and definition.scope.map(place => place.span) == other.scope.map(place => place.span))
     or any part in definition.points_at { part.start <= other.term.start < part.end }
 }
 

@@ -3,7 +3,7 @@
 import ./audit { Audit }
 import ./citations
 import ./clause
-import ./drafting { Line, Mention, Spot, Step, Steps, write }
+import ./drafting { Address, Draft, Limit, Line, Mention, Spot, Step, Steps, Wording, write }
 import ./helpers { contract_of }
 import ./listing
 import ./report
@@ -35,21 +35,119 @@ fn Line.relying(self) -> Line {
   }
 }
 
-// Returns the line of the definition that a mention has on this line.
-fn meaning(lines: [Line], mention: Mention, here: Line) -> Spot? {
-  applying = lines.filter(line => line.gives(mention) and line.covers(here))
-  applying.min_by(line => (line.spot == here.spot, line.scope(lines).size, line.spot))?.spot
+fn Line.is_partial(self) -> Bool { @wording is :includes | :pointer(_) }
+
+type Model { lines: List<Line>, defining: List<Line>, titled: List<Int> }
+
+fn Model.new(draft: Draft) -> Model {
+  lines = draft.lines.map(line => Line {
+    ..line,
+    mentions: line.mentions.map(mention => if is_in_pieces(draft.lines, mention) {
+      Mention { ..mention, term: :service, frame: :plain }
+    } else {
+      mention
+    }),
+  })
+
+  Model { lines, defining: lines.filter(line => line.defines is not none), titled: draft.titled }
 }
 
-fn meanings(lines: [Line], here: Line) -> List<Spot> {
-  here.mentions.filter_map(mention => meaning(lines, mention, here))
+fn Model.namesakes(self, line: Line) -> List<Line> {
+  @defining.filter(other => other.defines == line.defines and other.spot != line.spot)
 }
 
 // Returns the lines that define the same term for the same scope as this one, with this one.
-fn rivals(lines: [Line], line: Line) -> List<Spot> {
-  lines
-    .filter(other => other.defines == line.defines and other.scope(lines) == line.scope(lines))
-    .map(other => other.spot)
+fn Model.rivals(self, line: Line) -> List<Line> {
+  @defining.filter(
+    other => other.defines == line.defines and other.scope(@lines) == line.scope(@lines)
+  )
+}
+
+// Returns the one of a line's rivals that governs.
+fn Model.principal(self, line: Line) -> Spot {
+  @rivals(line).min_by(each => each.is_partial())?.spot else panic("a line is its own rival")
+}
+
+// Returns the parts that a pointer may mean, with the likelier first. None if it isn't followed.
+fn Model.parts_named(self, line: Line) -> List<Address>? {
+  :pointer(target) = line.wording else return none
+  match target {
+    :law => none
+    :agreement => [[]]
+    :schedule_1 => if @titled.has(1) { [target.numbers] } else { [] }
+    else => [[line.address[0]] + target.numbers, [0] + target.numbers]
+  }
+}
+
+// Returns what a pointer leads to, or the wider definition that an extension adds to.
+fn Model.targets(self, line: Line) -> List<Spot> {
+  for part in @parts_named(line) else [] {
+    found = @namesakes(line).filter(other => if part.is_empty() {
+      other.applies_in.is_empty()
+    } else {
+      other.is_in(part)
+    })
+
+    if not found.is_empty() { return found.map(other => other.spot) }
+  }
+
+  if line.wording != :includes or @principal(line) != line.spot { return [] }
+  own = line.scope(@lines)
+  wider = @namesakes(line)
+    .filter(other => other.scope(@lines).size > own.size and other.scope(@lines).has(own[0]))
+  [wider.min_by(other => (other.scope(@lines).size, other.is_partial()))?.spot else return []]
+}
+
+// Whether a line only adds or points to a full definition.
+fn Model.leads_back(self, line: Line, full: Line) -> Bool {
+  if full.is_partial() { return false }
+  if line.wording == :includes { return @rivals(full).has(line) }
+  (@parts_named(line) else []).any(part => not part.is_empty() and full.is_in(part))
+}
+
+// Returns the definition that a mention has on this line.
+fn Model.meaning(self, mention: Mention, here: Line) -> Line? {
+  @defining
+    .filter(line => line.gives(mention) and line.covers(here))
+    .min_by(
+      line => (
+        here.gives(mention) and @leads_back(line, here),
+        line.spot == here.spot,
+        line.scope(@lines).size,
+        line.is_partial(),
+      )
+    )
+}
+
+fn Model.meanings(self, here: Line) -> List<Line> {
+  here.mentions.filter_map(mention => @meaning(mention, here))
+}
+
+// Returns the definitions that a line makes used, which is never its own.
+fn Model.used_by(self, user: Line) -> List<Spot> {
+  user.mentions.filter_map(mention => {
+    line = try @meaning(mention, user)
+    is_description = not mention.frame.relies and user.gives(mention)
+    is_own = line.spot == user.spot
+      or @targets(line).has(user.spot)
+      or (is_description and @rivals(line).has(user))
+    if is_own { none } else { line.spot }
+  })
+}
+
+// A parenthesis that repeats its own term only renames it, and an extension may speak of the term
+// that it adds to. An extension is part of its principal.
+fn Model.dependencies(self, line: Line) -> List<Spot> {
+  used = @meanings(line.relying())
+    .filter(other => not (line.wording.is_passing() and other.spot == line.spot))
+    .filter(other => not (line.wording == :includes and @rivals(line).has(other)))
+    .map(other => if other.wording == :includes { @principal(other) } else { other.spot })
+  added = @rivals(line).filter(
+    other => @principal(line) == line.spot
+      and other.spot != line.spot
+      and other.wording == :includes
+  )
+  used + @targets(line) + added.map(other => other.spot)
 }
 
 // `next` has the lines that each line leads to.
@@ -63,30 +161,15 @@ fn closure(next: Map<Spot, List<Spot>>, starts: [Spot]) -> List<Spot> {
   reached.keys().sorted()
 }
 
-// A parenthesis that repeats its own term only renames it.
-fn dependencies(lines: [Line], line: Line) -> List<Spot> {
-  meanings(lines, line.relying()).filter(spot => spot != line.spot or not line.wording.is_passing())
-}
-
 // A contract as the model knows it, and as the program read it.
-type Comparison { written: List<Line>, lines: List<Line>, defining: List<Line>, found: Audit }
+type Comparison { written: List<Line>, model: Model, found: Audit }
 
 fn Comparison.new(steps: [Step]) -> Comparison {
   draft = write(steps)
-  lines = draft.lines.map(line => Line {
-    ..line,
-    mentions: line.mentions.map(mention => if is_in_pieces(draft.lines, mention) {
-      Mention { ..mention, term: :service, frame: :plain }
-    } else {
-      mention
-    }),
-  })
-
   texts = draft.texts()
   Comparison {
     written: draft.lines,
-    lines,
-    defining: lines.filter(line => line.defines is not none),
+    model: Model(draft),
     found: Audit(contract_of(texts.map(text => text[..])), listed_names: "Agreement"),
   }
 }
@@ -102,13 +185,13 @@ fn Comparison.words(self, span: Span) -> Text { citations.words(@found.contract,
 
 fn Comparison.expect_mentions(self) {
   var uses = List<(Spot, Text, Spot)>(), undefined = List<(Spot, Text)>()
-  for row, line in @lines {
+  for row, line in @model.lines {
     for at, mention in line.mentions {
       spot = line.spot_of_mention(at)
       if is_in_pieces(@written, @written[row].mentions[at]) { undefined.push((spot, "Tier")) }
 
-      if meaning(@lines, mention, line) is some(definition) {
-        uses.push((spot, mention.text(), definition))
+      if @model.meaning(mention, line) is some(definition) {
+        uses.push((spot, mention.text(), definition.spot))
       } else {
         undefined.push((spot, mention.text()))
       }
@@ -130,19 +213,35 @@ fn Comparison.expect_mentions(self) {
 }
 
 fn Comparison.expect_unused(self) {
-  unused = @defining.filter(line => {
-    same = rivals(@lines, line)
-    same[0] == line.spot and not @lines.any(user => {
-      targets = meanings(@lines, if same.has(user.spot) { user.relying() } else { user })
-      targets.any(target => user.spot != target and same.has(target))
-    })
+  model = @model
+  next = Map.of(model.defining, line => (line.spot, model.targets(line) + [model.principal(line)]))
+  used = closure(next, model.lines.flat_map(line => model.used_by(line)))
+  unused = model.defining.filter(line => {
+    is_signpost = line.wording is :pointer(_) and model.targets(line).any(spot => used.has(spot))
+    model.principal(line) == line.spot and not used.has(line.spot) and not is_signpost
   })
 
   expect @found.unused().map(id => @spot_of(id)) == unused.map(line => line.spot)
 }
 
+fn Comparison.expect_dead_ends_and_duplicates(self) {
+  model = @model
+  dead_ends = model.defining.filter(
+    line => model.parts_named(line) is not none and model.targets(line).is_empty()
+  )
+  expect @found.referrals.dead_ends.map(each => @spot_of(each.definition))
+    == dead_ends.map(line => line.spot)
+
+  duplicates = model.defining.filter_map(line => {
+    full = model.rivals(line).filter(each => not each.is_partial()).map(each => each.spot)
+    if full.size > 1 and full[0] == line.spot { full } else { none }
+  })
+
+  expect @found.duplicates().map(ids => ids.map(id => @spot_of(id))) == duplicates
+}
+
 fn Comparison.expect_circles(self) {
-  next = Map.of(@defining, line => (line.spot, dependencies(@lines, line)))
+  next = Map.of(@model.defining, line => (line.spot, @model.dependencies(line)))
   var circles = Set<List<(Spot, Spot)>>()
   for spot, targets in next {
     members = closure(next, targets).filter(other => closure(next, [other]).has(spot))
@@ -157,31 +256,58 @@ fn Comparison.expect_circles(self) {
 }
 
 fn Comparison.expect_relied_on(self) {
-  next = Map.of(@defining, line => (line.spot, meanings(@lines, line) + rivals(@lines, line)))
-  for line in @lines {
+  model = @model
+  next = Map.of(
+    model.defining,
+    line => (
+      line.spot,
+      (model.meanings(line) + model.rivals(line)).map(each => each.spot) + model.targets(line),
+    ),
+  )
+  for line in model.lines {
     place = clause.find(@found.contract, "{line.spot.0}:{line.spot.1}")
-    shown = if line.address.size == 1 {
+    is_before_clauses = line.address.size == 1
+    shown = if is_before_clauses {
       [line]
     } else {
-      @lines.filter(each => each.is_in(line.address))
+      model.lines.filter(each => each.is_in(line.address))
     }
 
-    expect @found.relied_on(place.span).map(id => @spot_of(id)).sorted()
-      == closure(next, shown.flat_map(each => meanings(@lines, each)))
+    starts = shown.flat_map(each => model.meanings(each).map(it => it.spot) + model.targets(each))
+    expect @found.relied_on(place.span).map(id => @spot_of(id)).sorted() == closure(next, starts)
   }
 }
 
 fn expect_agreement(steps: [Step]) {
   both = Comparison(steps)
   expect both.found.terms.definitions.map(definition => both.spot_at(definition.term))
-    == both.defining.map(line => line.spot)
+    == both.model.defining.map(line => line.spot)
   both.expect_mentions()
   both.expect_unused()
+  both.expect_dead_ends_and_duplicates()
   both.expect_circles()
   both.expect_relied_on()
 }
 
 test "the audit agrees with the model" (steps: Steps) { expect_agreement(steps) }
+
+// Generated contracts seldom define one term three times, so this tries all the ways to.
+test "the audit agrees with the model on three definitions of one term" {
+  own_term: List<Mention> = [Mention { term: :party, inflection: :singular, frame: :plain }]
+  outer = each(Wording.means, :includes, :pointer(:schedule_1))
+  first = each(Wording.means, :parenthesis, :includes, :pointer(:clause_1_2), :pointer(:agreement))
+  second = each(Wording.means, :includes, :pointer(:clause_1_1), :pointer(:law))
+  for first_limit in Limit.all {
+    for second_limit in Limit.all {
+      expect_agreement([
+        :define(:party, outer, :unsaid, [], :inline, none),
+        :next_schedule(:same_file),
+        :define(:party, first, first_limit, own_term, :inline, none),
+        :define(:party, second, second_limit, own_term, :inline, none),
+      ])
+    }
+  }
+}
 
 // Pieces of a contract, which make nonsense in a random order.
 const fragments: List<Text> = """
