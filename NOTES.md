@@ -80,8 +80,10 @@
 - An Annex, Appendix or Attachment that follows a Schedule in the same file is inside it.
 - After an unfinished sentence, a clause, item, schedule or definition still starts at the top of a
   page, unless it reads as the rest of that sentence: "set out in / Schedule 1", "thirty / (30)
-  days", the rest of a defined phrase, or "Priority / 2 Incidents" in clause 1.1 if no clause has
-  had a number without a stop. A heading without a label doesn't start there.
+  days", the rest of a defined phrase or a quoted term, or "Priority / 2 Incidents" in clause 1 if
+  no clause has had a number without a stop. That last is a heading only if "2 Incidents" fills its
+  line, and clause 2.1, an item (a) or a new sentence comes next. A number that's alone on the
+  page's first line is read with the next line. A heading without a label doesn't start there.
 - After a finished sentence, a page break that has a blank line ends the paragraph.
 - A finding shows a line break, a page break or a run of spaces as one space, and a control
   character as U+FFFD. `show` prints a break's lines and page number. It leaves out the form feeds

@@ -13,8 +13,6 @@ const clause_openers = english.word_set("""
   purposes particular addition example foregoing above herein
   """)
 
-fn is_quotation_mark(token: Token) -> Bool { token.kind is :open_quote | :close_quote }
-
 // Whether the words at `start` begin a clause, but for a determiner and one word after that.
 fn is_subject(sentence: [Token], start: Int) -> Bool {
   var at = start
@@ -42,8 +40,8 @@ fn is_covering_verb(sentence: [Token], start: Int) -> Bool {
 pub fn is_description(tokens: [Token], sentence: Span, use: Span) -> Bool {
   words = tokens[sentence.start..sentence.end]
   var start = use.start - sentence.start, end = use.end - sentence.start
-  if start > 0 and is_quotation_mark(words[start - 1]) { start -= 1 }
-  if end < words.size and is_quotation_mark(words[end]) { end += 1 }
+  if start > 0 and words[start - 1].is_quotation_mark() { start -= 1 }
+  if end < words.size and words[end].is_quotation_mark() { end += 1 }
 
   key_at(words, start - 1) is "this" | "these"
     or (is_covering_verb(words, end) and is_subject(words, start))

@@ -7,10 +7,11 @@ pub table Term | singular: Str      | plural: Str         | participle: Str {
   party        | "Party"            | "Parties"           | "Joined"
   event        | "Event of Default" | "Events of Default" | "Defaulted"
   tier_1       | "Tier 1 Service"   | "Tier 1 Services"   | "Raised"
+  tier_2       | "Tier 2 Service"   | "Tier 2 Services"   | "Moved"
   tier_22      | "Tier 22 Service"  | "Tier 22 Services"  | "Lowered"
 }
 
-pub fn Term.is_tier(self) -> Bool { self is :tier_1 | :tier_22 }
+pub fn Term.is_tier(self) -> Bool { self is :tier_1 | :tier_2 | :tier_22 }
 
 // A participle has a meaning only where a remark gives it one.
 pub type Inflection = singular | plural | possessive | participle

@@ -206,7 +206,7 @@ fn Comparison.expect_mentions(self) {
   // One finding is never about two tiers, and one tier never has two findings.
   tiers = found.undefined.filter_map(each => {
     words = @words(each.span)
-    if words.starts_with("Tier ") { (each.term, words.starts_with("Tier 1 ")) } else { none }
+    if words.starts_with("Tier ") { (each.term, "{words.words().list()[1]}") } else { none }
   })
 
   expect tiers.all(one => tiers.all(other => (one.0 == other.0) == (one.1 == other.1)))

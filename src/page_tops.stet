@@ -36,9 +36,20 @@ fn leads_on(token: Token) -> Bool {
     or (token.is_lower_word() and linking_words.has(token.key))
 }
 
+// A quotation that's longer than this isn't a term, and may never have been closed.
+const max_term_tokens = 12
+
+fn is_in_quoted_term(tokens: [Token], at: Int) -> Bool {
+  before = tokens[..at].last_items(max_term_tokens).last_where(token => token.is_quotation_mark())
+  after = tokens[at..].first_items(max_term_tokens).first_where(token => token.is_quotation_mark())
+  before?.kind == :open_quote and after?.kind == :close_quote
+}
+
 // Whether a label that's carried over may begin a part, unlike the reference in "set out in
 // Schedule 1", the (30) in "thirty (30) days" and the year in "June 2027."
 pub fn allows_label(tokens: [Token], label: Label, line: Span) -> Bool {
+  if is_in_quoted_term(tokens, line.start) { return false }
+
   before = tokens[line.start - 1]
   numbers = labels.numbers_of(label.id)
   if label.unit == :item { return numbers is none or not number_words.has(before.key) }

@@ -27,6 +27,13 @@ test "an unfinished sentence goes on" {
       "1.1 We shall pay you^2 Service Credits.",
       "1.1 We shall pay you^2.5 Service Credits for each day that is lost.",
       "1.1 It is agreed that Priority^2 Incidents are logged.",
+      "1. It is agreed that Priority^2 Incidents are logged.",
+      "1.1 It is agreed that Priority^2\nIncidents are logged.",
+      "1.1 We shall log each Priority^2 Incident\n\n1.2 We pay.",
+      "1.1 We shall:\n(a) log each Priority^2 Incident\n\n(b) pay.",
+      "1.1 We shall:\n(h) log each Priority^2 Incident\n\n(i) pay.",
+      "1.1 We shall log Priority^2 Incidents, Service\nCredits and more.",
+      "1.1 We shall log each Priority^2 Incident\n(and its cause).",
       "21.1 Payment is for some work, for the avoidance of doubt Tier^22 Service shall not include tax.",
       "1.1 It is due on 1 June^2027. We pay.",
       "1.1 It is called the^\"Fee\".",
@@ -49,7 +56,10 @@ test "a clause, an item, a schedule or a definition starts after an unfinished s
     "3.1 Late Fees are due.",
     "3.1 Late Fees\nare due.",
     "2 Payment\n2.1 We pay.",
+    "2\nPayment\n2.1 We pay.",
+    "2\n2.1 We pay.",
     "2 We pay.",
+    "2\nWe pay.",
     "Section 2.1 We pay.",
     "(a) we pay.",
     "(1) we pay.",
@@ -90,4 +100,10 @@ test "a quotation goes on over a page" {
   found = audit_of("1.1 'Late^Fees' means x.\n1.2 Pay the Late Fees.")
   expect found.terms.definitions.map(each => citations.words(found.contract, each.term))
     == ["Late Fees"]
+}
+
+test "a quoted term goes on over a page, though its number is alone on a line" {
+  found = audit_of("1.1 It is.\n1.2 We fix a fault (the \"Priority^2\nIncident\").")
+  expect found.terms.definitions.map(each => citations.words(found.contract, each.term))
+    == ["Priority 2 Incident"]
 }

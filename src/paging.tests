@@ -27,6 +27,12 @@ fn without_last_stops(text: Str) -> Text {
   text.split_text(".\n\"").map(piece => piece.replace(".\n", "\n\n")).join(".\n\"")
 }
 
+// Nothing could tell the end of "Tier / 2 Service" from a heading if clause 2.1 comes next.
+fn is_like_heading(top: Str) -> Bool {
+  (line, some(below)) = top.cut_text("\n\n") else return false
+  line.words().list() is ["2", _] and below.starts_with("2.1")
+}
+
 // The breaks are used in turn, one for each gap between two words.
 fn on_pages(whole: Str, breaks: [PageBreak?]) -> Text {
   var paged = "", count = 0, rest = whole
@@ -35,7 +41,7 @@ fn on_pages(whole: Str, breaks: [PageBreak?]) -> Text {
 
     // A heading stays on one page, and a number that's alone on a page would be its page number.
     is_number_at_top = rest[..gap].to_int() is not none and not paged.ends_with(" ")
-    is_kept = rest.starts_with("Schedule ") or is_number_at_top
+    is_kept = rest.starts_with("Schedule ") or is_number_at_top or is_like_heading(rest[next..])
 
     // After a full stop, a blank line would put a remark in a paragraph of its own.
     drawn = breaks[count % breaks.size]
@@ -50,6 +56,27 @@ fn on_pages(whole: Str, breaks: [PageBreak?]) -> Text {
   paged + rest
 }
 
+// A shorter first line could be a heading, even where no page ends.
+const min_first_line_words = 4
+
+// Wraps each line at some of its spaces. The choices are used in turn, one for each word.
+fn wrapped(whole: Str, wraps: [Bool]) -> Text {
+  var rows = List<Text>(), count = 0
+  for row in whole.lines() {
+    for at, word in row.split(' ').list() {
+      if at == 0 or (at >= min_first_line_words and wraps[count % wraps.size]) {
+        rows.push(word)
+      } else {
+        rows[rows.size - 1] += " {word}"
+      }
+
+      count += 1
+    }
+  }
+
+  rows.join("\n")
+}
+
 // A clause may have no full stop.
 test "it makes no difference where the pages end" (
   steps: Steps,
@@ -58,4 +85,45 @@ test "it makes no difference where the pages end" (
 ) {
   whole = write(steps).texts().map(text => if has_stops { text } else { without_last_stops(text) })
   expect findings_in(whole.map(text => on_pages(text, breaks))) == findings_in(whole)
+}
+
+test "it makes no difference where the lines end too" (
+  steps: Steps,
+  breaks: [PageBreak?; 5],
+  wraps: [Bool; 7],
+  has_stops: Bool,
+) {
+  whole = write(steps).texts().map(text => if has_stops { text } else { without_last_stops(text) })
+  expect findings_in(whole.map(text => on_pages(wrapped(text, wraps), breaks)))
+    == findings_in(whole)
+}
+
+// In these, each _ is a gap beside a word of a term whose number could be the next clause's.
+test "a numbered term stays whole, however its lines and pages end" {
+  clause = each(
+    `We shall fix a fault (the_"Priority_2_Incident").`,
+    `We shall fix a fault (the_"Priority_2_Incident")_at once.`,
+    `We shall fix a fault (the_"Priority_2")_at once.`,
+    `It is agreed that a_"Priority_2_Incident"_means a fault.`,
+    `"Priority 2 Incident" means x. We shall fix each_Priority_2_Incident_at once.`,
+    `"Priority 2 Incident" means x. It is agreed that_Priority_2_Incidents_are logged.`,
+    `"Priority 1 Incident" means x. We shall fix each_Priority_2_Incident.`,
+    `"Priority 1 Incident" means x. It is agreed that_Priority_2_Incidents_are logged.`,
+    `"Priority 2" means x. We shall fix a fault of_Priority_2_at once.`,
+  )
+  before = each("1.1 It is agreed.\n1.2", "1 Faults\n1.1 It is agreed.\n1.2", "1.")
+  text = "{before} {clause}\n\nEach Priority 2 Incident is fixed."
+  pieces = text.split('_').list()
+  var layouts: List<Text> = [pieces[0]]
+  for piece in pieces[1..] {
+    layouts = layouts.flat_map(start => {
+      // A number that's alone on a page's last line is its page number.
+      is_page_number = start.ends_with("\n2") or start.ends_with("\u{c}2")
+      gaps = [" ", "\n", "\n\u{c}", "\n\nPage 2\n\u{c}\n\n"]
+      gaps.first_items(if is_page_number { 2 } else { 4 }).map(gap => "{start}{gap}{piece}")
+    })
+  }
+
+  expected = findings_in([layouts[0]])
+  expect layouts.first_where(layout => findings_in([layout]) != expected) == none
 }

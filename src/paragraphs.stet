@@ -113,6 +113,20 @@ fn has_text_below(tokens: [Token], clause: Label, line: Span) -> Bool {
   next.unit == :item or next.id.starts_with("{clause.id}.")
 }
 
+// Whether the next line could be the very first in this clause, unlike (b), a parenthesis, or an
+// (i) that may follow (h).
+fn has_opening_below(tokens: [Token], clause: Label, line: Span) -> Bool {
+  if labels.read_label(tokens, line.end) is some(next) {
+    is_first_item = next.unit == :item and next.id is "" | "a" | "1"
+    return is_first_item or next.id.starts_with("{clause.id}.")
+  }
+
+  // In "2 Incidents, Service / Credits and", the capital is in a series of terms.
+  tokens.get(line.end) is some(first)
+    and (first.is_capitalized() or first.kind == :open_quote)
+    and not tokens[line.start..line.end].any(token => token.key == ",")
+}
+
 type Reader {
   tokens: [Token],
   paragraphs: List<Paragraph> = [],
@@ -139,6 +153,16 @@ fn Reader.is_bare(self, label: Label) -> Bool {
     and @tokens[label.end - 1].kind == :word
 }
 
+// Returns a line, or if it has only a number that's carried over, that with the next line.
+fn Reader.with_first_words(self, label: Label, line: Span) -> Span {
+  is_alone = label.end == line.end and @is_bare(label)
+  if not is_alone or not is_carried_over(@tokens, line.start) { return line }
+  if line.end == @tokens.size or labels.read_label(@tokens, line.end) is not none { return line }
+
+  size = @tokens[line.end + 1..].find_where(token => token.starts_line())
+  Span { ..line, end: size.map(words => line.end + 1 + words) else @tokens.size }
+}
+
 // Whether a label begins its part at the top of a page, though the sentence before is unfinished.
 fn Reader.opens_page(self, label: Label, line: Span) -> Bool {
   if not is_carried_over(@tokens, line.start) { return false }
@@ -153,15 +177,18 @@ fn Reader.opens_page(self, label: Label, line: Span) -> Bool {
 
   // In clause 1.1, "Priority / 2 Incidents are" has a numbered term for its subject.
   is_in_term = @is_bare(label)
-    and @clause_numbers.size > 1
+    and not @clause_numbers.is_empty()
     and @tokens[line.start - 1].is_capitalized()
     and rest.first() is some(next)
     and next.is_capitalized()
     and not english.common_words.has(next.key)
   is_quantity = is_like_quantity
-    and not rest.is_empty()
-    and not is_heading
-    and (is_in_term or not starts_statement(@tokens[label.end..]))
+    and if is_in_term {
+      not (is_heading and has_opening_below(@tokens, label, line))
+    } else {
+      not rest.is_empty() and not is_heading and not starts_statement(@tokens[label.end..])
+    }
+
   not is_quantity and page_tops.allows_label(@tokens, label, line)
 }
 
@@ -297,7 +324,12 @@ fn Reader.add_line(edit self, line: Span) {
 
   start = line.start + (words.find_where(token => token.key != "#") else words.size)
   var label = labels.read_label(@tokens[..line.end], start)
-  if label is some(found) and start == line.start and not @accepts(found, line) { label = none }
+  if label is some(found)
+      and start == line.start
+      and not @accepts(found, @with_first_words(found, line)) {
+    label = none
+  }
+
   if label is none and not @begins_paragraph(line) {
     @paragraphs[@paragraphs.size - 1].body.end = line.end
     return

@@ -31,6 +31,7 @@ pub fn Span.is_empty(self) -> Bool { @start >= @end }
 
 pub fn Token.is_capitalized(self) -> Bool { @shape is :capital | :upper }
 pub fn Token.is_lower_word(self) -> Bool { @kind == :word and @shape == :lower }
+pub fn Token.is_quotation_mark(self) -> Bool { @kind is :open_quote | :close_quote }
 pub fn Token.starts_line(self) -> Bool { @gap is :line | :blank_line }
 
 // Returns the key of a token, or "" if there's none at that position.
