@@ -24,6 +24,8 @@
 - If Service is defined and Service Level isn't, "Service Level" is one undefined term, and no use.
   Likewise a Service Credit that's defined only in Schedule 1 is undefined elsewhere, and is never
   counted as Service.
+- A term in lower case is ordinary words outside its scope. So if only Schedule 1 defines "service
+  level", then "Service level" elsewhere is a use of Service.
 - In a schedule, `"Services" means the Services and training` builds on the agreement's Services.
   It's circular only if there's no other definition to build on. `"Services" includes` with the same
   scope isn't one, since it only adds to this definition, and nor is a pointer to this one.

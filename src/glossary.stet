@@ -73,7 +73,7 @@ fn Glossary.longest(self, text: [Token], at: Int) -> (Span, List<Entry>)? {
 
 // Whether the words that were found are a term, whether or not it has a meaning there. One in lower
 // case, such as "control", is an ordinary word outside its scope.
-pub fn Glossary.is_term(self, text: [Token], found: Match) -> Bool {
+fn Glossary.is_term(self, text: [Token], found: Match) -> Bool {
   at = found.span.start
   if not found.candidates.is_empty() {
     return found.entry is not none or found.candidates.any(entry => @is_capitalized(entry))
@@ -283,7 +283,7 @@ fn governing(all: [Definition], candidates: [Entry], at: Int, use: [Token]) -> E
 }
 
 // Looks up the words at `at`. `text` is the contract's tokens, as far as the phrase may reach.
-pub fn Glossary.look_up(self, text: [Token], at: Int) -> Match? {
+fn Glossary.look_up(self, text: [Token], at: Int) -> Match? {
   claim if result is some(found) and found.entry is some(entry) {
     is_in_scope(@definitions[entry.definition], at)
   }
@@ -298,6 +298,16 @@ pub fn Glossary.look_up(self, text: [Token], at: Int) -> Match? {
   (span, candidates) = try @longest(text, at)
   entry = governing(@definitions, candidates, at, text[at..span.end])
   Match { span, entry, candidates }
+}
+
+// Returns the longest phrase at `at` that's a term there. Ordinary words hide no shorter one.
+pub fn Glossary.term_at(self, text: [Token], at: Int) -> Match? {
+  var end = text.size
+  loop {
+    found = try @look_up(text[..end], at)
+    if @is_term(text[..end], found) { return found }
+    end = found.span.end - 1
+  }
 }
 
 // Returns the first token of each page that was taken to begin a paragraph in the middle of a

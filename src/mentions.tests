@@ -58,6 +58,12 @@ test "a local term is undefined outside its scope, unless it's an ordinary word"
   ) == "Uptime?0"
 }
 
+test "ordinary words hide no term, though they're a longer term somewhere else" {
+  local = "\nSchedule 1\n\"service level\" means x. \"fee 1\" means x. We meet the Service level."
+  expect mentioned("We meet the Service level and pay Fee 2." + local)
+    == "Service, Fee, Service level"
+}
+
 test "a parenthesis in the next paragraph names nothing in this one" {
   expect mentioned("Pay the Tax\n\n(the \"Cap\")") == "Tax?0"
 }

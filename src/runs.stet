@@ -73,7 +73,7 @@ fn piece_at(text: [Token], terms: Glossary, known: Names, at: Int) -> Piece? {
   if text[at].kind != :word { return none }
 
   name_size = known.size_at(text[at..])
-  if terms.look_up(text, at) is some(found) and terms.is_term(text, found) {
+  if terms.term_at(text, at) is some(found) {
     if found.candidates.is_empty() {
       if found.span.size() > name_size { return renumbered_piece(text, found.span) }
     } else if found.span.size() >= name_size {
