@@ -48,12 +48,15 @@ pub fn is_spelled_as(spelling: [SpelledWord], use: [Token]) -> Bool {
 
 pub fn Definition.applies_at(self, at: Int) -> Bool { @scope.any(place => place.span.has(at)) }
 
-// Returns the scope without its names, since "clause 1" may be all the same words as "clause 1.1".
-pub fn Definition.extent(self) -> List<Span> { @scope.map(place => place.span) }
+// Their names may differ, since "clause 1" may be all the same words as "clause 1.1".
+fn are_same_places(one: [Place], other: [Place]) -> Bool {
+  one.size == other.size and every i in 0..one.size { one[i].span == other[i].span }
+}
 
 // Whether this only adds to a full definition or points to it, and so has no meaning apart from it.
 pub fn Definition.defers_to(self, full: Definition) -> Bool {
-  is_addition = @form == :extension and @spelling == full.spelling and @extent() == full.extent()
+  is_addition =
+    @form == :extension and @spelling == full.spelling and are_same_places(@scope, full.scope)
   not full.form.is_partial() and (is_addition or @points_at.any(part => part.has(full.term.start)))
 }
 

@@ -212,19 +212,28 @@ pub fn Glossary.new(contract: Contract) -> Glossary {
 // - A term comes before a variant of another.
 // - If Service and Services are both defined, each is taken as it's spelled.
 // - A full definition comes before one that only adds to it or points to it, and then the first.
+// `around` has the candidates whose meaning the use is in.
 fn rank(
-  definition: Definition,
-  variant: Int?,
-  is_deferring: Bool,
+  all: [Definition],
+  around: [Entry],
+  entry: Entry,
   at: Int,
   use: [Token],
 ) -> (Bool, Bool, Int, Bool, Bool, Bool, Int) {
+  claim if result.0 {
+    any outer in around {
+      0 <= outer.definition < all.size
+        and adds_or_points_to(all[entry.definition], all[outer.definition])
+    }
+  }
+
+  definition = all[entry.definition]
   (
-    is_deferring,
+    around.any(outer => definition.defers_to(all[outer.definition])),
     definition.meaning.has(at),
     definition.reach(at),
-    variant is not none,
-    not definitions.is_spelled_as(definition.spelling_of(variant), use),
+    entry.variant is not none,
+    not definitions.is_spelled_as(definition.spelling_of(entry.variant), use),
     definition.form.is_partial(),
     definition.term.start,
   )
@@ -235,8 +244,10 @@ spec fn is_in_scope(definition: Definition, at: Int) -> Bool {
 }
 
 spec fn adds_or_points_to(definition: Definition, other: Definition) -> Bool {
-  (definition.form == :extension
-      and definition.scope.map(place => place.span) == other.scope.map(place => place.span))
+  has_same_scope = definition.scope.size == other.scope.size
+    and every i, place in other.scope { definition.scope[i].span == place.span }
+
+  (definition.form == :extension and has_same_scope)
     or any part in definition.points_at { part.start <= other.term.start < part.end }
 }
 
@@ -275,11 +286,17 @@ fn governing(all: [Definition], candidates: [Entry], at: Int, use: [Token]) -> E
   }
 
   around = candidates.filter(entry => all[entry.definition].meaning.has(at))
-  candidates.filter(entry => all[entry.definition].applies_at(at)).min_by(entry => {
-    definition = all[entry.definition]
-    is_deferring = around.any(outer => definition.defers_to(all[outer.definition]))
-    rank(definition, entry.variant, is_deferring, at, use)
-  })
+  prove every other in candidates {
+    if not is_being_defined(all, candidates, all[other.definition], at) {
+      every outer in around {
+        not adds_or_points_to(all[other.definition], all[outer.definition])
+      }
+    }
+  }
+
+  candidates
+    .filter(entry => all[entry.definition].applies_at(at))
+    .min_by(entry => rank(all, around, entry, at, use))
 }
 
 // Looks up the words at `at`. `text` is the contract's tokens, as far as the phrase may reach.

@@ -29,10 +29,42 @@ fn capitals_of(token: Token) -> Capitals {
   }
 }
 
+// Whether a token can be word `i` of a term that was written so. It has the same spelling, or is
+// the plural or the singular of the term's noun. It has at least the same capitals, and only the
+// last word can be made possessive.
+pub spec fn is_same_word(written: [Token], i: Int, token: Token) -> Bool {
+  if not 0 <= i < written.size { return false }
+  word = written[i]
+  is_last = i == written.size - 1
+  is_noun = is_last or word.is_possessive or english.minor_words.has(written[i + 1].key)
+  is_link = i > 0 and not is_last and english.minor_words.has(word.key)
+  needs_capital = word.shape is :capital | :upper and not is_link
+  is_acronym = word.shape == :upper and word.key.size <= 3
+
+  (token.key == word.key or (is_noun and plurals.spellings(word.key).has(token.key)))
+    and (not needs_capital or token.shape == :upper or (token.shape == :capital and not is_acronym))
+    and (token.is_possessive == word.is_possessive or (is_last and token.is_possessive))
+}
+
+// Whether the text begins with a mention of a term that was written so.
+pub spec fn is_mention(written: [Token], text: [Token]) -> Bool {
+  written.size <= text.size and every i in 0..written.size { is_same_word(written, i, text[i]) }
+}
+
+// Whether this phrase accepts exactly the mentions of a term that was written so.
+pub spec fn Phrase.stands_for(self, written: [Token]) -> Bool {
+  @words.size == written.size and every i in 0..written.size {
+    every token: Token {
+      @words[i].accepts(token, i == written.size - 1) == is_same_word(written, i, token)
+    }
+  }
+}
+
 // The words that may be plural are the last, an owner, and one such as the first in Event of
 // Default.
 pub fn Phrase.of(written: [Token]) -> Phrase {
   require written.size > 0
+  claim result.stands_for(written)
 
   Phrase {
     words: List.filled_by(written.size, i => {
@@ -71,6 +103,21 @@ table has_capitals(needed: Capitals, shape: Shape) -> Bool {
   _         | _                  => false
 }
 
+spec fn Word.accepts(self, token: Token, is_last: Bool) -> Bool {
+  is_spelled = if @is_any_number {
+    token.shape == :number
+      and any ending in @spellings { ending == token.key.trim_start_chars(digits) }
+  } else {
+    @spellings.has(token.key)
+  }
+
+  is_spelled
+    and (@capitals == :any_case
+      or token.shape == :upper
+      or (token.shape == :capital and @capitals == :first))
+    and (token.is_possessive == @is_possessive or (is_last and token.is_possessive))
+}
+
 // Only a phrase's last word can be made possessive: the Customer's Data isn't the Customer Data.
 fn Word.fits(self, token: Token, is_last: Bool) -> Bool {
   is_spelled = if @is_any_number {
@@ -89,8 +136,34 @@ pub fn Phrase.begins(self, text: [Token]) -> Bool {
     @words.size <= text.size and @words[0].spellings.has(text[0].key)
   }
 
+  claim result
+    == (@words.size <= text.size
+      and every i in 0..@words.size { @words[i].accepts(text[i], i == @words.size - 1) })
+
   @words.size <= text.size
     and every i in 0..@words.size { @words[i].fits(text[i], i == @words.size - 1) }
+}
+
+// A term's phrase fits every mention of that term, word by word, and nothing else.
+pub proof fn begins_each_mention(phrase: Phrase, written: [Token], text: [Token]) {
+  require phrase.stands_for(written)
+  claim phrase.size() == written.size
+  claim phrase.begins(text) == is_mention(written, text)
+}
+
+// A term is never missed where it's written just as it was defined, or with an s or an 's added.
+pub proof fn begins_regular_forms(written: [Token], text: [Token]) {
+  require 0 < written.size <= text.size
+  require every i in 0..written.size {
+    is_last = i == written.size - 1
+    is_plural =
+      is_last and not written[i].key.ends_with("s") and text[i].key == written[i].key + "s"
+    (text[i].key == written[i].key or is_plural)
+      and text[i].shape == written[i].shape
+      and (text[i].is_possessive == written[i].is_possessive or (is_last and text[i].is_possessive))
+  }
+
+  claim Phrase.of(written).begins(text)
 }
 
 type Index = Map<Text, List<Size>>

@@ -29,6 +29,9 @@ const endings: List<(Text, Text)> = [
 // Returns the word, and then whatever could be its plural or its singular. Some of those aren't
 // English, which does no harm, since no contract has them.
 pub fn spellings(word: Str) -> List<Text> {
+  claim result.has(word)
+  claim word.ends_with("s") or result.has(word + "s")
+
   var all: List<Text> = [word]
   if not word.ends_with("s") {
     all.push("{word}s")

@@ -19,7 +19,7 @@ pub data Referrals {
 }
 
 fn principals(terms: Glossary) -> List<DefinitionId> {
-  keys = terms.definitions.map(each => (copy each.spelling, each.extent()))
+  keys = terms.definitions.map(each => (copy each.spelling, each.scope.map(place => place.span)))
   var best = Map<(List<SpelledWord>, List<Span>), DefinitionId>()
   for id, definition in terms.definitions {
     edit leader = best.get_or_insert(keys[id], id)
