@@ -1,7 +1,7 @@
 // Links a phrase in the text to the definition that governs it there.
 import ./contract { Contract }
 import ./definitions { Definition, Variant }
-import ./phrases { Phrase, PhraseBook }
+import ./phrases { Phrase, PhraseBook, is_mention }
 import ./scopes
 import ./tokens { Span, Token }
 
@@ -20,6 +20,47 @@ pub type Glossary {
   // The book also has each numbered term with any numbers. Those come after the phrases that have
   // entries, and these are the entries that they were made from.
   by_pattern: List<List<Entry>>,
+  pub readonly text: ProofOnly<List<Token>>,  // The contract's tokens, which the terms are among.
+}
+  claim @by_phrase.size <= @book.phrases.size
+
+  // Every term and every form is in the book.
+  claim every entry: Entry {
+    if is_entry(@definitions, entry) {
+      any listed in @by_phrase { listed.has(entry) }
+    }
+  }
+
+  // Each is under the phrase that stands for its own words.
+  claim every id, listed in @by_phrase {
+    id < @book.phrases.size and are_under(@text, @definitions, @book.phrases[id], listed)
+  }
+
+// Whether an entry is some definition's term, or one of its forms.
+pub spec fn is_entry(all: [Definition], entry: Entry) -> Bool {
+  0 <= entry.definition < all.size and match entry.variant {
+    some(index) => 0 <= index < all[entry.definition].variants.size
+    none => true
+  }
+}
+
+// Returns an entry's words, as its definition has them.
+pub spec fn written(text: [Token], all: [Definition], entry: Entry) -> [Token] {
+  if not is_entry(all, entry) { return [] }
+  definition = all[entry.definition]
+  words = if entry.variant is some(index) {
+    definition.variants[index].words
+  } else {
+    definition.term
+  }
+
+  if 0 <= words.start <= words.end <= text.size { text[words.start..words.end] } else { [] }
+}
+
+spec fn are_under(text: [Token], all: [Definition], phrase: Phrase, entries: [Entry]) -> Bool {
+  every entry in entries {
+    is_entry(all, entry) and phrase.stands_for(written(text, all, entry))
+  }
 }
 
 // The longest phrase that's defined anywhere. If no definition of it applies where it's used, it
@@ -27,30 +68,94 @@ pub type Glossary {
 // only defined with another number, as Priority 2 Incident may be.
 pub data Match { span: Span, entry: Entry?, candidates: List<Entry> }
 
-fn index(text: [Token], take all: List<Definition>, take defining: Map<Int, Span>) -> Glossary {
-  var entries = Map<Phrase, List<Entry>>(), book = PhraseBook()
+// Returns each definition's term, followed by its variants.
+fn entries_of(all: [Definition]) -> List<Entry> {
+  claim every entry: Entry { result.has(entry) == is_entry(all, entry) }
+
+  var entries = List<Entry>()
   for id, definition in all {
-    for at, words in [definition.term] + definition.variants.map(variant => variant.words) {
-      entry = Entry { definition: id, variant: if at > 0 { at - 1 } else { none } }
-      entries.get_or_insert(Phrase.of(text[words.start..words.end]), []).push(entry)
+    invariant every entry: Entry {
+      entries.has(entry) == (is_entry(all, entry) and entry.definition < id)
+    }
+
+    entries.push(Entry { definition: id })
+    for at in 0..definition.variants.size {
+      invariant every entry: Entry {
+        entries.has(entry)
+          == (is_entry(all, entry)
+            and (entry.definition < id
+              or (entry.definition == id and (entry.variant else -1) < at)))
+      }
+
+      entries.push(Entry { definition: id, variant: at })
     }
   }
 
-  var patterns = Map<Phrase, List<Entry>>()
-  for phrase, own in entries {
-    book.add(phrase)
-    if phrase.with_any_numbers() is some(pattern) {
-      patterns.get_or_insert(pattern, []).extend(own)
+  entries
+}
+
+fn phrase_of(text: [Token], all: [Definition], entry: Entry) -> Phrase {
+  claim result.stands_for(written(text, all, entry))
+
+  definition = all[entry.definition]
+  words = if entry.variant is some(index) {
+    definition.variants[index].words
+  } else {
+    definition.term
+  }
+
+  Phrase.of(text[words.start..words.end])
+}
+
+fn entries_by_phrase(text: [Token], all: [Definition]) -> Map<Phrase, List<Entry>> {
+  claim every phrase, listed in result { are_under(text, all, phrase, listed) }
+  claim every entry: Entry {
+    if is_entry(all, entry) {
+      any _, listed in result { listed.has(entry) }
     }
   }
 
-  for pattern, _ in patterns { book.add(pattern) }
+  entries = entries_of(all)
+  var grouped = Map<Phrase, List<Entry>>()
+  for at, entry in entries {
+    invariant every phrase, listed in grouped { are_under(text, all, phrase, listed) }
+    invariant every done in entries[..at] {
+      any _, listed in grouped { listed.has(done) }
+    }
+
+    grouped.get_or_insert(phrase_of(text, all, entry), []).push(entry)
+  }
+
+  grouped
+}
+
+fn index(text: [Token], take all: List<Definition>, take defining: Map<Int, Span>) -> Glossary {
+  claim result.text == text and identical(result.definitions, old all)
+
+  entries = entries_by_phrase(text, all)
+  var book = PhraseBook(), patterns = Map<Phrase, List<Entry>>()
+  for at, each in entries.entry_list() {
+    invariant book.phrases == entries.keys()[..at]
+
+    book.add(each.key)
+    if each.key.with_any_numbers() is some(pattern) {
+      patterns.get_or_insert(pattern, []).extend(each.value)
+    }
+  }
+
+  for pattern, _ in patterns {
+    invariant entries.keys().is_prefix_of(book.phrases)
+
+    book.add(pattern)
+  }
+
   Glossary {
     definitions: all,
     defining,
     book,
     by_phrase: entries.values(),
     by_pattern: patterns.values(),
+    text: proof_only(text),
   }
 }
 
@@ -174,6 +279,8 @@ fn draft_of(contract: Contract, known_uses: Set<Int>) -> Glossary {
 }
 
 pub fn Glossary.new(contract: Contract) -> Glossary {
+  claim result.text == contract.tokens
+
   var draft = draft_of(contract, Set())
   known_uses = draft.renamed_uses(contract)
   if not known_uses.is_empty() { draft = draft_of(contract, known_uses) }
