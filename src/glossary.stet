@@ -1,4 +1,6 @@
 // Links a phrase in the text to the definition that governs it there.
+part glossary_rules
+
 import ./contract { Contract }
 import ./definitions { Definition, Variant }
 import ./phrases { Phrase, PhraseBook, is_mention }
@@ -35,33 +37,6 @@ pub type Glossary {
   claim every id, listed in @by_phrase {
     id < @book.phrases.size and are_under(@text, @definitions, @book.phrases[id], listed)
   }
-
-// Whether an entry is some definition's term, or one of its forms.
-pub spec fn is_entry(all: [Definition], entry: Entry) -> Bool {
-  0 <= entry.definition < all.size and match entry.variant {
-    some(index) => 0 <= index < all[entry.definition].variants.size
-    none => true
-  }
-}
-
-// Returns an entry's words, as its definition has them.
-pub spec fn written(text: [Token], all: [Definition], entry: Entry) -> [Token] {
-  if not is_entry(all, entry) { return [] }
-  definition = all[entry.definition]
-  words = if entry.variant is some(index) {
-    definition.variants[index].words
-  } else {
-    definition.term
-  }
-
-  if 0 <= words.start <= words.end <= text.size { text[words.start..words.end] } else { [] }
-}
-
-spec fn are_under(text: [Token], all: [Definition], phrase: Phrase, entries: [Entry]) -> Bool {
-  every entry in entries {
-    is_entry(all, entry) and phrase.stands_for(written(text, all, entry))
-  }
-}
 
 // The longest phrase that's defined anywhere. If no definition of it applies where it's used, it
 // has no meaning there, and still isn't taken for a shorter one. It has no candidates if it's
@@ -170,7 +145,33 @@ pub fn Glossary.is_spelled_as(self, entry: Entry, use: [Token]) -> Bool {
 
 // Returns the longest phrase at `at`, and all its entries.
 fn Glossary.longest(self, text: [Token], at: Int) -> (Span, List<Entry>)? {
+  claim every phrase in @book.phrases {
+    if phrase.begins(text[at..]) { result is some((span, _)) and span.end >= at + phrase.size() }
+  }
+
+  claim if result is some((span, _)) { span.start == at and 0 <= at < span.end <= text.size }
+  claim every entry: Entry, end: Int {
+    if @mentions(entry, text, at, end) {
+      result is some((span, entries)) and end <= span.end and (end < span.end or entries.has(entry))
+    }
+  }
+
+  claim if result is some((span, entries)) {
+    every entry in entries { @mentions(entry, text, at, span.end) }
+  }
+
   found = @book.longest(text[at..])
+  prove every id, listed in @by_phrase {
+    every entry in listed {
+      every end: Int {
+        @mentions(entry, text, at, end)
+          == (@book.phrases[id].begins(text[at..]) and end == at + @book.phrases[id].size())
+      }
+    }
+  } by {
+    book_finds_mentions(self, text, at, id, entry)
+  }
+
   size = @book.phrases[try found.first()].size()
   exact = found.filter(phrase => phrase < @by_phrase.size)
   (Span { start: at, end: at + size }, exact.flat_map(phrase => @by_phrase[phrase]))
@@ -346,30 +347,6 @@ fn rank(
   )
 }
 
-spec fn is_in_scope(definition: Definition, at: Int) -> Bool {
-  any place in definition.scope { place.span.start <= at < place.span.end }
-}
-
-spec fn adds_or_points_to(definition: Definition, other: Definition) -> Bool {
-  has_same_scope = definition.scope.size == other.scope.size
-    and every i, place in other.scope { definition.scope[i].span == place.span }
-
-  (definition.form == :extension and has_same_scope)
-    or any part in definition.points_at { part.start <= other.term.start < part.end }
-}
-
-// Whether `at` is in a definition's own meaning, or in that of a candidate which it leads back to.
-spec fn is_being_defined(
-  all: [Definition],
-  candidates: [Entry],
-  definition: Definition,
-  at: Int,
-) -> Bool {
-  definition.meaning.has(at) or any entry in candidates {
-    all[entry.definition].meaning.has(at) and adds_or_points_to(definition, all[entry.definition])
-  }
-}
-
 // Returns the candidate that gives a phrase its meaning at `at`.
 fn governing(all: [Definition], candidates: [Entry], at: Int, use: [Token]) -> Entry? {
   // A definition never applies outside its own schedule or clause.
@@ -387,7 +364,7 @@ fn governing(all: [Definition], candidates: [Entry], at: Int, use: [Token]) -> E
     every other in candidates {
       if is_in_scope(all[other.definition], at)
           and not is_being_defined(all, candidates, all[other.definition], at) {
-        all[entry.definition].reach(at) <= all[other.definition].reach(at)
+        is_as_narrow(all[entry.definition], all[other.definition], at)
       }
     }
   }
@@ -406,31 +383,72 @@ fn governing(all: [Definition], candidates: [Entry], at: Int, use: [Token]) -> E
     .min_by(entry => rank(all, around, entry, at, use))
 }
 
-// Looks up the words at `at`. `text` is the contract's tokens, as far as the phrase may reach.
-fn Glossary.look_up(self, text: [Token], at: Int) -> Match? {
-  claim if result is some(found) and found.entry is some(entry) {
-    is_in_scope(@definitions[entry.definition], at)
+// Looks up the words at `at`, as far as `limit`.
+fn Glossary.look_up(self, text: [Token], at: Int, limit: Int) -> Match? {
+  claim if result is some(found) {
+    found.span.start == at
+      and 0 <= at < found.span.end <= limit <= text.size
+      and @is_settled(text, found)
   }
 
-  // The words that are linked are never fewer than those of a defined phrase that fits.
-  claim every phrase in @book.phrases {
-    if phrase.begins(text[at..]) {
-      result is some(found) and found.span.start == at and found.span.end >= at + phrase.size()
+  claim if result is some(found) {
+    every entry: Entry {
+      found.candidates.has(entry) == @mentions(entry, text, at, found.span.end)
     }
   }
 
-  (span, candidates) = try @longest(text, at)
+  claim if result is some(found) and found.entry is some(entry) {
+    found.candidates.has(entry) and is_in_scope(@definitions[entry.definition], at)
+  }
+
+  // The words that are linked are never fewer than those of a defined phrase that fits.
+  claim every entry: Entry, end: Int {
+    if @mentions(entry, text, at, end) and end <= limit {
+      result is some(found) and end <= found.span.end
+    }
+  }
+
+  claim every phrase in @book.phrases {
+    if phrase.begins(text[..limit][at..]) {
+      result is some(found) and found.span.end >= at + phrase.size()
+    }
+  }
+
+  words = text[..limit]
+  proof mentions_in_prefix(self, text, limit)
+  (span, candidates) = try @longest(words, at)
+  prove every entry: Entry {
+    candidates.has(entry) == @mentions(entry, text, at, span.end)
+  }
+
   entry = governing(@definitions, candidates, at, text[at..span.end])
   Match { span, entry, candidates }
 }
 
 // Returns the longest phrase at `at` that's a term there. Ordinary words hide no shorter one.
+// `text` is the contract's tokens, as far as the phrase may reach.
 pub fn Glossary.term_at(self, text: [Token], at: Int) -> Match? {
-  var end = text.size
+  claim if result is some(found) {
+    found.span.start == at and 0 <= at < found.span.end <= text.size
+  }
+
+  claim if result is some(found) { @is_longest(text, found.span) and @is_settled(text, found) }
+  claim if result is some(found) and found.candidates.is_empty() { found.entry is none }
+
+  // A term is never missed where one of its definitions applies.
+  claim if result is none {
+    every end: Int { not @is_defined(text, at, end) }
+  }
+
+  var limit = text.size
   loop {
-    found = try @look_up(text[..end], at)
-    if @is_term(text[..end], found) { return found }
-    end = found.span.end - 1
+    invariant every entry: Entry, end: Int {
+      if @mentions(entry, text, at, end) and end > limit { not @is_term_at(entry, at) }
+    }
+
+    found = try @look_up(text, at, limit)
+    if @is_term(text[..limit], found) { return found }
+    limit = found.span.end - 1
   }
 }
 

@@ -7,7 +7,7 @@ fn links(text: Str) -> Text {
   var lines = List<Text>()
   for at, token in read.tokens {
     if token.key != "use" { continue }
-    found = terms.look_up(read.tokens, at + 1) else panic("the phrase is defined somewhere")
+    found = terms.term_at(read.tokens, at + 1) else panic("the phrase is defined somewhere")
     lines.push(
       if found.entry is some(entry) {
         "{read.quote(terms.definitions[entry.definition].term).line}"
