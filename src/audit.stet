@@ -17,6 +17,13 @@ pub type Audit {
   // For each definition, the others that have the same spelling and scope and give way to it.
   companions: List<List<DefinitionId>>,
 }
+  claim @terms.text == @contract.tokens
+
+  // Each use is the longest term at its place, and is linked to the narrowest definition there.
+  claim every use in @mentions.uses { mentions.is_rightly_linked(@contract, @terms, use) }
+
+  // A term is never called undefined where one of its definitions applies.
+  claim every each in @mentions.undefined { mentions.is_undefined(@contract, @terms, each.span) }
 
 // The words by which one definition depends on another.
 pub data Link { source: DefinitionId, target: DefinitionId, words: Span }
@@ -24,6 +31,8 @@ pub data Link { source: DefinitionId, target: DefinitionId, words: Span }
 // The layout is read before any term is known, so "The Service" at the foot of a page may be taken
 // for a heading though "Credit" comes next. If so, this reads the contract again.
 fn with_whole_phrases(take draft: Contract) -> (Contract, Glossary) {
+  claim result.1.text == result.0.tokens
+
   draft_terms = Glossary(draft)
   cuts = draft_terms.cuts_in(draft)
   if cuts.is_empty() { return (draft, draft_terms) }

@@ -4,7 +4,8 @@ import ./glossary { DefinitionId, Glossary }
 import ./labels
 import ./names { Names }
 import ./phrases { Phrase, PhraseBook }
-import ./runs { Piece, Run, span_of }
+import ./runs { Piece, Run, are_looked_up, span_of }
+import ./sentences { Sentence }
 import ./tokens { Span, Token }
 
 pub data Use { span: Span, definition: DefinitionId }
@@ -12,26 +13,67 @@ pub data Use { span: Span, definition: DefinitionId }
 // `term` numbers the undefined terms from 0, and is the same for a singular and its plural.
 pub data Unlinked { span: Span, term: Int }
 
-// Both lists are in the order of the text.
-pub data Mentions { uses: List<Use>, undefined: List<Unlinked> }
+pub type Mentions { pub readonly uses: List<Use>, pub readonly undefined: List<Unlinked> }
+  // Both lists are in the order of the text.
+  claim every i in 0..@uses.size {
+    every j in 0..i { @uses[j].span.start <= @uses[i].span.start }
+  }
+  claim every i in 0..@undefined.size {
+    every j in 0..i { @undefined[j].span.start <= @undefined[i].span.start }
+  }
+
+// Returns the text as far as a sentence's end, which no phrase reaches past.
+spec fn through(contract: Contract, sentence: Sentence) -> [Token] {
+  if 0 <= sentence.span.end <= contract.tokens.size {
+    contract.tokens[..sentence.span.end]
+  } else {
+    []
+  }
+}
+
+// Whether a use is the longest term at its place, and is linked to the definition that governs it.
+pub spec fn is_rightly_linked(contract: Contract, terms: Glossary, use: Use) -> Bool {
+  opaque
+  any sentence in contract.sentences {
+    terms.is_longest(through(contract, sentence), use.span)
+      and terms.governs(use.definition, through(contract, sentence), use.span)
+  }
+}
+
+// Whether no definition of these words applies where they are.
+pub spec fn is_undefined(contract: Contract, terms: Glossary, span: Span) -> Bool {
+  opaque
+  any sentence in contract.sentences {
+    0 <= span.start < span.end <= through(contract, sentence).size
+      and not terms.is_defined(through(contract, sentence), span.start, span.end)
+  }
+}
+
+spec fn are_from_sentence(contract: Contract, terms: Glossary, pieces: [Piece]) -> Bool {
+  any sentence in contract.sentences { are_looked_up(through(contract, sentence), terms, pieces) }
+}
 
 type Collector {
-  text: [Token],
+  contract: read Contract,
   terms: read Glossary,
   uses: List<Use> = [],
   undefined: List<Unlinked> = [],
   seen: PhraseBook = PhraseBook(),  // The undefined terms so far.
 }
+  claim every use in @uses { is_rightly_linked(@contract, @terms, use) }
+  claim every each in @undefined { is_undefined(@contract, @terms, each.span) }
 
 fn Collector.seen_as(self, span: Span) -> Size? {
-  @seen.longest(@text[span.start..span.end])
+  @seen.longest(@contract.tokens[span.start..span.end])
     .first_where(id => @seen.phrases[id].size() == span.size())
 }
 
 fn Collector.add_undefined(edit self, span: Span) {
+  proved require is_undefined(@contract, @terms, span)
+
   term = @seen_as(span) else @seen.phrases.size
   if term == @seen.phrases.size {
-    var words = copy @text[span.start..span.end]
+    var words = copy @contract.tokens[span.start..span.end]
     words[words.size - 1].is_possessive = false
     @seen.add(Phrase.of(words))
   }
@@ -48,9 +90,14 @@ fn are_all_known(pieces: [Piece]) -> Bool {
 // Adds pieces whose capitals were chosen. If Service is defined and Service Level isn't, that's one
 // undefined term, and not a use of Service.
 fn Collector.add(edit self, pieces: [Piece]) {
+  proved require are_from_sentence(@contract, @terms, pieces)
+
   if not are_all_terms(pieces) {
     span = span_of(pieces)
-    if span.size() > 1 or names.can_stand_alone(@text[span.start]) { @add_undefined(span) }
+    if span.size() > 1 or names.can_stand_alone(@contract.tokens[span.start]) {
+      @add_undefined(span)
+    }
+
     return
   }
 
@@ -71,23 +118,31 @@ fn Collector.add(edit self, pieces: [Piece]) {
 
 // Adds pieces whose first capital may merely start a sentence. The rest of the contract decides.
 fn Collector.add_doubtful(edit self, pieces: [Piece]) {
+  proved require are_from_sentence(@contract, @terms, pieces)
+
   rest = pieces[1..]
   if @seen_as(span_of(pieces)) is not none { return @add(pieces) }
   if rest.is_empty() { return }
 
-  gap = @text[rest[0].span.start].gap
+  gap = @contract.tokens[rest[0].span.start].gap
   is_after_of = rest[0].span.start > pieces[0].span.end
   stands_apart = gap != :hyphen
     and (is_after_of
       or are_all_known(rest)
       or @seen_as(span_of(rest)) is not none
-      or (rest.size == 1 and not names.can_stand_alone(@text[rest[0].span.start])))
+      or (rest.size == 1 and not names.can_stand_alone(@contract.tokens[rest[0].span.start])))
   @add(if stands_apart { rest } else { pieces })
 }
 
 // Returns what's left of a run without the names in it. `named` is the term of each parenthesis
 // that defines one, by where it opens.
 fn without_names(text: [Token], run: Run, named: Map<Int, Span>) -> List<Run> {
+  claim every rest in result {
+    any first in 0..run.pieces.size {
+      any end in first..=run.pieces.size { identical(rest.pieces, run.pieces[first..end]) }
+    }
+  }
+
   span = span_of(run.pieces)
   is_named = span.end < text.size
     and named.get(span.end) is some(term)
@@ -117,13 +172,16 @@ fn without_names(text: [Token], run: Run, named: Map<Int, Span>) -> List<Run> {
 }
 
 pub fn find(contract: Contract, terms: Glossary, known: Names) -> Mentions {
+  claim every use in result.uses { is_rightly_linked(contract, terms, use) }
+  claim every each in result.undefined { is_undefined(contract, terms, each.span) }
+
   text = contract.tokens
   named = Map.of(
     terms.definitions.filter(definition => definition.form.is_passing),
     definition => (definition.head.start, definition.term),
   )
 
-  var collector = Collector { text, terms }, doubtful = List<Run>()
+  var collector = Collector { contract, terms }, doubtful = List<Run>()
   for sentence in contract.sentences {
     words = text[..sentence.span.end]
     for whole in runs.find(words, sentence.span.start, terms, known) {

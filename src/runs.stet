@@ -13,6 +13,27 @@ pub data Piece { span: Span, reading: Reading }
 // `is_initial` says that the first word would have a capital anyway.
 pub data Run { pieces: List<Piece>, is_initial: Bool }
 
+// Whether a piece came from a lookup at its own place. A term is the longest phrase there and is
+// settled, and anything else has no term that applies and is as long as itself.
+pub spec fn is_looked_up(text: [Token], terms: Glossary, piece: Piece) -> Bool {
+  opaque
+  span = piece.span
+  0 <= span.start < span.end <= text.size and match piece.reading {
+    :term(found) =>
+      found.span == span and terms.is_longest(text, span) and terms.is_settled(text, found)
+    else => every end: Int {
+      end < span.end or not terms.is_defined(text, span.start, end)
+    }
+  }
+}
+
+pub spec fn are_looked_up(text: [Token], terms: Glossary, pieces: [Piece]) -> Bool {
+  every at, piece in pieces {
+    is_looked_up(text, terms, piece)
+      and every earlier in 0..at { pieces[earlier].span.end < piece.span.end }
+  }
+}
+
 pub fn span_of(pieces: [Piece]) -> Span {
   Span { start: pieces[0].span.start, end: pieces[pieces.size - 1].span.end }
 }
@@ -70,6 +91,10 @@ fn renumbered_piece(text: [Token], span: Span) -> Piece {
 }
 
 fn piece_at(text: [Token], terms: Glossary, known: Names, at: Int) -> Piece? {
+  claim if result is some(piece) {
+    piece.span.start == at and at < piece.span.end and is_looked_up(text, terms, piece)
+  }
+
   if text[at].kind != :word { return none }
 
   name_size = known.size_at(text[at..])
@@ -123,9 +148,13 @@ fn are_joined(text: [Token], left: Piece, right: Piece) -> Bool {
 
 // `text` ends where the sentence does.
 pub fn find(text: [Token], start: Int, terms: Glossary, known: Names) -> List<Run> {
+  claim every run in result { are_looked_up(text, terms, run.pieces) }
+
   loud = shouted(text, start)
   var runs = List<Run>(), at = start, cites_clause = false
   while at < text.size {
+    invariant every run in runs { are_looked_up(text, terms, run.pieces) }
+
     if terms.defining.get(at) is some(term) {
       at = term.end
       continue
