@@ -8,6 +8,7 @@ import ./mentions { Mentions, Unlinked, Use }
 import ./names { Names }
 import ./referrals { Referrals }
 import ./tokens { Span }
+import ./walks
 
 pub type Audit {
   pub readonly contract: Contract,
@@ -24,6 +25,34 @@ pub type Audit {
 
   // A term is never called undefined where one of its definitions applies.
   claim every each in @mentions.undefined { mentions.is_undefined(@contract, @terms, each.span) }
+
+  claim are_companions(@companions, @referrals.principal)
+
+spec fn are_companions(companions: [List<DefinitionId>], principal: [DefinitionId]) -> Bool {
+  companions.size == principal.size and every id, others in companions {
+    every other: Int {
+      others.has(other) == (0 <= other < principal.size and other != id and principal[other] == id)
+    }
+  }
+}
+
+fn companions_of(principal: [DefinitionId]) -> List<List<DefinitionId>> {
+  claim are_companions(result, principal)
+
+  var companions = List.filled(principal.size, List<DefinitionId>())
+  for at, leader in principal {
+    invariant companions.size == principal.size
+    invariant every id, others in companions {
+      every other: Int {
+        others.has(other) == (0 <= other < at and other != id and principal[other] == id)
+      }
+    }
+
+    if leader != at { companions[leader].push(at) }
+  }
+
+  companions
+}
 
 // The words by which one definition depends on another.
 pub data Link { source: DefinitionId, target: DefinitionId, words: Span }
@@ -47,18 +76,17 @@ pub fn Audit.new(take draft: Contract, listed_names: Str) -> Audit {
   (contract, terms) = with_whole_phrases(draft)
   found = mentions.find(contract, terms, Names(contract, listed_names))
   leads = referrals.find(contract, terms)
-
-  var companions = List.filled(terms.definitions.size, List<DefinitionId>())
-  for id, principal in leads.principal {
-    if principal != id { companions[principal].push(id) }
-  }
-
+  companions = companions_of(leads.principal)
   Audit { contract, terms, mentions: found, referrals: leads, companions }
 }
 
 pub fn Audit.definition(self, id: DefinitionId) -> read Definition { @terms.definitions[id] }
 
 pub fn Audit.uses_in(self, span: Span) -> [Use] {
+  claim every use: Use {
+    result.has(use) == (@mentions.uses.has(use) and span.start <= use.span.start < span.end)
+  }
+
   all = @mentions.uses
   all[
     all.partition_point(use => use.span.start < span.start)..all.partition_point(
@@ -209,20 +237,91 @@ pub fn Audit.circles(self) -> List<List<Link>> {
   groups.values()
 }
 
-// Returns every definition that a reader of these words needs, with those that they use first.
-pub fn Audit.relied_on(self, span: Span) -> List<DefinitionId> {
-  needs = Graph.filled_by(@terms.definitions.size, (edges, id) => {
-    edges.add_all(@uses_in(@definition(id).passage).map(use => use.definition))
-    edges.add_all(@referrals.targets[id])
-    edges.add_all(@companions[id])
-    edges.add(@referrals.principal[id])
-  })
+// Whether some use in these words is linked to a definition.
+spec fn Audit.is_used_in(self, span: Span, id: DefinitionId) -> Bool {
+  any use in @mentions.uses {
+    span.start <= use.span.start < span.end and use.definition == id
+  }
+}
 
-  var starts = @uses_in(span).map(use => use.definition)
+// Whether a definition points to another, or adds to one that has a wider scope.
+spec fn Audit.refers_to(self, id: DefinitionId, other: DefinitionId) -> Bool {
+  @referrals.targets.get(id) is some(targets) and targets.has(other)
+}
+
+// Whether a reader of one definition needs another: its words use that, it refers to that, or one
+// of the two gives way to the other.
+spec fn Audit.needs(self, id: DefinitionId, other: DefinitionId) -> Bool {
+  opaque
+  (@terms.definitions.get(id) is some(definition) and @is_used_in(definition.passage, other))
+    or @refers_to(id, other)
+    or @referrals.principal.get(id) == other
+    or @referrals.principal.get(other) == id
+}
+
+// Whether these words use a definition, or have another that refers to it.
+spec fn Audit.is_needed_in(self, span: Span, other: DefinitionId) -> Bool {
+  opaque
+  @is_used_in(span, other) or any id, definition in @terms.definitions {
+    span.start <= definition.term.start < span.end and @refers_to(id, other)
+  }
+}
+
+fn Audit.needed_by(self, id: DefinitionId) -> List<DefinitionId> {
+  claim every other: Int { result.has(other) == @needs(id, other) }
+
+  @uses_in(@definition(id).passage).map(use => use.definition)
+    + @referrals.targets[id]
+    + @companions[id]
+    + [@referrals.principal[id]]
+}
+
+fn Audit.needed_in(self, span: Span) -> List<DefinitionId> {
+  claim every other: Int { result.has(other) == @is_needed_in(span, other) }
+
+  var needed = @uses_in(span).map(use => use.definition)
   for id, definition in @terms.definitions {
-    if span.has(definition.term.start) { starts.extend(@referrals.targets[id]) }
+    invariant every other: Int {
+      needed.has(other)
+        == (@is_used_in(span, other) or any done in 0..id {
+          span.start <= @terms.definitions[done].term.start < span.end and @refers_to(done, other)
+        })
+    }
+
+    if span.has(definition.term.start) { needed.extend(@referrals.targets[id]) }
   }
 
-  // allow(slow-guard): the check runs once for each command, and costs less than the search.
-  needs.reachable(starts).map(id => Int(id))
+  needed
+}
+
+// Returns every definition that a reader of these words needs, with those that they use first.
+pub fn Audit.relied_on(self, span: Span) -> List<DefinitionId> {
+  // No definition is missing, however indirectly it's needed.
+  claim every id: Int {
+    if @is_needed_in(span, id) { result.has(id) }
+  }
+
+  claim every id in result {
+    every other: Int {
+      if @needs(id, other) { result.has(other) }
+    }
+  }
+
+  // So a term is never shown without its definition, in the clause or in another definition.
+  claim every use in @mentions.uses {
+    is_shown = span.has(use.span.start) or any id in result {
+      @terms.definitions.get(id) is some(definition) and definition.passage.has(use.span.start)
+    }
+
+    if is_shown { result.has(use.definition) }
+  }
+
+  // Each is there once, and only because the words or an earlier one need it.
+  claim every at, id in result {
+    not result[..at].has(id)
+      and (@is_needed_in(span, id) or any earlier in 0..at { @needs(result[earlier], id) })
+  }
+
+  needs = List.filled_by(@terms.definitions.size, id => @needed_by(id))
+  walks.search(needs, @needed_in(span), _ => true)
 }
