@@ -1,5 +1,6 @@
 // What's wrong with a contract's terms, and what its definitions rely on.
 import graph { Graph }
+import ./circles
 import ./contract { Contract }
 import ./definitions { Definition }
 import ./descriptions
@@ -222,11 +223,11 @@ fn Audit.links_from(self, source: DefinitionId) -> List<Link> {
 // Returns each group of definitions that depend on each other, as the links between them.
 pub fn Audit.circles(self) -> List<List<Link>> {
   links = List.filled_by(@terms.definitions.size, id => @links_from(id))
-  group_of = Graph.of_lists(links.map(each => each.map(link => link.target))).cycles()
+  group_of = circles.groups(links.map(each => each.map(link => link.target)))
 
   var groups = Map<Int, List<Link>>(), seen = Set<(DefinitionId, DefinitionId)>()
   for id, own_links in links {
-    group = group_of[id] else continue
+    group = group_of[id]
     for link in own_links {
       if group_of[link.target] == group and seen.add((id, link.target)) {
         groups.get_or_insert(group, []).push(link)
