@@ -1,10 +1,10 @@
 // What's wrong with a contract's terms, and what its definitions rely on.
 import graph { Graph }
-import ./circles
+import ./circles { Link }
 import ./contract { Contract }
 import ./definitions { Definition }
 import ./descriptions
-import ./glossary { DefinitionId, Glossary }
+import ./glossary { DefinitionId, Entry, Glossary }
 import ./mentions { Mentions, Unlinked, Use }
 import ./names { Names }
 import ./referrals { Referrals }
@@ -55,9 +55,6 @@ fn companions_of(principal: [DefinitionId]) -> List<List<DefinitionId>> {
   companions
 }
 
-// The words by which one definition depends on another.
-pub data Link { source: DefinitionId, target: DefinitionId, words: Span }
-
 // The layout is read before any term is known, so "The Service" at the foot of a page may be taken
 // for a heading though "Credit" comes next. If so, this reads the contract again.
 fn with_whole_phrases(take draft: Contract) -> (Contract, Glossary) {
@@ -105,9 +102,22 @@ pub fn Audit.undefined_in(self, span: Span) -> [Unlinked] {
   ]
 }
 
+// Whether a use is of a definition's own term, or of another name that it's given in the same
+// breath.
+spec fn Audit.is_own_term(self, id: DefinitionId, use: Use) -> Bool {
+  all = @terms.definitions
+  own = all.get(id) else return false
+  all.get(use.definition)?.head == own.head or any entry: Entry {
+    @terms.mentions(entry, @contract.tokens, use.span.start, use.span.end)
+      and all[entry.definition].head == own.head
+  }
+}
+
 // Whether a use in a definition's meaning only describes that definition's own term. It may be
 // linked to another definition of the term, such as a pointer to this one.
 fn Audit.describes(self, id: DefinitionId, use: Use) -> Bool {
+  claim if result { @is_own_term(id, use) }
+
   text = @contract.tokens
   if not descriptions.is_description(text, @contract.sentence_at(use.span.start), use.span) {
     return false
@@ -193,49 +203,103 @@ fn Audit.whole_of(self, id: DefinitionId) -> DefinitionId {
   if @definition(id).form == :extension { @referrals.principal[id] } else { id }
 }
 
-// Returns what a definition can't be understood without.
-fn Audit.links_from(self, source: DefinitionId) -> List<Link> {
+spec fn Audit.is_of_other_term(self, id: DefinitionId, use: Use) -> Bool {
+  not @is_own_term(id, use)
+    and @referrals.principal.get(use.definition) != @referrals.principal.get(id)
+}
+
+// Whether a use in a definition's meaning speaks of that definition, and doesn't rely on another.
+// Neither This Agreement (the "Agreement") nor "Fees" excludes late Fees is a circle.
+fn Audit.is_about_itself(self, source: DefinitionId, use: Use) -> Bool {
+  claim if result { not @is_of_other_term(source, use) }
+
   definition = @definition(source)
-  var links = List<Link>()
-  for use in @uses_in(definition.meaning) {
-    // Neither This Agreement (the "Agreement") nor "Fees" excludes late Fees is a circle.
-    is_renamed = definition.form.is_passing and @definition(use.definition).head == definition.head
-    is_extended = definition.form == :extension
-      and @referrals.principal[use.definition] == @referrals.principal[source]
-    if not is_renamed and not is_extended and not @describes(source, use) {
-      links.push(Link { source, target: @whole_of(use.definition), words: use.span })
+  is_renamed = definition.form.is_passing and @definition(use.definition).head == definition.head
+  is_extended = definition.form == :extension
+    and @referrals.principal[use.definition] == @referrals.principal[source]
+  is_renamed or is_extended or @describes(source, use)
+}
+
+// Whether a link is by a use in its source's meaning, to that use's definition or what that adds
+// to.
+spec fn Audit.is_link_by(self, link: Link, use: Use) -> Bool {
+  source = @terms.definitions.get(link.source) else return false
+  used = @terms.definitions.get(use.definition) else return false
+  source.meaning.start <= use.span.start < source.meaning.end
+    and link.words == use.span
+    and if used.form == :extension {
+      @referrals.principal.get(use.definition) == link.target
+    } else {
+      link.target == use.definition
+    }
+}
+
+// Whether another definition is an extension that gives way to this one.
+spec fn Audit.is_extended_by(self, id: DefinitionId, other: DefinitionId) -> Bool {
+  other != id
+    and @referrals.principal.get(other) == id
+    and @terms.definitions.get(other)?.form == :extension
+}
+
+fn Audit.links_by_uses(self, source: DefinitionId) -> List<Link> {
+  claim every link in result {
+    link.source == source and any use in @mentions.uses { @is_link_by(link, use) }
+  }
+
+  // Only a use of the definition's own term can fail to make a link.
+  claim every use in @mentions.uses {
+    if @definition(source).meaning.has(use.span.start) and @is_of_other_term(source, use) {
+      any link in result { @is_link_by(link, use) }
     }
   }
 
-  for target in @referrals.targets[source] {
-    links.push(Link { source, target, words: definition.passage })
-  }
+  uses = @uses_in(@definition(source).meaning)
+  var links = List<Link>()
+  for at, use in uses {
+    invariant every link in links {
+      link.source == source and any each in uses { @is_link_by(link, each) }
+    }
 
-  for target in @companions[source] {
-    if @definition(target).form == :extension {
-      links.push(Link { source, target, words: @definition(target).head })
+    invariant every done in uses[..at] {
+      if @is_of_other_term(source, done) {
+        any link in links { @is_link_by(link, done) }
+      }
+    }
+
+    if not @is_about_itself(source, use) {
+      links.push(Link { source, target: @whole_of(use.definition), words: use.span })
     }
   }
 
   links
 }
 
-// Returns each group of definitions that depend on each other, as the links between them.
-pub fn Audit.circles(self) -> List<List<Link>> {
-  links = List.filled_by(@terms.definitions.size, id => @links_from(id))
-  group_of = circles.groups(links.map(each => each.map(link => link.target)))
-
-  var groups = Map<Int, List<Link>>(), seen = Set<(DefinitionId, DefinitionId)>()
-  for id, own_links in links {
-    group = group_of[id]
-    for link in own_links {
-      if group_of[link.target] == group and seen.add((id, link.target)) {
-        groups.get_or_insert(group, []).push(link)
-      }
-    }
+fn Audit.links_to_namesakes(self, source: DefinitionId) -> List<Link> {
+  claim every link in result { link.source == source }
+  claim every other: Int {
+    (any link in result { link.target == other })
+      == (@refers_to(source, other) or @is_extended_by(source, other))
   }
 
-  groups.values()
+  passage = @definition(source).passage
+  extensions = @companions[source].filter(other => @definition(other).form == :extension)
+  @referrals.targets[source].map(target => Link { source, target, words: passage })
+    + extensions.map(target => Link { source, target, words: @definition(target).head })
+}
+
+// Returns what each definition can't be understood without.
+fn Audit.links(self) -> List<List<Link>> {
+  claim result.size == @terms.definitions.size
+  claim every id, own in result { own == @links_by_uses(id) + @links_to_namesakes(id) }
+
+  List.filled_by(@terms.definitions.size, id => @links_by_uses(id) + @links_to_namesakes(id))
+}
+
+// Returns each group of definitions that depend on each other, as the links between them.
+pub fn Audit.circles(self) -> List<List<Link>> {
+  claim if @links() returns links { circles.are_circles(links, result) }
+
+  circles.find(@links())
 }
 
 // Whether some use in these words is linked to a definition.

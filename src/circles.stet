@@ -1,8 +1,13 @@
-// Finds the nodes of a graph that lead to each other.
+// Finds the definitions that lead to each other. They're the nodes of a graph, as in walks.stet.
 part proofs/circles
 
 import graph { Graph }
+import ./glossary { DefinitionId }
+import ./tokens { Span }
 import ./walks { has_edge }
+
+// The words by which one definition depends on another.
+pub data Link { source: DefinitionId, target: DefinitionId, words: Span }
 
 pub spec data Walk { nodes: List<Int> }
 
@@ -90,7 +95,7 @@ fn group_around(
 }
 
 // Returns a number for each node, which it shares with just those that it leads both to and from.
-pub fn groups(edges: [List<Int>]) -> Map<Int, Int> {
+fn groups(edges: [List<Int>]) -> Map<Int, Int> {
   claim every node in 0..edges.size { result.has(node) }
   claim are_groups(edges, result)
 
@@ -119,6 +124,138 @@ pub fn groups(edges: [List<Int>]) -> Map<Int, Int> {
   }
 
   grouped
+}
+
+pub spec fn edges_of(links: [List<Link>]) -> [List<Int>] {
+  links.map(own => own.map(link => link.target))
+}
+
+// `links` has each definition's own links.
+pub spec fn are_circles(links: [List<Link>], found: [List<Link>]) -> Bool {
+  edges = edges_of(links)
+
+  // Every link that leads back to its source is reported, or another between the same two.
+  is_complete = every own in links {
+    every link in own {
+      if leads_to(edges, link.target, link.source) {
+        any circle in found { has_like(circle, link) }
+      }
+    }
+  }
+
+  // Nothing else is.
+  is_sound = every circle in found {
+    circle.size > 0 and every link in circle {
+      0 <= link.source < links.size
+        and links[link.source].has(link)
+        and leads_to(edges, link.target, link.source)
+    }
+  }
+
+  // Two links are in one finding exactly if their definitions lead to each other.
+  is_grouped = every i, circle in found {
+    every j, other_circle in found {
+      every link in circle {
+        every other in other_circle { (i == j) == are_mutual(edges, link.source, other.source) }
+      }
+    }
+  }
+
+  is_complete and is_sound and is_grouped
+}
+
+spec fn is_inside(link: Link, group_of: Map<Int, Int>) -> Bool {
+  group_of.get(link.source) == group_of.get(link.target)
+}
+
+spec fn has_like(links: [Link], link: Link) -> Bool {
+  any each in links { each.source == link.source and each.target == link.target }
+}
+
+// Returns the first link to each target that's in its source's own group.
+fn within_group(links: [Link], group_of: Map<Int, Int>) -> List<Link> {
+  claim every link in result { links.has(link) and is_inside(link, group_of) }
+  claim every link in links { has_like(result, link) or not is_inside(link, group_of) }
+
+  var kept = List<Link>(), seen = Set<(DefinitionId, DefinitionId)>()
+  for at, link in links {
+    invariant every each in kept { links.has(each) and is_inside(each, group_of) }
+    invariant every pair in seen {
+      any each in kept { each.source == pair.0 and each.target == pair.1 }
+    }
+
+    invariant every done in links[..at] { has_like(kept, done) or not is_inside(done, group_of) }
+
+    if group_of[link.source] == group_of[link.target] and seen.add((link.source, link.target)) {
+      kept.push(link)
+    }
+  }
+
+  kept
+}
+
+fn by_group(links: [Link], group_of: Map<Int, Int>) -> List<List<Link>> {
+  claim every link in links {
+    any circle in result { circle.has(link) }
+  }
+
+  claim every circle in result {
+    circle.size > 0 and every link in circle { links.has(link) }
+  }
+
+  claim every i, circle in result {
+    every j, other_circle in result {
+      every link in circle {
+        every other in other_circle {
+          (i == j) == (group_of.get(link.source) == group_of.get(other.source))
+        }
+      }
+    }
+  }
+
+  var found = Map<Int?, List<Link>>()
+  for at, link in links {
+    invariant every done in links[..at] {
+      found.get(group_of.get(done.source)) is some(circle) and circle.has(done)
+    }
+
+    invariant every group, circle in found {
+      circle.size > 0
+        and every each in circle { links.has(each) and group_of.get(each.source) == group }
+    }
+
+    found.get_or_insert(group_of.get(link.source), []).push(link)
+  }
+
+  found.values()
+}
+
+// Returns each group of definitions that depend on each other, as the links between them.
+pub fn find(links: [List<Link>]) -> List<List<Link>> {
+  proved require every id, own in links {
+    every link in own { link.source == id }
+  }
+
+  claim are_circles(links, result)
+
+  edges = links.map(own => own.map(link => link.target))
+  group_of = groups(edges)
+  prove every own in links {
+    every link in own {
+      (group_of.get(link.source) == group_of.get(link.target))
+        == leads_to(edges, link.target, link.source)
+    }
+  } by {
+    edge_leads(edges, link.source, link.target)
+  }
+
+  kept = within_group(links.flat_map(own => copy own), group_of)
+  found = by_group(kept, group_of)
+  prove every circle in found {
+    every link in circle { kept.has(link) and group_of.has(link.source) }
+  }
+
+  found
 }
 
 test "nodes share a group if they lead to each other" {

@@ -194,7 +194,11 @@ fn Glossary.is_term(self, text: [Token], found: Match) -> Bool {
 
 // Returns every entry for exactly these words, in the singular or the plural.
 pub fn Glossary.entries_for(self, text: [Token], words: Span) -> List<Entry> {
-  (span, entries) = @longest(text[..words.end], words.start) else return []
+  claim every entry in result { @mentions(entry, text, words.start, words.end) }
+
+  before = text[..words.end]
+  proof mentions_in_prefix(self, text, words.end)
+  (span, entries) = @longest(before, words.start) else return []
   if span == words { entries } else { [] }
 }
 

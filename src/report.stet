@@ -1,5 +1,6 @@
 // The report of what's wrong with a contract's terms.
-import ./audit { Audit, Link }
+import ./audit { Audit }
+import ./circles { Link }
 import ./citations { cite }
 import ./glossary { DefinitionId }
 import ./mentions { Unlinked }
