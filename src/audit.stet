@@ -1,5 +1,4 @@
 // What's wrong with a contract's terms, and what its definitions rely on.
-import graph { Graph }
 import ./circles { Link }
 import ./contract { Contract }
 import ./definitions { Definition }
@@ -137,25 +136,41 @@ fn Audit.describes(self, id: DefinitionId, use: Use) -> Bool {
   not own.is_empty() and not is_other_term
 }
 
+// Whether a use is in the meaning of its own definition, or of one that's shared with that.
+spec fn Audit.is_in_own_meaning(self, use: Use) -> Bool {
+  any id, definition in @terms.definitions {
+    definition.meaning.start <= use.span.start < definition.meaning.end
+      and (@referrals.principal.get(id) == @referrals.principal.get(use.definition)
+        or @refers_to(use.definition, id))
+  }
+}
+
 // Returns the uses, without those that lead back to the definition that they're in. One that's
 // linked to a definition with the same scope counts, unless it's only a description.
 fn Audit.outside_uses(self) -> List<Use> {
-  var inside = Set<Int>()
+  claim every use in result { @mentions.uses.has(use) }
+  claim every use in @mentions.uses { result.has(use) or @is_in_own_meaning(use) }
+
+  var inside = Set<Use>()
   for id, definition in @terms.definitions {
+    invariant every use in inside { @is_in_own_meaning(use) }
+
     for use in @uses_in(definition.meaning) {
+      invariant every each in inside { @is_in_own_meaning(each) }
+
       is_same_term = @referrals.principal[use.definition] == @referrals.principal[id]
       if @referrals.targets[use.definition].has(id) or (is_same_term and @describes(id, use)) {
-        inside.add(use.span.start)
+        inside.add(use)
       }
     }
   }
 
-  @mentions.uses.filter(use => not inside.has(use.span.start))
+  @mentions.uses.filter(use => not inside.has(use))
 }
 
 // Returns whether each definition is used anywhere but in its own meaning.
 fn used_directly(all: [Definition], uses: [Use]) -> List<Bool> {
-  claim result.size == all.size
+  claim result.size == all.size and every use in uses { 0 <= use.definition < all.size }
   claim every id in 0..all.size {
     result[id] == uses.any(
       use => use.definition == id
@@ -171,19 +186,87 @@ fn used_directly(all: [Definition], uses: [Use]) -> List<Bool> {
   is_used
 }
 
+// Whether a use of one definition counts for another, which it refers to or gives way to.
+spec fn Audit.counts_for(self, id: DefinitionId, other: DefinitionId) -> Bool {
+  @refers_to(id, other) or @referrals.principal.get(id) == other
+}
+
+// Whether some use outside a definition's own meaning is linked to it.
+spec fn Audit.has_use(self, id: DefinitionId) -> Bool {
+  definition = @terms.definitions.get(id) else return false
+  any use in @mentions.uses {
+    use.definition == id and not definition.meaning.start <= use.span.start < definition.meaning.end
+  }
+}
+
+fn Audit.with_own_uses(self) -> List<DefinitionId> {
+  claim every id in result { @has_use(id) }
+  claim every use in @mentions.uses { result.has(use.definition) or @is_in_own_meaning(use) }
+
+  uses = @outside_uses()
+  is_used = used_directly(@terms.definitions, uses)
+  prove every use in uses {
+    @terms.definitions[use.definition].meaning.has(use.span.start) or is_used[use.definition]
+  }
+
+  prove every use in uses { is_used[use.definition] or @is_in_own_meaning(use) }
+  ids = List.filled_by(is_used.size, id => id)
+  prove every id in 0..is_used.size { ids[id] == id and ids.has(id) }
+  ids.filter(id => is_used[id])
+}
+
+// Returns the definitions that are used, and those that their uses count for.
+fn Audit.used(self) -> Set<DefinitionId> {
+  claim every use in @mentions.uses { result.has(use.definition) or @is_in_own_meaning(use) }
+  claim every id in result {
+    every other: Int {
+      if @counts_for(id, other) { result.has(other) }
+    }
+  }
+
+  claim every id in result {
+    @has_use(id) or any other: Int { other != id and @counts_for(other, id) }
+  }
+
+  leads = List.filled_by(
+    @terms.definitions.size,
+    id => @referrals.targets[id] + [@referrals.principal[id]],
+  )
+  prove every id, others in leads {
+    every other: Int { others.has(other) == @counts_for(id, other) }
+  }
+
+  Set.of(walks.search(leads, @with_own_uses(), _ => true))
+}
+
+// Whether a definition shares its meaning with no other, as a pointer and an extension do.
+spec fn Audit.stands_alone(self, id: DefinitionId) -> Bool {
+  every other: Int {
+    (@referrals.principal.get(other) == id) == (other == id)
+      and not @refers_to(id, other)
+      and not @refers_to(other, id)
+  }
+}
+
 // A pointer and its target are one meaning, so a use of either counts for both.
 pub fn Audit.unused(self) -> List<DefinitionId> {
-  targets = @referrals.targets
-  principal = @referrals.principal
-  leads = Graph.filled_by(targets.size, (edges, id) => {
-    edges.add_all(targets[id])
-    edges.add(principal[id])
-  })
+  // A term that's used outside its own meaning is never called unused.
+  claim every use in @mentions.uses {
+    if not @is_in_own_meaning(use) {
+      every id in result { id != use.definition and not @counts_for(use.definition, id) }
+    }
+  }
 
-  is_used = leads.descendants(used_directly(@terms.definitions, @outside_uses()))
-  List.filled_by(targets.size, id => id).filter(id => {
-    is_signpost = @definition(id).form == :pointer and targets[id].any(target => is_used[target])
-    principal[id] == id and not is_used[id] and not is_signpost
+  // One that isn't always is.
+  claim every id in 0..@terms.definitions.size {
+    if @stands_alone(id) and not @has_use(id) { result.has(id) }
+  }
+
+  used = @used()
+  List.filled_by(@terms.definitions.size, id => id).filter(id => {
+    is_signpost =
+      @definition(id).form == :pointer and @referrals.targets[id].any(target => used.has(target))
+    @referrals.principal[id] == id and not used.has(id) and not is_signpost
   })
 }
 
