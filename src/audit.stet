@@ -1,4 +1,6 @@
 // What's wrong with a contract's terms, and what its definitions rely on.
+part audit_rules
+
 import ./circles { Link }
 import ./contract { Contract }
 import ./definitions { Definition }
@@ -27,14 +29,6 @@ pub type Audit {
   claim every each in @mentions.undefined { mentions.is_undefined(@contract, @terms, each.span) }
 
   claim are_companions(@companions, @referrals.principal)
-
-spec fn are_companions(companions: [List<DefinitionId>], principal: [DefinitionId]) -> Bool {
-  companions.size == principal.size and every id, others in companions {
-    every other: Int {
-      others.has(other) == (0 <= other < principal.size and other != id and principal[other] == id)
-    }
-  }
-}
 
 fn companions_of(principal: [DefinitionId]) -> List<List<DefinitionId>> {
   claim are_companions(result, principal)
@@ -101,17 +95,6 @@ pub fn Audit.undefined_in(self, span: Span) -> [Unlinked] {
   ]
 }
 
-// Whether a use is of a definition's own term, or of another name that it's given in the same
-// breath.
-spec fn Audit.is_own_term(self, id: DefinitionId, use: Use) -> Bool {
-  all = @terms.definitions
-  own = all.get(id) else return false
-  all.get(use.definition)?.head == own.head or any entry: Entry {
-    @terms.mentions(entry, @contract.tokens, use.span.start, use.span.end)
-      and all[entry.definition].head == own.head
-  }
-}
-
 // Whether a use in a definition's meaning only describes that definition's own term. It may be
 // linked to another definition of the term, such as a pointer to this one.
 fn Audit.describes(self, id: DefinitionId, use: Use) -> Bool {
@@ -134,15 +117,6 @@ fn Audit.describes(self, id: DefinitionId, use: Use) -> Bool {
       entry => entry.definition == use.definition and @terms.is_spelled_as(entry, words)
     )
   not own.is_empty() and not is_other_term
-}
-
-// Whether a use is in the meaning of its own definition, or of one that's shared with that.
-spec fn Audit.is_in_own_meaning(self, use: Use) -> Bool {
-  any id, definition in @terms.definitions {
-    definition.meaning.start <= use.span.start < definition.meaning.end
-      and (@referrals.principal.get(id) == @referrals.principal.get(use.definition)
-        or @refers_to(use.definition, id))
-  }
 }
 
 // Returns the uses, without those that lead back to the definition that they're in. One that's
@@ -186,19 +160,6 @@ fn used_directly(all: [Definition], uses: [Use]) -> List<Bool> {
   is_used
 }
 
-// Whether a use of one definition counts for another, which it refers to or gives way to.
-spec fn Audit.counts_for(self, id: DefinitionId, other: DefinitionId) -> Bool {
-  @refers_to(id, other) or @referrals.principal.get(id) == other
-}
-
-// Whether some use outside a definition's own meaning is linked to it.
-spec fn Audit.has_use(self, id: DefinitionId) -> Bool {
-  definition = @terms.definitions.get(id) else return false
-  any use in @mentions.uses {
-    use.definition == id and not definition.meaning.start <= use.span.start < definition.meaning.end
-  }
-}
-
 fn Audit.with_own_uses(self) -> List<DefinitionId> {
   claim every id in result { @has_use(id) }
   claim every use in @mentions.uses { result.has(use.definition) or @is_in_own_meaning(use) }
@@ -239,15 +200,6 @@ fn Audit.used(self) -> Set<DefinitionId> {
   Set.of(walks.search(leads, @with_own_uses(), _ => true))
 }
 
-// Whether a definition shares its meaning with no other, as a pointer and an extension do.
-spec fn Audit.stands_alone(self, id: DefinitionId) -> Bool {
-  every other: Int {
-    (@referrals.principal.get(other) == id) == (other == id)
-      and not @refers_to(id, other)
-      and not @refers_to(other, id)
-  }
-}
-
 // A pointer and its target are one meaning, so a use of either counts for both.
 pub fn Audit.unused(self) -> List<DefinitionId> {
   // A term that's used outside its own meaning is never called unused.
@@ -286,11 +238,6 @@ fn Audit.whole_of(self, id: DefinitionId) -> DefinitionId {
   if @definition(id).form == :extension { @referrals.principal[id] } else { id }
 }
 
-spec fn Audit.is_of_other_term(self, id: DefinitionId, use: Use) -> Bool {
-  not @is_own_term(id, use)
-    and @referrals.principal.get(use.definition) != @referrals.principal.get(id)
-}
-
 // Whether a use in a definition's meaning speaks of that definition, and doesn't rely on another.
 // Neither This Agreement (the "Agreement") nor "Fees" excludes late Fees is a circle.
 fn Audit.is_about_itself(self, source: DefinitionId, use: Use) -> Bool {
@@ -301,27 +248,6 @@ fn Audit.is_about_itself(self, source: DefinitionId, use: Use) -> Bool {
   is_extended = definition.form == :extension
     and @referrals.principal[use.definition] == @referrals.principal[source]
   is_renamed or is_extended or @describes(source, use)
-}
-
-// Whether a link is by a use in its source's meaning, to that use's definition or what that adds
-// to.
-spec fn Audit.is_link_by(self, link: Link, use: Use) -> Bool {
-  source = @terms.definitions.get(link.source) else return false
-  used = @terms.definitions.get(use.definition) else return false
-  source.meaning.start <= use.span.start < source.meaning.end
-    and link.words == use.span
-    and if used.form == :extension {
-      @referrals.principal.get(use.definition) == link.target
-    } else {
-      link.target == use.definition
-    }
-}
-
-// Whether another definition is an extension that gives way to this one.
-spec fn Audit.is_extended_by(self, id: DefinitionId, other: DefinitionId) -> Bool {
-  other != id
-    and @referrals.principal.get(other) == id
-    and @terms.definitions.get(other)?.form == :extension
 }
 
 fn Audit.links_by_uses(self, source: DefinitionId) -> List<Link> {
@@ -383,36 +309,6 @@ pub fn Audit.circles(self) -> List<List<Link>> {
   claim if @links() returns links { circles.are_circles(links, result) }
 
   circles.find(@links())
-}
-
-// Whether some use in these words is linked to a definition.
-spec fn Audit.is_used_in(self, span: Span, id: DefinitionId) -> Bool {
-  any use in @mentions.uses {
-    span.start <= use.span.start < span.end and use.definition == id
-  }
-}
-
-// Whether a definition points to another, or adds to one that has a wider scope.
-spec fn Audit.refers_to(self, id: DefinitionId, other: DefinitionId) -> Bool {
-  @referrals.targets.get(id) is some(targets) and targets.has(other)
-}
-
-// Whether a reader of one definition needs another: its words use that, it refers to that, or one
-// of the two gives way to the other.
-spec fn Audit.needs(self, id: DefinitionId, other: DefinitionId) -> Bool {
-  opaque
-  (@terms.definitions.get(id) is some(definition) and @is_used_in(definition.passage, other))
-    or @refers_to(id, other)
-    or @referrals.principal.get(id) == other
-    or @referrals.principal.get(other) == id
-}
-
-// Whether these words use a definition, or have another that refers to it.
-spec fn Audit.is_needed_in(self, span: Span, other: DefinitionId) -> Bool {
-  opaque
-  @is_used_in(span, other) or any id, definition in @terms.definitions {
-    span.start <= definition.term.start < span.end and @refers_to(id, other)
-  }
 }
 
 fn Audit.needed_by(self, id: DefinitionId) -> List<DefinitionId> {
