@@ -264,6 +264,7 @@ fn Comparison.expect_relied_on(self) {
       (model.meanings(line) + model.rivals(line)).map(each => each.spot) + model.targets(line),
     ),
   )
+  circular = @found.circles().flat_map(links => links.map(link => @spot_of(link.source)))
   for line in model.lines {
     place = clause.find(@found.contract, "{line.spot.0}:{line.spot.1}")
     is_before_clauses = line.address.size == 1
@@ -274,8 +275,36 @@ fn Comparison.expect_relied_on(self) {
     }
 
     starts = shown.flat_map(each => model.meanings(each).map(it => it.spot) + model.targets(each))
-    expect @found.relied_on(place.span).map(id => @spot_of(id)).sorted() == closure(next, starts)
+    needed = closure(next, starts)
+    expect @found.relied_on(place.span).map(id => @spot_of(id)).sorted() == needed
+
+    printed = clause.show(@found, place)
+    expect model.defining
+        .map(each => each.spot)
+        .filter(spot => printed.contains(", defined at {spot.0}:{spot.1}, "))
+      == needed
+    expect printed.contains("\nCIRCULAR\n") == needed.any(spot => circular.has(spot))
   }
+}
+
+// The audit has been compared with the model, and the report has to cite all of it and no more.
+fn Comparison.expect_report(self) {
+  found = @found
+  ids = found.referrals.dead_ends.map(each => each.definition)
+    + found.unused()
+    + found.duplicates().join([])
+  spans = found.mentions.undefined.map(each => each.span)
+    + found.circles().flat_map(links => links.map(link => link.words))
+    + ids.map(id => found.definition(id).term)
+
+  printed = report.findings(found)
+  cited = printed.text.lines().filter_map(row => {
+    (name, rest) = row.trim().cut(':')
+    if name.size == 1 { ("{name}", try (try rest).cut(':').0.to_int()) } else { none }
+  })
+
+  expect cited.sorted() == spans.map(span => @spot_at(span)).sorted()
+  expect (printed.finding_count == 0) == spans.is_empty()
 }
 
 fn expect_agreement(steps: [Step]) {
@@ -287,6 +316,7 @@ fn expect_agreement(steps: [Step]) {
   both.expect_dead_ends_and_duplicates()
   both.expect_circles()
   both.expect_relied_on()
+  both.expect_report()
 }
 
 test "the audit agrees with the model" (steps: Steps) { expect_agreement(steps) }
