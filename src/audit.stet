@@ -35,7 +35,6 @@ fn companions_of(principal: [DefinitionId]) -> List<List<DefinitionId>> {
 
   var companions = List.filled(principal.size, List<DefinitionId>())
   for at, leader in principal {
-    invariant companions.size == principal.size
     invariant every id, others in companions {
       every other: Int {
         others.has(other) == (0 <= other < at and other != id and principal[other] == id)
@@ -130,8 +129,6 @@ fn Audit.outside_uses(self) -> List<Use> {
     invariant every use in inside { @is_in_own_meaning(use) }
 
     for use in @uses_in(definition.meaning) {
-      invariant every each in inside { @is_in_own_meaning(each) }
-
       is_same_term = @referrals.principal[use.definition] == @referrals.principal[id]
       if @referrals.targets[use.definition].has(id) or (is_same_term and @describes(id, use)) {
         inside.add(use)
@@ -166,9 +163,6 @@ fn Audit.with_own_uses(self) -> List<DefinitionId> {
 
   uses = @outside_uses()
   is_used = used_directly(@terms.definitions, uses)
-  prove every use in uses {
-    @terms.definitions[use.definition].meaning.has(use.span.start) or is_used[use.definition]
-  }
 
   prove every use in uses { is_used[use.definition] or @is_in_own_meaning(use) }
   ids = List.filled_by(is_used.size, id => id)
@@ -265,10 +259,6 @@ fn Audit.links_by_uses(self, source: DefinitionId) -> List<Link> {
   uses = @uses_in(@definition(source).meaning)
   var links = List<Link>()
   for at, use in uses {
-    invariant every link in links {
-      link.source == source and any each in uses { @is_link_by(link, each) }
-    }
-
     invariant every done in uses[..at] {
       if @is_of_other_term(source, done) {
         any link in links { @is_link_by(link, done) }

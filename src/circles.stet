@@ -50,10 +50,6 @@ fn reversed(edges: [List<Int>]) -> List<List<Int>> {
 
   var back = List.filled(edges.size, List<Int>())
   for node, targets in edges {
-    invariant every source: Int, target: Int {
-      has_edge(back, target, source) == (source < node and has_edge(edges, source, target))
-    }
-
     for at, next in targets {
       invariant every source: Int, target: Int {
         has_edge(back, target, source)
@@ -179,7 +175,6 @@ fn within_group(links: [Link], group_of: Map<Int, Int>) -> List<Link> {
 
   var kept = List<Link>(), seen = Set<(DefinitionId, DefinitionId)>()
   for at, link in links {
-    invariant every each in kept { links.has(each) and is_inside(each, group_of) }
     invariant every pair in seen {
       any each in kept { each.source == pair.0 and each.target == pair.1 }
     }

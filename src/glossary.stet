@@ -49,10 +49,6 @@ fn entries_of(all: [Definition]) -> List<Entry> {
 
   var entries = List<Entry>()
   for id, definition in all {
-    invariant every entry: Entry {
-      entries.has(entry) == (is_entry(all, entry) and entry.definition < id)
-    }
-
     entries.push(Entry { definition: id })
     for at in 0..definition.variants.size {
       invariant every entry: Entry {
@@ -196,9 +192,7 @@ fn Glossary.is_term(self, text: [Token], found: Match) -> Bool {
 pub fn Glossary.entries_for(self, text: [Token], words: Span) -> List<Entry> {
   claim every entry in result { @mentions(entry, text, words.start, words.end) }
 
-  before = text[..words.end]
-  proof mentions_in_prefix(self, text, words.end)
-  (span, entries) = @longest(before, words.start) else return []
+  (span, entries) = @longest(text[..words.end], words.start) else return []
   if span == words { entries } else { [] }
 }
 
@@ -374,13 +368,6 @@ fn governing(all: [Definition], candidates: [Entry], at: Int, use: [Token]) -> E
   }
 
   around = candidates.filter(entry => all[entry.definition].meaning.has(at))
-  prove every other in candidates {
-    if not is_being_defined(all, candidates, all[other.definition], at) {
-      every outer in around {
-        not adds_or_points_to(all[other.definition], all[outer.definition])
-      }
-    }
-  }
 
   candidates
     .filter(entry => all[entry.definition].applies_at(at))

@@ -153,8 +153,6 @@ pub fn find(text: [Token], start: Int, terms: Glossary, known: Names) -> List<Ru
   loud = shouted(text, start)
   var runs = List<Run>(), at = start, cites_clause = false
   while at < text.size {
-    invariant every run in runs { are_looked_up(text, terms, run.pieces) }
-
     if terms.defining.get(at) is some(term) {
       at = term.end
       continue

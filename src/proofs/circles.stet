@@ -63,7 +63,7 @@ proof fn walks_reverse(edges: [List<Int>], back: [List<Int>]) {
   claim every first: Int, last: Int {
     if leads_to(back, first, last) { leads_to(edges, last, first) }
   } by {
-    walk_reverses(back, edges, first, last)
+    walk_reverses(back, edges, first, last)  // The same argument, with the two graphs swapped.
   }
 }
 
@@ -108,6 +108,8 @@ proof fn search_follows_walk(edges: [List<Int>], root: Int, found: [Int], walk: 
   size = walk.nodes.size
   if size == 1 { return }
   before = walk.nodes[size - 2]
+
+  // The root leads to `last`, and `before` leads back to the root through it.
   walk_leads(edges, walk, root, last)
   edge_leads(edges, before, last)
   walks_join(edges, before, last, root)
