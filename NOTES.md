@@ -82,8 +82,8 @@
 - If a term is defined twice for one scope, uses go to the first, and `show` prints both. Service
   and Services may be defined separately, and each is then taken as it's spelled.
 - "In this Agreement" inside a schedule makes a definition apply throughout.
-- "Schedule 1" on the line straight after a colon or a semicolon is an entry in a list, and starts no
-  schedule.
+- "Schedule 1" on the line straight after a colon or a semicolon is an entry in a list, and starts
+  no schedule.
 - An Annex, Appendix or Attachment that follows a Schedule in the same file is inside it.
 - After an unfinished sentence, a clause, item, schedule or definition still starts at the top of a
   page, unless it reads as the rest of that sentence: "set out in / Schedule 1", "thirty / (30)
