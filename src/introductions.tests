@@ -148,3 +148,10 @@ test "each parenthesis names its own terms and no others, whatever it comes afte
     )
   )
 }
+
+test "a statement takes no names from the words before it" {
+  expect introduced(`We keep papers marked "secret" (the "Papers"), and "Fee" means x`)
+    == "passing Papers; stated Fee"
+  expect introduced(`"Secret" means marked "private", and "Fee" means x`)
+    == "stated Secret; stated Fee"
+}
