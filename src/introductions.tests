@@ -155,3 +155,24 @@ test "a statement takes no names from the words before it" {
   expect introduced(`"Secret" means marked "private", and "Fee" means x`)
     == "stated Secret; stated Fee"
 }
+
+test "two halves of a sentence introduce just what they would alone" {
+  first = each(
+    `We host a site (the "Site")`,
+    `We keep papers marked "secret" ("Papers")`,
+    `We are here (each a "Party", and together the "Parties")`,
+    `"Secret" means marked "private"`,
+    `"Secret" means labelled "a", "b", and "c"`,
+    `"Secret" means stamped as "a" or "b"`,
+  )
+  second = each(
+    `"Fee" means x`,
+    `the "Fee" shall mean x`,
+    `"Fee" has the meaning in clause 2`,
+    `"Fee" or "Charge" means x`,
+    `"Fee", "Price", and "Charge" mean x`,
+    `"Statement of Work" ("SOW") means x`,
+  )
+  link = each(", and ", " and ", "; ", "\n")
+  expect introduced("{first}{link}{second}") == "{introduced(first)}; {introduced(second)}"
+}
