@@ -59,6 +59,8 @@ const alias_links = english.word_set(", / ( ) or and the a an together collectiv
 const naming_words =
   english.word_set("called hereinafter hereafter each together collectively individually jointly")
 
+const marking_words = english.word_set("marked labelled labeled stamped designated entitled headed")
+
 // Returns the form that the verb at `start` gives a definition, and where the verb ends.
 pub fn read_verb(tokens: [Token], start: Int) -> (Form, Int)? {
   var at = start
@@ -116,6 +118,7 @@ type Reader {
   starts_paragraph: Bool,
   parentheses: Map<Int, Span>,
   remark_ends: Map<Int, Int>,  // Where each remark ends, by its first quotation mark.
+  next_subject: Int? = none,   // A statement's first quotation, which no earlier one is linked to.
 }
 
 // Returns the parenthesis that opens at this position, if it gives other forms of a term.
@@ -154,7 +157,7 @@ fn Reader.read_quoted_terms(self, start: Int, are_apart: fn(Span) -> Bool) -> (L
   loop {
     var next = end
     while alias_links.has(key_at(@tokens, next)) { next = @aside_at(next)?.end else (next + 1) }
-    if @remark_ends.has(next) { return (terms, end) }
+    if @remark_ends.has(next) or @next_subject == next { return (terms, end) }
     (alias, alias_end) = read_quoted(@tokens, next) else return (terms, end)
     if are_apart(Span { start: end, end: next }) { return (terms, end) }
     terms.push(alias)
@@ -244,10 +247,14 @@ fn Reader.is_passing(self, term: Int, open: Span?) -> Bool {
   @is_named_at(term) and @tokens[term + 1].is_capitalized()
 }
 
+// Returns where the verb would be, if these quotations were its subject.
+fn Reader.verb_start(self, quoted: Span) -> Int {
+  @after_asides(if key_at(@tokens, quoted.end) == ")" { quoted.end + 1 } else { quoted.end })
+}
+
 // Reads quotations as the subject of a statement.
 fn Reader.read_stated(self, terms: List<Span>, quoted: Span, open: Span?) -> Introduction? {
-  after =
-    @after_asides(if key_at(@tokens, quoted.end) == ")" { quoted.end + 1 } else { quoted.end })
+  after = @verb_start(quoted)
   if read_defining_verb(@tokens, after) is some((form, end)) and (open is none or form == :stated) {
     return @statement(terms, form, Span { start: quoted.start, end })
   }
@@ -255,6 +262,34 @@ fn Reader.read_stated(self, terms: List<Span>, quoted: Span, open: Span?) -> Int
   if open is not none or @is_passing(quoted.start, open) { return none }
   (form, end) = try @read_statement(Span { start: quoted.start, end: after })
   @statement(terms, form, Span { start: quoted.start, end })
+}
+
+// Returns where a statement's names begin, if the linked quotations before them end another
+// thought, as in: marked "secret" (the "Papers"), and "Fee" means. `open` is the parenthesis around
+// the first.
+fn Reader.later_subject(self, terms: [Span], quoted: Span, open: Span?) -> Int? {
+  (form, _) = try read_verb(@tokens, @verb_start(quoted))
+  if not form.is_sure or (open is none and @is_subject(quoted.start)) { return none }
+
+  is_object = open is not none
+    or @tokens[@start..quoted.start].last_items(2).any(word => marking_words.has(word.key))
+  var subject: Int? = none, is_in_series = false
+  for index in 1..terms.size {
+    links = @tokens[terms[index - 1].end..terms[index].start].map(token => token.key[..])
+    has_comma = links.has(",")
+    has_and = links.has("and")
+    is_alias = links.any(link => link is "or" | "/" | "(")
+    ends_series = is_in_series and has_and
+    is_in_series = has_comma and not has_and and not is_alias
+    is_inside = open is some(brackets) and brackets.has(terms[index].start)
+    if is_alias or is_in_series or ends_series or is_inside { continue }
+
+    // A plain "and" may join two names, so it parts them only if nothing else does.
+    if has_comma or not has_and { return terms[index].start - 1 }
+    if is_object and subject is none { subject = terms[index].start - 1 }
+  }
+
+  subject
 }
 
 // Whether the quotation after these links is about something other than the parenthesis before
@@ -347,7 +382,7 @@ pub fn find(
   remarks: [Remark] = [],
   known_uses: Set<Int> = Set(),
 ) -> List<Introduction> {
-  reader = Reader {
+  var reader = Reader {
     tokens: tokens[..sentence.end],
     start: sentence.start,
     starts_paragraph,
@@ -369,9 +404,11 @@ pub fn find(
     } else if read_quoted(reader.tokens, at) is not none {
       if at >= tried_to {
         (terms, end) = reader.read_quoted_terms(at, _ => false)
-        tried_to = end
-        if not known_uses.has(terms[0].start) {
-          introduction = reader.read_stated(terms, Span { start: at, end }, open.last())
+        quoted = Span { start: at, end }
+        reader.next_subject = reader.later_subject(terms, quoted, open.last())
+        tried_to = reader.next_subject else end
+        if reader.next_subject is none and not known_uses.has(terms[0].start) {
+          introduction = reader.read_stated(terms, quoted, open.last())
         }
       }
 
