@@ -74,3 +74,13 @@ test "a definition may name other places, even wider ones" {
   ]) == "Schedule 1; the agreement"
   expect scopes_in([`1. In clause 9, "A" means x.`]) == ""
 }
+
+test "a definition for this clause and another applies in both" {
+  expect scopes_in(["1. In this clause and clause 2, \"A\" means x.\n2. It is."])
+    == "clause 1 + clause 2"
+}
+
+test "an exception isn't a limit" {
+  expect scopes_in(["1. Except for the purposes of clause 2, \"A\" means x.\n2. It is."])
+    == "the agreement"
+}
