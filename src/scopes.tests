@@ -84,3 +84,47 @@ test "an exception isn't a limit" {
   expect scopes_in(["1. Except for the purposes of clause 2, \"A\" means x.\n2. It is."])
     == "the agreement"
 }
+
+// How clause 1 may name a place, and the name that the place has.
+table Named | words: Str                 | place: Str {
+  this      | "this clause"              | "clause 1"
+  titled    | "Section 2 (Fees)"         | "clause 2"
+  range     | "clauses 3-4"              | "clause 3 to clause 4"
+  schedule  | "Schedule 1"               | "Schedule 1"
+  inner     | "paragraph 1 of Exhibit A" | "Exhibit A, clause 1"
+}
+
+// Returns the scopes of a clause 1 that has these words.
+fn scopes_of_clause(words: Str) -> Text {
+  scopes_in([
+    "1. {words}\n2. It is.\n3. It is.\n4. It is.",
+    "Schedule 1\nIt is.",
+    "Exhibit A\n1. It is.",
+  ])
+}
+
+test "a limit has every place that it names" {
+  (one, other) = (each(Named.all), each(Named.all))
+  if one == other { return }
+  link = each("and", "or", "and in")
+  expect scopes_of_clause("In {one.words} {link} {other.words}, \"A\" means x.")
+    == "{one.place} + {other.place}"
+
+  for last in Named.all.filter(named => named != one and named != other) {
+    expect scopes_of_clause("In {one.words}, {other.words}, {link} {last.words}:\n\"A\" means x.")
+      == "{one.place} + {other.place} + {last.place}"
+  }
+}
+
+test "a definition is never limited to a place that it leaves out" {
+  place = each(Named.all).words
+  words = each(
+    "Save for purposes of {place}, \"A\" means x.",
+    "In this Agreement (other than for the purposes of {place}), \"A\" means x.",
+    "Except as used in {place}, \"A\" means x.",
+    "\"A\" means x (except for purposes of {place}).",
+    "The following definitions do not apply to {place}:\n\"A\" means x.",
+    "In {place} and in the Agreement, \"A\" means x.",
+  )
+  expect scopes_of_clause(words) == "the agreement"
+}
