@@ -39,11 +39,12 @@ fn read_numbered(tokens: [Token], at: Int, noun: Noun) -> (Target, Int)? {
   (first, first_end) = try read_key(tokens, at + 1, noun)
   var ranges: List<Range> = [Range { first, last: first }], end = first_end
   loop {
-    link = key_at(tokens, end)
+    is_hyphenated = tokens.get(end)?.gap == :hyphen
+    link = if is_hyphenated { "-" } else { key_at(tokens, end) }
     is_range = is_plural and link is "to" | "through" | "-" | "–"
     if not is_range and link is not "and" | "or" and not (is_plural and link == ",") { break }
 
-    var next = end + 1
+    var next = if is_hyphenated { end } else { end + 1 }
     if link == "," and key_at(tokens, next) is "and" | "or" { next += 1 }
     if labels.noun_of(key_at(tokens, next)) == noun { next += 1 }
     (key, key_end) = read_key(tokens, next, noun) else break

@@ -1,25 +1,14 @@
 // Works out where each definition applies, from wording such as "In this clause".
 import ./contract { Contract }
 import ./definitions { Definition }
+import ./limits { Limit }
 import ./outline { PartId }
-import ./references { Place, Reference }
+import ./references { Place }
 import ./sentences { Sentence }
 import ./tokens { Span }
 
 // Wording that sets the scope of the definitions after it, up to `end`.
 data LeadIn { scope: List<Place>, home: PartId, end: Int }
-
-// Reads the reference after the "purposes of" or the "in" at this position.
-fn reference_after(contract: Contract, at: Int, end: Int) -> Reference? {
-  is_purpose = contract.key(at) == "of" and contract.key(at - 1) is "purpose" | "purposes"
-  is_applied = contract.key(at) == "to" and contract.key(at - 1) is "apply" | "applies" | "only"
-  if not is_purpose and not is_applied and contract.key(at) is not "in" | "within" | "throughout" {
-    return none
-  }
-
-  reference = try references.read(contract.tokens[..end], at + 1)
-  if reference.is_to_other_document() { none } else { reference }
-}
 
 // Whether the word at this position begins a limit, unlike the "in" of "the sums set out in".
 fn begins_limit(contract: Contract, at: Int, start: Int) -> Bool {
@@ -32,34 +21,34 @@ fn begins_limit(contract: Contract, at: Int, start: Int) -> Bool {
 }
 
 // Returns the last limit in these words.
-fn limit_in(contract: Contract, words: Span) -> Reference? {
-  for at in reverse words.start..words.end {
-    if begins_limit(contract, at, words.start)
-        and reference_after(contract, at, words.end) is some(limit) {
-      return limit
+fn limit_in(contract: Contract, words: Span) -> Limit? {
+  var last: Limit? = none
+  for at in words.start..words.end {
+    if at >= (last?.span.end else at)
+        and begins_limit(contract, at, words.start)
+        and limits.read_after(contract.tokens[..words.end], at) is some(limit) {
+      last = limit
     }
   }
 
-  none
+  last
 }
 
 // Returns the limit that these words open with, if they do.
-fn opening_limit(contract: Contract, words: Span) -> Reference? {
+fn opening_limit(contract: Contract, words: Span) -> Limit? {
   var at = words.start
-  while at < words.end
-      and contract.key(at) is "," | "solely" | "only" | "as" | "when" | "used" | "for" | "the"
-        | "purpose" | "purposes" {
+  while at < words.end and (contract.key(at) == "," or limits.lead_words.has(contract.key(at))) {
     at += 1
   }
 
-  reference_after(contract, at, words.end)
+  limits.read_after(contract.tokens[..words.end], at)
 }
 
 // Returns a limit that comes after the meaning, as in "for the purposes of this clause only" and
 // "This definition applies in Schedule 2".
-fn closing_limit(contract: Contract, words: Span) -> Reference? {
+fn closing_limit(contract: Contract, words: Span) -> Limit? {
   for at in words.start..words.end {
-    limit = reference_after(contract, at, words.end) else continue
+    limit = limits.read_after(contract.tokens[..words.end], at) else continue
     before = contract.tokens[words.start..at].last_items(4)
     is_purpose = contract.key(at) == "of"
     is_own_part = contract.key(at + 1) == "this"
@@ -77,7 +66,7 @@ fn closing_limit(contract: Contract, words: Span) -> Reference? {
 }
 
 // Returns the limit that a definition's own words set.
-fn own_limit(contract: Contract, definition: Definition) -> Reference? {
+fn own_limit(contract: Contract, definition: Definition) -> Limit? {
   passage = definition.passage
   if definition.form.is_passing { return limit_in(contract, definition.head) }
 

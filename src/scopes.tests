@@ -110,8 +110,11 @@ test "a limit has every place that it names" {
   expect scopes_of_clause("In {one.words} {link} {other.words}, \"A\" means x.")
     == "{one.place} + {other.place}"
 
+  // "Schedule 1, Section 2" would be one place.
+  comma = if one == :schedule { ", in" } else { "," }
   for last in Named.all.filter(named => named != one and named != other) {
-    expect scopes_of_clause("In {one.words}, {other.words}, {link} {last.words}:\n\"A\" means x.")
+    series = "{one.words}{comma} {other.words}, {link} {last.words}"
+    expect scopes_of_clause("In {series}:\n\"A\" means x.")
       == "{one.place} + {other.place} + {last.place}"
   }
 }
