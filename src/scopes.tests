@@ -131,3 +131,10 @@ test "a definition is never limited to a place that it leaves out" {
   )
   expect scopes_of_clause(words) == "the agreement"
 }
+
+test "a limit in the middle of a sentence is for the definition after it" {
+  expect scopes_in([`1. "A" means x, and in this clause, "B" means y.`])
+    == "the agreement; clause 1"
+  expect scopes_in([`1. "A" means x, where, for purposes of this definition, "B" means y.`])
+    == "the agreement; its own paragraph"
+}
