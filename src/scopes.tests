@@ -138,3 +138,23 @@ test "a limit in the middle of a sentence is for the definition after it" {
   expect scopes_in([`1. "A" means x, where, for purposes of this definition, "B" means y.`])
     == "the agreement; its own paragraph"
 }
+
+test "each half of a sentence has the scopes that it would have alone" {
+  first = each(
+    `We pay the sums in clause 2 (the "A")`,
+    `"A" means the sums in clause 2 and in clause 3`,
+    `"A" means x, for the purposes of clause 4 only`,
+    `"A" has the meaning in Schedule 1`,
+  )
+  second = each(
+    `"B" means y`,
+    `in this clause "B" means y`,
+    `for the purposes of clause 2 and Schedule 1, the term "B" means y`,
+    `as used in this Section only, Late Fee means y`,
+    "in this clause:\n(a) \"B\" means y",
+    "for purposes of this clause:\n(a) \"B\" means y",
+  )
+  link = each(", and", " and", ";", ", but", ", where", ", where,")
+  expect scopes_of_clause("{first}{link} {second}.")
+    == "{scopes_of_clause("{first}.")}; {scopes_of_clause("{second}.")}"
+}
