@@ -1,7 +1,7 @@
 // The contract's definitions, and the words that each one covers.
 import ./contract { Contract }
 import ./introductions { Form, Introduction }
-
+import ./limits
 import ./references { Place }
 import ./referrals
 import ./remarks { Remark }
@@ -141,6 +141,12 @@ fn Reading.read_sentence(
   }
 }
 
+// Returns where a statement's own words begin, with any limit straight before them.
+fn statement_start(contract: Contract, sentence: Sentence, head: Span) -> Int {
+  end = introductions.subject_start(contract.tokens, sentence.span.start, head.start)
+  limits.at_end_of(contract.tokens, Span { ..sentence.span, end })?.1 else end
+}
+
 fn find_introductions(contract: Contract, known_uses: Set<Int>) -> (List<Found>, List<Addition>) {
   var reading = Reading {}
   for index, sentence in contract.sentences {
@@ -152,7 +158,11 @@ fn find_introductions(contract: Contract, known_uses: Set<Int>) -> (List<Found>,
       var start = min(free, head.start)
       if free > sentence.span.start {
         after_semicolon = after_last(contract, Span { start, end: head.start }, key => key == ";")
-        start = after_semicolon else (if introduction.form.is_passing { start } else { head.start })
+        if not introduction.form.is_passing {
+          start = max(start, statement_start(contract, sentence, head))
+        }
+
+        start = after_semicolon else start
       }
 
       while start < head.start and contract.key(start) is "," | "and" | "or" { start += 1 }

@@ -111,6 +111,17 @@ fn capitals_end(tokens: [Token], start: Int) -> Int {
   end
 }
 
+// Steps back from a term over words such as "the term", but no further than `start`.
+pub fn subject_start(tokens: [Token], start: Int, term: Int) -> Int {
+  var at = term
+  if at > start
+      and tokens[at - 1].key is "term" | "terms" | "word" | "words" | "expression" | "phrase" {
+    at -= 1
+  }
+
+  if at > start and english.articles.has(tokens[at - 1].key) { at - 1 } else { at }
+}
+
 // `tokens` ends where the sentence does.
 type Reader {
   tokens: [Token],
@@ -172,13 +183,7 @@ fn Reader.plain_quotations_end(self, start: Int) -> Int {
 
 // Whether a term at this position would be the subject of a statement.
 fn Reader.is_subject(self, term: Int) -> Bool {
-  var at = term
-  if at > @start
-      and @tokens[at - 1].key is "term" | "terms" | "word" | "words" | "expression" | "phrase" {
-    at -= 1
-  }
-
-  if at > @start and english.articles.has(@tokens[at - 1].key) { at -= 1 }
+  at = subject_start(@tokens, @start, term)
   at == @start or @tokens[at - 1].key is "," | ":" | ";" | "|"
 }
 

@@ -59,3 +59,35 @@ pub fn Limit.resolve(self, contract: Contract, paragraph: Span) -> List<Place> {
   whole = references.place_of(contract, outline.whole_contract)
   if places.has(whole) { [whole] } else { places }
 }
+
+// Whether the word at `at` begins a sentence or one of its clauses.
+pub fn opens_clause(tokens: [Token], sentence_start: Int, at: Int) -> Bool {
+  link = if key_at(tokens, at - 1) == "," { at - 2 } else { at - 1 }
+  if link < sentence_start { return true }
+
+  // In "the sums in clause 1 and in clause 2", the "and" only joins two references.
+  is_reference = key_at(tokens, at) == "in" and key_at(tokens, at + 1) != "this"
+  match tokens[link].key {
+    ";" | ":" | "(" | "but" | "where" => true
+    "and" => not is_reference or key_at(tokens, link - 1) is "," | ";"
+    else => false
+  }
+}
+
+// No limit is this long, so a search for one needn't go through a whole sentence.
+const max_limit_tokens = 60
+
+// Returns the limit that opens a clause and ends these words, and the position of its first word.
+pub fn at_end_of(tokens: [Token], words: Span) -> (Limit, Int)? {
+  for at in max(words.start, words.end - max_limit_tokens)..words.end {
+    limit = read_after(tokens[..words.end], at) else continue
+    var start = at
+    while start > words.start and lead_words.has(tokens[start - 1].key) { start -= 1 }
+    if opens_clause(tokens, words.start, start)
+        and tokens[limit.span.end..words.end].all(token => token.key is "," | ":" | "only") {
+      return (limit, start)
+    }
+  }
+
+  none
+}

@@ -1,6 +1,7 @@
 // Works out where each definition applies, from wording such as "In this clause".
 import ./contract { Contract }
 import ./definitions { Definition }
+import ./introductions
 import ./limits { Limit }
 import ./outline { PartId }
 import ./references { Place }
@@ -22,6 +23,8 @@ fn begins_limit(contract: Contract, at: Int, start: Int) -> Bool {
 
 // Returns the last limit in these words.
 fn limit_in(contract: Contract, words: Span) -> Limit? {
+  if limits.at_end_of(contract.tokens, words) is some((limit, _)) { return limit }
+
   var last: Limit? = none
   for at in words.start..words.end {
     if at >= (last?.span.end else at)
@@ -49,6 +52,8 @@ fn opening_limit(contract: Contract, words: Span) -> Limit? {
 fn closing_limit(contract: Contract, words: Span) -> Limit? {
   for at in words.start..words.end {
     limit = limits.read_after(contract.tokens[..words.end], at) else continue
+    if contract.key(limit.span.end) == ":" { continue }  // This is for what it announces.
+
     before = contract.tokens[words.start..at].last_items(4)
     is_purpose = contract.key(at) == "of"
     is_own_part = contract.key(at + 1) == "this"
@@ -103,7 +108,8 @@ fn announces(contract: Contract, words: Span) -> Bool {
 // definitions lasts through its clause, and one that's part of a definition through its paragraph.
 fn read_lead_in(contract: Contract, sentence: Sentence, end: Int) -> LeadIn? {
   words = Span { start: sentence.span.start, end }
-  limit = try limit_in(contract, words)
+  subject = introductions.subject_start(contract.tokens, words.start, end)
+  limit = try limit_in(contract, Span { ..words, end: subject })
   scope = limit.resolve(contract, sentence.paragraph)
   home = home_at(contract, words.start)
   is_in_definition = end < sentence.span.end
@@ -171,6 +177,14 @@ pub fn assign(contract: Contract, edit all: List<Definition>) {
 
     for edit definition in all[first..next] {
       definition.scope = scope_of(contract, definition, sentence, lead_ins.last())
+    }
+
+    // A statement may go on to announce others, as in: "Fee" means x, and in this clause:
+    if not statements.is_empty()
+        and contract.key(sentence.span.end - 1) == ":"
+        and limits.at_end_of(contract.tokens, sentence.span) is not none
+        and read_lead_in(contract, sentence, sentence.span.end) is some(lead_in) {
+      lead_ins.push(lead_in)
     }
   }
 }
