@@ -173,3 +173,14 @@ test "a description hides no real circle" {
   expect circles_in(`"Work" means one of these Works. "Works" means each Work.`)
     == "Work:1>Works:1 Works:1>Work:1"
 }
+
+test "a definition inside another hides no circle" {
+  text = """
+    1.1 "Charges" means:
+    (a) the Rent, where "Rent" means money; and
+    (b) the Tax.
+    1.2 "Tax" means part of the Charges.
+    """
+
+  expect circles_in(text) == "Charges:1>Tax:4 Tax:4>Charges:1"
+}
