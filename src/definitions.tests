@@ -1,3 +1,4 @@
+import ./glossary { Glossary }
 import ./helpers { contract_of }
 
 fn extents(text: Str, pick: fn(Definition) -> Span) -> List<Text> {
@@ -38,4 +39,39 @@ test "a parenthesis may sum up a list" {
   expect meanings("1.1 It shall do:\n(a) x; and\n(b) y (together, the \"Work\").")
     == ["do: (a) x; and (b) y"]
   expect meanings("1.1 It shall do:\n(a) x; and\n(b) y (the \"Work\").") == ["y"]
+}
+
+test "a definition inside another takes none of its words" {
+  meaning = each(
+    ":\n(a) one_; and\n(b) two.",
+    ":\n(a) one; or\n(b) two_.",
+    ":\n(a) one:\n(i) two_;\n(ii) three; and\n(b) four.",
+    ":\n1.1.1 one_;\n1.1.2 two.",
+    ":\n- one_\n- two.",
+  )
+  inner = each(
+    `, where "B" means y`,
+    `, where, in this definition, the term "B" means y`,
+    ` ("B" means y) at once`,
+    ` (and for this purpose, Late Fee means y) at once`,
+  )
+  whole = meaning.replace("_", inner)
+  found = meanings("1.1 \"A\" means{whole}\n1.2 \"C\" means z.")
+  expect found.size == 3 and found[0] == whole.replace("\n", " ") and found[2] == "z."
+  expect found[1] is "y" | "y." | "y;" | "y; and"
+}
+
+test "a definition in a parenthesis keeps its meaning and its limit there" {
+  text = `1. "A" means x ("B" means y, for purposes of this clause only) and z.`
+  expect meanings(text) == [
+    `x ("B" means y, for purposes of this clause only) and z.`,
+    "y, for purposes of this clause only",
+  ]
+  expect Glossary(contract_of([text])).definitions.map(each => "{each.scope[0].name}")
+    == ["the agreement", "clause 1"]
+}
+
+test "a definition after a list isn't inside it" {
+  next = each("\nLate Fee means", "\n\"B\" means", " \"B\" means")
+  expect meanings("\"A\" means:\n(a) x;\n(b) y;{next}:\n(a) z.") == [": (a) x; (b) y;", ": (a) z."]
 }
