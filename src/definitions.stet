@@ -227,6 +227,43 @@ fn meaning_end(contract: Contract, found: Found, limit: Int) -> Int {
   statement_end(contract, found.sentence, limit, next => is_about_previous(contract, next))
 }
 
+// Returns the word or the mark before a statement's own words, and where those begin.
+fn link_before(contract: Contract, found: Found) -> (Str, Int) {
+  from contract
+
+  start = statement_start(contract, contract.sentences[found.sentence], found.introduction.head)
+  (contract.key(if contract.key(start - 1) == "," { start - 2 } else { start - 1 }), start)
+}
+
+// Whether a statement only interrupts an earlier one, in a parenthesis or part way through an entry
+// of its list.
+fn interrupts(contract: Contract, inner: Found, outer: Found) -> Bool {
+  outer_start = outer.introduction.head.start
+  if inner.introduction.within is some(brackets) { return not brackets.has(outer_start) }
+
+  sentence = contract.sentences[inner.sentence]
+  if not is_in_list_of(contract, contract.sentences[outer.sentence], sentence) { return false }
+
+  (link, start) = link_before(contract, inner)
+  end = sentence.paragraph.end
+  has_next_entry = contract.key(end - 1) is ";" | "," | "and" | "or"
+    and contract.part(contract.part_at(end)).span.start == end
+  start > sentence.paragraph.start
+    and (link == "where" or (link is "." | ";" | "and" | "but" and has_next_entry))
+}
+
+// Returns where a statement has to end. `later` has the statements after it, from the last back.
+fn statement_limit(contract: Contract, found: Found, later: [Found]) -> Int {
+  end = found.introduction.within.map(brackets => brackets.end - 1)
+    else contract.file_at(found.start).span.end
+  next = later.last_where(each => each.start >= end or not interrupts(contract, each, found))
+    else return end
+
+  // The words before a link aren't the next statement's, though they're in its sentence.
+  (link, start) = link_before(contract, next)
+  min(end, if link is "where" | ";" | "and" | "but" { start } else { next.start })
+}
+
 // Returns the meaning and the passage of a definition such as: "Fees" means.
 fn stated_extent(contract: Contract, found: Found, limit: Int) -> (Span, Span) {
   head = found.introduction.head
@@ -318,7 +355,7 @@ fn add_variants(contract: Contract, edit all: List<Definition>, addition: Additi
 // `known_uses` has the first word of each quotation that has already turned out to be one.
 pub fn find(contract: Contract, known_uses: Set<Int> = Set()) -> List<Definition> {
   (introduced, additions) = find_introductions(contract, known_uses)
-  var all = List<Definition>(), limit = contract.tokens.size
+  var all = List<Definition>(), later = List<Found>()
   for found in reverse introduced {
     form = found.introduction.form
     head = found.introduction.head
@@ -326,10 +363,10 @@ pub fn find(contract: Contract, known_uses: Set<Int> = Set()) -> List<Definition
     (meaning, passage) = if form.is_passing {
       passing_extent(contract, found)
     } else {
-      stated_extent(contract, found, min(limit, contract.file_at(found.start).span.end))
+      stated_extent(contract, found, statement_limit(contract, found, later))
     }
 
-    if not form.is_passing { limit = found.start }
+    if not form.is_passing { later.push(found) }
 
     points_at = if form == :pointer {
       referrals.parts_named(contract, meaning, passage)

@@ -22,7 +22,13 @@ pub fn Form.is_partial(self) -> Bool { self is :pointer | :extension }
 
 // `head` is the terms with their verb, or the parenthesis that they're in. `asides` are the
 // parentheses before the verb that give other forms.
-pub data Introduction { terms: List<Span>, form: Form, head: Span, asides: List<Span> = [] }
+pub data Introduction {
+  terms: List<Span>,
+  form: Form,
+  head: Span,
+  asides: List<Span> = [],
+  within: Span? = none,  // The parenthesis that a whole statement is in.
+}
 
 const verb_phrases: List<(Text, Form)> = [
   ("means", :stated),
@@ -423,7 +429,11 @@ pub fn find(
     }
 
     at = next
-    new = introduction else continue
+    var new = introduction else continue
+    if not new.form.is_passing and open.last() is some(brackets) and brackets.has(new.head.end) {
+      new.within = brackets
+    }
+
     if edit found.last() is some(last) and last.head == new.head {
       last.terms.extend(new.terms)
     } else {

@@ -77,8 +77,8 @@ fn is_lead_in(tokens: [Token], start: Int, end: Int) -> Bool {
   english.common_words.has(tokens[first].key) or tokens[end - 1].key == ","
 }
 
-// Whether a statement that defines a term begins at the top of a page.
-fn has_statement_at(tokens: [Token], top: Int) -> Bool {
+// Whether a statement that defines a term begins at the top of a page, or at the start of a line.
+pub fn has_statement_at(tokens: [Token], top: Int) -> Bool {
   first = tokens[top]
   if not first.is_capitalized() and first.kind != :open_quote { return false }
 

@@ -303,6 +303,14 @@ fn Reader.looks_new(self, line: Span) -> Bool {
     return true
   }
 
+  // After a list, a definition needs no quotation marks to be outside the last item.
+  if is_after_end
+      and @paragraphs.last()?.label?.unit == :item
+      and not english.common_words.has(first.key)
+      and page_tops.has_statement_at(@tokens, line.start) {
+    return true
+  }
+
   // Each field of a form, such as "Name: Jo Bloggs", is on a line of its own.
   follows_field = key_at(@tokens, @paragraphs[@paragraphs.size - 1].start + 1) == ":"
   if key_at(@tokens, line.start + 1) == ":"

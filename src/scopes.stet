@@ -48,10 +48,12 @@ fn opening_limit(contract: Contract, words: Span) -> Limit? {
 }
 
 // Returns a limit that comes after the meaning, as in "for the purposes of this clause only" and
-// "This definition applies in Schedule 2".
-fn closing_limit(contract: Contract, words: Span) -> Limit? {
+// "This definition applies in Schedule 2". One in any of the `inner` passages is for that
+// statement.
+fn closing_limit(contract: Contract, words: Span, inner: [Span]) -> Limit? {
   for at in words.start..words.end {
     limit = limits.read_after(contract.tokens[..words.end], at) else continue
+    if inner.any(passage => passage.has(at)) { continue }
     if contract.key(limit.span.end) == ":" { continue }  // This is for what it announces.
 
     before = contract.tokens[words.start..at].last_items(4)
@@ -70,8 +72,15 @@ fn closing_limit(contract: Contract, words: Span) -> Limit? {
   none
 }
 
+// Returns the passages of the statements that are inside a definition's own.
+fn inner_passages(definition: Definition, later: [Definition]) -> List<Span> {
+  later[..later.partition_point(each => each.term.start < definition.passage.end)].filter_map(
+    each => if each.form.is_passing or each.head == definition.head { none } else { each.passage }
+  )
+}
+
 // Returns the limit that a definition's own words set.
-fn own_limit(contract: Contract, definition: Definition) -> Limit? {
+fn own_limit(contract: Contract, definition: Definition, inner: [Span]) -> Limit? {
   passage = definition.passage
   if definition.form.is_passing { return limit_in(contract, definition.head) }
 
@@ -92,7 +101,7 @@ fn own_limit(contract: Contract, definition: Definition) -> Limit? {
   }
 
   limit_in(contract, Span { start: passage.start, end: definition.head.end })
-    else closing_limit(contract, after_head)
+    else closing_limit(contract, after_head, inner)
 }
 
 fn home_at(contract: Contract, at: Int) -> PartId { contract.outline.home(contract.part_at(at)) }
@@ -138,10 +147,11 @@ fn read_lead_in(contract: Contract, sentence: Sentence, end: Int) -> LeadIn? {
 fn scope_of(
   contract: Contract,
   definition: Definition,
+  inner: [Span],
   sentence: Sentence,
   lead_in: LeadIn?,
 ) -> List<Place> {
-  if own_limit(contract, definition) is some(limit) {
+  if own_limit(contract, definition, inner) is some(limit) {
     return limit.resolve(contract, sentence.paragraph)
   }
 
@@ -175,8 +185,9 @@ pub fn assign(contract: Contract, edit all: List<Definition>) {
       lead_ins.push(lead_in)
     }
 
-    for edit definition in all[first..next] {
-      definition.scope = scope_of(contract, definition, sentence, lead_ins.last())
+    for id in first..next {
+      inner = inner_passages(all[id], all[id + 1..])
+      all[id].scope = scope_of(contract, all[id], inner, sentence, lead_ins.last())
     }
 
     // A statement may go on to announce others, as in: "Fee" means x, and in this clause:
