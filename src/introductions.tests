@@ -176,3 +176,11 @@ test "two halves of a sentence introduce just what they would alone" {
   link = each(", and ", " and ", "; ", "\n")
   expect introduced("{first}{link}{second}") == "{introduced(first)}; {introduced(second)}"
 }
+
+test "a statement needs no comma after its limit" {
+  expect introduced(`In this clause "Loss" includes costs`) == "extension Loss"
+}
+
+test "a numbered term needs no quotation marks" {
+  expect introduced("Priority 1 Incident means a fault") == "stated Priority 1 Incident"
+}
