@@ -184,3 +184,31 @@ test "a statement needs no comma after its limit" {
 test "a numbered term needs no quotation marks" {
   expect introduced("Priority 1 Incident means a fault") == "stated Priority 1 Incident"
 }
+
+test "every wording of a statement defines every kind of term, wherever its clause begins" {
+  opening = each(
+    "",
+    "In this Schedule ",
+    "For the purposes of clause 5 the term ",
+    "It is agreed that: (a) ",
+    "We pay; and (b) ",
+    "We pay, and ",
+    "We pay, but in this clause ",
+  )
+  (wording, form) = each(
+    (`"_" means`, "stated"),
+    (`"_", for a year, means`, "stated"),
+    (`"_" has the following meaning:`, "stated"),
+    (`"_" includes`, "extension"),
+    (`"_" is`, "loose"),
+    ("_ means", "stated"),
+    ("_ has the meaning in", "pointer"),
+  )
+  for term in ["Fee", "Change of Control", "Sub-processor", "Priority 1 Incident", "Tier 2"] {
+    expect introduced("{opening}{wording.replace("_", term)} x") == "{form} {term}"
+  }
+}
+
+test "a reference isn't the subject of a statement" {
+  expect introduced(each("Schedule 2 means x", `We see clause 5(a) "Fees" is x`)) == ""
+}
