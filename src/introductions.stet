@@ -1,6 +1,7 @@
 // Finds the wording by which a sentence introduces a term.
 import ./english
 import ./labels
+import ./limits
 import ./references
 import ./remarks { Remark }
 import ./tokens { Span, Token, key_at }
@@ -38,6 +39,8 @@ const verb_phrases: List<(Text, Form)> = [
   ("be defined as", :stated),
   ("refers to", :stated),
   ("refer to", :stated),
+  ("has the following meaning", :stated),
+  ("have the following meaning", :stated),
   ("has the meaning", :pointer),
   ("have the meaning", :pointer),
   ("has the meanings", :pointer),
@@ -102,10 +105,11 @@ pub fn read_quoted(tokens: [Token], at: Int) -> (Span, Int)? {
 }
 
 // Returns where a run of capitalized words ends. It may have links inside, as in Change of Control.
-fn capitals_end(tokens: [Token], start: Int) -> Int {
+fn capitals_end(tokens: [Token], start: Int, takes_numbers: Bool = false) -> Int {
   var end = start
   for at in start..tokens.size {
-    if tokens[at].is_capitalized() or (at > start and tokens[at].gap == :hyphen) {
+    is_number = takes_numbers and at == end and tokens[at].shape == :number
+    if tokens[at].is_capitalized() or is_number or (at > start and tokens[at].gap == :hyphen) {
       end = at + 1
     } else if at != end
         or at == start
@@ -189,7 +193,11 @@ fn Reader.plain_quotations_end(self, start: Int) -> Int {
 
 // Whether a term at this position would be the subject of a statement.
 fn Reader.is_subject(self, term: Int) -> Bool {
-  at = subject_start(@tokens, @start, term)
+  var at = subject_start(@tokens, @start, term)
+  if limits.at_end_of(@tokens, Span { start: @start, end: at }) is not none { return true }
+
+  if at - 3 >= @start and labels.read_item(@tokens, at - 3)?.end == at { at -= 3 }
+  if at > @start and @tokens[at - 1].key == "and" { at -= 1 }
   at == @start or @tokens[at - 1].key is "," | ":" | ";" | "|"
 }
 
@@ -209,7 +217,11 @@ fn Reader.read_statement(self, quoted: Span) -> (Form, Int)? {
     if not is_noun and read_defining_verb(@tokens, at) is some(verb) { return verb }
   }
 
-  if read_verb(@tokens, quoted.end) is some(verb) { return verb }
+  // After "and", doubtful wording is more likely a remark about a word than a definition of it.
+  verb = read_verb(@tokens, quoted.end)
+  before = @tokens[@start..subject_start(@tokens, @start, quoted.start)]
+  if before.last()?.key == "and" and not (verb is some((form, _)) and form.is_sure) { return none }
+  if verb is not none { return verb }
 
   // A list or a table of definitions may have no verbs.
   is_entry = quoted.start == @start or @tokens[quoted.start - 1].key != ","
@@ -335,9 +347,15 @@ fn Reader.read_unquoted_statement(self, at: Int) -> Introduction? {
     return none
   }
 
-  term = Span { start: at, end: capitals_end(@tokens, at) }
+  term = Span { start: at, end: capitals_end(@tokens, at, takes_numbers: true) }
+  if references.read(@tokens, at)?.span == term { return none }
+
   (form, end) = try read_defining_verb(@tokens, @after_asides(term.end))
-  is_plain = @tokens[end - 1].key is "means" | "mean" | "meaning" and key_at(@tokens, end) != "that"
+
+  // "Capitalized Terms have the following meaning" only announces definitions.
+  is_plain = @tokens[end - 1].key is "means" | "mean" | "meaning"
+    and @tokens[end - 2].key != "following"
+    and key_at(@tokens, end) != "that"
   if is_plain { @statement([term], form, Span { start: at, end }) } else { none }
 }
 

@@ -204,8 +204,12 @@ test "every wording of a statement defines every kind of term, wherever its clau
     ("_ means", "stated"),
     ("_ has the meaning in", "pointer"),
   )
+
+  // remarks.tests has the reason: `, and "Held" shall be construed accordingly` defines nothing.
+  is_remark = form == "loose" and opening.ends_with("and ")
   for term in ["Fee", "Change of Control", "Sub-processor", "Priority 1 Incident", "Tier 2"] {
-    expect introduced("{opening}{wording.replace("_", term)} x") == "{form} {term}"
+    expect introduced("{opening}{wording.replace("_", term)} x")
+      == if is_remark { "" } else { "{form} {term}" }
   }
 }
 
