@@ -95,3 +95,7 @@ test "a reference or a law with another number is still a name" {
     `"Section 75" means x. "Bribery Act 2010" means x. See Section 3 and the Bribery Act 1906.`
   ) == ""
 }
+
+test "a term may be quoted with its article" {
+  expect mentioned(`It is a firm ("the Buyer"). Each Buyer pays.`) == "Buyer"
+}
