@@ -99,3 +99,17 @@ test "a reference or a law with another number is still a name" {
 test "a term may be quoted with its article" {
   expect mentioned(`It is a firm ("the Buyer"). Each Buyer pays.`) == "Buyer"
 }
+
+test "it makes no difference which side of the quotation mark an article is on" {
+  wording = each(`_ means x.`, `It is a firm (_).`, `It is known as _.`, `_ (or "Firm") is a firm.`)
+  article = each("the", "The", "this", "a", "an")
+  term = each("Agent", "Event of Default")
+  uses = " We see each {term}, the {term} and that {term}'s end."
+  inside = mentioned(wording.replace("_", "\"{article} {term}\"") + uses)
+  expect inside == "{term}, {term}, {term}'s"
+}
+
+test "a letter that begins a term is no article" {
+  expect mentioned(`"A Shares" means x. We sell the A Shares, and no Shares.`)
+    == "A Shares, Shares?0"
+}
