@@ -259,11 +259,11 @@ fn Glossary.renamed_uses(self, contract: Contract) -> Set<Int> {
   var starts = Set<Int>()
   for id, definition in @definitions {
     if definition.form == :loose
-        and definition.term.start == definition.head.start + 1
+        and @definitions.get(id - 1)?.head != definition.head
         and contract.key(definition.term.end + 1) == "("
         and @definitions.get(id + 1)?.head == definition.head
         and @is_mere_use(contract.tokens, id) {
-      starts.add(definition.term.start)
+      starts.add(definition.head.start + 1)
     }
   }
 

@@ -267,7 +267,8 @@ fn Reader.is_naming(self, open: Int, term: Int) -> Bool {
 // Whether a quotation names what comes before it. `open` is the parenthesis that it's in, if any.
 fn Reader.is_passing(self, term: Int, open: Span?) -> Bool {
   if open is some(brackets) { return @is_naming(brackets.start, term) }
-  @is_named_at(term) and @tokens[term + 1].is_capitalized()
+  (words, _) = read_quoted(@tokens, term) else panic("a quotation starts here")
+  @is_named_at(term) and @tokens[without_article(@tokens, words).start].is_capitalized()
 }
 
 // Returns where the verb would be, if these quotations were its subject.
@@ -389,6 +390,16 @@ fn Reader.read_unquoted_parenthesis(self, brackets: Span) -> Introduction? {
   }
 }
 
+// In ("the Buyer") the term is Buyer. But the capital A of "A Shares" is a letter.
+fn without_article(tokens: [Token], quoted: Span) -> Span {
+  first = tokens[quoted.start]
+  has_article = english.articles.has(first.key)
+    and (first.key != "a" or first.is_lower_word())
+    and quoted.size() > 1
+    and tokens[quoted.start + 1].is_capitalized()
+  if has_article { Span { ..quoted, start: quoted.start + 1 } } else { quoted }
+}
+
 // Returns the parentheses that are closed, by where they open.
 fn parentheses(tokens: [Token], start: Int) -> Map<Int, Span> {
   var found = Map<Int, Span>(), open = List<Int>()
@@ -448,6 +459,7 @@ pub fn find(
 
     at = next
     var new = introduction else continue
+    new.terms = new.terms.map(term => without_article(tokens, term))
     if not new.form.is_passing and open.last() is some(brackets) and brackets.has(new.head.end) {
       new.within = brackets
     }
