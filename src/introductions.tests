@@ -216,3 +216,7 @@ test "every wording of a statement defines every kind of term, wherever its clau
 test "a reference isn't the subject of a statement" {
   expect introduced(each("Schedule 2 means x", `We see clause 5(a) "Fees" is x`)) == ""
 }
+
+test "a parenthesis in a disclaimer defines nothing" {
+  expect introduced("WE ARE NOT LIABLE IN TORT (INCLUDING NEGLIGENCE), OR AT ALL") == ""
+}

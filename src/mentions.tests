@@ -113,3 +113,7 @@ test "a letter that begins a term is no article" {
   expect mentioned(`"A Shares" means x. We sell the A Shares, and no Shares.`)
     == "A Shares, Shares?0"
 }
+
+test "a list of acronyms isn't a passage in full capitals" {
+  expect mentioned("We meet each SLA, KPI, RTO, RPO and more.") == "SLA?0, KPI?1, RTO?2, RPO?3"
+}
