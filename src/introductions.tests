@@ -220,3 +220,19 @@ test "a reference isn't the subject of a statement" {
 test "a parenthesis in a disclaimer defines nothing" {
   expect introduced("WE ARE NOT LIABLE IN TORT (INCLUDING NEGLIGENCE), OR AT ALL") == ""
 }
+
+test "a sentence in full capitals defines what it would in lower case" {
+  aside = each(
+    "(including negligence)",
+    "(if any)",
+    "(the lesser of them)",
+    `(the "Cap")`,
+    "(each of us)",
+  )
+  text = each("We are not liable for loss _.", "No loss _, or cost is paid.").replace("_", aside)
+  expect introduced(text.upper_ascii()).lower_ascii() == introduced(text).lower_ascii()
+}
+
+test "a name in full capitals may still be given a term" {
+  expect introduced("ACME CLOUD SERVICES LIMITED (Supplier), and x") == "bare Supplier"
+}

@@ -117,3 +117,9 @@ test "a letter that begins a term is no article" {
 test "a list of acronyms isn't a passage in full capitals" {
   expect mentioned("We meet each SLA, KPI, RTO, RPO and more.") == "SLA?0, KPI?1, RTO?2, RPO?3"
 }
+
+test "each acronym in a list is reported, however long the list" {
+  acronyms = List.filled_by(each(1..8), at => "QA{Char(u8('A' + at))}")
+  expect mentioned("We meet {acronyms.join(each(", ", "/", "; "))} now.")
+    == List.filled_by(acronyms.size, at => "{acronyms[at]}?{at}").join(", ")
+}
