@@ -4,6 +4,7 @@ import ./labels
 import ./limits
 import ./references
 import ./remarks { Remark }
+import ./runs
 import ./tokens { Span, Token, key_at }
 
 // `is_passing` says that the meaning comes before the term. Wording that isn't `is_sure` may be
@@ -138,6 +139,7 @@ type Reader {
   start: Int,
   starts_paragraph: Bool,
   parentheses: Map<Int, Span>,
+  shouted: Set<Int>,
   remark_ends: Map<Int, Int>,  // Where each remark ends, by its first quotation mark.
   next_subject: Int? = none,   // A statement's first quotation, which no earlier one is linked to.
 }
@@ -383,7 +385,7 @@ fn Reader.read_unquoted_parenthesis(self, brackets: Span) -> Introduction? {
 
   is_title = references.follows_number(@tokens, brackets.start)
   is_inside_name = @tokens.get(brackets.end) is some(next) and next.is_capitalized()
-  if is_title or is_inside_name or at > brackets.start + 1 {
+  if is_title or is_inside_name or @shouted.has(at) or at > brackets.start + 1 {
     none
   } else {
     Introduction { terms: [term], form: :bare, head: brackets }
@@ -427,6 +429,7 @@ pub fn find(
     start: sentence.start,
     starts_paragraph,
     parentheses: parentheses(tokens[..sentence.end], sentence.start),
+    shouted: runs.shouted(tokens[..sentence.end], sentence.start),
     remark_ends: Map.of(remarks, remark => (remark.first_quote(), remark.span.end)),
   }
 

@@ -43,7 +43,7 @@ const min_shouted_words = 4
 
 // Returns the positions that are in such a passage, as in THE SUPPLIER IS NOT LIABLE. Capitals say
 // nothing there.
-fn shouted(text: [Token], start: Int) -> Set<Int> {
+pub fn shouted(text: [Token], start: Int) -> Set<Int> {
   var found = Set<Int>(), first = start
   for end in start..=text.size {
     is_loud = text.get(end) is some(token)
@@ -53,7 +53,11 @@ fn shouted(text: [Token], start: Int) -> Set<Int> {
     stretch = text[first..end]
     count = stretch.count(token => token.shape == :upper)
     has_common = stretch.any(token => token.shape == :upper and english.common_words.has(token.key))
-    if count >= min_shouted_words or (count > 1 and has_common) {
+    is_list = every at in 1..stretch.size {
+      stretch[at - 1].shape != :upper or stretch[at].shape != :upper
+    }
+
+    if (count >= min_shouted_words and not is_list) or (count > 1 and has_common) {
       for at in first..end { found.add(at) }
     }
 
