@@ -184,3 +184,8 @@ test "a definition inside another hides no circle" {
 
   expect circles_in(text) == "Charges:1>Tax:4 Tax:4>Charges:1"
 }
+
+test "a date in May hides no circle" {
+  expect circles_in(`The Fees due on 1 May 2027 (the "Debt") grow. "Fees" means the Debt.`)
+    == "Debt:1>Fees:1 Fees:1>Debt:1"
+}
