@@ -189,3 +189,13 @@ test "a date in May hides no circle" {
   expect circles_in(`The Fees due on 1 May 2027 (the "Debt") grow. "Fees" means the Debt.`)
     == "Debt:1>Fees:1 Fees:1>Debt:1"
 }
+
+test "it makes no difference which month a date is in" {
+  text = each(
+    `The Fees due by _ (the "Debt") grow. "Fees" means the Debt.`,
+    "\"Fee\" means x.\n\nSchedule 1 - Prices from _\n\n\"Fee\" means y. We pay the Fee.",
+    "\"Fee\" means x.\n\n2. Fees from _\n\n2.1 We pay.",
+  ).replace("_", each("1 _ 2027", "_ 1, 2027", "_ 2027", "the 1st _", "_"))
+  (may, june) = (text.replace("_", "May"), text.replace("_", "June"))
+  expect (circles_in(may), unused_in(may)) == (circles_in(june), unused_in(june))
+}
