@@ -7,6 +7,7 @@ import ./referrals
 import ./remarks { Remark }
 import ./sentences { Sentence }
 import ./tokens { Span, Token }
+import ./english
 
 pub data SpelledWord { key: Text, is_capitalized: Bool }
 
@@ -79,9 +80,9 @@ pub fn Definition.reach(self, at: Int) -> Int {
 data Found { introduction: Introduction, sentence: Int, start: Int }
 
 // Returns the position after the last wanted word in a span.
-fn after_last(contract: Contract, span: Span, is_wanted: fn(Str) -> Bool) -> Int? {
+fn after_last(span: Span, is_wanted: fn(Int) -> Bool) -> Int? {
   for at in reverse span.start..span.end {
-    if is_wanted(contract.key(at)) { return at + 1 }
+    if is_wanted(at) { return at + 1 }
   }
 
   none
@@ -157,7 +158,7 @@ fn find_introductions(contract: Contract, known_uses: Set<Int>) -> (List<Found>,
       head = introduction.head
       var start = min(free, head.start)
       if free > sentence.span.start {
-        after_semicolon = after_last(contract, Span { start, end: head.start }, key => key == ";")
+        after_semicolon = after_last(Span { start, end: head.start }, at => contract.key(at) == ";")
         if not introduction.form.is_passing {
           start = max(start, statement_start(contract, sentence, head))
         }
@@ -303,9 +304,9 @@ fn passing_extent(contract: Contract, found: Found) -> (Span, Span) {
   head = found.introduction.head
   start = summed_list_start(contract, found) else found.start
   after_verb = after_last(
-    contract,
     Span { start, end: head.start },
-    key => key is "shall" | "will" | "must" | "may" | "agrees",
+    at => contract.key(at) is "shall" | "will" | "must" | "may" | "agrees"
+      and english.is_verb(contract.tokens, at),
   )
   (Span { start: after_verb else start, end: head.start }, Span { start, end: head.end })
 }

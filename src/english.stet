@@ -1,4 +1,5 @@
 // The kinds of English word that the rules tell apart. Every word is in lower case.
+import ./tokens { Token }
 
 pub fn word_set(words: Str) -> Set<Text> { Set.of(words.words().map(word => "{word}")) }
 
@@ -9,6 +10,18 @@ pub const minor_words = word_set(
 
 // A line that has one of these is a statement, and not a heading.
 pub const verbs = word_set("shall will must may is are has have means mean agrees")
+
+// Whether a word is one of those verbs, and not the month of May.
+pub fn is_verb(words: [Token], at: Int) -> Bool {
+  is_dated = words.get(at - 1)?.shape == :number or words.get(at + 1)?.shape == :number
+  is_month = words[at].key == "may"
+    and (words[at].shape == :capital or (words[at].shape == :upper and is_dated))
+  verbs.has(words[at].key) and not is_month
+}
+
+pub fn has_verb(words: [Token]) -> Bool {
+  any at in 0..words.size { is_verb(words, at) }
+}
 
 pub const determiners = word_set("a an the this these each any all every no such either neither")
 

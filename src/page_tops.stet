@@ -70,7 +70,7 @@ fn is_lead_in(tokens: [Token], start: Int, end: Int) -> Bool {
   while first > start
       and tokens[first - 1].key is not ";" | ":"
       and not sentences.has_stop_before(tokens, start, first) {
-    if english.verbs.has(tokens[first - 1].key) { return false }
+    if english.is_verb(tokens, first - 1) { return false }
     first -= 1
   }
 

@@ -31,9 +31,8 @@ fn lines_of(tokens: [Token], start: Int) -> List<Span> {
 fn is_phrase(words: [Token], max_words: Int) -> Bool {
   1 <= words.count(token => token.kind == :word) <= max_words
     and words[words.size - 1].key is not "," | ";" | "and" | "or"
-    and words.all(
-      token => token.kind is :word | :mark and token.key != "|" and not english.verbs.has(token.key)
-    )
+    and words.all(token => token.kind is :word | :mark and token.key != "|")
+    and not english.has_verb(words)
 }
 
 // As in "Limits on Liability", but not "In this Schedule".
@@ -45,11 +44,14 @@ fn is_title(words: [Token]) -> Bool {
     and words.all(token => not token.is_lower_word() or english.minor_words.has(token.key))
 }
 
-// As in "Limits on liability".
+// As in "Limits on liability", but not "It ends in May".
 fn is_caption(words: [Token]) -> Bool {
   is_phrase(words, max_caption_words)
     and words[0].is_capitalized()
     and not english.determiners.has(words[0].key)
+    and not (words[0].shape == :capital
+      and words[0].key is "it" | "we" | "you" | "they"
+      and key_at(words, 1) != "and")
     and words[words.size - 1].key is not "." | ":"
 }
 

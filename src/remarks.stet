@@ -27,7 +27,7 @@ pub fn Remark.first_quote(self) -> Int { @variants[0].start - 1 }
 pub fn Remark.opens(self, tokens: [Token], sentence: Span) -> Bool {
   before = tokens[sentence.start..@span.start]
   last = before.last() else return true
-  last.key == "," and not before.any(token => english.verbs.has(token.key))
+  last.key == "," and not english.has_verb(before)
 }
 
 // What may stand before a variant, as in: any reference to the related term "Controlled".
