@@ -75,3 +75,11 @@ test "a heading that's repeated on each page is one schedule" {
   expect places(["1. It is.\n\nSchedule 1\n1. It is x.\n\nSchedule 1 (continued)\n\nIt is x."])
     == "Schedule 1, clause 1; Schedule 1, clause 1"
 }
+
+test "an exhibit's letter may be in quotation marks" {
+  expect places(["1. It is.\n\nEXHIBIT \"A\"\n\nIt is x."]) == "Exhibit A"
+}
+
+test "a schedule's title may have a heading straight below it" {
+  expect places(["1. It is.\n\nSCHEDULE 1 - FEES\nDEFINITIONS\n\nIt is x."]) == "Schedule 1"
+}
