@@ -83,3 +83,17 @@ test "an exhibit's letter may be in quotation marks" {
 test "a schedule's title may have a heading straight below it" {
   expect places(["1. It is.\n\nSCHEDULE 1 - FEES\nDEFINITIONS\n\nIt is x."]) == "Schedule 1"
 }
+
+test "a schedule starts at its heading, whatever its title and the line below" {
+  label =
+    each("SCHEDULE 2", `Schedule "2"`, "SCHEDULE “2”", "Schedule No. 2", "THE SECOND SCHEDULE")
+  title = each("", " - FEES", ": Service Levels, Service Credits and Performance Monitoring")
+  below = each("", "DEFINITIONS", `"Fee" means y.`, "Invoices are due.", "1. It is.")
+  expect places(["1. It is x.\n\n{label}{title}\n{below}\n\nIt is x."]).trim_suffix(", clause 1")
+    == "clause 1; Schedule 2"
+}
+
+test "a sentence about a schedule starts none" {
+  opening = each(`Exhibit "A"`, "Schedule No. 2", "The Second Schedule")
+  expect places(["1. It is.\n\n{opening} sets out x."]) == "clause 1"
+}
