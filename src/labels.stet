@@ -41,7 +41,7 @@ const number_words: List<Text> =
   "one two three four five six seven eight nine ten eleven twelve".words().map(word => "{word}")
 
 // Reads the 7.2 of "clause 7.2", the IV of "Article IV" or the A-1 of "Exhibit A-1".
-pub fn read_id(tokens: [Token], at: Int, noun: Noun?) -> Label? {
+fn read_plain_id(tokens: [Token], at: Int, noun: Noun?) -> Label? {
   token = try tokens.get(at)
   if noun is some(named)
       and token.is_capitalized()
@@ -62,6 +62,33 @@ pub fn read_id(tokens: [Token], at: Int, noun: Noun?) -> Label? {
   }
 
   label
+}
+
+// As `read_plain_id`, but a schedule may also be written as Exhibit "A" or Schedule No. 1.
+pub fn read_id(tokens: [Token], at: Int, noun: Noun?) -> Label? {
+  if noun?.unit is not some(:schedule | :annex) { return read_plain_id(tokens, at, noun) }
+  if key_at(tokens, at) == "no" {
+    return read_plain_id(tokens, if key_at(tokens, at + 1) == "." { at + 2 } else { at + 1 }, noun)
+  }
+
+  if tokens.get(at)?.kind != :open_quote { return read_plain_id(tokens, at, noun) }
+  label = try read_plain_id(tokens, at + 1, noun)
+  if tokens.get(label.end)?.kind == :close_quote {
+    Label { ..label, end: label.end + 1 }
+  } else {
+    none
+  }
+}
+
+const ordinals: List<Text> =
+  "first second third fourth fifth sixth seventh eighth ninth tenth".words().map(word => "{word}")
+
+// Reads a label such as THE SECOND SCHEDULE.
+fn read_ordinal(tokens: [Token], start: Int) -> Label? {
+  at = if tokens[start].key == "the" { start + 1 } else { start }
+  index = try ordinals.find(key_at(tokens, at))
+  if not tokens[start].is_capitalized() or key_at(tokens, at + 1) != "schedule" { return none }
+  Label { unit: :schedule, noun: :schedule, id: "{index + 1}", end: at + 2 }
 }
 
 // Reads a label such as (b), (iv), (2) or b).
@@ -97,7 +124,8 @@ pub fn read_label(tokens: [Token], at: Int) -> Label? {
   }
 
   noun = if first.is_capitalized() { noun_of(first.key) } else { none }
-  var label = try read_id(tokens, if noun is none { at } else { at + 1 }, noun)
+  var label = read_ordinal(tokens, at)
+    else (try read_id(tokens, if noun is none { at } else { at + 1 }, noun))
   if noun is none and numbers_of(label.id) is none { return none }
   if key_at(tokens, label.end) is "." | ":" | "-" | "–" | "—" {
     label.end += 1

@@ -79,8 +79,9 @@ fn is_finished(tokens: [Token], end: Int) -> Bool {
   key_at(tokens, last) is "." | "?" | "!" | "|" or leads_into_list(tokens, end)
 }
 
-// Whether the line's last words are carried on by the next line.
-fn runs_on(tokens: [Token], line: Span) -> Bool {
+// Whether the line's last words are carried on by the next line. If it `is_set_as_heading`, only
+// the words can show that, and not its length or its capitals.
+fn runs_on(tokens: [Token], line: Span, is_set_as_heading: Bool = false) -> Bool {
   next = tokens.get(line.end) else return false
   if follows_blank_line(tokens, line.end) or next.kind == :mark { return false }
   last = tokens[line.end - 1]
@@ -90,6 +91,7 @@ fn runs_on(tokens: [Token], line: Span) -> Bool {
 
   if next.is_lower_word() { return labels.read_label(tokens, line.end) is none }
   if last.is_lower_word() and english.minor_words.has(last.key) { return true }
+  if is_set_as_heading { return false }
 
   // A cover page or a schedule's title may be all that's on its page.
   first = tokens[line.start]
@@ -209,9 +211,10 @@ fn Reader.accepts(self, label: Label, line: Span) -> Bool {
       has_separator = @tokens[label.end - 1].kind == :mark
       is_named =
         is_title(rest) or is_caption(rest) or (has_separator and is_phrase(rest, max_title_words))
+      is_set_as_heading = has_separator and is_at_break
       not follows_word
         and not is_listed
-        and (rest.is_empty() or (is_named and not runs_on(@tokens, line)))
+        and (rest.is_empty() or (is_named and not runs_on(@tokens, line, is_set_as_heading)))
     }
     :clause => {
       numbers = labels.numbers_of(label.id) else return is_at_break and starts_afresh
