@@ -97,3 +97,9 @@ test "a sentence about a schedule starts none" {
   opening = each(`Exhibit "A"`, "Schedule No. 2", "The Second Schedule")
   expect places(["1. It is.\n\n{opening} sets out x."]) == "clause 1"
 }
+
+test "a list of the schedules may have blank lines in it" {
+  expect places([
+    "1. These are attached:\n\nSchedule 1 - Fees\n\nSchedule 2 - Sites\n\n2. It is x.",
+  ]) == "clause 2"
+}
