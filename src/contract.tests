@@ -103,3 +103,11 @@ test "a list of the schedules may have blank lines in it" {
     "1. These are attached:\n\nSchedule 1 - Fees\n\nSchedule 2 - Sites\n\n2. It is x.",
   ]) == "clause 2"
 }
+
+test "the numbers around them tell a list of schedules from the schedules, however it's spaced" {
+  opening = each("1. These are attached:", "1.1 See below.", "1. Schedules\nThese are attached:")
+  gap = each("\n", "\n\n")
+  entries = "{each("Schedule 1 - Not Used", "Exhibit A")}{gap}Schedule 2 - Sites"
+  expect places(["{opening}\n\n{entries}{gap}{each("2.", "2.1")} It is x."]).starts_with("clause 2")
+  expect places(["{opening}\n\n{entries}{gap}1. It is x."]) == "Schedule 2, clause 1"
+}
