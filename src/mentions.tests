@@ -123,3 +123,12 @@ test "each acronym in a list is reported, however long the list" {
   expect mentioned("We meet {acronyms.join(each(", ", "/", "; "))} now.")
     == List.filled_by(acronyms.size, at => "{acronyms[at]}?{at}").join(", ")
 }
+
+test "a term may be wrapped in a block quotation" {
+  expect mentioned("\n\n> We pay a Service\n> Credit now.") == "Service\n> Credit"
+}
+
+test "a term may be wrapped at its hyphen" {
+  expect mentioned("\"Non-Service Credit\" means x. We pay a Non-\nService Credit.")
+    == "Non-\nService Credit"
+}
