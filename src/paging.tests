@@ -15,9 +15,11 @@ table PageBreak | text: Str {
   blank_page    | "\n\nPage 3 of 12\n\n\u{c}\n\nPage 4 of 12\n\u{c}"
 }
 
+fn audit_of(texts: [Text]) -> Audit { Audit(contract_of(texts.map(text => text[..])), "") }
+
 // Returns all that `report` and `list` print, but for the line numbers.
 fn findings_in(texts: [Text]) -> Text {
-  found = Audit(contract_of(texts.map(text => text[..])), "")
+  found = audit_of(texts)
   pieces = (report.findings(found).text + listing.definitions_with_uses(found)).split(':').list()
   pieces.map(piece => "{piece.trim_start_chars(ascii_set("0123456789"))}").join(":")
 }
@@ -126,4 +128,20 @@ test "a numbered term stays whole, however its lines and pages end" {
 
   expected = findings_in([layouts[0]])
   expect layouts.first_where(layout => findings_in([layout]) != expected) == none
+}
+
+test "Markdown's quotation marks and escapes make no difference" (steps: Steps, wraps: [Bool; 7]) {
+  whole = write(steps).texts().map(text => wrapped(text, wraps))
+  marked =
+    whole.map(text => "> " + text.replace("\n", "\\\n> ").replace("(", "\\(").replace(")", "\\)"))
+  (plain, found) = (audit_of(whole), audit_of(marked))
+  expect found.mentions.uses == plain.mentions.uses
+  expect found.mentions.undefined == plain.mentions.undefined
+}
+
+test "it makes no difference if a line or a page ends at a hyphen" {
+  term = each("Sub-processor", "Non-Service Credit", "Go-Live Date", "sub-contract")
+  text = "1.1 \"Service Credit\" means x. \"{term}\" means y.\n1.2 We see a {term} and a Mark-up."
+  cut = text.replace("-", "-{each("\n", "\r\n   ", PageBreak.tight.text, PageBreak.page.text)}")
+  expect findings_in([cut]).replace("- ", "-") == findings_in([text])
 }
