@@ -1,5 +1,6 @@
 // Splits text into words, quotation marks and other marks.
 import unicode
+import ./labels
 import ./pages { PageBreak }
 
 pub type Kind = word | open_quote | close_quote | mark
@@ -46,6 +47,7 @@ fn is_attached(c: Char) -> Bool {
   c is '\u{300}'..='\u{36f}' or unicode.is_default_ignorable(c)
 }
 
+fn is_hyphen(c: Char) -> Bool { c is '-' | '‐' | '‑' }
 fn is_apostrophe(c: Char) -> Bool { c is '\'' | '’' }
 
 type Scanner {
@@ -167,8 +169,30 @@ fn Scanner.read_mark(edit self, mark: Char) {
   @push(Token { kind, key: "{mark}", gap: @gap, start: @at, end: @at + mark.utf8_size() })
 }
 
+// Whether a word goes on from a hyphen that ended the line before. In "In this Schedule-" and
+// before an item such as "ii)", that's a dash.
+fn Scanner.follows_wrapped_hyphen(self, word: Token) -> Bool {
+  if word.gap != :line and not @is_at_page_top { return false }
+  [before, mark] = @tokens.last_items(2) else return false
+  if not is_hyphen(@char_at(mark.start)) or mark.gap != :nothing { return false }
+
+  is_in_name = before.is_capitalized()
+    and labels.noun_of(before.key) is none
+    and before.key is not "agreement" | "contract"
+  before.kind == :word
+    and word.key.size > 1
+    and not labels.is_roman(word.key)
+    and (word.is_lower_word() or (word.is_capitalized() and is_in_name))
+}
+
 fn Scanner.push(edit self, take token: Token) {
-  token.starts_page = @is_at_page_top
+  if @follows_wrapped_hyphen(token) {
+    _ = @tokens.pop()
+    token.gap = :hyphen
+  } else {
+    token.starts_page = @is_at_page_top
+  }
+
   @at = token.end
   @gap = :nothing
   @is_at_page_top = false
@@ -181,9 +205,11 @@ fn Scanner.gap_with(self, c: Char) -> Gap? {
   next = @char_after(@at)
   match c {
     '\n' => if is_at_margin { :blank_line } else { :line }
-    '-' | '‐' | '‑' if @touches_word() and is_word_char(next) => :hyphen
+    _ if is_hyphen(c) and @touches_word() and is_word_char(next) => :hyphen
     '*' if is_at_margin and next == ' ' => none  // This is a bullet.
     '*' | '_' => @gap                            // These are Markdown's emphasis.
+    '>' if is_at_margin => @gap                  // This is its block quotation,
+    '\\' if not is_word_char(next) => @gap       // and this is its escape.
     _ if c.is_space() => if is_at_margin { @gap } else { :space }
     _ if unicode.is_default_ignorable(c) => @gap
     else => none
