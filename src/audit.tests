@@ -199,3 +199,7 @@ test "it makes no difference which month a date is in" {
   (may, june) = (text.replace("_", "May"), text.replace("_", "June"))
   expect (circles_in(may), unused_in(may)) == (circles_in(june), unused_in(june))
 }
+
+test "a short clause needs no full stop" {
+  expect unused_in("1.1 \"Fee\" means x.\n\n2.1 Buyers pay all Fees monthly\n\n2.2 It is so.") == ""
+}
