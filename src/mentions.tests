@@ -132,3 +132,17 @@ test "a term may be wrapped at its hyphen" {
   expect mentioned("\"Non-Service Credit\" means x. We pay a Non-\nService Credit.")
     == "Non-\nService Credit"
 }
+
+test "a clause that heads nothing has the same mentions with a full stop or without" {
+  clause = each(
+    "2.1 Invoices include all Fees and the Tax",
+    "2. Pay the Fees monthly",
+    "2.1 We shall give:\n2.1.1 Services\n2.1.2 Service Credits",
+  )
+  next = each("", "\n3. It is so.", "\n\n2.2 It is so.", "\n\nSchedule 1\nIt is so.")
+  expect mentioned("\n{clause}{next}") == mentioned("\n{clause}.{next}")
+}
+
+test "a table of contents holds no uses, though it has no title" {
+  expect mentioned("\n1. Fees payable\n2. Other Fees due 4\n\n1. Fees payable\nIt is so.") == ""
+}
