@@ -60,6 +60,10 @@ fn lay_out(take files: List<File>, take all_tokens: List<Token>) -> Contract {
   titles =
     Set.of(files[1..].filter_map(file => file.title()?.label.map(label => outline.key_of(label))))
   contents.unlabel_entries(all_tokens, edit files[0].paragraphs, titles)
+  for edit file in files {
+    paragraphs.restore_short_clauses(all_tokens[..file.span.end], edit file.paragraphs)
+  }
+
   tree = outline_of(files)
   prose =
     files.flat_map(file => file.paragraphs.flat_map(each => sentences.split(all_tokens, each)))

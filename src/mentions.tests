@@ -139,7 +139,7 @@ test "a clause that heads nothing has the same mentions with a full stop or with
     "2. Pay the Fees monthly",
     "2.1 We shall give:\n2.1.1 Services\n2.1.2 Service Credits",
   )
-  next = each("", "\n3. It is so.", "\n\n2.2 It is so.", "\n\nSchedule 1\nIt is so.")
+  next = each("", "\n3. It is so.", "\n\n3.2 It is so.", "\n\nSchedule 1\nIt is so.")
   expect mentioned("\n{clause}{next}") == mentioned("\n{clause}.{next}")
 }
 

@@ -362,6 +362,42 @@ fn Reader.add_line(edit self, line: Span) {
   @paragraphs.push(Paragraph { start: line.start, label, heading, body })
 }
 
+// Whether a sub-clause is the next entry of a list that has no stops.
+fn is_next_entry(tokens: [Token], previous: Paragraph, clause: Label) -> Bool {
+  (parent, some(_)) = clause.id.cut_last('.') else return false
+  previous.label is some(sibling)
+    and sibling.id.cut_last('.').0 == parent
+    and previous.heading.is_empty()
+    and not is_finished(tokens, previous.body.end)
+}
+
+// A short clause with no stop looks like a heading. If it heads nothing, and isn't repeated as the
+// entries of a table of contents are, this makes it the clause's text.
+pub fn restore_short_clauses(tokens: [Token], edit all: List<Paragraph>) {
+  headings = all.map(
+    each => (
+      "{each.label?.id else ""}",
+      tokens[each.heading.start..each.heading.end].map(word => "{word.key}"),
+    )
+  )
+  var counts = Map<(Text, List<Text>), Int>()
+  for heading in headings { counts.increment(heading) }
+
+  for at in 0..all.size {
+    clause = all[at].label else continue
+    heading = all[at].heading
+    words = tokens[heading.start..heading.end]
+    if clause.unit != :clause or words.is_empty() or not all[at].body.is_empty() { continue }
+
+    is_in_contents = counts[headings[at]] > 1 or words[words.size - 1].shape == :number
+    is_text = not is_title(words) or (at > 0 and is_next_entry(tokens, all[at - 1], clause))
+    if is_text and not is_in_contents and not has_text_below(tokens, clause, heading) {
+      all[at].body = heading
+      all[at].heading.end = heading.start
+    }
+  }
+}
+
 // Reads the file whose tokens go from `start` to the end of the list.
 pub fn read(tokens: [Token], start: Int) -> List<Paragraph> {
   var reader = Reader { tokens }
