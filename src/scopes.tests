@@ -158,3 +158,14 @@ test "each half of a sentence has the scopes that it would have alone" {
   expect scopes_of_clause("{first}{link} {second}.")
     == "{scopes_of_clause("{first}.")}; {scopes_of_clause("{second}.")}"
 }
+
+test "a lead-in for one definition ends with its list" {
+  text = """
+    1.1 "A" means x. For the purposes of this definition:
+    (a) "B" means y.
+
+    "C" means z.
+    """
+
+  expect scopes_in([text]) == "the agreement; its own paragraph; the agreement"
+}
