@@ -169,3 +169,52 @@ test "a lead-in for one definition ends with its list" {
 
   expect scopes_in([text]) == "the agreement; its own paragraph; the agreement"
 }
+
+// Checks that each "Local" applies at just the words "inside", and each "Wide" at "outside" too.
+fn expect_scopes_as_marked(text: Str) {
+  read = contract_of([text])
+  var all = definitions.find(read)
+  assign(read, edit all)
+  expect all.size == text.count(" means")
+  for definition in all {
+    is_wide = read.key(definition.term.start) == "wide"
+    for at, token in read.tokens {
+      if token.key is "inside" | "outside" {
+        expect definition.applies_at(at) == (is_wide or token.key == "inside")
+      }
+    }
+  }
+}
+
+// Ways to go on from a limit.
+fn after_limit() -> Str {
+  each(
+    `, "Local" means inside.`,
+    ", \"Local\" means inside; and\n\"Local\" means inside.",
+    ":\n(a) \"Local\" means inside; and\n(b) \"Local\" means inside.",
+    "\n\n(a) \"Local\" means inside.",
+    ":\n\n\"Local\" means inside;\n\n\"Local\" means inside.",
+  )
+}
+
+test "this definition is the whole of one definition, and no other" {
+  host = each(
+    `"Wide" means inside. For`,
+    `"Wide" means inside, where for`,
+    "\"Wide\" means inside.\n\nFor",
+    "\"Wide\" means:\n(1) inside; or\n(2) inside. For",
+  )
+  expect_scopes_as_marked(
+    "1.1 \"Wide\" means outside.\n\n{host} purposes of this definition{after_limit()}\n\n"
+      + `"Wide" means outside.`
+  )
+}
+
+test "this section is the same words, whether or not it has a number" {
+  (one, two, three) =
+    each(("1. Law", "2. Fees", "3. Tax"), ("## Law", "## Fees", "# Tax"), ("LAW", "FEES", "TAX"))
+  expect_scopes_as_marked(
+    "{one}\n\nIt is outside.\n\n{two}\n\nIt is inside.\n\nIn this section{after_limit()}\n\n"
+      + "### Late Fees\n\nIt is inside.\n\n{three}\n\n\"Wide\" means outside."
+  )
+}
