@@ -53,9 +53,21 @@ pub fn read_after(tokens: [Token], at: Int) -> Limit? {
   read_series(tokens, first)
 }
 
-// Returns the places that a limit names, when it's set in this paragraph.
-pub fn Limit.resolve(self, contract: Contract, paragraph: Span) -> List<Place> {
-  places = @named.flat_map(reference => reference.resolve(contract, paragraph))
+// Where a limit is set: its paragraph, and that with the rest of the definition that it's in.
+pub data Context { paragraph: Span, definition: Span }
+
+fn Context.around(self, reference: Reference) -> Span {
+  if reference.is_to_this_definition() { @definition } else { @paragraph }
+}
+
+// Returns where a limit's own place ends, if that's no numbered part.
+pub fn Limit.unnumbered_end(self, contract: Contract, context: Context) -> Int? {
+  @named[0].unnumbered_place(contract, context.around(@named[0]))?.span.end
+}
+
+// Returns the places that a limit names.
+pub fn Limit.resolve(self, contract: Contract, context: Context) -> List<Place> {
+  places = @named.flat_map(reference => reference.resolve(contract, context.around(reference)))
   whole = references.place_of(contract, outline.whole_contract)
   if places.has(whole) { [whole] } else { places }
 }

@@ -2,6 +2,7 @@
 import ./contract { Contract }
 import ./labels { Noun }
 import ./outline { PartId }
+import ./stretches
 import ./tokens { Span, Token, key_at }
 
 // One part, or all from the first to the last, by their keys in the outline.
@@ -196,13 +197,26 @@ pub fn Reference.places_from(self, contract: Contract, here: PartId) -> List<Pla
   parts_of(contract, @path[0], here, areas).map(id => place_of(contract, id))
 }
 
-// As `places_from`, in a paragraph. If that's in no numbered clause, "this clause" is the
-// paragraph.
-pub fn Reference.resolve(self, contract: Contract, paragraph: Span) -> List<Place> {
-  places = @places_from(contract, contract.part_at(paragraph.start))
-  if places.is_empty() and @path[0] is :this(_) | :this_definition {
-    return [Place { name: "its own paragraph", span: paragraph }]
+pub fn Reference.is_to_this_definition(self) -> Bool { @path[0] is :this_definition }
+
+// Returns what "this clause" or the like means where no numbered part fits it. That's the section
+// under a heading, or else the paragraph.
+pub fn Reference.unnumbered_place(self, contract: Contract, paragraph: Span) -> Place? {
+  if @path[0] is not :this(_) | :this_definition
+      or not @places_from(contract, contract.part_at(paragraph.start)).is_empty() {
+    return none
   }
 
-  places
+  if @path[0] is :this(:clause | :section | :article)
+      and stretches.section_at(contract, paragraph.start) is some(section) {
+    return section
+  }
+
+  Place { name: "its own paragraph", span: stretches.with_list(contract, paragraph) }
+}
+
+// As `places_from`, in a paragraph that may be in no numbered part.
+pub fn Reference.resolve(self, contract: Contract, paragraph: Span) -> List<Place> {
+  if @unnumbered_place(contract, paragraph) is some(place) { return [place] }
+  @places_from(contract, contract.part_at(paragraph.start))
 }

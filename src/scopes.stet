@@ -2,10 +2,11 @@
 import ./contract { Contract }
 import ./definitions { Definition }
 import ./introductions
-import ./limits { Limit }
+import ./limits { Context, Limit }
 import ./outline { PartId }
 import ./references { Place }
 import ./sentences { Sentence }
+import ./stretches
 import ./tokens { Span }
 
 // Wording that sets the scope of the definitions after it, up to `end`.
@@ -47,14 +48,19 @@ fn opening_limit(contract: Contract, words: Span) -> Limit? {
   limits.read_after(contract.tokens[..words.end], at)
 }
 
+fn leads_into_list(contract: Contract, limit: Limit) -> Bool {
+  end = limit.span.end
+  next = contract.part(contract.part_at(end))
+  contract.key(end) == ":" or (next.unit() == :item and next.parent == contract.part_at(end - 1))
+}
+
 // Returns a limit that comes after the meaning, as in "for the purposes of this clause only" and
 // "This definition applies in Schedule 2". One in any of the `inner` passages is for that
 // statement.
 fn closing_limit(contract: Contract, words: Span, inner: [Span]) -> Limit? {
   for at in words.start..words.end {
     limit = limits.read_after(contract.tokens[..words.end], at) else continue
-    if inner.any(passage => passage.has(at)) { continue }
-    if contract.key(limit.span.end) == ":" { continue }  // This is for what it announces.
+    if inner.any(passage => passage.has(at)) or leads_into_list(contract, limit) { continue }
 
     before = contract.tokens[words.start..at].last_items(4)
     is_purpose = contract.key(at) == "of"
@@ -110,20 +116,24 @@ fn home_at(contract: Contract, at: Int) -> PartId { contract.outline.home(contra
 fn announces(contract: Contract, words: Span) -> Bool {
   contract.tokens[words.start..words.end].any(
     token => token.key is ":" | "—" | "–" | "following" | "below" | "definitions"
-  ) or contract.key(words.end - 1) is "," | "-"
+  )
+    or contract.key(words.end - 1) is "," | "-"
+    or limits.at_end_of(contract.tokens, words) is not none
 }
 
 // Reads the words of a sentence that come before any definition in it. A lead-in that announces
 // definitions lasts through its clause, and one that's part of a definition through its paragraph.
-fn read_lead_in(contract: Contract, sentence: Sentence, end: Int) -> LeadIn? {
+fn read_lead_in(contract: Contract, sentence: Sentence, context: Context, end: Int) -> LeadIn? {
   words = Span { start: sentence.span.start, end }
   subject = introductions.subject_start(contract.tokens, words.start, end)
   limit = try limit_in(contract, Span { ..words, end: subject })
-  scope = limit.resolve(contract, sentence.paragraph)
+  scope = limit.resolve(contract, context)
   home = home_at(contract, words.start)
+  place_end = limit.unnumbered_end(contract, context) else contract.tokens.size
   is_in_definition = end < sentence.span.end
   if is_in_definition and contract.key(end - 1) != ":" {
-    return LeadIn { scope, home, end: sentence.paragraph.end }
+    sentence_end = stretches.sentence_end(contract, sentence.paragraph)
+    return LeadIn { scope, home, end: min(sentence_end, place_end) }
   }
 
   if not announces(contract, words) { return none }
@@ -131,15 +141,8 @@ fn read_lead_in(contract: Contract, sentence: Sentence, end: Int) -> LeadIn? {
   // Paragraphs without labels follow an item, and aren't in it.
   own = contract.part(contract.part_at(words.start))
   next = contract.part(contract.part_at(sentence.paragraph.end))
-  LeadIn {
-    scope,
-    home,
-    end: if own.unit() == :item and next.span.has(words.start) {
-      next.span.end
-    } else {
-      own.span.end
-    },
-  }
+  clause = if own.unit() == :item and next.span.has(words.start) { next.span } else { own.span }
+  LeadIn { scope, home, end: min(clause.end, place_end) }
 }
 
 // A definition that sets no limit applies throughout its own schedule, or if it's in the agreement,
@@ -149,10 +152,11 @@ fn scope_of(
   definition: Definition,
   inner: [Span],
   sentence: Sentence,
+  context: Context,
   lead_in: LeadIn?,
 ) -> List<Place> {
   if own_limit(contract, definition, inner) is some(limit) {
-    return limit.resolve(contract, sentence.paragraph)
+    return limit.resolve(contract, context)
   }
 
   home = home_at(contract, definition.term.start)
@@ -161,7 +165,7 @@ fn scope_of(
     if opening_limit(contract, sentence.span) is some(limit)
         and (contract.key(limit.span.start) == "this"
           or contract.key(limit.span.start - 1) == "of") {
-      return limit.resolve(contract, sentence.paragraph)
+      return limit.resolve(contract, context)
     }
   } else if lead_in is some(led) and led.home == home {
     return led.scope
@@ -170,31 +174,64 @@ fn scope_of(
   [references.place_of(contract, home)]
 }
 
+// `latest` is the passage of the last statement before the limit.
+fn context_of(paragraph: Span, latest: Span?) -> Context {
+  definition = if latest is some(passage) and passage.end >= paragraph.start {
+    Span { start: min(passage.start, paragraph.start), end: max(passage.end, paragraph.end) }
+  } else {
+    paragraph
+  }
+
+  Context { paragraph, definition }
+}
+
+// Reads a lead-in that comes after a statement in its sentence, and ends at `end`. It lasts through
+// that sentence, with its list.
+fn read_later_lead_in(
+  contract: Contract,
+  sentence: Sentence,
+  context: Context,
+  end: Int,
+) -> LeadIn? {
+  subject = introductions.subject_start(contract.tokens, sentence.span.start, end)
+  _ = try limits.at_end_of(contract.tokens, Span { ..sentence.span, end: subject })
+  lead_in = try read_lead_in(contract, sentence, context, end)
+  if end == sentence.span.end { return lead_in }
+
+  is_last = sentence.span.end == sentence.paragraph.end
+  rest = if is_last { stretches.with_list(contract, sentence.span) } else { sentence.span }
+  LeadIn { ..lead_in, end: min(lead_in.end, rest.end) }
+}
+
 // Fills in the scope of each definition. They have to be in the order of the text.
 pub fn assign(contract: Contract, edit all: List<Definition>) {
-  var lead_ins = List<LeadIn>(), next = 0
+  var lead_ins = List<LeadIn>(), next = 0, latest: Span? = none
   for sentence in contract.sentences {
     first = next
     while next < all.size and all[next].term.start < sentence.span.end { next += 1 }
 
     while lead_ins.last() is some(last) and last.end <= sentence.span.start { _ = lead_ins.pop() }
-    statements =
-      all[first..next].filter_map(each => if each.form.is_passing { none } else { each.head.start })
-    if read_lead_in(contract, sentence, statements.first() else sentence.span.end)
-        is some(lead_in) {
+    opening_end = all[first..next].first_where(each => not each.form.is_passing)?.head.start
+      else sentence.span.end
+    if opening_end == sentence.span.start { latest = all[first].passage }
+    context = context_of(sentence.paragraph, latest)
+    if read_lead_in(contract, sentence, context, opening_end) is some(lead_in) {
       lead_ins.push(lead_in)
     }
 
     for id in first..next {
+      if all[id].head.start > opening_end
+          and read_later_lead_in(contract, sentence, context, all[id].head.start) is some(lead_in) {
+        lead_ins.push(lead_in)
+      }
+
       inner = inner_passages(all[id], all[id + 1..])
-      all[id].scope = scope_of(contract, all[id], inner, sentence, lead_ins.last())
+      all[id].scope = scope_of(contract, all[id], inner, sentence, context, lead_ins.last())
+      if not all[id].form.is_passing { latest = all[id].passage }
     }
 
-    // A statement may go on to announce others, as in: "Fee" means x, and in this clause:
-    if not statements.is_empty()
-        and contract.key(sentence.span.end - 1) == ":"
-        and limits.at_end_of(contract.tokens, sentence.span) is not none
-        and read_lead_in(contract, sentence, sentence.span.end) is some(lead_in) {
+    if opening_end < sentence.span.end
+        and read_later_lead_in(contract, sentence, context, sentence.span.end) is some(lead_in) {
       lead_ins.push(lead_in)
     }
   }

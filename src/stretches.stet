@@ -1,0 +1,81 @@
+// Stretches of the text that have no number, and so aren't in the outline.
+import ./contract { Contract }
+import ./page_tops
+import ./paragraphs { Paragraph }
+import ./references { Place }
+import ./sentences
+import ./tokens { Span }
+
+// Returns the paragraphs of a file up to the one that has this position, and those after it.
+fn split_at(contract: Contract, at: Int) -> ([Paragraph], [Paragraph]) {
+  all = contract.file_at(at).paragraphs
+  count = all.partition_point(each => each.start <= at)
+  (all[..count], all[count..])
+}
+
+fn announces_list(contract: Contract, paragraph: Span) -> Bool {
+  contract.key(paragraph.end - 1) is ":" | "—" | "–" | "-"
+}
+
+// Returns where a paragraph's last sentence ends, if it goes on through others that have no label.
+// Only a list goes on over blank lines.
+pub fn sentence_end(contract: Contract, paragraph: Span) -> Int {
+  is_list = announces_list(contract, paragraph)
+  var end = paragraph.end
+  for next in split_at(contract, paragraph.end - 1).1 {
+    if next.label is not none
+        or (not is_list and page_tops.follows_blank_line(contract.tokens, next.start))
+        or not next.heading.is_empty()
+        or sentences.has_stop_before(contract.tokens, 0, next.start) {
+      break
+    }
+
+    end = next.body.end
+  }
+
+  end
+}
+
+// Returns a paragraph with any list that it leads into.
+pub fn with_list(contract: Contract, paragraph: Span) -> Span {
+  own = contract.part_at(paragraph.end - 1)
+  var end = paragraph.end
+  for next in split_at(contract, end - 1).1 {
+    if next.label?.unit != :item or not contract.part(own).span.has(next.start) { break }
+    end = next.body.end
+  }
+
+  // A semicolon alone may end one of a row of definitions.
+  if end == paragraph.end
+      and (announces_list(contract, paragraph) or contract.key(end - 1) is "," | "and") {
+    end = sentence_end(contract, paragraph)
+  }
+
+  Span { ..paragraph, end }
+}
+
+fn is_divider(paragraph: Paragraph) -> Bool {
+  if paragraph.label is some(label) {
+    label.unit != :item
+  } else {
+    not paragraph.heading.is_empty()
+  }
+}
+
+// Returns the text under the heading before this position, if that has no number. It takes in any
+// Markdown headings that are deeper.
+pub fn section_at(contract: Contract, at: Int) -> Place? {
+  (before, after) = split_at(contract, at)
+  first = try before.last_where(is_divider)
+  if first.label is not none { return none }
+
+  depth = first.heading.start - first.start
+  next = after.first_where(
+    each => is_divider(each)
+      and (each.label is not none or each.heading.start - each.start <= depth)
+  )
+  Place {
+    name: "the section headed \"{contract.quote(first.heading).words}\"",
+    span: Span { start: first.start, end: next?.start else contract.file_at(at).span.end },
+  }
+}
