@@ -146,3 +146,16 @@ test "a clause that heads nothing has the same mentions with a full stop or with
 test "a table of contents holds no uses, though it has no title" {
   expect mentioned("\n1. Fees payable\n2. Other Fees due 4\n\n1. Fees payable\nIt is so.") == ""
 }
+
+test "a term that's incorporated in something is no company" {
+  expect mentioned("We own the Service Materials incorporated in it.") == "Service Materials?0"
+}
+
+test "a parenthesis after a quantity is no title" {
+  expect mentioned("Under clause 5 we pay 100 (Fees only).") == "Fees"
+}
+
+test "a form is used after an undefined term" {
+  expect mentioned(`"Hold" (including the term "Held by") means x. We pay an Entity Held by us.`)
+    == "Held by, Entity?0"
+}
