@@ -159,3 +159,26 @@ test "a form is used after an undefined term" {
   expect mentioned(`"Hold" (including the term "Held by") means x. We pay an Entity Held by us.`)
     == "Held by, Entity?0"
 }
+
+test "a mention is noticed whatever ordinary words are around it" {
+  frame = each(
+    "We own the _ incorporated in the work.",
+    "We accept the _, incorporated by reference.",
+    "We own the _ incorporated into it.",
+    "We accept the _, limited to ten.",
+    "As part of it we pay 5 (_).",
+    "Under clauses 5 (Tax) and 6(a) (Rent) we pay 5 (_ only).",
+  )
+  (words, reading) = each(("Service Credits", ""), ("Service Materials", "?0"), ("Tools", "?0"))
+  expect mentioned(frame.replace("_", words)) == "{words}{reading}"
+}
+
+test "a form that ends in a link is used whatever comes before it" {
+  before = each("an entity", "an Entity", "a Service Entity", "a Service", "Acme Ltd", "London")
+  text = "\"Hold\" (including the term \"Held by\") means x. We pay {before}"
+  expect mentioned("{text} Held by us.").split_text(", ").has("Held by")
+}
+
+test "a company may still be incorporated somewhere" {
+  expect mentioned("We pay Acme Foods, incorporated {each("in England", "under the law")}.") == ""
+}
