@@ -47,6 +47,17 @@ pub fn Names.size_at(self, text: [Token]) -> Int {
   @book.phrases[@book.longest(text).first() else return 0].size()
 }
 
+// Whether the word after a run makes it a company. Rights are limited too, and papers incorporated.
+fn ends_company(text: [Token], at: Int) -> Bool {
+  word = text.get(at) else return false
+  match word.key {
+    "limited" if word.is_lower_word() => false
+    "incorporated" if word.is_lower_word() => key_at(text, at + 1) is "under" | "and"
+      or (key_at(text, at + 1) == "in" and text.get(at + 2)?.shape == :capital)
+    else => company_endings.has(word.key)
+  }
+}
+
 // Whether a run of capitalized words has the form of a company, an address, a law or a person.
 pub fn has_form_of_name(text: [Token], run: Span) -> Bool {
   last = text[run.end - 1].key
@@ -54,9 +65,7 @@ pub fn has_form_of_name(text: [Token], run: Span) -> Bool {
   before = if key_at(text, run.start - 1) == "." { run.start - 2 } else { run.start - 1 }
   next = text.get(after)
   is_dated = next?.shape == :number and key_at(text, after).size == 4
-  is_company = company_endings.has(last)
-    or (company_endings.has(key_at(text, after))
-      and (next?.shape != :lower or key_at(text, after) != "limited"))
+  is_company = company_endings.has(last) or ends_company(text, after)
   is_law = law_endings.has(last) and (is_dated or (last == "act" and run.size() > 1))
   is_person = honorifics.has(text[run.start].key) or honorifics.has(key_at(text, before))
   is_company or is_law or is_person or (run.size() > 1 and address_endings.has(last))

@@ -137,9 +137,11 @@ fn are_joined(text: [Token], left: Piece, right: Piece) -> Bool {
     return false
   }
 
-  // "Under common Control with" is no part of the name before it, or of the one after it.
+  // A form such as "Controlled by" is no part of the name before it, or of the one after it.
   if (is_variant(left) and english.minor_words.has(last.key))
-      or (is_variant(right) and text[right.span.start].is_lower_word()) {
+      or (is_variant(right)
+        and (text[right.span.start].is_lower_word()
+          or english.minor_words.has(text[right.span.end - 1].key))) {
     return false
   }
 
@@ -148,6 +150,15 @@ fn are_joined(text: [Token], left: Piece, right: Piece) -> Bool {
     and text[left.span.end].key == "of"
     and left.reading is :unknown
     and names.can_stand_alone(last)
+}
+
+// Whether a token could come after the noun in "clauses 5, 6(a) and 8 to 10".
+fn may_be_in_reference(token: Token) -> Bool {
+  token.kind != :word
+    or token.shape == :number
+    or token.key.size == 1
+    or labels.is_roman(token.key)
+    or token.key is "and" | "or" | "to" | "through"
 }
 
 // `text` ends where the sentence does.
@@ -163,7 +174,8 @@ pub fn find(text: [Token], start: Int, terms: Glossary, known: Names) -> List<Ru
     }
 
     // The title in "clause 5 (Service Credits)" is a heading, and not a use.
-    cites_clause = cites_clause or labels.noun_of(text[at].key) is not none
+    cites_clause =
+      (cites_clause and may_be_in_reference(text[at])) or labels.noun_of(text[at].key) is not none
     if cites_clause
         and references.follows_number(text, at)
         and references.after_title(text, at) > at {
