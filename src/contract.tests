@@ -111,3 +111,11 @@ test "the numbers around them tell a list of schedules from the schedules, howev
   expect places(["{opening}\n\n{entries}{gap}{each("2.", "2.1")} It is x."]).starts_with("clause 2")
   expect places(["{opening}\n\n{entries}{gap}1. It is x."]) == "Schedule 2, clause 1"
 }
+
+test "a rate at the start of a line is no clause" {
+  expect places(["1.1 It is a rate of\n2.1 per cent of x."]) == "clause 1.1"
+}
+
+test "item (h) may have a list of its own" {
+  expect places(["1. It is:\n(h) these:\n(i) x;\n(ii) x."]) == "clause 1(h)(i); clause 1(h)(ii)"
+}
