@@ -119,3 +119,36 @@ test "a rate at the start of a line is no clause" {
 test "item (h) may have a list of its own" {
   expect places(["1. It is:\n(h) these:\n(i) x;\n(ii) x."]) == "clause 1(h)(i); clause 1(h)(ii)"
 }
+
+test "a line may end before any quantity or reference" {
+  words = each(
+    "1.2 per cent",
+    "2.1 times",
+    "1.2 million",
+    "1.2 days",
+    "2.1 %",
+    "paragraph (b) below",
+    "sub-clause (c)",
+    "paragraphs (b) and (c)",
+  )
+  text = "1.1 It is:\n(a) up to {words} of x;\n(b) x."
+  for at in "1.1 It is:\n(a) up".size..text.size - "(b) x.".size {
+    if text[at - 1] != ' ' { continue }
+    expect places(["{text[..at - 1]}\n{text[at..]}"]) == "clause 1.1(a); clause 1.1(b)"
+  }
+}
+
+test "a roman list is inside its item, whichever letter that has" {
+  numerals = "i ii iii iv v vi vii viii ix x".words().list().first_items(each(0, 2, 4, 5, 10))
+  var text = "1. It is:", expected = List<Text>()
+  for letter in "abcdefghijklmnopqrstuvwxyz".chars {
+    text += "\n({letter}) so{if numerals.is_empty() { ";" } else { ":" }}"
+    expected.push("clause 1({letter})")
+    for numeral in numerals {
+      text += "\n({numeral}) so;"
+      expected.push("clause 1({letter})({numeral})")
+    }
+  }
+
+  expect contract_of([text]).outline.parts[2..].map(part => "{part.name}") == expected
+}
