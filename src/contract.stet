@@ -38,9 +38,9 @@ fn outline_of(files: [File]) -> Outline {
       }
     }
 
-    for paragraph in file.paragraphs {
+    for at, paragraph in file.paragraphs {
       if paragraph.label is some(label) {
-        tree.open(label, paragraph.start)
+        tree.open(label, paragraph.start, file.paragraphs[at + 1..])
       } else {
         tree.close_items(paragraph.start)
       }

@@ -1,5 +1,6 @@
 // The tree of a contract's parts: its schedules, clauses and lettered items.
 import ./labels { Label, Noun, Unit }
+import ./paragraphs { Paragraph }
 import ./tokens { Span }
 
 // A position in `Outline.parts`.
@@ -103,24 +104,33 @@ pub fn Outline.open_unlabeled_schedule(edit self, name: Str, start: Int) {
   @push(Part { name, span: Span { start, end: start } })
 }
 
-fn Outline.counter_of(self, item: Label) -> Counter {
+// Whether an (i), a (v) or an (x) that could be the next letter is in a roman list.
+fn Outline.is_among_numerals(self, item: Label, later: [Paragraph]) -> Bool {
+  next = later.first_where(each => each.label is not none)?.label?.id else ""
+  if item.id == "i" { return next == "ii" }
+
+  // A numeral has no roman list of its own, and isn't followed by the letter after its own.
+  @parts[@current].label?.id == "i{item.id}" and next is not "i" | "w" | "y"
+}
+
+fn Outline.counter_of(self, item: Label, later: [Paragraph]) -> Counter {
   first = item.id.get(0) else return :bullet
   if first.is_digit() { return :digits }
 
-  // (i) is a letter if it comes after (h).
+  // (i) is a letter if it comes after (h), unless the items around it are numerals.
   follows_letter = item.id.size == 1 and @enclosing(@current).any(id => {
     @parts[id].counter is some(:letter | :capital) and @parts[id].label?.id.get(0) == first - 1
   })
 
-  if labels.is_roman(item.id) and not follows_letter {
+  if labels.is_roman(item.id) and (not follows_letter or @is_among_numerals(item, later)) {
     if item.is_upper { :capital_roman } else { :roman }
   } else {
     if item.is_upper { :capital } else { :letter }
   }
 }
 
-fn Outline.open_item(edit self, item: Label, start: Int) {
-  counter = @counter_of(item)
+fn Outline.open_item(edit self, item: Label, start: Int, later: [Paragraph]) {
+  counter = @counter_of(item, later)
   if @enclosing(@current).first_where(id => @parts[id].counter == counter) is some(sibling) {
     @close_while(start, (id, _) => id >= sibling)
   }
@@ -156,9 +166,10 @@ fn can_hold(outer: Part, inner: Label) -> Bool {
   Int(outer.unit()) < Int(inner.unit)
 }
 
-// Begins the part that has this label, and ends those that it can't be inside.
-pub fn Outline.open(edit self, label: Label, start: Int) {
-  if label.unit == :item { return @open_item(label, start) }
+// Begins the part that has this label, and ends those that it can't be inside. `later` has the
+// paragraphs after it.
+pub fn Outline.open(edit self, label: Label, start: Int, later: [Paragraph] = []) {
+  if label.unit == :item { return @open_item(label, start, later) }
 
   // A schedule's heading may be repeated on each of its pages.
   key = key_of(label)

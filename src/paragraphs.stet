@@ -17,6 +17,11 @@ const max_caption_words = 8
 // A line of this many bytes has probably been wrapped at the margin.
 const full_line_bytes = 60
 
+// After one of these, a number such as 1.2 was a quantity.
+const units = english.word_set(
+  "% per percent times million billion seconds minutes hours days weeks months years"
+)
+
 fn lines_of(tokens: [Token], start: Int) -> List<Span> {
   var lines = List<Span>()
   for at in start..tokens.size {
@@ -131,6 +136,17 @@ fn has_opening_below(tokens: [Token], clause: Label, line: Span) -> Bool {
     and not tokens[line.start..line.end].any(token => token.key == ",")
 }
 
+// Whether the item at `at` is in a reference, such as "paragraph (b)" or "paragraphs (a) and (b)".
+fn is_cited(tokens: [Token], at: Int) -> Bool {
+  if labels.noun_of(key_at(tokens, at - 1))?.unit == :clause {
+    return not english.determiners.has(key_at(tokens, at - 2))
+  }
+
+  key_at(tokens, at - 1) is "and" | "or" | "to"
+    and labels.read_item(tokens, at - 4)?.end == at - 1
+    and labels.noun_of(key_at(tokens, at - 5)) is not none
+}
+
 type Reader {
   tokens: [Token],
   paragraphs: List<Paragraph> = [],
@@ -222,10 +238,12 @@ fn Reader.accepts(self, label: Label, line: Span) -> Bool {
       if label.noun is not none { return not follows_word and starts_afresh }
       if @is_bare(label) { return is_at_break and is_next and starts_afresh }
       if is_at_break { return is_next or starts_afresh }
-      is_next and labels.noun_of(key_at(@tokens, line.start - 1)) is none
+      is_next
+        and labels.noun_of(key_at(@tokens, line.start - 1)) is none
+        and not (units.has(key_at(@tokens, label.end)) and not @tokens[label.end].is_capitalized())
     }
     :item => {
-      follows_item = @paragraphs.last()?.label?.unit == :item
+      follows_item = @paragraphs.last()?.label?.unit == :item and not is_cited(@tokens, line.start)
       is_at_break or label.id.is_empty() or (follows_item and labels.numbers_of(label.id) is none)
     }
   }
