@@ -558,3 +558,10 @@ test "a clause is shown without its form feeds" with scenarios {
     expect run_command("show 2.1 a.txt") == CommandResult { stdout: expected }
   })
 }
+
+test "UTF-16 with no byte-order mark isn't passed as clean" with scenarios {
+  with_files([], () => {
+    write_file("a", "We pay the Fee.".bytes.flat_map(byte => [byte, 0]))
+    expect run_command("report a") == refused("a looks like UTF-16, so save it as UTF-8")
+  })
+}
