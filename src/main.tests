@@ -565,3 +565,21 @@ test "UTF-16 with no byte-order mark isn't passed as clean" with scenarios {
     expect run_command("report a") == refused("a looks like UTF-16, so save it as UTF-8")
   })
 }
+
+test "however a file was saved, it gets the same report or is refused" with scenarios {
+  text = "1. \"Fee\" means x.\n2. We pay the Tax.\n"
+  saved = each(
+    text.bytes.flat_map(byte => [0, byte]),
+    text.bytes.flat_map(byte => [byte, 0, 0, 0]),
+    text.replace("\n", "\r").into_bytes(),
+  )
+  with_files([("a", text)], () => {
+    expected = run_command("report a")
+    write_file("a", "\u{feff}" + text.replace("\n", "\r\n"))
+    expect run_command("report a") == expected
+
+    write_file("a", saved)
+    refusal = run_command("report a")
+    expect refusal.exit_code == 2 and refusal.stdout == ""
+  })
+}
