@@ -29,10 +29,24 @@ Options is cli.Cli { command as "COMMAND" }
 // Why the command couldn't do its job.
 type Refusal { message: Text }
 
+// Some files are valid UTF-8, and yet would be read as having no words or only one line.
+fn read_text(file: cli.File) -> Text {
+  text = io.read_text(file.path())
+  if text.bytes.first_items(2).has(0) {
+    fail Refusal { message: "{file.text()} looks like UTF-16, so save it as UTF-8" }
+  }
+
+  if text.trim().has('\r') and not text.trim().has('\n') {
+    fail Refusal { message: "{file.text()} has lines that end with CR alone, so save it with LF" }
+  }
+
+  text
+}
+
 fn read_sources(files: Files) -> List<Source> {
   var sources = List<Source>()
   for file in files {
-    text = io.read_text(file.path())
+    text = read_text(file)
 
     // A second copy would be read as a schedule that redefines every term.
     for at, earlier in sources {
@@ -48,7 +62,7 @@ fn read_sources(files: Files) -> List<Source> {
 }
 
 fn read_audit(files: Files, names: cli.File?) -> Audit {
-  listed_names = if names is some(file) { io.read_text(file.path()) } else { "" }
+  listed_names = if names is some(file) { read_text(file) } else { "" }
   Audit(Contract(read_sources(files)), listed_names)
 }
 
