@@ -218,3 +218,15 @@ test "this section is the same words, whether or not it has a number" {
       + "### Late Fees\n\nIt is inside.\n\n{three}\n\n\"Wide\" means outside."
   )
 }
+
+test "a limit in one of a row of definitions doesn't reach the next" {
+  entry = each(
+    "x. For the purposes of clause 2, \"B\" means y;\n",
+    `x (in this clause, "B" means y); `,
+    `x, and in clause 2 (the "B"); `,
+    "the sums in clause 2, and in Schedule 1\n\n",
+    "the sums in clause 2, and in Schedule 1:\n(a) rent.\n\n",
+    "the sums:\n(a) in clause 2; and\n(b) in Schedule 1\n\n",
+  )
+  expect scopes_of_clause("\"A\" means {entry}\"C\" means z.").ends_with("; the agreement")
+}
