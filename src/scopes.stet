@@ -118,7 +118,8 @@ fn announces(contract: Contract, words: Span) -> Bool {
     token => token.key is ":" | "—" | "–" | "following" | "below" | "definitions"
   )
     or contract.key(words.end - 1) is "," | "-"
-    or limits.at_end_of(contract.tokens, words) is not none
+    or (limits.at_end_of(contract.tokens, words) is some((limit, start))
+      and (contract.tokens[start].is_capitalized() or leads_into_list(contract, limit)))
 }
 
 // Reads the words of a sentence that come before any definition in it. A lead-in that announces
@@ -186,7 +187,7 @@ fn context_of(paragraph: Span, latest: Span?) -> Context {
 }
 
 // Reads a lead-in that comes after a statement in its sentence, and ends at `end`. It lasts through
-// that sentence, with its list.
+// that sentence, with its list. A limit that opens a parenthesis is only for its own statement.
 fn read_later_lead_in(
   contract: Contract,
   sentence: Sentence,
@@ -194,10 +195,10 @@ fn read_later_lead_in(
   end: Int,
 ) -> LeadIn? {
   subject = introductions.subject_start(contract.tokens, sentence.span.start, end)
-  _ = try limits.at_end_of(contract.tokens, Span { ..sentence.span, end: subject })
-  lead_in = try read_lead_in(contract, sentence, context, end)
-  if end == sentence.span.end { return lead_in }
+  (_, start) = try limits.at_end_of(contract.tokens, Span { ..sentence.span, end: subject })
+  if contract.tokens[..start].last_items(3).any(token => token.key == "(") { return none }
 
+  lead_in = try read_lead_in(contract, sentence, context, end)
   is_last = sentence.span.end == sentence.paragraph.end
   rest = if is_last { stretches.with_list(contract, sentence.span) } else { sentence.span }
   LeadIn { ..lead_in, end: min(lead_in.end, rest.end) }
@@ -220,7 +221,8 @@ pub fn assign(contract: Contract, edit all: List<Definition>) {
     }
 
     for id in first..next {
-      if all[id].head.start > opening_end
+      if not all[id].form.is_passing
+          and all[id].head.start > opening_end
           and read_later_lead_in(contract, sentence, context, all[id].head.start) is some(lead_in) {
         lead_ins.push(lead_in)
       }

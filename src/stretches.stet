@@ -13,18 +13,16 @@ fn split_at(contract: Contract, at: Int) -> ([Paragraph], [Paragraph]) {
   (all[..count], all[count..])
 }
 
-fn announces_list(contract: Contract, paragraph: Span) -> Bool {
-  contract.key(paragraph.end - 1) is ":" | "—" | "–" | "-"
-}
-
 // Returns where a paragraph's last sentence ends, if it goes on through others that have no label.
-// Only a list goes on over blank lines.
+// Only a list goes on after a blank line or a semicolon, which may end one of a row of definitions.
 pub fn sentence_end(contract: Contract, paragraph: Span) -> Int {
-  is_list = announces_list(contract, paragraph)
+  is_list = contract.key(paragraph.end - 1) is ":" | "—" | "–" | "-"
   var end = paragraph.end
   for next in split_at(contract, paragraph.end - 1).1 {
-    if next.label is not none
-        or (not is_list and page_tops.follows_blank_line(contract.tokens, next.start))
+    is_wrapped = contract.key(end - 1) is "," | "and"
+      and not page_tops.follows_blank_line(contract.tokens, next.start)
+    if not (is_list or is_wrapped)
+        or next.label is not none
         or not next.heading.is_empty()
         or sentences.has_stop_before(contract.tokens, 0, next.start) {
       break
@@ -45,12 +43,7 @@ pub fn with_list(contract: Contract, paragraph: Span) -> Span {
     end = next.body.end
   }
 
-  // A semicolon alone may end one of a row of definitions.
-  if end == paragraph.end
-      and (announces_list(contract, paragraph) or contract.key(end - 1) is "," | "and") {
-    end = sentence_end(contract, paragraph)
-  }
-
+  if end == paragraph.end { end = sentence_end(contract, paragraph) }
   Span { ..paragraph, end }
 }
 
