@@ -81,7 +81,8 @@ test "an exhibit's letter may be in quotation marks" {
 }
 
 test "a schedule's title may have a heading straight below it" {
-  expect places(["1. It is.\n\nSCHEDULE 1 - FEES\nDEFINITIONS\n\nIt is x."]) == "Schedule 1"
+  expect places(["1. It is.\n\nSCHEDULE 1 - FEES\nDEFINITIONS\n\n1. It is x."])
+    == "Schedule 1, clause 1"
 }
 
 test "a schedule starts at its heading, whatever its title and the line below" {
@@ -96,6 +97,7 @@ test "a schedule starts at its heading, whatever its title and the line below" {
 test "a sentence about a schedule starts none" {
   opening = each(`Exhibit "A"`, "Schedule No. 2", "The Second Schedule")
   expect places(["1. It is.\n\n{opening} sets out x."]) == "clause 1"
+  expect places(["1. It is.\n\nSecond schedule Review Meetings\n\nIt is x."]) == "clause 1"
 }
 
 test "a list of the schedules may have blank lines in it" {

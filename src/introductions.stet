@@ -219,10 +219,12 @@ fn Reader.read_statement(self, quoted: Span) -> (Form, Int)? {
     if not is_noun and read_defining_verb(@tokens, at) is some(verb) { return verb }
   }
 
-  // After "and", doubtful wording is more likely a remark about a word than a definition of it.
+  // Doubtful wording may be a remark about a word, as in: and "or" is not exclusive.
   verb = read_verb(@tokens, quoted.end)
   before = @tokens[@start..subject_start(@tokens, @start, quoted.start)]
-  if before.last()?.key == "and" and not (verb is some((form, _)) and form.is_sure) { return none }
+  is_remark = before.last()?.key == "and"
+    or (before.last()?.key == ")" and @tokens[quoted.start + 1].is_lower_word())
+  if is_remark and not (verb is some((form, _)) and form.is_sure) { return none }
   if verb is not none { return verb }
 
   // A list or a table of definitions may have no verbs.
@@ -385,7 +387,8 @@ fn Reader.read_unquoted_parenthesis(self, brackets: Span) -> Introduction? {
 
   is_title = references.follows_number(@tokens, brackets.start)
   is_inside_name = @tokens.get(brackets.end) is some(next) and next.is_capitalized()
-  if is_title or is_inside_name or @shouted.has(at) or at > brackets.start + 1 {
+  is_shouted = term.size() > 1 and @shouted.has(at)
+  if is_title or is_inside_name or is_shouted or at > brackets.start + 1 {
     none
   } else {
     Introduction { terms: [term], form: :bare, head: brackets }

@@ -236,3 +236,11 @@ test "a sentence in full capitals defines what it would in lower case" {
 test "a name in full capitals may still be given a term" {
   expect introduced("ACME CLOUD SERVICES LIMITED (Supplier), and x") == "bare Supplier"
 }
+
+test "an acronym may be introduced in full capitals" {
+  expect introduced("WE SIGN A STATEMENT OF WORK (SOW), AND PAY") == "bare SOW"
+}
+
+test "a rule about an ordinary word defines nothing" {
+  expect introduced(`Here: (a) "or" is not exclusive`) == ""
+}

@@ -87,7 +87,11 @@ const ordinals: List<Text> =
 fn read_ordinal(tokens: [Token], start: Int) -> Label? {
   at = if tokens[start].key == "the" { start + 1 } else { start }
   index = try ordinals.find(key_at(tokens, at))
-  if not tokens[start].is_capitalized() or key_at(tokens, at + 1) != "schedule" { return none }
+  if key_at(tokens, at + 1) != "schedule"
+      or not tokens[start..at + 2].all(word => word.is_capitalized()) {
+    return none
+  }
+
   Label { unit: :schedule, noun: :schedule, id: "{index + 1}", end: at + 2 }
 }
 

@@ -182,3 +182,7 @@ test "a form that ends in a link is used whatever comes before it" {
 test "a company may still be incorporated somewhere" {
   expect mentioned("We pay Acme Foods, incorporated {each("in England", "under the law")}.") == ""
 }
+
+test "a heading may head a part, or be numbered 2.0" {
+  expect mentioned("\n{each("2. Fees payable\n\nPART A", "2.0 Fees payable")}\n\n2.1 It is.") == ""
+}

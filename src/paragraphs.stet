@@ -119,7 +119,7 @@ fn runs_on(tokens: [Token], line: Span, is_set_as_heading: Bool = false) -> Bool
 // Whether the next line is in this clause. If it isn't, "7. Pay the Fees." is all the clause says.
 fn has_text_below(tokens: [Token], clause: Label, line: Span) -> Bool {
   next = labels.read_label(tokens, line.end) else return line.end < tokens.size
-  next.unit == :item or next.id.starts_with("{clause.id}.")
+  next.unit is :item | :part or next.id.starts_with("{clause.id.trim_suffix(".0")}.")
 }
 
 // Whether the next line could be the very first in this clause, unlike (b), a parenthesis, or an
