@@ -45,3 +45,7 @@ test "tokens are in order, and each is a piece of the text" (text: Text) {
     end = token.end
   }
 }
+
+test "a plural possessive doesn't close single quotation marks" {
+  expect keys("‘Suppliers’ Staff’ means") == "< suppliers+ staff > means"
+}
