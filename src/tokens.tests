@@ -49,3 +49,11 @@ test "tokens are in order, and each is a piece of the text" (text: Text) {
 test "a plural possessive doesn't close single quotation marks" {
   expect keys("‘Suppliers’ Staff’ means") == "< suppliers+ staff > means"
 }
+
+test "a term is read the same in every style of quotation mark" {
+  term = each("Fees", "Buyer's Data", "Data Subjects' Access Rights", "Parties’\nAgents")
+  text = each("<_> means the Buyers' sums", "(the <_>) and <Tax>", "<_> <Tax>").replace("_", term)
+  (open, close) = each(("‘", "’"), ("'", "'"))
+  expect keys(text.replace("<", open).replace(">", close))
+    == keys(text.replace("<", "“").replace(">", "”"))
+}
