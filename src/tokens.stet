@@ -116,6 +116,17 @@ fn key_of(word: Str) -> Text {
 const possessive_endings: List<Text> = ["'s", "’s", "'S", "’S"]
 const optional_plurals: List<Text> = ["(s)", "(es)", "(ies)"]
 
+// Whether only capitalized words lie between the apostrophe at `at` and a closing quotation mark.
+fn Scanner.has_more_of_term(self, at: Size) -> Bool {
+  start = at + @char_at(at).utf8_size()
+  (words, _) = unicode.split_prefix_where(@text[start..], c => is_word_char(c) or c.is_space())
+  end = start + words.size
+  not words.is_blank()
+    and words.words().all(word => shape_of(word) != :lower)
+    and is_apostrophe(@char_at(end))
+    and not is_word_char(@char_after(end))
+}
+
 fn Scanner.read_word(edit self) {
   var end = @word_end()
   written = @text[@at..end]
@@ -127,7 +138,7 @@ fn Scanner.read_word(edit self) {
   shape = shape_of(word)
   var is_possessive = word.size < written.size
   if is_apostrophe(@char_at(end))
-      and not @is_in_single_quotes
+      and (not @is_in_single_quotes or @has_more_of_term(end))
       and word.bytes.last() is some('s' | 'S') {
     is_possessive = true
     end += @char_at(end).utf8_size()
