@@ -86,6 +86,10 @@ pub fn Audit.uses_in(self, span: Span) -> [Use] {
 }
 
 pub fn Audit.undefined_in(self, span: Span) -> [Unlinked] {
+  claim every each: Unlinked {
+    result.has(each) == (@mentions.undefined.has(each) and span.start <= each.span.start < span.end)
+  }
+
   all = @mentions.undefined
   all[
     all.partition_point(each => each.span.start < span.start)..all.partition_point(

@@ -284,6 +284,11 @@ fn Comparison.expect_relied_on(self) {
         .filter(spot => printed.contains(", defined at {spot.0}:{spot.1}, "))
       == needed
     expect printed.contains("\nCIRCULAR\n") == needed.any(spot => circular.has(spot))
+
+    read = @written.filter(each => needed.has(each.spot) or shown.any(it => it.spot == each.spot))
+    expect printed.contains("\" is not defined") == read.any(
+      each => each.mentions.any(it => is_in_pieces(@written, it) or model.meaning(it, each) is none)
+    )
   }
 }
 
