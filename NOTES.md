@@ -1,6 +1,16 @@
 # Notes
 
 ## Open questions about the spec
+- Should "Except in clause 2, "Fee" means" leave Fee undefined in clause 2? Here it applies there.
+- Does a bare "SCHEDULE" or "THE SCHEDULE" start a schedule? Here it doesn't, since it may head a
+  timetable, so its definitions apply throughout unless it's in a file of its own.
+- Is "Annex A to Schedule 1", in a file of its own, inside Schedule 1? Here it isn't, so it gets the
+  agreement's meanings.
+- Does "1.1 The following definitions apply in this clause" limit those in clause 1.2? Here it only
+  limits those in 1.1.
+- Is `"Control" means power, and Controls shall be construed accordingly` circular? Here it is,
+  since an unquoted word is no form. The remark could instead hold no uses.
+- Is an undefined Prohibited Act or Change Order 1001 a term? Here each is taken for a law.
 - Is `"Fee" includes late Fees` part of Fee's "own meaning", if Fee is defined beside it? Here it's
   another definition, so that use keeps Fee from being called unused.
 - Does a clause that only says `"Fee" includes tax` rely on the definition that it adds to? Here
@@ -36,6 +46,13 @@
 - "This clause" in 7.2 is all of clause 7. "This clause 7.2", "this sub-clause", and "this Section"
   under a label such as Section 7.2, mean the narrower one. So does "this paragraph" in the
   agreement, but in a schedule it's the whole numbered paragraph.
+- Under a heading with no number, "this clause" or "this section" runs to the next heading that
+  isn't a deeper one in Markdown. With no heading either, it's the paragraph and its list. "This
+  definition" is the one that those words are in or come straight after, with its list.
+- A limit after "and", "but", "where" or a semicolon is for the definitions that follow it in its
+  sentence.
+- An article inside the quotation marks is no part of the term: ("the Buyer") defines Buyer. The
+  capital A of "A Shares" is.
 - "Unpaid Fees grow" uses Fees, unless Unpaid Fees also appears in the middle of a sentence. So an
   undefined word that only ever starts sentences is missed.
 - Of two defined phrases that overlap, the one that starts first wins.
@@ -44,9 +61,11 @@
   Section 3, a law and a listed name are still names.
 - A use needs its term's capitals, so "Service credit" is a use of Service. A defined term at the
   start of a sentence is a use, and so is one in a passage in FULL CAPITALS, where nothing is
-  reported as undefined.
+  reported as undefined. There, several unquoted words in a parenthesis define nothing. A list of
+  acronyms isn't such a passage.
 - Headings, tables of contents and the title in "clause 5 (Payment)" hold no uses. A short line in
-  title case that stands alone is a heading.
+  title case that stands alone is a heading, unless it's the next entry of a list. A short clause in
+  sentence case is a heading only if it has text below it, ends in a number or is repeated.
 - Dates, some places and currencies, companies, laws, addresses and the agreement's title aren't
   terms. Nor is the full name before a parenthesis that shortens it. Other acronyms are.
 - `Fee: the sum payable`, with neither quotation marks nor "means", isn't a definition.
@@ -54,6 +73,8 @@
   `(Fee)` is a use if any other definition applies there.
 - A stated meaning is its sentence, any list that hangs from it, and following sentences that begin
   with It, They, This or These. `show` prints and follows the rest of its paragraph too.
+- A meaning goes on past a definition that's in a parenthesis, or part way through an entry of its
+  list, and takes in that one's words. Any other stated definition ends it.
 - A parenthesis stands for the words before it in its sentence, back to the previous definition or
   to a verb such as "shall". Repeating its own term there isn't a circle.
 - A parenthesis names a term after a quotation as after any other word, and the quotation is read as
@@ -75,15 +96,16 @@
   correlative meanings counts as "have".
 - In a parenthesis that gives forms before the verb, any other term is used as usual. A word such as
   Correlative inside the quotation marks doesn't make it such a parenthesis.
-- A form such as "Controlled by" or "under common Control with" is no part of the name beside its
-  lower-case end.
+- A form such as "Controlled by" or "under common Control with" is no part of a name beside it. One
+  that ends in a capitalized word may be: an undefined Entity Controlled is one term.
 - A form that has its own definition for the same scope keeps that. A pointer may lead to a form.
 - A pointer and its target are used together. A pointer to another document isn't checked.
 - If a term is defined twice for one scope, uses go to the first, and `show` prints both. Service
   and Services may be defined separately, and each is then taken as it's spelled.
 - "In this Agreement" inside a schedule makes a definition apply throughout.
 - "Schedule 1" on the line straight after a colon or a semicolon is an entry in a list, and starts
-  no schedule.
+  no schedule. Nor does a row of such headings after which the clauses are numbered on, or a heading
+  whose title has a verb such as "is" or "shall".
 - An Annex, Appendix or Attachment that follows a Schedule in the same file is inside it.
 - After an unfinished sentence, a clause, item, schedule or definition still starts at the top of a
   page, unless it reads as the rest of that sentence: "set out in / Schedule 1", "thirty / (30)
@@ -95,3 +117,5 @@
 - A finding shows a line break, a page break or a run of spaces as one space, and a control
   character as U+FFFD. `show` prints a break's lines and page number. It leaves out the form feeds
   at the start of a line, and prints any other as one space.
+- Only LF or CR LF ends a line. Markdown's `>` and backslash escapes don't affect the reading, but
+  are quoted as they're written.
