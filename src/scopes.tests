@@ -230,3 +230,9 @@ test "a limit in one of a row of definitions doesn't reach the next" {
   )
   expect scopes_of_clause("\"A\" means {entry}\"C\" means z.").ends_with("; the agreement")
 }
+
+test "a lead-in that's all of its clause's line needs no colon" {
+  lead_in = each("In this clause", "For the purposes of clause 1", "In this Section")
+  next = each("\n", "\n\n", "\n(a) ")
+  expect scopes_in(["1.1 {lead_in}{each(":", "")}{next}\"A\" means x.\n2.1 It is."]) == "clause 1"
+}
