@@ -40,12 +40,17 @@ fn is_phrase(words: [Token], max_words: Int) -> Bool {
     and not english.has_verb(words)
 }
 
-// As in "Limits on Liability", but not "In this Schedule".
+// As in "In this Schedule".
+fn is_lead_in(words: [Token]) -> Bool {
+  words[0].key is "in" | "for"
+    and words.any(token => labels.noun_of(token.key) is not none or token.key == "agreement")
+}
+
+// As in "Limits on Liability".
 fn is_title(words: [Token]) -> Bool {
   is_phrase(words, max_title_words)
     and not words[0].is_lower_word()
-    and not (words[0].key is "in" | "for"
-      and words.any(token => labels.noun_of(token.key) is not none or token.key == "agreement"))
+    and not is_lead_in(words)
     and words.all(token => not token.is_lower_word() or english.minor_words.has(token.key))
 }
 
@@ -53,6 +58,7 @@ fn is_title(words: [Token]) -> Bool {
 fn is_caption(words: [Token]) -> Bool {
   is_phrase(words, max_caption_words)
     and words[0].is_capitalized()
+    and not is_lead_in(words)
     and not english.determiners.has(words[0].key)
     and not (words[0].shape == :capital
       and words[0].key is "it" | "we" | "you" | "they"
