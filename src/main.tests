@@ -583,3 +583,35 @@ test "however a file was saved, it gets the same report or is refused" with scen
     expect refusal.exit_code == 2 and refusal.stdout == ""
   })
 }
+
+test "THE SCHEDULE keeps its definitions to itself" with scenarios {
+  text = """
+    1.1 "Fee" means money.
+
+    2.1 You pay the Fee and the Levy.
+
+    THE SCHEDULE
+
+    1. In this Schedule, "Levy" means tax.
+
+    2. "Fee" means gold.
+
+    3. We keep the Fee and the Levy.
+
+    """
+
+  expected = """
+    UNDEFINED
+
+    "Levy" is not defined where it's used
+      a.txt:3: "Levy" in: You pay the Fee and the Levy.
+      The definition at a.txt:7 applies only in the Schedule.
+
+    3 definitions and 3 uses: 1 undefined, 0 unused, 0 circular, 0 duplicated.
+
+    """
+
+  with_files([("a.txt", text)], () => {
+    expect run_command("report a.txt") == CommandResult { exit_code: 1, stdout: expected }
+  })
+}
