@@ -94,3 +94,9 @@ test "each line is shown as it's written, but for its control characters" (
   read = contract_of([written.join(if has_returns { "\r\n" } else { "\n" })])
   expect numbered_lines(read, Span { start: 0, end: read.tokens.size }) == expected
 }
+
+test "the Schedule and its clauses are found by the names that they're shown with" {
+  wanted = each("the Schedule", "the Schedule, clause 1", "the Schedule, Annex A")
+  read = contract_of(["1. It is.\n\nSCHEDULE\n\n1. It is.\n\nAnnex A\nIt is."])
+  expect find(read, wanted).name == wanted
+}

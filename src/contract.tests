@@ -154,3 +154,43 @@ test "a roman list is inside its item, whichever letter that has" {
 
   expect contract_of([text]).outline.parts[2..].map(part => "{part.name}") == expected
 }
+
+test "a schedule with no number has the outline that it would have with one" {
+  before =
+    each("1.1 It is.\n2.1 It is x.", "1 Fees\nIt is.\n2 Law\nIt is x.", "ARTICLE II\nIt is x.")
+  gap = each("\n", "\n\n## ", "\n\nSigned by Jo\n\u{c}")
+  below = each(
+    "\nIt is x.",
+    "FEES\n1.1 It is x.\n2.1 It is.\n3.1 It is x.",
+    "1 Fees\nIt is.\n2 Tax\nIt is.\n3 Law\nIt is x.",
+    "Part A\n1. It is x.\nAnnex 1\nIt is x.\nExhibit B\n3. It is x.",
+  )
+  numbered = places(["{before}{gap}SCHEDULE 1\n{below}"]).replace("Schedule 1", "the Schedule")
+  for heading in ["Schedule", "The Schedule", "SCHEDULE", "THE SCHEDULE"] {
+    expect places(["{before}{gap}{heading}\n{below}"]) == numbered
+    expect places([before, "{heading}\n{below}"]) == numbered
+  }
+}
+
+test "the word Schedule starts none anywhere else" {
+  text = each(
+    "It is.\n\n_\n\n1. It is x.",
+    "1.1 It is.\n\n_\n\nIt is x.\n\n1.2 It is x.",
+    "1. It is.\n\n_\n\n(a) It is x.\n\n3. It is x.",
+    "1 Fees\nIt is.\n\n_\n\nIt is x.\n\n2 Law\nIt is x.",
+    "ARTICLE IV\nIt is.\n\n_\n\nIt is x.\n\nARTICLE V\nIt is x.",
+    "4.1 It is.\n\n_\n\n1. We plan.\n2. We build.\n\n4.2 It is x.",
+    "2.1 It is.\n\n_\n\n1. We plan.\n2. We build.\n\n3.1 It is x.",
+    "1. It is.\n\n2.\n_\n\nIt is x.",
+    "1. It is.\n\nSchedule 1\n\n1. It is.\n\n_\n\n1. It is x.",
+    "Contents\n\n1. Fees\n2. Law\n_\n\n1. Fees\nIt is x.",
+    "1. Fees\n2. Law\n_\n\n1. Fees\nIt is x.",
+    "1. It is in\n_\n\nIt is x.",
+    "1. These are attached:\n_\n\nIt is x.",
+    "1. It is.\n_\nsets out x.",
+    "1. It is.\n\n_ of Rates\n\nIt is x.",
+  )
+  for heading in ["Schedule", "THE SCHEDULE"] {
+    expect places([text.replace("_", heading)]) == places([text.replace("_", "Timetable")])
+  }
+}

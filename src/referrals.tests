@@ -40,3 +40,12 @@ test "an extension adds to the definition beside it, or else to a wider one" {
   found = referrals_in("\"Fee\" includes x. \"Fee\" means y.\nSchedule 1\n\"Fee\" excludes z.")
   expect found.principal == [1, 1, 2] and found.targets == [[], [], [1]]
 }
+
+test "a pointer to the Schedule is checked, if there is one" {
+  place = each("the Schedule", "paragraph 1 of the Schedule")
+  text = "1. \"Fee\" has the meaning in {place}.\n2. \"Tax\" is defined in {place}.\n\n"
+  found = referrals_in(text + "Schedule\n\n1. \"Fee\" means x.")
+  expect found.targets == [[2], [], []]
+  expect found.dead_ends.map(end => (end.definition, end.is_place_found)) == [(1, true)]
+  expect referrals_in(text).dead_ends.is_empty()
+}

@@ -236,3 +236,19 @@ test "a lead-in that's all of its clause's line needs no colon" {
   next = each("\n", "\n\n", "\n(a) ")
   expect scopes_in(["1.1 {lead_in}{each(":", "")}{next}\"A\" means x.\n2.1 It is."]) == "clause 1"
 }
+
+test "a limit may name the Schedule, if there is one" {
+  (words, place) = each(
+    ("the Schedule", "the Schedule"),
+    ("the Schedule to this Agreement", "the Schedule"),
+    ("paragraph 1 of the Schedule", "the Schedule, clause 1"),
+    ("the Schedule, paragraph 1", "the Schedule, clause 1"),
+    ("the schedule", "the agreement"),
+    ("the Schedule of Rates", "the agreement"),
+    ("the Schedule to the Lease", "the agreement"),
+    ("the Schedule Period", "the agreement"),
+  )
+  text = "1. In {words}, \"A\" means x.\n\n"
+  expect scopes_in([text + "THE SCHEDULE\n\n1. It is."]) == place
+  expect scopes_in([text + "SCHEDULE 1\n\n1. It is."]) == "the agreement"
+}
