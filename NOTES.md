@@ -2,8 +2,6 @@
 
 ## Open questions about the spec
 - Should "Except in clause 2, "Fee" means" leave Fee undefined in clause 2? Here it applies there.
-- Does a bare "SCHEDULE" or "THE SCHEDULE" start a schedule? Here it doesn't, since it may head a
-  timetable, so its definitions apply throughout unless it's in a file of its own.
 - Is "Annex A to Schedule 1", in a file of its own, inside Schedule 1? Here it isn't, so it gets the
   agreement's meanings.
 - Does "1.1 The following definitions apply in this clause" limit those in clause 1.2? Here it only
@@ -109,6 +107,9 @@
   no schedule. Nor does a row of such headings after which the clauses are numbered on, or a heading
   whose title has a verb such as "is" or "shall".
 - An Annex, Appendix or Attachment that follows a Schedule in the same file is inside it.
+- After a bare "Schedule", a list that's numbered from 1 isn't the agreement's numbering, even if it
+  comes to the next number. A later file with that title is "the Schedule" too. If no schedule has
+  that name, "the Schedule" is no limit, and a pointer to it isn't checked.
 - After an unfinished sentence, a clause, item, schedule or definition still starts at the top of a
   page, unless it reads as the rest of that sentence: "set out in / Schedule 1", "thirty / (30)
   days", the rest of a defined phrase or a quoted term, or "Priority / 2 Incidents" in clause 1 if

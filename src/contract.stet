@@ -4,6 +4,7 @@ import ./outline { Outline, Part, PartId }
 import ./pages { PageBreak }
 import ./paragraphs { Paragraph }
 import ./sentences { Sentence }
+import ./sole_schedule
 import ./source { Quote, Source }
 import ./tokens { Span, Token }
 
@@ -52,14 +53,32 @@ fn outline_of(files: [File]) -> Outline {
   tree
 }
 
+fn read_schedule(text: [Token], start: Int) -> List<Paragraph> {
+  plain = paragraphs.read(text, start)
+  paragraphs.read(text, start, sole_schedule.in_own_file(text, plain) else return plain)
+}
+
+// `later_titles` has the keys of the schedules that are in other files.
+fn read_agreement(text: [Token], later_titles: Set<Text>) -> List<Paragraph> {
+  var plain = paragraphs.read(text, 0)
+  contents.unlabel_entries(text, edit plain, later_titles)
+  end = sole_schedule.in_agreement(text, plain) else return plain
+
+  // The heading may have been read as more of the paragraph before it.
+  plain.retain(each => each.start < end)
+  edit last = plain[plain.size - 1].body
+  last.end = min(last.end, end)
+  plain + paragraphs.read(text, end, sole_schedule: end)
+}
+
 fn lay_out(take files: List<File>, take all_tokens: List<Token>) -> Contract {
-  for edit file in files {
-    file.paragraphs = paragraphs.read(all_tokens[..file.span.end], file.span.start)
+  for edit file in files[1..] {
+    file.paragraphs = read_schedule(all_tokens[..file.span.end], file.span.start)
   }
 
   titles =
     Set.of(files[1..].filter_map(file => file.title()?.label.map(label => outline.key_of(label))))
-  contents.unlabel_entries(all_tokens, edit files[0].paragraphs, titles)
+  files[0].paragraphs = read_agreement(all_tokens[..files[0].span.end], titles)
   for edit file in files {
     paragraphs.restore_short_clauses(all_tokens[..file.span.end], edit file.paragraphs)
   }

@@ -30,11 +30,24 @@ const nouns: Map<Text, Noun> =
 // Returns the noun that's spelled so, in the singular or the plural.
 pub fn noun_of(key: Str) -> Noun? { nouns.get(key) }
 
-// `id` is in lower case, and is empty for a bullet. `end` is the position after the label.
+// `id` is in lower case, and is empty for a bullet or a part with no number. `end` is the position
+// after the label.
 pub data Label { unit: Unit, noun: Noun? = none, id: Text, is_upper: Bool = false, end: Int }
+
+// As in "Annex B", "clause 7.2" or "the Schedule".
+pub fn Label.name(self) -> Text {
+  title = (@noun else Noun.clause).title
+  if @id.is_empty() { "the {title}" } else { "{title} {@id.upper_ascii()}" }
+}
 
 pub fn is_roman(id: Str) -> Bool {
   id.size > 0 and id.bytes.all(byte => byte is 'i' | 'v' | 'x')
+}
+
+pub fn roman_value(id: Str) -> u16? {
+  rest = id.trim_start_chars("x")
+  ones = try ["", "i", "ii", "iii", "iv", "v", "vi", "vii", "viii", "ix"].find(rest)
+  u16.of(10 * (id.size - rest.size) + ones)
 }
 
 const number_words: List<Text> =
@@ -93,6 +106,14 @@ fn read_ordinal(tokens: [Token], start: Int) -> Label? {
   }
 
   Label { unit: :schedule, noun: :schedule, id: "{index + 1}", end: at + 2 }
+}
+
+// Reads "Schedule" or "the Schedule", as the label of one that has no number.
+pub fn read_sole_schedule(tokens: [Token], start: Int) -> Label? {
+  at = if key_at(tokens, start) == "the" { start + 1 } else { start }
+  word = try tokens.get(at)
+  if word.key != "schedule" or not word.is_capitalized() or word.is_possessive { return none }
+  Label { unit: :schedule, noun: :schedule, id: "", end: at + 1 }
 }
 
 // Reads a label such as (b), (iv), (2) or b).

@@ -53,6 +53,8 @@ pub fn read_after(tokens: [Token], at: Int) -> Limit? {
   read_series(tokens, first)
 }
 
+pub fn Limit.is_vague(self, contract: Contract) -> Bool { @named[0].is_vague(contract) }
+
 // Where a limit is set: its paragraph, and that with the rest of the definition that it's in.
 pub data Context { paragraph: Span, definition: Span }
 

@@ -61,6 +61,9 @@ pub fn Outline.find(self, key: Str, within: PartId) -> List<PartId> {
   )
 }
 
+// What `key_of` gives for a schedule that has no number.
+pub const sole_schedule_key = "schedule "
+
 pub fn key_of(label: Label) -> Text {
   match label.unit {
     :clause => label.id
@@ -183,6 +186,6 @@ pub fn Outline.open(edit self, label: Label, start: Int, later: [Paragraph] = []
     @open(Label { ..label, noun: none, id: top }, start)
   }
 
-  name = "{@prefix()}{(label.noun else Noun.clause).title} {label.id.upper_ascii()}"
+  name = @prefix() + label.name()
   @push(Part { name, key, label, span: Span { start, end: start } })
 }

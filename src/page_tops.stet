@@ -30,7 +30,7 @@ pub fn follows_blank_line(tokens: [Token], at: Int) -> Bool {
   tokens[at].gap == :blank_line and not is_carried_over(tokens, at)
 }
 
-fn leads_on(token: Token) -> Bool {
+pub fn leads_on(token: Token) -> Bool {
   token.key is "," | "("
     or token.kind == :open_quote
     or (token.is_lower_word() and linking_words.has(token.key))

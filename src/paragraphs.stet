@@ -22,7 +22,7 @@ const units = english.word_set(
   "% per percent times million billion seconds minutes hours days weeks months years"
 )
 
-fn lines_of(tokens: [Token], start: Int) -> List<Span> {
+pub fn lines_of(tokens: [Token], start: Int) -> List<Span> {
   var lines = List<Span>()
   for at in start..tokens.size {
     if tokens[at].starts_line() { lines.push(Span { start: at, end: at }) }
@@ -122,6 +122,21 @@ fn runs_on(tokens: [Token], line: Span, is_set_as_heading: Bool = false) -> Bool
     and tokens.get(line.end + 1)?.shape is not some(:lower | :capital)
 }
 
+// Whether a line that's only "The Schedule" is apart from the sentences around it, and in no list.
+pub fn is_set_off(tokens: [Token], line: Span, starts_paragraph: Bool) -> Bool {
+  first = tokens[line.start]
+  if runs_on(tokens, line, is_set_as_heading: true) { return false }
+  if starts_paragraph { return true }
+  if is_finished(tokens, line.start) {
+    return first.starts_page or not leads_into_list(tokens, line.start)
+  }
+
+  // A signature has no full stop.
+  before = tokens[line.start - 1]
+  not page_tops.leads_on(before)
+    and (first.starts_page or (first.shape == :upper and before.shape != :upper))
+}
+
 // Whether the next line is in this clause. If it isn't, "7. Pay the Fees." is all the clause says.
 fn has_text_below(tokens: [Token], clause: Label, line: Span) -> Bool {
   next = labels.read_label(tokens, line.end) else return line.end < tokens.size
@@ -155,6 +170,7 @@ fn is_cited(tokens: [Token], at: Int) -> Bool {
 
 type Reader {
   tokens: [Token],
+  sole_schedule: Int?,
   paragraphs: List<Paragraph> = [],
   clause_numbers: List<u16> = [],  // The number of the latest clause.
   has_bare_numbers: Bool = false,  // Whether any clause has had a number such as 7, with no stop.
@@ -367,6 +383,7 @@ fn Reader.add_line(edit self, line: Span) {
     label = none
   }
 
+  if line.start == @sole_schedule { label = labels.read_sole_schedule(@tokens, start) }
   if label is none and not @begins_paragraph(line) {
     @paragraphs[@paragraphs.size - 1].body.end = line.end
     return
@@ -422,9 +439,10 @@ pub fn restore_short_clauses(tokens: [Token], edit all: List<Paragraph>) {
   }
 }
 
-// Reads the file whose tokens go from `start` to the end of the list.
-pub fn read(tokens: [Token], start: Int) -> List<Paragraph> {
-  var reader = Reader { tokens }
+// Reads the file whose tokens go from `start` to the end of the list. `sole_schedule` is where a
+// schedule with no number is known to start.
+pub fn read(tokens: [Token], start: Int, sole_schedule: Int? = none) -> List<Paragraph> {
+  var reader = Reader { tokens, sole_schedule }
   for line in lines_of(tokens, start) { reader.add_line(line) }
   reader.paragraphs
 }

@@ -61,6 +61,21 @@ fn read_numbered(tokens: [Token], at: Int, noun: Noun) -> (Target, Int)? {
   (:numbered(noun, ranges), end)
 }
 
+// Reads "the Schedule", but not the start of "the Schedule Period".
+fn read_sole_schedule(tokens: [Token], start: Int) -> (Target, Int)? {
+  label = try labels.read_sole_schedule(tokens, start)
+  if tokens.get(label.end) is some(next) and next.shape == :capital and not next.starts_line() {
+    return none
+  }
+
+  key = outline.key_of(label)
+  (:numbered(:schedule, [Range { first: key, last: key }]), label.end)
+}
+
+fn Target.is_sole_schedule(self) -> Bool {
+  self is :numbered(_, [range]) and range.first == outline.sole_schedule_key
+}
+
 fn read_target(tokens: [Token], start: Int) -> (Target, Int)? {
   determiner = key_at(tokens, start)
   var at = if determiner is "this" | "the" { start + 1 } else { start }
@@ -74,6 +89,7 @@ fn read_target(tokens: [Token], start: Int) -> (Target, Int)? {
   if is_sub { at += 1 }
   noun = try labels.noun_of(if is_sub { "sub{key_at(tokens, at)}" } else { key_at(tokens, at) })
   if read_numbered(tokens, at, noun) is some(numbered) { return numbered }
+  if determiner == "the" { return read_sole_schedule(tokens, start) }
   if determiner == "this" { (:this(noun), at + 1) } else { none }
 }
 
@@ -108,7 +124,7 @@ pub fn read(tokens: [Token], start: Int) -> Reference? {
     link = key_at(tokens, end)
     if link is not "of" | "to" | "in" | "," { break }
 
-    is_of_document = link == "of"
+    is_of_document = (link == "of" or (link == "to" and path[path.size - 1].is_sole_schedule()))
       and (key_at(tokens, end + 1) == "the"
         or tokens.get(end + 1)?.shape is some(:capital | :upper))
     (next, next_end) = read_target(tokens, end + 1) else {
@@ -137,6 +153,12 @@ fn is_wider(outer: Target, inner: Target) -> Bool {
 }
 
 pub fn Reference.is_to_other_document(self) -> Bool { @path.last() is some(:other_document) }
+
+// Unless one has no number, "the Schedule" could be any schedule, and so is no reference.
+pub fn Reference.is_vague(self, contract: Contract) -> Bool {
+  @path.any(target => target.is_sole_schedule())
+    and contract.outline.find(outline.sole_schedule_key, outline.whole_contract).is_empty()
+}
 
 // Returns the part that "this clause" or the like means, when it's said in the part `here`.
 fn this_part(contract: Contract, noun: Noun, here: PartId) -> PartId? {

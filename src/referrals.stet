@@ -38,7 +38,8 @@ fn pointer_reference(contract: Contract, meaning: Span) -> Reference? {
     if contract.tokens[at].kind == :open_quote { break }
     if contract.key(at) is "in" | "at" | "under" {
       reference = try references.read(contract.tokens[..meaning.end], at + 1)
-      return if reference.is_to_other_document() { none } else { reference }
+      is_unknown = reference.is_to_other_document() or reference.is_vague(contract)
+      return if is_unknown { none } else { reference }
     }
   }
 

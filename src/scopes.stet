@@ -22,15 +22,22 @@ fn begins_limit(contract: Contract, at: Int, start: Int) -> Bool {
     or contract.key(at - 1) is "," | "(" | "used" | "apply" | "applies" | "only" | "solely"
 }
 
+fn limit_after(contract: Contract, words: Span, at: Int) -> Limit? {
+  limit = try limits.read_after(contract.tokens[..words.end], at)
+  if limit.is_vague(contract) { none } else { limit }
+}
+
 // Returns the last limit in these words.
 fn limit_in(contract: Contract, words: Span) -> Limit? {
-  if limits.at_end_of(contract.tokens, words) is some((limit, _)) { return limit }
+  if limits.at_end_of(contract.tokens, words) is some((limit, _)) and not limit.is_vague(contract) {
+    return limit
+  }
 
   var last: Limit? = none
   for at in words.start..words.end {
     if at >= (last?.span.end else at)
         and begins_limit(contract, at, words.start)
-        and limits.read_after(contract.tokens[..words.end], at) is some(limit) {
+        and limit_after(contract, words, at) is some(limit) {
       last = limit
     }
   }
@@ -45,7 +52,7 @@ fn opening_limit(contract: Contract, words: Span) -> Limit? {
     at += 1
   }
 
-  limits.read_after(contract.tokens[..words.end], at)
+  limit_after(contract, words, at)
 }
 
 fn leads_into_list(contract: Contract, limit: Limit) -> Bool {
@@ -59,7 +66,7 @@ fn leads_into_list(contract: Contract, limit: Limit) -> Bool {
 // statement.
 fn closing_limit(contract: Contract, words: Span, inner: [Span]) -> Limit? {
   for at in words.start..words.end {
-    limit = limits.read_after(contract.tokens[..words.end], at) else continue
+    limit = limit_after(contract, words, at) else continue
     if inner.any(passage => passage.has(at)) or leads_into_list(contract, limit) { continue }
 
     before = contract.tokens[words.start..at].last_items(4)
