@@ -615,3 +615,50 @@ test "THE SCHEDULE keeps its definitions to itself" with scenarios {
     expect run_command("report a.txt") == CommandResult { exit_code: 1, stdout: expected }
   })
 }
+
+test "an annex has its schedule's meanings, wherever it is" with scenarios {
+  text = """
+    1.1 "Fee" means money.
+
+    2.1 You pay the Fee.
+
+    SCHEDULE 1
+
+    1. "Fee" means gold.
+
+    SCHEDULE 2
+
+    1. "Fee" means tin.
+
+    2. We weigh the Fee.
+
+    Annex A to Schedule 1
+
+    1. We keep the Fee.
+
+    """
+
+  annex = """
+    Annex B to Schedule 1
+
+    1. We bank the Fee.
+
+    """
+
+  expected = """
+    "Fee", defined at a.txt:1, applies throughout
+      a.txt:3: "Fee" in: You pay the Fee.
+
+    "Fee", defined at a.txt:7, applies in Schedule 1
+      a.txt:17: "Fee" in: We keep the Fee.
+      b.txt:3: "Fee" in: We bank the Fee.
+
+    "Fee", defined at a.txt:11, applies in Schedule 2
+      a.txt:13: "Fee" in: We weigh the Fee.
+
+    """
+
+  with_files([("a.txt", text), ("b.txt", annex)], () => {
+    expect run_command("list a.txt b.txt") == CommandResult { stdout: expected }
+  })
+}
