@@ -2,8 +2,6 @@
 
 ## Open questions about the spec
 - Should "Except in clause 2, "Fee" means" leave Fee undefined in clause 2? Here it applies there.
-- Is "Annex A to Schedule 1", in a file of its own, inside Schedule 1? Here it isn't, so it gets the
-  agreement's meanings.
 - Does "1.1 The following definitions apply in this clause" limit those in clause 1.2? Here it only
   limits those in 1.1.
 - Is `"Control" means power, and Controls shall be construed accordingly` circular? Here it is,
@@ -24,7 +22,7 @@
 1. The longest defined phrase wins. Service Credit is never counted as Service, wherever a page
    ends.
 2. A local definition and its forms apply only within their own schedule or clause, and there they
-   beat a wider one.
+   beat a wider one. A schedule takes in its annexes, wherever they're placed.
 3. Every finding quotes the exact words and gives their line.
 4. A plural or a possessive is a use of its term, and a capital that merely starts a sentence is
    not a term.
@@ -106,7 +104,8 @@
 - "Schedule 1" on the line straight after a colon or a semicolon is an entry in a list, and starts
   no schedule. Nor does a row of such headings after which the clauses are numbered on, or a heading
   whose title has a verb such as "is" or "shall".
-- An Annex, Appendix or Attachment that follows a Schedule in the same file is inside it.
+- An Annex, Appendix or Attachment that follows a Schedule in the same file is inside it, unless
+  it's headed "to" another schedule in these files. One that's headed so needs no number of its own.
 - After a bare "Schedule", a list that's numbered from 1 isn't the agreement's numbering, even if it
   comes to the next number. A later file with that title is "the Schedule" too. If no schedule has
   that name, "the Schedule" is no limit, and a pointer to it isn't checked.

@@ -118,8 +118,8 @@ test "a sentence about an annex, or an entry in a list, starts none" {
 
 test "the text around an annex to another schedule stays where it is" {
   two = "1. It is.\nSchedule 1\nIt is.\nSchedule 2\nIt is.\n\nANNEX A TO SCHEDULE"
-  expect last_part(["{two} 1\nIt is.\n\nSchedule 2 (continued)\n\nIt is."]) == "Schedule 2"
-  expect last_part(["{two} 1\nIt is.\n\nAnnex A (continued)\n\nIt is."]) == "Schedule 1, Annex A"
+  expect last_part(["{two} 1\nIt is.\n\nSchedule 2 (Continued)\n\nIt is."]) == "Schedule 2"
+  expect last_part(["{two} 1\nIt is.\n\nAnnex A (Continued)\n\nIt is."]) == "Schedule 1, Annex A"
   expect last_part(["{two} 9\nIt is."]) == "Schedule 2, Annex A"
   expect last_part([
     "1. It is.\n\nAnnex A\n\nIt is.",

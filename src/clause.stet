@@ -32,7 +32,7 @@ fn place_at_line(contract: Contract, wanted: Str) -> Place? {
     return references.place_of(contract, contract.part_at(paragraph.start))
   }
 
-  Place { name: "a paragraph", span: Span { start: paragraph.start, end: paragraph.body.end } }
+  Place("a paragraph", Span { start: paragraph.start, end: paragraph.body.end })
 }
 
 // Reads a name such as 4.2(a), "Schedule 1" or "Schedule 1, clause 2".

@@ -1,14 +1,19 @@
 // Tells a table of contents, or a list of the schedules, from the headings that it repeats. If
 // "Schedule 1" were believed there, the whole agreement would become part of that schedule.
-import ./labels
+import ./labels { Label }
 import ./outline
 import ./paragraphs { Paragraph }
 import ./tokens { Token }
 
+// Two schedules may each have an Annex A.
+fn full_key(label: Label) -> Text {
+  outline.key_of(label) + (label.owner.map(owner => " to {owner}") else "")
+}
+
 // Returns the key of a paragraph that's only a label and a heading.
 fn heading_key(paragraph: Paragraph) -> Text? {
   label = try paragraph.label
-  if paragraph.body.is_empty() { outline.key_of(label) } else { none }
+  if paragraph.body.is_empty() { full_key(label) } else { none }
 }
 
 fn is_attachment(paragraph: Paragraph) -> Bool { paragraph.label?.unit is some(:schedule | :annex) }
@@ -51,11 +56,9 @@ fn do_numbers_go_on(paragraphs: [Paragraph], at: Int) -> Bool? {
 }
 
 // Returns the schedule headings that only list the schedules, before the first real one.
-fn listed_schedules(
-  tokens: [Token],
-  paragraphs: [Paragraph],
-  later_titles: Set<Text>,
-) -> List<Int> {
+fn listed_schedules(tokens: [Token], paragraphs: [Paragraph], later: [Label]) -> List<Int> {
+  later_titles = Set.of(later.map(full_key))
+  short_titles = Set.of(later.map(outline.key_of))
   var last_seen = Map<Text, Int>(), entries = List<Int>()
   for at, paragraph in paragraphs {
     if heading_key(paragraph) is some(key) { last_seen[key] = at }
@@ -72,7 +75,8 @@ fn listed_schedules(
     is_in_row =
       entries.last() == at - 1 or (paragraphs.get(at + 1) is some(next) and is_attachment(next))
     is_in_list = match do_numbers_go_on(paragraphs, at) {
-      some(go_on) => go_on and (is_introduced or is_in_row)
+      some(go_on) => go_on and (is_introduced or is_in_row or short_titles.has(key))
+      none if short_titles.has(key) => is_introduced or is_in_row
       none => entries.last() == at - 1 and first.gap == :line and not first.starts_page
     }
 
@@ -90,8 +94,8 @@ fn listed_schedules(
 }
 
 // Takes the labels off the agreement's entries, which leaves them as plain headings.
-// `later_titles` has the keys of the schedules that are in other files.
-pub fn unlabel_entries(tokens: [Token], edit paragraphs: List<Paragraph>, later_titles: Set<Text>) {
+// `later_titles` has the labels of the schedules that are in other files.
+pub fn unlabel_entries(tokens: [Token], edit paragraphs: List<Paragraph>, later_titles: [Label]) {
   for at in table_entries(tokens, paragraphs) { paragraphs[at].label = none }
   for at in listed_schedules(tokens, paragraphs, later_titles) { paragraphs[at].label = none }
 }

@@ -1,5 +1,6 @@
 // An agreement and its schedules, as one list of tokens with an outline over it.
 import ./contents
+import ./labels { Label }
 import ./outline { Outline, Part, PartId }
 import ./pages { PageBreak }
 import ./paragraphs { Paragraph }
@@ -50,6 +51,7 @@ fn outline_of(files: [File]) -> Outline {
     tree.close_file(file.span.end)
   }
 
+  tree.attach_annexes()
   tree
 }
 
@@ -58,8 +60,8 @@ fn read_schedule(text: [Token], start: Int) -> List<Paragraph> {
   paragraphs.read(text, start, sole_schedule.in_own_file(text, plain) else return plain)
 }
 
-// `later_titles` has the keys of the schedules that are in other files.
-fn read_agreement(text: [Token], later_titles: Set<Text>) -> List<Paragraph> {
+// `later_titles` has the labels of the schedules that are in other files.
+fn read_agreement(text: [Token], later_titles: [Label]) -> List<Paragraph> {
   var plain = paragraphs.read(text, 0)
   contents.unlabel_entries(text, edit plain, later_titles)
   end = sole_schedule.in_agreement(text, plain) else return plain
@@ -76,8 +78,7 @@ fn lay_out(take files: List<File>, take all_tokens: List<Token>) -> Contract {
     file.paragraphs = read_schedule(all_tokens[..file.span.end], file.span.start)
   }
 
-  titles =
-    Set.of(files[1..].filter_map(file => file.title()?.label.map(label => outline.key_of(label))))
+  titles = files[1..].filter_map(file => copy file.title()?.label)
   files[0].paragraphs = read_agreement(all_tokens[..files[0].span.end], titles)
   for edit file in files {
     paragraphs.restore_short_clauses(all_tokens[..file.span.end], edit file.paragraphs)

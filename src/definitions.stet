@@ -47,11 +47,11 @@ pub fn is_spelled_as(spelling: [SpelledWord], use: [Token]) -> Bool {
   }
 }
 
-pub fn Definition.applies_at(self, at: Int) -> Bool { @scope.any(place => place.span.has(at)) }
+pub fn Definition.applies_at(self, at: Int) -> Bool { @scope.any(place => place.has(at)) }
 
 // Their names may differ, since "clause 1" may be all the same words as "clause 1.1".
 fn are_same_places(one: [Place], other: [Place]) -> Bool {
-  one.size == other.size and every i in 0..one.size { one[i].span == other[i].span }
+  one.size == other.size and every i in 0..one.size { one[i].extent == other[i].extent }
 }
 
 // Whether this only adds to a full definition or points to it, and so has no meaning apart from it.
@@ -65,14 +65,12 @@ pub fn Definition.defers_to(self, full: Definition) -> Bool {
 pub fn Definition.reach(self, at: Int) -> Int {
   require @applies_at(at)
   claim every place in @scope {
-    if place.span.start <= at < place.span.end { result <= place.span.end - place.span.start }
+    if place.covers(at) { result <= place.breadth() }
   }
 
-  claim any place in @scope {
-    place.span.start <= at < place.span.end and result == place.span.end - place.span.start
-  }
+  claim any place in @scope { place.covers(at) and result == place.breadth() }
 
-  sizes = @scope.filter(place => place.span.has(at)).map(place => place.span.size())
+  sizes = @scope.filter(place => place.has(at)).map(place => place.size())
   sizes.min() else panic("the definition applies here")
 }
 
@@ -190,8 +188,8 @@ fn is_in_list_of(contract: Contract, opening: Sentence, next: Sentence) -> Bool 
   if contract.outline.home(part) != contract.outline.home(own) { return false }
 
   // A numbered clause is an entry only if it's led into.
-  is_item =
-    contract.outline.enclosing(part).all(id => id <= own or contract.part(id).unit() == :item)
+  chain = contract.outline.enclosing(part)
+  is_item = chain[..chain.find(own) else chain.size].all(id => contract.part(id).unit() == :item)
   is_item
     or (contract.part(own).unit() == :clause and opening.last_key(contract.tokens) is not "." | ";")
 }

@@ -42,12 +42,12 @@ pub spec fn Glossary.mentions(self, entry: Entry, text: [Token], start: Int, end
 }
 
 spec fn is_in_scope(definition: Definition, at: Int) -> Bool {
-  any place in definition.scope { place.span.start <= at < place.span.end }
+  any place in definition.scope { place.covers(at) }
 }
 
 spec fn adds_or_points_to(definition: Definition, other: Definition) -> Bool {
   has_same_scope = definition.scope.size == other.scope.size
-    and every i, place in other.scope { definition.scope[i].span == place.span }
+    and every i, place in other.scope { definition.scope[i].extent == place.extent }
 
   (definition.form == :extension and has_same_scope)
     or any part in definition.points_at { part.start <= other.term.start < part.end }
@@ -70,10 +70,8 @@ spec fn is_being_defined(
 // Whether a definition applies at `at`, in a place that's no wider than any of the other's there.
 spec fn is_as_narrow(definition: Definition, other: Definition, at: Int) -> Bool {
   any place in definition.scope {
-    place.span.start <= at < place.span.end and every rival in other.scope {
-      if rival.span.start <= at < rival.span.end {
-        place.span.end - place.span.start <= rival.span.end - rival.span.start
-      }
+    place.covers(at) and every rival in other.scope {
+      if rival.covers(at) { place.breadth() <= rival.breadth() }
     }
   }
 }

@@ -1,4 +1,6 @@
 // The labels that name the parts of a contract, such as Schedule 2, 7.3 and (b).
+import ./outline
+import ./references
 import ./tokens { Token, key_at }
 
 // From the widest to the narrowest.
@@ -32,7 +34,14 @@ pub fn noun_of(key: Str) -> Noun? { nouns.get(key) }
 
 // `id` is in lower case, and is empty for a bullet or a part with no number. `end` is the position
 // after the label.
-pub data Label { unit: Unit, noun: Noun? = none, id: Text, is_upper: Bool = false, end: Int }
+pub data Label {
+  unit: Unit,
+  noun: Noun? = none,
+  id: Text,
+  is_upper: Bool = false,
+  owner: Text? = none,  // The key of the schedule that an annex is headed "to".
+  end: Int,
+}
 
 // As in "Annex B", "clause 7.2" or "the Schedule".
 pub fn Label.name(self) -> Text {
@@ -101,7 +110,7 @@ fn read_ordinal(tokens: [Token], start: Int) -> Label? {
   at = if tokens[start].key == "the" { start + 1 } else { start }
   index = try ordinals.find(key_at(tokens, at))
   if key_at(tokens, at + 1) != "schedule"
-      or not tokens[start..at + 2].all(word => word.is_capitalized()) {
+      or not tokens[at..at + 2].all(word => word.is_capitalized()) {
     return none
   }
 
@@ -133,6 +142,37 @@ pub fn read_item(tokens: [Token], at: Int) -> Label? {
   Label { unit: :item, id, is_upper: token.is_capitalized(), end: inside + 2 }
 }
 
+// Reads the part that's named after the "to" in an annex's heading.
+fn read_named(tokens: [Token], at: Int) -> Label? {
+  if noun_of((try tokens.get(at)).key) is some(noun)
+      and read_id(tokens, at + 1, noun) is some(label) {
+    return label
+  }
+
+  read_ordinal(tokens, at) else read_sole_schedule(tokens, at)
+}
+
+// Adds the "to Schedule 1" or the "(Prices) to Part 2 of Schedule 1" that follows an annex's label.
+pub fn with_owner(tokens: [Token], annex: Label) -> Label? {
+  var end = references.after_title(tokens, annex.end), owner: Text? = none
+  if key_at(tokens, annex.end) is "(" | ":" | "-" | "–" | "—"
+      and key_at(tokens, annex.end + 1) == "to" {
+    end = annex.end + 1
+  }
+
+  if annex.unit != :annex or key_at(tokens, end) != "to" { return none }
+  while key_at(tokens, end) is "to" | "of" | "," and read_named(tokens, end + 1) is some(named) {
+    if named.unit == :schedule and owner is none { owner = outline.key_of(named) }
+    end = references.after_title(tokens, named.end)
+  }
+
+  if key_at(tokens, end) is "to" | "of" and tokens.last()?.key is some("agreement" | "contract") {
+    end = tokens.size
+  }
+
+  Label { ..annex, owner: try owner, end: if key_at(tokens, end) == ")" { end + 1 } else { end } }
+}
+
 // Reads what looks like a label at the start of a line. `tokens` ends where the line does.
 pub fn read_label(tokens: [Token], at: Int) -> Label? {
   first = try tokens.get(at)
@@ -148,9 +188,14 @@ pub fn read_label(tokens: [Token], at: Int) -> Label? {
     return Label { unit: :item, id: first.key, end: at + 2 }
   }
 
-  noun = if first.is_capitalized() { noun_of(first.key) } else { none }
-  var label = read_ordinal(tokens, at)
-    else (try read_id(tokens, if noun is none { at } else { at + 1 }, noun))
+  if first.is_lower_word() { return none }
+  noun = noun_of(first.key)
+  numbered =
+    read_ordinal(tokens, at) else read_id(tokens, if noun is none { at } else { at + 1 }, noun)
+
+  // An annex to a schedule needs no number.
+  head = numbered else Label { unit: (try noun).unit, noun, id: "", end: at + 1 }
+  var label = with_owner(tokens, head) else (try numbered)
   if noun is none and numbers_of(label.id) is none { return none }
   if key_at(tokens, label.end) is "." | ":" | "-" | "–" | "—" {
     label.end += 1

@@ -17,9 +17,13 @@ pub data Part {
   key: Text = "",  // what a reference finds it by, as in "schedule 1" or "2.1(a)"
   label: Label? = none,
   counter: Counter? = none,
-  parent: PartId? = none,
+  parent: PartId? = none,  // the part whose text it's placed in
+  owner: PartId? = none,   // the schedule of an annex that's placed outside it
   span: Span,
 }
+
+// Returns the part that this one belongs to.
+fn Part.outer(self) -> PartId? { @owner else @parent }
 
 // A file of its own that has no heading is a schedule without a label.
 pub fn Part.unit(self) -> Unit { @label?.unit else :schedule }
@@ -27,6 +31,8 @@ pub fn Part.unit(self) -> Unit { @label?.unit else :schedule }
 pub type Outline {
   pub readonly parts: List<Part>,
   by_key: Map<Text, List<PartId>> = Map(),
+  // All that belongs to each schedule whose span lacks one of its annexes, or has another's.
+  scattered: Map<PartId, List<Span>> = Map(),
   current: PartId = whole_contract,  // The narrowest part that's still open.
 }
 
@@ -37,9 +43,9 @@ pub fn Outline.new() -> Outline {
 // Returns a part and those that it's inside, from the narrowest out, without the whole contract.
 pub fn Outline.enclosing(self, part: PartId) -> List<PartId> {
   var chain = List<PartId>(), at = part
-  while @parts[at].parent is some(parent) {
+  while @parts[at].outer() is some(outer) {
     chain.push(at)
-    at = parent
+    at = outer
   }
 
   chain
@@ -50,15 +56,36 @@ pub fn Outline.home(self, part: PartId) -> PartId {
   @enclosing(part).first_where(id => @parts[id].unit().is_attachment()) else whole_contract
 }
 
+// Returns all the text that belongs to a part. A schedule takes in its annexes, wherever they are.
+pub fn Outline.extent(self, part: PartId) -> List<Span> {
+  if @scattered.get(part) is some(spans) { spans } else { [@parts[part].span] }
+}
+
+// As `extent`, for all the parts from `first` to `last`.
+pub fn Outline.range_extent(self, first: PartId, last: PartId) -> List<Span> {
+  outer = @parts[first].outer()
+  if not @parts[first].unit().is_attachment() or @parts[last].outer() != outer {
+    return [Span { ..@parts[first].span, end: @parts[last].span.end }]
+  }
+
+  var spans = List<Span>()
+  for id in first..=last {
+    if @parts[id].outer() == outer { spans.append(@extent(id)) }
+  }
+
+  spans
+}
+
 // Returns the parts with this key in `within`. A schedule's clauses aren't the agreement's.
 pub fn Outline.find(self, key: Str, within: PartId) -> List<PartId> {
   found = @by_key.get(key) else return []
-  span = @parts[within].span
-  first = found.partition_point(id => id <= within)
-  end = found.partition_point(id => @parts[id].span.start < span.end)
-  found[first..max(first, end)].filter(
-    id => @parts[id].unit().is_attachment() or @home(id) == @home(within)
-  )
+  inside = @extent(within).flat_map(span => {
+    first = found.partition_point(id => @parts[id].span.start < span.start)
+    end = found.partition_point(id => @parts[id].span.start < span.end)
+    found[first..end].filter(id => id > within or @parts[id].span.start < @parts[within].span.start)
+  })
+
+  inside.filter(id => @parts[id].unit().is_attachment() or @home(id) == @home(within))
 }
 
 // What `key_of` gives for a schedule that has no number.
@@ -74,8 +101,9 @@ pub fn key_of(label: Label) -> Text {
 
 // Returns the narrowest part that a token is in.
 pub fn Outline.part_at(self, at: Int) -> PartId {
-  latest = @parts.partition_point(part => part.span.start <= at) - 1
-  @enclosing(latest).first_where(id => @parts[id].span.has(at)) else whole_contract
+  var id = @parts.partition_point(part => part.span.start <= at) - 1
+  while not @parts[id].span.has(at) and @parts[id].parent is some(parent) { id = parent }
+  id
 }
 
 // Ends the open parts at `end`, from the narrowest out, for as long as they pass the test.
@@ -169,14 +197,30 @@ fn can_hold(outer: Part, inner: Label) -> Bool {
   Int(outer.unit()) < Int(inner.unit)
 }
 
+// Whether a label only repeats the heading of a part, as it may on each of a schedule's pages.
+fn Outline.is_repeated_by(self, id: PartId, label: Label) -> Bool {
+  part = @parts[id]
+  owner = part.label?.owner else @parts[part.parent else whole_contract].key
+  part.key == key_of(label) and (label.owner is none or label.owner == owner)
+}
+
 // Begins the part that has this label, and ends those that it can't be inside. `later` has the
 // paragraphs after it.
 pub fn Outline.open(edit self, label: Label, start: Int, later: [Paragraph] = []) {
   if label.unit == :item { return @open_item(label, start, later) }
 
-  // A schedule's heading may be repeated on each of its pages.
   key = key_of(label)
-  if label.unit.is_attachment() and @enclosing(@current).any(id => @parts[id].key == key) { return }
+  if label.unit.is_attachment()
+      and @enclosing(@current).first_where(id => @is_repeated_by(id, label)) is some(repeated) {
+    // A schedule goes on after another's annex.
+    if label.unit == :schedule
+        and @parts[@home(@current)].label?.owner is some(owner)
+        and owner != key {
+      @close_while(start, (id, _) => id > repeated)
+    }
+
+    return
+  }
 
   @close_while(start, (_, part) => not can_hold(part, label))
 
@@ -188,4 +232,38 @@ pub fn Outline.open(edit self, label: Label, start: Int, later: [Paragraph] = []
 
   name = @prefix() + label.name()
   @push(Part { name, key, label, span: Span { start, end: start } })
+}
+
+fn without(spans: [Span], cut: Span) -> List<Span> {
+  spans
+    .flat_map(span => [
+      Span { ..span, end: min(span.end, cut.start) },
+      Span { ..span, start: max(span.start, cut.end) },
+    ])
+    .filter(span => not span.is_empty())
+}
+
+fn Outline.attach(edit self, id: PartId, owner: PartId) {
+  annex = @parts[id]
+  if annex.parent is some(host) and host != whole_contract {
+    @scattered[host] = without(@extent(host), annex.span)
+  }
+
+  @scattered[owner] = @extent(owner) + [annex.span]
+  @parts[id].owner = owner
+
+  name = "{@parts[owner].name}, {(annex.label else panic("an annex has a label")).name()}"
+  for edit part in @parts[id..] {
+    if not annex.span.has(part.span.start) { break }
+    part.name = name + part.name.trim_prefix(annex.name)
+  }
+}
+
+// Gives each annex to the schedule that it's headed "to". All the files have to be closed first.
+pub fn Outline.attach_annexes(edit self) {
+  for id in 0..@parts.size {
+    named = @by_key.get(@parts[id].label?.owner else continue) else continue
+    owner = named.last_where(each => each < id) else named[0]
+    if owner != @parts[id].parent { @attach(id, owner) }
+  }
 }

@@ -250,8 +250,10 @@ fn Reader.accepts(self, label: Label, line: Span) -> Bool {
       is_named =
         is_title(rest) or is_caption(rest) or (has_separator and is_phrase(rest, max_title_words))
       is_set_as_heading = has_separator and is_at_break
+      is_subject = label.owner is not none and runs_on(@tokens, line, is_set_as_heading: true)
       not follows_word
         and not is_listed
+        and not is_subject
         and (rest.is_empty() or (is_named and not runs_on(@tokens, line, is_set_as_heading)))
     }
     :clause => {
@@ -387,6 +389,11 @@ fn Reader.add_line(edit self, line: Span) {
   if label is none and not @begins_paragraph(line) {
     @paragraphs[@paragraphs.size - 1].body.end = line.end
     return
+  }
+
+  // An annex's heading may name its schedule on the next line.
+  if edit label is some(found) and found.end == line.end and found.owner is none {
+    found.owner = labels.with_owner(@tokens, found)?.owner
   }
 
   rest = Span { start: label?.end else start, end: line.end }

@@ -18,8 +18,29 @@ type Target =
 // `path` goes from the narrowest part out.
 pub type Reference { path: List<Target>, pub readonly span: Span }
 
-// A stretch of the contract that a reference leads to.
-pub data Place { name: Text, span: Span }
+// What a reference leads to. `span` is the stretch of text under its heading, and `extent` is all
+// that belongs to it. They differ only where an annex is placed outside its schedule.
+pub data Place { name: Text, span: Span, extent: List<Span> }
+
+pub fn Place.new(name: Str, span: Span) -> Place { Place { name, span, extent: [span] } }
+
+pub spec fn Place.covers(self, at: Int) -> Bool {
+  any span in @extent { span.start <= at < span.end }
+}
+
+pub fn Place.has(self, at: Int) -> Bool {
+  claim result == @covers(at)
+
+  @extent.any(span => span.has(at))
+}
+
+pub spec fn Place.breadth(self) -> Int { @extent.sum(span => span.end - span.start) }
+
+pub fn Place.size(self) -> Int {
+  claim result == @breadth()
+
+  @extent.sum(span => span.end - span.start)
+}
 
 // Reads a number with any items after it, such as 7.2(a)(i). Returns its key, and where it ends.
 fn read_key(tokens: [Token], at: Int, noun: Noun) -> (Text, Int)? {
@@ -175,7 +196,10 @@ fn this_part(contract: Contract, noun: Noun, here: PartId) -> PartId? {
 }
 
 pub fn place_of(contract: Contract, id: PartId) -> Place {
-  Place { name: contract.part(id).name, span: contract.part(id).span }
+  part = contract.part(id)
+  extent = contract.outline.extent(id)
+  end = extent.last_where(span => part.span.has(span.start))?.end else part.span.end
+  Place { name: part.name, span: Span { ..part.span, end }, extent }
 }
 
 // Looks in each of `areas` in turn, and returns the parts from the first that has any.
@@ -189,12 +213,18 @@ fn find_nearest(contract: Contract, key: Str, areas: [PartId]) -> List<PartId> {
 }
 
 fn range_places(contract: Contract, range: Range, areas: [PartId]) -> List<Place> {
-  firsts = find_nearest(contract, range.first, areas).map(id => place_of(contract, id))
-  if range.first == range.last { return firsts }
+  firsts = find_nearest(contract, range.first, areas)
+  if range.first == range.last { return firsts.map(id => place_of(contract, id)) }
 
   first = firsts.first() else return []
-  last = contract.part(find_nearest(contract, range.last, areas).last() else return [])
-  [Place { name: "{first.name} to {last.name}", span: Span { ..first.span, end: last.span.end } }]
+  last = find_nearest(contract, range.last, areas).last() else return []
+  [
+    Place {
+      name: "{contract.part(first).name} to {contract.part(last).name}",
+      span: Span { ..contract.part(first).span, end: place_of(contract, last).span.end },
+      extent: contract.outline.range_extent(first, last),
+    },
+  ]
 }
 
 fn parts_of(contract: Contract, target: Target, here: PartId, areas: [PartId]) -> List<PartId> {
@@ -234,7 +264,7 @@ pub fn Reference.unnumbered_place(self, contract: Contract, paragraph: Span) -> 
     return section
   }
 
-  Place { name: "its own paragraph", span: stretches.with_list(contract, paragraph) }
+  Place("its own paragraph", stretches.with_list(contract, paragraph))
 }
 
 // As `places_from`, in a paragraph that may be in no numbered part.

@@ -19,8 +19,9 @@ pub data Referrals {
 }
 
 fn principals(terms: Glossary) -> List<DefinitionId> {
-  keys = terms.definitions.map(each => (copy each.spelling, each.scope.map(place => place.span)))
-  var best = Map<(List<SpelledWord>, List<Span>), DefinitionId>()
+  keys =
+    terms.definitions.map(each => (copy each.spelling, each.scope.map(place => copy place.extent)))
+  var best = Map<(List<SpelledWord>, List<List<Span>>), DefinitionId>()
   for id, definition in terms.definitions {
     edit leader = best.get_or_insert(keys[id], id)
     if terms.definitions[leader].form.is_partial() and not definition.form.is_partial() {
@@ -55,7 +56,7 @@ fn readings(contract: Contract, reference: Reference, passage: Span) -> List<Lis
 pub fn parts_named(contract: Contract, meaning: Span, passage: Span) -> List<Span> {
   reference = pointer_reference(contract, meaning) else return []
   readings(contract, reference, passage)
-    .flat_map(places => places.map(place => place.span))
+    .flat_map(places => places.flat_map(place => copy place.extent))
     .filter(span => span != contract.part(outline.whole_contract).span)
 }
 
@@ -68,7 +69,7 @@ fn defined_in(
   is_agreement = place.span == contract.part(outline.whole_contract).span
   namesakes.filter(id => {
     definition = terms.definitions[id]
-    if is_agreement { definition.scope.has(place) } else { place.span.has(definition.term.start) }
+    if is_agreement { definition.scope.has(place) } else { place.has(definition.term.start) }
   })
 }
 

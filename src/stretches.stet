@@ -67,8 +67,8 @@ pub fn section_at(contract: Contract, at: Int) -> Place? {
     each => is_divider(each)
       and (each.label is not none or each.heading.start - each.start <= depth)
   )
-  Place {
-    name: "the section headed \"{contract.quote(first.heading).words}\"",
-    span: Span { start: first.start, end: next?.start else contract.file_at(at).span.end },
-  }
+  Place("the section headed \"{contract.quote(first.heading).words}\"", Span {
+    start: first.start,
+    end: next?.start else contract.file_at(at).span.end,
+  })
 }
