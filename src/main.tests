@@ -662,3 +662,33 @@ test "an annex has its schedule's meanings, wherever it is" with scenarios {
     expect run_command("list a.txt b.txt") == CommandResult { stdout: expected }
   })
 }
+
+test "a lead-in limits the definitions in the next sub-clause" with scenarios {
+  text = """
+    1.1 You pay the Fee.
+
+    2.1 The following definitions apply in this clause.
+
+    2.2 "Fee" means money.
+
+    2.3 We keep the Fee and the Levy.
+
+    3.1 "Levy" means tax.
+
+    """
+
+  expected = """
+    UNDEFINED
+
+    "Fee" is not defined where it's used
+      a.txt:1: "Fee" in: You pay the Fee.
+      The definition at a.txt:5 applies only in clause 2.
+
+    2 definitions and 2 uses: 1 undefined, 0 unused, 0 circular, 0 duplicated.
+
+    """
+
+  with_files([("a.txt", text)], () => {
+    expect run_command("report a.txt") == CommandResult { exit_code: 1, stdout: expected }
+  })
+}
