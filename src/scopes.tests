@@ -252,3 +252,47 @@ test "a limit may name the Schedule, if there is one" {
   expect scopes_in([text + "THE SCHEDULE\n\n1. It is."]) == place
   expect scopes_in([text + "SCHEDULE 1\n\n1. It is."]) == "the agreement"
 }
+
+test "a lead-in with no definitions of its own limits those in the rest of its clause" {
+  lead_in = each(
+    "The following definitions apply in this clause.",
+    "In this clause, these words have the meanings given below. They are binding.",
+    "The definitions in this clause apply only in this clause.",
+    "The following shall apply in this Section.",
+    "The following terms apply in this paragraph.",
+    "For the purposes of clause 2:",
+    "In this clause, unless the context requires otherwise:",
+    "In this clause",
+  )
+  labels = each(
+    "2.1 |2.2 |2.3 ",
+    "Section 2.1 |Section 2.2 |Section 2.3 ",
+    "(a) |(b) |(c) ",
+    "2.1.1 |2.2 |2.2.1 ",
+  )
+    .split('|')
+    .list()
+  expect_scopes_as_marked("""
+    1.1 "Wide" means outside.
+    2. It is inside.
+    {labels[0]}{lead_in}
+
+    {labels[1]}"Local" means inside.
+    {labels[2]}It is inside. "Local" means inside.
+    3.1 "Wide" means outside.
+    """)
+}
+
+test "other words set no limit for the next sub-clause" {
+  words = each(
+    `The following definitions apply in this clause. "Local" means inside.`,
+    "The following definitions apply in this clause.\n2.2.1 \"Local\" means inside.",
+    "For the purposes of this clause, the following are breaches:\n(a) delay.",
+    "For the purposes of clause 3 below, notice is written.",
+    "The following rates apply in this clause.",
+    "The definitions in the law apply in this clause.",
+  )
+  expect_scopes_as_marked(
+    "2.1 \"Wide\" means inside.\n2.2 {words}\n2.3 \"Wide\" means inside.\n3.1 It is outside."
+  )
+}
