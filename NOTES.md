@@ -2,8 +2,6 @@
 
 ## Open questions about the spec
 - Should "Except in clause 2, "Fee" means" leave Fee undefined in clause 2? Here it applies there.
-- Does "1.1 The following definitions apply in this clause" limit those in clause 1.2? Here it only
-  limits those in 1.1.
 - Is `"Control" means power, and Controls shall be construed accordingly` circular? Here it is,
   since an unquoted word is no form. The remark could instead hold no uses.
 - Is "2.1 Customer pays Fees" a heading, if the next line goes on "Monday to Friday"? Here it is, as
@@ -47,6 +45,10 @@
 - Under a heading with no number, "this clause" or "this section" runs to the next heading that
   isn't a deeper one in Markdown. With no heading either, it's the paragraph and its list. "This
   definition" is the one that those words are in or come straight after, with its list.
+- A lead-in with no definitions in its own sub-clause limits the statements in the later ones, as
+  far as the end of the narrowest clause around it that has any. It has to announce definitions or
+  be left unfinished, so "the following rates apply in this clause" doesn't. Its "this Section" or
+  "this paragraph" means all of that clause.
 - A limit after "and", "but", "where" or a semicolon is for the definitions that follow it in its
   sentence.
 - An article inside the quotation marks is no part of the term: ("the Buyer") defines Buyer. The

@@ -1,6 +1,7 @@
 // Works out where each definition applies, from wording such as "In this clause".
 import ./contract { Contract }
 import ./definitions { Definition }
+import ./english
 import ./introductions
 import ./limits { Context, Limit }
 import ./outline { PartId }
@@ -129,9 +130,50 @@ fn announces(contract: Contract, words: Span) -> Bool {
       and (contract.tokens[start].is_capitalized() or leads_into_list(contract, limit)))
 }
 
+const defining_words =
+  english.word_set("definition definitions defined meaning meanings words expressions")
+
+// Whether a lead-in is for definitions that are still to come, unlike "the following are breaches".
+// `own` is its sub-clause.
+fn awaits_definitions(contract: Contract, words: Span, own: Span) -> Bool {
+  keys = contract.tokens[words.start..words.end].map(token => token.key[..])
+  is_last = words.end == own.end
+  if is_last and keys.last() != "." { return true }
+
+  speaks_of_them = keys.any(key => defining_words.has(key))
+  any at in 1..keys.size {
+    match (keys[at - 1], keys[at]) {
+      ("following", "terms" | "apply" | "applies" | "shall") | ("terms", "below") =>
+        is_last or speaks_of_them
+      ("following" | "below" | "these", _) => speaks_of_them
+      ("in", "this") =>
+        at > 1 and (defining_words.has(keys[at - 2]) or keys[at - 2] == "interpretation")
+      else => false
+    }
+  }
+}
+
+// Returns the narrowest clause around a part that has a definition, or else the widest.
+fn clause_with_definitions(contract: Contract, all: [Definition], own: PartId) -> PartId {
+  part = contract.part(own)
+  first = all.partition_point(each => each.term.start < part.span.start)
+  next = all[first..].first_where(each => each.form != :bare)
+  parent = part.parent else return own
+  is_inner = contract.part(parent).unit() is :clause | :item
+    or (part.unit() == :item and contract.part(parent).unit() == :article)
+  if not is_inner or (next is some(found) and part.span.has(found.term.start)) { return own }
+  clause_with_definitions(contract, all, parent)
+}
+
 // Reads the words of a sentence that come before any definition in it. A lead-in that announces
 // definitions lasts through its clause, and one that's part of a definition through its paragraph.
-fn read_lead_in(contract: Contract, sentence: Sentence, context: Context, end: Int) -> LeadIn? {
+fn read_lead_in(
+  contract: Contract,
+  all: [Definition],
+  sentence: Sentence,
+  context: Context,
+  end: Int,
+) -> LeadIn? {
   words = Span { start: sentence.span.start, end }
   subject = introductions.subject_start(contract.tokens, words.start, end)
   limit = try limit_in(contract, Span { ..words, end: subject })
@@ -150,7 +192,23 @@ fn read_lead_in(contract: Contract, sentence: Sentence, context: Context, end: I
   own = contract.part(contract.part_at(words.start))
   next = contract.part(contract.part_at(sentence.paragraph.end))
   clause = if own.unit() == :item and next.span.has(words.start) { next.span } else { own.span }
-  LeadIn { scope, home, end: min(clause.end, place_end) }
+  wider = references.place_of(
+    contract,
+    clause_with_definitions(contract, all, contract.part_at(words.start)),
+  )
+  if wider.span.end <= clause.end or not awaits_definitions(contract, words, own.span) {
+    return LeadIn { scope, home, end: min(clause.end, place_end) }
+  }
+
+  // The definitions are in later sub-clauses, so "this Section" has to take those in.
+  is_too_narrow = limit.span.size() == 2
+    and contract.key(limit.span.end - 1) is "section" | "paragraph"
+    and scope.all(place => place.size() < wider.size())
+  LeadIn {
+    scope: if is_too_narrow { [wider] } else { scope },
+    home,
+    end: min(wider.span.end, place_end),
+  }
 }
 
 // A definition that sets no limit applies throughout its own schedule, or if it's in the agreement,
@@ -197,6 +255,7 @@ fn context_of(paragraph: Span, latest: Span?) -> Context {
 // that sentence, with its list. A limit that opens a parenthesis is only for its own statement.
 fn read_later_lead_in(
   contract: Contract,
+  all: [Definition],
   sentence: Sentence,
   context: Context,
   end: Int,
@@ -205,7 +264,7 @@ fn read_later_lead_in(
   (_, start) = try limits.at_end_of(contract.tokens, Span { ..sentence.span, end: subject })
   if contract.tokens[..start].last_items(3).any(token => token.key == "(") { return none }
 
-  lead_in = try read_lead_in(contract, sentence, context, end)
+  lead_in = try read_lead_in(contract, all, sentence, context, end)
   is_last = sentence.span.end == sentence.paragraph.end
   rest = if is_last { stretches.with_list(contract, sentence.span) } else { sentence.span }
   LeadIn { ..lead_in, end: min(lead_in.end, rest.end) }
@@ -223,14 +282,15 @@ pub fn assign(contract: Contract, edit all: List<Definition>) {
       else sentence.span.end
     if opening_end == sentence.span.start { latest = all[first].passage }
     context = context_of(sentence.paragraph, latest)
-    if read_lead_in(contract, sentence, context, opening_end) is some(lead_in) {
+    if read_lead_in(contract, all, sentence, context, opening_end) is some(lead_in) {
       lead_ins.push(lead_in)
     }
 
     for id in first..next {
       if not all[id].form.is_passing
           and all[id].head.start > opening_end
-          and read_later_lead_in(contract, sentence, context, all[id].head.start) is some(lead_in) {
+          and read_later_lead_in(contract, all, sentence, context, all[id].head.start)
+            is some(lead_in) {
         lead_ins.push(lead_in)
       }
 
@@ -240,7 +300,8 @@ pub fn assign(contract: Contract, edit all: List<Definition>) {
     }
 
     if opening_end < sentence.span.end
-        and read_later_lead_in(contract, sentence, context, sentence.span.end) is some(lead_in) {
+        and read_later_lead_in(contract, all, sentence, context, sentence.span.end)
+          is some(lead_in) {
       lead_ins.push(lead_in)
     }
   }
