@@ -203,3 +203,9 @@ test "it makes no difference which month a date is in" {
 test "a short clause needs no full stop" {
   expect unused_in("1.1 \"Fee\" means x.\n\n2.1 Buyers pay all Fees monthly\n\n2.2 It is so.") == ""
 }
+
+test "unquoted definitions on consecutive lines need no stops" {
+  expect unused_in(
+    "1.1 Charges means the price\nCredit means a part of the Charges\nTerm means a year"
+  ) == "Credit:2 Term:3"
+}
