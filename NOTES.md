@@ -75,6 +75,9 @@
   with It, They, This or These. `show` prints and follows the rest of its paragraph too.
 - A meaning goes on past a definition that's in a parenthesis, or part way through an entry of its
   list, and takes in that one's words. Any other stated definition ends it.
+- Inside a meaning, "Service / Credit means" defines Credit, unless Service Credit is defined
+  elsewhere, or Service begins a line and the two words are together somewhere else. A line with
+  "means that" or "means of" defines nothing.
 - A parenthesis stands for the words before it in its sentence, back to the previous definition or
   to a verb such as "shall". Repeating its own term there isn't a circle.
 - A parenthesis names a term after a quotation as after any other word, and the quotation is read as

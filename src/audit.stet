@@ -10,6 +10,7 @@ import ./mentions { Mentions, Unlinked, Use }
 import ./names { Names }
 import ./referrals { Referrals }
 import ./tokens { Span }
+import ./unstopped
 import ./walks
 
 pub type Audit {
@@ -47,12 +48,30 @@ fn companions_of(principal: [DefinitionId]) -> List<List<DefinitionId>> {
   companions
 }
 
-// The layout is read before any term is known, so "The Service" at the foot of a page may be taken
-// for a heading though "Credit" comes next. If so, this reads the contract again.
-fn with_whole_phrases(take draft: Contract) -> (Contract, Glossary) {
+// If some meanings have run on into the definitions below them, this reads the contract again.
+fn with_all_definitions(take draft: Contract) -> (Contract, Glossary) {
   claim result.1.text == result.0.tokens
 
   draft_terms = Glossary(draft)
+  found = unstopped.find(draft, draft_terms)
+  if found.is_empty() { return (draft, draft_terms) }
+
+  split = draft.split_at(found.map(each => each.head.start))
+  split_terms = Glossary(split)
+  kept = found.filter(each => not unstopped.ends_phrase(split, split_terms, each))
+  if kept.size == found.size { return (split, split_terms) }
+
+  rejoined = split.split_at(kept.map(each => each.head.start))
+  terms = Glossary(rejoined)
+  (rejoined, terms)
+}
+
+// The layout is read before any term is known, so "The Service" at the foot of a page may be taken
+// for a heading though "Credit" comes next. If so, this reads the contract again.
+fn with_whole_phrases(take first: Contract) -> (Contract, Glossary) {
+  claim result.1.text == result.0.tokens
+
+  (draft, draft_terms) = with_all_definitions(first)
   cuts = draft_terms.cuts_in(draft)
   if cuts.is_empty() { return (draft, draft_terms) }
 

@@ -116,6 +116,15 @@ pub fn Contract.joined_at(take self, page_tops: [Int]) -> Contract {
   lay_out(take @files, all_tokens)
 }
 
+// Reads the contract again, as if there were a stop before the definitions that start at these
+// tokens.
+pub fn Contract.split_at(take self, starts: [Int]) -> Contract {
+  var all_tokens = take @tokens
+  for edit token in all_tokens { token.starts_definition = false }
+  for at in starts { all_tokens[at].starts_definition = true }
+  lay_out(take @files, all_tokens)
+}
+
 pub fn Contract.key(self, at: Int) -> Str { tokens.key_at(@tokens, at) }
 
 pub fn Contract.file_at(self, at: Int) -> read File {

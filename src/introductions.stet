@@ -133,6 +133,25 @@ pub fn subject_start(tokens: [Token], start: Int, term: Int) -> Int {
   if at > start and english.articles.has(tokens[at - 1].key) { at - 1 } else { at }
 }
 
+// Reads a line that begins with an unquoted term, and then "means" or "shall mean".
+pub fn read_line_opening(tokens: [Token], start: Int) -> Introduction? {
+  if not tokens[start].starts_line() or not tokens[start].is_capitalized() { return none }
+  first = if english.articles.has(tokens[start].key) { start + 1 } else { start }
+  if not (try tokens.get(first)).is_capitalized() or english.common_words.has(tokens[first].key) {
+    return none
+  }
+
+  term = Span { start: first, end: capitals_end(tokens, first, takes_numbers: true) }
+  end = match (key_at(tokens, term.end), key_at(tokens, term.end + 1)) {
+    ("means", _) => term.end + 1
+    ("shall", "mean") => term.end + 2
+    else => return none
+  }
+
+  if key_at(tokens, end) is "that" | "of" | "." | ";" { return none }
+  Introduction { terms: [term], form: :stated, head: Span { start, end } }
+}
+
 // `tokens` ends where the sentence does.
 type Reader {
   tokens: [Token],
@@ -196,6 +215,7 @@ fn Reader.plain_quotations_end(self, start: Int) -> Int {
 // Whether a term at this position would be the subject of a statement.
 fn Reader.is_subject(self, term: Int) -> Bool {
   var at = subject_start(@tokens, @start, term)
+  if @tokens[at..=term].any(token => token.starts_definition) { return true }
   if limits.at_end_of(@tokens, Span { start: @start, end: at }) is not none { return true }
 
   if at - 3 >= @start and labels.read_item(@tokens, at - 3)?.end == at { at -= 3 }
@@ -206,6 +226,8 @@ fn Reader.is_subject(self, term: Int) -> Bool {
 // Reads a statement whose verb may be further on, as in "Group", for any company, means.
 fn Reader.read_statement(self, quoted: Span) -> (Form, Int)? {
   if not @is_subject(quoted.start) { return none }
+  verb = read_verb(@tokens, quoted.end)
+  has_separator = key_at(@tokens, quoted.end) is ":" | "|" | "-" | "–" | "—"
   var remark_end = quoted.end
   for at in quoted.end..@tokens.size {
     if at >= remark_end {
@@ -214,13 +236,13 @@ fn Reader.read_statement(self, quoted: Span) -> (Form, Int)? {
 
     if at < remark_end { continue }
     if @tokens[at].kind == :open_quote or @tokens[at].key is ";" | ":" { break }
+    if (verb is not none or has_separator) and read_line_opening(@tokens, at) is not none { break }
     is_noun = @tokens[at - 1].key is "by" | "other" | "electronic" | "which" | "that"
       or english.determiners.has(@tokens[at - 1].key)
-    if not is_noun and read_defining_verb(@tokens, at) is some(verb) { return verb }
+    if not is_noun and read_defining_verb(@tokens, at) is some(later) { return later }
   }
 
   // Doubtful wording may be a remark about a word, as in: and "or" is not exclusive.
-  verb = read_verb(@tokens, quoted.end)
   before = @tokens[@start..subject_start(@tokens, @start, quoted.start)]
   is_remark = before.last()?.key == "and"
     or (before.last()?.key == ")" and @tokens[quoted.start + 1].is_lower_word())
@@ -229,9 +251,7 @@ fn Reader.read_statement(self, quoted: Span) -> (Form, Int)? {
 
   // A list or a table of definitions may have no verbs.
   is_entry = quoted.start == @start or @tokens[quoted.start - 1].key != ","
-  if is_entry and key_at(@tokens, quoted.end) is ":" | "|" | "-" | "–" | "—" {
-    return (:stated, quoted.end + 1)
-  }
+  if is_entry and has_separator { return (:stated, quoted.end + 1) }
 
   if @starts_paragraph and quoted.start == @start and quoted.end < @tokens.size {
     (:loose, quoted.end)

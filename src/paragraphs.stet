@@ -267,7 +267,9 @@ fn Reader.accepts(self, label: Label, line: Span) -> Bool {
         and not (units.has(key_at(@tokens, label.end)) and not @tokens[label.end].is_capitalized())
     }
     :item => {
-      follows_item = @paragraphs.last()?.label?.unit == :item and not is_cited(@tokens, line.start)
+      follows_item = @paragraphs.last() is some(last)
+        and (last.label?.unit == :item or @tokens[last.start].starts_definition)
+        and not is_cited(@tokens, line.start)
       is_at_break or label.id.is_empty() or (follows_item and labels.numbers_of(label.id) is none)
     }
   }
@@ -339,14 +341,12 @@ fn Reader.begins_paragraph(self, line: Span) -> Bool {
 fn Reader.looks_new(self, line: Span) -> Bool {
   first = @tokens[line.start]
   is_set_apart = follows_blank_line(@tokens, line.start)
+  body = @paragraphs[@paragraphs.size - 1].body
   is_after_end = is_finished(@tokens, line.start)
+    or sentences.is_ended_by_definition(@tokens, body.start, line.start)
   if is_after_end and (is_set_apart or first.kind == :open_quote) { return true }
   if is_carried_over(@tokens, line.start)
-      and page_tops.begins_definition(
-        @tokens,
-        @paragraphs[@paragraphs.size - 1].body,
-        is_after_end,
-      ) {
+      and page_tops.begins_definition(@tokens, body, is_after_end) {
     return true
   }
 

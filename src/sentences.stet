@@ -36,12 +36,20 @@ pub fn has_stop_before(tokens: [Token], start: Int, at: Int) -> Bool {
     or english.common_words.has(tokens[at].key)
 }
 
+// Whether a definition at `at` ends the words from `start`, though they have no stop. One after
+// "where" or in a parenthesis only interrupts them.
+pub fn is_ended_by_definition(tokens: [Token], start: Int, at: Int) -> Bool {
+  tokens[at].starts_definition
+    and tokens[at - 1].key != "where"
+    and tokens[start..at].last_where(token => token.key is "(" | ")")?.key != "("
+}
+
 // Whether a new sentence begins at `at`, given that the latest one began at `start`.
 fn begins_sentence(tokens: [Token], start: Int, at: Int) -> Bool {
   first = tokens[at]
   if first.gap == :nothing and first.kind != :word { return false }
   if not first.is_capitalized() and first.kind != :open_quote { return false }
-  has_stop_before(tokens, start, at)
+  has_stop_before(tokens, start, at) or is_ended_by_definition(tokens, start, at)
 }
 
 pub fn split(tokens: [Token], paragraph: Paragraph) -> List<Sentence> {

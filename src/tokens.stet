@@ -19,7 +19,8 @@ pub data Token {
   gap: Gap,
   // If so, the gap is a page break, and counts as a line or a blank one.
   starts_page: Bool = false,
-  start: Size,  // These two count bytes in the token's file.
+  starts_definition: Bool = false,  // This is set only where no stop shows it.
+  start: Size,                      // These two count bytes in the token's file.
   end: Size,
 }
 

@@ -92,3 +92,7 @@ test "a definition may begin a line after any kind of statement" {
   expect terms_in("Service Credit means part of the Service\nCredit Note means y")
     == "Service Credit, Credit Note"
 }
+
+test "the last line of a meaning is no part of the next term, even if that happens twice" {
+  expect terms_in("Fee means all\nCosts\nTax means all\nCosts\nTax means x") == "Fee, Tax, Tax"
+}
