@@ -244,3 +244,8 @@ test "an acronym may be introduced in full capitals" {
 test "a rule about an ordinary word defines nothing" {
   expect introduced(`Here: (a) "or" is not exclusive`) == ""
 }
+
+test "an extension needs no comma before its and" {
+  expect introduced(`"Claim" means a demand and "Loss" includes any cost`)
+    == "stated Claim; extension Loss"
+}
