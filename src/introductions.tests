@@ -249,3 +249,31 @@ test "an extension needs no comma before its and" {
   expect introduced(`"Claim" means a demand and "Loss" includes any cost`)
     == "stated Claim; extension Loss"
 }
+
+test "an extension is read the same after a plain and as it is alone" {
+  first = each(
+    "We pay",
+    `We host a site (the "Site")`,
+    `"Claim" means a demand`,
+    `"Claim" includes a demand`,
+    `"Claim" means a "demand"`,
+    `"Secret" means marked "a" or "b"`,
+  )
+  subject = each(`"Loss"`, `the term "Loss"`, `"Loss" or "Harm"`, `"Loss" and "Harm"`)
+  for verb in ["includes", "include", "shall include", "excludes", "does not include"] {
+    second = "{subject} {verb} x"
+    expect introduced("{first} and {second}")
+      == "{introduced(first)}; {introduced(second)}".trim_prefix("; ")
+  }
+}
+
+test "the second of two labels isn't the subject of an extension" {
+  expect introduced(
+    each(
+      `Papers marked "Secret" and "Private" include the plans`,
+      `Papers marked "Secret" and "Private" shall include a date`,
+      `A file marked "Secret" and "Private" includes the plans`,
+      `References to "Loss" and "Harm" include costs`,
+    )
+  ) == ""
+}
