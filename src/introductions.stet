@@ -223,9 +223,20 @@ fn Reader.is_subject(self, term: Int) -> Bool {
   at == @start or @tokens[at - 1].key is "," | ":" | ";" | "|"
 }
 
+// Whether quotations after a plain "and" are the subject of "includes" or the like.
+fn Reader.is_added_extension(self, quoted: Span) -> Bool {
+  link = subject_start(@tokens, @start, quoted.start) - 1
+  if link < @start or @tokens[link].key != "and" { return false }
+
+  // In `papers marked "a" and "b" include`, the sentence has had no verb yet.
+  read_verb(@tokens, quoted.end)?.0 == :extension
+    and (@tokens.get(link - 1)?.kind != :close_quote
+      or any at in @start..link { read_verb(@tokens, at) is some((form, _)) and form.is_sure })
+}
+
 // Reads a statement whose verb may be further on, as in "Group", for any company, means.
 fn Reader.read_statement(self, quoted: Span) -> (Form, Int)? {
-  if not @is_subject(quoted.start) { return none }
+  if not @is_subject(quoted.start) and not @is_added_extension(quoted) { return none }
   verb = read_verb(@tokens, quoted.end)
   has_separator = key_at(@tokens, quoted.end) is ":" | "|" | "-" | "–" | "—"
   var remark_end = quoted.end
@@ -317,9 +328,13 @@ fn Reader.read_stated(self, terms: List<Span>, quoted: Span, open: Span?) -> Int
 // the first.
 fn Reader.later_subject(self, terms: [Span], quoted: Span, open: Span?) -> Int? {
   (form, _) = try read_verb(@tokens, @verb_start(quoted))
-  if not form.is_sure or (open is none and @is_subject(quoted.start)) { return none }
+  is_first = open is none
+    and (@is_subject(quoted.start)
+      or @is_added_extension(Span { ..quoted, end: @verb_start(quoted) }))
+  if not form.is_sure or is_first { return none }
 
   is_object = open is not none
+    or form == :extension
     or @tokens[@start..quoted.start].last_items(2).any(word => marking_words.has(word.key))
   var subject: Int? = none, is_in_series = false
   for index in 1..terms.size {
