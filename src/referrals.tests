@@ -49,3 +49,7 @@ test "a pointer to the Schedule is checked, if there is one" {
   expect found.dead_ends.map(end => (end.definition, end.is_place_found)) == [(1, true)]
   expect referrals_in(text).dead_ends.is_empty()
 }
+
+test "a term that bears the meaning given somewhere is a pointer" {
+  expect referrals_in(`1. "Levy" bears the meaning given in clause 2.`).dead_ends.size == 1
+}
