@@ -77,3 +77,18 @@ test "a definition after a list isn't inside it" {
   expect found.size == 2 and found[0] == ": (a) x; (b) y;"
   if next.starts_with("\n") { expect found[1] == ": (a) z." }
 }
+
+test "a term may bear a meaning wherever it may have one" {
+  (has, bears) = each(("has", "bears"), ("have", "bear"), ("shall have", "shall bear"))
+  subject = each(`"Fee"`, "Fee", `We pay, and "Fee" and "Tax"`)
+  object = each(
+    "meaning in clause 2",
+    "meanings in clause 2.",
+    "same meaning as in law.",
+    "following meaning: x.",
+  )
+  readings =
+    [has, bears].map(verb => find(contract_of(["1. {subject} {verb} the {object}\n2. It is."])))
+  expect readings[1].map(each => (each.form, each.head, copy each.points_at))
+    == readings[0].map(each => (each.form, each.head, copy each.points_at))
+}
