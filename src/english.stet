@@ -1,5 +1,5 @@
 // The kinds of English word that the rules tell apart. Every word is in lower case.
-import ./tokens { Token }
+import ./tokens { Token, key_at }
 
 pub fn word_set(words: Str) -> Set<Text> { Set.of(words.words().map(word => "{word}")) }
 
@@ -11,12 +11,21 @@ pub const minor_words = word_set(
 // A line that has one of these is a statement, and not a heading.
 pub const verbs = word_set("shall will must may is are has have means mean agrees")
 
+// Returns a word's key, but "has" or "have" if it's the verb of "bears the meaning".
+pub fn plain_verb(words: [Token], at: Int) -> Str {
+  key = key_at(words, at)
+  is_bearing = key is "bears" | "bear"
+    and key_at(words, at + 1) == "the"
+    and words[at..].first_items(4).any(word => word.key is "meaning" | "meanings")
+  if not is_bearing { key } else if key == "bears" { "has" } else { "have" }
+}
+
 // Whether a word is one of those verbs, and not the month of May.
 pub fn is_verb(words: [Token], at: Int) -> Bool {
   is_dated = words.get(at - 1)?.shape == :number or words.get(at + 1)?.shape == :number
   is_month = words[at].key == "may"
     and (words[at].shape == :capital or (words[at].shape == :upper and is_dated))
-  verbs.has(words[at].key) and not is_month
+  verbs.has(plain_verb(words, at)) and not is_month
 }
 
 pub fn has_verb(words: [Token]) -> Bool {

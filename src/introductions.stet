@@ -75,10 +75,11 @@ const marking_words = english.word_set("marked labelled labeled stamped designat
 pub fn read_verb(tokens: [Token], start: Int) -> (Form, Int)? {
   var at = start
   while key_at(tokens, at) is "shall" | "will" | "each" { at += 1 }
+  first = english.plain_verb(tokens, at)
   for (phrase, form) in verb_phrases {
-    if not phrase.starts_with(key_at(tokens, at)) { continue }
+    if not phrase.starts_with(first) { continue }
     words = phrase.words().list()
-    if every i in 0..words.size { key_at(tokens, at + i) == words[i] } {
+    if words[0] == first and every i in 1..words.size { key_at(tokens, at + i) == words[i] } {
       return (form, at + words.size)
     }
   }
