@@ -692,3 +692,44 @@ test "a lead-in limits the definitions in the next sub-clause" with scenarios {
     expect run_command("report a.txt") == CommandResult { exit_code: 1, stdout: expected }
   })
 }
+
+test "unstopped definitions, an extension with no comma, and a term with &nbsp; in it"
+    with scenarios {
+  text = """
+    1.1 In this agreement:
+    Charges means the price
+    Service Credit means a rebate of the Charges
+    Term means one year
+
+    1.2 "Claim" means a demand and "Loss" includes any cost.
+
+    2.1 We pay a Service&nbsp;Credit.
+
+    2.2 We bear each Claim and each Loss.
+
+    2.3 It lasts for the Term.
+
+    """
+
+  expected = """
+    "Charges", defined at a.txt:2, applies throughout
+      a.txt:3: "Charges" in: Service Credit means a rebate of the Charges
+
+    "Service Credit", defined at a.txt:3, applies throughout
+      a.txt:8: "Service&nbsp;Credit" in: We pay a Service&nbsp;Credit.
+
+    "Term", defined at a.txt:4, applies throughout
+      a.txt:12: "Term" in: It lasts for the Term.
+
+    "Claim", defined at a.txt:6, applies throughout
+      a.txt:10: "Claim" in: We bear each Claim and each Loss.
+
+    "Loss", defined at a.txt:6, applies throughout
+      a.txt:10: "Loss" in: We bear each Claim and each Loss.
+
+    """
+
+  with_files([("a.txt", text)], () => {
+    expect run_command("list a.txt") == CommandResult { stdout: expected }
+  })
+}
