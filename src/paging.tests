@@ -145,3 +145,19 @@ test "it makes no difference if a line or a page ends at a hyphen" {
   cut = text.replace("-", "-{each("\n", "\r\n   ", PageBreak.tight.text, PageBreak.page.text)}")
   expect findings_in([cut]).replace("- ", "-") == findings_in([text])
 }
+
+test "it makes no difference which spaces are written as &nbsp;" (
+  steps: Steps,
+  breaks: [PageBreak?; 5],
+  choices: [Bool; 7],
+) {
+  whole = write(steps).texts().map(text => on_pages(text, breaks))
+  marked = whole.map(text => {
+    words = text.split(' ').list()
+    List
+      .filled_by(words.size, at => "{words[at]}{if choices[at % 7] { " " } else { "&nbsp;" }}")
+      .join("")
+  })
+
+  expect findings_in(marked).replace("&nbsp;", " ") == findings_in(whole)
+}
