@@ -98,7 +98,7 @@ pub fn Contract.new(take sources: List<Source>) -> Contract {
   for text in take sources {
     start = all_tokens.size
     all_tokens.append(tokens.scan(text.text))
-    page_breaks = pages.breaks_in(text.text)
+    page_breaks = pages.breaks_in(tokens.with_plain_spaces(text.text))
     files.push(File { source: text, page_breaks, span: Span { start, end: all_tokens.size } })
   }
 

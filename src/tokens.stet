@@ -242,7 +242,11 @@ fn Scanner.turn_page(edit self, page_break: PageBreak) {
   if page_break.has_blank_line and last.key == "." { @end_quotations() }
 }
 
-pub fn scan(text: Str) -> List<Token> {
+// Turns each &nbsp; into as many bytes of blank space, so that positions in the file still hold.
+pub fn with_plain_spaces(written: Str) -> Text { written.replace("&nbsp;", "      ") }
+
+pub fn scan(written: Str) -> List<Token> {
+  text = with_plain_spaces(written)
   breaks = pages.breaks_in(text)
   var scanner = Scanner { text }, next_break = 0
   while scanner.at < text.size {
