@@ -186,3 +186,7 @@ test "a company may still be incorporated somewhere" {
 test "a heading may head a part, or be numbered 2.0" {
   expect mentioned("\n{each("2. Fees payable\n\nPART A", "2.0 Fees payable")}\n\n2.1 It is.") == ""
 }
+
+test "any Prohibited Act is a term, and no law" {
+  expect mentioned("Any Prohibited Act ends it.") == "Prohibited Act?0"
+}
