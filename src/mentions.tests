@@ -190,3 +190,34 @@ test "a heading may head a part, or be numbered 2.0" {
 test "any Prohibited Act is a term, and no law" {
   expect mentioned("Any Prohibited Act ends it.") == "Prohibited Act?0"
 }
+
+test "after a, an, any, each or no, an Act with no year is read as any other term" {
+  frame = each(
+    "We ban a _.",
+    "We ban an _'s use.",
+    "We ban any\n_ by us.",
+    "Each _ ends it.",
+    "No _ is done.",
+    "A _ ends it.",
+    "We pay; Any _ ends it.",
+    `We ban a "_".`,
+  )
+  words = each("Illegal ", "Wilful Illegal ", "Service ")
+  expect mentioned(frame.replace("_", words + "Act"))
+    == mentioned(frame.replace("_", words + "Deed")).replace("Deed", "Act")
+  for year in [" 2010", " of 1977", ", 1961", " (2010)"] {
+    expect mentioned(frame.replace("_", "{words}Act{year}")) == ""
+  }
+}
+
+test "any other Act is a law" {
+  before = each(
+    "We obey the ",
+    "We obey any part of that ",
+    "",
+    "\n(a) ",
+    "\n\nPart A\n",
+    "\n\nOption A\n\n",
+  )
+  expect mentioned("{before}Bribery Act rules.") == ""
+}
