@@ -6,7 +6,7 @@
   since an unquoted word is no form. The remark could instead hold no uses.
 - Is "2.1 Customer pays Fees" a heading, if the next line goes on "Monday to Friday"? Here it is, as
   "2.1 Limits on Fees" would be, so its uses are missed. Read as text, real headings would hold uses.
-- Is an undefined Prohibited Act or Change Order 1001 a term? Here each is taken for a law.
+- Is an undefined Change Order 1001 a term? Here it's taken for a law.
 - Is `"Fee" includes late Fees` part of Fee's "own meaning", if Fee is defined beside it? Here it's
   another definition, so that use keeps Fee from being called unused.
 - Does a clause that only says `"Fee" includes tax` rely on the definition that it adds to? Here

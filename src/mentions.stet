@@ -147,7 +147,8 @@ fn without_names(text: [Token], run: Run, named: Map<Int, Span>) -> List<Run> {
   is_named = span.end < text.size
     and named.get(span.end) is some(term)
     and names.is_full_name(text, span, term)
-  if not are_all_known(run.pieces) and (is_named or names.has_form_of_name(text, span)) {
+  if not are_all_known(run.pieces)
+      and (is_named or names.has_form_of_name(text, span, run.is_initial)) {
     return []
   }
 

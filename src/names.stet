@@ -58,15 +58,32 @@ fn ends_company(text: [Token], at: Int) -> Bool {
   }
 }
 
+fn is_year(text: [Token], at: Int) -> Bool {
+  text.get(at)?.shape == :number and key_at(text, at).size == 4
+}
+
+// Whether a run is one of a kind of thing, as in "any Prohibited Act".
+fn is_indefinite(text: [Token], run: Span, is_initial: Bool) -> Bool {
+  is_quoted = text.get(run.start - 1)?.kind == :open_quote
+  before = if is_quoted { run.start - 2 } else if is_initial { run.start } else { run.start - 1 }
+
+  // A capitalized "Any" is in the run, but so is the first word of the No Surprises Act.
+  determiner = if english.determiners.has(key_at(text, before)) { before } else { run.start }
+  key_at(text, determiner) is "a" | "an" | "any" | "each" | "no"
+}
+
 // Whether a run of capitalized words has the form of a company, an address, a law or a person.
-pub fn has_form_of_name(text: [Token], run: Span) -> Bool {
+// If it `is_initial`, the word before it may be a heading's.
+pub fn has_form_of_name(text: [Token], run: Span, is_initial: Bool = false) -> Bool {
   last = text[run.end - 1].key
   after = if key_at(text, run.end) is "," | "of" { run.end + 1 } else { run.end }
   before = if key_at(text, run.start - 1) == "." { run.start - 2 } else { run.start - 1 }
-  next = text.get(after)
-  is_dated = next?.shape == :number and key_at(text, after).size == 4
   is_company = company_endings.has(last) or ends_company(text, after)
-  is_law = law_endings.has(last) and (is_dated or (last == "act" and run.size() > 1))
+  is_act = last == "act"
+    and run.size() > 1
+    and (not is_indefinite(text, run, is_initial)
+      or (key_at(text, run.end) == "(" and is_year(text, run.end + 1)))
+  is_law = is_act or (law_endings.has(last) and is_year(text, after))
   is_person = honorifics.has(text[run.start].key) or honorifics.has(key_at(text, before))
   is_company or is_law or is_person or (run.size() > 1 and address_endings.has(last))
 }
