@@ -209,3 +209,7 @@ test "unquoted definitions on consecutive lines need no stops" {
     "1.1 Charges means the price\nCredit means a part of the Charges\nTerm means a year"
   ) == "Credit:2 Term:3"
 }
+
+test "an unquoted remark makes no circle" {
+  expect circles_in(`"Control" means power, and Controls shall be construed accordingly.`) == ""
+}
