@@ -73,7 +73,7 @@ pub table Remark | opening: Str             | link: Str                         
 }
 
 // These go between a term and its verb, so a definition that has no verb can't have one.
-fn Remark.is_before_verb(self) -> Bool { self is :including | :one_each | :with_words | :after }
+pub fn Remark.is_before_verb(self) -> Bool { self is :including | :one_each | :with_words | :after }
 
 // Where a definition says that it applies. `unsaid` is its own schedule, or else throughout.
 // `first` is the first sub-clause of its clause, by number, so it may not apply where it's stated.

@@ -1,5 +1,6 @@
 import ./audit { Audit }
 import ./citations
+import ./drafting
 import ./helpers { contract_of }
 import ./tokens { scan }
 
@@ -203,4 +204,59 @@ test "outside its scope too, a variant is no part of the names beside it" {
   expect linked(
     "\"Firm\" means y. A Firm under a Hold from Bo Ltd is Held by Acme Ltd.\nSchedule 1\n\"Hold\" {aside} means x."
   ) == "Firm, Hold, Firm>Firm, under a Hold from?, Held by?"
+}
+
+test "a remark without its quotation marks holds no use of its term, and gives no forms" {
+  wording = each(drafting.Remark.all)
+  if wording.is_before_verb() { return }
+  for (one, other) in [("Holds", "Held"), ("Held", "Hold")] {
+    remark = "{wording.opening}{one}{wording.link}{other}{wording.closing.replace("TERM", "Hold")}"
+    for definition in [
+      `"Hold" means x`,
+      `"Hold" includes x`,
+      "Hold means:\n(a) x; or\n(b) some y",
+    ] {
+      expect linked("1.1 {definition}{remark}.\n1.2 All is Held.") == "Hold, Held?, Held?"
+    }
+  }
+}
+
+test "an unquoted remark hides only its own uses of its own term" {
+  meaning = each(
+    "x",
+    "half the Hold",
+    "x and the Hold",
+    "x, and tax on the Hold",
+    "x, Holds and tax",
+    "Holds",
+  )
+  remark = each(
+    ", and Holds shall be construed accordingly",
+    " and Holds shall be construed accordingly",
+    ", and any reference to a Hold is to be interpreted accordingly",
+    " (and Holds and holding have correlative meanings)",
+    "; Holds (and cognate terms) shall be construed accordingly",
+    `, and Holds and "Held" shall be construed accordingly`,
+  )
+  expect linked("\"Hold\" means {meaning}{remark}.") == linked("\"Hold\" means {meaning}.")
+}
+
+test "other words near such a remark are still uses" {
+  (words, found) = each(
+    ("x, and Holds and Fees shall be construed accordingly", "Fees>Fee"),
+    ("x, and Hold Period shall be construed accordingly", "Hold Period?"),
+    ("x and Holds, and shall be construed accordingly", "Holds>Hold"),
+    ("x and Holds, to be construed accordingly", "Holds>Hold"),
+    ("x and Holds, which shall be construed accordingly", "Holds>Hold"),
+    ("x and Holds, and related terms shall be construed accordingly", "Holds>Hold"),
+    ("x. We keep it. Holds shall be construed accordingly", "Holds>Hold"),
+    ("x.\n\nHolds shall be construed accordingly", "Holds>Hold"),
+  )
+  expect linked("\"Fee\" means y. \"Hold\" means {words}.") == "Fee, Hold, {found}"
+}
+
+test "such a remark is no use of a wider definition either" {
+  expect linked(
+    "\"Hold\" means x.\nSchedule 1\n\"Hold\" means y, and Holds shall be construed accordingly."
+  ) == "Hold, Hold"
 }
