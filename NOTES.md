@@ -2,8 +2,6 @@
 
 ## Open questions about the spec
 - Should "Except in clause 2, "Fee" means" leave Fee undefined in clause 2? Here it applies there.
-- Is `"Control" means power, and Controls shall be construed accordingly` circular? Here it is,
-  since an unquoted word is no form. The remark could instead hold no uses.
 - Is "2.1 Customer pays Fees" a heading, if the next line goes on "Monday to Friday"? Here it is, as
   "2.1 Limits on Fees" would be, so its uses are missed. Read as text, real headings would hold uses.
 - Is an undefined Change Order 1001 a term? Here it's taken for a law.
@@ -97,6 +95,8 @@
 - A remark that names a term, as "correlative to Control" does, gives its forms to that one, and is
   no use of it. If that term is defined somewhere else, the remark is ordinary words. "Having"
   correlative meanings counts as "have".
+- An unquoted remark goes back to the ", and", semicolon or bracket that opens it, or else over the
+  capitalized words that are listed before its verb. Any other term in it is used as usual.
 - In a parenthesis that gives forms before the verb, any other term is used as usual. A word such as
   Correlative inside the quotation marks doesn't make it such a parenthesis.
 - A form such as "Controlled by" or "under common Control with" is no part of a name beside it. One

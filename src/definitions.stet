@@ -25,7 +25,8 @@ pub data Definition {
   asides: List<Span>,     // The parentheses before the verb that give its variants.
   points_at: List<Span>,  // The clauses or schedules that it names, if it's a pointer.
   variants: List<Variant> = [],
-  scope: List<Place> = [],  // Where it applies. The scopes module fills this in.
+  remarks: List<Span> = [],  // All the remarks about it, whether or not they give variants.
+  scope: List<Place> = [],   // Where it applies. The scopes module fills this in.
 }
 
 // Returns the spelling of one of the variants, or else of the term itself.
@@ -106,8 +107,46 @@ fn Reading.definitions_start(self, contract: Contract, sentence: Span) -> Int {
   if end > sentence.start { min(start, found.start) } else { start }
 }
 
+// Returns where the definitions begin that a sentence's remarks may be about. If the first of them
+// opens the sentence, those in the sentence before count.
+fn Reading.remarked_start(
+  self,
+  contract: Contract,
+  index: Int,
+  first: Remark,
+  introduced: [Introduction],
+) -> Int {
+  sentence = contract.sentences[index]
+  start = @definitions_start(contract, sentence.span)
+  if sentence.span.start > sentence.paragraph.start
+      and first.opens(contract.tokens, sentence.span)
+      and introduced.all(introduction => introduction.head.start > first.span.start) {
+    return min(start, @definitions_start(contract, contract.sentences[index - 1].span))
+  }
+
+  start
+}
+
+// Returns a sentence's unquoted remarks, if there's a term for them to be about.
+fn Reading.unquoted_additions(
+  self,
+  contract: Contract,
+  index: Int,
+  introduced: [Introduction],
+) -> List<Addition> {
+  said = remarks.find_unquoted(contract.tokens, contract.sentences[index].span)
+  start = @remarked_start(contract, index, said.first() else return [], introduced)
+  follows_term = @found.last() is some(last) and last.introduction.terms[0].start >= start
+  said
+    .filter(
+      remark => follows_term
+        or introduced.any(each => remark.may_be_about(contract.tokens, each.terms[0]))
+    )
+    .map(remark => Addition { remark, start })
+}
+
 // Returns a sentence's introductions and remarks. A remark that's about no term is read as ordinary
-// words, and one that opens the sentence may be about a term in the sentence before.
+// words.
 fn Reading.read_sentence(
   self,
   contract: Contract,
@@ -119,15 +158,8 @@ fn Reading.read_sentence(
   var said = remarks.find(contract.tokens, sentence)
   loop {
     introduced = introductions.find(contract.tokens, sentence, starts_paragraph, said, known_uses)
-    opening = said.first()?.span else return (introduced, [])
-
-    var start = @definitions_start(contract, sentence)
-    if not starts_paragraph
-        and said[0].opens(contract.tokens, sentence)
-        and introduced.all(introduction => introduction.head.start > opening.start) {
-      start = min(start, @definitions_start(contract, contract.sentences[index - 1].span))
-    }
-
+    opening = said.first() else return (introduced, [])
+    start = @remarked_start(contract, index, opening, introduced)
     first = @found.partition_point(found => found.introduction.terms[0].start < start)
     terms = @found[first..].flat_map(found => copy found.introduction.terms)
       + introduced.flat_map(introduction => copy introduction.terms)
@@ -151,6 +183,7 @@ fn find_introductions(contract: Contract, known_uses: Set<Int>) -> (List<Found>,
   for index, sentence in contract.sentences {
     (introduced, said) = reading.read_sentence(contract, index, known_uses)
     reading.additions.extend(said)
+    reading.additions.extend(reading.unquoted_additions(contract, index, introduced))
     var free = sentence.span.start  // No earlier head reaches past this.
     for introduction in introduced {
       head = introduction.head
@@ -325,11 +358,15 @@ fn distance(term: [SpelledWord], variant: [SpelledWord]) -> Int? {
 
 // Gives each variant to the term that its remark names, or else that it's most like. Failing that,
 // it goes to the parenthesis that the remark is in, to the latest statement, or else to the latest
-// parenthesis.
-fn add_variants(contract: Contract, edit all: List<Definition>, addition: Addition) {
+// parenthesis. A remark that has no variants is about each of those terms.
+fn add_remark(contract: Contract, edit all: List<Definition>, addition: Addition) {
   var remark = addition.remark.span
   first = all.partition_point(each => each.term.start < addition.start)
   end = all.partition_point(each => each.term.start < remark.start)
+  if addition.remark.variants.is_empty() {
+    for edit definition in all[first..end] { definition.remarks.push(remark) }
+  }
+
   for words in addition.remark.variants {
     spelling = spelling_at(contract, words)
     owner = all[first..end].find_min_by(
@@ -347,6 +384,7 @@ fn add_variants(contract: Contract, edit all: List<Definition>, addition: Additi
     }
 
     definition.variants.push(Variant { words, spelling, remark })
+    definition.remarks.push_unique(remark)
   }
 }
 
@@ -380,6 +418,6 @@ pub fn find(contract: Contract, known_uses: Set<Int> = Set()) -> List<Definition
   }
 
   all.reverse()
-  for addition in additions { add_variants(contract, edit all, addition) }
+  for addition in additions { add_remark(contract, edit all, addition) }
   all
 }

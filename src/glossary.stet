@@ -135,6 +135,13 @@ pub fn Glossary.is_capitalized(self, entry: Entry) -> Bool {
   @definitions[entry.definition].spelling_of(entry.variant).any(word => word.is_capitalized)
 }
 
+// Whether words are in a remark about their own term, which holds no use of it.
+pub fn Glossary.is_remarked_on(self, found: Match) -> Bool {
+  found.candidates.any(
+    entry => @definitions[entry.definition].remarks.any(remark => remark.has(found.span.start))
+  )
+}
+
 pub fn Glossary.is_spelled_as(self, entry: Entry, use: [Token]) -> Bool {
   definitions.is_spelled_as(@definitions[entry.definition].spelling_of(entry.variant), use)
 }
@@ -299,6 +306,7 @@ pub fn Glossary.new(contract: Contract) -> Glossary {
       kept.push(Definition { ..definition, variants })
     } else if edit kept.last() is some(alias) and alias.head == definition.head {
       alias.variants.extend(variants)
+      alias.remarks.extend(definition.remarks)
     } else {
       continue
     }

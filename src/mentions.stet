@@ -103,6 +103,7 @@ fn Collector.add(edit self, pieces: [Piece]) {
 
   for piece in pieces {
     :term(found) = piece.reading else panic("they're all terms")
+    if @terms.is_remarked_on(found) { continue }
     entry = found.entry else {
       @add_undefined(found.span)
       continue

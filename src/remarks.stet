@@ -6,7 +6,8 @@ import ./introductions { read_quoted, read_verb }
 import ./phrases { Phrase }
 import ./tokens { Span, Token, key_at }
 
-// If the remark names its term, as "correlative to Control" does, `object` begins with that.
+// If the remark names its term, as "correlative to Control" does, `object` begins with that. One
+// that's unquoted has no variants.
 pub data Remark { span: Span, variants: List<Span>, object: Span? = none }
 
 pub fn Remark.names(self, tokens: [Token], term: Span) -> Bool {
@@ -190,6 +191,108 @@ pub fn find(tokens: [Token], sentence: Span) -> List<Remark> {
     list = read_list(words, at)
     at = list.last()?.end else (at + 1)
     if read_remark(words, sentence.start, list) is some(remark) { found.push(remark) }
+  }
+
+  found
+}
+
+fn is_link(token: Token) -> Bool { token.key is "," | ";" | "/" | "(" | ")" | "and" | "or" }
+
+// How well the words between two links would do in a remark's subject. "Controls" and "related
+// terms" clearly do, but "the Control" and "tax" could be the end of the meaning.
+type Fit = clear | possible | unlikely
+
+fn fit_of(words: [Token]) -> Fit {
+  var ordinary = 0, has_article = false
+  for at, word in words {
+    follows_article = english.articles.has(key_at(words, at - 1))
+    if word.kind == :mark
+        or word.key is "which" | "that"
+        or read_verb(words, at) is not none
+        or (follows_article and word.kind == :open_quote) {
+      return :unlikely
+    }
+
+    if follows_article and word.is_capitalized() { has_article = true }
+    if word.is_lower_word()
+        and word.gap != :hyphen
+        and not lead_words.has(word.key)
+        and not english.minor_words.has(word.key) {
+      ordinary += 1
+    }
+  }
+
+  match (ordinary, has_article) {
+    (0, false) => :clear
+    (0, true) | (1, false) => :possible
+    else => :unlikely
+  }
+}
+
+// Some words that may be in a remark's subject, and the links before them.
+data Member { links: Span, fit: Fit }
+
+// Returns the members that lead up to a verb, from the last back.
+fn members_before(tokens: [Token], sentence_start: Int, verb: Int) -> List<Member> {
+  var members = List<Member>(), end = verb
+  while end > sentence_start {
+    var first = end
+    while first > sentence_start and not is_link(tokens[first - 1]) { first -= 1 }
+    fit = fit_of(tokens[first..end])
+    if fit == :unlikely { break }
+
+    end = first
+    while end > sentence_start and is_link(tokens[end - 1]) { end -= 1 }
+    members.push(Member { links: Span { start: end, end: first }, fit })
+  }
+
+  members
+}
+
+// Returns where a verb's subject begins, with no quotation marks to go by. That's where a clause
+// clearly opens, or else as far back as the words clearly fit.
+fn subject_before(tokens: [Token], sentence_start: Int, verb: Int) -> Int? {
+  members = members_before(tokens, sentence_start, verb)
+  if members.last()?.links.start == sentence_start and key_at(tokens, sentence_start - 1) == "." {
+    return sentence_start
+  }
+
+  links = members.map(each => tokens[each.links.start..each.links.end].map(link => link.key[..]))
+  var start: Int? = none, depth = 0, is_clear = tokens[verb - 1].kind != :close_quote
+  for at, member in members {
+    depth += links[at].count(link => link == ")") - links[at].count(link => link == "(")
+    ends_series = links.get(at + 1) is some([","])
+      and links[at + 1..].any(each => each.has("and") or each.is_empty())
+    if depth < 0
+        or member.links.start == sentence_start
+        or links[at].has(";")
+        or (links[at].has(",") and links[at].has("and") and not ends_series) {
+      return member.links.end
+    }
+
+    if at > 0 and member.fit != :clear { is_clear = false }
+    if is_clear and (links[at].has("and") or links[at].has(",")) { start = member.links.end }
+  }
+
+  start
+}
+
+// Finds remarks such as: and Controls shall be construed accordingly.
+pub fn find_unquoted(tokens: [Token], sentence: Span) -> List<Remark> {
+  words = tokens[..sentence.end]
+  var found = List<Remark>(), free = sentence.start + 1
+  for verb in free..sentence.end {
+    key = words[verb].key
+    if verb < free or not (auxiliaries.has(key) or key is "to" | "has" | "have" | "having") {
+      continue
+    }
+
+    predicate = read_predicate(words, verb) else continue
+    free = max(predicate.end, predicate.object.map(object => object.start + 1) else verb)
+    if words[verb - 1].key is not "," | ";" | "(" | "and" | "or"
+        and subject_before(words, sentence.start, verb) is some(start) {
+      found.push(Remark { span: Span { start, end: free }, variants: [] })
+    }
   }
 
   found
