@@ -260,3 +260,9 @@ test "such a remark is no use of a wider definition either" {
     "\"Hold\" means x.\nSchedule 1\n\"Hold\" means y, and Holds shall be construed accordingly."
   ) == "Hold, Hold"
 }
+
+test "a remark may be at the top of the next page" {
+  expect linked(
+    "1.1 \"Hold\" means x.\n\n3\n\n\u{c}\"Held\" has a correlative meaning.\n1.2 All is Held."
+  ) == "Hold, Held>Hold"
+}
