@@ -45,11 +45,7 @@ fn on_pages(whole: Str, breaks: [PageBreak?]) -> Text {
     is_number_at_top = rest[..gap].to_int() is not none and not paged.ends_with(" ")
     is_kept = rest.starts_with("Schedule ") or is_number_at_top or is_like_heading(rest[next..])
 
-    // After a full stop, a blank line would put a remark in a paragraph of its own.
-    drawn = breaks[count % breaks.size]
-    is_before_remark = rest[..gap].ends_with(".") and rest.get(next) is some('"' | 'T' | 'A')
-    is_kept_close = is_before_remark and drawn is some(:spaced | :dashes | :page | :blank_page)
-    page_break = if is_kept or is_kept_close { none } else { drawn }
+    page_break = if is_kept { none } else { breaks[count % breaks.size] }
     paged += rest[..gap] + (page_break?.text else rest[gap..next])
     rest = rest[next..]
     count += 1

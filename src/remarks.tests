@@ -266,3 +266,27 @@ test "a remark may be at the top of the next page" {
     "1.1 \"Hold\" means x.\n\n3\n\n\u{c}\"Held\" has a correlative meaning.\n1.2 All is Held."
   ) == "Hold, Held>Hold"
 }
+
+const page_break = "\n\n3\n\n\u{c}\n"
+
+test "a remark at the top of a page belongs to the definition that ended the page before" {
+  definition = each(
+    `"Hold" means x.`,
+    `"Hold" means x. It excludes y.`,
+    "\"Hold\" means:\n(a) x; or\n(b) y.",
+    `We keep it (the "Hold") safe.`,
+    `"Hold" means x._"Holding" has a correlative meaning.`,
+  )
+  remark = each(held, "As used here, the term {held}", "Holds shall be construed accordingly")
+  text = "1.1 {definition}_{remark}. We keep it.\n1.2 All is Held."
+  (paged, plain) = (text.replace("_", page_break), text.replace("_", " "))
+  expect linked(paged) == linked(plain)
+  expect Audit(contract_of([paged]), "").terms.definitions
+    == Audit(contract_of([plain]), "").terms.definitions
+}
+
+test "if no definition ended the page before, a remark begins a paragraph as usual" {
+  between = each(" We keep it._", "_1.2 ", "\n\nOther Words_")
+  text = "1.1 \"Hold\" means x.{between}{held}. All is Held."
+  expect linked(text.replace("_", page_break)) == linked(text.replace("_", "\n\n"))
+}
