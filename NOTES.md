@@ -11,8 +11,6 @@
   `show` prints that one if it has a wider scope, but not if it has the same.
 - Is the second of two form feeds that begin a line, as after a blank page, "at the start" of it?
   Here it is, so `show` leaves out both.
-- Is a remark at the top of a page in "the same paragraph" as a definition that ended the page
-  before? Here it isn't if the break has a blank line, as for any other sentence.
 
 ## Rules that must always hold
 1. The longest defined phrase wins. Service Credit is never counted as Service, wherever a page
@@ -120,7 +118,8 @@
   no clause has had a number without a stop. That last is a heading only if "2 Incidents" fills its
   line, and clause 2.1, an item (a) or a new sentence comes next. A number that's alone on the
   page's first line is read with the next line. A heading without a label doesn't start there.
-- After a finished sentence, a page break that has a blank line ends the paragraph.
+- After a finished sentence, a page break that has a blank line ends the paragraph, unless it's
+  between a definition and a remark about it.
 - A finding shows a line break, a page break or a run of spaces as one space, and a control
   character as U+FFFD. `show` prints a break's lines and page number. It leaves out the form feeds
   at the start of a line, and prints any other as one space.

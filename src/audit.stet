@@ -67,12 +67,13 @@ fn with_all_definitions(take draft: Contract) -> (Contract, Glossary) {
 }
 
 // The layout is read before any term is known, so "The Service" at the foot of a page may be taken
-// for a heading though "Credit" comes next. If so, this reads the contract again.
+// for a heading though "Credit" comes next, and a remark may be parted from its definition. If so,
+// this reads the contract again.
 fn with_whole_phrases(take first: Contract) -> (Contract, Glossary) {
   claim result.1.text == result.0.tokens
 
   (draft, draft_terms) = with_all_definitions(first)
-  cuts = draft_terms.cuts_in(draft)
+  cuts = draft_terms.cuts_in(draft) + draft_terms.cuts_before_remarks(draft)
   if cuts.is_empty() { return (draft, draft_terms) }
 
   joined = draft.joined_at(cuts)

@@ -136,6 +136,12 @@ pub fn Contract.sentence_at(self, at: Int) -> Span {
   @sentences[@sentences.partition_point(each => each.span.end <= at)].span
 }
 
+// Whether a sentence begins a paragraph with nothing but a page break after the sentence before.
+pub fn Contract.is_cut_off_by_page(self, sentence: Span) -> Bool {
+  index = @sentences.partition_point(each => each.span.start < sentence.start)
+  @tokens[sentence.start].starts_page and @sentences.get(index - 1)?.paragraph.end == sentence.start
+}
+
 // Returns the narrowest part that a token is in.
 pub fn Contract.part_at(self, at: Int) -> PartId { @outline.part_at(at) }
 

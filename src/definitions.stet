@@ -118,7 +118,7 @@ fn Reading.remarked_start(
 ) -> Int {
   sentence = contract.sentences[index]
   start = @definitions_start(contract, sentence.span)
-  if sentence.span.start > sentence.paragraph.start
+  if (sentence.span.start > sentence.paragraph.start or contract.is_cut_off_by_page(sentence.span))
       and first.opens(contract.tokens, sentence.span)
       and introduced.all(introduction => introduction.head.start > first.span.start) {
     return min(start, @definitions_start(contract, contract.sentences[index - 1].span))

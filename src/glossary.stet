@@ -474,3 +474,13 @@ pub fn Glossary.cuts_in(self, contract: Contract) -> List<Int> {
 
   cuts
 }
+
+// Returns the first token of each page that was taken to begin a paragraph between a definition and
+// a remark about it.
+pub fn Glossary.cuts_before_remarks(self, contract: Contract) -> List<Int> {
+  @definitions.flat_map(definition => definition.remarks.filter_map(remark => {
+    sentence = contract.sentence_at(remark.start)
+    is_cut = sentence.start >= definition.passage.end and contract.is_cut_off_by_page(sentence)
+    if is_cut { sentence.start } else { none }
+  }))
+}
