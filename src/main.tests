@@ -733,3 +733,79 @@ test "unstopped definitions, an extension with no comma, and a term with &nbsp; 
     expect run_command("list a.txt") == CommandResult { stdout: expected }
   })
 }
+
+test "remarks, an extension, a pointer and an Act are each read for what they are" with scenarios {
+  text = """
+    1.1 "Control" means power, and Controls shall be construed accordingly.
+
+    1.2 "Process" means to store.
+
+    3
+
+    \u{c}"Processed" has a correlative meaning.
+
+    1.3 "Fee" means money.
+
+    1.4 "Fee" includes late Fees.
+
+    1.5 "Levy" bears the meaning given in clause 2.
+
+    2.1 All files under our Control are Processed here.
+
+    2.2 Any Prohibited Act doubles the Levy.
+
+    """
+
+  expected = """
+    UNDEFINED
+
+    "Prohibited Act" is not defined
+      a.txt:17: "Prohibited Act" in: Any Prohibited Act doubles the Levy.
+
+    "Levy" points to clause 2, which doesn't define it
+      a.txt:13: "Levy" in: "Levy" bears the meaning given in clause …
+
+    UNUSED
+
+    "Fee" applies throughout, and is never used
+      a.txt:9: "Fee" in: "Fee" means money.
+
+    5 definitions and 4 uses: 2 undefined, 1 unused, 0 circular, 0 duplicated.
+
+    """
+
+  with_files([("a.txt", text)], () => {
+    expect run_command("report a.txt") == CommandResult { exit_code: 1, stdout: expected }
+  })
+}
+
+test "an extension is shown with the definition that it adds to" with scenarios {
+  text = """
+    1.1 "Fee" means money.
+
+    1.2 "Fee" includes tax.
+
+    2.1 You pay the Fee.
+
+    """
+
+  expected = """
+    clause 1.2, at a.txt:3
+        3 | 1.2 "Fee" includes tax.
+
+    DEFINITIONS
+
+    "Fee", defined at a.txt:1, applies throughout
+        1 | "Fee" means money.
+
+    "Fee", defined at a.txt:3, applies throughout
+        3 | "Fee" includes tax.
+
+    It relies on 2 definitions.
+
+    """
+
+  with_files([("a.txt", text)], () => {
+    expect run_command("show 1.2 a.txt") == CommandResult { stdout: expected }
+  })
+}
