@@ -100,3 +100,26 @@ test "the Schedule and its clauses are found by the names that they're shown wit
   read = contract_of(["1. It is.\n\nSCHEDULE\n\n1. It is.\n\nAnnex A\nIt is."])
   expect find(read, wanted).name == wanted
 }
+
+test "extensions never make their term used, and always rely on its definition" {
+  limits = ["", "In this clause, ", "In this sub-clause, ", "In clause 3, "]
+  for one in limits {
+    for other in limits {
+      text = """
+        1.1 {one}"Fee" includes late Fees.
+        1.2 {other}"Fee" excludes old Fees.
+        2.1 "Fee" _.
+        3.1 It is so.
+        """
+      for (rest, line) in [
+        ("means x", 3),
+        ("has the meaning in clause 4.\n4.1 In this clause, \"Fee\" means x", 4),
+      ] {
+        whole = text.replace("_", rest)
+        audited = Audit(contract_of([whole]), "")
+        expect audited.unused().has(audited.terms.definitions.size - 1)
+        expect lines_relied_on(whole, "1.1").has(line) and lines_relied_on(whole, "1.2").has(line)
+      }
+    }
+  }
+}

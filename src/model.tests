@@ -63,9 +63,10 @@ fn Model.rivals(self, line: Line) -> List<Line> {
   )
 }
 
-// Returns the one of a line's rivals that governs.
+// Returns the one of a line's rivals that governs. An extension adds to any other, even a pointer.
 fn Model.principal(self, line: Line) -> Spot {
-  @rivals(line).min_by(each => each.is_partial())?.spot else panic("a line is its own rival")
+  @rivals(line).min_by(each => (each.is_partial(), each.wording == :includes))?.spot
+    else panic("a line is its own rival")
 }
 
 // Returns the parts that a pointer may mean, with the likelier first. None if it isn't followed.
@@ -98,6 +99,11 @@ fn Model.targets(self, line: Line) -> List<Spot> {
   [wider.min_by(other => (other.scope(@lines).size, other.is_partial()))?.spot else return []]
 }
 
+// Returns the definition with the same scope that a line adds to, if any.
+fn Model.added_to(self, line: Line) -> Spot? {
+  if line.wording == :includes and @principal(line) != line.spot { @principal(line) } else { none }
+}
+
 // Whether a line only adds or points to a full definition.
 fn Model.leads_back(self, line: Line, full: Line) -> Bool {
   if full.is_partial() { return false }
@@ -123,7 +129,14 @@ fn Model.meanings(self, here: Line) -> List<Line> {
   here.mentions.filter_map(mention => @meaning(mention, here))
 }
 
-// Returns the definitions that a line makes used, which is never its own.
+// Returns a definition with all that it gets its meaning from.
+fn Model.sources(self, line: Line) -> List<Spot> {
+  same_term = @namesakes(line) + [line]
+  closure(Map.of(same_term, each => (each.spot, @targets(each) + [@principal(each)])), [line.spot])
+}
+
+// Returns the definitions that a line makes used, which is never its own. An extension is part of
+// the own meaning of what it adds to.
 fn Model.used_by(self, user: Line) -> List<Spot> {
   user.mentions.filter_map(mention => {
     line = try @meaning(mention, user)
@@ -131,6 +144,7 @@ fn Model.used_by(self, user: Line) -> List<Spot> {
     is_own = line.spot == user.spot
       or @targets(line).has(user.spot)
       or (is_description and @rivals(line).has(user))
+      or (user.wording == :includes and @sources(user).any(spot => @sources(line).has(spot)))
     if is_own { none } else { line.spot }
   })
 }
@@ -275,6 +289,7 @@ fn Comparison.expect_relied_on(self) {
     }
 
     starts = shown.flat_map(each => model.meanings(each).map(it => it.spot) + model.targets(each))
+      + shown.filter_map(each => model.added_to(each))
     needed = closure(next, starts)
     expect @found.relied_on(place.span).map(id => @spot_of(id)).sorted() == needed
 
