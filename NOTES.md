@@ -5,10 +5,6 @@
 - Is "2.1 Customer pays Fees" a heading, if the next line goes on "Monday to Friday"? Here it is, as
   "2.1 Limits on Fees" would be, so its uses are missed. Read as text, real headings would hold uses.
 - Is an undefined Change Order 1001 a term? Here it's taken for a law.
-- Is `"Fee" includes late Fees` part of Fee's "own meaning", if Fee is defined beside it? Here it's
-  another definition, so that use keeps Fee from being called unused.
-- Does a clause that only says `"Fee" includes tax` rely on the definition that it adds to? Here
-  `show` prints that one if it has a wider scope, but not if it has the same.
 - Is the second of two form feeds that begin a line, as after a blank page, "at the start" of it?
   Here it is, so `show` leaves out both.
 
@@ -83,8 +79,9 @@
   or "will"). It's still a use. In "tax on the Fee includes", Fee isn't the subject.
 - A use inside a term's own meaning doesn't make it used, even by way of a pointer. A use in another
   definition does, even if that one is unused.
-- `"Fee" includes` adds to another definition of Fee, if there's one with the same or a wider scope.
-  A circle through a form that it gives goes through that definition.
+- `"Fee" includes` adds to another definition of Fee, even a pointer, if there's one with the same
+  or a wider scope. It's part of that one's own meaning, and always relies on it. A circle through a
+  form that it gives goes through that definition.
 - The sentence that gives a term's other forms takes in its list. If it defines several terms, each
   form goes to the one that it's spelled most like, or else to the nearest statement.
 - A remark may be the sentence straight after a definition, or after another such remark, in the

@@ -142,22 +142,34 @@ fn Audit.describes(self, id: DefinitionId, use: Use) -> Bool {
   not own.is_empty() and not is_other_term
 }
 
-// Returns the uses, without those that lead back to the definition that they're in. One that's
-// linked to a definition with the same scope counts, unless it's only a description.
+// Whether a use in a definition's meaning is of that same meaning. In an extension, that takes in
+// all that it adds to. In a duplicate, a use of the other counts unless it's only a description.
+fn Audit.leads_back(self, id: DefinitionId, use: Use) -> Bool {
+  claim if @extends(id, use.definition) { result }
+  claim if result { @shares_meaning(id, use.definition) }
+
+  sources = @referrals.sources
+  is_extended = @definition(id).form == :extension
+    and sources[id].any(source => sources[use.definition].has(source))
+  is_same_term = @referrals.principal[use.definition] == @referrals.principal[id]
+  is_extended
+    or @referrals.targets[use.definition].has(id)
+    or (is_same_term and @describes(id, use))
+}
+
+// Returns the uses, without those that lead back to the definition that they're in.
 fn Audit.outside_uses(self) -> List<Use> {
-  claim every use in result { @mentions.uses.has(use) }
+  claim every use in result { @mentions.uses.has(use) and not @is_in_own_extension(use) }
   claim every use in @mentions.uses { result.has(use) or @is_in_own_meaning(use) }
 
   var inside = Set<Use>()
   for id, definition in @terms.definitions {
     invariant every use in inside { @is_in_own_meaning(use) }
-
-    for use in @uses_in(definition.meaning) {
-      is_same_term = @referrals.principal[use.definition] == @referrals.principal[id]
-      if @referrals.targets[use.definition].has(id) or (is_same_term and @describes(id, use)) {
-        inside.add(use)
-      }
+    invariant every use in @mentions.uses {
+      inside.has(use) or every done in 0..id { not @extends_around(done, use) }
     }
+
+    inside.extend(@uses_in(definition.meaning).filter(use => @leads_back(id, use)))
   }
 
   @mentions.uses.filter(use => not inside.has(use))
@@ -207,10 +219,7 @@ fn Audit.used(self) -> Set<DefinitionId> {
     @has_use(id) or any other: Int { other != id and @counts_for(other, id) }
   }
 
-  leads = List.filled_by(
-    @terms.definitions.size,
-    id => @referrals.targets[id] + [@referrals.principal[id]],
-  )
+  leads = @referrals.leads()
   prove every id, others in leads {
     every other: Int { others.has(other) == @counts_for(id, other) }
   }
@@ -342,11 +351,13 @@ fn Audit.needed_in(self, span: Span) -> List<DefinitionId> {
     invariant every other: Int {
       needed.has(other)
         == (@is_used_in(span, other) or any done in 0..id {
-          span.start <= @terms.definitions[done].term.start < span.end and @refers_to(done, other)
+          span.start <= @terms.definitions[done].term.start < span.end and @builds_on(done, other)
         })
     }
 
-    if span.has(definition.term.start) { needed.extend(@referrals.targets[id]) }
+    if not span.has(definition.term.start) { continue }
+    needed.extend(@referrals.targets[id])
+    if @whole_of(id) != id { needed.push(@whole_of(id)) }
   }
 
   needed

@@ -20,12 +20,36 @@ spec fn Audit.is_own_term(self, id: DefinitionId, use: Use) -> Bool {
   }
 }
 
+// Whether a definition is an extension, and adds to the meaning that another has.
+spec fn Audit.extends(self, id: DefinitionId, other: DefinitionId) -> Bool {
+  @terms.definitions.get(id)?.form == :extension
+    and @referrals.sources.get(id) is some(own)
+    and @referrals.sources.get(other) is some(others)
+    and any source in own { others.has(source) }
+}
+
+spec fn Audit.shares_meaning(self, id: DefinitionId, other: DefinitionId) -> Bool {
+  @referrals.principal.get(id) == @referrals.principal.get(other)
+    or @refers_to(other, id)
+    or @extends(id, other)
+}
+
+// Whether a use is inside this definition, which only adds to the one that it's linked to.
+spec fn Audit.extends_around(self, id: DefinitionId, use: Use) -> Bool {
+  @terms.definitions.get(id) is some(definition)
+    and definition.meaning.start <= use.span.start < definition.meaning.end
+    and @extends(id, use.definition)
+}
+
+spec fn Audit.is_in_own_extension(self, use: Use) -> Bool {
+  any id in 0..@terms.definitions.size { @extends_around(id, use) }
+}
+
 // Whether a use is in the meaning of its own definition, or of one that's shared with that.
 spec fn Audit.is_in_own_meaning(self, use: Use) -> Bool {
   any id, definition in @terms.definitions {
     definition.meaning.start <= use.span.start < definition.meaning.end
-      and (@referrals.principal.get(id) == @referrals.principal.get(use.definition)
-        or @refers_to(use.definition, id))
+      and @shares_meaning(id, use.definition)
   }
 }
 
@@ -34,11 +58,13 @@ spec fn Audit.counts_for(self, id: DefinitionId, other: DefinitionId) -> Bool {
   @refers_to(id, other) or @referrals.principal.get(id) == other
 }
 
-// Whether some use outside a definition's own meaning is linked to it.
+// Whether some use outside a definition's own meaning and its extensions is linked to it.
 spec fn Audit.has_use(self, id: DefinitionId) -> Bool {
   definition = @terms.definitions.get(id) else return false
   any use in @mentions.uses {
-    use.definition == id and not definition.meaning.start <= use.span.start < definition.meaning.end
+    use.definition == id
+      and not definition.meaning.start <= use.span.start < definition.meaning.end
+      and not @is_in_own_extension(use)
   }
 }
 
@@ -99,10 +125,15 @@ spec fn Audit.needs(self, id: DefinitionId, other: DefinitionId) -> Bool {
     or @referrals.principal.get(other) == id
 }
 
-// Whether these words use a definition, or have another that refers to it.
+// Whether a definition points to another or adds to it, whatever their scopes.
+spec fn Audit.builds_on(self, id: DefinitionId, other: DefinitionId) -> Bool {
+  @refers_to(id, other) or @is_extended_by(other, id)
+}
+
+// Whether these words use a definition, or have another that builds on it.
 spec fn Audit.is_needed_in(self, span: Span, other: DefinitionId) -> Bool {
   opaque
   @is_used_in(span, other) or any id, definition in @terms.definitions {
-    span.start <= definition.term.start < span.end and @refers_to(id, other)
+    span.start <= definition.term.start < span.end and @builds_on(id, other)
   }
 }

@@ -5,6 +5,7 @@ import ./glossary { DefinitionId, Glossary }
 import ./outline
 import ./references { Place, Reference }
 import ./tokens { Span }
+import ./walks
 
 // `reference` is the "clause 5" of: "Fees" has the meaning given in clause 5.
 pub data DeadEnd { definition: DefinitionId, reference: Span, is_place_found: Bool }
@@ -15,16 +16,25 @@ pub data Referrals {
   principal: List<DefinitionId>,
   // The definitions that it points to, or the wider one that it adds to.
   targets: List<List<DefinitionId>>,
+  // The definition itself, and all that it leads to by those two, however indirectly.
+  sources: List<List<DefinitionId>> = [],
   dead_ends: List<DeadEnd>,
 }
 
+// Returns what a use of each definition also counts for.
+pub fn Referrals.leads(self) -> List<List<DefinitionId>> {
+  List.filled_by(@targets.size, id => @targets[id] + [@principal[id]])
+}
+
+// An extension gives way to any other definition, and a pointer to a full one.
 fn principals(terms: Glossary) -> List<DefinitionId> {
   keys =
     terms.definitions.map(each => (copy each.spelling, each.scope.map(place => copy place.extent)))
   var best = Map<(List<SpelledWord>, List<List<Span>>), DefinitionId>()
   for id, definition in terms.definitions {
     edit leader = best.get_or_insert(keys[id], id)
-    if terms.definitions[leader].form.is_partial() and not definition.form.is_partial() {
+    form = terms.definitions[leader].form
+    if form.is_partial() and definition.form != form and definition.form != :extension {
       leader = id
     }
   }
@@ -119,5 +129,7 @@ pub fn find(contract: Contract, terms: Glossary) -> Referrals {
     }
   }
 
+  leads = found.leads()
+  found.sources = List.filled_by(leads.size, id => walks.search(leads, [id], _ => true))
   found
 }
