@@ -809,3 +809,30 @@ test "an extension is shown with the definition that it adds to" with scenarios 
     expect run_command("show 1.2 a.txt") == CommandResult { stdout: expected }
   })
 }
+
+test "a term is noticed after a name, and in lower case before its definition" with scenarios {
+  text = """
+    1.1 You pay the January Fees on each business day.
+
+    1.2 We pay the London Levy.
+
+    2.1 "Fee" means money.
+
+    2.2 "business day" means a weekday.
+
+    """
+
+  expected = """
+    UNDEFINED
+
+    "Levy" is not defined
+      a.txt:3: "Levy" in: We pay the London Levy.
+
+    2 definitions and 2 uses: 1 undefined, 0 unused, 0 circular, 0 duplicated.
+
+    """
+
+  with_files([("a.txt", text)], () => {
+    expect run_command("report a.txt") == CommandResult { exit_code: 1, stdout: expected }
+  })
+}

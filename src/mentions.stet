@@ -135,8 +135,24 @@ fn Collector.add_doubtful(edit self, pieces: [Piece]) {
   @add(if stands_apart { rest } else { pieces })
 }
 
-// Returns what's left of a run without the names in it. `named` is the term of each parenthesis
-// that defines one, by where it opens.
+// Whether a whole run is a name. `named` is the term of each parenthesis that defines one, by where
+// it opens.
+fn is_one_name(text: [Token], run: Run, named: Map<Int, Span>) -> Bool {
+  span = span_of(run.pieces)
+  is_named = span.end < text.size
+    and named.get(span.end) is some(term)
+    and names.is_full_name(text, span, term)
+  not are_all_known(run.pieces) and (is_named or names.has_form_of_name(text, span, run.is_initial))
+}
+
+spec fn is_in_name(pieces: [Piece], at: Int) -> Bool {
+  any name, piece in pieces {
+    piece.reading is :name
+      and (name == at or (name > at >= 0 and piece.span.start > pieces[name - 1].span.end))
+  }
+}
+
+// Returns what's left of a run without the names in it.
 fn without_names(text: [Token], run: Run, named: Map<Int, Span>) -> List<Run> {
   claim every rest in result {
     any first in 0..run.pieces.size {
@@ -144,17 +160,22 @@ fn without_names(text: [Token], run: Run, named: Map<Int, Span>) -> List<Run> {
     }
   }
 
-  span = span_of(run.pieces)
-  is_named = span.end < text.size
-    and named.get(span.end) is some(term)
-    and names.is_full_name(text, span, term)
-  if not are_all_known(run.pieces)
-      and (is_named or names.has_form_of_name(text, span, run.is_initial)) {
-    return []
+  // No piece is lost unless it's a name, or an "of" leads from it to a name.
+  claim if is_one_name(text, run, named) returns false {
+    every at, piece in run.pieces {
+      is_in_name(run.pieces, at) or any rest in result { rest.pieces.has(piece) }
+    }
   }
 
+  if is_one_name(text, run, named) { return [] }
+
   var left = List<Run>(), first = 0
-  for end in 0..=run.pieces.size {
+  for end in 0..run.pieces.size + 1 {
+    invariant first <= end and (end <= run.pieces.size or first == end)
+    invariant every at, piece in run.pieces {
+      at >= first or is_in_name(run.pieces, at) or any rest in left { rest.pieces.has(piece) }
+    }
+
     next = run.pieces.get(end)
     if next is some(piece) and piece.reading is not :name { continue }
 

@@ -221,3 +221,30 @@ test "any other Act is a law" {
   )
   expect mentioned("{before}Bribery Act rules.") == ""
 }
+
+// A phrase, and what `mentioned` adds to it. A name isn't listed.
+table Words | text: Str        | mark: Str? {
+  month     | "January"        | none
+  place     | "New York"       | none
+  listed    | "Jo Bloggs"      | none
+  reference | "Schedule 2"     | none
+  term      | "Fees"           | ""
+  longer    | "Service Credit" | ""
+  undefined | "Late Levy"      | "?0"
+}
+
+test "every mention is noticed, whatever names are beside it" (phrases: List<Words>) {
+  var text = "We pay the"
+  for at, phrase in phrases {
+    is_after_mention = at > 0 and phrases[at - 1].mark is not none
+    text += if is_after_mention and phrase.mark is not none {
+      " and {phrase.text}"
+    } else {
+      " {phrase.text}"
+    }
+  }
+
+  expected = phrases.filter(each => each.mark == "") + phrases.filter(each => each == :undefined)
+  expect mentioned("{text} now.")
+    == expected.map(each => "{each.text}{each.mark else ""}").join(", ")
+}
