@@ -213,3 +213,21 @@ test "unquoted definitions on consecutive lines need no stops" {
 test "an unquoted remark makes no circle" {
   expect circles_in(`"Control" means power, and Controls shall be construed accordingly.`) == ""
 }
+
+test "a term is used by any use outside its meaning, whatever its case and wherever that is" {
+  term = each("business day", "control", "Business Day", "SLA")
+  definition = each(`"_" means each _.`, `"_" includes each _.`, `We fix a _ (the "_").`)
+  frames = [
+    "1.1 USE\n2.1 DEFINE",
+    "1.1 DEFINE\n2.1 USE",
+    "1.1 USE DEFINE",
+    "1.1 DEFINE USE",
+    "1.1 DEFINE\nSchedule 1\n1. USE",
+    "1.1 It is.\nSchedule 1\n1. USE\n2. DEFINE",
+  ]
+  for frame in frames {
+    text = frame.replace("DEFINE", definition.replace("_", term))
+    expect unused_in(text.replace("USE", "We see the {term}s.")) == ""
+    expect unused_in(text.replace("USE", "We see it.")).cut(':').0 == term
+  }
+}

@@ -53,6 +53,19 @@ spec fn are_from_sentence(contract: Contract, terms: Glossary, pieces: [Piece]) 
   any sentence in contract.sentences { are_looked_up(through(contract, sentence), terms, pieces) }
 }
 
+// Whether a linked term is among the uses, or else is in its own meaning or a remark about itself.
+spec fn is_counted(terms: Glossary, uses: [Use], piece: Piece) -> Bool {
+  :term(found) = piece.reading else return true
+  id = found.entry?.definition else return true
+  at = found.span.start
+  uses.has(Use { span: found.span, definition: id })
+    or (terms.definitions.get(id) is some(own) and own.meaning.start <= at < own.meaning.end)
+    or any entry in found.candidates {
+      terms.definitions.get(entry.definition) is some(each)
+        and any remark in each.remarks { remark.start <= at < remark.end }
+    }
+}
+
 type Collector {
   contract: read Contract,
   terms: read Glossary,
@@ -92,6 +105,11 @@ fn are_all_known(pieces: [Piece]) -> Bool {
 fn Collector.add(edit self, pieces: [Piece]) {
   proved require are_from_sentence(@contract, @terms, pieces)
 
+  // A term that has a meaning is a use, before its definition or after, unless it's part of that.
+  claim if every piece in pieces { piece.reading is :term(_) } {
+    every piece in pieces { is_counted(@terms, @uses, piece) }
+  }
+
   if not are_all_terms(pieces) {
     span = span_of(pieces)
     if span.size() > 1 or names.can_stand_alone(@contract.tokens[span.start]) {
@@ -101,7 +119,9 @@ fn Collector.add(edit self, pieces: [Piece]) {
     return
   }
 
-  for piece in pieces {
+  for at, piece in pieces {
+    invariant every done in pieces[..at] { is_counted(@terms, @uses, done) }
+
     :term(found) = piece.reading else panic("they're all terms")
     if @terms.is_remarked_on(found) { continue }
     entry = found.entry else {
