@@ -123,3 +123,32 @@ test "extensions never make their term used, and always rely on its definition" 
     }
   }
 }
+
+// Ways to define a term, which is the _. Each Toll is undefined, and each clause 9 is missing.
+table Wording | text: Str {
+  plain       | `"_" means the Fee.`
+  inside      | `"_" means a Toll.`
+  after       | `"_" means x. We pay no Toll on the Levy.`
+  before      | `We owe a Toll and shall pay a sum (the "_").`
+  in_head     | `"_", for a Toll, means x.`
+  pointer     | `"_" has the meaning in clause 9.`
+}
+
+test "all that's undefined in what's printed is listed, and nothing else" (wordings: [Wording; 4]) {
+  [fee, levy, rent, duty] = wordings
+  audited = Audit(
+    contract_of([
+      """
+        1.1 {fee.text.replace("_", "Fee")}
+        1.2 {levy.text.replace("_", "Levy")}
+        1.3 {rent.text.replace("_", "Rent")}
+        2.1 We pay the Fee. {duty.text.replace("_", "Duty")}
+        """,
+    ]),
+    "",
+  )
+  printed = show(audited, find(audited.contract, "2.1"))
+  quoted = printed.lines().filter(line => line.contains(" | ")).join("\n")
+  expect printed.count(`"Toll" in: `) == quoted.count("Toll")
+  expect printed.count(" points to clause 9") == quoted.count("clause 9")
+}

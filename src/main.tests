@@ -836,3 +836,46 @@ test "a term is noticed after a name, and in lower case before its definition" w
     expect run_command("report a.txt") == CommandResult { exit_code: 1, stdout: expected }
   })
 }
+
+test "a clause is shown with each undefined term and broken pointer in what's printed"
+    with scenarios {
+  text = """
+    1.1 "Fee" has the meaning given in clause 9.
+
+    1.2 "Levy" means tax. Nobody pays the Toll.
+
+    2.1 You pay the Fee and the Levy. "Duty" has the meaning given in clause 8.
+
+    """
+
+  expected = """
+    clause 2.1, at a.txt:5
+        5 | 2.1 You pay the Fee and the Levy. "Duty" has the meaning given in clause 8.
+
+    DEFINITIONS
+
+    "Fee", defined at a.txt:1, applies throughout
+        1 | "Fee" has the meaning given in clause 9.
+
+    "Levy", defined at a.txt:3, applies throughout
+        3 | "Levy" means tax. Nobody pays the Toll.
+
+    UNDEFINED
+
+    "Toll" is not defined
+      a.txt:3: "Toll" in: Nobody pays the Toll.
+
+    "Fee" points to clause 9, which isn't in these files
+      a.txt:1: "Fee" in: "Fee" has the meaning given in clause …
+
+    "Duty" points to clause 8, which isn't in these files
+      a.txt:5: "Duty" in: "Duty" has the meaning given in clause …
+
+    It relies on 2 definitions.
+
+    """
+
+  with_files([("a.txt", text)], () => {
+    expect run_command("show 2.1 a.txt") == CommandResult { stdout: expected }
+  })
+}

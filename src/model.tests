@@ -301,6 +301,8 @@ fn Comparison.expect_relied_on(self) {
     expect printed.contains("\nCIRCULAR\n") == needed.any(spot => circular.has(spot))
 
     read = @written.filter(each => needed.has(each.spot) or shown.any(it => it.spot == each.spot))
+    expect printed.count("\" points to ")
+      == read.count(each => model.parts_named(each) is not none and model.targets(each).is_empty())
     expect printed.contains("\" is not defined") == read.any(
       each => each.mentions.any(it => is_in_pieces(@written, it) or model.meaning(it, each) is none)
     )
