@@ -132,6 +132,7 @@ table Wording | text: Str {
   before      | `We owe a Toll and shall pay a sum (the "_").`
   in_head     | `"_", for a Toll, means x.`
   pointer     | `"_" has the meaning in clause 9.`
+  nested      | "\"_\" means:\n(a) x, where \"Rate\" is defined in clause 9; or\n(b) y."
 }
 
 test "all that's undefined in what's printed is listed, and nothing else" (wordings: [Wording; 4]) {
