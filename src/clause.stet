@@ -89,9 +89,8 @@ pub fn show(audit: Audit, place: Place) -> Text {
     spans.flat_map(span => copy audit.undefined_in(span)).sorted_by(each => each.span.start)
   unlinked.dedup()
 
-  dead_ends = audit.referrals.dead_ends.filter(
-    each => is_relied_on.has(each.definition) or place.span.has(each.reference.start)
-  )
+  dead_ends =
+    audit.referrals.dead_ends.filter(each => spans.any(span => span.has(each.reference.start)))
   undefined = report.undefined_findings(audit, unlinked)
     + dead_ends.map(each => report.dead_end_finding(audit, each))
   circular = audit.circles()
