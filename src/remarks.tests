@@ -290,3 +290,16 @@ test "if no definition ended the page before, a remark begins a paragraph as usu
   text = "1.1 \"Hold\" means x.{between}{held}. All is Held."
   expect linked(text.replace("_", page_break)) == linked(text.replace("_", "\n\n"))
 }
+
+test "an unquoted remark may have a comma before its verb, as a quoted one may" {
+  pause = each(",", ", where the context permits,", ", and related terms,")
+  expect linked("\"Hold\" means x, and Holds{pause} shall be construed accordingly.") == "Hold"
+}
+
+test "a remark at the top of a page needs no stop before it, and may be in brackets" {
+  remark =
+    "\"Held\" and \"Holding\" {each("have correlative meanings", "shall be construed accordingly")}"
+  top = each(remark, "({remark})")
+  expect linked("1.1 \"Hold\" means x{each("", ".")}{page_break}{top}.\n1.2 All is Held.")
+    == "Hold, Held>Hold"
+}
