@@ -325,6 +325,7 @@ fn Reader.heading_end(self, line: Span, label: Label?, rest: Span) -> Int {
 // Whether a line goes on giving a term's other forms, and so isn't the next definition in a list.
 fn Reader.is_about_forms(self, line: Span) -> Bool {
   may_be_remark = key_at(@tokens, line.start - 1) is "," | ";" | "and" | "or" | "term" | "terms"
+    or is_carried_over(@tokens, line.start)
     or (not follows_blank_line(@tokens, line.start)
       and sentences.has_stop_before(@tokens, 0, line.start))
   (may_be_remark and remarks.goes_on_at(@tokens, line.start))

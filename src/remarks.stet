@@ -3,6 +3,7 @@
 // variants.
 import ./english
 import ./introductions { read_quoted, read_verb }
+import ./page_tops
 import ./phrases { Phrase }
 import ./tokens { Span, Token, key_at }
 
@@ -28,7 +29,7 @@ pub fn Remark.first_quote(self) -> Int { @variants[0].start - 1 }
 pub fn Remark.opens(self, tokens: [Token], sentence: Span) -> Bool {
   before = tokens[sentence.start..@span.start]
   last = before.last() else return true
-  last.key == "," and not english.has_verb(before)
+  (last.key == "," and not english.has_verb(before)) or (before.size == 1 and last.key == "(")
 }
 
 // What may stand before a variant, as in: any reference to the related term "Controlled".
@@ -160,8 +161,11 @@ fn opening_of(tokens: [Token], sentence_start: Int, list: [Quotation], index: In
 
   // An article marks a term that's being used or named, as in (the "Fee" and "Fees" shall ...).
   has_article = english.articles.has(key_at(tokens, list[index].words.start - 2))
-  is_link = link == "and" or (index == 0 and link is "," | ";" | "(")
-  if is_link and not has_article { :possible } else { :unlikely }
+  opens_page = tokens[lead].starts_page
+    and not page_tops.leads_on(tokens[lead - 1])
+    and not link.ends_with("ed")
+  is_linked = link == "and" or (index == 0 and (link is "," | ";" | "(" or opens_page))
+  if is_linked and not has_article { :possible } else { :unlikely }
 }
 
 // Returns the remark that a list of quotations is, or ends with.
@@ -253,7 +257,8 @@ fn members_before(tokens: [Token], sentence_start: Int, verb: Int) -> List<Membe
 // clearly opens, or else as far back as the words clearly fit.
 fn subject_before(tokens: [Token], sentence_start: Int, verb: Int) -> Int? {
   members = members_before(tokens, sentence_start, verb)
-  if members.last()?.links.start == sentence_start and key_at(tokens, sentence_start - 1) == "." {
+  first = try members.last()
+  if first.links.start == sentence_start and key_at(tokens, sentence_start - 1) == "." {
     return sentence_start
   }
 
@@ -277,6 +282,22 @@ fn subject_before(tokens: [Token], sentence_start: Int, verb: Int) -> Int? {
   start
 }
 
+// Returns where a verb's subject ends, before any words such as ", where the context permits,". It
+// has none in "and shall be construed accordingly".
+fn subject_end(tokens: [Token], sentence_start: Int, verb: Int) -> Int? {
+  link = tokens[verb - 1].key
+  if link is ";" | "(" | "and" | "or" { return none }
+  if link != "," { return verb }
+  if not english.is_verb(tokens, verb) { return none }
+
+  comma = sentence_start
+    + (tokens[sentence_start..verb - 1].find_last_where(token => token.key == ",")
+      else return verb - 1)
+  is_aside = tokens[comma + 1].key is "in" | "when" | "where"
+    or tokens[comma + 1..verb - 1].all(word => is_link(word) or lead_words.has(word.key))
+  if is_aside { comma } else { verb - 1 }
+}
+
 // Finds remarks such as: and Controls shall be construed accordingly.
 pub fn find_unquoted(tokens: [Token], sentence: Span) -> List<Remark> {
   words = tokens[..sentence.end]
@@ -289,8 +310,8 @@ pub fn find_unquoted(tokens: [Token], sentence: Span) -> List<Remark> {
 
     predicate = read_predicate(words, verb) else continue
     free = max(predicate.end, predicate.object.map(object => object.start + 1) else verb)
-    if words[verb - 1].key is not "," | ";" | "(" | "and" | "or"
-        and subject_before(words, sentence.start, verb) is some(start) {
+    if subject_end(words, sentence.start, verb) is some(end)
+        and subject_before(words, sentence.start, end) is some(start) {
       found.push(Remark { span: Span { start, end: free }, variants: [] })
     }
   }

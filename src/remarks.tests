@@ -303,3 +303,7 @@ test "a remark at the top of a page needs no stop before it, and may be in brack
   expect linked("1.1 \"Hold\" means x{each("", ".")}{page_break}{top}.\n1.2 All is Held.")
     == "Hold, Held>Hold"
 }
+
+test "a remark's verb may have no subject at all" {
+  expect linked(", has a correlative meaning") == ""
+}
