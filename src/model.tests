@@ -368,7 +368,8 @@ const fragments: List<Text> = """
   clause 1|clauses 2 to 1|Schedule 1|Schedules 1 to 2|Schedule 2|Annex A|Contents|together|
   referred to as|(the "Cap")|(Fee)|shall|é|and|, and "Capped"|Capped|"Fee 1 Cap"|2|
   shall be construed accordingly|have correlative meanings|has a meaning correlative to|
-  (including the term|(including the term "Capped")
+  (including the term|(including the term "Capped")|THE SCHEDULE|the Schedule|to|Annex|
+  Annex B to Schedule 1|Annexes A to B|Cap means|The following definitions apply|&nbsp;|any|Act
   """.split('|')
   .map(piece => "{piece.trim()}")
 

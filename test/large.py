@@ -1,7 +1,8 @@
 #!/usr/bin/env python3
 # Runs each command on a contract far larger than a real one: a chain of 5,000 definitions that
 # closes into a circle, 20,000 clauses, and 200 schedules that redefine a term. Then it reports on
-# one of the same size that has page breaks, and on one in American wording.
+# one of the same size that has page breaks, on one in American wording, and on one with no stops
+# whose annexes are apart from their schedules.
 import os
 import subprocess
 
@@ -89,3 +90,20 @@ assert report == (
 
 code, shown = run("show", "2.1")
 assert code == 0 and f" | {words[0]}ing.\n" in shown and shown.endswith("It relies on 2 definitions.\n"), shown
+
+# No definition has a stop or quotation marks, and each annex comes after all the schedules.
+lines = ["1.1 The following definitions apply in this clause.", "1.2 Fee means money"]
+lines += [f"{words[n]} means a Fee or a {words[n - 1]}" for n in range(TERMS)]
+numbers = range(1, SCHEDULES + 1)
+lines += [f'\nSchedule {n}\n1. "Fee" means other money.' for n in numbers]
+lines += [f"\nAnnex A to Schedule {n}\n1. All Fees are due." for n in numbers]
+
+files = ["unstopped.txt"]
+with open(files[0], "w") as unstopped:
+    unstopped.write("\n".join(lines))
+
+code, report = run("report")
+assert code == 1
+assert report.endswith(
+    f"{TERMS + 1 + SCHEDULES:,} definitions and {2 * TERMS + SCHEDULES:,} uses: 0 undefined, 0 unused, 1 circular, 0 duplicated.\n"
+), report[-200:]
