@@ -1,12 +1,10 @@
 # Notes
 
 ## Open questions about the spec
-- Should "Except in clause 2, "Fee" means" leave Fee undefined in clause 2? Here it applies there.
-- Is "2.1 Customer pays Fees" a heading, if the next line goes on "Monday to Friday"? Here it is, as
-  "2.1 Limits on Fees" would be, so its uses are missed. Read as text, real headings would hold uses.
-- Is an undefined Change Order 1001 a term? Here it's taken for a law.
-- Is the second of two form feeds that begin a line, as after a blank page, "at the start" of it?
-  Here it is, so `show` leaves out both.
+- Does `"Fees" include tax` add to `"Fee" means`, if they have the same scope? Here it's a term of
+  its own, since Service and Services may be defined separately. It does add to a wider Fee.
+- Is a bare "Schedule" under the agreement's own Annex A "inside another schedule"? Here it is,
+  since it may head that annex's timetable, so it starts none.
 
 ## Rules that must always hold
 1. The longest defined phrase wins. Service Credit is never counted as Service, wherever a page
@@ -61,6 +59,8 @@
 - Dates, some places and currencies, companies, laws, addresses and the agreement's title aren't
   terms. Nor is the full name before a parenthesis that shortens it. Other acronyms are.
 - `Fee: the sum payable`, with neither quotation marks nor "means", isn't a definition.
+- In `papers marked "A" and "B" include`, nothing is defined, unless the sentence has had a verb
+  such as "means" already.
 - `The "Fee" is` and `(the Fee)` are uses if Fee has another definition with the same scope, and
   `(Fee)` is a use if any other definition applies there.
 - A stated meaning is its sentence, any list that hangs from it, and following sentences that begin
