@@ -55,6 +55,7 @@ spec fn are_from_sentence(contract: Contract, terms: Glossary, pieces: [Piece]) 
 
 // Whether a linked term is among the uses, or else is in its own meaning or a remark about itself.
 spec fn is_counted(terms: Glossary, uses: [Use], piece: Piece) -> Bool {
+  opaque
   :term(found) = piece.reading else return true
   id = found.entry?.definition else return true
   at = found.span.start
@@ -180,7 +181,7 @@ fn without_names(text: [Token], run: Run, named: Map<Int, Span>) -> List<Run> {
     }
   }
 
-  // No piece is lost unless it's a name, or an "of" leads from it to a name.
+  // No piece is lost unless it's a name, or comes before an "of" and a name.
   claim if is_one_name(text, run, named) returns false {
     every at, piece in run.pieces {
       is_in_name(run.pieces, at) or any rest in result { rest.pieces.has(piece) }
@@ -226,9 +227,15 @@ pub fn find(contract: Contract, terms: Glossary, known: Names) -> Mentions {
 
   var collector = Collector { contract, terms }, doubtful = List<Run>()
   for sentence in contract.sentences {
+    invariant every each in doubtful { are_from_sentence(contract, terms, each.pieces) }
+
     words = text[..sentence.span.end]
     for whole in runs.find(words, sentence.span.start, terms, known) {
+      invariant every each in doubtful { are_from_sentence(contract, terms, each.pieces) }
+
       for run in without_names(words, whole, named) {
+        invariant every each in doubtful { are_from_sentence(contract, terms, each.pieces) }
+
         first = run.pieces[0]
         if run.is_initial
             and first.reading is :unknown
