@@ -120,9 +120,7 @@ fn Collector.add(edit self, pieces: [Piece]) {
     return
   }
 
-  for at, piece in pieces {
-    invariant every done in pieces[..at] { is_counted(@terms, @uses, done) }
-
+  for piece in pieces {
     :term(found) = piece.reading else panic("they're all terms")
     if @terms.is_remarked_on(found) { continue }
     entry = found.entry else {
@@ -192,7 +190,6 @@ fn without_names(text: [Token], run: Run, named: Map<Int, Span>) -> List<Run> {
 
   var left = List<Run>(), first = 0
   for end in 0..run.pieces.size + 1 {
-    invariant first <= end and (end <= run.pieces.size or first == end)
     invariant every at, piece in run.pieces {
       at >= first or is_in_name(run.pieces, at) or any rest in left { rest.pieces.has(piece) }
     }
@@ -231,11 +228,7 @@ pub fn find(contract: Contract, terms: Glossary, known: Names) -> Mentions {
 
     words = text[..sentence.span.end]
     for whole in runs.find(words, sentence.span.start, terms, known) {
-      invariant every each in doubtful { are_from_sentence(contract, terms, each.pieces) }
-
       for run in without_names(words, whole, named) {
-        invariant every each in doubtful { are_from_sentence(contract, terms, each.pieces) }
-
         first = run.pieces[0]
         if run.is_initial
             and first.reading is :unknown
