@@ -118,7 +118,8 @@
 - After a finished sentence, a page break that has a blank line ends the paragraph, unless it's
   between a definition and a remark about it.
 - A finding shows a line break, a page break or a run of spaces as one space, and a control
-  character as U+FFFD. `show` prints a break's lines and page number. It leaves out the form feeds
-  at the start of a line, and prints any other as one space.
+  character as U+FFFD. An `&nbsp;` beside a page break is part of that break. `show` prints a
+  break's lines and page number. It leaves out the form feeds at the start of a line, and prints any
+  other as one space.
 - Only LF or CR LF ends a line. Markdown's `>` and backslash escapes don't affect the reading, but
   are quoted as they're written.

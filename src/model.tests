@@ -381,6 +381,13 @@ table Spacing | text: Str {
   page        | "\n\nPage 9\n\u{c}"
 }
 
+// The blank space around a page break is part of it, even if it's written as &nbsp;.
+fn without_margins(page: Str) -> Text {
+  text = citations.one_line(page)
+  trimmed = text.trim_prefix("&nbsp;").trim_suffix("&nbsp;")
+  if trimmed == text { text } else { without_margins(trimmed) }
+}
+
 test "any text can be audited, and each finding's words are on its line" (
   files: [List<(u8, Spacing)>; 3],
 ) {
@@ -406,7 +413,8 @@ test "any text can be audited, and each finding's words are on its line" (
 
     from_line = texts[file].lines()[line - 1..]
     expect from_line[0].contains(words.cut(' ').0)
-    expect citations.one_line(from_line.join(" ").replace("Page 9", "")).contains(words)
+    pages = from_line.join(" ").split_text("Page 9").map(without_margins)
+    expect pages.filter(page => not page.is_empty()).join(" ").contains(words)
   }
 
   for file in contract.files {

@@ -157,3 +157,8 @@ test "it makes no difference which spaces are written as &nbsp;" (
 
   expect findings_in(marked).replace("&nbsp;", " ") == findings_in(whole)
 }
+
+test "a line that's only &nbsp; is one of a page break's blank lines" {
+  found = findings_in(["We pay a Late&nbsp;Service\n&nbsp;\n3\n\u{c}&nbsp;\nCredit now."])
+  expect found.contains(`"Late&nbsp;Service Credit" is not defined`)
+}
