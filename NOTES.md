@@ -1,10 +1,11 @@
 # Notes
 
 ## Open questions about the spec
-- Does `"Fees" include tax` add to `"Fee" means`, if they have the same scope? Here it's a term of
-  its own, since Service and Services may be defined separately. It does add to a wider Fee.
-- Is a bare "Schedule" under the agreement's own Annex A "inside another schedule"? Here it is,
-  since it may head that annex's timetable, so it starts none.
+- Is `Fee`, a tab and `includes tax` a full definition, as `"Fee": includes tax` is? Here it's an
+  extension, as it has always been with Fee in quotation marks. So is one whose meaning is in the
+  next paragraph.
+- Do the words "following definitions" make a glossary if they're in no clause or schedule? Here
+  they do, as far as the next heading or numbered clause.
 
 ## Rules that must always hold
 1. The longest defined phrase wins. Service Credit is never counted as Service, wherever a page
@@ -19,6 +20,9 @@
 6. Every circle of definitions is reported, and nothing else is called circular.
 7. A clause is shown with every definition that it relies on, however indirectly.
 8. A term is never called undefined where one of its definitions applies.
+9. A glossary's entry gives the same definitions, scopes, links and findings as it would with its
+   term in quotation marks.
+10. The layouts of an entry define nothing new outside a glossary.
 
 ## Other rules
 - If Service is defined and Service Level isn't, "Service Level" is one undefined term, and no use.
@@ -58,7 +62,20 @@
   sentence case is a heading only if it has text below it, ends in a number or is repeated.
 - Dates, some places and currencies, companies, laws, addresses and the agreement's title aren't
   terms. Nor is the full name before a parenthesis that shortens it. Other acronyms are.
-- `Fee: the sum payable`, with neither quotation marks nor "means", isn't a definition.
+- A glossary under a heading with no number runs to the next heading that isn't a deeper one in
+  Markdown, or to the next numbered clause. It takes in the clauses that come straight after its
+  heading, and those of a schedule or an article whose title it is.
+- `1.1 Definitions:` and `Defined terms` head a glossary, though they're no headings otherwise. A
+  line in a table of contents heads none.
+- For "following definitions", an article, a part or an annex counts as a clause, and an item
+  doesn't.
+- A lead-in such as `In this Agreement:` is no entry, and nor is a reference such as `Clause 5:`, or
+  a term that has no meaning after it. A term doesn't end with a link, and a hyphenated word counts
+  as one.
+- The "and" that parts an entry's terms comes after the last comma. Nothing parts a quoted term.
+- An entry doesn't start at the top of a page if its term is the rest of a defined phrase, unless
+  it has a tab or is a table's row. A page may end inside an entry's term, if that's beside a link
+  or the whole term is used somewhere.
 - In `papers marked "A" and "B" include`, nothing is defined, unless the sentence has had a verb
   such as "means" already.
 - `The "Fee" is` and `(the Fee)` are uses if Fee has another definition with the same scope, and
@@ -82,6 +99,8 @@
 - `"Fee" includes` adds to another definition of Fee, even a pointer, if there's one with the same
   or a wider scope. It's part of that one's own meaning, and always relies on it. A circle through a
   form that it gives goes through that definition.
+- `"Fees" include` adds to a Fee with the same scope, and `"Fee" includes` to Fees, unless its own
+  spelling has a full definition for that scope. Its uses then go to the one that it adds to.
 - The sentence that gives a term's other forms takes in its list. If it defines several terms, each
   form goes to the one that it's spelled most like, or else to the nearest statement.
 - A remark may be the sentence straight after a definition, or after another such remark, in the
@@ -104,6 +123,7 @@
 - "Schedule 1" on the line straight after a colon or a semicolon is an entry in a list, and starts
   no schedule. Nor does a row of such headings after which the clauses are numbered on, or a heading
   whose title has a verb such as "is" or "shall".
+- A bare "Schedule" under the agreement's own annex starts no schedule.
 - An Annex, Appendix or Attachment that follows a Schedule in the same file is inside it, unless
   it's headed "to" another schedule in these files. One that's headed so needs no number of its own.
 - After a bare "Schedule", a list that's numbered from 1 isn't the agreement's numbering, even if it
