@@ -100,7 +100,7 @@
   or a wider scope. It's part of that one's own meaning, and always relies on it. A circle through a
   form that it gives goes through that definition.
 - `"Fees" include` adds to a Fee with the same scope, and `"Fee" includes` to Fees, unless its own
-  spelling has a full definition for that scope. Its uses then go to the one that it adds to.
+  spelling has a full definition for that scope. The two spellings are then one term.
 - The sentence that gives a term's other forms takes in its list. If it defines several terms, each
   form goes to the one that it's spelled most like, or else to the nearest statement.
 - A remark may be the sentence straight after a definition, or after another such remark, in the

@@ -40,6 +40,34 @@ test "a use counts for a pointer and for its target" {
   expect unused_in(pointer + "Schedule 1\n\"Fee\" means y.") == "Fee:1 Fee:3"
 }
 
+test "an extension adds to its singular or its plural, whichever comes first" {
+  (full, extension) = each(
+    (`"Fee" means x.`, `"Fees" include tax.`),
+    (`"Fees" means x.`, `"Fee" includes tax.`),
+    (`"Fee" or "Fees" means x.`, `"Fees" do not include tips.`),
+    (`"Fee" has the meaning in the Tax Act 2020.`, `"Fees" include tax.`),
+    (`"Fee" means x. The "Fees" are due.`, `"Fees" include late Fees.`),
+  )
+  both = each("{full}\n{extension}", "{extension}\n{full}")
+  found = audit_of("{both}\nPay the {each("Fee", "Fees")}.")
+  expect found.unused().is_empty() and found.circles().is_empty() and found.duplicates().is_empty()
+
+  use = found.mentions.uses[found.mentions.uses.size - 1]
+  full_one = found.terms.definitions.find_where(each => not each.form.is_partial())
+  expect use.definition == (full_one else 0)
+  expect found.relied_on(use.span).size == found.terms.definitions.size
+}
+
+test "an extension stays with a full definition that's spelled as it is" {
+  text = "\"Fee\" means x.\n\"Fees\" means y.\n\"Fees\" include tax.\n"
+  expect audit_of(text).referrals.principal == [0, 1, 1]
+  expect unused_in(text + "Pay the Fees.") == "Fee:1"
+
+  local = "\"Fees\" means x.\nSchedule 1\n\"Fee\" means y.\n\"Fees\" include tax."
+  expect audit_of(local).referrals.principal == [0, 1, 1]
+  expect audit_of(`"fee" means x. "Fees" include tax.`).referrals.principal == [0, 1]
+}
+
 test "only full definitions with one scope are duplicates" {
   found = audit_of(
     "\"Fee\" means x. \"Fee\" includes y. \"Fees\" means z.\nPay it (the \"Fee\").\nSchedule 1\n\"Fee\" means y."

@@ -16,6 +16,7 @@ pub data Variant { words: Span, spelling: List<SpelledWord>, remark: Span }
 
 pub data Definition {
   term: Span,
+  // The term's own, except that `"Fees" include` takes that of the Fee which it adds to.
   spelling: List<SpelledWord>,
   form: Form,
   head: Span,     // The term with its verb, or its parenthesis.
@@ -53,6 +54,14 @@ pub fn Definition.applies_at(self, at: Int) -> Bool { @scope.any(place => place.
 // Their names may differ, since "clause 1" may be all the same words as "clause 1.1".
 fn are_same_places(one: [Place], other: [Place]) -> Bool {
   one.size == other.size and every i in 0..one.size { one[i].extent == other[i].extent }
+}
+
+// Whether this extension could add to another definition, whose term its own words are a use of.
+pub fn Definition.may_extend(self, other: Definition) -> Bool {
+  other.form != :extension
+    and are_same_places(@scope, other.scope)
+    and @spelling.map(word => word.is_capitalized)
+      == other.spelling.map(word => word.is_capitalized)
 }
 
 // Whether this only adds to a full definition or points to it, and so has no meaning apart from it.

@@ -2,7 +2,7 @@
 part glossary_rules
 
 import ./contract { Contract }
-import ./definitions { Definition, Variant }
+import ./definitions { Definition, SpelledWord, Variant }
 import ./phrases { Phrase, PhraseBook, is_mention }
 import ./scopes
 import ./tokens { Span, Token }
@@ -247,6 +247,24 @@ fn Glossary.has_own_definition(self, text: [Token], owner: Definition, variant: 
   })
 }
 
+// Returns a definition's spelling. An extension has that of the definition with the same scope that
+// it adds to, which may be its singular or its plural.
+fn Glossary.settled_spelling(self, text: [Token], definition: Definition) -> List<SpelledWord> {
+  if definition.form != :extension { return definition.spelling }
+
+  bases = @entries_for(text, definition.term).filter(
+    entry => entry.variant is none
+      and definition.may_extend(@definitions[entry.definition])
+      and not @is_mere_use(text, entry.definition)
+  )
+  base = bases.min_by(entry => {
+    other = @definitions[entry.definition]
+    (other.form.is_partial(), other.spelling != definition.spelling)
+  }) else return definition.spelling
+
+  @definitions[base.definition].spelling
+}
+
 // Returns where a definition's asides speak of its own term, as in (and other forms of Control).
 fn Glossary.own_words_in_asides(self, text: [Token], id: DefinitionId) -> List<Span> {
   var found = List<Span>()
@@ -303,7 +321,8 @@ pub fn Glossary.new(contract: Contract) -> Glossary {
       variant => not draft.has_own_definition(contract.tokens, definition, variant)
     )
     if not draft.is_mere_use(contract.tokens, id) {
-      kept.push(Definition { ..definition, variants })
+      spelling = draft.settled_spelling(contract.tokens, definition)
+      kept.push(Definition { ..definition, spelling, variants })
     } else if edit kept.last() is some(alias) and alias.head == definition.head {
       alias.variants.extend(variants)
       alias.remarks.extend(definition.remarks)

@@ -879,3 +879,34 @@ test "a clause is shown with each undefined term and broken pointer in what's pr
     expect run_command("show 2.1 a.txt") == CommandResult { stdout: expected }
   })
 }
+
+test "an extension in the plural is shown with the singular that it adds to" with scenarios {
+  text = """
+    1.1 "Fee" means money.
+
+    1.2 "Fees" include tax.
+
+    2.1 You pay the Fees.
+
+    """
+
+  expected = """
+    clause 2.1, at a.txt:5
+        5 | 2.1 You pay the Fees.
+
+    DEFINITIONS
+
+    "Fee", defined at a.txt:1, applies throughout
+        1 | "Fee" means money.
+
+    "Fees", defined at a.txt:3, applies throughout
+        3 | "Fees" include tax.
+
+    It relies on 2 definitions.
+
+    """
+
+  with_files([("a.txt", text)], () => {
+    expect run_command("show 2.1 a.txt") == CommandResult { stdout: expected }
+  })
+}

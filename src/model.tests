@@ -178,8 +178,25 @@ fn closure(next: Map<Spot, List<Spot>>, starts: [Spot]) -> List<Spot> {
 // A contract as the model knows it, and as the program read it.
 type Comparison { written: List<Line>, model: Model, found: Audit }
 
-fn Comparison.new(steps: [Step]) -> Comparison {
-  draft = write(steps)
+// Puts the extensions that add to a definition with their own scope in the plural. To the model,
+// they're the same term as before.
+fn with_plural_extensions(take draft: Draft) -> Draft {
+  model = Model(draft)
+  for line in model.defining {
+    if line.wording != :includes or model.rivals(line).all(each => each.wording == :includes) {
+      continue
+    }
+
+    term = line.defines else panic("the line is a definition")
+    edit row = draft.files[Int(line.spot.0[0] - 'a')][line.spot.1 - 1]
+    (before, some(after)) = row.cut_text("\"{term.singular}\"") else panic("the term is quoted")
+    row = "{before}\"{term.plural}\"{after}"
+  }
+
+  draft
+}
+
+fn Comparison.new(draft: Draft) -> Comparison {
   texts = draft.texts()
   Comparison {
     written: draft.lines,
@@ -330,7 +347,15 @@ fn Comparison.expect_report(self) {
 }
 
 fn expect_agreement(steps: [Step]) {
-  both = Comparison(steps)
+  draft = write(steps)
+  expect_agreement_on(draft)
+
+  plural = with_plural_extensions(draft)
+  if plural.files != draft.files { expect_agreement_on(plural) }
+}
+
+fn expect_agreement_on(draft: Draft) {
+  both = Comparison(draft)
   expect both.found.terms.definitions.map(definition => both.spot_at(definition.term))
     == both.model.defining.map(line => line.spot)
   both.expect_mentions()
