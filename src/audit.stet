@@ -5,6 +5,9 @@ import ./circles { Link }
 import ./contract { Contract }
 import ./definitions { Definition }
 import ./descriptions
+import ./entry_layouts { EntryLine }
+import ./entry_lines
+import ./entry_places
 import ./glossary { DefinitionId, Entry, Glossary }
 import ./mentions { Mentions, Unlinked, Use }
 import ./names { Names }
@@ -48,6 +51,12 @@ fn companions_of(principal: [DefinitionId]) -> List<List<DefinitionId>> {
   companions
 }
 
+// Only a first reading can say what's a glossary. If one has entries, this reads the contract
+// again.
+fn with_entries(take draft: Contract, entries: [EntryLine]) -> Contract {
+  if entries.is_empty() { draft } else { draft.with_entries(entries) }
+}
+
 // If some meanings have run on into the definitions below them, this reads the contract again.
 fn with_all_definitions(take draft: Contract) -> (Contract, Glossary) {
   claim result.1.text == result.0.tokens
@@ -83,7 +92,8 @@ fn with_whole_phrases(take first: Contract) -> (Contract, Glossary) {
 
 // `listed_names` has phrases that aren't terms, one on each line.
 pub fn Audit.new(take draft: Contract, listed_names: Str) -> Audit {
-  (contract, terms) = with_whole_phrases(draft)
+  entries = entry_places.within(entry_places.find(draft), entry_lines.find(draft))
+  (contract, terms) = with_whole_phrases(with_entries(draft, entries))
   found = mentions.find(contract, terms, Names(contract, listed_names))
   leads = referrals.find(contract, terms)
   companions = companions_of(leads.principal)

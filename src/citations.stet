@@ -28,8 +28,15 @@ fn context(contract: Contract, span: Span) -> Text {
   first = contract.sentence_at(span.start).start
   last = contract.sentence_at(span.end - 1).end
 
+  var start = span.start, end = span.end
+  for _ in 0..context_size {
+    while start > first and contract.tokens[start - 1].is_supplied() { start -= 1 }
+    while end < last and contract.tokens[end].is_supplied() { end += 1 }
+    start = max(first, start - 1)
+    end = min(last, end + 1)
+  }
+
   // Marks and hyphenated words stay whole, unless they go on for as long again.
-  var start = max(first, span.start - context_size), end = min(last, span.end + context_size)
   for _ in 0..context_size {
     if start > first and contract.tokens[start].gap is :nothing | :hyphen { start -= 1 }
     if end < last and contract.tokens[end].gap is :nothing | :hyphen { end += 1 }

@@ -1,5 +1,7 @@
 // An agreement and its schedules, as one list of tokens with an outline over it.
 import ./contents
+import ./entry_layouts { EntryLine }
+import ./entry_marks
 import ./labels { Label }
 import ./outline { Outline, Part, PartId }
 import ./pages { PageBreak }
@@ -100,6 +102,19 @@ pub fn Contract.new(take sources: List<Source>) -> Contract {
     all_tokens.append(tokens.scan(text.text))
     page_breaks = pages.breaks_in(tokens.with_plain_spaces(text.text))
     files.push(File { source: text, page_breaks, span: Span { start, end: all_tokens.size } })
+  }
+
+  lay_out(files, all_tokens)
+}
+
+// Reads the contract again, as if each of these entries were written as `"Term": …`. The tokens
+// move, so no position in the old reading holds in the new one.
+pub fn Contract.with_entries(take self, entries: [EntryLine]) -> Contract {
+  var files = take @files, all_tokens = List<Token>()
+  for edit file in files {
+    start = all_tokens.size
+    all_tokens.append(entry_marks.added(@tokens, file.span, entries))
+    file.span = Span { start, end: all_tokens.size }
   }
 
   lay_out(files, all_tokens)

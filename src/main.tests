@@ -910,3 +910,89 @@ test "an extension in the plural is shown with the singular that it adds to" wit
     expect run_command("show 2.1 a.txt") == CommandResult { stdout: expected }
   })
 }
+
+test "a glossary's entries need no quotation marks, and a wrapped line is none" with scenarios {
+  text = """
+    1. Interpretation
+
+    1.1 In this agreement:
+
+    Charges: the price of the following
+    Services: hosting and support.
+    Service: any work.
+    Service Credit: a rebate of the Charges.
+
+    1.2 Headings: these are ignored.
+
+    2. Payment
+
+    2.1 We pay each Service Credit.
+
+    """
+
+  expected = """
+    "Charges", defined at a.txt:5, applies throughout
+      a.txt:8: "Charges" in: Service Credit: a rebate of the Charges.
+
+    "Service", defined at a.txt:7, applies throughout
+      a.txt:6: "Services" in: Charges: the price of the following Services: hosting and support.
+
+    "Service Credit", defined at a.txt:8, applies throughout
+      a.txt:14: "Service Credit" in: We pay each Service Credit.
+
+    """
+
+  with_files([("a.txt", text)], () => {
+    expect run_command("list a.txt") == CommandResult { stdout: expected }
+  })
+}
+
+test "entries may be circular, unused or broken pointers" with scenarios {
+  text = """
+    1. Glossary
+
+    Available: having no Downtime.
+
+    Downtime: time not Available.
+
+    **Control:** power, and "Controlled" shall be construed accordingly.
+
+    Levy: as defined in clause 2.
+
+    "Fee" means money.
+
+    Toll: a charge.
+
+    2. Duties
+
+    2.1 If Controlled by us, you pay the Fee and the Levy.
+
+    """
+
+  expected = """
+    UNDEFINED
+
+    "Levy" points to clause 2, which doesn't define it
+      a.txt:9: "Levy" in: Levy: as defined in clause 2.
+
+    UNUSED
+
+    "Toll" applies throughout, and is never used
+      a.txt:13: "Toll" in: Toll: a charge.
+
+    CIRCULAR
+
+    "Available" and "Downtime" depend on each other
+      "Available" relies on "Downtime"
+        a.txt:3: "Downtime" in: Available: having no Downtime.
+      "Downtime" relies on "Available"
+        a.txt:5: "Available" in: Downtime: time not Available.
+
+    6 definitions and 5 uses: 1 undefined, 1 unused, 1 circular, 0 duplicated.
+
+    """
+
+  with_files([("a.txt", text)], () => {
+    expect run_command("report a.txt") == CommandResult { exit_code: 1, stdout: expected }
+  })
+}

@@ -47,7 +47,7 @@ fn is_lead_in(words: [Token]) -> Bool {
 }
 
 // As in "Limits on Liability".
-fn is_title(words: [Token]) -> Bool {
+pub fn is_title(words: [Token]) -> Bool {
   is_phrase(words, max_title_words)
     and not words[0].is_lower_word()
     and not is_lead_in(words)
@@ -94,7 +94,10 @@ fn is_finished(tokens: [Token], end: Int) -> Bool {
 // the words can show that, and not its length or its capitals.
 fn runs_on(tokens: [Token], line: Span, is_set_as_heading: Bool = false) -> Bool {
   next = tokens.get(line.end) else return false
-  if follows_blank_line(tokens, line.end) or next.kind == :mark { return false }
+  if follows_blank_line(tokens, line.end) or next.kind == :mark or next.starts_entry {
+    return false
+  }
+
   last = tokens[line.end - 1]
   if next.shape == :number {
     return last.is_lower_word() and labels.noun_of(last.key) is not none
@@ -334,7 +337,8 @@ fn Reader.is_about_forms(self, line: Span) -> Bool {
 
 // Whether a line that has no label begins a paragraph.
 fn Reader.begins_paragraph(self, line: Span) -> Bool {
-  if not @is_open or @tokens[line.start].key is "#" | "|" { return true }
+  first = @tokens[line.start]
+  if not @is_open or first.key is "#" | "|" or first.starts_entry { return true }
   @looks_new(line) and not @is_about_forms(line)
 }
 

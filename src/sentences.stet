@@ -8,7 +8,7 @@ pub data Sentence { span: Span, paragraph: Span }
 
 // Returns the position of the last mark or word before `end`, apart from closing quotation marks
 // and brackets.
-fn last_before(tokens: [Token], start: Int, end: Int) -> Int {
+pub fn last_before(tokens: [Token], start: Int, end: Int) -> Int {
   var last = end - 1
   while last > start and (tokens[last].kind == :close_quote or tokens[last].key is ")" | "]") {
     last -= 1

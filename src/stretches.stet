@@ -7,7 +7,7 @@ import ./sentences
 import ./tokens { Span }
 
 // Returns the paragraphs of a file up to the one that has this position, and those after it.
-fn split_at(contract: Contract, at: Int) -> ([Paragraph], [Paragraph]) {
+pub fn split_at(contract: Contract, at: Int) -> ([Paragraph], [Paragraph]) {
   all = contract.file_at(at).paragraphs
   count = all.partition_point(each => each.start <= at)
   (all[..count], all[count..])

@@ -20,6 +20,7 @@ pub data Token {
   // If so, the gap is a page break, and counts as a line or a blank one.
   starts_page: Bool = false,
   starts_definition: Bool = false,  // This is set only where no stop shows it.
+  starts_entry: Bool = false,       // Whether it begins the line of a glossary's entry.
   start: Size,                      // These two count bytes in the token's file.
   end: Size,
 }
@@ -35,6 +36,9 @@ pub fn Token.is_capitalized(self) -> Bool { @shape is :capital | :upper }
 pub fn Token.is_lower_word(self) -> Bool { @kind == :word and @shape == :lower }
 pub fn Token.is_quotation_mark(self) -> Bool { @kind is :open_quote | :close_quote }
 pub fn Token.starts_line(self) -> Bool { @gap is :line | :blank_line }
+
+// Whether it's a mark that was added to a glossary's entry, and isn't in the file.
+pub fn Token.is_supplied(self) -> Bool { @start == @end }
 
 // Returns the key of a token, or "" if there's none at that position.
 pub fn key_at(tokens: [Token], at: Int) -> Str {

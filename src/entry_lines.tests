@@ -1,0 +1,142 @@
+// Tests the reading of glossaries, from the text to the definitions.
+import ./audit { Audit }
+import ./citations
+import ./helpers { contract_of }
+import ./report
+
+fn audit_of(text: Str) -> Audit { Audit(contract_of([text]), "") }
+
+fn terms_in(text: Str) -> Text {
+  found = audit_of(text)
+  found.terms.definitions.map(each => citations.words(found.contract, each.term)).join("/")
+}
+
+fn glossary(entries: Str) -> Text { "1. Definitions\n\n{entries}\n\n2. Duties\n\nWe pay." }
+
+// Writes each definition in a glossary as its term and its meaning.
+fn meanings_in(entries: Str) -> Text {
+  found = audit_of(glossary(entries))
+  found.terms.definitions
+    .map(each => {
+      term = citations.words(found.contract, each.term)
+      "{term}={citations.words(found.contract, each.meaning)}"
+    })
+    .join("/")
+}
+
+test "a term, a colon or a dash, and a meaning" {
+  bullet = each("", "- ", "* ", "• ", "  ")
+  term = each("Late Fee", `"Late Fee"`, "“Late Fee”", "**Late Fee**", `__"Late Fee"__`)
+  separator = each(": ", ":", " : ", " - ", " – ", " — ", "&nbsp;-&nbsp;", ":\n", " -\n")
+  expect meanings_in("{bullet}{term}{separator}money.") == "Late Fee=money."
+}
+
+test "a term is up to eight words, with links and numbers" {
+  term = each(
+    "Event of Default",
+    "Terms and Conditions",
+    "Research & Development",
+    "Tier 2 Service",
+    "Sub-processor",
+    "Supplier's Staff",
+    "SLA",
+    "In Scope Work",
+    "Part Payment",
+    "Schedule 1 Services",
+    "Go-live Date for the Second Phase of Work",
+  )
+  expect terms_in(glossary("{term}: a thing.")) == term
+}
+
+test "lines that are no entries" {
+  line = each(
+    "Late fee: money.",
+    "30 Days: a month.",
+    "Start Date for the Second Phase of the Work: today.",
+    "Payable to: us.",
+    "Fee- money.",
+    "Fee -money.",
+    "Fee—money.",
+    "Monday 9:30 is early.",
+    "1.1 Fee: money.",
+    "Section 1.1 Fee: money.",
+    "(a) Fee: money.",
+    "A) Fee: money.",
+    "Schedule 1 - Fees",
+    "Schedule 1: it has the fees.",
+    "Clauses 2 and 3: these last.",
+    "In this Agreement: words count.",
+    "IN THIS DEED:\n\nwords count.",
+    "For the Purposes of Schedule 2: words count.",
+    "Fee:",
+    "Definitions:\n\nWords count.",
+  )
+  expect terms_in(glossary(line)) == ""
+}
+
+test "an entry follows a blank line, a heading or a stop, and ends the meaning before it" {
+  ending = each("\n\n", ".\n", ";\n", ":\n", "; and\n", " (or more.)\n")
+  expect meanings_in("Fee: money{ending}Levy: tax.") == "Fee=money{ending.trim_end()}/Levy=tax."
+
+  heading = each("1. Definitions", "1. DEFINITIONS", "1. Glossary\n---", "1. Glossary\n\nGeneral")
+  expect terms_in("{heading}\nLATE FEE: money.") == "LATE FEE"
+}
+
+test "a wrapped line starts no entry" {
+  first = each("Fee: the price of", "Fee: money and", "Fee: money,", "Fee: Acme's Price")
+  expect terms_in(glossary("{first}\nServices: hosting.")) == "Fee"
+}
+
+test "a meaning may be below its term, but another entry is no meaning" {
+  expect meanings_in("Fee:\n(a) rent; and\n(b) tax.\nLevy: a toll.")
+    == "Fee=(a) rent; and (b) tax./Levy=a toll."
+  expect meanings_in("Fee:\n\nthe rent.") == "Fee=the rent."
+  expect meanings_in("General Terms:\nFee: money.") == "Fee=money."
+}
+
+test "a dash is read as a colon, so a later verb is part of the meaning" {
+  term = each("Fee", `"Fee"`)
+  expect meanings_in("{term} - the Price, as defined in clause 9.")
+    == "Fee=the Price, as defined in clause 9."
+}
+
+test "a glossary is all that's under its heading" {
+  heading = each(
+    "1. Definitions",
+    "1 INTERPRETATION",
+    "1. Glossary of terms",
+    "1. definitions",
+    "## 1. Defined Terms",
+    "1.\nDefined terms",
+    "1.1 Definitions:",
+    "1.1 Definitions. Here they are.",
+    "Article I - Definitions",
+  )
+  after = if heading.starts_with("Article") { "Article II" } else { "2. Duties" }
+  expect terms_in("Date: today.\n\n{heading}\n\nFee: money.\n\n{after}\n\nName: ours.") == "Fee"
+  expect terms_in("1. Glossary\n1.1 Words\nFee: money.\n1.2 More\nLevy: tax.") == "Fee/Levy"
+}
+
+test "a schedule that's a glossary takes in its annexes" {
+  text = "Schedule 1 - Glossary\nFee: x.\n\nSchedule 2\nName: x.\n\nAnnex A to Schedule 1\nLevy: x."
+  expect terms_in(text) == "Fee/Levy"
+}
+
+test "other mentions of definitions head no glossary" {
+  line = each(
+    "1. Terms Defined",
+    "1.1 See the Glossary for words.",
+    "1.1 We provide interpretation to:",
+    "1.1 Interpretation\nservices are free.",
+    "1. Payment\n\nInterpretation: it's free.",
+  )
+  expect terms_in("{line}\n\nName: ours.") == ""
+}
+
+test "a finding shows seven of the file's own words and marks on each side" {
+  printed = report.findings(audit_of(glossary("Fee: one two three four five six seven eight.")))
+  expect printed.text.contains("\"Fee\" in: Fee: one two three four five six …\n")
+
+  printed_too = report.findings(audit_of(glossary("Late Fee - one two three four Levy.")))
+  expect printed_too.text.contains("\"Levy\" in: Late Fee - one two three four Levy.\n")
+}
