@@ -48,12 +48,51 @@ test "a term is up to eight words, with links and numbers" {
   expect terms_in(glossary("{term}: a thing.")) == term
 }
 
+test "one entry may give several terms" {
+  (head, terms) = each(
+    ("Statement of Work (SOW)", "Statement of Work/SOW"),
+    ("Statement of Work or SOW", "Statement of Work/SOW"),
+    (`Statement of Work (the "SOW")`, "Statement of Work/SOW"),
+    (`"Statement of Work" (or SOW)`, "Statement of Work/SOW"),
+    (`Fee and "Levy"`, "Fee/Levy"),
+    ("Fee, Levy", "Fee/Levy"),
+    ("Fee, Levy and Toll", "Fee/Levy/Toll"),
+    ("Fee, Levy, and Toll", "Fee/Levy/Toll"),
+    ("Fee, Levy or Toll", "Fee/Levy/Toll"),
+    ("Fee, Value Added Tax (VAT) and Toll", "Fee/Value Added Tax/VAT/Toll"),
+    ("Terms and Conditions, Rules", "Terms and Conditions/Rules"),
+    ("Rules, Terms and Conditions and Policies", "Rules/Terms and Conditions/Policies"),
+    ("Rules, and Terms and Conditions", "Rules/Terms and Conditions"),
+    ("Terms and Conditions or Rules", "Terms and Conditions/Rules"),
+    (`Rules, "Terms and Conditions"`, "Rules/Terms and Conditions"),
+    (`"Profit or Loss"`, "Profit or Loss"),
+    ("Take-or-pay Sum", "Take-or-pay Sum"),
+    ("The Supplier", "Supplier"),
+  )
+  expect meanings_in("{head} - a thing.") == "{terms}/".replace("/", "=a thing./").trim_suffix("/")
+}
+
+test "an entry may give other forms of its term" {
+  entry = each(
+    `Control: power, and "Controlled" shall be construed accordingly.`,
+    `Control (including the term "Controlled"): power.`,
+  )
+  found = audit_of(glossary(entry) + " It is Controlled.")
+  expect report.findings(found).text.starts_with("1 definition and 1 use: 0 undefined, 0 unused")
+}
+
 test "lines that are no entries" {
   line = each(
     "Late fee: money.",
     "30 Days: a month.",
     "Start Date for the Second Phase of the Work: today.",
     "Payable to: us.",
+    "Fee, if due: money.",
+    "Fee, Levy and: money.",
+    "Fee (if due): money.",
+    "Fee (Levy: money.",
+    "Acme (UK) Limited: us.",
+    "Schedule 1 (Fees): it has them.",
     "Fee- money.",
     "Fee -money.",
     "Fee—money.",

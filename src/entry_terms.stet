@@ -3,7 +3,8 @@ import ./english
 import ./introductions { read_quoted }
 import ./labels
 import ./references
-import ./tokens { Span, Token }
+import ./remarks
+import ./tokens { Span, Token, key_at }
 
 const max_term_words = 8
 
@@ -33,7 +34,13 @@ fn read_name(tokens: [Token], start: Int) -> (Span, Int)? {
   if not (try tokens.get(start)).is_capitalized() { return none }
 
   var end = start + 1
-  while tokens.get(end) is some(next) and fits_term(next) { end += 1 }
+  while tokens.get(end) is some(next)
+      and fits_term(next)
+      and (next.key != "or" or next.gap == :hyphen) {
+    end += 1
+  }
+
+  if tokens[end - 1].key == "and" and tokens.get(end)?.kind == :open_quote { end -= 1 }
   (Span { start, end }, end)
 }
 
@@ -50,14 +57,57 @@ fn is_label(words: [Token]) -> Bool {
   label.end == words.size or references.read(words, 0)?.span.end == words.size
 }
 
+// Returns where another name begins, if links such as ", and" or "(the" lead to one.
+fn next_name(tokens: [Token], start: Int) -> Int? {
+  var at = start
+  while key_at(tokens, at) is "," | "(" | ")" | "and" | "or" { at += 1 }
+  is_parted = tokens[start..at].any(link => link.key != ")")
+  if key_at(tokens, at) is "the" | "a" | "an" and tokens[at].is_lower_word() { at += 1 }
+
+  next = try tokens.get(at)
+  if next.kind == :open_quote or (is_parted and next.is_capitalized()) { at } else { none }
+}
+
+// Steps over a parenthesis that gives other forms of a term.
+fn after_aside(tokens: [Token], at: Int) -> Int {
+  if key_at(tokens, at) != "(" { return at }
+  end = at + 1 + (tokens[at..].find_where(token => token.key == ")") else return at)
+  if remarks.in_parenthesis(tokens, Span { start: at, end }).is_empty() { at } else { end }
+}
+
+// Returns the "and" that ends a series, as in "Controller, Processor and Personal Data".
+fn series_link(words: [Token]) -> Int? {
+  comma = try words.find_last_where(word => word.key == ",")
+  link = try words.find_last_where(word => word.key == "and")
+  if link > comma and words[comma + 1].key != "and" { link } else { none }
+}
+
+// Parts the name that has a series' last "and" inside it, unless that's quoted.
+fn parted(tokens: [Token], names: [Span], head: Span) -> List<Span> {
+  link = head.start + (series_link(tokens[head.start..head.end]) else return names)
+  names.flat_map(name => if name.has(link) and tokens[name.start - 1].kind != :open_quote {
+    [Span { ..name, end: link }, Span { ..name, start: link + 1 }]
+  } else {
+    [name]
+  })
+}
+
 // `tokens` ends where the terms have to.
 pub fn read(tokens: [Token], start: Int) -> Head? {
-  (term, end) = try read_name(tokens, start)
-  if not is_term(tokens[term.start..term.end])
-      or is_lead_in(tokens[start..end])
-      or is_label(tokens[start..end]) {
-    return none
+  (first, first_end) = try read_name(tokens, start)
+  var names: List<Span> = [first], end = first_end
+  while next_name(tokens, after_aside(tokens, end)) is some(next) {
+    (name, name_end) = try read_name(tokens, next)
+    names.push(name)
+    end = name_end
   }
 
-  Head { terms: [term], end }
+  if key_at(tokens, end) == ")" { end += 1 }
+  words = tokens[start..end]
+  terms = parted(tokens, names, Span { start, end })
+  is_head = terms.all(term => is_term(tokens[term.start..term.end]))
+    and words.count(word => word.key == "(") == words.count(word => word.key == ")")
+    and not is_lead_in(words)
+    and not is_label(tokens[start..first_end])
+  if is_head { Head { terms, end: after_aside(tokens, end) } } else { none }
 }
