@@ -92,7 +92,8 @@ fn with_whole_phrases(take first: Contract) -> (Contract, Glossary) {
 
 // `listed_names` has phrases that aren't terms, one on each line.
 pub fn Audit.new(take draft: Contract, listed_names: Str) -> Audit {
-  entries = entry_places.within(entry_places.find(draft), entry_lines.find(draft))
+  lines = entry_lines.find(draft)
+  entries = entry_places.within(entry_places.find(draft, lines), lines)
   (contract, terms) = with_whole_phrases(with_entries(draft, entries))
   found = mentions.find(contract, terms, Names(contract, listed_names))
   leads = referrals.find(contract, terms)

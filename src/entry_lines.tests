@@ -161,9 +161,62 @@ test "a schedule that's a glossary takes in its annexes" {
   expect terms_in(text) == "Fee/Levy"
 }
 
+test "a glossary with no number runs to the next heading or clause" {
+  heading = each("Definitions", "GLOSSARY", "Defined terms", "## definitions", "Definitions:")
+  after = each("## Payment", "Payment", "Payment terms", "1. We pay.", "Schedule 1")
+  entries = "Supplier: Acme Limited\n\nFee: money.\n\nLevy: tax."
+  expect terms_in("{heading}\n\n{entries}\n\n{after}\n\nName: ours.") == "Supplier/Fee/Levy"
+}
+
+test "a heading with no number takes in the clauses that it heads" {
+  opening = each("", "SCHEDULE 1\n", "Schedule 1\n\n", "ARTICLE I\n")
+  after = if opening.is_empty() { "3. Duties" } else { "Schedule 2" }
+  clauses = "1.1 Words\n\nFee: money.\n\n2. We add these.\n\nLevy: tax."
+  expect terms_in("{opening}DEFINITIONS\n\n{clauses}\n\n{after}\n\nName: ours.") == "Fee/Levy"
+}
+
+test "a schedule's title heads all of it, but its first heading doesn't" {
+  rest = "Definitions\n\nFee: money.\n\nTaxes\n\nLevy: tax."
+  expect terms_in("Schedule 1\n{rest}") == "Fee/Levy"
+  expect terms_in("Schedule 1\n\n{rest}") == "Fee"
+}
+
+test "a glossary in Markdown ends at a heading that's no deeper" {
+  heading = each("## 1. Glossary", "## Glossary")
+  expect terms_in("{heading}\nFee: x.\n### Taxes\nLevy: x.\n## Signatures\nName: x.") == "Fee/Levy"
+}
+
+test "the rest of a clause or schedule that announces definitions is a glossary" {
+  words = each("The following definitions apply.", "These words have the FOLLOWING\nMEANINGS:")
+  (opening, after) = each(
+    ("1.1 Here we go.", "1.2 We pay."),
+    ("1. Here we go.", "2. We pay."),
+    ("Schedule 1", "Schedule 2"),
+    ("Here we go.", "1. We pay."),
+    ("Here we go.", "Payment"),
+  )
+  item = each("", "(a) ")
+  expect terms_in("{opening}\n\nDate: now.\n\n{item}{words}\n\nFee: x.\n\n{after}\n\nName: x.")
+    == "Fee"
+  expect terms_in("Schedule 1\n{words}\n\n1. Words\n\nFee: x.\n\nAnnex A\n\nLevy: x.") == "Fee/Levy"
+}
+
+test "being a glossary sets no scope, but a lead-in does" {
+  (lead_in, scope) = each(
+    ("These are the words.", "throughout"),
+    ("The following definitions apply.", "throughout"),
+    ("In this clause:", "in clause 1"),
+    ("In this Agreement:", "throughout"),
+  )
+  found = audit_of(glossary("1.1 {lead_in}\nFee: money."))
+  expect found.terms.definitions.map(each => citations.scope(found.contract, each)) == [scope]
+}
+
 test "other mentions of definitions head no glossary" {
   line = each(
     "1. Terms Defined",
+    "Contents\n1. Payment\n2. Definitions",
+    "1.1 The following rates apply.",
     "1.1 See the Glossary for words.",
     "1.1 We provide interpretation to:",
     "1.1 Interpretation\nservices are free.",

@@ -55,7 +55,7 @@ pub fn is_title(words: [Token]) -> Bool {
 }
 
 // As in "Limits on liability", but not "It ends in May".
-fn is_caption(words: [Token]) -> Bool {
+pub fn is_caption(words: [Token]) -> Bool {
   is_phrase(words, max_caption_words)
     and words[0].is_capitalized()
     and not is_lead_in(words)
