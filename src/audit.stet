@@ -90,10 +90,11 @@ fn with_whole_phrases(take first: Contract) -> (Contract, Glossary) {
   (joined, terms)
 }
 
-// `listed_names` has phrases that aren't terms, one on each line.
-pub fn Audit.new(take draft: Contract, listed_names: Str) -> Audit {
+// `listed_names` has phrases that aren't terms, one on each line. `glossaries` are places in the
+// draft that count as glossaries, whatever its words say.
+pub fn Audit.new(take draft: Contract, listed_names: Str, glossaries: [Span] = []) -> Audit {
   lines = entry_lines.find(draft)
-  entries = entry_places.within(entry_places.find(draft, lines), lines)
+  entries = entry_places.within(entry_places.find(draft, lines) + glossaries, lines)
   (contract, terms) = with_whole_phrases(with_entries(draft, entries))
   found = mentions.find(contract, terms, Names(contract, listed_names))
   leads = referrals.find(contract, terms)

@@ -6,13 +6,15 @@ import ./audit { Audit }
 import ./clause
 import ./contract { Contract }
 import ./listing
+import ./references { Place }
 import ./report
 import ./source { Source }
 
 // Audits the defined terms of an agreement. Give the agreement first, and then any schedules that
 // are in files of their own. A CLAUSE is written as 4.2, "Schedule 1, clause 2" or FILE:LINE.
 data Options {
-  names: cli.File?,  // a list of names that aren't terms, one on each line
+  names: cli.File?,      // a list of names that aren't terms, one on each line
+  glossary: List<Text>,  // a CLAUSE whose entries define terms without quotation marks
   command: Command,
 }
 
@@ -24,7 +26,7 @@ type Command =
 
 type Files = List<cli.File> where it.size > 0
 
-Options is cli.Cli { command as "COMMAND" }
+Options is cli.Cli { glossary as "--glossary CLAUSE", command as "COMMAND" }
 
 // Why the command couldn't do its job.
 type Refusal { message: Text }
@@ -61,23 +63,28 @@ fn read_sources(files: Files) -> List<Source> {
   sources
 }
 
-fn read_audit(files: Files, names: cli.File?) -> Audit {
-  listed_names = if names is some(file) { read_text(file) } else { "" }
-  Audit(Contract(read_sources(files)), listed_names)
+fn find_clause(contract: Contract, wanted: Str) -> Place {
+  clause.find(contract, wanted) catch e { fail Refusal { message: e.message() } }
+}
+
+fn read_audit(files: Files, options: Options) -> Audit {
+  listed_names = if options.names is some(file) { read_text(file) } else { "" }
+  draft = Contract(read_sources(files))
+  glossaries = options.glossary.flat_map(wanted => find_clause(draft, wanted).extent)
+  Audit(draft, listed_names, glossaries)
 }
 
 // Returns what to print, and the exit code.
 fn run(options: Options) -> (Text, u8) {
   match options.command {
     :report(files) => {
-      found = report.findings(read_audit(files, options.names))
+      found = report.findings(read_audit(files, options))
       (found.text, if found.finding_count > 0 { 1 } else { 0 })
     }
-    :list(files) => (listing.definitions_with_uses(read_audit(files, options.names)), 0)
+    :list(files) => (listing.definitions_with_uses(read_audit(files, options)), 0)
     :show(wanted, files) => {
-      found = read_audit(files, options.names)
-      place = clause.find(found.contract, wanted) catch e { fail Refusal { message: e.message() } }
-      (clause.show(found, place), 0)
+      found = read_audit(files, options)
+      (clause.show(found, find_clause(found.contract, wanted)), 0)
     }
   }
 }

@@ -996,3 +996,104 @@ test "entries may be circular, unused or broken pointers" with scenarios {
     expect run_command("report a.txt") == CommandResult { exit_code: 1, stdout: expected }
   })
 }
+
+test "a clause may be named as a glossary, and keeps its lead-in" with scenarios {
+  text = """
+    1.1 We pay a Service Credit.
+
+    2.1 In this clause:
+
+    Service Credit: a rebate.
+
+    2.2 You keep each Service Credit.
+
+    3.1 Pay us here:
+
+    Account Number: 1234.
+
+    """
+
+  expected = """
+    UNDEFINED
+
+    "Service Credit" is not defined where it's used
+      a.txt:1: "Service Credit" in: We pay a Service Credit.
+      The definition at a.txt:5 applies only in clause 2.
+
+    "Account Number" is not defined
+      a.txt:11: "Account Number" in: Account Number: 1234.
+
+    1 definition and 1 use: 2 undefined, 0 unused, 0 circular, 0 duplicated.
+
+    """
+
+  with_files([("a.txt", text)], () => {
+    expect run_command("report --glossary 2.1 a.txt")
+      == CommandResult { exit_code: 1, stdout: expected }
+  })
+}
+
+test "each command takes any number of glossaries, written as for show" with scenarios {
+  text = """
+    1.1 We pay the Fee, the Levy and the Toll.
+
+    2.1 Here:
+
+    Fee: money.
+
+    3.1 Here:
+
+    Levy: tax.
+
+    Toll: a charge.
+
+    Schedule 1
+
+    Annex A to Schedule 2
+
+    Duty: more tax.
+
+    Schedule 2
+
+    We pay the Duty.
+
+    """
+
+  command = each("report", "list", "show 1.1")
+  with_files([("a", text)], () => {
+    run = run_command("{command} --glossary 2 a --glossary a:9 --glossary 'Schedule 2'")
+    expect run.stderr == ""
+    for (term, line) in [("Fee", 5), ("Levy", 9)] {
+      expect not run.stdout.contains("\"{term}\" is not defined")
+      expect command == "report" or run.stdout.contains("\"{term}\", defined at a:{line}, ")
+    }
+
+    expect command == "list" or run.stdout.contains("\"Toll\" is not defined")
+    expect command != "list" or run.stdout.contains("\"Duty\", defined at a:17, ")
+  })
+}
+
+test "a glossary that isn't one clause is refused" with scenarios {
+  text = """
+    1.1 We pay a Service Credit.
+
+    2.1 In this clause:
+
+    Service Credit: a rebate.
+
+    2.2 You keep each Service Credit.
+
+    3.1 Pay us here:
+
+    Account Number: 1234.
+
+    """
+
+  command = each("list", "report", "show 1.1")
+  with_files([("a.txt", text), ("twice", "1. We pay.\n\n1. You pay.")], () => {
+    expect run_command("{command} --glossary 2.1 --glossary 9 a.txt")
+      == refused(`there's no clause "9" in these files`)
+    expect run_command("{command} --glossary 1 twice")
+      == refused(`"1" could be any of these, so give one in its place: twice:1, twice:3`)
+  })
+}
