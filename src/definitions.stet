@@ -241,6 +241,7 @@ fn is_in_list_of(contract: Contract, opening: Sentence, next: Sentence) -> Bool 
 fn statement_end(contract: Contract, first: Int, limit: Int, goes_on: fn(Sentence) -> Bool) -> Int {
   var opening = first, last = first
   while contract.sentences.get(last + 1) is some(next) and next.span.start < limit {
+    if contract.tokens[contract.sentences[last].span.end - 1].entry_edge == :row_end { break }
     if next.paragraph == contract.sentences[first].paragraph {
       if not goes_on(next) { break }
       opening = last + 1

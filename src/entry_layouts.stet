@@ -4,8 +4,26 @@ import ./entry_terms
 import ./labels
 import ./tokens { Span, Token }
 
-// `span` begins where the line does, and `separator` is the mark before the meaning.
-pub data EntryLine { span: Span, terms: List<Span>, separator: Int }
+pub type Layout =
+  | separated  // by a colon or a dash
+  | tabbed
+  | row     // in a Markdown table
+  | header  // This is a row that only names the columns, and has no terms.
+
+// `span` is the whole line, with any rows that go on from it.
+pub data EntryLine {
+  layout: Layout,
+  span: Span,
+  terms: List<Span>,
+  meaning: Int,         // where the meaning begins
+  has_separator: Bool,  // whether a mark comes straight before that
+}
+
+fn header(line: Span) -> EntryLine {
+  EntryLine { layout: :header, span: line, terms: [], meaning: line.end, has_separator: false }
+}
+
+fn names_column(cell: [Token]) -> Bool { cell is [only] and only.key is "meaning" | "definition" }
 
 // Whether a token is a colon, or a dash with a space on each side.
 fn is_separator(tokens: [Token], at: Int) -> Bool {
@@ -27,10 +45,76 @@ fn after_bullet(tokens: [Token], start: Int) -> Int {
   }
 }
 
-// Reads a line by its layout alone, whatever comes before it.
-pub fn read(contract: Contract, line: Span) -> EntryLine? {
+// Returns what the file has between a token and the one before it.
+fn space_before(contract: Contract, at: Int) -> Str {
+  contract.file_at(at).source.text[contract.tokens[at - 1].end..contract.tokens[at].start]
+}
+
+// Returns the position after the first tab that's between two of these words.
+pub fn first_tab(contract: Contract, words: Span) -> Int? {
+  if words.is_empty() { return none }
+  text = contract.file_at(words.start).source.text
+  inside = contract.tokens[words.start..words.end]
+  offset = try text[inside[0].start..inside[inside.size - 1].start].find('\t')
+  words.start + inside.partition_point(token => token.start <= inside[0].start + offset)
+}
+
+// Returns the cells of a table's row, if it has two. The bars at its ends may be left out.
+fn cells_of(contract: Contract, line: Span) -> (Span, Span)? {
+  start = if contract.key(line.start) == "|" { line.start + 1 } else { line.start }
+  end = if contract.key(line.end - 1) == "|" { line.end - 1 } else { line.end }
+  var bars = List<Int>()
+  for at in start..end {
+    if contract.key(at) == "|" and not space_before(contract, at).ends_with("\\") { bars.push(at) }
+  }
+
+  [bar] = bars else return none
+  (Span { start, end: bar }, Span { start: bar + 1, end })
+}
+
+fn goes_on_from_row(contract: Contract, line: Span) -> Bool {
+  first = contract.tokens[line.start]
+  (first.gap == :line or first.starts_page)
+    and cells_of(contract, line) is some((term, _))
+    and term.is_empty()
+}
+
+fn read_row(contract: Contract, lines: [Span]) -> EntryLine? {
+  (term, meaning) = try cells_of(contract, lines[0])
+  if names_column(contract.tokens[meaning.start..meaning.end]) { return header(lines[0]) }
+
+  head = try entry_terms.read(contract.tokens[..term.end], term.start)
+  count =
+    1 + (lines[1..].find_where(line => not goes_on_from_row(contract, line)) else (lines.size - 1))
+  if head.end < term.end or (meaning.is_empty() and count == 1) { return none }
+
+  span = Span { ..lines[0], end: lines[count - 1].end }
+  EntryLine { layout: :row, span, terms: head.terms, meaning: meaning.start, has_separator: true }
+}
+
+fn read_line(contract: Contract, line: Span) -> EntryLine? {
   tokens = contract.tokens[..line.end]
-  head = try entry_terms.read(tokens, after_bullet(tokens, line.start))
-  if not is_separator(tokens, head.end) { return none }
-  EntryLine { span: line, terms: head.terms, separator: head.end }
+  start = after_bullet(tokens, line.start)
+  tab = first_tab(contract, Span { ..line, start })
+  if tab is some(cell) and names_column(tokens[cell..]) { return header(line) }
+
+  head = try entry_terms.read(tokens[..tab else line.end], start)
+  has_separator = is_separator(tokens, head.end)
+  meaning = if has_separator { head.end + 1 } else { head.end }
+  is_tabbed = tab == head.end or tab == meaning
+  if not is_tabbed and not has_separator { return none }
+
+  layout: Layout = if is_tabbed { :tabbed } else { :separated }
+  EntryLine { layout, span: line, terms: head.terms, meaning, has_separator }
+}
+
+// Reads the first of these lines by its layout alone, whatever comes before it. Unless it
+// `is_in_table`, a row has to begin with a bar.
+pub fn read(contract: Contract, lines: [Span], is_in_table: Bool = false) -> EntryLine? {
+  is_row = is_in_table or contract.key(lines[0].start) == "|"
+  if is_row and read_row(contract, lines) is some(row) {
+    row
+  } else {
+    read_line(contract, lines[0])
+  }
 }

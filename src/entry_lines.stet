@@ -12,6 +12,7 @@ type Finder {
   // Where the latest entry's meaning begins, if no blank line or clause has come since. The first
   // reading may have taken its lines for headings.
   meaning: Int? = none,
+  is_in_table: Bool = false,
 }
 
 // Returns the paragraph that a token is in, or that comes before it if it's in a rule.
@@ -50,7 +51,8 @@ fn Finder.starts_afresh(self, line: Span) -> Bool {
 }
 
 // Whether a line that ends with its separator has a meaning below, and doesn't just head others.
-fn Finder.has_meaning_below(self, line: Span, next: Span) -> Bool {
+fn Finder.has_meaning_below(self, line: Span, below: [Span]) -> Bool {
+  next = below.first() else return false
   if @labeled(next)?.label is some(label) {
     own = @contract.part(@contract.part_at(line.start))
     return label.unit == :item
@@ -60,24 +62,46 @@ fn Finder.has_meaning_below(self, line: Span, next: Span) -> Bool {
   first = @contract.tokens[next.start]
   first.is_lower_word()
     or (first.key != "#"
-      and entry_layouts.read(@contract, next) is none
+      and entry_layouts.read(@contract, below) is none
       and not entry_places.is_glossary_title(@contract.tokens[line.start..line.end - 1]))
 }
 
 // Reads the first of these lines.
 fn Finder.read(self, lines: [Span]) -> EntryLine? {
   line = lines[0]
-  entry = try entry_layouts.read(@contract, line)
-  is_numbered = @labeled(line)?.label is some(label) and label.unit != :item
-  has_meaning = entry.separator + 1 < line.end or @has_meaning_below(line, try lines.get(1))
-  if not is_numbered and has_meaning and @starts_afresh(line) { entry } else { none }
+  entry = try entry_layouts.read(@contract, lines, @is_in_table)
+  if @labeled(line)?.label is some(label) and (label.unit != :item or not label.id.is_empty()) {
+    return none
+  }
+
+  has_meaning = entry.meaning < line.end or @has_meaning_below(line, lines[1..])
+  is_entry = match entry.layout {
+    :separated => has_meaning and @starts_afresh(line)
+    :tabbed => has_meaning
+    :row | :header => true
+  }
+
+  if is_entry { entry } else { none }
 }
 
-fn Finder.ends_meaning(self, line: Span) -> Bool {
-  first = @contract.tokens[line.start]
-  first.gap == :blank_line
-    or first.key == "#"
-    or (@labeled(line)?.label is some(label) and label.unit != :item)
+// Whether a line is the rule under a Markdown table's first row.
+fn Finder.is_table_rule(self, line: Span) -> Bool {
+  words = @contract.tokens[line.start..line.end]
+  paragraphs.is_rule(words) and words.any(token => token.key == "|")
+}
+
+// Notes what begins or ends with the first of these lines.
+fn Finder.move_to(edit self, lines: [Span]) {
+  first = @contract.tokens[lines[0].start]
+  if @meaning is not none
+      and (first.gap == :blank_line
+        or first.key == "#"
+        or (@labeled(lines[0])?.label is some(label) and label.unit != :item)) {
+    @meaning = none
+  }
+
+  if first.gap == :blank_line and not first.starts_page { @is_in_table = false }
+  if lines.get(1) is some(next) and @is_table_rule(next) { @is_in_table = true }
 }
 
 // Returns them in the order of the text.
@@ -86,9 +110,10 @@ pub fn find(contract: Contract) -> List<EntryLine> {
   for file in contract.files {
     lines = paragraphs.lines_of(contract.tokens[..file.span.end], file.span.start)
     for at, line in lines {
-      if finder.meaning is not none and finder.ends_meaning(line) { finder.meaning = none }
+      if found.last() is some(last) and last.span.has(line.start) { continue }
+      finder.move_to(lines[at..])
       entry = finder.read(lines[at..]) else continue
-      finder.meaning = entry.separator + 1
+      finder.meaning = if entry.layout is :row | :header { none } else { entry.meaning }
       found.push(entry)
     }
   }

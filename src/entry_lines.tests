@@ -139,6 +139,49 @@ test "a dash is read as a colon, so a later verb is part of the meaning" {
     == "Fee=the Price, as defined in clause 9."
 }
 
+test "a tab starts an entry wherever its line is" {
+  tab = each("\t", " \t\t", ":\t", "\t- ")
+  term = each("Late Levy", `"Late Levy"`, "**Late Levy**", "•\tLate Levy", "\tLate Levy")
+  expect meanings_in("Fee{tab}The Price of\n\tthe work\n{term}{tab}a tax")
+    == "Fee=The Price of the work/Late Levy=a tax"
+}
+
+test "after a tab, a term is still extended" {
+  term = each("Fee", `"Fee"`)
+  found = audit_of(glossary("{term}\tmeans money\n{term}\tincludes tax"))
+  expect found.terms.definitions.map(each => each.form) == [:stated, :extension]
+}
+
+test "a row's meaning ends with it, unless the next row's first cell is empty" {
+  row = each("| Fee | money |", `| "Fee" | money |`, "|**Fee**|money|")
+  after = each("\nand tax.", "\nIt has tax.", "\n\nand tax.", "\n(a) tax.", "\n| and | tax |")
+  expect meanings_in(row + after).replace(" ", "") == "Fee=money|"
+  expect meanings_in("| Fee | money. |\n| | Tax too |\n|| and tips |\n| Levy | tax |")
+    == "Fee=money. | | | Tax too | || and tips |/Levy=tax |"
+}
+
+test "a row has two cells, and needs no outer bars in a table" {
+  expect terms_in(glossary(each("| Fee | x | y |", "| Fee | |", "| Fee due | x |", "Fee | x")))
+    == ""
+  expect meanings_in(`| Fee | x \| y |`) == `Fee=x \| y |`
+  expect meanings_in("Term | Meaning\n--- | ---\nFee | x\nLevy | y\n\nAcme | Secret")
+    == "Fee=x/Levy=y"
+}
+
+test "a header defines nothing, holds no uses and ends no glossary or lead-in" {
+  header = each(
+    "Term\tMeaning",
+    "TERM\tDEFINITION",
+    "| **Term** | **Definition** |\n|:--|--:|",
+    "| Term or Late Word | meaning |",
+  )
+  text = "DEFINITIONS\n{header}\nTerm\ta year\n\nIn this section:\n\n{header}\nFee\tmoney"
+  found = audit_of(text)
+  expect found.terms.definitions.map(each => citations.scope(found.contract, each))
+    == ["throughout", `in the section headed "DEFINITIONS"`]
+  expect found.mentions.uses.is_empty() and found.mentions.undefined.is_empty()
+}
+
 test "a glossary is all that's under its heading" {
   heading = each(
     "1. Definitions",

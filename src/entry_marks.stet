@@ -1,6 +1,7 @@
 // Gives each entry the tokens of `"Term": …`, so that no other module has to know its layout. A
 // mark that's supplied covers no bytes, so a quotation still has just the file's own words.
 import ./entry_layouts { EntryLine }
+import ./introductions
 import ./tokens { Kind, Span, Token }
 
 fn supplied(kind: Kind, key: Str, offset: Size) -> Token {
@@ -12,10 +13,20 @@ fn marked(text: [Token], entry: EntryLine) -> List<Token> {
     term => term.start == entry.span.start or text[term.start - 1].kind != :open_quote
   )
 
+  // After a quoted term and a tab, "includes" has always added to another definition.
+  needs_colon = not entry.has_separator
+    and introductions.read_verb(text[..entry.span.end], entry.meaning)?.0 != :extension
+
   var words = List<Token>()
   for at in entry.span.start..entry.span.end {
     var token = text[at]
-    if at == entry.separator { token.key = ":" }
+    if at > entry.span.start and token.starts_line() {
+      token.gap = :space
+      token.starts_page = false
+    }
+
+    if at + 1 == entry.meaning and entry.has_separator { token.key = ":" }
+    if at == entry.meaning and needs_colon { words.push(supplied(:mark, ":", text[at - 1].end)) }
     if unquoted.any(term => term.start == at) {
       words.push(Token { ..supplied(:open_quote, "\"", token.start), gap: token.gap })
       token.gap = :nothing
@@ -29,7 +40,8 @@ fn marked(text: [Token], entry: EntryLine) -> List<Token> {
   }
 
   words[0].starts_page = text[entry.span.start].starts_page
-  words[0].starts_entry = true
+  words[0].entry_edge = if entry.layout == :header { :header_start } else { :entry_start }
+  if entry.layout == :row { words[words.size - 1].entry_edge = :row_end }
   words
 }
 

@@ -72,7 +72,8 @@ fn Finder.is_plain_heading(self, paragraph: Paragraph) -> Bool {
   words = @contract.tokens[paragraph.body.start..paragraph.body.end]
   not paragraph.heading.is_empty()
     or (paragraphs.is_caption(words)
-      and words[1..].all(word => word.kind == :word and not word.starts_line()))
+      and words[1..].all(word => word.kind == :word and not word.starts_line())
+      and entry_layouts.first_tab(@contract, paragraph.body) is none)
 }
 
 // Returns the part that the paragraph at `index` gives a title, if its label has none of its own.

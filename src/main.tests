@@ -1097,3 +1097,42 @@ test "a glossary that isn't one clause is refused" with scenarios {
       == refused(`"1" could be any of these, so give one in its place: twice:1, twice:3`)
   })
 }
+
+test "a table's rows are entries, and each is shown by itself" with scenarios {
+  text = """
+    1.1 "Fee" means money.
+
+    SCHEDULE 1
+
+    1. The following definitions apply in this Schedule.
+
+    | Defined Term | Meaning |
+    |---|---|
+    | Fee | gold and the Levy |
+    | Levy | a tax |
+    | Toll | a charge |
+
+    2. We keep the Fee.
+
+    """
+
+  expected = """
+    Schedule 1, clause 2, at a.txt:13
+       13 | 2. We keep the Fee.
+
+    DEFINITIONS
+
+    "Fee", defined at a.txt:9, applies in Schedule 1
+        9 | | Fee | gold and the Levy |
+
+    "Levy", defined at a.txt:10, applies in Schedule 1
+       10 | | Levy | a tax |
+
+    It relies on 2 definitions.
+
+    """
+
+  with_files([("a.txt", text)], () => {
+    expect run_command("show 'Schedule 1, clause 2' a.txt") == CommandResult { stdout: expected }
+  })
+}

@@ -94,7 +94,7 @@ fn is_finished(tokens: [Token], end: Int) -> Bool {
 // the words can show that, and not its length or its capitals.
 fn runs_on(tokens: [Token], line: Span, is_set_as_heading: Bool = false) -> Bool {
   next = tokens.get(line.end) else return false
-  if follows_blank_line(tokens, line.end) or next.kind == :mark or next.starts_entry {
+  if follows_blank_line(tokens, line.end) or next.kind == :mark or next.starts_entry() {
     return false
   }
 
@@ -338,7 +338,7 @@ fn Reader.is_about_forms(self, line: Span) -> Bool {
 // Whether a line that has no label begins a paragraph.
 fn Reader.begins_paragraph(self, line: Span) -> Bool {
   first = @tokens[line.start]
-  if not @is_open or first.key is "#" | "|" or first.starts_entry { return true }
+  if not @is_open or first.key is "#" | "|" or first.starts_entry() { return true }
   @looks_new(line) and not @is_about_forms(line)
 }
 
@@ -375,10 +375,22 @@ fn Reader.looks_new(self, line: Span) -> Bool {
   is_set_apart and not first.is_lower_word()
 }
 
+pub fn is_rule(line: [Token]) -> Bool {
+  line.size > 2 and line.all(token => token.key is "-" | "=" | "|" | ":")
+}
+
 fn Reader.add_line(edit self, line: Span) {
   words = @tokens[line.start..line.end]
-  if words.size > 2 and words.all(token => token.key is "-" | "=" | "|" | ":") {
-    @is_open = false  // This line is a rule.
+  if is_rule(words) {
+    @is_open = false
+    return
+  }
+
+  // A glossary's header has no text, and isn't a heading either, which would end a lead-in.
+  if words[0].entry_edge == :header_start {
+    nothing = Span { start: line.end, end: line.end }
+    @paragraphs.push(Paragraph { start: line.start, label: none, heading: nothing, body: nothing })
+    @is_open = false
     return
   }
 
@@ -412,6 +424,7 @@ fn Reader.add_line(edit self, line: Span) {
   }
 
   @is_open = not body.is_empty() or (heading.is_empty() and label?.unit is some(:clause | :item))
+  if words[words.size - 1].entry_edge == :row_end { @is_open = false }
   @paragraphs.push(Paragraph { start: line.start, label, heading, body })
 }
 

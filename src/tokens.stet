@@ -11,6 +11,9 @@ pub type Gap = nothing | hyphen | space | line | blank_line
 // How a word is written: `fee`, `Fee`, `FEE` or `FEEs`, and `30`. A mark counts as `lower`.
 pub type Shape = lower | capital | upper | number
 
+// In a glossary, what a token is the first or the last of.
+pub type EntryEdge = neither | entry_start | header_start | row_end
+
 pub data Token {
   kind: Kind,
   key: Text,  // A word in lower case without its possessive ending, or else the mark itself.
@@ -20,8 +23,8 @@ pub data Token {
   // If so, the gap is a page break, and counts as a line or a blank one.
   starts_page: Bool = false,
   starts_definition: Bool = false,  // This is set only where no stop shows it.
-  starts_entry: Bool = false,       // Whether it begins the line of a glossary's entry.
-  start: Size,                      // These two count bytes in the token's file.
+  entry_edge: EntryEdge = :neither,
+  start: Size,  // These two count bytes in the token's file.
   end: Size,
 }
 
@@ -36,6 +39,7 @@ pub fn Token.is_capitalized(self) -> Bool { @shape is :capital | :upper }
 pub fn Token.is_lower_word(self) -> Bool { @kind == :word and @shape == :lower }
 pub fn Token.is_quotation_mark(self) -> Bool { @kind is :open_quote | :close_quote }
 pub fn Token.starts_line(self) -> Bool { @gap is :line | :blank_line }
+pub fn Token.starts_entry(self) -> Bool { @entry_edge is :entry_start | :header_start }
 
 // Whether it's a mark that was added to a glossary's entry, and isn't in the file.
 pub fn Token.is_supplied(self) -> Bool { @start == @end }
