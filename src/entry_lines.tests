@@ -72,6 +72,11 @@ test "one entry may give several terms" {
   expect meanings_in("{head} - a thing.") == "{terms}/".replace("/", "=a thing./").trim_suffix("/")
 }
 
+test "a word before a quoted term is no term of its own" {
+  expect terms_in(glossary(each(`The "Fee": money.`, `A "Fee" - money.`))) == "Fee"
+  expect terms_in(glossary(`“Fee,” “Levy” and Toll: money.`)) == "Fee/Levy/Toll"
+}
+
 test "an entry may give other forms of its term" {
   entry = each(
     `Control: power, and "Controlled" shall be construed accordingly.`,

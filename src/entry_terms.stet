@@ -65,7 +65,13 @@ fn next_name(tokens: [Token], start: Int) -> Int? {
   if key_at(tokens, at) is "the" | "a" | "an" and tokens[at].is_lower_word() { at += 1 }
 
   next = try tokens.get(at)
-  if next.kind == :open_quote or (is_parted and next.is_capitalized()) { at } else { none }
+  is_name = if is_parted {
+    next.kind == :open_quote or next.is_capitalized()
+  } else {
+    next.kind == :open_quote and tokens[at - 1].kind == :close_quote
+  }
+
+  if is_name { at } else { none }
 }
 
 // Steps over a parenthesis that gives other forms of a term.
