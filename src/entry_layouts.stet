@@ -1,5 +1,6 @@
 // The ways in which a line may be laid out as a glossary's entry, such as `Fee: money`.
 import ./contract { Contract }
+import ./english
 import ./entry_terms
 import ./labels
 import ./tokens { Span, Token }
@@ -8,9 +9,11 @@ pub type Layout =
   | separated  // by a colon or a dash
   | tabbed
   | row     // in a Markdown table
+  | apart   // The term is alone in its paragraph.
   | header  // This is a row that only names the columns, and has no terms.
 
-// `span` is the whole line, with any rows that go on from it.
+// `span` is the whole line, with any rows that go on from it, or the first line of a meaning that's
+// apart.
 pub data EntryLine {
   layout: Layout,
   span: Span,
@@ -92,7 +95,23 @@ fn read_row(contract: Contract, lines: [Span]) -> EntryLine? {
   EntryLine { layout: :row, span, terms: head.terms, meaning: meaning.start, has_separator: true }
 }
 
-fn read_line(contract: Contract, line: Span) -> EntryLine? {
+// Whether a line begins the meaning of a term that's alone above it. Over a page break, that term
+// could as well be the first words of a sentence.
+fn begins_meaning(contract: Contract, line: Span) -> Bool {
+  first = contract.tokens[line.start]
+  is_apart = if first.starts_page {
+    not english.verbs.has(first.key) and first.key is not "of" | "and" | "or"
+  } else {
+    first.gap == :blank_line
+  }
+
+  is_apart
+    and first.is_lower_word()
+    and labels.read_label(contract.tokens[..line.end], line.start) is none
+}
+
+fn read_line(contract: Contract, lines: [Span]) -> EntryLine? {
+  line = lines[0]
   tokens = contract.tokens[..line.end]
   start = after_bullet(tokens, line.start)
   tab = first_tab(contract, Span { ..line, start })
@@ -102,19 +121,20 @@ fn read_line(contract: Contract, line: Span) -> EntryLine? {
   has_separator = is_separator(tokens, head.end)
   meaning = if has_separator { head.end + 1 } else { head.end }
   is_tabbed = tab == head.end or tab == meaning
-  if not is_tabbed and not has_separator { return none }
+  if is_tabbed or has_separator {
+    layout: Layout = if is_tabbed { :tabbed } else { :separated }
+    return EntryLine { layout, span: line, terms: head.terms, meaning, has_separator }
+  }
 
-  layout: Layout = if is_tabbed { :tabbed } else { :separated }
-  EntryLine { layout, span: line, terms: head.terms, meaning, has_separator }
+  next = try lines.get(1)
+  if head.end < line.end or not begins_meaning(contract, next) { return none }
+  span = Span { ..line, end: next.end }
+  EntryLine { layout: :apart, span, terms: head.terms, meaning, has_separator }
 }
 
 // Reads the first of these lines by its layout alone, whatever comes before it. Unless it
 // `is_in_table`, a row has to begin with a bar.
 pub fn read(contract: Contract, lines: [Span], is_in_table: Bool = false) -> EntryLine? {
   is_row = is_in_table or contract.key(lines[0].start) == "|"
-  if is_row and read_row(contract, lines) is some(row) {
-    row
-  } else {
-    read_line(contract, lines[0])
-  }
+  if is_row and read_row(contract, lines) is some(row) { row } else { read_line(contract, lines) }
 }

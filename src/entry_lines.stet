@@ -45,9 +45,8 @@ fn Finder.follows_stop(self, line: Span) -> Bool {
     or (@contract.key(last) == "and" and @contract.key(last - 1) == ";")
 }
 
-// Whether a line can't be the rest of a sentence that's wrapped.
-fn Finder.starts_afresh(self, line: Span) -> Bool {
-  @contract.tokens[line.start].gap == :blank_line or @follows_stop(line) or @follows_heading(line)
+fn Finder.starts_paragraph(self, line: Span) -> Bool {
+  @contract.tokens[line.start].gap == :blank_line or @follows_heading(line)
 }
 
 // Whether a line that ends with its separator has a meaning below, and doesn't just head others.
@@ -74,9 +73,10 @@ fn Finder.read(self, lines: [Span]) -> EntryLine? {
     return none
   }
 
-  has_meaning = entry.meaning < line.end or @has_meaning_below(line, lines[1..])
+  has_meaning = entry.meaning < entry.span.end or @has_meaning_below(line, lines[1..])
   is_entry = match entry.layout {
-    :separated => has_meaning and @starts_afresh(line)
+    :separated => has_meaning and (@starts_paragraph(line) or @follows_stop(line))
+    :apart => @starts_paragraph(line)
     :tabbed => has_meaning
     :row | :header => true
   }

@@ -173,6 +173,28 @@ test "a row has two cells, and needs no outer bars in a table" {
     == "Fee=x/Levy=y"
 }
 
+test "a term may be alone in its paragraph, and is then no heading" {
+  term = each("Late Fee", `"Late Fee"`, "**Late Fee**", "LATE FEE")
+  gap = each("\n\n", "\n\u{c}", "\n\n- 3 -\n\n\u{c}\n")
+  expect meanings_in("Levy: tax\n\n{term}{gap}the price of\nwork.\n\nToll\n\na charge.")
+      .lower_ascii()
+    == "levy=tax/late fee=the price of work./toll=a charge."
+  expect terms_in("Definitions\n{term}{gap}money.\n\nLevy\n\ntax.")
+    == term.replace("*", "").replace("\"", "") + "/Levy"
+}
+
+test "other lines that stand alone are no terms" {
+  lines = each(
+    "Late Fees\n\nWe pay them.",
+    "Late Fees\n\na) we pay them.",
+    "Late Fees\ngrow daily.",
+    "We pay.\nLate Fees\n\ngrow daily.",
+    "Late Fees\n\n\u{c}are due.",
+    "Events\n\n\u{c}of Default end it.",
+  )
+  expect terms_in(glossary(lines)) == ""
+}
+
 test "a header defines nothing, holds no uses and ends no glossary or lead-in" {
   header = each(
     "Term\tMeaning",

@@ -1136,3 +1136,51 @@ test "a table's rows are entries, and each is shown by itself" with scenarios {
     expect run_command("show 'Schedule 1, clause 2' a.txt") == CommandResult { stdout: expected }
   })
 }
+
+test "a glossary may mix its layouts, and give several terms one meaning" with scenarios {
+  text = """
+    1. Definitions
+
+    Term\tMeaning
+    Statement of Work (SOW)\tan order
+    Terms and Conditions\tthese words
+
+    Controller, Processor and Personal Data – as defined by law.
+
+    Business Day
+
+    a weekday.
+
+    2. Orders
+
+    2.1 We sign each SOW on a Business Day.
+
+    2.2 The Terms and Conditions bind the Processor.
+
+    """
+
+  expected = """
+    "Statement of Work", defined at a.txt:4, applies throughout
+
+    "SOW", defined at a.txt:4, applies throughout
+      a.txt:15: "SOW" in: We sign each SOW on a Business Day.
+
+    "Terms and Conditions", defined at a.txt:5, applies throughout
+      a.txt:17: "Terms and Conditions" in: The Terms and Conditions bind the Processor.
+
+    "Controller", defined at a.txt:7, applies throughout
+
+    "Processor", defined at a.txt:7, applies throughout
+      a.txt:17: "Processor" in: The Terms and Conditions bind the Processor.
+
+    "Personal Data", defined at a.txt:7, applies throughout
+
+    "Business Day", defined at a.txt:9, applies throughout
+      a.txt:15: "Business Day" in: We sign each SOW on a Business Day.
+
+    """
+
+  with_files([("a.txt", text)], () => {
+    expect run_command("list a.txt") == CommandResult { stdout: expected }
+  })
+}
