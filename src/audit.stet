@@ -54,7 +54,14 @@ fn companions_of(principal: [DefinitionId]) -> List<List<DefinitionId>> {
 // Only a first reading can say what's a glossary. If one has entries, this reads the contract
 // again.
 fn with_entries(take draft: Contract, entries: [EntryLine]) -> Contract {
-  if entries.is_empty() { draft } else { draft.with_entries(entries) }
+  if entries.is_empty() { return draft }
+  if not entries.any(entry => entry_lines.is_carried_over(draft, entry)) {
+    return draft.with_entries(entries)
+  }
+
+  // Service Credit stays whole wherever a page ends, even if a colon comes after it.
+  terms = Glossary(draft.with_entries(entries))
+  draft.with_entries(entries.filter(entry => not entry_lines.ends_phrase(draft, terms, entry)))
 }
 
 // If some meanings have run on into the definitions below them, this reads the contract again.

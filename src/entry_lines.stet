@@ -2,7 +2,11 @@
 import ./contract { Contract }
 import ./entry_layouts { EntryLine }
 import ./entry_places
+import ./glossary { Glossary }
+import ./limits
+import ./page_tops
 import ./paragraphs { Paragraph }
+import ./phrases { Phrase }
 import ./sentences
 import ./stretches
 import ./tokens { Span }
@@ -45,8 +49,25 @@ fn Finder.follows_stop(self, line: Span) -> Bool {
     or (@contract.key(last) == "and" and @contract.key(last - 1) == ";")
 }
 
+// Whether a quoted definition would start at the top of this page.
+fn Finder.opens_page(self, top: Int) -> Bool {
+  text = @contract.tokens
+  if not page_tops.is_carried_over(text, top)
+      or paragraphs.is_finished(text, top)
+      or text[top].kind == :mark {  // This is a bullet.
+    return true
+  }
+
+  above = @paragraph_at(top - 1) else return true
+  first = if above.body.has(top - 1) { above.body.start } else { above.start }
+  words = Span { start: max(first, @meaning else first), end: top }
+  page_tops.may_end_before_definition(text, words) or limits.at_end_of(text, words) is not none
+}
+
 fn Finder.starts_paragraph(self, line: Span) -> Bool {
-  @contract.tokens[line.start].gap == :blank_line or @follows_heading(line)
+  first = @contract.tokens[line.start]
+  is_apart = if first.starts_page { @opens_page(line.start) } else { first.gap == :blank_line }
+  is_apart or @follows_heading(line)
 }
 
 // Whether a line that ends with its separator has a meaning below, and doesn't just head others.
@@ -84,6 +105,27 @@ fn Finder.read(self, lines: [Span]) -> EntryLine? {
   if is_entry { entry } else { none }
 }
 
+// Whether the two sides of a page break are one term, and not a heading and a term.
+fn Finder.is_one_term(self, term: Span, top: Int) -> Bool {
+  text = @contract.tokens
+  if text[top - 1..=top].any(word => word.is_lower_word()) { return true }
+  if @contract.tokens.get(term.start - 1)?.kind == :open_quote { return true }
+
+  phrase = Phrase.of(text[term.start..term.end])
+  any at in 0..text.size { at != term.start and phrase.begins(text[at..]) }
+}
+
+// Reads an entry whose terms go on over the page break after the first of these lines.
+fn Finder.read_over_page(self, lines: [Span]) -> EntryLine? {
+  next = try lines.get(1)
+  top = next.start
+  if not @contract.tokens[top].starts_page { return none }
+
+  entry = try @read([Span { ..lines[0], end: next.end }] + lines[2..].first_items(2))
+  term = try entry.terms.first_where(each => each.end > top)
+  if term.start >= top or @is_one_term(term, top) { entry } else { none }
+}
+
 // Whether a line is the rule under a Markdown table's first row.
 fn Finder.is_table_rule(self, line: Span) -> Bool {
   words = @contract.tokens[line.start..line.end]
@@ -94,7 +136,7 @@ fn Finder.is_table_rule(self, line: Span) -> Bool {
 fn Finder.move_to(edit self, lines: [Span]) {
   first = @contract.tokens[lines[0].start]
   if @meaning is not none
-      and (first.gap == :blank_line
+      and (page_tops.follows_blank_line(@contract.tokens, lines[0].start)
         or first.key == "#"
         or (@labeled(lines[0])?.label is some(label) and label.unit != :item)) {
     @meaning = none
@@ -112,11 +154,28 @@ pub fn find(contract: Contract) -> List<EntryLine> {
     for at, line in lines {
       if found.last() is some(last) and last.span.has(line.start) { continue }
       finder.move_to(lines[at..])
-      entry = finder.read(lines[at..]) else continue
+      entry = finder.read_over_page(lines[at..]) else (finder.read(lines[at..]) else continue)
       finder.meaning = if entry.layout is :row | :header { none } else { entry.meaning }
       found.push(entry)
     }
   }
 
   found
+}
+
+// Whether only a page break parts an entry from an unfinished sentence.
+pub fn is_carried_over(contract: Contract, entry: EntryLine) -> Bool {
+  entry.layout is :separated | :apart
+    and page_tops.is_carried_over(contract.tokens, entry.span.start)
+    and contract.tokens[entry.span.start - 1].kind == :word
+}
+
+// Whether what was taken for a term is only the end of a defined phrase from the page before.
+pub fn ends_phrase(contract: Contract, terms: Glossary, entry: EntryLine) -> Bool {
+  if not is_carried_over(contract, entry) { return false }
+  top = entry.span.start
+  above = stretches.split_at(contract, top - 1).0.last() else return false
+  any start in max(above.start, top - page_tops.max_term_tokens)..top {
+    not terms.entries_for(contract.tokens, Span { start, end: entry.terms[0].end }).is_empty()
+  }
 }

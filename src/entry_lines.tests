@@ -195,6 +195,63 @@ test "other lines that stand alone are no terms" {
   expect terms_in(glossary(lines)) == ""
 }
 
+fn page_break() -> Str { each("\u{c}", "\n\u{c}", "\n\nPage 3\n\n\u{c}\n") }
+
+test "at the top of a page, an entry starts wherever a quoted definition would" {
+  above = each(
+    "_Fee_: money",
+    "_Fee_: money.",
+    "_Fee_: money;",
+    "_Fee_: money; or",
+    "_Fee_: money, and",
+    "_Fee_: the price",
+    "_Fee_: money for",
+    "_Fee_: money for the",
+    "_Fee_: Acme Limited",
+    "_Fee_: The Price of",
+    "_Fee_: money.\nThe rest is tax",
+    "_Fee_:\n(a) rent; and\n(b) tax",
+    "_Fee_ means the price",
+    "1.1 In this clause",
+    "1.1 We pay for the",
+    "General",
+  )
+  text = "{above}{page_break()}{each("", "- ")}_Levy_: a tax."
+  quoted = terms_in("1. Words\n\n" + text.replace("_", "\""))
+  expect terms_in("1. Glossary\n\n" + text.replace("_", "")) == quoted
+}
+
+test "a tab or a row starts an entry at the top of any page" {
+  page = page_break()
+  expect terms_in(glossary("Fee\tthe price{page}Levy\ta tax")) == "Fee/Levy"
+  expect meanings_in("| Fee | x |{page}| | y |{page}| Term | Meaning |\n|-|-|\n| Levy | z |")
+    == "Fee=x | | | y |/Levy=z |"
+}
+
+test "a defined phrase stays whole, though its end looks like an entry at the top of a page" {
+  defined = "Service: work.\nService Credit: a rebate.\nSum: money for one Service{page_break()}"
+  found = audit_of(glossary(defined + each("Credit: see below.", "Credit\n\neach day.")))
+  expect found.terms.definitions.size == 3
+  expect found.mentions.uses.map(use => use.definition) == [1]
+  expect terms_in(glossary(defined + "Credit Note: a paper."))
+    == "Service/Service Credit/Sum/Credit Note"
+}
+
+test "a page may end among an entry's terms" {
+  (head, terms) = each(
+    ("Service^Credit", "Service Credit"),
+    (`"Late^Fee"`, "Late Fee"),
+    ("Event^of Default", "Event of Default"),
+    ("Event of^Default", "Event of Default"),
+    ("Fee,^Levy", "Fee/Levy"),
+    ("Statement of Work^(SOW)", "Statement of Work/SOW"),
+    ("General^Fee", "Fee"),
+    ("General^- Fee", "Fee"),
+  )
+  entry = head.replace("^", page_break()) + each(": money.", "\tmoney.", "\n\nmoney.")
+  expect terms_in(glossary(entry) + " Service Credits count.") == terms
+}
+
 test "a header defines nothing, holds no uses and ends no glossary or lead-in" {
   header = each(
     "Term\tMeaning",

@@ -37,7 +37,7 @@ pub fn leads_on(token: Token) -> Bool {
 }
 
 // A quotation that's longer than this isn't a term, and may never have been closed.
-const max_term_tokens = 12
+pub const max_term_tokens = 12
 
 fn is_in_quoted_term(tokens: [Token], at: Int) -> Bool {
   before = tokens[..at].last_items(max_term_tokens).last_where(token => token.is_quotation_mark())
@@ -97,9 +97,14 @@ pub fn has_statement_at(tokens: [Token], top: Int) -> Bool {
 
 // Whether a definition that's carried over begins a paragraph. `body` is the one before it.
 pub fn begins_definition(tokens: [Token], body: Span, follows_entry: Bool) -> Bool {
+  not body.is_empty()
+    and has_statement_at(tokens, body.end)
+    and (follows_entry or may_end_before_definition(tokens, body))
+}
+
+// Whether unfinished words at the foot of a page are apart from a definition that comes next.
+pub fn may_end_before_definition(tokens: [Token], body: Span) -> Bool {
   top = body.end
-  if body.is_empty() or not has_statement_at(tokens, top) { return false }
-  if follows_entry { return true }
 
   // As in: "Fees" and "Charges" mean.
   is_separator = tokens[top - 1].key is "," | "and" and tokens.get(top - 2)?.kind != :close_quote

@@ -85,7 +85,7 @@ fn leads_into_list(tokens: [Token], end: Int) -> Bool {
 }
 
 // Whether the text before `end` finishes a sentence, or an entry of a list.
-fn is_finished(tokens: [Token], end: Int) -> Bool {
+pub fn is_finished(tokens: [Token], end: Int) -> Bool {
   last = if end > 0 and tokens[end - 1].kind == :close_quote { end - 2 } else { end - 1 }
   key_at(tokens, last) is "." | "?" | "!" | "|" or leads_into_list(tokens, end)
 }
