@@ -5,6 +5,7 @@ import ./circles { Link }
 import ./contract { Contract }
 import ./definitions { Definition }
 import ./descriptions
+import ./entry_hints { Hints }
 import ./entry_layouts { EntryLine }
 import ./entry_lines
 import ./entry_places
@@ -21,6 +22,7 @@ pub type Audit {
   pub readonly terms: Glossary,
   pub readonly mentions: Mentions,
   pub readonly referrals: Referrals,
+  pub readonly hints: Hints,
   // For each definition, the others that have the same spelling and scope and give way to it.
   companions: List<List<DefinitionId>>,
 }
@@ -102,11 +104,12 @@ fn with_whole_phrases(take first: Contract) -> (Contract, Glossary) {
 pub fn Audit.new(take draft: Contract, listed_names: Str, glossaries: [Span] = []) -> Audit {
   lines = entry_lines.find(draft)
   entries = entry_places.within(entry_places.find(draft, lines) + glossaries, lines)
+  hints = Hints(draft, lines, entries)
   (contract, terms) = with_whole_phrases(with_entries(draft, entries))
   found = mentions.find(contract, terms, Names(contract, listed_names))
   leads = referrals.find(contract, terms)
   companions = companions_of(leads.principal)
-  Audit { contract, terms, mentions: found, referrals: leads, companions }
+  Audit { contract, terms, mentions: found, referrals: leads, hints, companions }
 }
 
 pub fn Audit.definition(self, id: DefinitionId) -> read Definition { @terms.definitions[id] }

@@ -4,6 +4,7 @@ import ./contract { Contract }
 import ./definitions { Definition }
 import ./outline
 import ./pages
+import ./source { Quote }
 import ./tokens { Span }
 
 // How many words and marks are shown on each side of a finding.
@@ -18,10 +19,11 @@ pub fn words(contract: Contract, span: Span) -> Text {
 }
 
 // As in agreement.txt:14.
-pub fn location(contract: Contract, span: Span) -> Text {
-  quote = contract.quote(span)
+pub fn location_of(quote: Quote) -> Text {
   "{printf.replace_control_chars(quote.file)}:{quote.line}"
 }
+
+pub fn location(contract: Contract, span: Span) -> Text { location_of(contract.quote(span)) }
 
 // Returns the words with their neighbors in the sentence, and marks where that's cut short.
 fn context(contract: Contract, span: Span) -> Text {

@@ -96,11 +96,13 @@ fn read_row(contract: Contract, lines: [Span]) -> EntryLine? {
 }
 
 // Whether a line begins the meaning of a term that's alone above it. Over a page break, that term
-// could as well be the first words of a sentence.
-fn begins_meaning(contract: Contract, line: Span) -> Bool {
+// could as well be some of a sentence's words.
+fn begins_meaning(contract: Contract, term: Span, line: Span) -> Bool {
   first = contract.tokens[line.start]
   is_apart = if first.starts_page {
-    not english.verbs.has(first.key) and first.key is not "of" | "and" | "or"
+    not contract.tokens[term.start..term.end].any(token => token.starts_page)
+      and not english.verbs.has(first.key)
+      and first.key is not "of" | "and" | "or"
   } else {
     first.gap == :blank_line
   }
@@ -127,7 +129,7 @@ fn read_line(contract: Contract, lines: [Span]) -> EntryLine? {
   }
 
   next = try lines.get(1)
-  if head.end < line.end or not begins_meaning(contract, next) { return none }
+  if head.end < line.end or not begins_meaning(contract, line, next) { return none }
   span = Span { ..line, end: next.end }
   EntryLine { layout: :apart, span, terms: head.terms, meaning, has_separator }
 }

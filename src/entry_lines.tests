@@ -1,6 +1,7 @@
 // Tests the reading of glossaries, from the text to the definitions.
 import ./audit { Audit }
 import ./citations
+import ./clause
 import ./helpers { contract_of }
 import ./report
 
@@ -190,6 +191,7 @@ test "other lines that stand alone are no terms" {
     "Late Fees\ngrow daily.",
     "We pay.\nLate Fees\n\ngrow daily.",
     "Late Fees\n\n\u{c}are due.",
+    "Work is due,\u{c}Late Fees\u{c}do not include tax.",
     "Events\n\n\u{c}of Default end it.",
   )
   expect terms_in(glossary(lines)) == ""
@@ -358,4 +360,42 @@ test "a finding shows seven of the file's own words and marks on each side" {
 
   printed_too = report.findings(audit_of(glossary("Late Fee - one two three four Levy.")))
   expect printed_too.text.contains("\"Levy\" in: Late Fee - one two three four Levy.\n")
+}
+
+// Returns the places that a report says would define a term.
+fn hints_in(texts: [Str]) -> Text {
+  printed = report.findings(Audit(contract_of(texts), "")).text
+  printed.lines()
+    .filter_map(line => line.trim().strip_suffix(" would define it in a glossary. See --glossary."))
+    .join(" ")
+}
+
+test "outside a glossary, a layout defines nothing, and the term's finding points to it" {
+  line = each(
+    "Late Fee: money.",
+    "- The Late Fee – money.",
+    "Late Fees\tmoney",
+    "| Late Fee | money |",
+    "Late Fee\n\nmoney.",
+    "Levy or Late Fee: money.",
+  )
+  text = "1. We pay each Late Fee's cost.\n\n{line}\n\n{line}"
+  expect terms_in(text) == "" and hints_in([text]).starts_with("a:3")
+  expect hints_in(["We pay the Late Fee.", line]) == "b:1"
+
+  found = audit_of(text)
+  expect clause.show(found, clause.find(found.contract, "a:1")).contains("a:3 would define it")
+}
+
+test "a finding points to no line that it alone quotes, or that would be no entry for its term" {
+  text = each(
+    "Late Fee: money, or a Late Fee.",
+    "We pay the Late Fee for\nLate Fee: money.",
+    "We pay the Late Fee.\n\n(a) Late Fee: money.",
+    "We pay the Late Fee Cap.\n\nLate Fee: money.",
+    "We pay the Late Fee.\n\nLate Fee: money.\n\nSchedule 1\n\"Late Fee\" means x.",
+    "We pay the Late Fee.\n\nLate Fee\tMeaning",
+  )
+  expect hints_in([text]) == ""
+  expect hints_in(["Late Fee: money.\n\nLate Fee\n\nmore money."]) == "a:3"
 }

@@ -432,7 +432,7 @@ fn Reader.read_unquoted_parenthesis(self, brackets: Span) -> Introduction? {
 }
 
 // In ("the Buyer") the term is Buyer. But the capital A of "A Shares" is a letter.
-fn without_article(tokens: [Token], quoted: Span) -> Span {
+pub fn without_article(tokens: [Token], quoted: Span) -> Span {
   first = tokens[quoted.start]
   has_article = english.articles.has(first.key)
     and (first.key != "a" or first.is_lower_word())

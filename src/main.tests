@@ -1184,3 +1184,40 @@ test "a glossary may mix its layouts, and give several terms one meaning" with s
     expect run_command("list a.txt") == CommandResult { stdout: expected }
   })
 }
+
+test "a finding says which line would define its term in a glossary" with scenarios {
+  text = """
+    1.1 We pay a Service Credit.
+
+    2.1 In this clause:
+
+    Service Credit: a rebate.
+
+    2.2 You keep each Service Credit.
+
+    3.1 Pay us here:
+
+    Account Number: 1234.
+
+    """
+
+  expected = """
+    UNDEFINED
+
+    "Service Credit" is not defined
+      a.txt:1: "Service Credit" in: We pay a Service Credit.
+      a.txt:5: "Service Credit" in: Service Credit: a rebate.
+      a.txt:7: "Service Credit" in: You keep each Service Credit.
+      a.txt:5 would define it in a glossary. See --glossary.
+
+    "Account Number" is not defined
+      a.txt:11: "Account Number" in: Account Number: 1234.
+
+    0 definitions and 0 uses: 2 undefined, 0 unused, 0 circular, 0 duplicated.
+
+    """
+
+  with_files([("a.txt", text)], () => {
+    expect run_command("report a.txt") == CommandResult { exit_code: 1, stdout: expected }
+  })
+}

@@ -30,6 +30,13 @@ pub fn undefined_findings(audit: Audit, mentions: [Unlinked]) -> List<Text> {
       text += "  The definition at {citations.location(contract, definition.term)} applies only {citations.scope(contract, definition)}.\n"
     }
 
+    words = contract.tokens[span.start..span.end]
+    if elsewhere.is_empty()
+        and audit.hints.first_for(words, group.map(each => contract.quote(each.span)))
+          is some(term) {
+      text += "  {citations.location_of(term)} would define it in a glossary. See --glossary.\n"
+    }
+
     text
   })
 }
