@@ -1,5 +1,6 @@
 // Finds the lines that are entries if they're in a glossary.
 import ./contract { Contract }
+import ./english
 import ./entry_layouts { EntryLine }
 import ./entry_places
 import ./glossary { Glossary }
@@ -73,6 +74,9 @@ fn Finder.starts_paragraph(self, line: Span) -> Bool {
 // Whether a line that ends with its separator has a meaning below, and doesn't just head others.
 fn Finder.has_meaning_below(self, line: Span, below: [Span]) -> Bool {
   next = below.first() else return false
+  words = @contract.tokens[line.start..line.end - 1]
+  if words.all(word => english.common_words.has(word.key)) { return false }  // as in "Where:"
+
   if @labeled(next)?.label is some(label) {
     own = @contract.part(@contract.part_at(line.start))
     return label.unit == :item
@@ -83,7 +87,7 @@ fn Finder.has_meaning_below(self, line: Span, below: [Span]) -> Bool {
   first.is_lower_word()
     or (first.key != "#"
       and entry_layouts.read(@contract, below) is none
-      and not entry_places.is_glossary_title(@contract.tokens[line.start..line.end - 1]))
+      and not entry_places.is_glossary_title(words))
 }
 
 // Reads the first of these lines.

@@ -114,6 +114,7 @@ test "lines that are no entries" {
     "IN THIS DEED:\n\nwords count.",
     "For the Purposes of Schedule 2: words count.",
     "Fee:",
+    "Where:\n(a) x is the price.",
     "Definitions:\n\nWords count.",
   )
   expect terms_in(glossary(line)) == ""

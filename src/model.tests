@@ -396,11 +396,13 @@ const fragments: List<Text> = """
   (including the term|(including the term "Capped")|THE SCHEDULE|the Schedule|to|Annex|
   Annex B to Schedule 1|Annexes A to B|Cap means|The following definitions apply|&nbsp;|any|Act
   """.split('|')
-  .map(piece => "{piece.trim()}")
+    .map(piece => "{piece.trim()}")
+  + ["|", "|-|-|", "Fee:", "Fee Cap -", "Meaning", "Definitions"]
 
 table Spacing | text: Str {
   space       | " "
   nothing     | ""
+  tab         | "\t"
   line        | "\n"
   paragraph   | "\n\n"
   page        | "\n\nPage 9\n\u{c}"
@@ -415,6 +417,7 @@ fn without_margins(page: Str) -> Text {
 
 test "any text can be audited, and each finding's words are on its line" (
   files: [List<(u8, Spacing)>; 3],
+  is_glossary: Bool,
 ) {
   texts = files.map(
     pieces => pieces
@@ -422,7 +425,7 @@ test "any text can be audited, and each finding's words are on its line" (
       .join("")
   )
   contract = contract_of([texts[0], texts[1], texts[2]])
-  found = Audit(contract, "")
+  found = Audit(contract, "", if is_glossary { contract.files.map(file => file.span) } else { [] })
   _ = listing.definitions_with_uses(found)
 
   for row in report.findings(found).text.lines() {
@@ -442,10 +445,10 @@ test "any text can be audited, and each finding's words are on its line" (
     expect pages.filter(page => not page.is_empty()).join(" ").contains(words)
   }
 
-  for file in contract.files {
+  for file in found.contract.files {
     for paragraph in file.paragraphs {
-      line = file.source.line_at(contract.tokens[paragraph.start].start)
-      _ = clause.show(found, clause.find(contract, "{file.source.name}:{line}"))
+      line = file.source.line_at(found.contract.tokens[paragraph.start].start)
+      _ = clause.show(found, clause.find(found.contract, "{file.source.name}:{line}"))
     }
   }
 }
