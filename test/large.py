@@ -1,8 +1,8 @@
 #!/usr/bin/env python3
 # Runs each command on a contract far larger than a real one: a chain of 5,000 definitions that
 # closes into a circle, 20,000 clauses, and 200 schedules that redefine a term. Then it reports on
-# one of the same size that has page breaks, on one in American wording, and on one with no stops
-# whose annexes are apart from their schedules.
+# one of the same size that has page breaks, on one in American wording, on one with no stops
+# whose annexes are apart from their schedules, and on one whose glossary has no quotation marks.
 import os
 import subprocess
 
@@ -107,3 +107,31 @@ assert code == 1
 assert report.endswith(
     f"{TERMS + 1 + SCHEDULES:,} definitions and {2 * TERMS + SCHEDULES:,} uses: 0 undefined, 0 unused, 1 circular, 0 duplicated.\n"
 ), report[-200:]
+
+# The entries take the layouts in turn, and every tenth is at the top of a page.
+layouts = ["{}: {}", "- **{}** – {}", "{}\t{}", "| {} | {} |", "{}\n\n{}"]
+lines = ["1. Words"]
+for n in range(TERMS):
+    top = "\f" if n % 10 == 0 else ""
+    lines.append(top + layouts[n % 5].format(term(n), f"more than one {term(n + 1)}"))
+for n in range(CLAUSES):
+    lines.append(f"{n // 100 + 2}.{n % 100 + 1} Payment for each {term(n)} is due on time, and in full.")
+
+files = ["glossary.txt"]
+with open(files[0], "w") as glossary:
+    glossary.write("\n\n".join(lines))
+
+code, report = run("report", "--glossary", "1")
+assert code == 1
+assert report.endswith(
+    f"{TERMS:,} definitions and {TERMS + CLAUSES:,} uses: 0 undefined, 0 unused, 1 circular, 0 duplicated.\n"
+), report[-200:]
+
+code, listing = run("list", "--glossary", "1")
+assert code == 0 and listing.count("\n  ") == TERMS + CLAUSES
+
+code, shown = run("show", "--glossary", "1", "2.1")
+assert code == 0 and shown.endswith(f"It relies on {TERMS:,} definitions.\n"), shown[-200:]
+
+code, report = run("report")
+assert code == 1 and report.count(" would define it in a glossary.") == TERMS, report[-200:]
