@@ -138,8 +138,9 @@ fn Finder.under_heading(self, index: Int) -> List<Span> {
   @contract.outline.extent(part)
 }
 
-// Returns the rest of the clause or schedule, if a paragraph says that definitions follow.
-fn Finder.announced_by(self, index: Int) -> List<Span> {
+// Returns the rest of the clause or schedule, if a paragraph says that definitions follow. `latest`
+// is the last glossary so far.
+fn Finder.announced_by(self, index: Int, latest: Span?) -> List<Span> {
   paragraph = @all[index]
   for at in paragraph.heading.start..paragraph.body.end {
     if @contract.key(at) != "following" or @contract.key(at + 1) is not "definitions" | "meanings" {
@@ -148,8 +149,11 @@ fn Finder.announced_by(self, index: Int) -> List<Span> {
 
     outline = @contract.outline
     part = outline.enclosing(@contract.part_at(at))
-        .first_where(id => @contract.part(id).unit() != :item)
-      else return [Span { start: at, end: @section_end(index, _ => false) }]
+        .first_where(id => @contract.part(id).unit() != :item) else {
+      if latest is some(glossary) and glossary.has(at) { return [] }
+      return [Span { start: at, end: @section_end(index, _ => false) }]
+    }
+
     extent = outline.extent(part)
     own = extent.find_where(span => span.has(at)) else panic("a part has its own words")
     return [Span { ..extent[own], start: at }] + extent[own + 1..]
@@ -167,7 +171,7 @@ pub fn find(contract: Contract, lines: [EntryLine]) -> List<Span> {
     finder = Finder { contract, all: file.paragraphs, entry_starts }
     for index, paragraph in file.paragraphs {
       if heads_glossary(contract, paragraph) { glossaries.append(finder.under_heading(index)) }
-      glossaries.append(finder.announced_by(index))
+      glossaries.append(finder.announced_by(index, glossaries.last()))
     }
   }
 

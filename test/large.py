@@ -135,3 +135,11 @@ assert code == 0 and shown.endswith(f"It relies on {TERMS:,} definitions.\n"), s
 
 code, report = run("report")
 assert code == 1 and report.count(" would define it in a glossary.") == TERMS, report[-200:]
+
+# A text that has no clauses announces definitions in each paragraph.
+files = ["announced.txt"]
+with open(files[0], "w") as announced:
+    announced.write("The following definitions apply.\n\n" * 5 * CLAUSES + "Fee: money.")
+
+code, listing = run("list")
+assert code == 0 and listing.startswith('"Fee", defined at '), listing
