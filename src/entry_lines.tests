@@ -124,7 +124,13 @@ test "an entry follows a blank line, a heading or a stop, and ends the meaning b
   ending = each("\n\n", ".\n", ";\n", ":\n", "; and\n", " (or more.)\n")
   expect meanings_in("Fee: money{ending}Levy: tax.") == "Fee=money{ending.trim_end()}/Levy=tax."
 
-  heading = each("1. Definitions", "1. DEFINITIONS", "1. Glossary\n---", "1. Glossary\n\nGeneral")
+  heading = each(
+    "1. Definitions",
+    "1. DEFINITIONS",
+    "SCHEDULE 1 DEFINITIONS",
+    "1. Glossary\n---",
+    "1. Glossary\n\nGeneral",
+  )
   expect terms_in("{heading}\nLATE FEE: money.") == "LATE FEE"
 }
 

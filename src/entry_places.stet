@@ -20,7 +20,7 @@ pub fn is_glossary_title(words: [Token]) -> Bool {
     and not english.common_words.has(words[0].key)
     and not english.has_verb(words)
     and words.all(
-      word => word.is_capitalized()
+      word => word.shape != :lower
         or glossary_words.has(word.key)
         or english.minor_words.has(word.key)
         or word.key is "defined" | "terms" | "&" | "," | "/"
