@@ -77,17 +77,16 @@ fn Finder.has_meaning_below(self, line: Span, below: [Span]) -> Bool {
   words = @contract.tokens[line.start..line.end - 1]
   if words.all(word => english.common_words.has(word.key)) { return false }  // as in "Where:"
 
+  is_title = entry_places.is_glossary_title(words)
   if @labeled(next)?.label is some(label) {
     own = @contract.part(@contract.part_at(line.start))
-    return label.unit == :item
+    return (label.unit == :item and not (label.id.is_empty() and is_title))
       or (label.unit == :clause and own.unit() == :clause and own.span.has(next.start))
   }
 
   first = @contract.tokens[next.start]
   first.is_lower_word()
-    or (first.key != "#"
-      and entry_layouts.read(@contract, below) is none
-      and not entry_places.is_glossary_title(words))
+    or (first.key != "#" and entry_layouts.read(@contract, below) is none and not is_title)
 }
 
 // Reads the first of these lines.

@@ -143,7 +143,7 @@ test "a meaning may be below its term, but another entry is no meaning" {
   expect meanings_in("Fee:\n(a) rent; and\n(b) tax.\nLevy: a toll.")
     == "Fee=(a) rent; and (b) tax./Levy=a toll."
   expect meanings_in("Fee:\n\nthe rent.") == "Fee=the rent."
-  expect meanings_in("General Terms:\nFee: money.") == "Fee=money."
+  expect meanings_in(each("General Terms:\n", "Definitions:\n- ") + "Fee: money.") == "Fee=money."
 }
 
 test "a dash is read as a colon, so a later verb is part of the meaning" {
@@ -311,6 +311,11 @@ test "a heading with no number takes in the clauses that it heads" {
   expect terms_in("{opening}DEFINITIONS\n\n{clauses}\n\n{after}\n\nName: ours.") == "Fee/Levy"
 }
 
+test "an item's heading heads what's below it, as far as the next item that has one" {
+  first = "1.1 Here we go.\n(a) Definitions. Here they are.\n\nFee:\n(i) rent.\n\nLevy: tax."
+  expect terms_in(first + "\n\n(b) Payment. We pay.\n\nName: ours.") == "Fee/Levy"
+}
+
 test "a schedule's title heads all of it, but its first heading doesn't" {
   rest = "Definitions\n\nFee: money.\n\nTaxes\n\nLevy: tax."
   expect terms_in("Schedule 1\n{rest}") == "Fee/Levy"
@@ -351,6 +356,10 @@ test "being a glossary sets no scope, but a lead-in does" {
 test "other mentions of definitions head no glossary" {
   line = each(
     "1. Terms Defined",
+    "We sell these.\n\nInterpretation:\nthe act of translating.",
+    "We sell these.\n- Interpretation: The act of translating.",
+    "We sell these.\n(a) Interpretation: the act of translating.",
+    "- Payment\n- Definitions",
     "Contents\n1. Payment\n2. Definitions",
     "1.1 The following rates apply.",
     "1.1 See the Glossary for words.",

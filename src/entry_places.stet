@@ -27,6 +27,17 @@ pub fn is_glossary_title(words: [Token]) -> Bool {
     )
 }
 
+fn is_numbered(paragraph: Paragraph) -> Bool { paragraph.label?.unit is not none | some(:item) }
+
+fn is_bulleted(paragraph: Paragraph) -> Bool {
+  paragraph.label is some(label) and label.unit == :item and label.id.is_empty()
+}
+
+// As in "(b) Payment. We pay monthly."
+fn is_headed_item(paragraph: Paragraph) -> Bool {
+  paragraph.label?.unit == :item and not is_bulleted(paragraph) and not paragraph.heading.is_empty()
+}
+
 // Whether a paragraph's text opens with a glossary's title, as in `1.1 Definitions:`.
 fn opens_with_title(contract: Contract, paragraph: Paragraph) -> Bool {
   body = contract.tokens[paragraph.body.start..paragraph.body.end]
@@ -34,11 +45,13 @@ fn opens_with_title(contract: Contract, paragraph: Paragraph) -> Bool {
 
   size = 1
     + (body[1..].find_where(token => token.starts_line() or token.key == ":") else (body.size - 1))
-  is_glossary_title(body[..size]) and match body[size..] {
-    [] => true
-    [colon, next, ..] if colon.key == ":" => paragraph.label is not none or next.starts_line()
-    [next, ..] => not next.is_lower_word() or next.gap == :blank_line
-  }
+  if not is_glossary_title(body[..size]) { return false }
+
+  has_colon = key_at(body, size) == ":"
+  next = body.get(if has_colon { size + 1 } else { size }) else return true
+  (has_colon and is_numbered(paragraph))
+    or next.gap == :blank_line
+    or (next.starts_line() and not next.is_lower_word())
 }
 
 // Returns how many #s a Markdown heading has. Any other paragraph has none.
@@ -48,6 +61,7 @@ fn depth_of(contract: Contract, paragraph: Paragraph) -> Int {
 
 fn heads_glossary(contract: Contract, paragraph: Paragraph) -> Bool {
   heading = paragraph.heading
+  if is_bulleted(paragraph) { return false }
   if heading.is_empty() { return opens_with_title(contract, paragraph) }
 
   // A line in a table of contents has had its label taken off.
@@ -55,8 +69,6 @@ fn heads_glossary(contract: Contract, paragraph: Paragraph) -> Bool {
     paragraph.label is none and heading.start > paragraph.start + depth_of(contract, paragraph)
   not is_listed and speaks_of_glossary(contract.tokens[heading.start..heading.end])
 }
-
-fn is_numbered(paragraph: Paragraph) -> Bool { paragraph.label?.unit is not none | some(:item) }
 
 // The paragraphs of one file.
 type Finder { contract: read Contract, all: [Paragraph], entry_starts: read Set<Int> }
@@ -88,7 +100,9 @@ fn Finder.titled_by(self, index: Int) -> PartId? {
 fn Finder.section_end(self, index: Int, is_under: fn(Paragraph) -> Bool) -> Int {
   depth = depth_of(@contract, @all[index])
   next = @all[index + 1..].first_where(each => {
-    divides = if is_numbered(each) { not is_under(each) } else { @is_plain_heading(each) }
+    divides = (is_numbered(each) and not is_under(each))
+      or @is_plain_heading(each)
+      or (is_headed_item(each) and is_headed_item(@all[index]))
     divides and not 0 < depth < depth_of(@contract, each)
   })
 
@@ -104,7 +118,7 @@ fn Finder.under_plain_heading(self, index: Int) -> List<Span> {
     // After a blank line, it may be only the first of the part's headings.
     own = @contract.part(part).span
     end = min(own.end, @section_end(index, each => own.has(each.start)))
-    return [Span { start: heading.body.start, end }]
+    return [Span { start: heading.start + 1, end }]
   }
 
   // Clauses that come straight after it are under it, until another has a heading of its own.
@@ -117,7 +131,7 @@ fn Finder.under_plain_heading(self, index: Int) -> List<Span> {
       and label.unit == :clause
       and (each.heading.is_empty() or label.id.cut('.').0 == top),
   )
-  [Span { start: heading.body.start, end }]
+  [Span { start: heading.start + 1, end }]
 }
 
 fn Finder.under_heading(self, index: Int) -> List<Span> {
