@@ -66,16 +66,19 @@
   Markdown, or to the next numbered clause. It takes in the clauses that come straight after its
   heading, and those of a schedule or an article whose title it is.
 - `1.1 Definitions:` and `Defined terms` head a glossary, though they're no headings otherwise. A
-  line in a table of contents heads none.
+  bullet or a line in a table of contents heads none. An item's ends at the next item with a
+  heading.
 - For "following definitions", an article, a part or an annex counts as a clause, and an item
   doesn't.
 - A lead-in such as `In this Agreement:` is no entry, and nor is a reference such as `Clause 5:`, or
-  a term that has no meaning after it. A term doesn't end with a link, and a hyphenated word counts
-  as one.
+  a term that has no meaning after it. A meaning may begin below its colon, unless that follows a
+  word such as "Where". A term doesn't end with a link, and a hyphenated word counts as one.
+- A row needs no bars at its ends if its table has a rule such as `---|---`.
 - The "and" that parts an entry's terms comes after the last comma. Nothing parts a quoted term.
 - An entry doesn't start at the top of a page if its term is the rest of a defined phrase, unless
   it has a tab or is a table's row. A page may end inside an entry's term, if that's beside a link
-  or the whole term is used somewhere.
+  or the whole term is used somewhere. It may also end between a term that's alone and its meaning,
+  unless that begins with "of", "and", "or" or a verb such as "is".
 - In `papers marked "A" and "B" include`, nothing is defined, unless the sentence has had a verb
   such as "means" already.
 - `The "Fee" is` and `(the Fee)` are uses if Fee has another definition with the same scope, and
