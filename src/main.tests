@@ -1221,3 +1221,170 @@ test "a finding says which line would define its term in a glossary" with scenar
     expect run_command("report a.txt") == CommandResult { exit_code: 1, stdout: expected }
   })
 }
+
+test "a schedule of definitions applies throughout" with scenarios {
+  text = """
+    1.1 Capitalised terms have the meanings given in Schedule 1.
+
+    2.1 You pay the Fee and the Levy.
+
+    Schedule 1 - Definitions
+
+    These words are defined.
+
+    Fee: the price.
+
+    "Levy" means a tax.
+
+    Toll: a charge.
+
+    """
+
+  expected = """
+    UNUSED
+
+    "Toll" applies throughout, and is never used
+      a.txt:13: "Toll" in: Toll: a charge.
+
+    3 definitions and 2 uses: 0 undefined, 1 unused, 0 circular, 0 duplicated.
+
+    """
+
+  with_files([("a.txt", text)], () => {
+    expect run_command("report a.txt") == CommandResult { exit_code: 1, stdout: expected }
+  })
+}
+
+test "an exhibit of definitions may have its title below, and a local definition beats it"
+    with scenarios {
+  text = """
+    1.1 You pay the Fee.
+
+    EXHIBIT A - SUPPORT
+
+    1. "Fee" means gold.
+
+    2. We keep the Fee and the Levy.
+
+    """
+
+  exhibit = """
+    EXHIBIT B
+
+    DEFINED TERMS
+
+    These words are defined.
+
+    | Term | Meaning |
+    |---|---|
+    | Fee | the price |
+    | Levy | a tax |
+
+    """
+
+  expected = """
+    "Fee", defined at a.txt:5, applies in Exhibit A
+      a.txt:7: "Fee" in: We keep the Fee and the Levy.
+
+    "Fee", defined at b.txt:9, applies throughout
+      a.txt:1: "Fee" in: You pay the Fee.
+
+    "Levy", defined at b.txt:10, applies throughout
+      a.txt:7: "Levy" in: We keep the Fee and the Levy.
+
+    """
+
+  with_files([("a.txt", text), ("b.txt", exhibit)], () => {
+    expect run_command("list a.txt b.txt") == CommandResult { stdout: expected }
+  })
+}
+
+test "another title, a numbered heading or a lead-in leaves a schedule's definitions local"
+    with scenarios {
+  text = """
+    1.1 You pay the Fee, the Levy and the Toll.
+
+    Schedule 1 - Service Level Definitions
+
+    Fee: the price.
+
+    Schedule 2
+
+    1. Definitions
+
+    Levy: a tax.
+
+    Schedule 3 - Definitions
+
+    In this Schedule:
+
+    Toll: a charge.
+
+    """
+
+  expected = """
+    UNDEFINED
+
+    "Fee" is not defined where it's used
+      a.txt:1: "Fee" in: You pay the Fee, the Levy and the Toll.
+      The definition at a.txt:5 applies only in Schedule 1.
+
+    "Levy" is not defined where it's used
+      a.txt:1: "Levy" in: You pay the Fee, the Levy and the Toll.
+      The definition at a.txt:11 applies only in Schedule 2.
+
+    "Toll" is not defined where it's used
+      a.txt:1: "Toll" in: … the Fee, the Levy and the Toll.
+      The definition at a.txt:17 applies only in Schedule 3.
+
+    UNUSED
+
+    "Fee" applies in Schedule 1, and is never used
+      a.txt:5: "Fee" in: Fee: the price.
+
+    "Levy" applies in Schedule 2, and is never used
+      a.txt:11: "Levy" in: Levy: a tax.
+
+    "Toll" applies in Schedule 3, and is never used
+      a.txt:17: "Toll" in: Toll: a charge.
+
+    3 definitions and 0 uses: 3 undefined, 3 unused, 0 circular, 0 duplicated.
+
+    """
+
+  with_files([("a.txt", text)], () => {
+    expect run_command("report a.txt") == CommandResult { exit_code: 1, stdout: expected }
+  })
+}
+
+test "an annex of definitions applies in all of its schedule" with scenarios {
+  text = """
+    1.1 You pay the Levy.
+
+    Schedule 1 - Support
+
+    1. We keep the Levy.
+
+    Annex A - Glossary
+
+    These words are defined.
+
+    Levy: a tax.
+
+    """
+
+  expected = """
+    UNDEFINED
+
+    "Levy" is not defined where it's used
+      a.txt:1: "Levy" in: You pay the Levy.
+      The definition at a.txt:11 applies only in Schedule 1.
+
+    1 definition and 1 use: 1 undefined, 0 unused, 0 circular, 0 duplicated.
+
+    """
+
+  with_files([("a.txt", text)], () => {
+    expect run_command("report a.txt") == CommandResult { exit_code: 1, stdout: expected }
+  })
+}
