@@ -43,13 +43,18 @@ fn expect_same_anywhere(main: Str, one: Str, annex: Str, two: Str) {
 
 type Steps = List<Step> where it.size <= 8
 
-test "an annex has the same scopes and links wherever it's placed" (drawn: [Steps; 5]) {
-  texts =
-    drawn.map(steps => write(steps.filter(step => step is not :next_schedule(_))).texts().join(""))
+test "an annex has the same scopes and links wherever it's placed" (
+  drawn: [Steps; 5],
+  is_glossary: Bool,
+) {
+  title = if is_glossary { " - Glossary" } else { "" }
+  texts = drawn.map(
+    steps => write(steps.filter(step => step is not :next_schedule(_, _))).texts().join("")
+  )
   expect_same_anywhere(
     texts[0],
     "Schedule 1\n{texts[1]}",
-    "Annex A to Schedule 1\n{texts[2]}",
+    "Annex A to Schedule 1{title}\n{texts[2]}",
     "Schedule 2\n{texts[3]}\n\nAnnex A to Schedule 2\n{texts[4]}",
   )
 }

@@ -75,7 +75,8 @@ pub table Remark | opening: Str             | link: Str                         
 // These go between a term and its verb, so a definition that has no verb can't have one.
 pub fn Remark.is_before_verb(self) -> Bool { self is :including | :one_each | :with_words | :after }
 
-// Where a definition says that it applies. `unsaid` is its own schedule, or else throughout.
+// Where a definition says that it applies. `unsaid` is its own schedule, or throughout if it's in
+// the agreement or a schedule of definitions.
 // `first` is the first sub-clause of its clause, by number, so it may not apply where it's stated.
 pub type Limit = unsaid | clause | sub_clause | first | agreement
 
@@ -84,13 +85,15 @@ pub type Layout = inline | listed
 
 pub type Filing = same_file | own_file | untitled_file
 
+pub type Subject = work | definitions
+
 pub type Step =
   | define(Term, Wording, Limit, Mentions, Layout, Remark?)
   | say(Mentions, Layout)
   | open_list(Limit)  // The lines after this are lettered items under one lead-in.
   | close_list
   | next_clause
-  | next_schedule(Filing)
+  | next_schedule(Filing, Subject)
 
 // The model is slow, so these are short. test/large.py tries a long contract.
 pub type Mentions = List<Mention> where it.size <= 4
@@ -114,9 +117,9 @@ fn Limit.words(self, address: Address) -> Text {
 }
 
 // Returns the part that a limit means, when it's said at this address.
-fn Limit.part(self, address: Address) -> Address {
+fn Limit.part(self, address: Address, subject: Subject) -> Address {
   match self {
-    :unsaid => if address[0] == 0 { [] } else { address[..1] }
+    :unsaid => if address[0] == 0 or subject == :definitions { [] } else { address[..1] }
     :clause => address[..2]
     :sub_clause => address
     :first => address[..2] + [1]
@@ -193,9 +196,10 @@ fn sentence(line: Line) -> Text {
 pub data Draft {
   files: List<List<Text>> = [[]],  // The rows of each file.
   lines: List<Line> = [],
-  address: Address = [0],  // That of the latest line.
-  titled: List<Int> = [],  // The schedules that have a title.
-  lead_in: Limit? = none,  // That of the list, if one is open.
+  address: Address = [0],    // That of the latest line.
+  titled: List<Int> = [],    // The schedules that have a title.
+  subject: Subject = :work,  // That of the latest schedule, as its title gives it.
+  lead_in: Limit? = none,    // That of the list, if one is open.
 }
 
 pub fn Draft.texts(self) -> List<Text> { @files.map(rows => rows.join("\n")) }
@@ -239,10 +243,10 @@ fn Draft.close_list(edit self) {
 // A lead-in is for the statements in its list that have no limit of their own.
 fn Draft.part_for(self, wording: Wording, limit: Limit) -> Address {
   if @lead_in is some(led) and limit == :unsaid and not wording.is_passing() {
-    return led.part(@address[..3])
+    return led.part(@address[..3], @subject)
   }
 
-  limit.part(@address)
+  limit.part(@address, @subject)
 }
 
 fn Draft.take_step(edit self, step: Step) {
@@ -257,7 +261,7 @@ fn Draft.take_step(edit self, step: Step) {
       @lead_in = limit
     }
     :next_clause => @address = [@address[0], @address[1] + 1, 0]
-    :next_schedule(filing) => {
+    :next_schedule(filing, subject) => {
       @address = [@address[0] + 1]
       if filing != :same_file { @files.push([]) }
       if filing != :untitled_file {
@@ -265,6 +269,9 @@ fn Draft.take_step(edit self, step: Step) {
         @titled.push(@address[0])
       }
 
+      // Without a schedule's label above it, this line is no title.
+      if subject == :definitions { @add_rows("Definitions") }
+      @subject = if filing == :untitled_file { :work } else { subject }
       @open_document("It is attached.")
     }
     :say(mentions, layout) => {

@@ -3,7 +3,9 @@
 import ./audit { Audit }
 import ./citations
 import ./clause
-import ./drafting { Address, Draft, Limit, Line, Mention, Spot, Step, Steps, Wording, write }
+import ./drafting {
+  Address, Draft, Limit, Line, Mention, Spot, Step, Steps, Subject, Wording, write,
+}
 import ./helpers { contract_of }
 import ./listing
 import ./report
@@ -374,11 +376,12 @@ test "the audit agrees with the model on three definitions of one term" {
   outer = each(Wording.means, :includes, :pointer(:schedule_1))
   first = each(Wording.means, :parenthesis, :includes, :pointer(:clause_1_2), :pointer(:agreement))
   second = each(Wording.means, :includes, :pointer(:clause_1_1), :pointer(:law))
+  subject = each(Subject.all)
   for first_limit in Limit.all {
     for second_limit in Limit.all {
       expect_agreement([
         :define(:party, outer, :unsaid, [], :inline, none),
-        :next_schedule(:same_file),
+        :next_schedule(:same_file, subject),
         :define(:party, first, first_limit, own_term, :inline, none),
         :define(:party, second, second_limit, own_term, :inline, none),
       ])

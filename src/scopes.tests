@@ -296,3 +296,116 @@ test "other words set no limit for the next sub-clause" {
     "2.1 \"Wide\" means inside.\n2.2 {words}\n2.3 \"Wide\" means inside.\n3.1 It is outside."
   )
 }
+
+// In these, _ stands for the title.
+const title_layouts: List<Text> = [
+  " - _",
+  ": _",
+  " — **_**",
+  ". _.",
+  "\n_",
+  "\n\n_",
+  " -\n_:",
+  "\n\n(_)",
+  "\n\n## _",
+  "\n===\n\n_\n---",
+  "\n\nPage 3\n\u{c}_",
+]
+
+test "a schedule of definitions applies throughout, however its title is set out" {
+  label = each("Schedule 1", "# EXHIBIT \"A\"", "Annex B", "Appendix 2", "Attachment 1")
+  name = each(
+    "Definitions",
+    "Defined Terms",
+    "Glossary",
+    "Glossary of Terms",
+    "Glossary of Defined Terms",
+  ) + each("", " and Interpretation")
+  for title in [name, name.upper_ascii(), name.lower_ascii()] {
+    for layout in title_layouts {
+      schedule = "{label}{layout.replace("_", title)}\n\"A\" means x.\n\n1. It is y (the \"B\")."
+      expect scopes_in(["1. It is.\n\n{schedule}"]) == "the agreement; the agreement"
+      expect scopes_in(["1. It is.", schedule]) == "the agreement; the agreement"
+    }
+  }
+}
+
+test "a schedule of definitions may have any label, and its title may be wrapped" {
+  heading = each(
+    "SCHEDULE 1 DEFINITIONS",
+    "Schedule 1 (Defined terms)",
+    "THE SCHEDULE\n\nGlossary",
+    "THE FIRST SCHEDULE\nDefinitions\nand Interpretation",
+    "SCHEDULE 1 - DEFINITIONS AND\nINTERPRETATION",
+    "Addendum 1\nGlossary of\nTerms",
+  )
+  expect scopes_in(["1. It is.\n\n{heading}\n\n\"A\" means x."]) == "the agreement"
+}
+
+test "any other title leaves a schedule's definitions local" {
+  title = each(
+    "Service Level Definitions",
+    "Definitions and Prices",
+    "Definitions (Support)",
+    "Glossary of Technical Terms",
+    "Interpretation",
+    "Terms",
+  )
+  for layout in title_layouts {
+    expect scopes_in(["1. It is.\n\nSchedule 1{layout.replace("_", title)}\n\n\"A\" means x."])
+      == "Schedule 1"
+  }
+}
+
+test "a heading that isn't the schedule's whole title leaves its definitions local" {
+  rest = each(
+    " - Support\nDefinitions",
+    "\nSupport\n\nDefinitions",
+    "\nIt is.\n\nDefinitions",
+    "\n\n1. Definitions",
+    "\n\n1.\nDefinitions",
+    "\n\nPart A - Definitions",
+    "\n\n(a) Definitions",
+    "\n\n- Definitions",
+    "\n\nDefinitions\nof Service Levels",
+    "\n\nDEFINITIONS\nOF SERVICE LEVELS",
+    "\n\nDefinitions\nare below.",
+    "\n\nDefinitions: see below.",
+    " - Support\nIt is.\n\u{c}Schedule 1\nDefinitions",
+  )
+  expect scopes_in(["1. It is.\n\nSchedule 1{rest}\n\n\"A\" means x."]) == "Schedule 1"
+}
+
+test "an annex of definitions applies in all of the schedule that it's part of" {
+  (heading, scope) = each(
+    ("Annex A - Glossary", "Schedule 2"),
+    ("Annex A to Schedule 1 - Glossary", "Schedule 1"),
+    ("Annex A (Glossary) to Schedule 1 (Support)", "Schedule 1"),
+    ("Annex A to Schedule 1 (Support)\n\nGlossary", "Schedule 1"),
+    ("Annex A to Schedule 1 (Glossary)", "Schedule 1"),
+    ("ANNEX A\nTO SCHEDULE 1\n\nGLOSSARY", "Schedule 1"),
+    ("Appendix to Schedule 1\nGlossary", "Schedule 1"),
+    ("Annex A (Prices) to Schedule 1\n\nGlossary", "Schedule 1, Annex A"),
+    ("Annex A - Prices", "Schedule 2, Annex A"),
+    ("Annex A to Schedule 2 (Definitions)", "Schedule 2, Annex A"),
+    ("Annex A to Schedule 9 - Glossary", "Schedule 2, Annex A"),
+  )
+  text = "1. It is.\n\nSchedule 1 - Support\n\nIt is.\n\nSchedule 2 - Definitions\n\nIt is."
+  expect scopes_in(["{text}\n\n{heading}\n\n\"A\" means x."]) == scope
+}
+
+test "wording still sets the scope in a schedule of definitions" {
+  (words, scope) = each(
+    ("In this Schedule, ", "Schedule 1"),
+    ("In this Schedule:\n\n1. ", "Schedule 1"),
+    ("1.1 The following definitions apply in this Schedule.\n1.2 ", "Schedule 1"),
+    ("1. The following definitions apply in this Schedule.\n2. ", "Schedule 1"),
+    ("Part A\n1. These definitions apply only in this Schedule.\nPart B\n2. ", "Schedule 1"),
+    ("1. In this paragraph, ", "Schedule 1, clause 1"),
+    ("In this Agreement:\n\n", "the agreement"),
+    ("1. The following rates apply in this Schedule.\n2. ", "the agreement"),
+    ("The definitions in this Schedule apply to the whole deal.\n\n", "the agreement"),
+    ("Words have the meanings set out in this Schedule:\n\n", "the agreement"),
+  )
+  expect scopes_in(["1. It is.\n\nSchedule 1 - Definitions\n\n{words}\"A\" means x."]) == scope
+}
