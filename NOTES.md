@@ -1,6 +1,8 @@
 # Notes
 
 ## Open questions about the spec
+- May an addendum be a schedule of definitions? Here it may, since it's a schedule in every other
+  way.
 - Is `Fee`, a tab and `includes tax` a full definition, as `"Fee": includes tax` is? Here it's an
   extension, as it has always been with Fee in quotation marks. So is one whose meaning is in the
   next paragraph.
@@ -122,6 +124,13 @@
 - A pointer and its target are used together. A pointer to another document isn't checked.
 - If a term is defined twice for one scope, uses go to the first, and `show` prints both. Service
   and Services may be defined separately, and each is then taken as it's spelled.
+- The title of a schedule of definitions may be in brackets, end with a stop or a colon, or be
+  wrapped beside "of" or "and". A line in lower case straight below it is more of the title. In
+  `Annex A to Schedule 1 (Glossary)`, it's the annex's unless Schedule 1 is itself of definitions.
+- In a schedule of definitions, a lead-in with none in its own numbered paragraph limits the later
+  paragraphs, as it would a clause's sub-clauses.
+- An annex goes by its own title, even in a schedule of definitions. If it's headed "to" a schedule
+  that isn't in these files, its definitions are local whatever its title.
 - "In this Agreement" inside a schedule makes a definition apply throughout.
 - "Schedule 1" on the line straight after a colon or a semicolon is an entry in a list, and starts
   no schedule. Nor does a row of such headings after which the clauses are numbered on, or a heading

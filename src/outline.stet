@@ -23,7 +23,7 @@ pub data Part {
 }
 
 // Returns the part that this one belongs to.
-fn Part.outer(self) -> PartId? { @owner else @parent }
+pub fn Part.outer(self) -> PartId? { @owner else @parent }
 
 // A file of its own that has no heading is a schedule without a label.
 pub fn Part.unit(self) -> Unit { @label?.unit else :schedule }

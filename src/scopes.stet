@@ -8,6 +8,7 @@ import ./outline { PartId }
 import ./references { Place }
 import ./sentences { Sentence }
 import ./stretches
+import ./titles
 import ./tokens { Span }
 
 // Wording that sets the scope of the definitions after it, up to `end`.
@@ -153,7 +154,8 @@ fn awaits_definitions(contract: Contract, words: Span, own: Span) -> Bool {
   }
 }
 
-// Returns the narrowest clause around a part that has a definition, or else the widest.
+// Returns the narrowest clause around a part that has a definition, or else the widest. A schedule
+// of definitions stands for a clause of them, so it counts as one, and so does each of its parts.
 fn clause_with_definitions(contract: Contract, all: [Definition], own: PartId) -> PartId {
   part = contract.part(own)
   first = all.partition_point(each => each.term.start < part.span.start)
@@ -161,6 +163,8 @@ fn clause_with_definitions(contract: Contract, all: [Definition], own: PartId) -
   parent = part.parent else return own
   is_inner = contract.part(parent).unit() is :clause | :item
     or (part.unit() == :item and contract.part(parent).unit() == :article)
+    or (not part.unit().is_attachment()
+      and titles.is_of_definitions(contract, contract.outline.home(own)))
   if not is_inner or (next is some(found) and part.span.has(found.term.start)) { return own }
   clause_with_definitions(contract, all, parent)
 }
@@ -212,7 +216,12 @@ fn read_lead_in(
 }
 
 // A definition that sets no limit applies throughout its own schedule, or if it's in the agreement,
-// throughout that and all the schedules.
+// throughout that and all the schedules. A schedule of definitions is for whatever it's part of.
+fn unlimited_scope(contract: Contract, home: PartId) -> PartId {
+  outer = contract.part(home).outer() else return home
+  if titles.is_of_definitions(contract, home) { outer } else { home }
+}
+
 fn scope_of(
   contract: Contract,
   definition: Definition,
@@ -237,7 +246,7 @@ fn scope_of(
     return led.scope
   }
 
-  [references.place_of(contract, home)]
+  [references.place_of(contract, unlimited_scope(contract, home))]
 }
 
 // `latest` is the passage of the last statement before the limit.
