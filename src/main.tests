@@ -1388,3 +1388,77 @@ test "an annex of definitions applies in all of its schedule" with scenarios {
     expect run_command("report a.txt") == CommandResult { exit_code: 1, stdout: expected }
   })
 }
+
+test "a clause is shown with the parenthesis that its term's pointer leads to" with scenarios {
+  text = """
+    1. Definitions
+
+    Initial Term: has the meaning given in clause 2.1.
+
+    Start Date: 1 May 2026.
+
+    2. Duration
+
+    2.1 This agreement lasts for three years from the Start Date (Initial Term).
+
+    2.2 We may leave after the Initial Term.
+
+    """
+
+  expected = """
+    clause 2.2, at a.txt:11
+       11 | 2.2 We may leave after the Initial Term.
+
+    DEFINITIONS
+
+    "Initial Term", defined at a.txt:9, applies throughout
+        9 | This agreement lasts for three years from the Start Date (Initial Term)
+
+    "Start Date", defined at a.txt:5, applies throughout
+        5 | Start Date: 1 May 2026.
+
+    "Initial Term", defined at a.txt:3, applies throughout
+        3 | Initial Term: has the meaning given in clause 2.1.
+
+    It relies on 3 definitions.
+
+    """
+
+  with_files([("a.txt", text)], () => {
+    expect run_command("show 2.2 a.txt") == CommandResult { stdout: expected }
+  })
+}
+
+test "a pointer finds a term that's alone in a parenthesis, only in the clause that it names"
+    with scenarios {
+  text = """
+    1.1 We sign a document (**Change Order**).
+
+    1.2 You pay the Levy on each Change Order.
+
+    1.3 We keep the tax (Levy).
+
+    Schedule 1 (Definitions and Interpretation)
+
+    These words are defined.
+
+    Change Order: has the meaning given in clause 1.1.
+
+    Levy: has the meaning given in clause 1.2.
+
+    """
+
+  expected = """
+    UNDEFINED
+
+    "Levy" points to clause 1.2, which doesn't define it
+      a.txt:13: "Levy" in: Levy: has the meaning given in clause …
+
+    3 definitions and 3 uses: 1 undefined, 0 unused, 0 circular, 0 duplicated.
+
+    """
+
+  with_files([("a.txt", text)], () => {
+    expect run_command("report a.txt") == CommandResult { exit_code: 1, stdout: expected }
+  })
+}
