@@ -1,0 +1,135 @@
+// Compares `(Term)` with `(the Term)` where a pointer leads, and checks that it's left alone
+// elsewhere.
+import ./audit { Audit }
+import ./citations
+import ./drafting { Term }
+import ./helpers { contract_of }
+import ./tokens { Span }
+
+fn audit_of(text: Str) -> Audit { Audit(contract_of([text]), "") }
+
+fn Audit.words_at(self, span: Span) -> Text {
+  "{citations.location(@contract, span)} {citations.words(@contract, span)}"
+}
+
+fn Audit.reading(self) -> List<Text> {
+  @terms.definitions.map(
+    each => "{each.form} {@words_at(each.term)} = {@words_at(each.meaning)}, "
+      + citations.scope(@contract, each)
+  )
+    + @mentions.uses.map(use => "use {@words_at(use.span)} of {use.definition}")
+    + @mentions.undefined.map(each => "undefined {@words_at(each.span)}")
+    + @referrals.dead_ends.map(each => "dead end {each.definition}")
+    + @circles().map(links => "circle {links.map(link => (link.source, link.target))}")
+    + ["unused {@unused()}", "duplicates {@duplicates()}", "targets {@referrals.targets}"]
+}
+
+// The words on each side of a parenthesis.
+table Setting | before: Str                         | after: Str {
+  words       | "It lasts three years"              | "."
+  date        | "It starts on 1 May 2026"           | " at noon."
+  sum         | "We pay, subject to clause 9, £500" | "."
+  name        | "We shall hire Acme"                | " Monday to Friday."
+  term        | "We shall pay each Party a Service" | ", and more."
+}
+
+// The places that a pointer may name, and the label that each has in the contract.
+table Slot | name: Str                | label: Str {
+  first    | "clause 2.1"             | "2.1"
+  second   | "clause 2.2"             | "2.2"
+  item     | "clause 3"               | "3.1 It is agreed that:\n(a)"
+  schedule | "Schedule 1"             | "Schedule 1\n1."
+  annex    | "paragraph 1 of Annex A" | "Schedule 2\nIt is.\n\nAnnex A\n1."
+}
+
+// Each slot has one parenthesis.
+data Naming { term: Term, is_plural: Bool, setting: Setting, is_pointed_at: Bool }
+
+// `article` goes in each parenthesis that a pointer leads to.
+fn contract_with(namings: [Naming], article: Str) -> Text {
+  var pointers = "1. It is agreed.\n", clauses = ""
+  for at, naming in namings {
+    slot = Slot.all[at]
+    var words = "{if naming.is_plural { naming.term.plural } else { naming.term.singular }}"
+    if naming.is_pointed_at {
+      pointers += "\"{naming.term.singular}\" has the meaning given in {slot.name}.\n"
+      words = article + words
+    }
+
+    clauses += "\n{slot.label} {naming.setting.before} ({words}){naming.setting.after}\n"
+  }
+
+  pointers + clauses
+}
+
+test "where a pointer leads, a parenthesis is read as it would be with an article" (
+  namings: [Naming; 5],
+) {
+  expect audit_of(contract_with(namings, "")).reading()
+    == audit_of(contract_with(namings, "the ")).reading()
+}
+
+test "a pointer finds its parenthesis, whatever others there are" {
+  term = each(Term.service, :credit, :event)
+  (setting, slot) = (each(Setting.all), each(Slot.all))
+  namings =
+    Slot.all.map(it => Naming { term, is_plural: false, setting, is_pointed_at: it == slot })
+  found = audit_of(contract_with(namings, ""))
+  expect found.referrals.targets[0].map(id => found.definition(id).form) == [:unquoted]
+}
+
+fn terms_in(text: Str) -> List<Text> {
+  found = audit_of(text)
+  found.terms.definitions.map(each => found.words_at(each.term))
+}
+
+const pointer = "1. \"Late Fee\" has the meaning given in clause 2.\n"
+
+test "a pointer finds a term in bold or in a passage in full capitals" {
+  sentence = each("We pay a sum (**Late Fee**).", "WE SHALL PAY NO MORE THAN THIS SUM (LATE FEE).")
+  expect audit_of("{pointer}2. {sentence}").referrals.targets == [[1], []]
+}
+
+test "a reference's title defines nothing, even where a pointer leads" {
+  reference = each(
+    "clause 5",
+    "clause 5.1(a)(ii)",
+    "sub-clause 5.1",
+    "paragraph (b)",
+    "clauses 4 and 5",
+    "clauses 3 (Work), 4 (Tax, Duty) and 5",
+    "Schedule No. 1",
+    "Schedule One",
+    "Part B of Exhibit A-1",
+    "Article IV",
+  )
+  found = audit_of("{pointer}2. We pay under {reference} (Late Fee).")
+  expect found.terms.definitions.size == 1 and found.referrals.dead_ends.size == 1
+}
+
+test "a parenthesis is no definition for a pointer to another place or term" {
+  rest = each(
+    "2. It is.\n3. We pay a sum (Late Fee).",
+    "2. It is.\n\nSchedule 1\n2. We pay a sum (Late Fee).",
+    "2. We pay 500 (Fee) and 600 (Late Fee Cap).",
+    "2. We pay the interest (Late Fee's).",
+  )
+  expect terms_in(pointer + rest) == ["a:1 Late Fee"]
+
+  place = each("this Agreement", "clause 2 of the Lease")
+  expect terms_in("1. \"Fee\" has the meaning in {place}.\n2. We pay a sum (Fee).") == ["a:1 Fee"]
+}
+
+test "where a pointer leads, a parenthesis is still a use if the term has a full definition" {
+  expect terms_in("{pointer}2. We pay a sum (Late Fee).\n\"Late Fee\" means x.")
+    == ["a:1 Late Fee", "a:3 Late Fee"]
+  expect terms_in("{pointer}2. We pay a sum (Late Fee).\nYou keep it (Late Fee).")
+    == ["a:1 Late Fee", "a:2 Late Fee"]
+}
+
+test "a schedule's pointer names the agreement's clause only if its own has no such definition" {
+  text = "1. We pay 500 (Fee).\n\nSchedule 1\n1. _\n2. \"Fee\" has the meaning in clause 1."
+  expect terms_in(text.replace("_", "It is.")) == ["a:1 Fee", "a:5 Fee"]
+  expect terms_in(text.replace("_", each(`"Fee" means x.`, "We pay 600 (Fee).")))
+    == ["a:4 Fee", "a:5 Fee"]
+}
