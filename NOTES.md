@@ -84,7 +84,10 @@
 - In `papers marked "A" and "B" include`, nothing is defined, unless the sentence has had a verb
   such as "means" already.
 - `The "Fee" is` and `(the Fee)` are uses if Fee has another definition with the same scope, and
-  `(Fee)` is a use if any other definition applies there.
+  `(Fee)` is a use if any other definition applies there, unless a pointer for Fee names its clause
+  or schedule. A pointer to the whole agreement names none.
+- Where such a pointer leads, `(Fee)` may follow a date or a sum, come before a name or be in full
+  capitals. An earlier `(Fee)` that's only a use doesn't keep it, or `(the Fee)`, from defining Fee.
 - A stated meaning is its sentence, any list that hangs from it, and following sentences that begin
   with It, They, This or These. `show` prints and follows the rest of its paragraph too.
 - A meaning goes on past a definition that's in a parenthesis, or part way through an entry of its

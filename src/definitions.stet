@@ -1,6 +1,6 @@
 // The contract's definitions, and the words that each one covers.
 import ./contract { Contract }
-import ./introductions { Form, Introduction }
+import ./introductions { Form, Hindsight, Introduction }
 import ./limits
 import ./references { Place }
 import ./referrals
@@ -160,13 +160,13 @@ fn Reading.read_sentence(
   self,
   contract: Contract,
   index: Int,
-  known_uses: Set<Int>,
+  known: Hindsight,
 ) -> (List<Introduction>, List<Addition>) {
   sentence = contract.sentences[index].span
   starts_paragraph = sentence.start == contract.sentences[index].paragraph.start
   var said = remarks.find(contract.tokens, sentence)
   loop {
-    introduced = introductions.find(contract.tokens, sentence, starts_paragraph, said, known_uses)
+    introduced = introductions.find(contract.tokens, sentence, starts_paragraph, said, known)
     opening = said.first() else return (introduced, [])
     start = @remarked_start(contract, index, opening, introduced)
     first = @found.partition_point(found => found.introduction.terms[0].start < start)
@@ -187,10 +187,10 @@ fn statement_start(contract: Contract, sentence: Sentence, head: Span) -> Int {
   limits.at_end_of(contract.tokens, Span { ..sentence.span, end })?.1 else end
 }
 
-fn find_introductions(contract: Contract, known_uses: Set<Int>) -> (List<Found>, List<Addition>) {
+fn find_introductions(contract: Contract, known: Hindsight) -> (List<Found>, List<Addition>) {
   var reading = Reading {}
   for index, sentence in contract.sentences {
-    (introduced, said) = reading.read_sentence(contract, index, known_uses)
+    (introduced, said) = reading.read_sentence(contract, index, known)
     reading.additions.extend(said)
     reading.additions.extend(reading.unquoted_additions(contract, index, introduced))
     var free = sentence.span.start  // No earlier head reaches past this.
@@ -399,9 +399,8 @@ fn add_remark(contract: Contract, edit all: List<Definition>, addition: Addition
 }
 
 // Returns the definitions in the order of the text. Some may turn out to be uses: see `Form`.
-// `known_uses` has the first word of each quotation that has already turned out to be one.
-pub fn find(contract: Contract, known_uses: Set<Int> = Set()) -> List<Definition> {
-  (introduced, additions) = find_introductions(contract, known_uses)
+pub fn find(contract: Contract, known: Hindsight = Hindsight {}) -> List<Definition> {
+  (introduced, additions) = find_introductions(contract, known)
   var all = List<Definition>(), later = List<Found>()
   for found in reverse introduced {
     form = found.introduction.form

@@ -3,7 +3,9 @@ part glossary_rules
 
 import ./contract { Contract }
 import ./definitions { Definition, SpelledWord, Variant }
+import ./introductions { Hindsight }
 import ./phrases { Phrase, PhraseBook, is_mention }
+import ./referrals
 import ./scopes
 import ./tokens { Span, Token }
 
@@ -226,14 +228,22 @@ fn is_redundant(definition: Definition, other: Definition) -> Bool {
   other.scope == definition.scope and not other.form.is_partial()
 }
 
-// A variant is no rival to a definition, but (Processed) is a use of it.
+// A variant is no rival to a definition, but (Processed) is a use of it. What a pointer leads to
+// doesn't give way to an earlier (Fee) that's itself a mere use.
 fn Glossary.is_mere_use(self, text: [Token], id: DefinitionId) -> Bool {
   definition = @definitions[id]
-  @entries_for(text, definition.term).any(
-    other => other.definition != id
-      and (other.variant is none or definition.form == :bare)
-      and is_redundant(definition, @definitions[other.definition])
-  )
+  entries = @entries_for(text, definition.term)
+  is_target = definition.form == :unquoted
+    and entries.any(
+      entry => @definitions[entry.definition].points_at.any(part => part.has(definition.term.start))
+    )
+  entries.any(entry => {
+    other = @definitions[entry.definition]
+    entry.definition != id
+      and (entry.variant is none or definition.form == :bare)
+      and is_redundant(definition, other)
+      and not (is_target and other.form == :bare and @is_mere_use(text, entry.definition))
+  })
 }
 
 // Whether a variant of `owner` has a full definition of its own for the same scope.
@@ -296,8 +306,8 @@ fn Glossary.renamed_uses(self, contract: Contract) -> Set<Int> {
 }
 
 // Returns a glossary that still has the definitions which are mere uses.
-fn draft_of(contract: Contract, known_uses: Set<Int>) -> Glossary {
-  var all = definitions.find(contract, known_uses)
+fn draft_of(contract: Contract, known: Hindsight) -> Glossary {
+  var all = definitions.find(contract, known)
   scopes.assign(contract, edit all)
   index(contract.tokens, all, Map())
 }
@@ -305,9 +315,12 @@ fn draft_of(contract: Contract, known_uses: Set<Int>) -> Glossary {
 pub fn Glossary.new(contract: Contract) -> Glossary {
   claim result.text == contract.tokens
 
-  var draft = draft_of(contract, Set())
-  known_uses = draft.renamed_uses(contract)
-  if not known_uses.is_empty() { draft = draft_of(contract, known_uses) }
+  var known = Hindsight {}
+  var draft = draft_of(contract, known)
+  known.pointed_at = referrals.parentheses_pointed_at(contract, draft)
+  if not known.pointed_at.is_empty() { draft = draft_of(contract, known) }
+  known.uses = draft.renamed_uses(contract)
+  if not known.uses.is_empty() { draft = draft_of(contract, known) }
 
   // The "Parties" after "Party" is neither a definition nor a use.
   var defining = Map<Int, Span>()

@@ -32,6 +32,12 @@ pub data Introduction {
   within: Span? = none,  // The parenthesis that a whole statement is in.
 }
 
+// What only an earlier reading of the whole contract can show about doubtful wording.
+pub data Hindsight {
+  uses: Set<Int> = Set(),        // The first word of each quotation that's a mere use.
+  pointed_at: Set<Int> = Set(),  // Where each (Fees) opens that a pointer for its term leads to.
+}
+
 const verb_phrases: List<(Text, Form)> = [
   ("means", :stated),
   ("mean", :stated),
@@ -160,6 +166,7 @@ type Reader {
   starts_paragraph: Bool,
   parentheses: Map<Int, Span>,
   shouted: Set<Int>,
+  pointed_at: read Set<Int>,
   remark_ends: Map<Int, Int>,  // Where each remark ends, by its first quotation mark.
   next_subject: Int? = none,   // A statement's first quotation, which no earlier one is linked to.
 }
@@ -417,14 +424,15 @@ fn Reader.read_unquoted_parenthesis(self, brackets: Span) -> Introduction? {
     return none
   }
 
-  if at > brackets.start + 1 and @tokens[at - 1].is_lower_word() {
+  is_alone = at == brackets.start + 1
+  if @tokens[at - 1].is_lower_word() or (is_alone and @pointed_at.has(brackets.start)) {
     return Introduction { terms: [term], form: :unquoted, head: brackets }
   }
 
   is_title = references.follows_number(@tokens, brackets.start)
   is_inside_name = @tokens.get(brackets.end) is some(next) and next.is_capitalized()
   is_shouted = term.size() > 1 and @shouted.has(at)
-  if is_title or is_inside_name or is_shouted or at > brackets.start + 1 {
+  if is_title or is_inside_name or is_shouted or not is_alone {
     none
   } else {
     Introduction { terms: [term], form: :bare, head: brackets }
@@ -454,14 +462,14 @@ fn parentheses(tokens: [Token], start: Int) -> Map<Int, Span> {
   found
 }
 
-// The `remarks` in the sentence introduce nothing. The quoted words that start at one of
-// `known_uses` aren't the subject of a statement.
+// The `remarks` in the sentence introduce nothing. A quotation that's `known` to be a use isn't the
+// subject of a statement.
 pub fn find(
   tokens: [Token],
   sentence: Span,
   starts_paragraph: Bool,
   remarks: [Remark] = [],
-  known_uses: Set<Int> = Set(),
+  known: Hindsight = Hindsight {},
 ) -> List<Introduction> {
   var reader = Reader {
     tokens: tokens[..sentence.end],
@@ -469,6 +477,7 @@ pub fn find(
     starts_paragraph,
     parentheses: parentheses(tokens[..sentence.end], sentence.start),
     shouted: runs.shouted(tokens[..sentence.end], sentence.start),
+    pointed_at: known.pointed_at,
     remark_ends: Map.of(remarks, remark => (remark.first_quote(), remark.span.end)),
   }
 
@@ -489,7 +498,7 @@ pub fn find(
         quoted = Span { start: at, end }
         reader.next_subject = reader.later_subject(terms, quoted, open.last())
         tried_to = reader.next_subject else end
-        if reader.next_subject is none and not known_uses.has(terms[0].start) {
+        if reader.next_subject is none and not known.uses.has(terms[0].start) {
           introduction = reader.read_stated(terms, quoted, open.last())
         }
       }

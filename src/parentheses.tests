@@ -86,8 +86,8 @@ fn terms_in(text: Str) -> List<Text> {
 const pointer = "1. \"Late Fee\" has the meaning given in clause 2.\n"
 
 test "a pointer finds a term in bold or in a passage in full capitals" {
-  sentence = each("We pay a sum (**Late Fee**).", "WE SHALL PAY NO MORE THAN THIS SUM (LATE FEE).")
-  expect audit_of("{pointer}2. {sentence}").referrals.targets == [[1], []]
+  sentence = each("We pay a sum (**Late Levy**).", "WE SHALL PAY NO MORE THAN THIS (LATE LEVY).")
+  expect audit_of("{pointer.replace("Fee", "Levy")}2. {sentence}").referrals.targets == [[1], []]
 }
 
 test "a reference's title defines nothing, even where a pointer leads" {
@@ -102,9 +102,20 @@ test "a reference's title defines nothing, even where a pointer leads" {
     "Schedule One",
     "Part B of Exhibit A-1",
     "Article IV",
+    `Exhibit "A"`,
+    "§ 5",
+    "clause 5 above",
+    "Section 5 of this Agreement",
+    "the Schedule",
+    "the First Schedule",
   )
   found = audit_of("{pointer}2. We pay under {reference} (Late Fee).")
   expect found.terms.definitions.size == 1 and found.referrals.dead_ends.size == 1
+}
+
+test "a sum after a reference is no clause's number, so its parenthesis is no title" {
+  found = audit_of(`"Fee" means x. We pay, subject to clause 9, £500 (Fee).`)
+  expect found.mentions.uses.size == 1
 }
 
 test "a parenthesis is no definition for a pointer to another place or term" {

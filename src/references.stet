@@ -136,6 +136,50 @@ pub fn after_title(tokens: [Token], at: Int) -> Int {
   if tokens[end].key == ")" { end + 1 } else { at }
 }
 
+// Whether a token could come after the noun in "clauses 5, 6(a) and 8 to 10".
+pub fn may_be_in_reference(token: Token) -> Bool {
+  if token.key is "£" | "$" | "€" | "¥" { return false }
+  token.kind != :word
+    or token.shape == :number
+    or token.key.size == 1
+    or labels.is_roman(token.key)
+    or token.key is "and" | "or" | "to" | "through"
+}
+
+// Whether words end as "clause 5" and "clauses 4 (Work) and 5" do, and not with a date or a sum.
+fn ends_with_number_of_part(words: [Token]) -> Bool {
+  if not follows_number(words, words.size) and words.last()?.kind != :close_quote { return false }
+
+  var is_in_brackets = false
+  for at, word in reverse words {
+    if word.key is "(" | ")" { is_in_brackets = word.key == ")" }
+    if is_in_brackets { continue }
+    if word.key == "§" { return true }
+    if labels.noun_of(key_at(words, at - 1)) is some(noun) {
+      return may_be_in_reference(word) or labels.read_id(words, at, noun) is not none
+    }
+
+    if not may_be_in_reference(word) { break }
+  }
+
+  false
+}
+
+// Whether a parenthesis after these words would be the title of a part that they refer to.
+pub fn awaits_title(words: [Token]) -> Bool {
+  var end = words.size
+  if key_at(words, end - 1) is "above" | "below" | "hereof" | "hereto" { end -= 1 }
+  if key_at(words, end - 3) is "of" | "to"
+      and read_target(words, end - 2) is some((:agreement, _)) {
+    end -= 3
+  }
+
+  is_sole_schedule =
+    read_target(words[..end], end - 2) is some((last, _)) and last.is_sole_schedule()
+  is_ordinal = labels.read_label(words[..end], end - 2)?.unit == :schedule
+  is_sole_schedule or is_ordinal or ends_with_number_of_part(words[..end])
+}
+
 // Reads the reference that begins at `start`, if there is one.
 pub fn read(tokens: [Token], start: Int) -> Reference? {
   (first, first_end) = try read_target(tokens, start)

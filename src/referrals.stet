@@ -3,6 +3,7 @@ import ./contract { Contract }
 import ./definitions { SpelledWord }
 import ./glossary { DefinitionId, Glossary }
 import ./outline
+import ./phrases { Phrase }
 import ./references { Place, Reference }
 import ./tokens { Span }
 import ./walks
@@ -81,6 +82,51 @@ fn defined_in(
     definition = terms.definitions[id]
     if is_agreement { definition.scope.has(place) } else { place.has(definition.term.start) }
   })
+}
+
+// For each pointer, returns where the parentheses open that have only its term and are no titles.
+fn lone_terms(contract: Contract, terms: Glossary) -> Map<DefinitionId, List<Int>> {
+  var found = Map<DefinitionId, List<Int>>()
+  for sentence in contract.sentences {
+    text = contract.tokens[..sentence.span.end]
+    for open in sentence.span.start..sentence.span.end {
+      words = Span { start: open + 1, end: references.after_title(text, open) - 1 }
+      if words.is_empty() { continue }
+
+      for entry in terms.entries_for(text, words) {
+        pointer = terms.definitions[entry.definition]
+        term = contract.tokens[pointer.term.start..pointer.term.end]
+        if pointer.form == :pointer
+            and entry.variant is none
+            and Phrase.of(text[words.start..words.end]).begins(term)
+            and not references.awaits_title(text[sentence.span.start..open]) {
+          found.get_or_insert(entry.definition, []).push(open)
+        }
+      }
+    }
+  }
+
+  found
+}
+
+// Returns where each parenthesis such as (Fee) opens that's in a clause or a schedule which a
+// pointer for its term names.
+pub fn parentheses_pointed_at(contract: Contract, terms: Glossary) -> Set<Int> {
+  whole = references.place_of(contract, outline.whole_contract)
+  var found = Set<Int>()
+  for id, opens in lone_terms(contract, terms) {
+    pointer = terms.definitions[id]
+    reference = pointer_reference(contract, pointer.meaning) else continue
+    namesakes = terms.namesakes(contract.tokens, id)
+    for places in readings(contract, reference, pointer.passage) {
+      inside = opens.filter(open => places.any(place => place.has(open) and place != whole))
+      found.extend(inside)
+      is_defined = places.any(place => not defined_in(contract, terms, namesakes, place).is_empty())
+      if is_defined or not inside.is_empty() { break }
+    }
+  }
+
+  found
 }
 
 // Returns the narrowest definition around an extension, as for a schedule's: "Fees" includes tax.

@@ -152,15 +152,6 @@ fn are_joined(text: [Token], left: Piece, right: Piece) -> Bool {
     and names.can_stand_alone(last)
 }
 
-// Whether a token could come after the noun in "clauses 5, 6(a) and 8 to 10".
-fn may_be_in_reference(token: Token) -> Bool {
-  token.kind != :word
-    or token.shape == :number
-    or token.key.size == 1
-    or labels.is_roman(token.key)
-    or token.key is "and" | "or" | "to" | "through"
-}
-
 // `text` ends where the sentence does.
 pub fn find(text: [Token], start: Int, terms: Glossary, known: Names) -> List<Run> {
   claim every run in result { are_looked_up(text, terms, run.pieces) }
@@ -174,8 +165,8 @@ pub fn find(text: [Token], start: Int, terms: Glossary, known: Names) -> List<Ru
     }
 
     // The title in "clause 5 (Service Credits)" is a heading, and not a use.
-    cites_clause =
-      (cites_clause and may_be_in_reference(text[at])) or labels.noun_of(text[at].key) is not none
+    cites_clause = (cites_clause and references.may_be_in_reference(text[at]))
+      or labels.noun_of(text[at].key) is not none
     if cites_clause
         and references.follows_number(text, at)
         and references.after_title(text, at) > at {
