@@ -1462,3 +1462,36 @@ test "a pointer finds a term that's alone in a parenthesis, only in the clause t
     expect run_command("report a.txt") == CommandResult { exit_code: 1, stdout: expected }
   })
 }
+
+test "each entry of a bulleted list is read, though none has a stop" with scenarios {
+  text = """
+    ## Definitions
+
+    - **Fee**: the price
+    - **Levy**: a tax
+    - Toll - a charge
+
+    ## Payment
+
+    You pay the Fee.
+
+    We pay the Levy and the Toll.
+
+    """
+
+  expected = """
+    "Fee", defined at a.txt:3, applies throughout
+      a.txt:9: "Fee" in: You pay the Fee.
+
+    "Levy", defined at a.txt:4, applies throughout
+      a.txt:11: "Levy" in: We pay the Levy and the Toll.
+
+    "Toll", defined at a.txt:5, applies throughout
+      a.txt:11: "Toll" in: We pay the Levy and the Toll.
+
+    """
+
+  with_files([("a.txt", text)], () => {
+    expect run_command("list a.txt") == CommandResult { stdout: expected }
+  })
+}
