@@ -139,6 +139,22 @@ test "a wrapped line starts no entry" {
   expect terms_in(glossary("{first}\nServices: hosting.")) == "Fee"
 }
 
+test "a bulleted line starts an entry in any layout, whatever the line above ends with" {
+  bullet = each("- ", "* ", "• ", "  – ")
+  separator = each(": ", " - ", "\t", ":\n", "\n\n")
+  for ending in ["", ",", " and", "; or", " of", " from Acme", " (or more)", " 5%"] {
+    for first in ["Fee", "{bullet}Fee", "We define these\n{bullet}Fee"] {
+      expect meanings_in("{first}{separator}money{ending}\n{bullet}**Levy**{separator}tax")
+        == "Fee=money{ending}/Levy=tax"
+    }
+  }
+}
+
+test "a bullet in a meaning's own list isn't a term that's alone in its paragraph" {
+  list = each("- Hosting\n- Support\n\nin each case with tax.", "- Hosting\n\u{c}in May\n- Support")
+  expect terms_in(glossary("Fee: the price of\n{list}")) == "Fee"
+}
+
 test "a meaning may be below its term, but another entry is no meaning" {
   expect meanings_in("Fee:\n(a) rent; and\n(b) tax.\nLevy: a toll.")
     == "Fee=(a) rent; and (b) tax./Levy=a toll."

@@ -41,7 +41,26 @@ table LeadIn | text: Str {
   agreement  | "In this Agreement:"
 }
 
-data Row { head: Head, meaning: Meaning, setting: Setting, has_list: Bool, ends_page: Bool }
+// How a meaning ends if a bullet comes next. Otherwise it has a stop.
+table Ending   | text: Str {
+  stop         | "."
+  nothing      | ""
+  comma        | ","
+  semicolon_or | "; or"
+  link         | " and"
+  name         | " from Acme Limited"
+  number       | " up to 100"
+  bracket      | " (if any)"
+}
+
+data Row {
+  head: Head,
+  meaning: Meaning,
+  ending: Ending,
+  setting: Setting,
+  has_list: Bool,
+  ends_page: Bool,
+}
 
 type Rows = List<Row> where it.size <= 6
 
@@ -49,9 +68,10 @@ data Section { lead_in: LeadIn, rows: Rows }
 
 // Both ways to write a row take the same lines. A form feed keeps a blank one from ending a
 // paragraph.
-fn Row.text(self, is_quoted: Bool) -> Text {
+fn Row.text(self, is_quoted: Bool, precedes_bullet: Bool) -> Text {
   list = if @has_list and @setting != :row { ":\n(a) tax; and\n(b) Fees" } else { "" }
-  meaning = "{@meaning.text}{list}."
+  ending: Ending = if precedes_bullet { @ending } else { :stop }
+  meaning = "{@meaning.text}{list}{ending.text}"
   (plain, quoted) = (@head.plain, @head.quoted)
   (entry, reference) = match @setting {
     :colon => ("{plain}: {meaning}", "{quoted}: {meaning}")
@@ -76,7 +96,7 @@ fn audit_of(sections: [Section], title: Str, is_quoted: Bool) -> Audit {
         rows += "It goes on.\n"
       }
 
-      rows += row.text(is_quoted)
+      rows += row.text(is_quoted, precedes_bullet: section.rows.get(at + 1)?.setting == :bullet)
     }
 
     "1. {title}\n1.1 {section.lead_in.text}\n{rows}\n2. Duties\n"
