@@ -75,6 +75,8 @@
 - A lead-in such as `In this Agreement:` is no entry, and nor is a reference such as `Clause 5:`, or
   a term that has no meaning after it. A meaning may begin below its colon, unless that follows a
   word such as "Where". A term doesn't end with a link, and a hyphenated word counts as one.
+- A bulleted term that's alone on its line is no entry straight below a bullet that's none. Nor is
+  it at the foot of a page, straight below a line that's in no bullet.
 - A row needs no bars at its ends if its table has a rule such as `---|---`.
 - The "and" that parts an entry's terms comes after the last comma. Nothing parts a quoted term.
 - An entry doesn't start at the top of a page if its term is the rest of a defined phrase, unless

@@ -40,12 +40,8 @@ fn is_separator(tokens: [Token], at: Int) -> Bool {
   }
 }
 
-fn after_bullet(tokens: [Token], start: Int) -> Int {
-  if tokens[start].kind == :mark and labels.read_label(tokens, start)?.id == "" {
-    start + 1
-  } else {
-    start
-  }
+pub fn is_bullet(tokens: [Token], at: Int) -> Bool {
+  tokens[at].kind == :mark and labels.read_label(tokens, at)?.id == ""
 }
 
 // Returns what the file has between a token and the one before it.
@@ -115,7 +111,7 @@ fn begins_meaning(contract: Contract, term: Span, line: Span) -> Bool {
 fn read_line(contract: Contract, lines: [Span]) -> EntryLine? {
   line = lines[0]
   tokens = contract.tokens[..line.end]
-  start = after_bullet(tokens, line.start)
+  start = if is_bullet(tokens, line.start) { line.start + 1 } else { line.start }
   tab = first_tab(contract, Span { ..line, start })
   if tab is some(cell) and names_column(tokens[cell..]) { return header(line) }
 

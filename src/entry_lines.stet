@@ -17,6 +17,7 @@ type Finder {
   // Where the latest entry's meaning begins, if no blank line or clause has come since. The first
   // reading may have taken its lines for headings.
   meaning: Int? = none,
+  latest: Int? = none,  // Where the latest entry starts.
   is_in_table: Bool = false,
 }
 
@@ -89,6 +90,14 @@ fn Finder.has_meaning_below(self, line: Span, below: [Span]) -> Bool {
     or (first.key != "#" and entry_layouts.read(@contract, below) is none and not is_title)
 }
 
+// Whether a bulleted term that's alone could as well be in a list that's part of a sentence, with
+// the rest of that sentence below it.
+fn Finder.is_in_plain_list(self, entry: EntryLine) -> Bool {
+  above = @paragraph_at(entry.span.start - 1) else return false
+  if entry_layouts.is_bullet(@contract.tokens, above.start) { return above.start != @latest }
+  @contract.tokens[entry.meaning].starts_page
+}
+
 // Reads the first of these lines.
 fn Finder.read(self, lines: [Span]) -> EntryLine? {
   line = lines[0]
@@ -98,9 +107,10 @@ fn Finder.read(self, lines: [Span]) -> EntryLine? {
   }
 
   has_meaning = entry.meaning < entry.span.end or @has_meaning_below(line, lines[1..])
+  is_bulleted = entry_layouts.is_bullet(@contract.tokens, line.start)
   is_entry = match entry.layout {
-    :separated => has_meaning and (@starts_paragraph(line) or @follows_stop(line))
-    :apart => @starts_paragraph(line)
+    :separated => has_meaning and (is_bulleted or @starts_paragraph(line) or @follows_stop(line))
+    :apart => @starts_paragraph(line) or (is_bulleted and not @is_in_plain_list(entry))
     :tabbed => has_meaning
     :row | :header => true
   }
@@ -159,6 +169,7 @@ pub fn find(contract: Contract) -> List<EntryLine> {
       finder.move_to(lines[at..])
       entry = finder.read_over_page(lines[at..]) else (finder.read(lines[at..]) else continue)
       finder.meaning = if entry.layout is :row | :header { none } else { entry.meaning }
+      finder.latest = entry.span.start
       found.push(entry)
     }
   }
