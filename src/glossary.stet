@@ -237,13 +237,18 @@ fn Glossary.is_mere_use(self, text: [Token], id: DefinitionId) -> Bool {
     and entries.any(
       entry => @definitions[entry.definition].points_at.any(part => part.has(definition.term.start))
     )
-  entries.any(entry => {
+  var doubtful = List<DefinitionId>()
+  for entry in entries {
     other = @definitions[entry.definition]
-    entry.definition != id
-      and (entry.variant is none or definition.form == :bare)
-      and is_redundant(definition, other)
-      and not (is_target and other.form == :bare and @is_mere_use(text, entry.definition))
-  })
+    if entry.definition != id
+        and (entry.variant is none or definition.form == :bare)
+        and is_redundant(definition, other) {
+      if not is_target or other.form != :bare { return true }
+      doubtful.push(entry.definition)
+    }
+  }
+
+  doubtful.any(other => not @is_mere_use(text, other))
 }
 
 // Whether a variant of `owner` has a full definition of its own for the same scope.

@@ -143,3 +143,31 @@ with open(files[0], "w") as announced:
 
 code, listing = run("list")
 assert code == 0 and listing.startswith('"Fee", defined at '), listing
+
+# A schedule of definitions has a bulleted pointer to each term's parenthesis.
+lines = [f"{n // 100 + 1}.{n % 100 + 1} We pay 500 ({words[n]})." for n in range(TERMS)]
+lines += [f"{n // 100 + 1}.{n % 100 + 1} Each {words[n % TERMS]} is due." for n in range(TERMS, CLAUSES)]
+lines.append("\nSchedule 1 - Definitions\n")
+lines += [f"- {words[n]}: has the meaning in clause {n // 100 + 1}.{n % 100 + 1}" for n in range(TERMS)]
+
+files = ["pointers.txt"]
+with open(files[0], "w") as pointers:
+    pointers.write("\n".join(lines))
+
+code, report = run("report")
+assert code == 0 and report.startswith(f"{2 * TERMS:,} definitions and {CLAUSES - TERMS:,} uses:"), report[-200:]
+
+code, listing = run("list")
+assert code == 0 and listing.count("applies throughout") == 2 * TERMS
+
+code, shown = run("show", "100.1")
+assert code == 0 and shown.endswith("It relies on 2 definitions.\n"), shown
+
+# One term is in 5,000 parentheses, and a pointer leads to the later half of them.
+repeated = "We pay a sum (Fee).\n" * (TERMS // 2)
+files = ["repeated.txt"]
+with open(files[0], "w") as text:
+    text.write(f'1. "Fee" has the meaning in clause 3.\n2. {repeated}3. {repeated}')
+
+code, report = run("report")
+assert code == 0 and report.startswith(f"2 definitions and {TERMS - 1:,} uses:"), report[-200:]
