@@ -3,11 +3,6 @@
 ## Open questions about the spec
 - May an addendum be a schedule of definitions? Here it may, since it's a schedule in every other
   way.
-- Is `Fee`, a tab and `includes tax` a full definition, as `"Fee": includes tax` is? Here it's an
-  extension, as it has always been with Fee in quotation marks. So is one whose meaning is in the
-  next paragraph.
-- Do the words "following definitions" make a glossary if they're in no clause or schedule? Here
-  they do, as far as the next heading or numbered clause.
 
 ## Rules that must always hold
 1. The longest defined phrase wins. Service Credit is never counted as Service, wherever a page
@@ -71,7 +66,10 @@
   bullet or a line in a table of contents heads none. An item's ends at the next item with a
   heading.
 - For "following definitions", an article, a part or an annex counts as a clause, and an item
-  doesn't.
+  doesn't. In no clause or schedule, those words make a glossary as far as the next heading or
+  numbered clause.
+- `Fee`, a tab and `includes tax` is an extension, and so is such a meaning in the next paragraph.
+  `"Fee": includes tax` is a full definition.
 - A lead-in such as `In this Agreement:` is no entry, and nor is a reference such as `Clause 5:`, or
   a term that has no meaning after it. A meaning may begin below its colon, unless that follows a
   word such as "Where". A term doesn't end with a link, and a hyphenated word counts as one.
