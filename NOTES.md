@@ -1,8 +1,9 @@
 # Notes
 
 ## Open questions about the spec
-- May an addendum be a schedule of definitions? Here it may, since it's a schedule in every other
-  way.
+- Is "service credit" a slip where no definition of Service Credit applies? Here it isn't, by rule 2.
+- If a schedule redefines a term, is that one defined term or two for `--capitals`? Here it's two,
+  each with its own finding, so that a slip is never put under a definition that doesn't govern it.
 
 ## Rules that must always hold
 1. The longest defined phrase wins. Service Credit is never counted as Service, wherever a page
@@ -20,6 +21,9 @@
 9. A glossary's entry gives the same definitions, scopes, links and findings as it would with its
    term in quotation marks.
 10. The layouts of an entry define nothing new outside a glossary.
+11. `--capitals` only adds findings. All the others, and the numbers of definitions and uses, are as
+    they are without it.
+12. Words that have all of their term's capitals are never called a slip of it.
 
 ## Other rules
 - If Service is defined and Service Level isn't, "Service Level" is one undefined term, and no use.
@@ -127,6 +131,7 @@
 - A pointer and its target are used together. A pointer to another document isn't checked.
 - If a term is defined twice for one scope, uses go to the first, and `show` prints both. Service
   and Services may be defined separately, and each is then taken as it's spelled.
+- An addendum may be a schedule of definitions.
 - The title of a schedule of definitions may be in brackets, end with a stop or a colon, or be
   wrapped beside "of" or "and". A line in lower case straight below it is more of the title. In
   `Annex A to Schedule 1 (Glossary)`, it's the annex's unless Schedule 1 is itself of definitions.
@@ -152,6 +157,19 @@
   page's first line is read with the next line. A heading without a label doesn't start there.
 - After a finished sentence, a page break that has a blank line ends the paragraph, unless it's
   between a definition and a remark about it.
+- The longest phrase wins among slips too, even if it doesn't apply there. So with Service Credit
+  Cap defined, "service credit cap" is never a slip of Service Credit. A term's other forms have no
+  slips.
+- A slip may take in a shorter term or name, as "Service credit" does, but never cuts one in two.
+  Words that are themselves a use or a listed name are no slip.
+- In a slip, a number is a word, and only the start of a hyphenated word needs its capital. So "tier
+  1" is a slip, and "Third-party Software" and "non-business day" are none.
+- For slips, a term's own meaning is that of any of its definitions. A parenthesis's goes back past
+  "shall", so `The initial term shall be a year (the "Initial Term")` has none.
+- A term that's a whole title is no slip, as in "clause 5 (service credits)", in "5.1 Service
+  credits. We pay", or where "Service credits" stands alone and is in no list.
+- A pointer or an extension shares one finding of slips with the definition that it leads to. That
+  names whichever governs the first slip.
 - A finding shows a line break, a page break or a run of spaces as one space, and a control
   character as U+FFFD. An `&nbsp;` beside a page break is part of that break. `show` prints a
   break's lines and page number. It leaves out the form feeds at the start of a line, and prints any
