@@ -13,6 +13,7 @@ import ./glossary { DefinitionId, Entry, Glossary }
 import ./mentions { Mentions, Unlinked, Use }
 import ./names { Names }
 import ./referrals { Referrals }
+import ./slips { Slip }
 import ./tokens { Span }
 import ./unstopped
 import ./walks
@@ -23,6 +24,7 @@ pub type Audit {
   pub readonly mentions: Mentions,
   pub readonly referrals: Referrals,
   pub readonly hints: Hints,
+  known: Names,
   // For each definition, the others that have the same spelling and scope and give way to it.
   companions: List<List<DefinitionId>>,
 }
@@ -106,10 +108,11 @@ pub fn Audit.new(take draft: Contract, listed_names: Str, glossaries: [Span] = [
   entries = entry_places.within(entry_places.find(draft, lines) + glossaries, lines)
   hints = Hints(draft, lines, entries)
   (contract, terms) = with_whole_phrases(with_entries(draft, entries))
-  found = mentions.find(contract, terms, Names(contract, listed_names))
+  known = Names(contract, listed_names)
+  found = mentions.find(contract, terms, known)
   leads = referrals.find(contract, terms)
   companions = companions_of(leads.principal)
-  Audit { contract, terms, mentions: found, referrals: leads, hints, companions }
+  Audit { contract, terms, mentions: found, referrals: leads, hints, known, companions }
 }
 
 pub fn Audit.definition(self, id: DefinitionId) -> read Definition { @terms.definitions[id] }
@@ -281,6 +284,9 @@ pub fn Audit.duplicates(self) -> List<List<DefinitionId>> {
 
   sets
 }
+
+// Returns the places where a term has lost its capitals, in the order of the text.
+pub fn Audit.slips(self) -> List<Slip> { slips.find(@contract, @terms, @known) }
 
 // A form that an extension gives is a form of the definition that it adds to.
 fn Audit.whole_of(self, id: DefinitionId) -> DefinitionId {

@@ -391,7 +391,7 @@ fn rank(
 }
 
 // Returns the candidate that gives a phrase its meaning at `at`.
-fn governing(all: [Definition], candidates: [Entry], at: Int, use: [Token]) -> Entry? {
+pub fn governing(all: [Definition], candidates: [Entry], at: Int, use: [Token]) -> Entry? {
   // A definition never applies outside its own schedule or clause.
   claim if result is some(entry) {
     candidates.has(entry) and is_in_scope(all[entry.definition], at)

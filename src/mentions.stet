@@ -227,7 +227,7 @@ pub fn find(contract: Contract, terms: Glossary, known: Names) -> Mentions {
     invariant every each in doubtful { are_from_sentence(contract, terms, each.pieces) }
 
     words = text[..sentence.span.end]
-    for whole in runs.find(words, sentence.span.start, terms, known) {
+    for whole in runs.find(words, sentence.span.start, terms, known).runs {
       for run in without_names(words, whole, named) {
         first = run.pieces[0]
         if run.is_initial

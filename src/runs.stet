@@ -13,6 +13,9 @@ pub data Piece { span: Span, reading: Reading }
 // `is_initial` says that the first word would have a capital anyway.
 pub data Run { pieces: List<Piece>, is_initial: Bool }
 
+// No use is ever counted in what's `skipped`: words that are being defined, remarks and titles.
+pub data Scan { runs: List<Run>, skipped: List<Span> }
+
 // Whether a piece came from a lookup at its own place. A term is the longest phrase there and is
 // settled, and anything else has no term that applies and is as long as itself.
 pub spec fn is_looked_up(text: [Token], terms: Glossary, piece: Piece) -> Bool {
@@ -153,13 +156,14 @@ fn are_joined(text: [Token], left: Piece, right: Piece) -> Bool {
 }
 
 // `text` ends where the sentence does.
-pub fn find(text: [Token], start: Int, terms: Glossary, known: Names) -> List<Run> {
-  claim every run in result { are_looked_up(text, terms, run.pieces) }
+pub fn find(text: [Token], start: Int, terms: Glossary, known: Names) -> Scan {
+  claim every run in result.runs { are_looked_up(text, terms, run.pieces) }
 
   loud = shouted(text, start)
-  var runs = List<Run>(), at = start, cites_clause = false
+  var runs = List<Run>(), skipped = List<Span>(), at = start, cites_clause = false
   while at < text.size {
     if terms.defining.get(at) is some(term) {
+      skipped.push(term)
       at = term.end
       continue
     }
@@ -170,7 +174,9 @@ pub fn find(text: [Token], start: Int, terms: Glossary, known: Names) -> List<Ru
     if cites_clause
         and references.follows_number(text, at)
         and references.after_title(text, at) > at {
-      at = references.after_title(text, at)
+      title = Span { start: at, end: references.after_title(text, at) }
+      skipped.push(title)
+      at = title.end
       continue
     }
 
@@ -198,5 +204,5 @@ pub fn find(text: [Token], start: Int, terms: Glossary, known: Names) -> List<Ru
     }
   }
 
-  runs
+  Scan { runs, skipped }
 }

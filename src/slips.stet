@@ -1,0 +1,134 @@
+// Finds the terms that have lost their capitals, as "business days" has. It looks each phrase up as
+// if it were in full capitals, and then compares its real ones with the term's.
+import ./contract { Contract }
+import ./definitions { Definition }
+import ./english
+import ./glossary { DefinitionId, Glossary, Match }
+import ./names { Names }
+import ./runs { Scan }
+import ./tokens { Span, Token }
+
+pub data Slip { span: Span, definition: DefinitionId }
+
+fn in_full_capitals(text: [Token]) -> List<Token> {
+  text.map(token => Token {
+    ..token,
+    shape: if token.kind == :word and token.shape != :number { :upper } else { token.shape },
+  })
+}
+
+fn has_several_words(term: [Token]) -> Bool {
+  any i in 1..term.size { term[i].kind == :word and term[i].gap != :hyphen }
+}
+
+fn has_lost_capital(term: [Token], words: [Token]) -> Bool {
+  any i in 0..term.size {
+    is_link = 0 < i < term.size - 1 and english.minor_words.has(term[i].key)
+    starts_word = term[i].gap != :hyphen and words[i].gap != :hyphen
+    starts_word and not is_link and term[i].is_capitalized() and words[i].is_lower_word()
+  }
+}
+
+// Whether a position is in the words that say what a term means. For a parenthesis, those take in
+// the subject of: The initial term shall be a year (the "Initial Term").
+fn is_explained_at(definition: Definition, at: Int) -> Bool {
+  if definition.form.is_passing { return definition.passage.has(at) }
+  definition.head.has(at) or definition.meaning.has(at)
+}
+
+// What the ordinary reading of a sentence rules out.
+type Obstacles {
+  skipped: Set<Int> = Set(),   // The positions where no use is ever counted.
+  inner: Set<Int> = Set(),     // Those in a term or a name, after its first word.
+  settled: Set<Span> = Set(),  // The names, and the terms that have a meaning as they're written.
+}
+
+fn Obstacles.new(scan: Scan) -> Obstacles {
+  var found = Obstacles {}
+  for span in scan.skipped {
+    for at in span.start..span.end { found.skipped.add(at) }
+  }
+
+  for run in scan.runs {
+    for piece in run.pieces {
+      if piece.reading is :unknown { continue }
+      for at in piece.span.start + 1..piece.span.end { found.inner.add(at) }
+      if piece.reading is :name or (piece.reading is :term(term) and term.entry is not none) {
+        found.settled.add(piece.span)
+      }
+    }
+  }
+
+  found
+}
+
+// Whether a slip that began or ended here would cut a term, a name or a hyphenated word in two.
+fn Obstacles.is_cut_at(self, text: [Token], at: Int) -> Bool {
+  @inner.has(at) or text.get(at)?.gap == :hyphen
+}
+
+// `capitalized` is the same text in full capitals.
+type Finder { text: [Token], capitalized: [Token], terms: read Glossary, known: read Names }
+
+fn Finder.term(self, id: DefinitionId) -> [Token] {
+  span = @terms.definitions[id].term
+  @text[span.start..span.end]
+}
+
+// Returns the longest phrase that these words begin with, whatever their capitals.
+fn Finder.phrase_in(self, words: Span, obstacles: Obstacles) -> Match? {
+  if obstacles.skipped.has(words.start) or obstacles.is_cut_at(@text, words.start) { return none }
+
+  var limit = words.end
+  loop {
+    found = try @terms.term_at(@capitalized[..limit], words.start)
+    end = found.span.end
+    if not obstacles.skipped.has(end - 1) and not obstacles.is_cut_at(@text, end) { return found }
+    limit = end - 1
+  }
+}
+
+// Returns the definition that a phrase is a slip of, if it's one.
+fn Finder.slipped(self, found: Match) -> DefinitionId? {
+  span = found.span
+  words = @text[span.start..span.end]
+  lost = found.candidates.filter(entry => {
+    term = @term(entry.definition)
+    entry.variant is none and has_several_words(term) and has_lost_capital(term, words)
+  })
+
+  model = @term((try lost.first()).definition)
+  if @terms.is_remarked_on(found)
+      or found.candidates.any(
+        entry => is_explained_at(@terms.definitions[entry.definition], span.start)
+      ) {
+    return none
+  }
+
+  mended = List.filled_by(words.size, i => Token { ..words[i], shape: model[i].shape })
+  glossary.governing(@terms.definitions, lost, span.start, mended)?.definition
+}
+
+fn Finder.slips_in(self, sentence: Span) -> List<Slip> {
+  obstacles = Obstacles(runs.find(@text[..sentence.end], sentence.start, @terms, @known))
+  var found = List<Slip>(), reached = sentence.start  // No phrase so far goes past this.
+  for start in sentence.start..sentence.end {
+    if found.last() is some(last) and last.span.has(start) { continue }
+    phrase = @phrase_in(Span { ..sentence, start }, obstacles) else continue
+    if phrase.span.end <= reached { continue }
+
+    reached = phrase.span.end
+    if not obstacles.settled.has(phrase.span) and @slipped(phrase) is some(definition) {
+      found.push(Slip { span: phrase.span, definition })
+    }
+  }
+
+  found
+}
+
+// Returns the slips in the order of the text.
+pub fn find(contract: Contract, terms: Glossary, known: Names) -> List<Slip> {
+  capitalized = in_full_capitals(contract.tokens)
+  finder = Finder { text: contract.tokens, capitalized, terms, known }
+  contract.sentences.flat_map(sentence => finder.slips_in(sentence.span))
+}
