@@ -288,6 +288,20 @@ pub fn Audit.duplicates(self) -> List<List<DefinitionId>> {
 // Returns the places where a term has lost its capitals, in the order of the text.
 pub fn Audit.slips(self) -> List<Slip> { slips.find(@contract, @terms, @known) }
 
+// Returns the definition of the same term that a pointer or an extension leads to in the end. Any
+// other is its own origin.
+pub fn Audit.origin(self, id: DefinitionId) -> DefinitionId {
+  entries = @terms.entries_for(@contract.tokens, @definition(id).term)
+  @referrals.sources[id].min_by(
+    source => (
+      not entries.has(Entry { definition: source }),
+      @referrals.principal[source] != source,
+      not @referrals.targets[source].is_empty(),
+      source,
+    )
+  ) else panic("a definition is among its own sources")
+}
+
 // A form that an extension gives is a form of the definition that it adds to.
 fn Audit.whole_of(self, id: DefinitionId) -> DefinitionId {
   if @definition(id).form == :extension { @referrals.principal[id] } else { id }

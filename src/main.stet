@@ -15,6 +15,7 @@ import ./source { Source }
 data Options {
   names: cli.File?,      // a list of names that aren't terms, one on each line
   glossary: List<Text>,  // a CLAUSE whose entries define terms without quotation marks
+  capitals: Bool,        // have `report` list the terms that have lost their capitals too
   command: Command,
 }
 
@@ -78,7 +79,7 @@ fn read_audit(files: Files, options: Options) -> Audit {
 fn run(options: Options) -> (Text, u8) {
   match options.command {
     :report(files) => {
-      found = report.findings(read_audit(files, options))
+      found = report.findings(read_audit(files, options), options.capitals)
       (found.text, if found.finding_count > 0 { 1 } else { 0 })
     }
     :list(files) => (listing.definitions_with_uses(read_audit(files, options)), 0)

@@ -5,6 +5,7 @@ import ./citations { cite }
 import ./glossary { DefinitionId }
 import ./mentions { Unlinked }
 import ./referrals { DeadEnd }
+import ./slips { Slip }
 
 pub data Report { text: Text, finding_count: Int }
 
@@ -78,26 +79,48 @@ fn duplicate_finding(audit: Audit, ids: [DefinitionId]) -> Text {
     + ids.map(id => cite(audit.contract, audit.definition(id).term)).join("")
 }
 
+// Returns a finding for each term that has lost its capitals, in the order of their first slips.
+fn slip_findings(audit: Audit) -> List<Text> {
+  var by_term = Map<DefinitionId, List<Slip>>()
+  for slip in audit.slips() {
+    by_term.get_or_insert(audit.origin(slip.definition), []).push(slip)
+  }
+
+  by_term.values().map(group => {
+    id = group[0].definition
+    place = citations.location(audit.contract, audit.definition(id).term)
+    "{term_name(audit, id)}, defined at {place}, is written without its capitals\n"
+      + group.map(slip => cite(audit.contract, slip.span)).join("")
+  })
+}
+
 // Returns nothing if there are no entries.
 pub fn section(title: Str, entries: [Text]) -> Text {
   if entries.is_empty() { "" } else { "{title}\n\n{entries.join("\n")}\n" }
 }
 
-pub fn findings(audit: Audit) -> Report {
+pub fn findings(audit: Audit, lists_slips: Bool = false) -> Report {
   undefined = undefined_findings(audit, audit.mentions.undefined)
     + audit.referrals.dead_ends.map(dead_end => dead_end_finding(audit, dead_end))
   unused = audit.unused().map(id => unused_finding(audit, id))
   circular = audit.circles().map(links => circle_finding(audit, links))
   duplicates = audit.duplicates().map(ids => duplicate_finding(audit, ids))
+  uncapitalized = if lists_slips { slip_findings(audit) } else { [] }
 
   totals = "{audit.terms.definitions.size.with_noun("definition", "definitions")} and {audit.mentions.uses.size.with_noun("use", "uses")}"
-  counts = "{undefined.size} undefined, {unused.size} unused, {circular.size} circular, {duplicates.size} duplicated"
+  var counts = "{undefined.size} undefined, {unused.size} unused, {circular.size} circular, {duplicates.size} duplicated"
+  if lists_slips { counts += ", {uncapitalized.size} uncapitalized" }
   Report {
     text: section("UNDEFINED", undefined)
       + section("UNUSED", unused)
       + section("CIRCULAR", circular)
       + section("DUPLICATED", duplicates)
+      + section("UNCAPITALIZED", uncapitalized)
       + "{totals}: {counts}.\n",
-    finding_count: undefined.size + unused.size + circular.size + duplicates.size,
+    finding_count: undefined.size
+      + unused.size
+      + circular.size
+      + duplicates.size
+      + uncapitalized.size,
   }
 }

@@ -1,6 +1,7 @@
 import ./audit { Audit }
 import ./citations
 import ./helpers { contract_of }
+import ./report
 
 // Returns each slip with the line of its definition, as in "business days:1".
 fn slips_in(text: Str, listed_names: Str = "") -> Text {
@@ -152,4 +153,27 @@ test "there's no slip where no use is counted" {
 test "a term's other forms have no slips" {
   text = `"Control" (including the term "Controlled by") means x. It is. We are controlled by it.`
   expect slips_in(text.replace(`"Control"`, each(`"Control"`, `"Full Voting Control"`))) == ""
+}
+
+test "a pointer or an extension shares its finding, and a schedule's own definition doesn't" {
+  (outer, inner, lines) = each(
+    ("has the meaning in Schedule 1", "means y", "1"),
+    ("means x", "includes y", "1"),
+    ("means x", "has the meaning in the Agreement", "1"),
+    ("has the meaning in Schedule 1", "has the meaning in the Agreement", "1"),
+    ("means x", "means y", "1 4"),
+  )
+  text = """
+    1.1 "Late Fee" {outer}.
+    1.2 We pay a late fee.
+    Schedule 1
+    1. "Late Fee" {inner}.
+    2. We pay more late fees.
+    """
+
+  printed = report.findings(Audit(contract_of([text]), ""), lists_slips: true).text
+  named = printed.lines()
+    .filter_map(row => "{(try row.strip_prefix(`"Late Fee", defined at a:`)).cut(',').0}")
+  expect named.join(" ") == lines
+  expect printed.contains(`a:2: "late fee" in`) and printed.contains(`a:5: "late fees" in`)
 }
