@@ -32,6 +32,9 @@ pub table Frame | before: Str                   | after: Str               | rel
 
 pub data Mention { term: Term, inflection: Inflection, frame: Frame }
 
+// Which words of a mention are put in lower case.
+pub type Lowering = no_word | first_word | later_words | all_words
+
 // What a pointer names. A clause is the schedule's own, or else the agreement's.
 pub table Target | words: Str          | numbers: List<Int> {
   clause_1       | "clause 1"          | [1]
@@ -142,6 +145,7 @@ pub data Line {
   mentions: List<Mention> = [],
   layout: Layout = :inline,
   remark: Remark? = none,
+  lowerings: List<Lowering> = [:no_word],  // The lines and their mentions use these in turn.
 }
 
 pub fn Mention.text(self) -> Text {
@@ -153,8 +157,23 @@ pub fn Mention.text(self) -> Text {
   }
 }
 
+// Returns a mention as it's written in this line.
+pub fn Line.mention_text(self, index: Int) -> Text {
+  text = @mentions[index].text()
+  match @lowerings[(@spot.1 + index) % @lowerings.size] {
+    :no_word => text
+    :first_word => text[..1].lower_ascii() + text[1..]
+    :later_words => capitalized(text.lower_ascii())
+    :all_words => text.lower_ascii()
+  }
+}
+
 fn sentence(line: Line) -> Text {
-  framed = line.mentions.map(each => "{each.frame.before}{each.text()}{each.frame.after}")
+  framed = List.filled_by(line.mentions.size, i => {
+    frame = line.mentions[i].frame
+    "{frame.before}{line.mention_text(i)}{frame.after}"
+  })
+
   things = match line.layout {
     :inline => " " + (["some work"] + framed).join(", ")
     :listed => ":\n(A) some work"
@@ -200,6 +219,7 @@ pub data Draft {
   titled: List<Int> = [],    // The schedules that have a title.
   subject: Subject = :work,  // That of the latest schedule, as its title gives it.
   lead_in: Limit? = none,    // That of the list, if one is open.
+  lowerings: List<Lowering>,
 }
 
 pub fn Draft.texts(self) -> List<Text> { @files.map(rows => rows.join("\n")) }
@@ -209,6 +229,7 @@ fn Draft.next_line(self) -> Line {
   Line {
     spot: (helpers.file_name(@files.size - 1), @files[@files.size - 1].size + 1),
     address: @address,
+    lowerings: @lowerings,
   }
 }
 
@@ -294,8 +315,8 @@ fn Draft.take_step(edit self, step: Step) {
   }
 }
 
-pub fn write(steps: [Step]) -> Draft {
-  var draft = Draft {}
+pub fn write(steps: [Step], lowerings: [Lowering] = [:no_word]) -> Draft {
+  var draft = Draft { lowerings }
   draft.open_document("It is agreed.")
   for step in steps { draft.take_step(step) }
   draft

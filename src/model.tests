@@ -4,7 +4,7 @@ import ./audit { Audit }
 import ./citations
 import ./clause
 import ./drafting {
-  Address, Draft, Limit, Line, Mention, Spot, Step, Steps, Subject, Wording, write,
+  Address, Draft, Limit, Line, Lowering, Mention, Spot, Step, Steps, Subject, Wording, write,
 }
 import ./helpers { contract_of }
 import ./listing
@@ -348,6 +348,39 @@ fn Comparison.expect_report(self) {
   expect (printed.finding_count == 0) == spans.is_empty()
 }
 
+// Returns each slip's place and words, and the place of its definition.
+fn Comparison.modeled_slips(self) -> List<(Spot, Text, Spot)> {
+  var slips = List<(Spot, Text, Spot)>()
+  for line in @written {
+    for at, mention in line.mentions {
+      if line.mention_text(at) != mention.text()
+          and mention.term.singular.has(' ')
+          and mention.inflection != :participle
+          and line.defines != mention.term
+          and @model.meaning(mention, line) is some(definition) {
+        slips.push((line.spot_of_mention(at), line.mention_text(at), definition.spot))
+      }
+    }
+  }
+
+  slips
+}
+
+// With slips, the report is the same but for a last section and a last count.
+fn expect_slips_only_added(found: Audit, slip_count: Int) {
+  (plain, full) = (report.findings(found), report.findings(found, lists_slips: true))
+  totals = plain.text.lines().last() else panic("a report has its totals")
+  count = full.finding_count - plain.finding_count
+  rest =
+    full.text.strip_prefix(plain.text.trim_suffix("{totals}\n")) else panic("a finding changed")
+  added = rest.strip_suffix("{totals.trim_suffix(".")}, {count} uncapitalized.\n")
+    else panic("the totals changed")
+
+  expect if slip_count == 0 { added == "" } else { added.starts_with("UNCAPITALIZED\n\n") }
+  expect added.count(", is written without its capitals\n") == count
+  expect added.count("\n  ") == slip_count
+}
+
 fn expect_agreement(steps: [Step]) {
   draft = write(steps)
   expect_agreement_on(draft)
@@ -369,6 +402,17 @@ fn expect_agreement_on(draft: Draft) {
 }
 
 test "the audit agrees with the model" (steps: Steps) { expect_agreement(steps) }
+
+test "the slips agree with the model, and are only added to the report" (
+  steps: Steps,
+  lowerings: [Lowering; 5],
+) {
+  both = Comparison(write(steps, lowerings))
+  expected = both.modeled_slips()
+  expect expected == both.found.slips()
+    .map(slip => (both.spot_at(slip.span), both.words(slip.span), both.spot_of(slip.definition)))
+  expect_slips_only_added(both.found, expected.size)
+}
 
 // Generated contracts seldom define one term three times, so this tries all the ways to.
 test "the audit agrees with the model on three definitions of one term" {
@@ -401,6 +445,7 @@ const fragments: List<Text> = """
   """.split('|')
     .map(piece => "{piece.trim()}")
   + ["|", "|-|-|", "Fee:", "Fee Cap -", "Meaning", "Definitions"]
+  + [`"Fee Cap" means x.`, "fee cap", "Fee caps", "fee", "cap"]
 
 table Spacing | text: Str {
   space       | " "
@@ -430,8 +475,9 @@ test "any text can be audited, and each finding's words are on its line" (
   contract = contract_of([texts[0], texts[1], texts[2]])
   found = Audit(contract, "", if is_glossary { contract.files.map(file => file.span) } else { [] })
   _ = listing.definitions_with_uses(found)
+  expect_slips_only_added(found, found.slips().size)
 
-  for row in report.findings(found).text.lines() {
+  for row in report.findings(found, lists_slips: true).text.lines() {
     (place, some(rest)) = row.trim().cut_text(": ") else continue
     (name, some(digits)) = place.cut(':') else continue
     file = ["a", "b", "c"].find(name) else continue
