@@ -93,12 +93,26 @@ fn with_whole_phrases(take first: Contract) -> (Contract, Glossary) {
   claim result.1.text == result.0.tokens
 
   (draft, draft_terms) = with_all_definitions(first)
-  cuts = draft_terms.cuts_in(draft) + draft_terms.cuts_before_remarks(draft)
+  cuts = draft_terms.cuts_in(draft, draft.tokens) + draft_terms.cuts_before_remarks(draft)
   if cuts.is_empty() { return (draft, draft_terms) }
 
   joined = draft.joined_at(cuts)
   terms = Glossary(joined)
   (joined, terms)
+}
+
+fn linked(
+  take contract: Contract,
+  take terms: Glossary,
+  take known: Names,
+  take hints: Hints,
+) -> Audit {
+  proved require terms.text == contract.tokens
+
+  found = mentions.find(contract, terms, known)
+  leads = referrals.find(contract, terms)
+  companions = companions_of(leads.principal)
+  Audit { contract, terms, mentions: found, referrals: leads, hints, known, companions }
 }
 
 // `listed_names` has phrases that aren't terms, one on each line. `glossaries` are places in the
@@ -109,10 +123,15 @@ pub fn Audit.new(take draft: Contract, listed_names: Str, glossaries: [Span] = [
   hints = Hints(draft, lines, entries)
   (contract, terms) = with_whole_phrases(with_entries(draft, entries))
   known = Names(contract, listed_names)
-  found = mentions.find(contract, terms, known)
-  leads = referrals.find(contract, terms)
-  companions = companions_of(leads.principal)
-  Audit { contract, terms, mentions: found, referrals: leads, hints, known, companions }
+  linked(contract, terms, known, hints)
+}
+
+// "One business" at the foot of a page may have been taken for a heading, though "Day" comes next.
+// If so, this reads the contract again. That's only for the slips, which change no other finding.
+pub fn Audit.with_whole_slips(take self) -> Audit {
+  joined = slips.rejoined(@contract, @terms) else return self
+  terms = Glossary(joined)
+  linked(joined, terms, @known, @hints)
 }
 
 pub fn Audit.definition(self, id: DefinitionId) -> read Definition { @terms.definitions[id] }

@@ -489,12 +489,13 @@ pub fn Glossary.term_at(self, text: [Token], at: Int) -> Match? {
 }
 
 // Returns the first token of each page that was taken to begin a paragraph in the middle of a
-// phrase. The heading of a schedule or the like is never part of one.
-pub fn Glossary.cuts_in(self, contract: Contract) -> List<Int> {
+// phrase. The heading of a schedule or the like is never part of one. `words` are the contract's
+// tokens, perhaps with other capitals.
+pub fn Glossary.cuts_in(self, contract: Contract, words: [Token]) -> List<Int> {
   longest = @book.phrases.map(phrase => phrase.size()).max() else return []
   var cuts = List<Int>()
   for file in contract.files {
-    text = contract.tokens[..file.span.end]
+    text = words[..file.span.end]
     for at in 1..file.paragraphs.size {
       top = file.paragraphs[at].start
       if text[top].starts_page

@@ -1,6 +1,6 @@
 // Lays a generated contract out on pages, which mustn't change what's found in it.
 import ./audit { Audit }
-import ./drafting { Steps, write }
+import ./drafting { Lowering, Step, Steps, write }
 import ./helpers { contract_of }
 import ./listing
 import ./report
@@ -17,11 +17,21 @@ table PageBreak | text: Str {
 
 fn audit_of(texts: [Text]) -> Audit { Audit(contract_of(texts.map(text => text[..])), "") }
 
+fn without_line_numbers(printed: Str) -> Text {
+  printed.split(':').map(piece => "{piece.trim_start_chars(ascii_set("0123456789"))}").join(":")
+}
+
 // Returns all that `report` and `list` print, but for the line numbers.
 fn findings_in(texts: [Text]) -> Text {
   found = audit_of(texts)
-  pieces = (report.findings(found).text + listing.definitions_with_uses(found)).split(':').list()
-  pieces.map(piece => "{piece.trim_start_chars(ascii_set("0123456789"))}").join(":")
+  without_line_numbers(report.findings(found).text + listing.definitions_with_uses(found))
+}
+
+// Returns the report's section of slips, but for the line numbers.
+fn slips_in(texts: [Text]) -> Text {
+  printed = report.findings(audit_of(texts), lists_slips: true).text
+  rows = (printed.cut_text("UNCAPITALIZED").1 else return "").lines()
+  without_line_numbers(rows[..rows.size - 1].join("\n"))
 }
 
 // A line that begins with a quotation is a remark, and the stop before that stays.
@@ -94,6 +104,37 @@ test "it makes no difference where the lines end too" (
   whole = write(steps).texts().map(text => if has_stops { text } else { without_last_stops(text) })
   expect findings_in(whole.map(text => on_pages(wrapped(text, wraps), breaks)))
     == findings_in(whole)
+}
+
+test "it makes no difference to the slips where the lines and the pages end" (
+  steps: Steps,
+  lowerings: [Lowering; 5],
+  breaks: [PageBreak?; 5],
+  wraps: [Bool; 7],
+) {
+  // Unless some tier is defined, nothing shows that "tier / 2 Service will" doesn't start clause 2.
+  tier: List<Step> = [:define(:tier_22, :means, :unsaid, [], :inline, none)]
+  whole = write(tier + steps, lowerings).texts()
+  paged = whole.map(text => on_pages(wrapped(text, wraps), breaks))
+
+  // A word that's left alone in a glossary may become an entry, and then it's in no use or slip.
+  if audit_of(paged).terms.definitions.size > audit_of(whole).terms.definitions.size { return }
+  expect slips_in(paged) == slips_in(whole)
+}
+
+test "a slip stays whole though the foot of its page looks like a heading" {
+  clause = each(
+    "Pay in one business_Day of the bill.",
+    "One business_Day's notice is due.",
+    "The help Desk_Hours are short.",
+    "We fix each priority_2 Incident\n\nIt is so.",
+    "A priority_2 Incident is bad, and a priority_2 Incident is rare.",
+  )
+  text =
+    `1.1 "Business Day", "Help Desk Hours" and "Priority 2 Incident" mean x.` + "\n1.2 {clause}"
+  expected = slips_in([text.replace("_", " ")])
+  expect not expected.is_empty()
+  expect slips_in([text.replace("_", each(PageBreak.all).text)]) == expected
 }
 
 // In these, each _ is a gap beside a word of a term whose number could be the next clause's.

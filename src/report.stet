@@ -105,7 +105,7 @@ pub fn findings(audit: Audit, lists_slips: Bool = false) -> Report {
   unused = audit.unused().map(id => unused_finding(audit, id))
   circular = audit.circles().map(links => circle_finding(audit, links))
   duplicates = audit.duplicates().map(ids => duplicate_finding(audit, ids))
-  uncapitalized = if lists_slips { slip_findings(audit) } else { [] }
+  uncapitalized = if lists_slips { slip_findings(audit.with_whole_slips()) } else { [] }
 
   totals = "{audit.terms.definitions.size.with_noun("definition", "definitions")} and {audit.mentions.uses.size.with_noun("use", "uses")}"
   var counts = "{undefined.size} undefined, {unused.size} unused, {circular.size} circular, {duplicates.size} duplicated"

@@ -17,6 +17,23 @@ fn in_full_capitals(text: [Token]) -> List<Token> {
   })
 }
 
+// Returns the contract without the page breaks that cut a phrase in two, whatever its capitals, or
+// none if it has no such break.
+pub fn rejoined(contract: Contract, terms: Glossary) -> Contract? {
+  capitalized = in_full_capitals(contract.tokens)
+  var cuts = terms.cuts_in(contract, capitalized)
+  if cuts.is_empty() { return none }
+
+  // Once one "tier / 2 Service" no longer starts clause 2, the next one may.
+  var joined = contract
+  while not cuts.is_empty() {
+    joined = joined.joined_at(cuts)
+    cuts = terms.cuts_in(joined, capitalized)
+  }
+
+  joined
+}
+
 fn has_several_words(term: [Token]) -> Bool {
   any i in 1..term.size { term[i].kind == :word and term[i].gap != :hyphen }
 }

@@ -5,7 +5,7 @@ import ./report
 
 // Returns each slip with the line of its definition, as in "business days:1".
 fn slips_in(text: Str, listed_names: Str = "") -> Text {
-  found = Audit(contract_of([text]), listed_names)
+  found = Audit(contract_of([text]), listed_names).with_whole_slips()
   found.slips()
     .map(slip => {
       line = found.contract.quote(found.definition(slip.definition).term).line
@@ -121,6 +121,7 @@ test "a term's own meaning has no slip of it" {
     `"Initial Term" means x. In clause 9, "Initial Term" means a short initial term.`,
     `"First Period" or "Initial Term" means the first period or initial term.`,
     `A year is the initial term (the "Initial Term").`,
+    "One initial\n\u{c}Term (the \"Initial Term\") is a year.",
     `The initial term shall be a year (the "Initial Term").`,
     "Definitions\n\nInitial Term: the initial term.",
   )
