@@ -76,7 +76,7 @@ fn starts_statement(words: [Token]) -> Bool {
 }
 
 // Whether the text before `end` leads into the next entry of a list.
-fn leads_into_list(tokens: [Token], end: Int) -> Bool {
+pub fn leads_into_list(tokens: [Token], end: Int) -> Bool {
   match key_at(tokens, end - 1) {
     ":" | ";" | "—" | "–" | "-" => true
     "and" | "or" => key_at(tokens, end - 2) is ";" | ","

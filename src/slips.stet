@@ -5,8 +5,11 @@ import ./definitions { Definition }
 import ./english
 import ./glossary { DefinitionId, Glossary, Match }
 import ./names { Names }
+import ./paragraphs
+import ./references
 import ./runs { Scan }
-import ./tokens { Span, Token }
+import ./sentences { Sentence }
+import ./tokens { Span, Token, key_at }
 
 pub data Slip { span: Span, definition: DefinitionId }
 
@@ -51,6 +54,25 @@ fn has_lost_capital(term: [Token], words: [Token]) -> Bool {
 fn is_explained_at(definition: Definition, at: Int) -> Bool {
   if definition.form.is_passing { return definition.passage.has(at) }
   definition.head.has(at) or definition.meaning.has(at)
+}
+
+// Whether these words are a whole title, which was only read as text because it lacks capitals.
+fn is_whole_title(text: [Token], sentence: Sentence, words: Span) -> Bool {
+  if words.start > sentence.span.start {
+    return text[words.start - 1].key == "("
+      and key_at(text, words.end) == ")"
+      and references.awaits_title(text[sentence.span.start..words.start - 1])
+  }
+
+  first = text[words.start]
+  if words.start > sentence.paragraph.start or not first.is_capitalized() { return false }
+
+  has_label = not first.starts_line()
+  match text[words.end..sentence.paragraph.end] {
+    [] => not has_label and not paragraphs.leads_into_list(text, words.start)
+    [stop, next, ..] => has_label and stop.key is "." | ":" and next.is_capitalized()
+    else => false
+  }
 }
 
 // What the ordinary reading of a sentence rules out.
@@ -126,18 +148,19 @@ fn Finder.slipped(self, found: Match) -> DefinitionId? {
   glossary.governing(@terms.definitions, lost, span.start, mended)?.definition
 }
 
-fn Finder.slips_in(self, sentence: Span) -> List<Slip> {
-  obstacles = Obstacles(runs.find(@text[..sentence.end], sentence.start, @terms, @known))
-  var found = List<Slip>(), reached = sentence.start  // No phrase so far goes past this.
-  for start in sentence.start..sentence.end {
+fn Finder.slips_in(self, sentence: Sentence) -> List<Slip> {
+  words = sentence.span
+  obstacles = Obstacles(runs.find(@text[..words.end], words.start, @terms, @known))
+  var found = List<Slip>(), reached = words.start  // No phrase so far goes past this.
+  for start in words.start..words.end {
     if found.last() is some(last) and last.span.has(start) { continue }
-    phrase = @phrase_in(Span { ..sentence, start }, obstacles) else continue
-    if phrase.span.end <= reached { continue }
+    phrase = @phrase_in(Span { ..words, start }, obstacles) else continue
+    span = phrase.span
+    if span.end <= reached { continue }
 
-    reached = phrase.span.end
-    if not obstacles.settled.has(phrase.span) and @slipped(phrase) is some(definition) {
-      found.push(Slip { span: phrase.span, definition })
-    }
+    reached = span.end
+    if obstacles.settled.has(span) or is_whole_title(@text, sentence, span) { continue }
+    if @slipped(phrase) is some(definition) { found.push(Slip { span, definition }) }
   }
 
   found
@@ -147,5 +170,5 @@ fn Finder.slips_in(self, sentence: Span) -> List<Slip> {
 pub fn find(contract: Contract, terms: Glossary, known: Names) -> List<Slip> {
   capitalized = in_full_capitals(contract.tokens)
   finder = Finder { text: contract.tokens, capitalized, terms, known }
-  contract.sentences.flat_map(sentence => finder.slips_in(sentence.span))
+  contract.sentences.flat_map(sentence => finder.slips_in(sentence))
 }

@@ -151,6 +151,31 @@ test "there's no slip where no use is counted" {
   expect slips_in("1.1 \"Service Credit\" means x.\n\n{text}") == ""
 }
 
+test "a term that's a whole title is no slip, just as it would be no use with its capitals" {
+  (layout, count) = each(
+    ("See clause 5 (_) now.", 0),
+    ("See clauses 4 (Work) and 5 (_).", 0),
+    ("2.1 _. We pay.", 0),
+    ("2.1 _: We pay.", 0),
+    ("(a) _. We pay.", 0),
+    ("_\n\nWe pay.", 0),
+    ("Schedule 1\n_\n1. We pay.", 0),
+    ("We pay rebates (_).", 1),
+    ("See clause 5 (on paying _).", 1),
+    ("2.1 _ are due.", 1),
+    ("2.1 What is due? _. We pay.", 1),
+    ("We pay:\n\n_", 1),
+    ("We pay:\n(a) _\n(b) tax", 1),
+    ("We pay:\n(a) _.", 1),
+  )
+  text = "1.1 \"Service Credit\" means x.\n\n{layout}"
+  expect slips_in(text.replace("_", "Service credits")) == "Service credits:1".repeat(count)
+  expect Audit(contract_of([text.replace("_", "Service Credits")]), "").mentions.uses.size == count
+  if layout.contains("_)") {
+    expect slips_in(text.replace("_", "service credits")) == "service credits:1".repeat(count)
+  }
+}
+
 test "a term's other forms have no slips" {
   text = `"Control" (including the term "Controlled by") means x. It is. We are controlled by it.`
   expect slips_in(text.replace(`"Control"`, each(`"Control"`, `"Full Voting Control"`))) == ""
