@@ -171,3 +171,22 @@ with open(files[0], "w") as text:
 
 code, report = run("report")
 assert code == 0 and report.startswith(f"2 definitions and {TERMS - 1:,} uses:"), report[-200:]
+
+# Every meaning has its own term in lower case, and every clause has two slips. A page ends in the
+# first, so that the words before it look like a heading.
+lines = [f'"{word} Fee" means any {word.lower()} fee.' for word in words]
+for n in range(CLAUSES):
+    word = words[n % TERMS]
+    slips = f"One {word.lower()}\n\fFee or two {word.lower()} fees"
+    lines.append(f"{n // 100 + 1}.{n % 100 + 1} {slips} make a {word} Fee, which is due on time and in full.")
+
+files = ["slips.txt"]
+with open(files[0], "w") as text:
+    text.write("\n".join(lines))
+
+totals = f"{TERMS:,} definitions and {CLAUSES:,} uses: 0 undefined, 0 unused, 0 circular, 0 duplicated"
+assert run("report") == (0, f"{totals}.\n")
+
+code, report = run("report", "--capitals")
+assert code == 1 and report.endswith(f"{totals}, {TERMS} uncapitalized.\n"), report[-200:]
+assert report.count("\n  slips.txt:") == 2 * CLAUSES
