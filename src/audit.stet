@@ -305,7 +305,13 @@ pub fn Audit.duplicates(self) -> List<List<DefinitionId>> {
 }
 
 // Returns the places where a term has lost its capitals, in the order of the text.
-pub fn Audit.slips(self) -> List<Slip> { slips.find(@contract, @terms, @known) }
+pub fn Audit.slips(self) -> List<Slip> {
+  // Words that have all their capitals are never a slip, and nor are those outside the term's
+  // scope.
+  claim every slip in result { slips.is_real(@contract.tokens, @terms, slip) }
+
+  slips.find(@contract, @terms, @known)
+}
 
 // Returns the definition of the same term that a pointer or an extension leads to in the end. Any
 // other is its own origin.

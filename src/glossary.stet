@@ -470,6 +470,7 @@ pub fn Glossary.term_at(self, text: [Token], at: Int) -> Match? {
 
   claim if result is some(found) { @is_longest(text, found.span) and @is_settled(text, found) }
   claim if result is some(found) and found.candidates.is_empty() { found.entry is none }
+  claim if result is some(found) { @are_mentioned(text, found) }
 
   // A term is never missed where one of its definitions applies.
   claim if result is none {

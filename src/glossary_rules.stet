@@ -41,7 +41,13 @@ pub spec fn Glossary.mentions(self, entry: Entry, text: [Token], start: Int, end
     and is_mention(words, text[start..])
 }
 
-spec fn is_in_scope(definition: Definition, at: Int) -> Bool {
+// Whether a match's words are a mention of each of its candidates.
+pub spec fn Glossary.are_mentioned(self, text: [Token], found: Match) -> Bool {
+  opaque
+  every entry in found.candidates { @mentions(entry, text, found.span.start, found.span.end) }
+}
+
+pub spec fn is_in_scope(definition: Definition, at: Int) -> Bool {
   any place in definition.scope { place.covers(at) }
 }
 

@@ -3,7 +3,7 @@
 import ./contract { Contract }
 import ./definitions { Definition }
 import ./english
-import ./glossary { DefinitionId, Glossary, Match }
+import ./glossary { DefinitionId, Entry, Glossary, Match }
 import ./names { Names }
 import ./paragraphs
 import ./references
@@ -12,6 +12,22 @@ import ./sentences { Sentence }
 import ./tokens { Span, Token, key_at }
 
 pub data Slip { span: Span, definition: DefinitionId }
+
+// Whether a slip is in its definition's scope, is as long as the term, which has several words, and
+// begins one in lower case where the term has a capital.
+pub spec fn is_real(text: [Token], terms: Glossary, slip: Slip) -> Bool {
+  opaque
+  term = glossary.written(text, terms.definitions, Entry { definition: slip.definition })
+  start = slip.span.start
+  0 <= slip.definition < terms.definitions.size
+    and glossary.is_in_scope(terms.definitions[slip.definition], start)
+    and 0 <= start < slip.span.end <= text.size
+    and slip.span.end - start == term.size
+    and (any i in 1..term.size { term[i].kind == :word and term[i].gap != :hyphen })
+    and any i in 0..term.size {
+      term[i].shape is :capital | :upper and text[start + i].shape == :lower
+    }
+}
 
 fn in_full_capitals(text: [Token]) -> List<Token> {
   text.map(token => Token {
@@ -108,14 +124,24 @@ fn Obstacles.is_cut_at(self, text: [Token], at: Int) -> Bool {
 
 // `capitalized` is the same text in full capitals.
 type Finder { text: [Token], capitalized: [Token], terms: read Glossary, known: read Names }
+  claim @terms.text == @text
 
 fn Finder.term(self, id: DefinitionId) -> [Token] {
   span = @terms.definitions[id].term
   @text[span.start..span.end]
 }
 
+// Whether a phrase is as long as each of the terms and forms that it may be.
+spec fn Finder.fits(self, found: Match) -> Bool {
+  every entry in found.candidates {
+    glossary.written(@text, @terms.definitions, entry).size == found.span.end - found.span.start
+  }
+}
+
 // Returns the longest phrase that these words begin with, whatever their capitals.
 fn Finder.phrase_in(self, words: Span, obstacles: Obstacles) -> Match? {
+  claim if result is some(found) { @fits(found) }
+
   if obstacles.skipped.has(words.start) or obstacles.is_cut_at(@text, words.start) { return none }
 
   var limit = words.end
@@ -129,6 +155,11 @@ fn Finder.phrase_in(self, words: Span, obstacles: Obstacles) -> Match? {
 
 // Returns the definition that a phrase is a slip of, if it's one.
 fn Finder.slipped(self, found: Match) -> DefinitionId? {
+  proved require @fits(found)
+  claim if result is some(definition) {
+    is_real(@text, @terms, Slip { span: found.span, definition })
+  }
+
   span = found.span
   words = @text[span.start..span.end]
   lost = found.candidates.filter(entry => {
@@ -149,6 +180,8 @@ fn Finder.slipped(self, found: Match) -> DefinitionId? {
 }
 
 fn Finder.slips_in(self, sentence: Sentence) -> List<Slip> {
+  claim every slip in result { is_real(@text, @terms, slip) }
+
   words = sentence.span
   obstacles = Obstacles(runs.find(@text[..words.end], words.start, @terms, @known))
   var found = List<Slip>(), reached = words.start  // No phrase so far goes past this.
@@ -168,6 +201,9 @@ fn Finder.slips_in(self, sentence: Sentence) -> List<Slip> {
 
 // Returns the slips in the order of the text.
 pub fn find(contract: Contract, terms: Glossary, known: Names) -> List<Slip> {
+  proved require terms.text == contract.tokens
+  claim every slip in result { is_real(contract.tokens, terms, slip) }
+
   capitalized = in_full_capitals(contract.tokens)
   finder = Finder { text: contract.tokens, capitalized, terms, known }
   contract.sentences.flat_map(sentence => finder.slips_in(sentence))
