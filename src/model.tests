@@ -475,7 +475,7 @@ test "any text can be audited, and each finding's words are on its line" (
   contract = contract_of([texts[0], texts[1], texts[2]])
   found = Audit(contract, "", if is_glossary { contract.files.map(file => file.span) } else { [] })
   _ = listing.definitions_with_uses(found)
-  expect_slips_only_added(found, found.slips().size)
+  expect_slips_only_added(found, found.with_whole_slips().slips().size)
 
   for row in report.findings(found, lists_slips: true).text.lines() {
     (place, some(rest)) = row.trim().cut_text(": ") else continue

@@ -36,18 +36,23 @@ fn in_full_capitals(text: [Token]) -> List<Token> {
   })
 }
 
+// A term that's being defined at the top of a page is never the rest of a slip.
+fn cuts_in(contract: Contract, terms: Glossary, capitalized: [Token]) -> List<Int> {
+  terms.cuts_in(contract, capitalized).filter(top => not terms.defining.has(top))
+}
+
 // Returns the contract without the page breaks that cut a phrase in two, whatever its capitals, or
 // none if it has no such break.
 pub fn rejoined(contract: Contract, terms: Glossary) -> Contract? {
   capitalized = in_full_capitals(contract.tokens)
-  var cuts = terms.cuts_in(contract, capitalized)
+  var cuts = cuts_in(contract, terms, capitalized)
   if cuts.is_empty() { return none }
 
   // Once one "tier / 2 Service" no longer starts clause 2, the next one may.
   var joined = contract
   while not cuts.is_empty() {
     joined = joined.joined_at(cuts)
-    cuts = terms.cuts_in(joined, capitalized)
+    cuts = cuts_in(joined, terms, capitalized)
   }
 
   joined

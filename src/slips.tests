@@ -144,6 +144,7 @@ test "there's no slip where no use is counted" {
     "2. Paying service credits\n\n2.1 We pay.",
     "Schedule 1 - Service credits\n\nWe pay.",
     "See clause 5 (Paying service credits) and Annex B (Service credits).",
+    "2.1 Rebate means a sum for bad service\n\u{c}Credit means a loan",
     `In clause 9, "Extra service credit" means y.`,
     `"Rebate" means y, and "service credit" shall be construed accordingly.`,
     `"Service Credit" includes y. Service credits shall be construed accordingly.`,
