@@ -160,3 +160,168 @@ These give false findings, which at least show that something's wrong:
 - A running header or a split word cuts a term in two, and `"% Uptime"` isn't read.
 - In a glossary, `(a) Fee: money` is missed, `Note: see below` defines Note, `Profit or Loss` is two
   terms, and an entry below a line with no stop runs into the meaning above.
+
+## 2027-01-08, second review, at db2d27d
+The code is as it was for the review above, so its bugs still stand, and these are numbered on from
+them. I tried about 180 short contracts where it hadn't looked: wordings and lead-ins that set a
+scope, how far a parenthesis's meaning goes, items on a clause's own line, price lists, terms that
+look like names, pointers to laws, schedules of exhibits, and text from converters. Fourteen large
+shapes, such as 1,000 schedules that each redefine one term, each took under a second. Nothing
+panicked.
+
+### Bugs, worst first
+Each input is a.txt, unless files are named.
+
+**9. A term in a parenthesis loses the list that it names.**
+
+    1.1 "Charges" means the Fees and costs.
+    1.2 You pay the following (the "Fees"):
+    (a) the rent; and
+    (b) 10% of the Charges.
+
+    2.1 Pay the Fees.
+
+Charges and Fees are circular (rule 6), and are reported so with `"Fees" means the following:`. Here
+`report` finds nothing. `show 2.1` gives the definition as just `You pay the following (the
+"Fees")`, and leaves out the list and Charges (rule 7). NOTES.md has a parenthesis stand for the
+words before it, but here those say nothing. The circle and Charges are also lost with each of these
+as 1.2, though in the last three the lost words do come before it:
+- `You pay a sum (the "Fees") equal to 10% of the Charges.`
+- `You pay 10% of the Charges (the "Levy") and the rent (together, the "Fees").`
+- `You pay:`, `1.2.1 10% of the Charges; and` and `1.2.2 the rent (together, the "Fees").`
+- `You pay:`, `(a) 10% of the Charges; and`, `(b) the rent,` and `(together, the "Fees").`, with
+  blank lines between them. With none, the answer is right.
+
+**10. A price list holds no uses and no undefined terms.**
+
+    1.1 "Setup Fee" means the price of starting.
+
+    Schedule 1 - Prices
+
+    You pay these prices.
+
+    Setup Fee: £100
+    Exit Fee: £20
+
+README.md calls such lines ordinary text, so Setup Fee is used and Exit Fee is undefined (rules 5
+and 7). `report` calls Setup Fee unused and doesn't mention Exit Fee, and `show "Schedule 1"` says
+`It relies on 0 definitions`. It's the same with a tab for each colon, as in a table from Word. With
+`100 pounds` and `20 pounds`, or in a Markdown table, both terms are found.
+
+**11. An item (a) on its clause's own line is no item.**
+
+    1.1 We agree.
+
+    2.1 (a) In this clause, "Rate" means 20 pounds.
+        (b) The Rate is taxed.
+
+    3.1 The Rate is due.
+
+Rate is undefined in 3.1 (rule 2), and nothing is circular (rule 6), as `report` says if (a) is
+below a line `2.1 Tax`. Here Rate applies throughout, (b) is read as part of its meaning, and the
+only finding is `"Rate" depends on itself`. It's the same with (a) below a line that's only `2.1`.
+After `2.1 (a) You pay` or `Section 2.1 Payment. (a) You pay`, `show "2.1(a)"` says that there's no
+such clause, and a good pointer to it is reported as broken.
+
+**12. Some plain limits are ignored, so a local definition applies throughout.**
+
+    2.1 For this clause only, "Rate" means 20 pounds.
+
+    3.1 The Rate is due.
+
+Rate is undefined in 3.1 (rule 2), as `report` says after `In this clause`. Here it finds nothing.
+If a wider definition comes first, the two are called duplicates, and uses in clause 2 go to the
+wider one. These limits are ignored too:
+- `With respect to this Section 2 only, "Rate" means`
+- `For the purposes of this provision, "Rate" means`
+- `The following terms shall have these meanings in this clause: "Rate" means`
+- `"Rate" means 20 pounds in this clause only.`
+- `20 pounds (referred to in this clause as the "Rate")`
+
+**13. A lead-in that only mentions another place gives its definitions that scope.**
+
+    1.1 This contract (the "Agreement") binds us. "Fee" means 10 pounds.
+
+    Schedule 1 - Data
+
+    1. In addition to the terms used in this Agreement, the following definitions apply:
+    "Fee" means 20 pounds.
+    2. The Fee is due.
+
+The last Fee is the schedule's own, 20 pounds (rule 2). It's linked to 10 pounds, and the two are
+called duplicates. A term that's new in that list applies in every other schedule, with no warning.
+The other way round, after `1.1 Capitalized terms have the meanings given below or, if not given
+below, in Schedule 1.`, the agreement's definitions apply only in Schedule 1, and its own uses of
+them are called undefined (rule 8).
+
+**14. An undefined term is taken for a name, and isn't reported.**
+
+    1.1 We hold Personal Data (the "Records") and keep the Records safe.
+    1.2 You keep secret the Confidential Information of Acme Limited.
+    1.3 We keep the DR Plan.
+    1.4 The Surviving Corporation pays.
+
+Personal Data, Confidential Information, DR Plan and Surviving Corporation are undefined, and none
+is a name. `report` finds nothing. It does report Personal Data with no parenthesis, `Confidential
+Information of our client`, BC Plan and Surviving Entity.
+
+**15. An addendum with its title first is read as more of the schedule before.**
+
+    1.1 "Fee" means 10 pounds.
+    1.2 The Fee is due.
+
+    Schedule 1 - Support
+
+    1. The Fee is due.
+
+    Data Processing Addendum
+
+    1. In this Addendum, "Fee" means 20 pounds.
+    2. The Fee is due.
+
+Schedule 1's Fee is 10 pounds (rule 2). It's linked to the addendum's, which "applies in Schedule
+1", and `report` finds nothing. `Schedule A1 - Data` and `Schedule A2 - Support` start no schedules
+either, so a term that's defined in the first applies in the second, again with no finding.
+
+**16. A schedule to an exhibit isn't part of it, if it's in a file of its own.**
+
+    a.txt:  1.1 "Fee" means 10 pounds.
+            1.2 The Fee is due.
+
+    b.txt:  Exhibit A - Data
+
+            1. "Fee" means 20 pounds.
+            2. The Fee is taxed.
+
+    c.txt:  Schedule 1 to Exhibit A
+
+            1. The Fee is due.
+
+The last Fee is the exhibit's, 20 pounds, as it is if the three are joined in one file. It's linked
+to 10 pounds, and `report` finds nothing. In one file it's wrong too if an Exhibit B comes between,
+though `Annex 1 to Exhibit A` is right there.
+
+**17. A pointer to a law is reported as broken.**
+
+    1.1 "Controller" has the meaning given in Article 4(7) of the GDPR.
+    1.2 The Controller pays.
+
+NOTES.md says that a pointer to another document isn't checked, and `Article 4 of the GDPR` isn't.
+Here `report` says `"Controller" points to Article 4, which isn't in these files`. It says the like
+of `section 1159 Companies Act 2006`, `Schedule 7 to the Companies Act 2006`, `section 5 of that
+Act` and `Section 13(d)(3) under the Exchange Act`.
+
+### Known gaps, for the owner to decide
+These follow from rules in README.md or NOTES.md, and could hurt a user.
+- A schedule in its own file may call itself "this Agreement", as a Data Processing Agreement does.
+  Its `In this Agreement, "Fee" means` then applies throughout, and its own uses go to the main
+  agreement's Fee.
+- `10% of the Charges that we shall invoice (the "Fees")` makes no circle with Charges, since the
+  meaning goes back only to "shall". There's no warning.
+- `"BUSINESS DAY" means` doesn't define Business Day, since DAY is taken for an acronym, though
+  `"SERVICES" means` defines Services. So one term is called both undefined and unused.
+- So is a term with a PDF's ligature in only some places, as in `Conﬁdential Information`.
+- `100 dollars (USD) by noon (GMT)` defines two terms, and both are called unused.
+- After `"Statement of Work" or "SOW" means`, the first is called unused if only SOW is used.
+- `"Confidential Information" means secrets. It does not include Confidential Information that is
+  public.` is called circular, though that only narrows the term.
