@@ -1670,3 +1670,44 @@ test "a slip may go over a page break" with scenarios {
       == CommandResult { exit_code: 1, stdout: expected }
   })
 }
+
+test "a numbered list stays in its clause and its meaning" with scenarios {
+  text = """
+    We agree as follows:
+
+    1. Terms
+    1.1 "Charges" means the Fees and costs.
+    1.2 "Fees" means the sum of:
+        1. the rent; and
+        2. 10% of the Charges.
+
+    2. Pay
+    2.1 Pay the Charges.
+
+    3. Tax
+    3.1 In this clause, "Rate" means 20 pounds. We pay it in these cases:
+
+    1. A late order.
+    2. A lost order.
+
+    3.2 The Rate is due.
+
+    """
+
+  expected = """
+    CIRCULAR
+
+    "Charges" and "Fees" depend on each other
+      "Charges" relies on "Fees"
+        a.txt:4: "Fees" in: "Charges" means the Fees and costs.
+      "Fees" relies on "Charges"
+        a.txt:7: "Charges" in: 10% of the Charges.
+
+    3 definitions and 4 uses: 0 undefined, 0 unused, 1 circular, 0 duplicated.
+
+    """
+
+  with_files([("a.txt", text)], () => {
+    expect run_command("report a.txt") == CommandResult { exit_code: 1, stdout: expected }
+  })
+}
