@@ -24,8 +24,19 @@
 11. `--capitals` only adds findings. All the others, and the numbers of definitions and uses, are as
     they are without it.
 12. Words that have all of their term's capitals are never called a slip of it.
+13. A list gives the same links and findings whether its items are numbered or lettered, within the
+    limit in README.md.
 
 ## Other rules
+- A numbered list is plainly unfinished if it has just one item, if the item above ends with a
+  semicolon, a comma or a word such as "and", or if the line's own words begin in lower case. Even
+  so, a heading with text of its own is a clause, unless it follows "and" or "or", is only a title
+  and a stop, or runs into its text as the item above does.
+- A `1.` after a colon starts the clauses again, as after numbered recitals, if it's a heading above
+  its text or follows words such as "agree as follows". It doesn't if the colon is in a sub-clause's
+  first paragraph, or if the earlier numbering goes on after the list.
+- For numbered lists, an article counts as a clause. Such a list may hang from an item of another,
+  and all its items may be written as `1.`.
 - If Service is defined and Service Level isn't, "Service Level" is one undefined term, and no use.
   Likewise a Service Credit that's defined only in Schedule 1 is undefined elsewhere, and is never
   counted as Service.

@@ -161,6 +161,7 @@ test "a schedule with no number has the outline that it would have with one" {
   gap = each("\n", "\n\n## ", "\n\nSigned by Jo\n\u{c}")
   below = each(
     "\nIt is x.",
+    "These apply:\n1. It is.\n2. It is.\n3. It is x.",
     "FEES\n1.1 It is x.\n2.1 It is.\n3.1 It is x.",
     "1 Fees\nIt is.\n2 Tax\nIt is.\n3 Law\nIt is x.",
     "Part A\n1. It is x.\nAnnex 1\nIt is x.\nExhibit B\n3. It is x.",

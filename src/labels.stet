@@ -40,6 +40,7 @@ pub data Label {
   id: Text,
   is_upper: Bool = false,
   owner: Text? = none,  // The key of the schedule that an annex is headed "to".
+  list_depth: Int = 0,  // For an item such as 1., how many such lists it's in, with its own.
   end: Int,
 }
 

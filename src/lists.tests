@@ -10,6 +10,8 @@ import ./tokens { Span }
 fn numbered(text: Str, first: u8, label: Str = "_.") -> Text {
   var result = "{text}"
   for at in 0..26 {
+    // With no (h) before it, (i) is a numeral.
+    if at == 8 and not text.lower_ascii().contains("(h)") { break }
     result = result.replace("({Char(u8(first + at))})", label.replace("_", "{at + 1}"))
   }
 
@@ -31,7 +33,11 @@ fn reading_of(texts: [Text]) -> Text {
     + found.terms.definitions.map(
       each => "{lines_of(found, each.meaning)} {lines_of(found, each.passage)}"
     )
-  printed = report.findings(found).text + listing.definitions_with_uses(found) + extents.join("\n")
+  var printed =
+    report.findings(found).text + listing.definitions_with_uses(found) + extents.join("\n")
+
+  // A finding may quote an item's label.
+  for number in 1..=5 { printed = printed.replace(" {number}. ", " ({number}) ") }
   numbered(numbered(printed, 'a', "(_)"), 'A', "(_)")
 }
 
@@ -74,8 +80,8 @@ const openings: List<Text> = [
 test "a numbered list is read as a lettered one, however its clauses are numbered" {
   entries = each(
     "(a) the rent;|(b) the tax; and|(c) 10% of the Charges.",
-    "(a) Rent.|(b) The Charges.|(c) A lost order.|(d) Late Fees.",
-    "(a) Hosting|(b) Support Services|(c) Charges",
+    "(a) Rent.|(b) The Charges.|(c) A lost order.|(d) Late Fees.|(e) Tax.",
+    "(a) Hosting|(b) Support Services|(c) Charges|(d) Training|(e) Tax",
     "(a) the rent|(b) the tax|(c) the Charges",
     "(a) Late Orders. We pay.|(b) Lost Orders: We pay the Charges.",
     "(a) these:|(i) rent; and|(ii) tax; and|(b) these:|(1) tips; and|(2) the Charges.",
@@ -112,7 +118,12 @@ test "a list that's plainly unfinished goes on, though its number could be the n
 test "the next clause is no item, though it has the next item's number" {
   list =
     each("(a) A late order.\n(b) A lost order.", "(a) rent; and\n(b) tax.", "(a) rent\n(b) tax")
-  next = each("3. The Rate is due.", "3. Pay\n3.1 The Rate is due.", "3. Pay:\n(a) the Rate.")
+  next = each(
+    "3. The Rate is due.",
+    "3. Pay\n3.1 The Rate is due.",
+    "3. Pay:\n(a) the Rate.",
+    "3. Late Fees.\n3.1 The Rate is due.",
+  )
   expect_same_numbered("{each("2.", "2.1")} In this clause, \"Rate\" means:\n{list}\n\n{next}")
 }
 

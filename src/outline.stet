@@ -9,8 +9,8 @@ pub type PartId = Int
 // The agreement, together with all of its schedules.
 pub const whole_contract: PartId = 0
 
-// How the items of one list are counted.
-pub type Counter = letter | roman | capital | capital_roman | digits | bullet
+// How the items of one list are counted. Those such as 1. may nest, so they have their depth.
+pub type Counter = letter | roman | capital | capital_roman | digits | bullet | numbered(Int)
 
 pub data Part {
   name: Text,      // as in "Schedule 1, clause 2.1(a)"
@@ -146,6 +146,7 @@ fn Outline.is_among_numerals(self, item: Label, later: [Paragraph]) -> Bool {
 
 fn Outline.counter_of(self, item: Label, later: [Paragraph]) -> Counter {
   first = item.id.get(0) else return :bullet
+  if item.list_depth > 0 { return :numbered(item.list_depth) }
   if first.is_digit() { return :digits }
 
   // (i) is a letter if it comes after (h), unless the items around it are numerals.

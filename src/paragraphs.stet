@@ -2,6 +2,7 @@
 // wrapped at a margin, so a line that starts with "7.2" or "Schedule 1" may just go on a sentence.
 import ./english
 import ./labels { Label }
+import ./numbered_lists { Candidate, Lists }
 import ./page_tops { follows_blank_line, is_carried_over }
 import ./remarks
 import ./sentences
@@ -30,6 +31,11 @@ pub fn lines_of(tokens: [Token], start: Int) -> List<Span> {
   }
 
   lines
+}
+
+// Returns where a line's own words begin, after the #s of a Markdown heading.
+pub fn after_hashes(tokens: [Token], line: Span) -> Int {
+  line.start + (tokens[line.start..line.end].find_where(token => token.key != "#") else line.size())
 }
 
 // Whether these words could name something, and don't state anything.
@@ -82,6 +88,11 @@ pub fn leads_into_list(tokens: [Token], end: Int) -> Bool {
     "and" | "or" => key_at(tokens, end - 2) is ";" | ","
     else => false
   }
+}
+
+// Whether a colon, perhaps written as :-, comes straight before `at`.
+pub fn follows_colon(tokens: [Token], at: Int) -> Bool {
+  key_at(tokens, if key_at(tokens, at - 1) == "-" { at - 2 } else { at - 1 }) == ":"
 }
 
 // Whether the text before `end` finishes a sentence, or an entry of a list.
@@ -141,7 +152,7 @@ pub fn is_set_off(tokens: [Token], line: Span, starts_paragraph: Bool) -> Bool {
 }
 
 // Whether the next line is in this clause. If it isn't, "7. Pay the Fees." is all the clause says.
-fn has_text_below(tokens: [Token], clause: Label, line: Span) -> Bool {
+pub fn has_text_below(tokens: [Token], clause: Label, line: Span) -> Bool {
   next = labels.read_label(tokens, line.end) else return line.end < tokens.size
   next.unit is :item | :part or next.id.starts_with("{clause.id.trim_suffix(".0")}.")
 }
@@ -174,6 +185,7 @@ fn is_cited(tokens: [Token], at: Int) -> Bool {
 type Reader {
   tokens: [Token],
   sole_schedule: Int?,
+  lists: Lists,
   paragraphs: List<Paragraph> = [],
   clause_numbers: List<u16> = [],  // The number of the latest clause.
   has_bare_numbers: Bool = false,  // Whether any clause has had a number such as 7, with no stop.
@@ -325,6 +337,24 @@ fn Reader.heading_end(self, line: Span, label: Label?, rest: Span) -> Int {
   if is_heading { rest.end } else { rest.start }
 }
 
+// Returns the label that a line really has.
+fn Reader.label_of(self, line: Span) -> Label? {
+  start = after_hashes(@tokens, line)
+  if line.start == @sole_schedule { return labels.read_sole_schedule(@tokens, start) }
+
+  label = try labels.read_label(@tokens[..line.end], start)
+  if start > line.start { return label }
+  if label.unit == :clause and @paragraphs.last() is some(above) {
+    rest = Span { ..line, start: label.end }
+    heading = Span { ..rest, end: @heading_end(line, label, rest) }
+    if @lists.depth_of(@tokens, Candidate { line, label, heading, above }) is some(list_depth) {
+      return Label { ..label, unit: :item, list_depth }
+    }
+  }
+
+  if @accepts(label, @with_first_words(label, line)) { label } else { none }
+}
+
 // Whether a line goes on giving a term's other forms, and so isn't the next definition in a list.
 fn Reader.is_about_forms(self, line: Span) -> Bool {
   may_be_remark = key_at(@tokens, line.start - 1) is "," | ";" | "and" | "or" | "term" | "terms"
@@ -347,7 +377,10 @@ fn Reader.looks_new(self, line: Span) -> Bool {
   first = @tokens[line.start]
   is_set_apart = follows_blank_line(@tokens, line.start)
   body = @paragraphs[@paragraphs.size - 1].body
-  is_after_end = is_finished(@tokens, line.start)
+
+  // The stop after an item's number ends no sentence.
+  follows_number = body.is_empty() and (@paragraphs.last()?.label?.list_depth else 0) > 0
+  is_after_end = (is_finished(@tokens, line.start) and not follows_number)
     or sentences.is_ended_by_definition(@tokens, body.start, line.start)
   if is_after_end and (is_set_apart or first.kind == :open_quote) { return true }
   if is_carried_over(@tokens, line.start)
@@ -394,15 +427,7 @@ fn Reader.add_line(edit self, line: Span) {
     return
   }
 
-  start = line.start + (words.find_where(token => token.key != "#") else words.size)
-  var label = labels.read_label(@tokens[..line.end], start)
-  if label is some(found)
-      and start == line.start
-      and not @accepts(found, @with_first_words(found, line)) {
-    label = none
-  }
-
-  if line.start == @sole_schedule { label = labels.read_sole_schedule(@tokens, start) }
+  var label = @label_of(line)
   if label is none and not @begins_paragraph(line) {
     @paragraphs[@paragraphs.size - 1].body.end = line.end
     return
@@ -413,9 +438,10 @@ fn Reader.add_line(edit self, line: Span) {
     found.owner = labels.with_owner(@tokens, found)?.owner
   }
 
-  rest = Span { start: label?.end else start, end: line.end }
+  rest = Span { start: label?.end else after_hashes(@tokens, line), end: line.end }
   heading = Span { start: rest.start, end: @heading_end(line, label, rest) }
   body = Span { start: heading.end, end: line.end }
+  if label is some(found) { @lists.follow(found) }
   if label is some(found) and found.unit == :clause {
     @clause_numbers = labels.numbers_of(found.id) else []
     if @is_bare(found) { @has_bare_numbers = true }
@@ -467,7 +493,8 @@ pub fn restore_short_clauses(tokens: [Token], edit all: List<Paragraph>) {
 // Reads the file whose tokens go from `start` to the end of the list. `sole_schedule` is where a
 // schedule with no number is known to start.
 pub fn read(tokens: [Token], start: Int, sole_schedule: Int? = none) -> List<Paragraph> {
-  var reader = Reader { tokens, sole_schedule }
-  for line in lines_of(tokens, start) { reader.add_line(line) }
+  lines = lines_of(tokens, start)
+  var reader = Reader { tokens, sole_schedule, lists: Lists(tokens, lines) }
+  for line in lines { reader.add_line(line) }
   reader.paragraphs
 }

@@ -30,13 +30,18 @@ fn numbers_of(label: Label?) -> List<u16>? {
 // Whether the agreement's numbers go on from `last`, before any other schedule. A list that starts
 // again from 1 may come to the same numbers, and doesn't count.
 fn do_numbers_go_on(tokens: [Token], all: [Paragraph], lines: [Span], last: [u16]) -> Bool {
-  var own = List<u16>()
+  var own = List<u16>(), has_clause = false
   for line in lines {
     label = paragraph_at(all, line.start)?.label
     if label?.unit is some(:schedule | :annex) { break }
+    if label is some(item) and item.unit == :item and (has_clause or item.list_depth != 1) {
+      continue
+    }
 
-    // In the agreement, a 1 with no stop was no label.
-    numbers = numbers_of(label else labels.read_label(tokens[..line.end], line.start)) else continue
+    // In the agreement, a 1 with no stop was no label, and a 1. after a colon was an item.
+    clause = numbers_of(label)
+    numbers =
+      (clause else numbers_of(labels.read_label(tokens[..line.end], line.start))) else continue
     goes_on = if own.is_empty() {
       numbers[..] > last and not labels.is_next(own, numbers)
     } else {
@@ -44,8 +49,9 @@ fn do_numbers_go_on(tokens: [Token], all: [Paragraph], lines: [Span], last: [u16
       labels.is_next(last, numbers) and (is_deeper or not labels.is_next(own, numbers))
     }
 
-    if label is not none and goes_on { return true }
-    if label is not none or labels.is_next(own, numbers) { own = numbers }
+    if clause is not none and goes_on { return true }
+    if clause is not none { has_clause = true }
+    if clause is not none or labels.is_next(own, numbers) { own = numbers }
   }
 
   false
