@@ -1711,3 +1711,47 @@ test "a numbered list stays in its clause and its meaning" with scenarios {
     expect run_command("report a.txt") == CommandResult { exit_code: 1, stdout: expected }
   })
 }
+
+test "an addendum and Schedule A1 each start a schedule" with scenarios {
+  text = """
+    1.1 "Fee" means 10 pounds.
+
+    Schedule 1 - Support
+
+    1. The Fee is due.
+
+    Data Processing Addendum
+
+    1. In this Addendum, "Fee" means 20 pounds.
+    2. The Fee is taxed.
+
+    Schedule A1 - Exit
+
+    1. The Fee is fixed.
+
+    Exhibit B
+
+    Security Addendum
+
+    1. "Fee" means 30 pounds.
+    2. The Fee is kept.
+
+    """
+
+  expected = """
+    "Fee", defined at a.txt:1, applies throughout
+      a.txt:5: "Fee" in: The Fee is due.
+      a.txt:14: "Fee" in: The Fee is fixed.
+
+    "Fee", defined at a.txt:9, applies in Data Processing Addendum
+      a.txt:10: "Fee" in: The Fee is taxed.
+
+    "Fee", defined at a.txt:20, applies in Exhibit B
+      a.txt:21: "Fee" in: The Fee is kept.
+
+    """
+
+  with_files([("a.txt", text)], () => {
+    expect run_command("list a.txt") == CommandResult { stdout: expected }
+  })
+}
