@@ -142,7 +142,11 @@
 - A pointer and its target are used together. A pointer to another document isn't checked.
 - If a term is defined twice for one scope, uses go to the first, and `show` prints both. Service
   and Services may be defined separately, and each is then taken as it's spelled.
-- An addendum may be a schedule of definitions.
+- An addendum may be a schedule of definitions, unless it has a heading such as `Security Addendum`,
+  which is its title.
+- Such a heading is one line, with no verb such as "is", no colon or tab, and no word such as "the"
+  after its first. It starts no schedule if another schedule's heading or a word in lower case comes
+  next, or if it repeats the title of the schedule that it's in.
 - The title of a schedule of definitions may be in brackets, end with a stop or a colon, or be
   wrapped beside "of" or "and". A line in lower case straight below it is more of the title. In
   `Annex A to Schedule 1 (Glossary)`, it's the annex's unless Schedule 1 is itself of definitions.

@@ -1,11 +1,12 @@
 // Shows one clause with every definition that it relies on.
 import printf
+import unicode
 import ./audit { Audit }
 import ./citations
 import ./contract { Contract }
 
 import ./listing
-import ./outline
+import ./outline { PartId }
 import ./references { Place }
 import ./report
 import ./tokens { Span }
@@ -35,8 +36,9 @@ fn place_at_line(contract: Contract, wanted: Str) -> Place? {
   Place("a paragraph", Span { start: paragraph.start, end: paragraph.body.end })
 }
 
-// Reads a name such as 4.2(a), "Schedule 1" or "Schedule 1, clause 2".
-fn places_named(contract: Contract, wanted: Str) -> List<Place> {
+// Reads a name such as 4.2(a), "Schedule 1" or "Schedule 1, clause 2", as it's meant in the part
+// `here`.
+fn places_named(contract: Contract, wanted: Str, here: PartId) -> List<Place> {
   is_number = wanted.get(0) is some(first) and first.is_digit()
   words = tokens.scan(
     (if is_number { "clause {wanted}" } else { "{wanted}" }).trim_suffix(".").upper_ascii()
@@ -45,16 +47,38 @@ fn places_named(contract: Contract, wanted: Str) -> List<Place> {
   if reference.span.end < words.size { return [] }
 
   // A range may run backwards, or from one file into another.
-  reference.places_from(contract, outline.whole_contract).filter(
+  reference.places_from(contract, here).filter(
     place => not place.span.is_empty()
       and place.span.end <= contract.file_at(place.span.start).span.end
   )
 }
 
+fn plain_name(name: Str) -> Text {
+  unicode.words(unicode.lower(tokens.with_plain_spaces(name)))
+    .filter(word => word != "the")
+    .join(" ")
+}
+
+// Reads a name that has an addendum's heading in it, as "Security Addendum, clause 2" does.
+fn places_in_addenda(contract: Contract, wanted: Str) -> List<Place> {
+  name = plain_name(wanted)
+  var places = List<Place>()
+  for id, part in contract.outline.parts {
+    heading = plain_name(part.label?.heading else continue)
+    if name == heading { places.push(references.place_of(contract, id)) }
+    if (name.strip_prefix("{heading}, ") else name.strip_suffix(" of {heading}")) is some(inner) {
+      places.append(places_named(contract, "{inner} of this addendum", id))
+    }
+  }
+
+  places
+}
+
 pub fn find(contract: Contract, wanted: Str) -> Place {
   if place_at_line(contract, wanted) is some(place) { return place }
 
-  places = places_named(contract, wanted)
+  places =
+    places_named(contract, wanted, outline.whole_contract) + places_in_addenda(contract, wanted)
   if places.size == 1 { return places[0] }
   fail NoSingleClause {
     wanted,

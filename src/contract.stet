@@ -1,4 +1,5 @@
 // An agreement and its schedules, as one list of tokens with an outline over it.
+import ./addenda
 import ./contents
 import ./entry_layouts { EntryLine }
 import ./entry_marks
@@ -57,31 +58,47 @@ fn outline_of(files: [File]) -> Outline {
   tree
 }
 
-fn read_schedule(text: [Token], start: Int) -> List<Paragraph> {
-  plain = paragraphs.read(text, start)
-  paragraphs.read(text, start, sole_schedule.in_own_file(text, plain) else return plain)
-}
-
-// `later_titles` has the labels of the schedules that are in other files.
-fn read_agreement(text: [Token], later_titles: [Label]) -> List<Paragraph> {
-  var plain = paragraphs.read(text, 0)
-  contents.unlabel_entries(text, edit plain, later_titles)
-  end = sole_schedule.in_agreement(text, plain) else return plain
+// Reads a file again from its first schedule that has no number. `headings` has their labels.
+fn with_schedules(
+  text: [Token],
+  take plain: List<Paragraph>,
+  headings: Map<Int, Label>,
+) -> List<Paragraph> {
+  end = headings.keys().min() else return plain
 
   // The heading may have been read as more of the paragraph before it.
   plain.retain(each => each.start < end)
-  edit last = plain[plain.size - 1].body
-  last.end = min(last.end, end)
-  plain + paragraphs.read(text, end, sole_schedule: end)
+  if edit plain.last() is some(last) { last.body.end = min(last.body.end, end) }
+  plain + paragraphs.read(text, end, headings)
+}
+
+fn read_schedule(file: File, all_tokens: [Token]) -> List<Paragraph> {
+  text = all_tokens[..file.span.end]
+  var all = paragraphs.read(text, file.span.start)
+  if sole_schedule.in_own_file(text, all) is some(heading) {
+    all = with_schedules(text, all, Map.of_pairs([heading]))
+  }
+
+  with_schedules(text, all, addenda.find(file.source.text, text, all, is_agreement: false))
+}
+
+// `later_titles` has the labels of the schedules that are in other files.
+fn read_agreement(file: File, all_tokens: [Token], later_titles: [Label]) -> List<Paragraph> {
+  text = all_tokens[..file.span.end]
+  var all = paragraphs.read(text, 0)
+  contents.unlabel_entries(text, edit all, later_titles)
+  if sole_schedule.in_agreement(text, all) is some(heading) {
+    all = with_schedules(text, all, Map.of_pairs([heading]))
+  }
+
+  with_schedules(text, all, addenda.find(file.source.text, text, all, is_agreement: true))
 }
 
 fn lay_out(take files: List<File>, take all_tokens: List<Token>) -> Contract {
-  for edit file in files[1..] {
-    file.paragraphs = read_schedule(all_tokens[..file.span.end], file.span.start)
-  }
+  for edit file in files[1..] { file.paragraphs = read_schedule(file, all_tokens) }
 
   titles = files[1..].filter_map(file => copy file.title()?.label)
-  files[0].paragraphs = read_agreement(all_tokens[..files[0].span.end], titles)
+  files[0].paragraphs = read_agreement(files[0], all_tokens, titles)
   for edit file in files {
     paragraphs.restore_short_clauses(all_tokens[..file.span.end], edit file.paragraphs)
   }

@@ -39,13 +39,15 @@ pub data Label {
   noun: Noun? = none,
   id: Text,
   is_upper: Bool = false,
-  owner: Text? = none,  // The key of the schedule that an annex is headed "to".
-  list_depth: Int = 0,  // For an item such as 1., how many such lists it's in, with its own.
+  owner: Text? = none,    // The key of the schedule that an annex is headed "to".
+  heading: Text? = none,  // What an addendum with no number is called. Its id has the same words.
+  list_depth: Int = 0,    // For an item such as 1., how many such lists it's in, with its own.
   end: Int,
 }
 
 // As in "Annex B", "clause 7.2" or "the Schedule".
 pub fn Label.name(self) -> Text {
+  if @heading is some(words) { return words }
   title = (@noun else Noun.clause).title
   if @id.is_empty() { "the {title}" } else { "{title} {@id.upper_ascii()}" }
 }
@@ -63,6 +65,9 @@ pub fn roman_value(id: Str) -> u16? {
 const number_words: List<Text> =
   "one two three four five six seven eight nine ten eleven twelve".words().map(word => "{word}")
 
+// As in "Schedule A1".
+fn is_code(id: Str) -> Bool { id.is_ascii() and numbers_of(id[1..]) is not none }
+
 // Reads the 7.2 of "clause 7.2", the IV of "Article IV" or the A-1 of "Exhibit A-1".
 fn read_plain_id(tokens: [Token], at: Int, noun: Noun?) -> Label? {
   token = try tokens.get(at)
@@ -72,7 +77,10 @@ fn read_plain_id(tokens: [Token], at: Int, noun: Noun?) -> Label? {
     return Label { unit: named.unit, noun, id: "{index + 1}", end: at + 1 }
   }
 
-  is_letters = token.is_capitalized() and (token.key.size == 1 or is_roman(token.key))
+  is_letters = token.is_capitalized()
+    and (token.key.size == 1
+      or is_roman(token.key)
+      or (noun?.unit is some(:schedule | :annex) and is_code(token.key)))
   if token.shape != :number and not (is_letters and noun is not none) { return none }
 
   var label = Label { unit: noun?.unit else :clause, noun, id: token.key, end: at + 1 }

@@ -12,7 +12,7 @@ import ./tokens { Span, Token, key_at }
 pub data Paragraph { start: Int, label: Label?, heading: Span, body: Span }
 
 // A longer line isn't taken for a heading, so that no wording escapes the audit.
-const max_title_words = 12
+pub const max_title_words = 12
 const max_caption_words = 8
 
 // A line of this many bytes has probably been wrapped at the margin.
@@ -39,7 +39,7 @@ pub fn after_hashes(tokens: [Token], line: Span) -> Int {
 }
 
 // Whether these words could name something, and don't state anything.
-fn is_phrase(words: [Token], max_words: Int) -> Bool {
+pub fn is_phrase(words: [Token], max_words: Int) -> Bool {
   1 <= words.count(token => token.kind == :word) <= max_words
     and words[words.size - 1].key is not "," | ";" | "and" | "or"
     and words.all(token => token.kind is :word | :mark and token.key != "|")
@@ -184,7 +184,7 @@ fn is_cited(tokens: [Token], at: Int) -> Bool {
 
 type Reader {
   tokens: [Token],
-  sole_schedule: Int?,
+  schedules: read Map<Int, Label>,
   lists: Lists,
   paragraphs: List<Paragraph> = [],
   clause_numbers: List<u16> = [],  // The number of the latest clause.
@@ -339,9 +339,9 @@ fn Reader.heading_end(self, line: Span, label: Label?, rest: Span) -> Int {
 
 // Returns the label that a line really has.
 fn Reader.label_of(self, line: Span) -> Label? {
-  start = after_hashes(@tokens, line)
-  if line.start == @sole_schedule { return labels.read_sole_schedule(@tokens, start) }
+  if @schedules.get(line.start) is some(known) { return known }
 
+  start = after_hashes(@tokens, line)
   label = try labels.read_label(@tokens[..line.end], start)
   if start > line.start { return label }
   if label.unit == :clause and @paragraphs.last() is some(above) {
@@ -490,11 +490,11 @@ pub fn restore_short_clauses(tokens: [Token], edit all: List<Paragraph>) {
   }
 }
 
-// Reads the file whose tokens go from `start` to the end of the list. `sole_schedule` is where a
-// schedule with no number is known to start.
-pub fn read(tokens: [Token], start: Int, sole_schedule: Int? = none) -> List<Paragraph> {
+// Reads the file whose tokens go from `start` to the end of the list. `schedules` has the labels of
+// those that have no number, by where they're known to start.
+pub fn read(tokens: [Token], start: Int, schedules: Map<Int, Label> = Map()) -> List<Paragraph> {
   lines = lines_of(tokens, start)
-  var reader = Reader { tokens, sole_schedule, lists: Lists(tokens, lines) }
+  var reader = Reader { tokens, schedules, lists: Lists(tokens, lines) }
   for line in lines { reader.add_line(line) }
   reader.paragraphs
 }

@@ -4,24 +4,26 @@ import ./labels { Label }
 import ./paragraphs { Paragraph, lines_of }
 import ./tokens { Span, Token }
 
-fn is_heading(tokens: [Token], all: [Paragraph], line: Span) -> Bool {
-  if tokens[line.end - 1].key != "schedule" { return false }
-  start = line.start + tokens[line.start..line.end].count(token => token.key == "#")
-  tokens[start].is_capitalized()
-    and labels.read_sole_schedule(tokens, start)?.end == line.end
+// Returns the label that a line is, if it's such a heading.
+fn read_heading(tokens: [Token], all: [Paragraph], line: Span) -> Label? {
+  start = paragraphs.after_hashes(tokens, line)
+  label = try labels.read_sole_schedule(tokens[..line.end], start)
+  is_heading = tokens[start].is_capitalized()
+    and label.end == line.end
     and paragraphs.is_set_off(tokens, line, paragraph_at(all, line.start) is not none)
+  if is_heading { label } else { none }
 }
 
-fn paragraphs_before(all: [Paragraph], at: Int) -> [Paragraph] {
+pub fn paragraphs_before(all: [Paragraph], at: Int) -> [Paragraph] {
   all[..all.partition_point(each => each.start < at)]
 }
 
-fn paragraph_at(all: [Paragraph], at: Int) -> read Paragraph? {
+pub fn paragraph_at(all: [Paragraph], at: Int) -> read Paragraph? {
   next = try all.get(paragraphs_before(all, at).size)
   if next.start == at { next } else { none }
 }
 
-fn numbers_of(label: Label?) -> List<u16>? {
+pub fn numbers_of(label: Label?) -> List<u16>? {
   found = try label
   if found.unit is not :article | :clause { return none }
   labels.numbers_of(found.id) else [try labels.roman_value(found.id)]
@@ -57,32 +59,42 @@ fn do_numbers_go_on(tokens: [Token], all: [Paragraph], lines: [Span], last: [u16
   false
 }
 
-// Returns where the schedule starts in the agreement's file, which was read as if it had none.
-pub fn in_agreement(tokens: [Token], all: [Paragraph]) -> Int? {
-  first_clause = try all.find_where(each => numbers_of(each.label) is not none)
-  lines = lines_of(tokens, all[first_clause].start)
+// Whether the first of these lines follows numbered clauses, and their numbers don't go on after
+// it.
+pub fn ends_clauses(tokens: [Token], all: [Paragraph], lines: [Span]) -> Bool {
+  before = paragraphs_before(all, lines[0].start)
+  first = before.find_where(each => numbers_of(each.label) is not none) else return false
+  last = before.last_where(each => numbers_of(each.label) is not none)?.label
+
+  // A table of contents has no text, and a number that's alone on its line awaits its title.
+  before[first..].any(each => not each.body.is_empty())
+    and last?.end != lines[0].start
+    and numbers_of(last) is some(numbers)
+    and not do_numbers_go_on(tokens, all, lines[1..], numbers)
+}
+
+// Returns where the schedule starts in the agreement's file, which was read as if it had none, and
+// its label.
+pub fn in_agreement(tokens: [Token], all: [Paragraph]) -> (Int, Label)? {
+  lines = lines_of(tokens, 0)
   for at, line in lines {
-    if not is_heading(tokens, all, line) { continue }
+    label = read_heading(tokens, all, line) else continue
     before = paragraphs_before(all, line.start)
     if before.any(each => each.label?.unit is some(:schedule | :annex)) { break }
-
-    // A table of contents has no text, and a number that's alone on its line awaits its title.
-    has_text = before[first_clause..].any(each => not each.body.is_empty())
-    clause = try before.last_where(each => numbers_of(each.label) is not none)
-    if has_text
-        and clause.label?.end != line.start
-        and not do_numbers_go_on(tokens, all, lines[at + 1..], try numbers_of(clause.label)) {
-      return line.start
-    }
+    if ends_clauses(tokens, all, lines[at..]) { return (line.start, label) }
   }
 
   none
 }
 
-// Returns where the heading is, if it's the title of a later file.
-pub fn in_own_file(tokens: [Token], all: [Paragraph]) -> Int? {
+// Returns the same, if the heading is the title of a later file.
+pub fn in_own_file(tokens: [Token], all: [Paragraph]) -> (Int, Label)? {
   first = try all.first_where(each => each.label is not none or not each.body.is_empty())
   if first.label?.unit == :schedule { return none }
-  lines_of(tokens[..first.body.end], all[0].start)
-    .first_where(line => line.start <= first.start and is_heading(tokens, all, line))?.start
+  for line in lines_of(tokens[..first.body.end], all[0].start) {
+    if line.start > first.start { break }
+    if read_heading(tokens, all, line) is some(label) { return (line.start, label) }
+  }
+
+  none
 }

@@ -22,6 +22,7 @@ pub data Token {
   gap: Gap,
   // If so, the gap is a page break, and counts as a line or a blank one.
   starts_page: Bool = false,
+  follows_tab: Bool = false,        // One that only indents its line doesn't count.
   starts_definition: Bool = false,  // This is set only where no stop shows it.
   entry_edge: EntryEdge = :neither,
   start: Size,  // These two count bytes in the token's file.
@@ -213,6 +214,8 @@ fn Scanner.push(edit self, take token: Token) {
     token.starts_page = @is_at_page_top
   }
 
+  token.follows_tab =
+    token.gap == :space and @tokens.last() is some(last) and @text[last.end..token.start].has('\t')
   @at = token.end
   @gap = :nothing
   @is_at_page_top = false
