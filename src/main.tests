@@ -1755,3 +1755,69 @@ test "an addendum and Schedule A1 each start a schedule" with scenarios {
     expect run_command("list a.txt") == CommandResult { stdout: expected }
   })
 }
+
+test "a parenthesis takes in the list after its colon, or the sub-clauses that it sums up"
+    with scenarios {
+  text = """
+    1.1 "Charges" means the Fees and costs.
+    1.2 You pay the following (the "Fees"):
+    (a) the rent; and
+    (b) 10% of the Charges.
+
+    2.1 "Costs" means the Dues and tax.
+    2.2 You pay:
+    2.2.1 half of the Costs; and
+    2.2.2 the rent (together, the "Dues").
+
+    """
+
+  expected = """
+    CIRCULAR
+
+    "Charges" and "Fees" depend on each other
+      "Charges" relies on "Fees"
+        a.txt:1: "Fees" in: "Charges" means the Fees and costs.
+      "Fees" relies on "Charges"
+        a.txt:4: "Charges" in: 10% of the Charges.
+
+    "Costs" and "Dues" depend on each other
+      "Costs" relies on "Dues"
+        a.txt:6: "Dues" in: "Costs" means the Dues and tax.
+      "Dues" relies on "Costs"
+        a.txt:8: "Costs" in: half of the Costs; and
+
+    4 definitions and 4 uses: 0 undefined, 0 unused, 2 circular, 0 duplicated.
+
+    """
+
+  with_files([("a.txt", text)], () => {
+    expect run_command("report a.txt") == CommandResult { exit_code: 1, stdout: expected }
+  })
+}
+
+test "a parenthesis may sum up an earlier one" with scenarios {
+  text = """
+    1.1 "Charges" means the Fees and costs.
+    1.2 You pay 10% of the Charges (the "Levy") and the rent (together, the "Fees").
+
+    2.1 Pay the Levy.
+
+    """
+
+  expected = """
+    CIRCULAR
+
+    "Charges" and "Fees" depend on each other
+      "Charges" relies on "Fees"
+        a.txt:1: "Fees" in: "Charges" means the Fees and costs.
+      "Fees" relies on "Charges"
+        a.txt:2: "Charges" in: You pay 10% of the Charges (the "Levy") and …
+
+    3 definitions and 3 uses: 0 undefined, 0 unused, 1 circular, 0 duplicated.
+
+    """
+
+  with_files([("a.txt", text)], () => {
+    expect run_command("report a.txt") == CommandResult { exit_code: 1, stdout: expected }
+  })
+}
