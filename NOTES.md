@@ -26,6 +26,7 @@
 12. Words that have all of their term's capitals are never called a slip of it.
 13. A list gives the same links and findings whether its items are numbered or lettered, within the
     limit in README.md.
+14. A term that's used anywhere in a meaning counts for circles and for `show`.
 
 ## Other rules
 - A numbered list is plainly unfinished if it has just one item, if the item above ends with a
@@ -111,7 +112,12 @@
   elsewhere, or Service begins a line and the two words are together somewhere else. A line with
   "means that" or "means of" defines nothing.
 - A parenthesis stands for the words before it in its sentence, back to the previous definition or
-  to a verb such as "shall". Repeating its own term there isn't a circle.
+  to a verb such as "shall".
+- One that says "together" stops at a stated definition in its sentence, and at such a verb only if
+  that's before the first parenthesis or entry. In an inner list, it sums up just that list. It goes
+  back over sub-clauses that have stops only if it ends its sentence. In `(the "Rent", and together
+  the "Fees")`, only Fees goes back.
+- An aside such as `called the "Fees":` or `together the "Fees"` reaches as far as a parenthesis.
 - A parenthesis names a term after a quotation as after any other word, and the quotation is read as
   it would be without it. If the quotation is itself being defined, the two share one meaning.
 - In its own meaning, a term makes no circle straight after "this" or "these", or as the subject

@@ -2,10 +2,12 @@
 import ./contract { Contract }
 import ./introductions { Form, Hindsight, Introduction }
 import ./limits
+import ./paragraphs
 import ./references { Place }
 import ./referrals
 import ./remarks { Remark }
 import ./sentences { Sentence }
+import ./summaries
 import ./tokens { Span, Token }
 import ./english
 
@@ -314,42 +316,46 @@ fn stated_extent(contract: Contract, found: Found, limit: Int) -> (Span, Span) {
   (meaning, Span { start: found.start, end: max(head.end, passage_end) })
 }
 
-// Returns where a list begins, if the sentence is the last of its items and `head` sums them all
-// up.
-fn summed_list_start(contract: Contract, found: Found) -> Int? {
+// Returns the words that open what a parenthesis sums up, as far as the first entry or parenthesis.
+// `earlier` has the introductions before it.
+fn summed_opening(contract: Contract, found: Found, earlier: [Found]) -> Span {
   head = found.introduction.head
-  if not contract.tokens[head.start..head.end].any(
-    token => token.key is "together" | "collectively"
-  ) {
-    return none
-  }
-
-  if found.start != contract.sentences[found.sentence].paragraph.start { return none }
-
-  item = contract.part(contract.part_at(found.start))
-  if item.unit() != :item { return none }
-  for earlier in reverse contract.sentences[..found.sentence] {
-    if contract.part_at(earlier.span.start) == item.parent {
-      return if earlier.last_key(contract.tokens) == "." { none } else { earlier.span.start }
+  var start = found.start
+  for other in reverse earlier {
+    is_aside = other.introduction.within is some(brackets) and not brackets.has(head.start)
+    if other.sentence != found.sentence or not (other.introduction.form.is_passing or is_aside) {
+      break
     }
 
-    if not contract.part(try item.parent).span.has(earlier.span.start) { break }
+    start = other.start
   }
 
-  none
+  if start == contract.sentences[found.sentence].span.start {
+    start = contract.sentences[summaries.first_sentence(contract, found.sentence, head)].span.start
+  }
+
+  first = earlier.get(earlier.partition_point(each => each.introduction.terms[0].start < start))
+  end = min(contract.sentence_at(start).end, (first?.introduction.head else head).start)
+  Span { start, end: summaries.inline_list_start(contract, Span { start, end }) }
 }
 
-// Returns the meaning and the passage of a definition such as (the "Fees"). In "the Buyer shall pay
-// the sums (the "Fees")", the Buyer is no part of the meaning.
-fn passing_extent(contract: Contract, found: Found) -> (Span, Span) {
+// Returns the meaning and the passage of a definition such as (the "Fees"), which begin with the
+// `opening` words. In "the Buyer shall pay the sums (the "Fees")", the Buyer is no part of the
+// meaning.
+fn passing_extent(contract: Contract, found: Found, opening: Span, later: [Found]) -> (Span, Span) {
   head = found.introduction.head
-  start = summed_list_start(contract, found) else found.start
-  after_verb = after_last(
-    Span { start, end: head.start },
+  start = after_last(
+    opening,
     at => contract.key(at) is "shall" | "will" | "must" | "may" | "agrees"
       and english.is_verb(contract.tokens, at),
-  )
-  (Span { start: after_verb else start, end: head.start }, Span { start, end: head.end })
+  ) else opening.start
+  if contract.key(head.end) != ":" {
+    return (Span { start, end: head.start }, Span { ..opening, end: head.end })
+  }
+
+  limit = statement_limit(contract, found, later)
+  end = max(head.end, statement_end(contract, found.sentence, limit, _ => false))
+  (Span { start, end }, Span { ..opening, end })
 }
 
 // Returns how many bytes of a term a variant lacks, or none if it lacks half or more.
@@ -402,12 +408,12 @@ fn add_remark(contract: Contract, edit all: List<Definition>, addition: Addition
 pub fn find(contract: Contract, known: Hindsight = Hindsight {}) -> List<Definition> {
   (introduced, additions) = find_introductions(contract, known)
   var all = List<Definition>(), later = List<Found>()
-  for found in reverse introduced {
+  for index, found in reverse introduced {
     form = found.introduction.form
     head = found.introduction.head
     asides = found.introduction.asides
-    (meaning, passage) = if form.is_passing {
-      passing_extent(contract, found)
+    extent = if form.is_passing {
+      passing_extent(contract, found, Span { start: found.start, end: head.start }, later)
     } else {
       stated_extent(contract, found, statement_limit(contract, found, later))
     }
@@ -415,12 +421,19 @@ pub fn find(contract: Contract, known: Hindsight = Hindsight {}) -> List<Definit
     if not form.is_passing { later.push(found) }
 
     points_at = if form == :pointer {
-      referrals.parts_named(contract, meaning, passage)
+      referrals.parts_named(contract, extent.0, extent.1)
     } else {
       []
     }
 
     for term in reverse found.introduction.terms {
+      (meaning, passage) = if form.is_passing
+          and summaries.sums_up(contract, found.introduction, term) {
+        passing_extent(contract, found, summed_opening(contract, found, introduced[..index]), later)
+      } else {
+        extent
+      }
+
       spelling = spelling_at(contract, term)
       all.push(Definition { term, spelling, form, head, meaning, passage, asides, points_at })
     }
