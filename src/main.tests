@@ -1821,3 +1821,40 @@ test "a parenthesis may sum up an earlier one" with scenarios {
     expect run_command("report a.txt") == CommandResult { exit_code: 1, stdout: expected }
   })
 }
+
+test "a price list is ordinary text, and a table of contents isn't" with scenarios {
+  text = """
+    Contents
+
+    Payment Terms\t1
+    Price List\t2
+
+    1.1 "Setup Fee" means the price of starting.
+    1.2 "Late Rate" means interest.
+
+    Schedule 1 - Prices
+
+    You pay these prices.
+
+    Setup Fee\t£100
+
+    Exit Fee: £20
+
+    Late Rate - 5%
+
+    """
+
+  expected = """
+    UNDEFINED
+
+    "Exit Fee" is not defined
+      a.txt:15: "Exit Fee" in: Exit Fee: £20
+
+    2 definitions and 2 uses: 1 undefined, 0 unused, 0 circular, 0 duplicated.
+
+    """
+
+  with_files([("a.txt", text)], () => {
+    expect run_command("report a.txt") == CommandResult { exit_code: 1, stdout: expected }
+  })
+}
