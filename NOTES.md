@@ -73,6 +73,9 @@
 - Headings, tables of contents and the title in "clause 5 (Payment)" hold no uses. A short line in
   title case that stands alone is a heading, unless it's the next entry of a list. A short clause in
   sentence case is a heading only if it has text below it, ends in a number or is repeated.
+- A Markdown heading stays one though it has a price, and so does a line that ends with a page number
+  after a row of dots or its only tab. A price may follow a word such as "from".
+- An undefined term doesn't go on over a tab, or from one row of a table or a price list to the next.
 - Dates, some places and currencies, companies, laws, addresses and the agreement's title aren't
   terms. Nor is the full name before a parenthesis that shortens it. Other acronyms are.
 - A glossary under a heading with no number runs to the next heading that isn't a deeper one in

@@ -4,6 +4,7 @@ import ./english
 import ./labels { Label }
 import ./numbered_lists { Candidate, Lists }
 import ./page_tops { follows_blank_line, is_carried_over }
+import ./prices
 import ./remarks
 import ./sentences
 import ./tokens { Span, Token, key_at }
@@ -190,6 +191,7 @@ type Reader {
   clause_numbers: List<u16> = [],  // The number of the latest clause.
   has_bare_numbers: Bool = false,  // Whether any clause has had a number such as 7, with no stop.
   is_open: Bool = false,           // Whether the latest paragraph can take another line.
+  follows_price: Bool = false,     // Whether the latest line is a whole row of a price list.
 }
 
 fn Reader.is_in_list(self, line: Span) -> Bool {
@@ -200,7 +202,10 @@ fn Reader.is_in_list(self, line: Span) -> Bool {
 
 // Whether the line before this one is complete.
 fn Reader.is_at_break(self, line: Span) -> Bool {
-  not @is_open or follows_blank_line(@tokens, line.start) or is_finished(@tokens, line.start)
+  not @is_open
+    or @follows_price
+    or follows_blank_line(@tokens, line.start)
+    or is_finished(@tokens, line.start)
 }
 
 fn Reader.is_bare(self, label: Label) -> Bool {
@@ -298,6 +303,8 @@ fn Reader.heading_end(self, line: Span, label: Label?, rest: Span) -> Int {
   }
 
   is_clause = label?.unit == :clause
+  if not is_clause and prices.has_price(words) { return rest.start }
+
   is_top_clause = label is some(found) and is_clause and not found.id.has('.')
   if @is_in_list(line) and not is_top_clause and key_at(@tokens, line.start - 1) != ":" {
     return rest.start
@@ -369,6 +376,7 @@ fn Reader.is_about_forms(self, line: Span) -> Bool {
 fn Reader.begins_paragraph(self, line: Span) -> Bool {
   first = @tokens[line.start]
   if not @is_open or first.key is "#" | "|" or first.starts_entry() { return true }
+  if @follows_price and not prices.has_price(@tokens[line.start..line.end]) { return true }
   @looks_new(line) and not @is_about_forms(line)
 }
 
@@ -408,6 +416,14 @@ fn Reader.looks_new(self, line: Span) -> Bool {
   is_set_apart and not first.is_lower_word()
 }
 
+// Whether a line has only a name and its price, and so needs no stop.
+fn is_whole_price(tokens: [Token], line: Span) -> Bool {
+  words = tokens[line.start..line.end]
+  may_end_in_term =
+    tokens[line.end - 1].shape == :capital and tokens.get(line.end)?.shape == :capital
+  is_title(words) and prices.has_price(words) and not may_end_in_term and not runs_on(tokens, line)
+}
+
 pub fn is_rule(line: [Token]) -> Bool {
   line.size > 2 and line.all(token => token.key is "-" | "=" | "|" | ":")
 }
@@ -430,8 +446,11 @@ fn Reader.add_line(edit self, line: Span) {
   var label = @label_of(line)
   if label is none and not @begins_paragraph(line) {
     @paragraphs[@paragraphs.size - 1].body.end = line.end
+    @follows_price = @follows_price and is_whole_price(@tokens, line)
     return
   }
+
+  @follows_price = label is none and is_whole_price(@tokens, line)
 
   // An annex's heading may name its schedule on the next line.
   if edit label is some(found) and found.end == line.end and found.owner is none {

@@ -3,6 +3,7 @@ import ./english
 import ./glossary { Glossary, Match }
 import ./labels
 import ./names { Names }
+import ./prices
 import ./references
 import ./tokens { Span, Token, key_at }
 
@@ -148,7 +149,7 @@ fn are_joined(text: [Token], left: Piece, right: Piece) -> Bool {
     return false
   }
 
-  if right.span.start == left.span.end { return true }
+  if right.span.start == left.span.end { return not prices.starts_cell(text, right.span.start) }
   right.span.start == left.span.end + 1
     and text[left.span.end].key == "of"
     and left.reading is :unknown

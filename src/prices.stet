@@ -1,0 +1,84 @@
+// Tells a line of a price list, such as "Setup Fee: £100", from a heading.
+import ./english
+import ./tokens { Token, key_at }
+
+// ALL and TOP are left out, since they're likelier to be words.
+const currency_codes = english.word_set("""
+  aed afn amd ang aoa ars aud awg azn bam bbd bdt bgn bhd bif bmd bnd bob brl bsd btn bwp byn bzd
+  cad cdf chf clp cny cop crc cup cve czk djf dkk dop dzd egp ern etb eur fjd fkp gbp gel ghs gip
+  gmd gnf gtq gyd hkd hnl htg huf idr ils inr iqd irr isk jmd jod jpy kes kgs khr kmf kpw krw kwd
+  kyd kzt lak lbp lkr lrd lsl lyd mad mdl mga mkd mmk mnt mop mru mur mvr mwk mxn myr mzn nad ngn
+  nio nok npr nzd omr pab pen pgk php pkr pln pyg qar rmb ron rsd rub rwf sar sbd scr sdg sek sgd
+  shp sle sos srd ssp stn syp szl thb tjs tmt tnd try ttd twd tzs uah ugx usd uyu uzs ves vnd vuv
+  wst xaf xcd xcg xof xpf yer zar zmw zwg
+  """)
+
+const digits = ascii_set("0123456789.")
+
+fn is_sign(token: Token) -> Bool {
+  token.kind == :mark
+    and token.key.bytes.decode_char(0)?.0 is some('$' | '¢'..='¥' | '฿' | '₠'..='₿')
+}
+
+// The code may touch its number, as in USD100.
+fn has_code(token: Token) -> Bool {
+  token.shape is :upper | :number and currency_codes.has(token.key.trim_chars(digits))
+}
+
+fn has_number(token: Token) -> Bool {
+  token.shape == :number or (has_code(token) and token.key.size > 3)
+}
+
+// Whether words begin with a percentage or a sum of money, such as "from US$1,000" or "5-10%".
+fn begins_with_amount(words: [Token]) -> Bool {
+  var is_counted = false, has_unit = false
+  for at, token in words {
+    // In a table of contents, "Fees - USD" has its page after a tab.
+    if at > 0 and token.follows_tab and not words[0].follows_tab { break }
+
+    is_unit = is_sign(token) or has_code(token) or token.key is "%" | "percent" | "cent"
+    is_filler = token.kind == :mark
+      or english.minor_words.has(token.key)
+      or (key_at(words, at + 1) == "$" and words[at + 1].gap == :nothing)
+    if not (is_unit or has_number(token) or is_filler) { break }
+    if is_unit { has_unit = true }
+    if has_number(token) { is_counted = true }
+  }
+
+  is_counted and has_unit
+}
+
+// Whether a line ends with a page number, after a row of dots or its only tab.
+fn is_in_contents(line: [Token]) -> Bool {
+  last = line.size - 1
+  line.last()?.shape == :number
+    and not has_code(line[last])
+    and (line.find_where(token => token.follows_tab) == last
+      or key_at(line, last - 1) == "…"
+      or (key_at(line, last - 1) == "." and key_at(line, last - 2) == "."))
+}
+
+// An amount is shorter than this, so there's no need to read to the end of a long line.
+const max_amount_tokens = 16
+
+pub fn has_price(line: [Token]) -> Bool {
+  not is_in_contents(line) and any at in 1..line.size {
+    is_set_off = line[at].follows_tab
+      or line[at].gap == :hyphen
+      or line[at - 1].key is ":" | "-" | "‐" | "‑" | "–" | "—"
+    is_set_off and begins_with_amount(line[at..].first_items(max_amount_tokens))
+  }
+}
+
+// Whether a line is in a table or a price list.
+pub fn is_row(line: [Token]) -> Bool {
+  line.any(token => token.follows_tab or token.key == "|") or has_price(line)
+}
+
+// Whether a token is in another cell or row than the one before it.
+pub fn starts_cell(text: [Token], at: Int) -> Bool {
+  if not text[at].starts_line() { return text[at].follows_tab }
+  above = text[..at].find_last_where(token => token.starts_line()) else return false
+  size = text[at + 1..].find_where(token => token.starts_line()) else (text.size - at - 1)
+  is_row(text[above..at]) and is_row(text[at..=at + size])
+}
