@@ -1858,3 +1858,43 @@ test "a price list is ordinary text, and a table of contents isn't" with scenari
     expect run_command("report a.txt") == CommandResult { exit_code: 1, stdout: expected }
   })
 }
+
+test "a meaning may be a formula below its colon" with scenarios {
+  text = """
+    1.1 "Downtime" means time lost.
+    1.2 "Uptime" means:
+
+    Uptime = 100% less the share lost
+
+    where that share is the Downtime.
+
+    We watch the Uptime.
+
+    2.1 We report the Uptime.
+
+    """
+
+  expected = """
+    clause 2.1, at a.txt:10
+       10 | 2.1 We report the Uptime.
+
+    DEFINITIONS
+
+    "Uptime", defined at a.txt:2, applies throughout
+        2 | "Uptime" means:
+        3 |
+        4 | Uptime = 100% less the share lost
+        5 |
+        6 | where that share is the Downtime.
+
+    "Downtime", defined at a.txt:1, applies throughout
+        1 | "Downtime" means time lost.
+
+    It relies on 2 definitions.
+
+    """
+
+  with_files([("a.txt", text)], () => {
+    expect run_command("show 2.1 a.txt") == CommandResult { stdout: expected }
+  })
+}
