@@ -80,3 +80,74 @@ test "a parenthesis that repeats its own term makes no circle, and no use of it"
   found = Audit(contract_of([text]), "")
   expect found.circles().is_empty() and found.unused().size == 1
 }
+
+const displays: List<Text> = [
+  "10% of the IN.",
+  "The IN",
+  "the IN. Tax on the IN is added.",
+  "Fees = IN × IN",
+  "The sum of:\n(i) the IN; and\n(ii) the IN,\n\nless the IN.",
+  "The result of:\n\nIN + IN",
+  "| band | rate |\n|---|---|\n| IN | IN |\n| low | IN |",
+  "band | rate\n---|---\nIN | IN\n\n3\n\u{c}IN | IN",
+  "IN\tIN\nIN\tIN",
+  "IN\tIN\n\nIN\tIN\n\nIN\t5%",
+  "IN: £5\nIN: £6\n\nIN: £7",
+]
+
+const keys: List<Text> = [
+  "",
+  "\n\nwhere the IN is net.",
+  "\n\nWhere the IN is net. So is the IN.\n\nWHERE the IN is late.",
+  "\n\nwhere:\n\n(i) A is the IN; and\n\n(ii) B is the IN.",
+  "\n\nWhere:\n- A is the IN\n- B is the IN",
+  "\n\nWhere:\nA = IN\nB = IN",
+  "\n\nWhere\n\nA = IN\n\nB = IN",
+  "\n\nwhere:\n\nA is the IN.\n\nB is the IN;\n\nTax is on the IN.",
+]
+
+test "a meaning that stops at a colon takes in what's set out below it, and no more" {
+  opening = each(
+    `5.1 "Fees" means:`,
+    `5.1 You pay this sum (the "Fees"):`,
+    "5.1 It is so:\n(a) \"Fees\" shall mean:-",
+  )
+  after = each(
+    "Pay the OUT.\n\nWhere the OUT is late.",
+    "5.2 Where the OUT is late.",
+    "## Tax\n\nWhere the OUT is late.",
+    "\"Levy\" means the OUT.\n\nWhere the OUT is late.",
+  )
+  for display in displays {
+    for key in keys {
+      expect_meaning_as_marked("{opening}\n\n{display}{key}\n\n{after}")
+    }
+  }
+}
+
+test "what's below a colon is never a heading, a clause, another definition or another item" {
+  expect_meaning_as_marked(
+    each(
+      "5.1 \"Fees\" means:\n\n## Tax\n\nPay the OUT.",
+      "5.1 \"Fees\" means:\n\n5.2 Pay the OUT.",
+      "5.1 \"Fees\" means:\n\nSchedule 1\n\nPay the OUT.",
+      "5.1 \"Fees\" means:\n\n\"Levy\" means the OUT.",
+      "5.1 \"Fees\" means:\n\nThe IN\nand tax\nLevy means the OUT.",
+      "5. Definitions\n\nFees:\n\n10% of the IN.\n\nWhere:\nA = the IN.\n\nLevy: the OUT.",
+      "5. \"Fees\" means:\n\nIN + IN\n\n5.1 Pay the OUT.",
+      "5. \"Fees\" means:\n\nIN + IN\n\nwhere:\n5.1 A is the IN.\n6. Pay the OUT.",
+      "(a) \"Fees\" means:\n\nIN + IN\n\nwhere:\n(i) A is the IN; and\n(b) pay the OUT.",
+      "5.1 \"Fees\" means:\n(a) the result of:\n\nIN + IN; and\n\n(b) the IN.\n\nPay the OUT.",
+      "5.1 \"Fees\" means:\n(a) the IN.\n\nWhere the OUT is late.",
+      "5.1 \"Fees\" means the IN.\n\nWhere the OUT is late.",
+      "5.1 \"Fees\" means:\nIN + IN.\n\nWhere the IN is net.",
+      "5.1 \"Fees\" means:\n\n| x | IN |\n\n| y | OUT |",
+    )
+  )
+}
+
+test "a term makes no circle straight before the = of its own formula, and does after it" {
+  (formula, count) = each(("Fees = rent + tax", 0), ("**Fees**=rent", 0), ("Fees = 2 × Fees", 1))
+  found = Audit(contract_of(["1.1 \"Fees\" means:\n\n{formula}"]), "")
+  expect found.circles().size == count and found.unused().size == 1
+}
