@@ -75,7 +75,7 @@
   sentence case is a heading only if it has text below it, ends in a number or is repeated.
 - A Markdown heading stays one though it has a price, and so does a line that ends with a page number
   after a row of dots or its only tab. A price may follow a word such as "from".
-- An undefined term doesn't go on over a tab, or from one row of a table or a price list to the next.
+- An undefined term doesn't go on over a tab, or from one row or equation to the next.
 - Dates, some places and currencies, companies, laws, addresses and the agreement's title aren't
   terms. Nor is the full name before a parenthesis that shortens it. Other acronyms are.
 - A glossary under a heading with no number runs to the next heading that isn't a deeper one in
@@ -109,6 +109,12 @@
   capitals. An earlier `(Fee)` that's only a use doesn't keep it, or `(the Fee)`, from defining Fee.
 - A stated meaning is its sentence, any list that hangs from it, and following sentences that begin
   with It, They, This or These. `show` prints and follows the rest of its paragraph too.
+- What hangs from "where" is its list, the paragraph after its colon or after a semicolon, and each
+  next one that has "=" or opens as "B is" does. A formula on the line straight below a colon has its
+  "where" too. A table's rows have bars, tabs or prices.
+- Unless it has a clause's number or Markdown's `#`, a line is no heading if it's straight after a
+  sentence's colon, has "=", or is only "Where". Nor is a later row of a table below a colon, unless
+  it ends in a bare number.
 - A meaning goes on past a definition that's in a parenthesis, or part way through an entry of its
   list, and takes in that one's words. Any other stated definition ends it.
 - Inside a meaning, "Service / Credit means" defines Credit, unless Service Credit is defined

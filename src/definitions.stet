@@ -1,8 +1,8 @@
 // The contract's definitions, and the words that each one covers.
 import ./contract { Contract }
+import ./displays
 import ./introductions { Form, Hindsight, Introduction }
 import ./limits
-import ./paragraphs
 import ./references { Place }
 import ./referrals
 import ./remarks { Remark }
@@ -238,14 +238,28 @@ fn is_in_list_of(contract: Contract, opening: Sentence, next: Sentence) -> Bool 
     or (contract.part(own).unit() == :clause and opening.last_key(contract.tokens) is not "." | ";")
 }
 
-// Returns where a statement ends, with any list that it leads into, but no later than `limit`.
+// Returns the last sentence of what's set out below this one's colon.
+fn last_displayed(contract: Contract, index: Int, limit: Int) -> Int? {
+  end = try displays.end_below(contract, contract.sentences[index], limit)
+  contract.sentences.partition_point(each => each.span.end < end)
+}
+
+// Returns where a statement ends, with any list or display below it, but no later than `limit`.
 // `goes_on` says whether a later sentence of its paragraph belongs to it.
 fn statement_end(contract: Contract, first: Int, limit: Int, goes_on: fn(Sentence) -> Bool) -> Int {
-  var opening = first, last = first
+  var opening = first, last = first, is_meaning = true
   while contract.sentences.get(last + 1) is some(next) and next.span.start < limit {
     if contract.tokens[contract.sentences[last].span.end - 1].entry_edge == :row_end { break }
+    if is_meaning and last_displayed(contract, last, limit) is some(displayed) {
+      is_in_list = contract.sentences[last].paragraph != contract.sentences[opening].paragraph
+      last = displayed
+      if is_in_list { continue }
+      break
+    }
+
     if next.paragraph == contract.sentences[first].paragraph {
       if not goes_on(next) { break }
+      if not is_about_previous(contract, next) { is_meaning = false }
       opening = last + 1
     } else if not is_in_list_of(contract, contract.sentences[opening], next) {
       // The last words of a statement may come after its list.

@@ -1,5 +1,5 @@
 // Tells a use that only describes its term from one that relies on it. In the term's own meaning,
-// "this Agreement" and "the Fee excludes tax" are descriptions, and make no circle.
+// "this Agreement", "the Fee excludes tax" and "Fee =" are descriptions, and make no circle.
 import ./english
 import ./tokens { Span, Token, key_at }
 
@@ -44,5 +44,6 @@ pub fn is_description(tokens: [Token], sentence: Span, use: Span) -> Bool {
   if end < words.size and words[end].is_quotation_mark() { end += 1 }
 
   key_at(words, start - 1) is "this" | "these"
+    or key_at(words, end) == "="
     or (is_covering_verb(words, end) and is_subject(words, start))
 }

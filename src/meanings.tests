@@ -18,7 +18,7 @@ fn expect_meaning_as_marked(marked: Str) {
       is_circular =
         found.circles().any(links => links.any(link => link.source == fees and link.target == 0))
       is_shown = found.relied_on(clause.find(found.contract, "1.2").span).has(0)
-      expect (words, is_circular, is_shown) == (words, is_inside, is_inside)
+      expect "{words} {is_circular} {is_shown}" == "{words} {is_inside} {is_inside}"
     }
   }
 }
@@ -136,7 +136,9 @@ test "what's below a colon is never a heading, a clause, another definition or a
       "5. Definitions\n\nFees:\n\n10% of the IN.\n\nWhere:\nA = the IN.\n\nLevy: the OUT.",
       "5. \"Fees\" means:\n\nIN + IN\n\n5.1 Pay the OUT.",
       "5. \"Fees\" means:\n\nIN + IN\n\nwhere:\n5.1 A is the IN.\n6. Pay the OUT.",
-      "(a) \"Fees\" means:\n\nIN + IN\n\nwhere:\n(i) A is the IN; and\n(b) pay the OUT.",
+      "5.1 \"Fees\" means the IN. We pay as follows:\n\nThe OUT is due.",
+      "5.1 \"Fees\" means:\nthe IN.\nNote: the OUT is due.",
+      "5.1 It is so:\n(a) \"Fees\" means:\n\nIN + IN\n\nwhere:\n(i) A is the IN; and\n(b) pay the OUT.",
       "5.1 \"Fees\" means:\n(a) the result of:\n\nIN + IN; and\n\n(b) the IN.\n\nPay the OUT.",
       "5.1 \"Fees\" means:\n(a) the IN.\n\nWhere the OUT is late.",
       "5.1 \"Fees\" means the IN.\n\nWhere the OUT is late.",

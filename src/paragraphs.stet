@@ -4,8 +4,8 @@ import ./english
 import ./labels { Label }
 import ./numbered_lists { Candidate, Lists }
 import ./page_tops { follows_blank_line, is_carried_over }
-import ./prices
 import ./remarks
+import ./rows
 import ./sentences
 import ./tokens { Span, Token, key_at }
 
@@ -192,6 +192,7 @@ type Reader {
   has_bare_numbers: Bool = false,  // Whether any clause has had a number such as 7, with no stop.
   is_open: Bool = false,           // Whether the latest paragraph can take another line.
   follows_price: Bool = false,     // Whether the latest line is a whole row of a price list.
+  is_in_table: Bool = false,       // Whether only a table's rows have come since a colon.
 }
 
 fn Reader.is_in_list(self, line: Span) -> Bool {
@@ -295,6 +296,13 @@ fn Reader.accepts(self, label: Label, line: Span) -> Bool {
   }
 }
 
+// Whether a line has a price, or is in a formula or a table, and so is text whatever its capitals.
+fn Reader.is_set_out(self, words: [Token]) -> Bool {
+  is_where = key_at(words, 0) == "where" and words[1..].all(token => token.kind == :mark)
+  is_next_row = @is_in_table and rows.is_row(words) and words.last()?.shape != :number
+  is_where or is_next_row or rows.is_equation(words) or rows.has_price(words)
+}
+
 // Returns where the heading ends, which is `rest.start` if the line has none.
 fn Reader.heading_end(self, line: Span, label: Label?, rest: Span) -> Int {
   words = @tokens[rest.start..rest.end]
@@ -303,7 +311,7 @@ fn Reader.heading_end(self, line: Span, label: Label?, rest: Span) -> Int {
   }
 
   is_clause = label?.unit == :clause
-  if not is_clause and prices.has_price(words) { return rest.start }
+  if not is_clause and @is_set_out(words) { return rest.start }
 
   is_top_clause = label is some(found) and is_clause and not found.id.has('.')
   if @is_in_list(line) and not is_top_clause and key_at(@tokens, line.start - 1) != ":" {
@@ -376,7 +384,7 @@ fn Reader.is_about_forms(self, line: Span) -> Bool {
 fn Reader.begins_paragraph(self, line: Span) -> Bool {
   first = @tokens[line.start]
   if not @is_open or first.key is "#" | "|" or first.starts_entry() { return true }
-  if @follows_price and not prices.has_price(@tokens[line.start..line.end]) { return true }
+  if @follows_price and not rows.has_price(@tokens[line.start..line.end]) { return true }
   @looks_new(line) and not @is_about_forms(line)
 }
 
@@ -421,7 +429,7 @@ fn is_whole_price(tokens: [Token], line: Span) -> Bool {
   words = tokens[line.start..line.end]
   may_end_in_term =
     tokens[line.end - 1].shape == :capital and tokens.get(line.end)?.shape == :capital
-  is_title(words) and prices.has_price(words) and not may_end_in_term and not runs_on(tokens, line)
+  is_title(words) and rows.has_price(words) and not may_end_in_term and not runs_on(tokens, line)
 }
 
 pub fn is_rule(line: [Token]) -> Bool {
@@ -460,6 +468,9 @@ fn Reader.add_line(edit self, line: Span) {
   rest = Span { start: label?.end else after_hashes(@tokens, line), end: line.end }
   heading = Span { start: rest.start, end: @heading_end(line, label, rest) }
   body = Span { start: heading.end, end: line.end }
+  @is_in_table = (@is_in_table or (@is_in_list(line) and follows_colon(@tokens, line.start)))
+    and body == line
+    and rows.is_row(words)
   if label is some(found) { @lists.follow(found) }
   if label is some(found) and found.unit == :clause {
     @clause_numbers = labels.numbers_of(found.id) else []

@@ -3,8 +3,8 @@ import ./english
 import ./glossary { Glossary, Match }
 import ./labels
 import ./names { Names }
-import ./prices
 import ./references
+import ./rows
 import ./tokens { Span, Token, key_at }
 
 // A `renumbered` phrase is a defined term with another number, which nothing defines.
@@ -149,7 +149,7 @@ fn are_joined(text: [Token], left: Piece, right: Piece) -> Bool {
     return false
   }
 
-  if right.span.start == left.span.end { return not prices.starts_cell(text, right.span.start) }
+  if right.span.start == left.span.end { return not rows.starts_cell(text, right.span.start) }
   right.span.start == left.span.end + 1
     and text[left.span.end].key == "of"
     and left.reading is :unknown

@@ -1,4 +1,4 @@
-// Tells a line of a price list, such as "Setup Fee: £100", from a heading.
+// Tells the lines of price lists, tables and formulas, such as "Setup Fee: £100", from other text.
 import ./english
 import ./tokens { Token, key_at }
 
@@ -75,10 +75,14 @@ pub fn is_row(line: [Token]) -> Bool {
   line.any(token => token.follows_tab or token.key == "|") or has_price(line)
 }
 
-// Whether a token is in another cell or row than the one before it.
+pub fn is_equation(line: [Token]) -> Bool { line.any(token => token.key == "=") }
+
+// Whether a token is in another cell, row or equation than the one before it.
 pub fn starts_cell(text: [Token], at: Int) -> Bool {
   if not text[at].starts_line() { return text[at].follows_tab }
-  above = text[..at].find_last_where(token => token.starts_line()) else return false
+  start = text[..at].find_last_where(token => token.starts_line()) else return false
   size = text[at + 1..].find_where(token => token.starts_line()) else (text.size - at - 1)
-  is_row(text[above..at]) and is_row(text[at..=at + size])
+  (above, line) = (text[start..at], text[at..=at + size])
+  (is_row(above) and is_row(line))
+    or (is_equation(above) and (is_equation(line) or line[0].key == "where"))
 }
