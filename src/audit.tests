@@ -259,3 +259,8 @@ test "a term is used by any use outside its meaning, whatever its case and where
     expect unused_in(text.replace("USE", "We see it.")).cut(':').0 == term
   }
 }
+
+test "a page break hides no circle" {
+  text = "1.1 \"Fee\" means money.\n\n3\n\u{c}\nIt includes the Levy.\n1.2 \"Levy\" means a Fee."
+  expect circles_in(text) == "Fee:1>Levy:6 Levy:6>Fee:1"
+}
