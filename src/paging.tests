@@ -203,3 +203,19 @@ test "a line that's only &nbsp; is one of a page break's blank lines" {
   found = findings_in(["We pay a Late&nbsp;Service\n&nbsp;\n3\n\u{c}&nbsp;\nCredit now."])
   expect found.contains(`"Late&nbsp;Service Credit" is not defined`)
 }
+
+test "it makes no difference where pages end among a meaning's sentences" {
+  text = each(
+    `"Fee" means money._It includes the Levy.`,
+    `"Fees" means money._They are net._This is so._These include the Levy. We pay the Toll.`,
+    "\"Fee\" means money._It includes:\n(a) rent._It is net.\n(b) the Levy.",
+    "Here:\n(a) \"Fee\" means money._It includes:\n(i) the Levy.\n(b) We pay the Toll.",
+    "Definitions\n\nFee: money._It includes the Levy.",
+    `"Fee" means money._This definition applies only in clause 1.`,
+    `"Fee" means money._It includes the Levy._"Paid" has a correlative meaning.`,
+  )
+  whole = "1.1 {text}\n2.1 \"Levy\" means a Fee that's Paid. \"Toll\" means tax."
+  (plain, paged) = (whole.replace("_", " "), whole.replace("_", each(PageBreak.all).text))
+  expect findings_in([paged]) == findings_in([plain])
+  expect audit_of([paged]).terms.definitions == audit_of([plain]).terms.definitions
+}
