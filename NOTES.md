@@ -186,7 +186,7 @@
   line, and clause 2.1, an item (a) or a new sentence comes next. A number that's alone on the
   page's first line is read with the next line. A heading without a label doesn't start there.
 - After a finished sentence, a page break that has a blank line ends the paragraph, unless it's
-  between a definition and a remark about it.
+  between a definition and a remark about it, or between two sentences of one meaning.
 - The longest phrase wins among slips too, even if it doesn't apply there. So with Service Credit
   Cap defined, "service credit cap" is never a slip of Service Credit. A term's other forms have no
   slips.

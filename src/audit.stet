@@ -87,13 +87,15 @@ fn with_all_definitions(take draft: Contract) -> (Contract, Glossary) {
 }
 
 // The layout is read before any term is known, so "The Service" at the foot of a page may be taken
-// for a heading though "Credit" comes next, and a remark may be parted from its definition. If so,
-// this reads the contract again.
+// for a heading though "Credit" comes next, and a definition may be parted from a remark or from
+// the rest of its meaning. If so, this reads the contract again.
 fn with_whole_phrases(take first: Contract) -> (Contract, Glossary) {
   claim result.1.text == result.0.tokens
 
   (draft, draft_terms) = with_all_definitions(first)
-  cuts = draft_terms.cuts_in(draft, draft.tokens) + draft_terms.cuts_before_remarks(draft)
+  cuts = draft_terms.cuts_in(draft, draft.tokens)
+    + draft_terms.cuts_before_remarks(draft)
+    + draft_terms.cuts_in_meanings(draft)
   if cuts.is_empty() { return (draft, draft_terms) }
 
   joined = draft.joined_at(cuts)

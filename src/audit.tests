@@ -263,4 +263,7 @@ test "a term is used by any use outside its meaning, whatever its case and where
 test "a page break hides no circle" {
   text = "1.1 \"Fee\" means money.\n\n3\n\u{c}\nIt includes the Levy.\n1.2 \"Levy\" means a Fee."
   expect circles_in(text) == "Fee:1>Levy:6 Levy:6>Fee:1"
+
+  listed = "1.1 \"Fee\" means:\n(a) The Levy.\n\n\u{c}It is net.\n1.2 \"Levy\" means a Fee."
+  expect circles_in(listed) == "Fee:1>Levy:5 Levy:5>Fee:1"
 }

@@ -137,11 +137,12 @@ pub fn Contract.with_entries(take self, entries: [EntryLine]) -> Contract {
   lay_out(files, all_tokens)
 }
 
-// Reads the contract again, as if the page break before each of these tokens were a space.
+// Reads the contract again, as if the page break before each of these tokens were a space. After a
+// stop it ends the line, so that the words before it don't become a heading.
 pub fn Contract.joined_at(take self, page_tops: [Int]) -> Contract {
   var all_tokens = take @tokens
   for at in page_tops {
-    all_tokens[at].gap = :space
+    all_tokens[at].gap = if all_tokens[at - 1].key == "." { :line } else { :space }
     all_tokens[at].starts_page = false
   }
 
@@ -172,6 +173,13 @@ pub fn Contract.sentence_at(self, at: Int) -> Span {
 pub fn Contract.is_cut_off_by_page(self, sentence: Span) -> Bool {
   index = @sentences.partition_point(each => each.span.start < sentence.start)
   @tokens[sentence.start].starts_page and @sentences.get(index - 1)?.paragraph.end == sentence.start
+}
+
+// Whether such a sentence goes on about the one before, which isn't a table's row.
+pub fn Contract.is_resumed_after_page(self, sentence: Span) -> Bool {
+  sentences.refers_back(@tokens, sentence.start)
+    and @is_cut_off_by_page(sentence)
+    and @key(sentence.start - 1) != "|"
 }
 
 // Returns the narrowest part that a token is in.

@@ -257,11 +257,12 @@ fn statement_end(contract: Contract, first: Int, limit: Int, goes_on: fn(Sentenc
       break
     }
 
-    if next.paragraph == contract.sentences[first].paragraph {
+    is_resumed = contract.is_resumed_after_page(next.span)
+    if next.paragraph == contract.sentences[opening].paragraph or (is_resumed and last == opening) {
       if not goes_on(next) { break }
-      if not is_about_previous(contract, next) { is_meaning = false }
+      if not sentences.refers_back(contract.tokens, next.span.start) { is_meaning = false }
       opening = last + 1
-    } else if not is_in_list_of(contract, contract.sentences[opening], next) {
+    } else if not is_resumed and not is_in_list_of(contract, contract.sentences[opening], next) {
       // The last words of a statement may come after its list.
       is_tail = next.span.start == contract.sentences[last].span.end
         and contract.tokens[next.span.start].is_lower_word()
@@ -275,14 +276,13 @@ fn statement_end(contract: Contract, first: Int, limit: Int, goes_on: fn(Sentenc
   min(contract.sentences[last].span.end, limit)
 }
 
-// Whether a sentence goes on about the one before, as "It excludes tax" does.
-fn is_about_previous(contract: Contract, sentence: Sentence) -> Bool {
-  contract.key(sentence.span.start) is "it" | "they" | "this" | "these"
-    and contract.tokens.get(sentence.span.start + 1)?.shape == :lower
-}
-
 fn meaning_end(contract: Contract, found: Found, limit: Int) -> Int {
-  statement_end(contract, found.sentence, limit, next => is_about_previous(contract, next))
+  statement_end(
+    contract,
+    found.sentence,
+    limit,
+    next => sentences.refers_back(contract.tokens, next.span.start),
+  )
 }
 
 // Returns the word or the mark before a statement's own words, and where those begin.

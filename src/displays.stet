@@ -79,7 +79,11 @@ pub fn end_below(contract: Contract, sentence: Sentence, limit: Int) -> Int? {
     words = contract.tokens[next.body.start..next.body.end]
     if above.any(word => word.key == "where" and word.starts_line()) { follows_where = true }
     if next.label is none {
-      if words.is_empty() or not goes_on(above, words, follows_where) { break }
+      if words.is_empty() { break }
+      if not (goes_on(above, words, follows_where) or contract.is_resumed_after_page(next.body)) {
+        break
+      }
+
       opening = at
     } else if not (opening is some(index) and hangs_from(contract, after[index], next, own)) {
       break

@@ -523,3 +523,12 @@ pub fn Glossary.cuts_before_remarks(self, contract: Contract) -> List<Int> {
     if is_cut { sentence.start } else { none }
   }))
 }
+
+// Returns the first token of each page that was taken to begin a paragraph between two sentences of
+// one meaning.
+pub fn Glossary.cuts_in_meanings(self, contract: Contract) -> List<Int> {
+  contract.sentences
+    .filter(sentence => contract.is_resumed_after_page(sentence.span))
+    .map(sentence => sentence.span.start)
+    .filter(top => @definitions.any(each => each.meaning.has(top - 1) and each.meaning.has(top)))
+}

@@ -23,6 +23,11 @@ pub fn Sentence.last_key(self, tokens: [Token]) -> Str {
   tokens[last_before(tokens, @span.start, @span.end)].key
 }
 
+// Whether the sentence at `start` goes on about the one before, as "It excludes tax" does.
+pub fn refers_back(tokens: [Token], start: Int) -> Bool {
+  tokens[start].key is "it" | "they" | "this" | "these" and tokens.get(start + 1)?.shape == :lower
+}
+
 fn is_abbreviation(word: Token) -> Bool {
   word.shape != :number and (english.abbreviations.has(word.key) or word.key.get(1) == '.')
 }
