@@ -1898,3 +1898,44 @@ test "a meaning may be a formula below its colon" with scenarios {
     expect run_command("show 2.1 a.txt") == CommandResult { stdout: expected }
   })
 }
+
+test "a meaning goes on over a page break, and & matches and" with scenarios {
+  text = """
+    1.1 "Support and Maintenance Services" means work.
+
+    1.2 "Fee" means money.
+
+    3
+    \u{c}
+    It includes the Levy.
+
+    1.3 "Levy" means part of the Fee.
+
+    1.4 "Support" means help.
+
+    2.1 We give the Support & Maintenance Services.
+
+    """
+
+  expected = """
+    UNUSED
+
+    "Support" applies throughout, and is never used
+      a.txt:11: "Support" in: "Support" means help.
+
+    CIRCULAR
+
+    "Fee" and "Levy" depend on each other
+      "Fee" relies on "Levy"
+        a.txt:7: "Levy" in: It includes the Levy.
+      "Levy" relies on "Fee"
+        a.txt:9: "Fee" in: "Levy" means part of the Fee.
+
+    4 definitions and 3 uses: 0 undefined, 1 unused, 1 circular, 0 duplicated.
+
+    """
+
+  with_files([("a.txt", text)], () => {
+    expect run_command("report a.txt") == CommandResult { exit_code: 1, stdout: expected }
+  })
+}
