@@ -267,3 +267,19 @@ test "a page break hides no circle" {
   listed = "1.1 \"Fee\" means:\n(a) The Levy.\n\n\u{c}It is net.\n1.2 \"Levy\" means a Fee."
   expect circles_in(listed) == "Fee:1>Levy:5 Levy:5>Fee:1"
 }
+
+test "it makes no difference whether a term has & or and, wherever it's written" {
+  pieces = """
+    1.1 "Support" means help. "Support _ Repair Work" means x.
+    1.2 "Support _ Repair Work" includes y. "Support _ Repair Work" means z.
+    1.3 Term _ Condition means a rule for Support _ Repair Works.
+    2.1 The Terms _ Conditions cover support _ repair work.
+    """.split('_')
+    .list()
+  var text = "{pieces[0]}"
+  for piece in pieces[1..] { text += "{each("and", "&")}{piece}" }
+
+  (found, plain) = (audit_of(text), audit_of(pieces.join("and")))
+  expect found.mentions == plain.mentions and found.referrals == plain.referrals
+  expect found.slips() == plain.slips()
+}

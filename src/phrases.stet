@@ -166,6 +166,18 @@ pub proof fn begins_regular_forms(written: [Token], text: [Token]) {
   claim Phrase.of(written).begins(text)
 }
 
+// Nor is one missed where any "and" between its words is written as &, or the other way round.
+pub proof fn begins_with_either_and(written: [Token], text: [Token]) {
+  require 0 < written.size <= text.size
+  require every i in 0..written.size {
+    is_swapped = 0 < i < written.size - 1 and written[i].key is "and" | "&" and text[i].key is "and" | "&"
+    (is_swapped or (text[i].key == written[i].key and text[i].shape == written[i].shape))
+      and text[i].is_possessive == written[i].is_possessive
+  }
+
+  claim Phrase.of(written).begins(text)
+}
+
 type Index = Map<Text, List<Size>>
 
 spec fn is_listed(index: Index, spelling: Text, id: Int) -> Bool {
