@@ -37,9 +37,13 @@ pub fn Definition.spelling_of(self, variant: Int?) -> [SpelledWord] {
   if variant is some(index) { @variants[index].spelling } else { @spelling }
 }
 
+fn spelled_key(word: Token) -> Str {
+  if word.key == "&" { "and" } else { word.key }
+}
+
 fn spelling_at(contract: Contract, words: Span) -> List<SpelledWord> {
   contract.tokens[words.start..words.end].map(word => SpelledWord {
-    key: word.key,
+    key: spelled_key(word),
     is_capitalized: word.is_capitalized(),
   })
 }
@@ -47,7 +51,7 @@ fn spelling_at(contract: Contract, words: Span) -> List<SpelledWord> {
 // Whether a use is in the same number as the spelling, and has the same capitals.
 pub fn is_spelled_as(spelling: [SpelledWord], use: [Token]) -> Bool {
   use.size == spelling.size and every i in 0..use.size {
-    use[i].key == spelling[i].key and use[i].is_capitalized() == spelling[i].is_capitalized
+    spelled_key(use[i]) == spelling[i].key and use[i].is_capitalized() == spelling[i].is_capitalized
   }
 }
 

@@ -30,18 +30,24 @@ fn capitals_of(token: Token) -> Capitals {
 }
 
 // Whether a token can be word `i` of a term that was written so. It has the same spelling, or is
-// the plural or the singular of the term's noun. It has at least the same capitals, and only the
-// last word can be made possessive.
+// the plural or the singular of the term's noun. Between two words, "and" and & are the same. It
+// has at least the same capitals, and only the last word can be made possessive.
 pub spec fn is_same_word(written: [Token], i: Int, token: Token) -> Bool {
   if not 0 <= i < written.size { return false }
   word = written[i]
   is_last = i == written.size - 1
-  is_noun = is_last or word.is_possessive or english.minor_words.has(written[i + 1].key)
-  is_link = i > 0 and not is_last and english.minor_words.has(word.key)
+  is_noun = is_last
+    or word.is_possessive
+    or english.minor_words.has(written[i + 1].key)
+    or written[i + 1].key == "&"
+  is_and = i > 0 and not is_last and word.key is "and" | "&"
+  is_link = is_and or (i > 0 and not is_last and english.minor_words.has(word.key))
   needs_capital = word.shape is :capital | :upper and not is_link
   is_acronym = word.shape == :upper and word.key.size <= 3
 
-  (token.key == word.key or (is_noun and plurals.spellings(word.key).has(token.key)))
+  (token.key == word.key
+      or (is_and and token.key is "and" | "&")
+      or (is_noun and not is_and and plurals.spellings(word.key).has(token.key)))
     and (not needs_capital or token.shape == :upper or (token.shape == :capital and not is_acronym))
     and (token.is_possessive == word.is_possessive or (is_last and token.is_possessive))
 }
@@ -60,6 +66,8 @@ pub spec fn Phrase.stands_for(self, written: [Token]) -> Bool {
   }
 }
 
+fn is_minor(token: Token) -> Bool { token.key == "&" or english.minor_words.has(token.key) }
+
 // The words that may be plural are the last, an owner, and one such as the first in Event of
 // Default.
 pub fn Phrase.of(written: [Token]) -> Phrase {
@@ -69,11 +77,16 @@ pub fn Phrase.of(written: [Token]) -> Phrase {
   Phrase {
     words: List.filled_by(written.size, i => {
       token = written[i]
-      is_noun =
-        i == written.size - 1 or token.is_possessive or english.minor_words.has(written[i + 1].key)
-      is_link = 0 < i < written.size - 1 and english.minor_words.has(token.key)
+      is_noun = i == written.size - 1 or token.is_possessive or is_minor(written[i + 1])
+      is_link = 0 < i < written.size - 1 and is_minor(token)
       Word {
-        spellings: if is_noun { plurals.spellings(token.key) } else { [token.key] },
+        spellings: if is_link and token.key is "and" | "&" {
+          ["and", "&"]
+        } else if is_noun {
+          plurals.spellings(token.key)
+        } else {
+          [token.key]
+        },
         capitals: if is_link { :any_case } else { capitals_of(token) },
         is_possessive: token.is_possessive,
       }
@@ -170,7 +183,8 @@ pub proof fn begins_regular_forms(written: [Token], text: [Token]) {
 pub proof fn begins_with_either_and(written: [Token], text: [Token]) {
   require 0 < written.size <= text.size
   require every i in 0..written.size {
-    is_swapped = 0 < i < written.size - 1 and written[i].key is "and" | "&" and text[i].key is "and" | "&"
+    is_swapped =
+      0 < i < written.size - 1 and written[i].key is "and" | "&" and text[i].key is "and" | "&"
     (is_swapped or (text[i].key == written[i].key and text[i].shape == written[i].shape))
       and text[i].is_possessive == written[i].is_possessive
   }
