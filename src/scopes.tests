@@ -409,3 +409,9 @@ test "wording still sets the scope in a schedule of definitions" {
   )
   expect scopes_in(["1. It is.\n\nSchedule 1 - Definitions\n\n{words}\"A\" means x."]) == scope
 }
+
+test "in a schedule of definitions, a lead-in for one clause doesn't limit the next" {
+  schedule = "Schedule 1 - Definitions\n\n2.1 The following definitions apply in this clause."
+  expect scopes_in(["1.1 It is.\n\n{schedule}\n\n3.1 \"Party\" means one of us."])
+    == "the agreement"
+}
