@@ -415,3 +415,25 @@ test "in a schedule of definitions, a lead-in for one clause doesn't limit the n
   expect scopes_in(["1.1 It is.\n\n{schedule}\n\n3.1 \"Party\" means one of us."])
     == "the agreement"
 }
+
+test "a lead-in for its own part limits no definition outside that part" {
+  heading = each("", "Schedule 1 - Definitions\n", "Annex A\nGlossary\n")
+  (own, place, next) = each(
+    ("2.1", "this clause", "3.1"),
+    ("2.", "this clause", "3."),
+    ("2.", "this paragraph", "3."),
+    ("2.1.1", "paragraph 2", "3. Words\n(a)"),
+    ("Section 2.1", "this Section", "Section 3.1"),
+    ("Part A\n1.", "this Part", "Part B\n2."),
+  )
+  lead_in = each("The following definitions apply in {place}.", "For the purposes of {place}:")
+  expect_scopes_as_marked(
+    "1.1 It is outside.\n\n{heading}{own} {lead_in}\n\n{next} \"Wide\" means outside."
+  )
+}
+
+test "in a schedule of definitions, a lead-in for a wider place limits the later paragraphs" {
+  (place, scope) = each(("this Part", "Schedule 1, Part A"), ("clause 5", "clause 5"))
+  schedule = "Schedule 1 - Definitions\nPart A\n1. The following definitions apply in {place}."
+  expect scopes_in(["5. It is.\n\n{schedule}\n2. \"A\" means x."]) == scope
+}
