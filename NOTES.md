@@ -166,7 +166,8 @@
   wrapped beside "of" or "and". A line in lower case straight below it is more of the title. In
   `Annex A to Schedule 1 (Glossary)`, it's the annex's unless Schedule 1 is itself of definitions.
 - In a schedule of definitions, a lead-in with none in its own numbered paragraph limits the later
-  paragraphs, as it would a clause's sub-clauses.
+  paragraphs, as it would a clause's sub-clauses. But one that's only for its own clause, paragraph
+  or part limits nothing outside that.
 - An annex goes by its own title, even in a schedule of definitions. If it's headed "to" a schedule
   that isn't in these files, its definitions are local whatever its title.
 - "In this Agreement" inside a schedule makes a definition apply throughout.

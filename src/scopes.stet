@@ -154,9 +154,20 @@ fn awaits_definitions(contract: Contract, words: Span, own: Span) -> Bool {
   }
 }
 
+fn is_within(scope: [Place], part: Span) -> Bool {
+  not scope.is_empty()
+    and scope.all(place => part.has(place.span.start) and place.span.end <= part.end)
+}
+
 // Returns the narrowest clause around a part that has a definition, or else the widest. A schedule
 // of definitions stands for a clause of them, so it counts as one, and so does each of its parts.
-fn clause_with_definitions(contract: Contract, all: [Definition], own: PartId) -> PartId {
+// But a lead-in doesn't leave a paragraph or a part there that has all of its `scope`.
+fn clause_with_definitions(
+  contract: Contract,
+  all: [Definition],
+  own: PartId,
+  scope: [Place],
+) -> PartId {
   part = contract.part(own)
   first = all.partition_point(each => each.term.start < part.span.start)
   next = all[first..].first_where(each => each.form != :bare)
@@ -164,9 +175,10 @@ fn clause_with_definitions(contract: Contract, all: [Definition], own: PartId) -
   is_inner = contract.part(parent).unit() is :clause | :item
     or (part.unit() == :item and contract.part(parent).unit() == :article)
     or (not part.unit().is_attachment()
+      and not is_within(scope, part.span)
       and titles.is_of_definitions(contract, contract.outline.home(own)))
   if not is_inner or (next is some(found) and part.span.has(found.term.start)) { return own }
-  clause_with_definitions(contract, all, parent)
+  clause_with_definitions(contract, all, parent, scope)
 }
 
 // Reads the words of a sentence that come before any definition in it. A lead-in that announces
@@ -198,7 +210,7 @@ fn read_lead_in(
   clause = if own.unit() == :item and next.span.has(words.start) { next.span } else { own.span }
   wider = references.place_of(
     contract,
-    clause_with_definitions(contract, all, contract.part_at(words.start)),
+    clause_with_definitions(contract, all, contract.part_at(words.start), scope),
   )
   if wider.span.end <= clause.end or not awaits_definitions(contract, words, own.span) {
     return LeadIn { scope, home, end: min(clause.end, place_end) }
