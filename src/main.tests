@@ -1939,3 +1939,33 @@ test "a meaning goes on over a page break, and & matches and" with scenarios {
     expect run_command("report a.txt") == CommandResult { exit_code: 1, stdout: expected }
   })
 }
+
+test "a schedule of definitions may have its title straight under its label" with scenarios {
+  text = """
+    1.1 Each Party pays the Fee and the Levy.
+
+    Schedule 1 - Definitions
+
+    2.1 The following definitions apply in this clause.
+
+    3.1 "Party" means one of us.
+
+    Schedule 2
+    Definitions:
+    (a) "Fee" means money.
+
+    Schedule 3
+    Defined terms
+    Levy means tax.
+
+    """
+
+  expected = """
+    3 definitions and 3 uses: 0 undefined, 0 unused, 0 circular, 0 duplicated.
+
+    """
+
+  with_files([("a.txt", text)], () => {
+    expect run_command("report a.txt") == CommandResult { stdout: expected }
+  })
+}
