@@ -165,6 +165,9 @@
 - The title of a schedule of definitions may be in brackets, end with a stop or a colon, or be
   wrapped beside "of" or "and". A line in lower case straight below it is more of the title. In
   `Annex A to Schedule 1 (Glossary)`, it's the annex's unless Schedule 1 is itself of definitions.
+- Straight under a schedule's heading, `Definitions:`, `Defined terms` and the like are titles, and
+  no terms, unless a word in lower case comes next. Under a bare label, so is any short line in
+  sentence case that has a stated definition below it.
 - In a schedule of definitions, a lead-in with none in its own numbered paragraph limits the later
   paragraphs, as it would a clause's sub-clauses. But one that's only for its own clause, paragraph
   or part limits nothing outside that.

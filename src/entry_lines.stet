@@ -78,6 +78,11 @@ fn Finder.has_meaning_below(self, line: Span, below: [Span]) -> Bool {
   words = @contract.tokens[line.start..line.end - 1]
   if words.all(word => english.common_words.has(word.key)) { return false }  // as in "Where:"
 
+  if @paragraph_at(line.start - 1) is some(above)
+      and paragraphs.is_title_under(@contract.tokens, above, line) {
+    return false
+  }
+
   is_title = entry_places.is_glossary_title(words)
   if @labeled(next)?.label is some(label) {
     own = @contract.part(@contract.part_at(line.start))

@@ -1,12 +1,14 @@
 // Groups a file's lines into paragraphs, and finds each one's label and heading. The text may be
 // wrapped at a margin, so a line that starts with "7.2" or "Schedule 1" may just go on a sentence.
 import ./english
+import ./entry_places
 import ./labels { Label }
 import ./numbered_lists { Candidate, Lists }
 import ./page_tops { follows_blank_line, is_carried_over }
 import ./remarks
 import ./rows
 import ./sentences
+import ./titles
 import ./tokens { Span, Token, key_at }
 
 // A paragraph is its label, then its heading, and then its body. Any of them may be missing.
@@ -183,6 +185,23 @@ fn is_cited(tokens: [Token], at: Int) -> Bool {
     and labels.noun_of(key_at(tokens, at - 5)) is not none
 }
 
+// Whether a line is a title under a schedule's heading, though it has a colon or lacks capitals.
+pub fn is_title_under(tokens: [Token], above: Paragraph, line: Span) -> Bool {
+  if above.label?.unit is not some(:schedule | :annex)
+      or runs_on(tokens, line, is_set_as_heading: true) {
+    return false
+  }
+
+  whole = tokens[line.start..line.end]
+  words = if whole.last()?.key == ":" { whole[..whole.size - 1] } else { whole }
+  if not above.heading.is_empty() { return titles.names_definitions(words) }
+  entry_places.is_glossary_title(words)
+    or (is_caption(whole)
+      and whole.all(word => word.kind == :word and not word.follows_tab)
+      and line.end < tokens.size
+      and page_tops.has_statement_at(tokens, line.end))
+}
+
 type Reader {
   tokens: [Token],
   schedules: read Map<Int, Label>,
@@ -312,6 +331,10 @@ fn Reader.heading_end(self, line: Span, label: Label?, rest: Span) -> Int {
 
   is_clause = label?.unit == :clause
   if not is_clause and @is_set_out(words) { return rest.start }
+
+  if label is none and @paragraphs.last() is some(above) and is_title_under(@tokens, above, line) {
+    return rest.end
+  }
 
   is_top_clause = label is some(found) and is_clause and not found.id.has('.')
   if @is_in_list(line) and not is_top_clause and key_at(@tokens, line.start - 1) != ":" {

@@ -16,7 +16,7 @@ const definition_titles: List<Text> = [
 // Those are all shorter than this, so there's no need to read to the end of a long line.
 const max_title_tokens = 16
 
-fn names_definitions(title: [Token]) -> Bool {
+pub fn names_definitions(title: [Token]) -> Bool {
   last = title.find_last_where(token => token.kind == :word or token.key == "|") else return false
   words = title[..=last].map(token => token.key[..]).join(" ")
   definition_titles.has(words.trim_suffix(" and interpretation"))
