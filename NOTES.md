@@ -110,8 +110,11 @@
 - A stated meaning is its sentence, any list that hangs from it, and following sentences that begin
   with It, They, This or These. `show` prints and follows the rest of its paragraph too.
 - What hangs from "where" is its list, the paragraph after its colon or after a semicolon, and each
-  next one that has "=" or opens as "B is" does. A formula on the line straight below a colon has its
-  "where" too. A table's rows have bars, tabs or prices.
+  next one that has "=" or opens as "B is" does. After "where:", B may be any capitalized words on
+  the right of the formula. A formula on the line straight below a colon has its "where" too. A
+  table's rows have bars, tabs or prices.
+- Below a meaning's colon, a title such as `Late Payment` is no part of the meaning if it stands
+  above ordinary text or a clause such as 3 or 3.1. One that has a word such as "the" is.
 - Unless it has a clause's number or Markdown's `#`, a line is no heading if it's straight after a
   sentence's colon, has "=", or is only "Where". Nor is a later row of a table below a colon, unless
   it ends in a bare number.

@@ -1,5 +1,6 @@
 // Finds what's set out below a meaning's colon: a paragraph or a table, and its "where" lines.
 import ./contract { Contract }
+import ./english
 import ./outline { Counter }
 import ./page_tops
 import ./paragraphs { Paragraph }
@@ -10,29 +11,74 @@ import ./tokens { Token, key_at }
 
 const max_symbol_bytes = 3
 
-// As in "Rate = 5%" and "B is the tax".
-fn explains_symbol(words: [Token]) -> Bool {
-  first = words[0]
-  is_symbol = first.key.size == 1 or (first.shape == :upper and first.key.size <= max_symbol_bytes)
-  rows.is_equation(words)
-    or (is_symbol and key_at(words, 1) is "is" | "are" | "equals" | "means" | ":" | "-" | "–")
+// What's been taken in so far.
+type Display {
+  above: [Token],  // The latest paragraph.
+  has_where: Bool = false,
+  symbols: Set<Text> = Set(),  // The capitalized words on the right of the formula.
+  has_key: Bool = false,       // Whether a "where:" says that those are explained below.
 }
 
-// Whether a paragraph with no label is more of what's `above` it.
-fn goes_on(above: [Token], words: [Token], follows_where: Bool) -> Bool {
+fn Display.add(edit self, words: [Token]) {
+  from words
+
+  @above = words
+  for at, word in words {
+    if word.key == "where" and word.starts_line() {
+      @has_where = true
+      @has_key = key_at(words, at + 1) is ":" | ""
+    }
+
+    if @has_where { continue }
+    if word.key == "=" { @symbols.clear() }
+    if word.is_capitalized() and not english.common_words.has(word.key) { @symbols.add(word.key) }
+  }
+}
+
+// As in "Rate = 5%" and "B is the tax".
+fn Display.explains_symbol(self, words: [Token]) -> Bool {
   first = words[0]
-  has_stop = above[sentences.last_before(above, 0, above.size)].key == "."
+  is_short = first.key.size == 1 or (first.shape == :upper and first.key.size <= max_symbol_bytes)
+  verb = if is_short { 1 } else { words.find_where(word => not @symbols.has(word.key)) else 0 }
+  rows.is_equation(words)
+    or ((is_short or @has_key)
+      and key_at(words, verb) is "is" | "are" | "equals" | "means" | ":" | "-" | "–")
+}
+
+// Whether a paragraph with no label is more of the display.
+fn Display.takes(self, words: [Token]) -> Bool {
+  first = words[0]
+  has_stop = @above[sentences.last_before(@above, 0, @above.size)].key == "."
   is_next_row =
-    rows.is_row(above) and rows.is_row(words) and (first.key != "|" or first.starts_page)
-  hangs_from_where = above[above.size - 1].key == "where"
-    or paragraphs.leads_into_list(above, above.size)
-    or explains_symbol(words)
-  paragraphs.follows_colon(above, above.size)
+    rows.is_row(@above) and rows.is_row(words) and (first.key != "|" or first.starts_page)
+  hangs_from_where = @above.last()?.key == "where"
+    or paragraphs.leads_into_list(@above, @above.size)
+    or @explains_symbol(words)
+  paragraphs.follows_colon(@above, @above.size)
     or first.gap == :line
     or is_next_row
     or (first.is_lower_word() and not has_stop)
     or first.key == "where"
-    or (follows_where and hangs_from_where)
+    or (@has_where and hangs_from_where)
+}
+
+// Whether a paragraph is a heading that was read as text only because a colon comes before it. A
+// definition that starts by `limit` isn't under it.
+fn is_heading(text: [Token], own: Paragraph, next: Paragraph, limit: Int) -> Bool {
+  words = text[own.body.start..own.body.end]
+  heads_next = if next.label is some(label) {
+    label.unit == :clause and (label.id.ends_with(".1") or not label.id.has('.'))
+  } else {
+    next.start < limit and text[next.start].key != "where"
+  }
+
+  heads_next
+    and paragraphs.is_title(words)
+    and not words.any(word => english.determiners.has(word.key))
+    and words[0].is_capitalized()
+    and words[1..].all(
+      word => word.kind == :word and not word.follows_tab and not word.starts_line()
+    )
 }
 
 // Whether a paragraph that has a label is in a list that hangs from the `opening` one. The items
@@ -68,19 +114,22 @@ pub fn end_below(contract: Contract, sentence: Sentence, limit: Int) -> Int? {
   if not leads_into_display(contract.tokens, sentence) { return none }
 
   start = sentence.span.end
-  (before, after) = stretches.split_at(contract, start - 1)
+  after = stretches.split_at(contract, start - 1).1
+  if after is [first, second, ..] and is_heading(contract.tokens, first, second, limit) {
+    return none
+  }
+
   own = contract.outline.enclosing(contract.part_at(start - 1))
     .filter_map(id => contract.part(id).counter)
-  var last = before[before.size - 1].body, opening: Int? = none, follows_where = false
+  var display = Display { above: contract.tokens[sentence.span.start..start] }
+  var end: Int? = none, opening: Int? = none
   for at, next in after {
     if next.body.start >= limit { break }
 
-    above = contract.tokens[last.start..last.end]
     words = contract.tokens[next.body.start..next.body.end]
-    if above.any(word => word.key == "where" and word.starts_line()) { follows_where = true }
     if next.label is none {
-      if words.is_empty() { break }
-      if not (goes_on(above, words, follows_where) or contract.is_resumed_after_page(next.body)) {
+      if words.is_empty()
+          or not (display.takes(words) or contract.is_resumed_after_page(next.body)) {
         break
       }
 
@@ -89,8 +138,10 @@ pub fn end_below(contract: Contract, sentence: Sentence, limit: Int) -> Int? {
       break
     }
 
-    if not words.is_empty() { last = next.body }
+    if words.is_empty() { continue }
+    display.add(words)
+    end = next.body.end
   }
 
-  if last.end > start { last.end } else { none }
+  end
 }

@@ -129,6 +129,12 @@ test "what's below a colon is never a heading, a clause, another definition or a
   expect_meaning_as_marked(
     each(
       "5.1 \"Fees\" means:\n\n## Tax\n\nPay the OUT.",
+      "5.1 \"Fees\" means:\n\nOUT\n\nPay the OUT.",
+      "5.1 \"Fees\" means:\n\nOUT\n\n6.1 Pay the OUT.",
+      "5.1 \"Fees\" means:\n\nIN\n\n5.2 Pay the OUT.",
+      "5.1 \"Fees\" means:\n\nIN\n\n\"Levy\" means the OUT.",
+      "5.1 \"Fees\" means:\n\nSum = A × Days\n\nwhere:\n\nA is 2.\n\nDays is the IN.\n\nSum is an OUT.",
+      "5.1 \"Fees\" means:\n\nHalf of the IN\n\n6.1 Pay the OUT.",
       "5.1 \"Fees\" means:\n\n5.2 Pay the OUT.",
       "5.1 \"Fees\" means:\n\nSchedule 1\n\nPay the OUT.",
       "5.1 \"Fees\" means:\n\n\"Levy\" means the OUT.",
