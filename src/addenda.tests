@@ -33,7 +33,10 @@ test "a schedule keeps its definitions to itself, however it's headed" (
   first: List<Step> = [:say([], :inline)]
   last: List<Step> = [:close_list]
   [main, before, own, after] = arrays.map(drawn, steps => {
-    inside = steps.filter(step => step is not :next_schedule(_, _))
+    // No clause is left empty, since a number that's skipped could be the earlier numbering's next.
+    inside = steps
+      .filter(step => step is not :next_schedule(_, _))
+      .flat_map(step => if step == :next_clause { [step] + first } else { [step] })
     write(first + inside + last).texts().join("")
   })
 

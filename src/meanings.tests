@@ -159,3 +159,13 @@ test "a term makes no circle straight before the = of its own formula, and does 
   found = Audit(contract_of(["1.1 \"Fees\" means:\n\n{formula}"]), "")
   expect found.circles().size == count and found.unused().size == 1
 }
+
+test "a meaning stays in its own file" {
+  (one, other) = each(
+    ("Pay the Fees:", `(together, the "Fees")`),
+    (`Pay the Fees. "Fees" means:`, "where it is."),
+  )
+  found = Audit(contract_of([one, other]), "")
+  passage = found.definition(0).passage
+  expect passage.end <= found.contract.file_at(passage.start).span.end
+}

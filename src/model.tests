@@ -446,6 +446,16 @@ const fragments: List<Text> = """
     .map(piece => "{piece.trim()}")
   + ["|", "|-|-|", "Fee:", "Fee Cap -", "Meaning", "Definitions"]
   + [`"Fee Cap" means x.`, "fee cap", "Fee caps", "fee", "cap"]
+  + [
+    `"Fee" means:`,
+    `(together, the "Fee")`,
+    "where",
+    "=",
+    "&",
+    "£5",
+    "Data Addendum",
+    "Schedule A1",
+  ]
 
 table Spacing | text: Str {
   space       | " "

@@ -38,6 +38,7 @@ fn goes_on(contract: Contract, sentence: Int) -> Bool {
   start = contract.sentences[sentence].paragraph.start
   first = contract.tokens[start]
   contract.sentences.get(sentence - 1)?.span.end == start
+    and start > contract.file_at(start).span.start
     and (first.key == "("
       or paragraphs.leads_into_list(contract.tokens, start)
       or (first.is_lower_word() and not has_stop(contract, sentence - 1)))
