@@ -92,6 +92,12 @@ test "an addendum has the outline that it would have with a label" {
     == parts_in(["{before}\n\nExhibit Y\n\n{below}"]).replace("Exhibit Y", "Data Addendum")
 }
 
+test "a short clause is no heading for the schedule below it" {
+  text = "1. \"Fee\" means x.\n2. {each("Pay the Fee.", "Buyers pay Fees")}\n\n_\n\n1. It is."
+  expect findings_in([text.replace("_", each("Data Addendum", "THE SCHEDULE", "## Exhibit Y"))])
+    == findings_in([text.replace("_", "Exhibit Y")])
+}
+
 test "an addendum's first heading doesn't make it a schedule of definitions" {
   expect findings_in(["1. It is.\n\nData Addendum\n\nDefinitions\n\n\"Fee\" means x."])
     .contains("applies in Data Addendum")

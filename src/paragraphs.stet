@@ -534,9 +534,15 @@ pub fn restore_short_clauses(tokens: [Token], edit all: List<Paragraph>) {
     words = tokens[heading.start..heading.end]
     if clause.unit != :clause or words.is_empty() or not all[at].body.is_empty() { continue }
 
-    is_in_contents = counts[headings[at]] > 1 or words[words.size - 1].shape == :number
-    is_text = not is_title(words) or (at > 0 and is_next_entry(tokens, all[at - 1], clause))
-    if is_text and not is_in_contents and not has_text_below(tokens, clause, heading) {
+    precedes_schedule = all.get(at + 1)?.label?.unit is some(:schedule | :annex)
+    is_sentence = words[words.size - 1].key == "." and tokens[all[at].start].key != "#"
+    is_in_contents =
+      not is_sentence and (counts[headings[at]] > 1 or words[words.size - 1].shape == :number)
+    is_text =
+      not is_title(words) or is_sentence or (at > 0 and is_next_entry(tokens, all[at - 1], clause))
+    if is_text
+        and not is_in_contents
+        and (precedes_schedule or not has_text_below(tokens, clause, heading)) {
       all[at].body = heading
       all[at].heading.end = heading.start
     }
