@@ -190,3 +190,31 @@ assert run("report") == (0, f"{totals}.\n")
 code, report = run("report", "--capitals")
 assert code == 1 and report.endswith(f"{totals}, {TERMS} uncapitalized.\n"), report[-200:]
 assert report.count("\n  slips.txt:") == 2 * CLAUSES
+
+# The meanings are in turn a numbered list, a formula and a summed list, all in one clause, and they
+# close into a circle. Each term is priced four times, and each addendum redefines one.
+shapes = [
+    '"{}" means:\n1. Rent.\n2. Tax.\n3. The {}.',
+    '"{0}" means:\n\n{0} = 2 × A\n\nwhere:\n\nA is the {1}.',
+    'You pay:\n\n1. the {1}; and\n\n2. rent,\n\n(together, the "{0}").',
+    '"{}" means rent.\n\n\fIt includes the {}.',
+]
+lines = ["1. Words"] + [shapes[n % 4].format(term(n), term(n + 1)) for n in range(TERMS)]
+lines += ["2. Prices", "\n".join(f"{term(n)}\t£{n}" for n in range(CLAUSES))]
+lines += [f'{words[n]} Addendum\n1. "{term(n)}" means tax.\n2. Pay the {term(n)}.' for n in numbers]
+
+files = ["set-out.txt"]
+with open(files[0], "w", encoding="utf-8") as text:
+    text.write("\n\n".join(lines))
+
+definitions, uses = TERMS + SCHEDULES, TERMS + TERMS // 4 + CLAUSES + SCHEDULES
+code, report = run("report")
+assert code == 1 and report.endswith(
+    f"{definitions:,} definitions and {uses:,} uses: 0 undefined, 0 unused, 1 circular, 0 duplicated.\n"
+), report[-200:]
+
+code, listing = run("list")
+assert code == 0 and listing.count("\n  ") == uses
+
+code, shown = run("show", "2")
+assert code == 0 and shown.endswith(f"It relies on {TERMS:,} definitions.\n"), shown[-200:]
