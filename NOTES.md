@@ -1,9 +1,7 @@
 # Notes
 
 ## Open questions about the spec
-- Is "service credit" a slip where no definition of Service Credit applies? Here it isn't, by rule 2.
-- If a schedule redefines a term, is that one defined term or two for `--capitals`? Here it's two,
-  each with its own finding, so that a slip is never put under a definition that doesn't govern it.
+None.
 
 ## Rules that must always hold
 1. The longest defined phrase wins. Service Credit is never counted as Service, wherever a page
@@ -73,8 +71,8 @@
 - Headings, tables of contents and the title in "clause 5 (Payment)" hold no uses. A short line in
   title case that stands alone is a heading, unless it's the next entry of a list. A short clause in
   sentence case is a heading only if it has text below it, ends in a number or is repeated.
-- A Markdown heading stays one though it has a price, and so does a line that ends with a page number
-  after a row of dots or its only tab. A price may follow a word such as "from".
+- A Markdown heading stays one though it has a price, and so does a line that ends with a page
+  number after a row of dots or its only tab. A price may follow a word such as "from".
 - An undefined term doesn't go on over a tab, or from one row or equation to the next.
 - Dates, some places and currencies, companies, laws, addresses and the agreement's title aren't
   terms. Nor is the full name before a parenthesis that shortens it. Other acronyms are.
@@ -194,6 +192,8 @@
   page's first line is read with the next line. A heading without a label doesn't start there.
 - After a finished sentence, a page break that has a blank line ends the paragraph, unless it's
   between a definition and a remark about it, or between two sentences of one meaning.
+- "Service credit" is no slip where no definition of Service Credit applies.
+- If a schedule redefines a term, that's a second term for `--capitals`, with a finding of its own.
 - The longest phrase wins among slips too, even if it doesn't apply there. So with Service Credit
   Cap defined, "service credit cap" is never a slip of Service Credit. A term's other forms have no
   slips.

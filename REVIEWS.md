@@ -1,5 +1,7 @@
 # Reviews
 
+Bugs 1, 2, 10 and 15 have been mended since, and so has bug 9, within the limits in README.md.
+
 ## 2027-01-08, at eea2629
 I tried about 130 short contracts and one whole US-style agreement: slips and their exceptions, ways
 of defining and pointing, lists, clause numbers, schedule headings, and a file given twice, empty or
