@@ -35,7 +35,7 @@ None.
   its text or follows words such as "agree as follows". It doesn't if the colon is in a sub-clause's
   first paragraph, or if the earlier numbering goes on after the list.
 - For numbered lists, an article counts as a clause. Such a list may hang from an item of another,
-  and all its items may be written as `1.`.
+  and all its items may be written as `1.`. It may skip to a number that's no later clause's.
 - If Service is defined and Service Level isn't, "Service Level" is one undefined term, and no use.
   Likewise a Service Credit that's defined only in Schedule 1 is undefined elsewhere, and is never
   counted as Service.

@@ -156,3 +156,8 @@ test "the clauses after a preamble are read as they are without its colon" {
 test "a reference that's wrapped before its number starts no item" {
   expect_same_numbered("5.1 We pay:\n(a) the sum in {each("clause", "Schedule")}\n2. It is due.")
 }
+
+test "a list may skip or repeat a number that's no later clause's" {
+  list = each("(a) Rent.\n(b) Tax.\n(d) Tips.", "(a) Rent.\n(a) Tax.\n(a) Tips.")
+  expect_same_numbered("5.1 In this clause, \"Rate\" means:\n{list}\n5.2 The Rate is due.")
+}

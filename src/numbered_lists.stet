@@ -178,7 +178,17 @@ pub fn Lists.depth_of(self, tokens: [Token], found: Candidate) -> Int? {
 
   if list is some(index) { return index + 1 }
 
-  // In Markdown, every item may be written as 1.
-  is_repeated = number == 1 and found.above.label?.id == "1" and not is_heading(tokens, found)
-  if is_repeated { @counts.size } else { none }
+  // A list may skip a number, and in Markdown every item may be written as 1.
+  above = try found.above.label
+  is_out_of_turn = if number == 1 {
+    above.id == "1"
+  } else {
+    clause.first() is some(top) and number <= top
+  }
+
+  if above.unit == :item and is_out_of_turn and not is_heading(tokens, found) {
+    @counts.size
+  } else {
+    none
+  }
 }
