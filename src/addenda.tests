@@ -1,4 +1,3 @@
-import arrays
 import ./audit { Audit }
 import ./clause
 import ./drafting { Step, write }
@@ -32,7 +31,7 @@ test "a schedule keeps its definitions to itself, however it's headed" (
 ) {
   first: List<Step> = [:say([], :inline)]
   last: List<Step> = [:close_list]
-  [main, before, own, after] = arrays.map(drawn, steps => {
+  texts = drawn.map(steps => {
     // No clause is left empty, since a number that's skipped could be the earlier numbering's next.
     inside = steps
       .filter(step => step is not :next_schedule(_, _))
@@ -40,6 +39,7 @@ test "a schedule keeps its definitions to itself, however it's headed" (
     write(first + inside + last).texts().join("")
   })
 
+  (main, before, own, after) = (texts[0], texts[1], texts[2], texts[3])
   gap = if is_spaced { "\n\n" } else { "\n" }
   rest = "{gap}Exhibit Y{gap}{own}{gap}Exhibit Z{gap}{after}"
   schedule = "Schedule 1\n{before}"
