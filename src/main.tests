@@ -1969,3 +1969,122 @@ test "a schedule of definitions may have its title straight under its label" wit
     expect run_command("report a.txt") == CommandResult { stdout: expected }
   })
 }
+
+test "a key that names its formula's result makes no circle" with scenarios {
+  text = """
+    1.1 "Availability" means the percentage calculated as follows:
+
+    A = (T - D) / T x 100
+
+    where:
+    A = Availability
+    T = the minutes in the month
+    D = Downtime
+
+    1.2 "Downtime" means the minutes that are lost.
+    1.3 We keep Availability above 99%.
+
+    """
+
+  expected = """
+    2 definitions and 3 uses: 0 undefined, 0 unused, 0 circular, 0 duplicated.
+
+    """
+
+  with_files([("a.txt", text)], () => {
+    expect run_command("report a.txt") == CommandResult { stdout: expected }
+  })
+}
+
+test "a result may be a percentage, or be named in a list or in its formula's sentence"
+    with scenarios {
+  text = """
+    1.1 "Uptime" means:
+
+    Uptime (%) = 100 less the Loss Rate
+
+    1.2 "Loss Rate" means:
+
+    L = M / N
+
+    where:
+
+    (a) L is the Loss Rate for the month;
+    (b) M is the minutes that are lost; and
+    (c) N is all the minutes.
+
+    1.3 "Error Rate" means E = F / G, where E is the Error Rate, F is the failures and G is the calls.
+    1.4 We report the Uptime and the Error Rate.
+
+    """
+
+  expected = """
+    3 definitions and 6 uses: 0 undefined, 0 unused, 0 circular, 0 duplicated.
+
+    """
+
+  with_files([("a.txt", text)], () => {
+    expect run_command("report a.txt") == CommandResult { stdout: expected }
+  })
+}
+
+test "a term makes a circle elsewhere in its own key" with scenarios {
+  text = """
+    1.1 "Availability" means:
+
+    A = 100 - D
+
+    where:
+
+    A is Availability; and
+
+    D is what the Availability falls short by.
+
+    1.2 We keep Availability above 99%.
+
+    """
+
+  expected = """
+    CIRCULAR
+
+    "Availability" depends on itself
+      "Availability" relies on "Availability"
+        a.txt:9: "Availability" in: D is what the Availability falls short by.
+
+    1 definition and 3 uses: 0 undefined, 0 unused, 1 circular, 0 duplicated.
+
+    """
+
+  with_files([("a.txt", text)], () => {
+    expect run_command("report a.txt") == CommandResult { exit_code: 1, stdout: expected }
+  })
+}
+
+test "a term that heads a column of its own table makes no circle" with scenarios {
+  text = """
+    1.1 "Service Credit" means the share below:
+
+    | Uptime | Service Credit |
+    |---|---|
+    | below 99.9% | 10% |
+
+    1.2 "Exit Fee" means the sum below:
+
+    Year\tExit Fee due
+    first\t£200
+    second\t£100
+
+    1.3 "Uptime" means the time that we are up.
+    1.4 We set each Service Credit against the Exit Fee.
+
+    """
+
+  expected = """
+    3 definitions and 5 uses: 0 undefined, 0 unused, 0 circular, 0 duplicated.
+
+    """
+
+  with_files([("a.txt", text)], () => {
+    expect run_command("report a.txt") == CommandResult { stdout: expected }
+  })
+}
