@@ -13,7 +13,8 @@ None.
    not a term.
 5. A term that I use, in any of its forms, is never called unused, and one that I don't use always
    is.
-6. Every circle of definitions is reported, and nothing else is called circular.
+6. Every circle of definitions is reported, and nothing else is called circular. Naming a formula's
+   result or a table's column makes none.
 7. A clause is shown with every definition that it relies on, however indirectly.
 8. A term is never called undefined where one of its definitions applies.
 9. A glossary's entry gives the same definitions, scopes, links and findings as it would with its
@@ -73,7 +74,8 @@ None.
   sentence case is a heading only if it has text below it, ends in a number or is repeated.
 - A Markdown heading stays one though it has a price, and so does a line that ends with a page
   number after a row of dots or its only tab. A price may follow a word such as "from".
-- An undefined term doesn't go on over a tab, or from one row or equation to the next.
+- An undefined term doesn't go on over a tab, or from one row or equation to the next. A line that
+  opens as "B is" does counts as an equation there.
 - Dates, some places and currencies, companies, laws, addresses and the agreement's title aren't
   terms. Nor is the full name before a parenthesis that shortens it. Other acronyms are.
 - A glossary under a heading with no number runs to the next heading that isn't a deeper one in
@@ -111,6 +113,9 @@ None.
   next one that has "=" or opens as "B is" does. After "where:", B may be any capitalized words on
   the right of the formula. A formula on the line straight below a colon has its "where" too. A
   table's rows have bars, tabs or prices.
+- A formula's result may have "%" or "(%)" after it. If it's one letter, A and a are different.
+- A tab that only sets off a line's number or bullet makes no header of it. A rule such as `|---|`
+  is no row.
 - Below a meaning's colon, a title such as `Late Payment` is no part of the meaning if it stands
   above ordinary text or a clause such as 3 or 3.1. One that has a word such as "the" is.
 - Unless it has a clause's number or Markdown's `#`, a line is no heading if it's straight after a

@@ -170,7 +170,8 @@ fn Audit.describes(self, id: DefinitionId, use: Use) -> Bool {
   claim if result { @is_own_term(id, use) }
 
   text = @contract.tokens
-  if not descriptions.is_description(text, @contract.sentence_at(use.span.start), use.span) {
+  if not @definition(id).captions.any(caption => caption.has(use.span.start))
+      and not descriptions.is_description(text, @contract.sentence_at(use.span.start), use.span) {
     return false
   }
 

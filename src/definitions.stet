@@ -1,5 +1,6 @@
 // The contract's definitions, and the words that each one covers.
 import ./contract { Contract }
+import ./descriptions
 import ./displays
 import ./introductions { Form, Hindsight, Introduction }
 import ./limits
@@ -27,6 +28,7 @@ pub data Definition {
   passage: Span,
   asides: List<Span>,     // The parentheses before the verb that give its variants.
   points_at: List<Span>,  // The clauses or schedules that it names, if it's a pointer.
+  captions: List<Span>,   // Where its meaning only names a formula's result or a table's columns.
   variants: List<Variant> = [],
   remarks: List<Span> = [],  // All the remarks about it, whether or not they give variants.
   scope: List<Place> = [],   // Where it applies. The scopes module fills this in.
@@ -444,6 +446,7 @@ pub fn find(contract: Contract, known: Hindsight = Hindsight {}) -> List<Definit
       []
     }
 
+    captions = descriptions.captions(contract.tokens, extent.0, extent.1.end)
     for term in reverse found.introduction.terms {
       (meaning, passage) = if form.is_passing
           and summaries.sums_up(contract, found.introduction, term) {
@@ -453,7 +456,17 @@ pub fn find(contract: Contract, known: Hindsight = Hindsight {}) -> List<Definit
       }
 
       spelling = spelling_at(contract, term)
-      all.push(Definition { term, spelling, form, head, meaning, passage, asides, points_at })
+      all.push(Definition {
+        term,
+        spelling,
+        form,
+        head,
+        meaning,
+        passage,
+        asides,
+        points_at,
+        captions,
+      })
     }
   }
 

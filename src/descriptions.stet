@@ -1,6 +1,10 @@
 // Tells a use that only describes its term from one that relies on it. In the term's own meaning,
-// "this Agreement", "the Fee excludes tax" and "Fee =" are descriptions, and make no circle.
+// "this Agreement", "the Fee excludes tax" and "Fee =" are descriptions, and make no circle. Nor
+// does the name of a formula's result or a table's column.
+import unicode
 import ./english
+import ./paragraphs
+import ./rows
 import ./tokens { Span, Token, key_at }
 
 // The words that a subject may follow: conjunctions, and the ends of stock phrases such as "for the
@@ -37,6 +41,70 @@ fn is_covering_verb(sentence: [Token], start: Int) -> Bool {
   verb is "includes" | "include" | "excludes" | "exclude"
 }
 
+// Returns the word straight before `at`, apart from a percent sign.
+fn symbol_before(words: [Token], at: Int) -> read Token? {
+  symbol = try words[..at].find_last_where(word => word.key is not "(" | "%" | ")")
+  is_straight_before = rows.after_percent_sign(words, symbol + 1) == at
+  if is_straight_before and words[symbol].kind == :word { words[symbol] } else { none }
+}
+
+// Returns the positions at which a meaning's key names its result, as after "A is the".
+fn result_names(tokens: [Token], meaning: Span) -> List<Span> {
+  words = tokens[meaning.start..meaning.end]
+  formula = words.find_where(word => word.key == "=") else return []
+  outcome = symbol_before(words, formula) else return []
+  var names = List<Span>()
+  for at, verb in words {
+    if at == formula or verb.key is not "=" | "is" { continue }
+    symbol = symbol_before(words, at) else continue
+
+    // A and a are different symbols.
+    if symbol.key != outcome.key
+        or (symbol.key.char_count() == 1 and symbol.shape != outcome.shape) {
+      continue
+    }
+
+    var start = meaning.start + at + 1
+    if key_at(tokens, start) == "the" { start += 1 }
+    if tokens.get(start)?.kind == :open_quote { start += 1 }
+    names.push(Span { start, end: start + 1 })
+  }
+
+  names
+}
+
+fn may_be_header(row: [Token]) -> Bool {
+  row[0].starts_line()
+    and rows.has_cells(row)
+    and not row.any(token => token.key.chars.any(c => unicode.is_digit(c)))
+}
+
+// Returns the header of each table in these words.
+fn headers(tokens: [Token], words: Span) -> List<Span> {
+  var found = List<Span>(), table = List<Span>()
+  for line in paragraphs.lines_of(tokens[..words.end], words.start) {
+    row = tokens[line.start..line.end]
+    if paragraphs.is_rule(row) { continue }
+
+    is_apart = row[0].gap == :blank_line
+      and not row[0].starts_page
+      and (row[0].key == "|" or not rows.is_row(row))
+    if is_apart or rows.leads_into_table(row) { table.clear() }
+    if rows.leads_into_table(row) or not rows.is_row(row) { continue }
+
+    if table is [first] and may_be_header(tokens[first.start..first.end]) { found.push(first) }
+    table.push(line)
+  }
+
+  found
+}
+
+// Returns where a meaning only names its formula's result or its tables' columns. A stop in a
+// header may end the meaning, so the rows are looked for as far as `passage_end`.
+pub fn captions(tokens: [Token], meaning: Span, passage_end: Int) -> List<Span> {
+  result_names(tokens, meaning) + headers(tokens, Span { ..meaning, end: passage_end })
+}
+
 pub fn is_description(tokens: [Token], sentence: Span, use: Span) -> Bool {
   words = tokens[sentence.start..sentence.end]
   var start = use.start - sentence.start, end = use.end - sentence.start
@@ -44,6 +112,6 @@ pub fn is_description(tokens: [Token], sentence: Span, use: Span) -> Bool {
   if end < words.size and words[end].is_quotation_mark() { end += 1 }
 
   key_at(words, start - 1) is "this" | "these"
-    or key_at(words, end) == "="
+    or key_at(words, rows.after_percent_sign(words, end)) == "="
     or (is_covering_verb(words, end) and is_subject(words, start))
 }

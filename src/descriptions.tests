@@ -12,7 +12,7 @@ fn expect_circles_as_marked(marked: Str) {
         .replace("NAME", "rent")
         .replace("LOOP", "rent")
       found = Audit(contract_of([text]), "")
-      expect (text, found.mentions.uses.size, found.circles().size) == (text, 1, circles)
+      expect "{found.mentions.uses.size} {found.circles().size} {text}" == "1 {circles} {text}"
     }
   }
 }

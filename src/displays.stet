@@ -9,8 +9,6 @@ import ./sentences { Sentence }
 import ./stretches
 import ./tokens { Token, key_at }
 
-const max_symbol_bytes = 3
-
 // What's been taken in so far.
 type Display {
   above: [Token],  // The latest paragraph.
@@ -38,8 +36,13 @@ fn Display.add(edit self, words: [Token]) {
 // As in "Rate = 5%" and "B is the tax".
 fn Display.explains_symbol(self, words: [Token]) -> Bool {
   first = words[0]
-  is_short = first.key.size == 1 or (first.shape == :upper and first.key.size <= max_symbol_bytes)
-  verb = if is_short { 1 } else { words.find_where(word => not @symbols.has(word.key)) else 0 }
+  is_short = rows.is_symbol(first)
+  verb = if is_short {
+    rows.after_percent_sign(words, 1)
+  } else {
+    words.find_where(word => not @symbols.has(word.key)) else 0
+  }
+
   rows.is_equation(words)
     or ((is_short or @has_key)
       and key_at(words, verb) is "is" | "are" | "equals" | "means" | ":" | "-" | "–")
@@ -98,14 +101,19 @@ fn hangs_from(contract: Contract, opening: Paragraph, entry: Paragraph, own: [Co
   is_led_into and clause.unit() == :clause and clause.span.has(entry.start)
 }
 
-// Whether a sentence stops at a colon, or has a formula below its colon and a "where" below that.
+// Whether a sentence stops at a colon, or has only the start of a display below its colon. That's a
+// formula with a "where" next, or a table that a rule or its blank lines may have cut short.
 fn leads_into_display(text: [Token], sentence: Sentence) -> Bool {
   end = sentence.span.end
   if end < sentence.paragraph.end { return false }
-  paragraphs.follows_colon(text, end)
-    or (key_at(text, end) == "where" and any at in sentence.span.start + 1..end {
-      paragraphs.follows_colon(text, at) and text[at].starts_line()
-    })
+  if paragraphs.follows_colon(text, end) { return true }
+
+  words = text[sentence.span.start..end]
+  last = words.find_last_where(word => word.starts_line()) else return false
+  is_cut_table = rows.has_cells(words[last..])
+    and (paragraphs.follows_colon(words, last) or words[last].gap == :blank_line)
+  (is_cut_table or key_at(text, end) == "where")
+    and any at, word in words { paragraphs.follows_colon(words, at) and word.starts_line() }
 }
 
 // Returns where the display below a sentence ends. It has no paragraph whose words begin at `limit`

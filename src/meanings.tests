@@ -149,6 +149,7 @@ test "what's below a colon is never a heading, a clause, another definition or a
       "5.1 \"Fees\" means:\n(a) the IN.\n\nWhere the OUT is late.",
       "5.1 \"Fees\" means the IN.\n\nWhere the OUT is late.",
       "5.1 \"Fees\" means:\nIN + IN.\n\nWhere the IN is net.",
+      "5.1 \"Fees\" means:\nIN | IN\n---|---\nIN | IN\n\nPay the OUT.",
       "5.1 \"Fees\" means:\n\n| x | IN |\n\n| y | OUT |",
     )
   )

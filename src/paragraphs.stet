@@ -29,7 +29,7 @@ const units = english.word_set(
 pub fn lines_of(tokens: [Token], start: Int) -> List<Span> {
   var lines = List<Span>()
   for at in start..tokens.size {
-    if tokens[at].starts_line() { lines.push(Span { start: at, end: at }) }
+    if at == start or tokens[at].starts_line() { lines.push(Span { start: at, end: at }) }
     lines[lines.size - 1].end = at + 1
   }
 

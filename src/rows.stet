@@ -1,5 +1,7 @@
 // Tells the lines of price lists, tables and formulas, such as "Setup Fee: £100", from other text.
 import ./english
+import ./labels
+import ./paragraphs
 import ./tokens { Token, key_at }
 
 // ALL and TOP are left out, since they're likelier to be words.
@@ -75,7 +77,46 @@ pub fn is_row(line: [Token]) -> Bool {
   line.any(token => token.follows_tab or token.key == "|") or has_price(line)
 }
 
+// Whether a line has bars or tabs. A tab that only sets off its number or its bullet doesn't count.
+pub fn has_cells(line: [Token]) -> Bool {
+  start = if labels.read_label(line, 0) is some(label) and label.noun is none {
+    label.end
+  } else {
+    0
+  }
+
+  any at, token in line { token.key == "|" or (token.follows_tab and at > start) }
+}
+
+// Whether a line stops at a colon, and isn't itself a row with cells.
+pub fn leads_into_table(line: [Token]) -> Bool {
+  paragraphs.follows_colon(line, line.size) and not has_cells(line)
+}
+
 pub fn is_equation(line: [Token]) -> Bool { line.any(token => token.key == "=") }
+
+const max_symbol_bytes = 3
+
+// As in x, A and SC.
+pub fn is_symbol(word: Token) -> Bool {
+  word.key.size == 1 or (word.shape == :upper and word.key.size <= max_symbol_bytes)
+}
+
+// Steps over a "%" or a "(%)", which may follow a formula's symbol.
+pub fn after_percent_sign(words: [Token], at: Int) -> Int {
+  match (key_at(words, at), key_at(words, at + 1), key_at(words, at + 2)) {
+    ("%", _, _) => at + 1
+    ("(", "%", ")") => at + 3
+    else => at
+  }
+}
+
+// Whether a line is an equation, or opens as "where A is" does.
+fn is_in_formula(line: [Token]) -> Bool {
+  at = if line[0].key == "where" { 1 } else { 0 }
+  verb = after_percent_sign(line, at + 1)
+  is_equation(line) or (key_at(line, verb) == "is" and is_symbol(line[at]))
+}
 
 // Whether a token is in another cell, row or equation than the one before it.
 pub fn starts_cell(text: [Token], at: Int) -> Bool {
@@ -84,5 +125,5 @@ pub fn starts_cell(text: [Token], at: Int) -> Bool {
   size = text[at + 1..].find_where(token => token.starts_line()) else (text.size - at - 1)
   (above, line) = (text[start..at], text[at..=at + size])
   (is_row(above) and is_row(line))
-    or (is_equation(above) and (is_equation(line) or line[0].key == "where"))
+    or (is_in_formula(above) and (is_in_formula(line) or line[0].key == "where"))
 }
