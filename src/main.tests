@@ -2088,3 +2088,114 @@ test "a term that heads a column of its own table makes no circle" with scenario
     expect run_command("report a.txt") == CommandResult { stdout: expected }
   })
 }
+
+test "show follows a meaning's table in a glossary" with scenarios {
+  text = """
+    1. Definitions
+    1.1 "Response Time" means the time below:
+
+    | Priority | Time |
+    |---|---|
+    | Critical | 1 Business Hour |
+    | Minor | 2 Business Days |
+
+    1.2 "Business Hour" means a working hour.
+    1.3 "Business Day" means a weekday.
+
+    2. Support
+    2.1 We meet the Response Time.
+
+    """
+
+  expected = """
+    clause 2.1, at a.txt:13
+       13 | 2.1 We meet the Response Time.
+
+    DEFINITIONS
+
+    "Response Time", defined at a.txt:2, applies throughout
+        2 | "Response Time" means the time below:
+        3 |
+        4 | | Priority | Time |
+        5 | |---|---|
+        6 | | Critical | 1 Business Hour |
+        7 | | Minor | 2 Business Days |
+
+    "Business Hour", defined at a.txt:9, applies throughout
+        9 | "Business Hour" means a working hour.
+
+    "Business Day", defined at a.txt:10, applies throughout
+       10 | "Business Day" means a weekday.
+
+    It relies on 3 definitions.
+
+    """
+
+  with_files([("a.txt", text)], () => {
+    expect run_command("show 2.1 a.txt") == CommandResult { stdout: expected }
+  })
+}
+
+test "a circle goes through a meaning's table in a glossary" with scenarios {
+  text = """
+    1. Definitions
+
+    Charges: the Fees and costs.
+
+    "Fees" means the following:
+
+    | Site | Price |
+    |---|---|
+    | Main | 10% of the Charges |
+    | Other | £20 |
+
+    Site: a place of work.
+
+    2. Pay
+
+    2.1 Pay the Charges.
+
+    """
+
+  expected = """
+    CIRCULAR
+
+    "Charges" and "Fees" depend on each other
+      "Charges" relies on "Fees"
+        a.txt:3: "Fees" in: Charges: the Fees and costs.
+      "Fees" relies on "Charges"
+        a.txt:9: "Charges" in: | Main | 10% of the Charges |
+
+    3 definitions and 4 uses: 0 undefined, 0 unused, 1 circular, 0 duplicated.
+
+    """
+
+  with_files([("a.txt", text)], () => {
+    expect run_command("report a.txt") == CommandResult { exit_code: 1, stdout: expected }
+  })
+}
+
+test "rows below a lead-in are still entries" with scenarios {
+  text = """
+    1. Definitions
+
+    In this agreement:
+
+    | Fee | the price and the Levy |
+    | Levy | a tax |
+
+    2. Pay
+
+    2.1 Pay the Fee.
+
+    """
+
+  expected = """
+    2 definitions and 2 uses: 0 undefined, 0 unused, 0 circular, 0 duplicated.
+
+    """
+
+  with_files([("a.txt", text)], () => {
+    expect run_command("report a.txt") == CommandResult { stdout: expected }
+  })
+}
