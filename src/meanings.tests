@@ -88,6 +88,9 @@ const displays: List<Text> = [
   "Fees = IN × IN",
   "The sum of:\n(i) the IN; and\n(ii) the IN,\n\nless the IN.",
   "The result of:\n\nIN + IN",
+]
+
+const tables: List<Text> = [
   "| band | rate |\n|---|---|\n| IN | IN |\n| low | IN |",
   "band | rate\n---|---\nIN | IN\n\n3\n\u{c}IN | IN",
   "IN\tIN\nIN\tIN",
@@ -118,10 +121,28 @@ test "a meaning that stops at a colon takes in what's set out below it, and no m
     "## Tax\n\nWhere the OUT is late.",
     "\"Levy\" means the OUT.\n\nWhere the OUT is late.",
   )
-  for display in displays {
+  for display in displays + tables {
     for key in keys {
       expect_meaning_as_marked("{opening}\n\n{display}{key}\n\n{after}")
     }
+  }
+}
+
+test "a meaning takes in the table below its colon in a glossary too" {
+  opening = each(
+    `5.1 "Fees" means:`,
+    "5.1\t\"Fees\" means the IN\nbelow:-",
+    `5.1 You pay this sum (the "Fees"):`,
+    "Fees: the IN below:",
+    "Fees\n\nthe IN below:",
+    "Fees means the IN. It is as follows:",
+    "\"Fees\" means:\n(a) the IN; and\n(b) the IN below:",
+    "\"Fees\" means:\n\nA = IN\n\nWhere:",
+    "\"Fees\" means:\n\n| IN | IN |\n\nwhere the IN is as follows:",
+  )
+  after = each("Levy: the OUT.", `"Levy" means the OUT.`, "5.2 Pay the OUT.")
+  for display in tables {
+    expect_meaning_as_marked("5. Definitions\n\n{opening}\n\n{display}\n\n{after}")
   }
 }
 
