@@ -15,7 +15,8 @@ None.
    is.
 6. Every circle of definitions is reported, and nothing else is called circular. Naming a formula's
    result or a table's column makes none.
-7. A clause is shown with every definition that it relies on, however indirectly.
+7. A clause is shown with every definition that it relies on, however indirectly, even through a
+   table in a glossary.
 8. A term is never called undefined where one of its definitions applies.
 9. A glossary's entry gives the same definitions, scopes, links and findings as it would with its
    term in quotation marks.
@@ -94,6 +95,13 @@ None.
   word such as "Where". A term doesn't end with a link, and a hyphenated word counts as one.
 - A bulleted term that's alone on its line is no entry straight below a bullet that's none. Nor is
   it at the foot of a page, straight below a line that's in no bullet.
+- In a glossary, a meaning's table may be below any colon in it, such as an item's or that of
+  "where:". A tab after the clause's number or a bullet doesn't put the meaning in a row. An entry
+  ends the table if it's bulleted, if it lacks the table's bars, or if it follows a blank line and
+  isn't set out as the rows are. No finding says that such a table's row would define a term.
+- Words that end in a limit such as "in this clause:" lead into entries even inside a meaning, if
+  the limit opens its sentence or follows "and" or a semicolon. So does a sentence with "following
+  definitions" or "following meanings", unless it has the term and its verb.
 - A row needs no bars at its ends if its table has a rule such as `---|---`.
 - The "and" that parts an entry's terms comes after the last comma. Nothing parts a quoted term.
 - An entry doesn't start at the top of a page if its term is the rest of a defined phrase, unless

@@ -17,6 +17,7 @@ import ./slips { Slip }
 import ./tokens { Span }
 import ./unstopped
 import ./walks
+import ./entry_tables
 
 pub type Audit {
   pub readonly contract: Contract,
@@ -121,9 +122,22 @@ fn linked(
 // draft that count as glossaries, whatever its words say.
 pub fn Audit.new(take draft: Contract, listed_names: Str, glossaries: [Span] = []) -> Audit {
   lines = entry_lines.find(draft)
-  entries = entry_places.within(entry_places.find(draft, lines) + glossaries, lines)
-  hints = Hints(draft, lines, entries)
-  (contract, terms) = with_whole_phrases(with_entries(draft, entries))
+  places = entry_places.find(draft, lines) + glossaries
+  tables = entry_tables.find(draft, lines)
+  sure_entries = entry_places.within(places, entry_tables.outside(tables, lines))
+  trial = with_whole_phrases(with_entries(draft, sure_entries))
+
+  // If some tables turn out to be in no meaning, this reads the contract again with their entries.
+  free_lines =
+    entry_tables.outside(entry_tables.in_meanings(tables, trial.0, trial.1.definitions), lines)
+  entries = entry_places.within(places, free_lines)
+  hints = Hints(draft, free_lines, entries)
+  (contract, terms) = if entries == sure_entries {
+    trial
+  } else {
+    with_whole_phrases(with_entries(draft, entries))
+  }
+
   known = Names(contract, listed_names)
   linked(contract, terms, known, hints)
 }

@@ -110,7 +110,9 @@ fn leads_into_display(text: [Token], sentence: Sentence) -> Bool {
 
   words = text[sentence.span.start..end]
   last = words.find_last_where(word => word.starts_line()) else return false
-  is_cut_table = rows.has_cells(words[last..])
+  is_cut_table = rows.is_row(words[last..])
+    and end < text.size
+    and rows.is_row(rows.line_at(text, end))
     and (paragraphs.follows_colon(words, last) or words[last].gap == :blank_line)
   (is_cut_table or key_at(text, end) == "where")
     and any at, word in words { paragraphs.follows_colon(words, at) and word.starts_line() }

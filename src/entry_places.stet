@@ -70,6 +70,10 @@ fn heads_glossary(contract: Contract, paragraph: Paragraph) -> Bool {
   not is_listed and speaks_of_glossary(contract.tokens[heading.start..heading.end])
 }
 
+pub fn is_announced_at(contract: Contract, at: Int) -> Bool {
+  contract.key(at) == "following" and contract.key(at + 1) is "definitions" | "meanings"
+}
+
 // The paragraphs of one file.
 type Finder { contract: read Contract, all: [Paragraph], entry_starts: read Set<Int> }
 
@@ -157,9 +161,7 @@ fn Finder.under_heading(self, index: Int) -> List<Span> {
 fn Finder.announced_by(self, index: Int, latest: Span?) -> List<Span> {
   paragraph = @all[index]
   for at in paragraph.heading.start..paragraph.body.end {
-    if @contract.key(at) != "following" or @contract.key(at + 1) is not "definitions" | "meanings" {
-      continue
-    }
+    if not is_announced_at(@contract, at) { continue }
 
     outline = @contract.outline
     part = outline.enclosing(@contract.part_at(at))

@@ -136,7 +136,7 @@ test "a meaning takes in the table below its colon in a glossary too" {
     "Fees: the IN below:",
     "Fees\n\nthe IN below:",
     "Fees means the IN. It is as follows:",
-    "\"Fees\" means:\n(a) the IN; and\n(b) the IN below:",
+    "5.1 \"Fees\" means:\n(a) the IN; and\n(b) the IN below:",
     "\"Fees\" means:\n\nA = IN\n\nWhere:",
     "\"Fees\" means:\n\n| IN | IN |\n\nwhere the IN is as follows:",
   )

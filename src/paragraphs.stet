@@ -478,6 +478,7 @@ fn Reader.add_line(edit self, line: Span) {
   if label is none and not @begins_paragraph(line) {
     @paragraphs[@paragraphs.size - 1].body.end = line.end
     @follows_price = @follows_price and is_whole_price(@tokens, line)
+    if follows_colon(@tokens, line.start) and rows.is_row(words) { @is_in_table = true }
     return
   }
 

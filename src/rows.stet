@@ -79,7 +79,7 @@ pub fn is_row(line: [Token]) -> Bool {
 
 // Whether a line has bars or tabs. A tab that only sets off its number or its bullet doesn't count.
 pub fn has_cells(line: [Token]) -> Bool {
-  start = if labels.read_label(line, 0) is some(label) and label.noun is none {
+  start = if labels.read_label(line, 0) is some(label) and label.unit is :clause | :item {
     label.end
   } else {
     0
@@ -118,12 +118,18 @@ fn is_in_formula(line: [Token]) -> Bool {
   is_equation(line) or (key_at(line, verb) == "is" and is_symbol(line[at]))
 }
 
+// Returns the line that a token is on.
+pub fn line_at(text: [Token], at: Int) -> [Token] {
+  var start = at, end = at + 1
+  while start > 0 and not text[start].starts_line() { start -= 1 }
+  while end < text.size and not text[end].starts_line() { end += 1 }
+  text[start..end]
+}
+
 // Whether a token is in another cell, row or equation than the one before it.
 pub fn starts_cell(text: [Token], at: Int) -> Bool {
   if not text[at].starts_line() { return text[at].follows_tab }
-  start = text[..at].find_last_where(token => token.starts_line()) else return false
-  size = text[at + 1..].find_where(token => token.starts_line()) else (text.size - at - 1)
-  (above, line) = (text[start..at], text[at..=at + size])
+  (above, line) = (line_at(text, at - 1), line_at(text, at))
   (is_row(above) and is_row(line))
     or (is_in_formula(above) and (is_in_formula(line) or line[0].key == "where"))
 }
