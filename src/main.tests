@@ -2199,3 +2199,31 @@ test "rows below a lead-in are still entries" with scenarios {
     expect run_command("report a.txt") == CommandResult { stdout: expected }
   })
 }
+
+test "a capital that merely starts a row or a cell is no term" with scenarios {
+  text = """
+    1.1 "User" means a person.
+    1.2 "Site" means a place.
+    1.3 You pay these prices.
+
+    Each User: £10
+    Each Site: £100
+
+    1.4 These limits apply.
+
+    Item\tLimit
+    Each User\tOne login
+    Each Site\tTwo visits
+    Training\tNone
+
+    """
+
+  expected = """
+    2 definitions and 4 uses: 0 undefined, 0 unused, 0 circular, 0 duplicated.
+
+    """
+
+  with_files([("a.txt", text)], () => {
+    expect run_command("report a.txt") == CommandResult { stdout: expected }
+  })
+}
