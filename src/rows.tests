@@ -58,3 +58,43 @@ test "headings and tables of contents still hold no uses" {
   )
   expect mentions_in("{line}\n\nWe pay.") == " / "
 }
+
+test "each row and each cell begins as a sentence does" {
+  opening = each("We charge:\n", "We charge these\n", "We charge.\n\n", "1.1\tWe charge:\n\n")
+  table = each(
+    "_: £5 each\n_: £6 each\n_: £7 each",
+    "_ - 5% a day,\n_ - 6% a day; and\n_ - 7% a day.",
+    "_: £5 for each\nmonth\n_: £6 a day\n_: free",
+    "_: £5 a day\n\n3\n\u{c}_: £6 a day",
+    "_\t_\tdue\n_\tn/a\n_\tdue\t_\n_\tdue",
+    "_\tnumber of\t_\n1\tdue\n_\t(_)\tdue",
+    "_\tdue\n\t_ due\n_ due\t\n_ due. So\tdue",
+    "_ | _ | due\n_ | due | _\n_ | due",
+  )
+  for words in ["Each Setup Fee", "Late Setup Fees", "Training", "Two visits", "Exit Fee", "VAT"] {
+    text = opening + table.replace("_", words)
+    sentences = "{words} is due. ".repeat(table.count("_"))
+    expect "{mentions_in(text)}: {text}" == "{mentions_in(sentences)}: {text}"
+  }
+}
+
+test "an undefined term doesn't go on into the next cell or row by an of" {
+  expect mentions_in("We charge:\nitem\tCost of{each("\t", "\n")}Setup Fee\tdue") == "Setup Fee / "
+}
+
+test "a defined phrase is one use though it's wrapped between two rows" {
+  text = each("rent: 5% of one Setup\nFee - 10% at most", "rent\tone Setup\nFee\tat most")
+  expect mentions_in(text) == "Setup Fee / "
+}
+
+test "a wrapped line of prose starts no row, and nor does an indent" {
+  text = each(
+    "We charge a monthly\nLevy: £10 in all.",
+    "1.1\tWe charge a monthly\nLevy: £10 in all.\n1.2\tWe pay.",
+    "1.1\tWe charge a monthly\n\tLevy in May.",
+    "1.1 We add tax: 5%.\n1.2 We charge a monthly\nLevy: £10 in all.",
+    "We split it: 10% for the\nLevy - 90% for us.",
+    "We charge the\tLevy in May.",
+  )
+  expect "{mentions_in(text)}: {text}" == " / Levy: {text}"
+}
