@@ -9,8 +9,8 @@ None.
 2. A local definition and its forms apply only within their own schedule or clause, and there they
    beat a wider one. A schedule takes in its annexes, wherever they're placed.
 3. Every finding quotes the exact words and gives their line.
-4. A plural or a possessive is a use of its term, and a capital that merely starts a sentence is
-   not a term.
+4. A plural or a possessive is a use of its term, and a capital that merely starts a sentence, a row
+   or a cell is not a term.
 5. A term that I use, in any of its forms, is never called unused, and one that I don't use always
    is.
 6. Every circle of definitions is reported, and nothing else is called circular. Naming a formula's
@@ -61,7 +61,7 @@ None.
 - An article inside the quotation marks is no part of the term: ("the Buyer") defines Buyer. The
   capital A of "A Shares" is.
 - "Unpaid Fees grow" uses Fees, unless Unpaid Fees also appears in the middle of a sentence. So an
-  undefined word that only ever starts sentences is missed.
+  undefined word that only ever starts sentences, rows or cells is missed.
 - Of two defined phrases that overlap, the one that starts first wins.
 - Where a defined term has a whole number anywhere after its first word, as Severity Level 1 does,
   the same words with another whole number are one phrase, and a different term. A reference such as
@@ -77,6 +77,9 @@ None.
   number after a row of dots or its only tab. A price may follow a word such as "from".
 - An undefined term doesn't go on over a tab, or from one row or equation to the next. A line that
   opens as "B is" does counts as an equation there.
+- No row or cell begins after "the", and no table after a word such as "of". A wrapped
+  line of prose that has a price is no row. Straight below a row, a line is one too if it
+  only has an empty cell beside a tab, or a price such as "free" after a colon.
 - Dates, some places and currencies, companies, laws, addresses and the agreement's title aren't
   terms. Nor is the full name before a parenthesis that shortens it. Other acronyms are.
 - A glossary under a heading with no number runs to the next heading that isn't a deeper one in

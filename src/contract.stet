@@ -11,6 +11,7 @@ import ./sentences { Sentence }
 import ./sole_schedule
 import ./source { Quote, Source }
 import ./tokens { Span, Token }
+import ./rows
 
 pub data File {
   source: Source,
@@ -117,6 +118,10 @@ pub fn Contract.new(take sources: List<Source>) -> Contract {
   for text in take sources {
     start = all_tokens.size
     all_tokens.append(tokens.scan(text.text))
+    for at in rows.starts_in(text.text, all_tokens[start..]) {
+      all_tokens[start + at].starts_row = true
+    }
+
     page_breaks = pages.breaks_in(tokens.with_plain_spaces(text.text))
     files.push(File { source: text, page_breaks, span: Span { start, end: all_tokens.size } })
   }

@@ -1,8 +1,9 @@
 // Tells the lines of price lists, tables and formulas, such as "Setup Fee: £100", from other text.
 import ./english
 import ./labels
+import ./page_tops
 import ./paragraphs
-import ./tokens { Token, key_at }
+import ./tokens { Span, Token, key_at }
 
 // ALL and TOP are left out, since they're likelier to be words.
 const currency_codes = english.word_set("""
@@ -126,10 +127,75 @@ pub fn line_at(text: [Token], at: Int) -> [Token] {
   text[start..end]
 }
 
-// Whether a token is in another cell, row or equation than the one before it.
+// Whether there's a tab before a line's first word or after its last, as beside an empty cell.
+fn has_outer_tab(source: Str, line: [Token]) -> Bool {
+  indent = source[..line[0].start].cut_last('\n').1 else ""
+  (rest, _) = source[line[line.size - 1].end..].cut('\n')
+  indent.has('\t') or rest.has('\t')
+}
+
+// Whether a line is a row like one above it, but for an empty cell or a price such as "free".
+fn is_partial_row(source: Str, above: [Token], line: [Token]) -> Bool {
+  if has_cells(above) { return has_outer_tab(source, line) }
+  line[..line.size - 1].any(token => token.key == ":") and has_price(above)
+}
+
+fn is_full_row(line: [Token]) -> Bool { has_cells(line) or has_price(line) }
+
+// Whether the line that starts here could be the rest of the one above.
+fn is_wrapped(text: [Token], start: Int) -> Bool {
+  text[start].gap == :line and not paragraphs.is_finished(text, start)
+}
+
+// Whether these lines come to a row after nothing but wrapped ones.
+fn leads_to_row(text: [Token], lines: [Span]) -> Bool {
+  for line in lines {
+    if is_full_row(text[line.start..line.end]) {
+      return not page_tops.follows_blank_line(text, line.start)
+    }
+
+    if not is_wrapped(text, line.start) { break }
+  }
+
+  false
+}
+
+// Returns where the rows of a file's tables and price lists start. A line that has a price and no
+// other row near it is wrapped prose.
+pub fn starts_in(source: Str, text: [Token]) -> List<Int> {
+  lines = paragraphs.lines_of(text, 0)
+  var starts = List<Int>()
+  var latest: [Token] = []  // The latest full row, if only partial ones have come since.
+  var is_in_table = false   // Whether only wrapped lines have come since a full row.
+  for at, line in lines {
+    words = text[line.start..line.end]
+    is_full = is_full_row(words)
+    follows_link = text.get(line.start - 1) is some(last)
+      and last.is_lower_word()
+      and english.minor_words.has(last.key)
+    is_new_row = if is_full {
+      is_in_table
+        or (not follows_link and (has_cells(words) or leads_to_row(text, lines[at + 1..])))
+    } else {
+      not follows_link and is_partial_row(source, latest, words)
+    }
+
+    if is_new_row { starts.push(line.start) }
+    if is_full { latest = words } else if not is_new_row { latest = [] }
+    is_in_table = is_full or (is_in_table and is_wrapped(text, line.start))
+  }
+
+  starts
+}
+
+// Whether a token begins a row, or a cell after a tab. Neither ever ends with "the".
 pub fn starts_cell(text: [Token], at: Int) -> Bool {
-  if not text[at].starts_line() { return text[at].follows_tab }
-  (above, line) = (line_at(text, at - 1), line_at(text, at))
-  (is_row(above) and is_row(line))
-    or (is_in_formula(above) and (is_in_formula(line) or line[0].key == "where"))
+  (text[at].starts_row or text[at].follows_tab) and key_at(text, at - 1) != "the"
+}
+
+// Whether a token begins the next line of a formula or its key.
+pub fn starts_equation(text: [Token], at: Int) -> Bool {
+  text[at].starts_line()
+    and is_in_formula(line_at(text, at - 1))
+    and (text[at].key == "where" or is_in_formula(line_at(text, at)))
 }

@@ -67,7 +67,7 @@ test "each row and each cell begins as a sentence does" {
     "_: £5 for each\nmonth\n_: £6 a day\n_: free",
     "_: £5 a day\n\n3\n\u{c}_: £6 a day",
     "_\t_\tdue\n_\tn/a\n_\tdue\t_\n_\tdue",
-    "_\tnumber of\t_\n1\tdue\n_\t(_)\tdue",
+    "_\tnumber of\t_\n1\tdue\n_\t(_ too)\tdue",
     "_\tdue\n\t_ due\n_ due\t\n_ due. So\tdue",
     "_ | _ | due\n_ | due | _\n_ | due",
   )

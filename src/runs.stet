@@ -71,12 +71,16 @@ pub fn shouted(text: [Token], start: Int) -> Set<Int> {
   found
 }
 
-// Whether a word begins a sentence, a quotation or a table's cell, or follows a colon.
+// Whether a word begins a sentence, a quotation, a row or a cell, or follows a colon.
 fn is_initial(text: [Token], start: Int, word: Int) -> Bool {
   var at = word
   if at - 3 >= start and labels.read_item(text, at - 3)?.end == at { at -= 3 }
   while at > start and text[at - 1].key is "(" | "[" { at -= 1 }
-  at == start or text[at - 1].key is ":" | "|" | "." | "?" | "!" or text[at - 1].kind == :open_quote
+  at == start
+    or rows.starts_cell(text, at)
+    or rows.starts_cell(text, word)
+    or text[at - 1].key is ":" | "|" | "." | "?" | "!"
+    or text[at - 1].kind == :open_quote
 }
 
 fn has_capital(text: [Token], span: Span) -> Bool {
@@ -149,7 +153,11 @@ fn are_joined(text: [Token], left: Piece, right: Piece) -> Bool {
     return false
   }
 
-  if right.span.start == left.span.end { return not rows.starts_cell(text, right.span.start) }
+  if rows.starts_cell(text, left.span.end) or rows.starts_cell(text, right.span.start) {
+    return false
+  }
+
+  if right.span.start == left.span.end { return not rows.starts_equation(text, right.span.start) }
   right.span.start == left.span.end + 1
     and text[left.span.end].key == "of"
     and left.reading is :unknown

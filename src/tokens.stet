@@ -23,6 +23,7 @@ pub data Token {
   // If so, the gap is a page break, and counts as a line or a blank one.
   starts_page: Bool = false,
   follows_tab: Bool = false,        // One that only indents its line doesn't count.
+  starts_row: Bool = false,         // That's in a table or a price list.
   starts_definition: Bool = false,  // This is set only where no stop shows it.
   entry_edge: EntryEdge = :neither,
   start: Size,  // These two count bytes in the token's file.
