@@ -102,3 +102,14 @@ test "rows are entries unless they're straight below the colon of a meaning that
     for gap in ["\n", "\n\n"] { expect terms_in("{above}{gap}{below}") == "Fees/Gold/Tin" }
   }
 }
+
+test "a definition straight below a meaning's table leaves all the rows to that meaning" {
+  own = each(Setting.all).text([(:undefined, :lower), (:defined, :number)])
+  heading = each("Definitions", "Words")
+  for next in [`"Levy" means`, "Levy means", `The "Levy" shall mean`] {
+    for gap in ["\n", "\n\n"] {
+      found = audit_under(heading, "\"Fees\" means the sums below:{gap}{own}\n{next} the Fees.")
+      expect found.terms.definitions.size == 2 and found.circles().map(links => links.size) == [2]
+    }
+  }
+}
