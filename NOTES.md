@@ -123,7 +123,7 @@ None.
 - What hangs from "where" is its list, the paragraph after its colon or after a semicolon, and each
   next one that has "=" or opens as "B is" does. After "where:", B may be any capitalized words on
   the right of the formula. A formula on the line straight below a colon has its "where" too. A
-  table's rows have bars, tabs or prices.
+  table's rows have bars, tabs or prices, and its last needs no stop before the next definition.
 - A formula's result may have "%" or "(%)" after it. If it's one letter, A and a are different.
 - A tab that only sets off a line's number or bullet makes no header of it. A rule such as `|---|`
   is no row.

@@ -435,6 +435,13 @@ fn Reader.looks_new(self, line: Span) -> Bool {
     return true
   }
 
+  // A table's last row needs no stop before a definition.
+  if @is_in_table
+      and not page_tops.leads_on(@tokens[line.start - 1])
+      and page_tops.has_statement_at(@tokens[..line.end], line.start) {
+    return true
+  }
+
   // Each field of a form, such as "Name: Jo Bloggs", is on a line of its own.
   follows_field = key_at(@tokens, @paragraphs[@paragraphs.size - 1].start + 1) == ":"
   if key_at(@tokens, line.start + 1) == ":"
