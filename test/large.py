@@ -218,3 +218,31 @@ assert code == 0 and listing.count("\n  ") == uses
 
 code, shown = run("show", "2")
 assert code == 0 and shown.endswith(f"It relies on {TERMS:,} definitions.\n"), shown[-200:]
+
+# In a glossary, each meaning names its own term in a header or a key, and they close into a circle.
+# A table of entries comes first, and the last meaning's table has 20,000 rows.
+shapes = [
+    '"{0}" means:\n\n| Band | {0} |\n|---|---|\n| Low | one {1} |',
+    "{0}: the sum below:\n\nBand\t{0}\nLow\tOne {1}",
+    '"{0}" means:\n\nA = 2 × B\n\nwhere:\nA is the {0}\nB is the {1}',
+]
+lines = ["1. Definitions", "We use these:", "| Fee | the Price |"]
+lines += [shapes[n % 3].format(term(n), term(n + 1)) for n in range(TERMS)]
+lines += ['"Price" means:', "\n".join(f"Each {term(n)}\tTwo visits" for n in range(CLAUSES))]
+lines += ["2. Payment", "2.1 Pay the Fee."]
+
+files = ["tables.txt"]
+with open(files[0], "w", encoding="utf-8") as text:
+    text.write("\n\n".join(lines))
+
+definitions, uses = TERMS + 2, 2 * TERMS + CLAUSES + 2
+code, report = run("report")
+assert code == 1 and report.endswith(
+    f"{definitions:,} definitions and {uses:,} uses: 0 undefined, 0 unused, 1 circular, 0 duplicated.\n"
+), report[-200:]
+
+code, listing = run("list")
+assert code == 0 and listing.count("\n  ") == uses
+
+code, shown = run("show", "2.1")
+assert code == 0 and shown.endswith(f"It relies on {definitions:,} definitions.\n"), shown[-200:]
