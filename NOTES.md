@@ -103,8 +103,8 @@ None.
   ends the table if it's bulleted, if it lacks the table's bars, or if it follows a blank line and
   isn't set out as the rows are. No finding says that such a table's row would define a term.
 - Words that end in a limit such as "in this clause:" lead into entries even inside a meaning, if
-  the limit opens its sentence or follows "and" or a semicolon. So does a sentence with "following
-  definitions" or "following meanings", unless it has the term and its verb.
+  the limit opens its sentence or follows "and" or a semicolon. So does a later sentence with
+  "definitions" or "meanings", and one such as `Note: the following definitions apply:`.
 - A row needs no bars at its ends if its table has a rule such as `---|---`.
 - The "and" that parts an entry's terms comes after the last comma. Nothing parts a quoted term.
 - An entry doesn't start at the top of a page if its term is the rest of a defined phrase, unless

@@ -79,12 +79,13 @@ fn is_lead_in(contract: Contract, definition: Definition, table: Int) -> Bool {
   sentence = contract.sentence_at(table - 1)
   head = definition.head
   end = if definition.form.is_passing { head.start } else { table }
-  has_defining_verb = not definition.form.is_passing
-    and sentence.has(head.start)
-    and contract.key(head.end - 1) != ":"
-  limits.at_end_of(contract.tokens, Span { ..sentence, end }) is not none
-    or (not has_defining_verb
-      and any at in sentence.start..table { entry_places.is_announced_at(contract, at) })
+  if limits.at_end_of(contract.tokens, Span { ..sentence, end }) is not none { return true }
+  if not sentence.has(head.start) {
+    return any at in sentence.start..table { contract.key(at) is "definitions" | "meanings" }
+  }
+
+  has_verb = not definition.form.is_passing and contract.key(head.end - 1) != ":"
+  not has_verb and any at in sentence.start..table { entry_places.is_announced_at(contract, at) }
 }
 
 // Whether a definition takes in the table that starts here, and isn't itself in a row. In
@@ -92,6 +93,7 @@ fn is_lead_in(contract: Contract, definition: Definition, table: Int) -> Bool {
 fn owns(contract: Contract, definition: Definition, table: Int) -> Bool {
   definition.meaning.has(table - 1)
     and definition.meaning.has(table)
+    and definition.head.end < table
     and not rows.has_cells(rows.line_at(contract.tokens, definition.head.start))
     and not is_lead_in(contract, definition, table)
 }

@@ -85,6 +85,7 @@ test "rows are entries unless they're straight below the colon of a meaning that
     "Fees: money\nIn this Agreement:",
     "Fees: money; and in this clause:",
     "Fees: money. These words have the following meanings:",
+    "Fees: money.\nThese definitions also apply:",
     "Fees: the following definitions apply:",
     `In this agreement (the "Fees"):`,
     "Fees: money.\n\nWe also use these:",
@@ -101,6 +102,10 @@ test "rows are entries unless they're straight below the colon of a meaning that
   for below in ["| Gold | 5% |\n| Tin | 2% |", "Gold\t5%\nTin\t2%"] {
     for gap in ["\n", "\n\n"] { expect terms_in("{above}{gap}{below}") == "Fees/Gold/Tin" }
   }
+}
+
+test "a parenthesis in a row doesn't make a meaning of the lead-in" {
+  expect terms_in("We use these:\nFees: £5 (the \"Price\").") == "Fees/Price"
 }
 
 test "a definition straight below a meaning's table leaves all the rows to that meaning" {
