@@ -118,26 +118,42 @@ fn linked(
   Audit { contract, terms, mentions: found, referrals: leads, hints, known, companions }
 }
 
-// `listed_names` has phrases that aren't terms, one on each line. `glossaries` are places in the
-// draft that count as glossaries, whatever its words say.
-pub fn Audit.new(take draft: Contract, listed_names: Str, glossaries: [Span] = []) -> Audit {
+// Reads the contract with the entries of its glossaries. Only a first reading can say which tables
+// are in a meaning. If any others have entries, this reads it again.
+fn with_glossaries(take draft: Contract, glossaries: [Span]) -> (Contract, Glossary, Hints) {
+  claim result.1.text == result.0.tokens
+
   lines = entry_lines.find(draft)
   places = entry_places.find(draft, lines) + glossaries
   tables = entry_tables.find(draft, lines)
-  sure_entries = entry_places.within(places, entry_tables.outside(tables, lines))
-  trial = with_whole_phrases(with_entries(draft, sure_entries))
+  sure_lines = entry_tables.outside(tables, lines)
+  sure_entries = entry_places.within(places, sure_lines)
 
-  // If some tables turn out to be in no meaning, this reads the contract again with their entries.
-  free_lines =
-    entry_tables.outside(entry_tables.in_meanings(tables, trial.0, trial.1.definitions), lines)
-  entries = entry_places.within(places, free_lines)
-  hints = Hints(draft, free_lines, entries)
+  // With no row in doubt, there's no need to keep a copy of the draft.
+  if sure_lines.size == lines.size {
+    hints = Hints(draft, lines, sure_entries)
+    (contract, terms) = with_whole_phrases(with_entries(draft, sure_entries))
+    return (contract, terms, hints)
+  }
+
+  trial = with_whole_phrases(with_entries(draft, sure_entries))
+  own_tables = entry_tables.in_meanings(tables, trial.0, trial.1.definitions)
+  other_lines = entry_tables.outside(own_tables, lines)
+  entries = entry_places.within(places, other_lines)
+  hints = Hints(draft, other_lines, entries)
   (contract, terms) = if entries == sure_entries {
     trial
   } else {
     with_whole_phrases(with_entries(draft, entries))
   }
 
+  (contract, terms, hints)
+}
+
+// `listed_names` has phrases that aren't terms, one on each line. `glossaries` are places in the
+// draft that count as glossaries, whatever its words say.
+pub fn Audit.new(take draft: Contract, listed_names: Str, glossaries: [Span] = []) -> Audit {
+  (contract, terms, hints) = with_glossaries(draft, glossaries)
   known = Names(contract, listed_names)
   linked(contract, terms, known, hints)
 }
