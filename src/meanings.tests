@@ -146,6 +146,15 @@ test "a meaning takes in the table below its colon in a glossary too" {
   }
 }
 
+test "a stop in a meaning's table doesn't end the meaning" {
+  row = each("IN\tthe IN.", "Ref.\tIN. Add the IN", "IN: 5% of the IN.", "IN | the IN.")
+  heading = each("Definitions", "Words")
+  gap = each("\n", "\n\n")
+  expect_meaning_as_marked(
+    "5. {heading}\n5.1 \"Fees\" means:{gap}{row}\n{row}\n{row}\n\nPay the OUT."
+  )
+}
+
 test "what's below a colon is never a heading, a clause, another definition or another item" {
   expect_meaning_as_marked(
     each(
