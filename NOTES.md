@@ -77,9 +77,9 @@ None.
   number after a row of dots or its only tab. A price may follow a word such as "from".
 - An undefined term doesn't go on over a tab, or from one row or equation to the next. A line that
   opens as "B is" does counts as an equation there.
-- No row or cell begins after "the", and no table after a word such as "of". A wrapped
-  line of prose that has a price is no row. Straight below a row, a line is one too if it
-  only has an empty cell beside a tab, or a price such as "free" after a colon.
+- No row or cell begins after "the", and no table after a word such as "of". A wrapped line of
+  prose that has a price is no row. Straight below a row, a line is one too if it only has an empty
+  cell beside a tab, or a price such as "free" after a colon.
 - Dates, some places and currencies, companies, laws, addresses and the agreement's title aren't
   terms. Nor is the full name before a parenthesis that shortens it. Other acronyms are.
 - A glossary under a heading with no number runs to the next heading that isn't a deeper one in

@@ -11,6 +11,7 @@ import ./sentences { Sentence }
 import ./summaries
 import ./tokens { Span, Token }
 import ./english
+import ./paragraphs
 
 pub data SpelledWord { key: Text, is_capitalized: Bool }
 
@@ -282,12 +283,22 @@ fn statement_end(contract: Contract, first: Int, limit: Int, goes_on: fn(Sentenc
   min(contract.sentences[last].span.end, limit)
 }
 
+// Whether a sentence is more of a table that's below the colon after a definition's head.
+fn is_in_table_below(text: [Token], head: Span, next: Sentence) -> Bool {
+  start = next.span.start
+  (any at in head.end..start { text[at].starts_row and paragraphs.follows_colon(text, at) })
+    and [start - 1, start].all(
+      at => text[head.end..=at].last_where(token => token.starts_line())?.starts_row == true
+    )
+}
+
 fn meaning_end(contract: Contract, found: Found, limit: Int) -> Int {
   statement_end(
     contract,
     found.sentence,
     limit,
-    next => sentences.refers_back(contract.tokens, next.span.start),
+    next => sentences.refers_back(contract.tokens, next.span.start)
+      or is_in_table_below(contract.tokens, found.introduction.head, next),
   )
 }
 
@@ -374,7 +385,15 @@ fn passing_extent(contract: Contract, found: Found, opening: Span, later: [Found
   }
 
   limit = statement_limit(contract, found, later)
-  end = max(head.end, statement_end(contract, found.sentence, limit, _ => false))
+  end = max(
+    head.end,
+    statement_end(
+      contract,
+      found.sentence,
+      limit,
+      next => is_in_table_below(contract.tokens, head, next),
+    ),
+  )
   (Span { start, end }, Span { ..opening, end })
 }
 
@@ -446,7 +465,7 @@ pub fn find(contract: Contract, known: Hindsight = Hindsight {}) -> List<Definit
       []
     }
 
-    captions = descriptions.captions(contract.tokens, extent.0, extent.1.end)
+    captions = descriptions.captions(contract.tokens, extent.0)
     for term in reverse found.introduction.terms {
       (meaning, passage) = if form.is_passing
           and summaries.sums_up(contract, found.introduction, term) {

@@ -99,10 +99,9 @@ fn headers(tokens: [Token], words: Span) -> List<Span> {
   found
 }
 
-// Returns where a meaning only names its formula's result or its tables' columns. A stop in a
-// header may end the meaning, so the rows are looked for as far as `passage_end`.
-pub fn captions(tokens: [Token], meaning: Span, passage_end: Int) -> List<Span> {
-  result_names(tokens, meaning) + headers(tokens, Span { ..meaning, end: passage_end })
+// Returns where a meaning only names its formula's result or its tables' columns.
+pub fn captions(tokens: [Token], meaning: Span) -> List<Span> {
+  result_names(tokens, meaning) + headers(tokens, meaning)
 }
 
 pub fn is_description(tokens: [Token], sentence: Span, use: Span) -> Bool {

@@ -96,3 +96,7 @@ test "another term in a key or a header still makes a circle" {
   text = "1.1 \"Levy\" means the Fee.\n1.2 \"Fee\" means:\n\n{display}"
   expect Audit(contract_of([text]), "").circles().map(links => links.size) == [2]
 }
+
+test "a tab between two sentences makes no table of them, so the second is outside the meaning" {
+  expect_circles_as_marked("\"Late Fee\" means rent\nand the LOOP.\tThe NAME is due.")
+}
