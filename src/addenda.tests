@@ -1,14 +1,6 @@
-import ./audit { Audit }
 import ./clause
 import ./drafting { Step, write }
-import ./helpers { contract_of }
-import ./listing
-import ./report
-
-fn findings_in(texts: [Str]) -> Text {
-  found = Audit(contract_of(texts), "")
-  report.findings(found).text + listing.definitions_with_uses(found)
-}
+import ./helpers { contract_of, findings_in }
 
 table Heading | written: Str                    | shown: Str {
   title       | "Data Processing Addendum"      | "Data Processing Addendum"
@@ -70,7 +62,7 @@ test "a schedule and its parts are found by the names that they're shown with" {
   expect clause.find(read, "clause 1 of {heading.shown}").name == "{heading.shown}, clause 1"
 }
 
-fn parts_in(texts: [Str]) -> Text {
+fn parts_in(texts: [Text]) -> Text {
   contract_of(texts).outline.parts.map(part => "{part.name}").join("; ")
 }
 

@@ -3,7 +3,7 @@ import ./audit { Audit }
 import ./citations
 import ./clause
 import ./drafting { Step, write }
-import ./helpers { contract_of }
+import ./helpers { audit_of, contract_of }
 import ./tokens { Span }
 
 // A position that doesn't depend on where its schedule or annex is placed.
@@ -14,7 +14,7 @@ fn position(found: Audit, span: Span) -> Text {
 
 // Of duplicates, the first in the files governs, so a use is known only by its definition's scope.
 fn links_in(texts: [Text]) -> List<Text> {
-  found = Audit(contract_of(texts.map(text => text[..])), "")
+  found = audit_of(texts)
   scopes = found.terms.definitions.map(each => citations.scope(found.contract, each))
   var links = found.mentions.uses.map(use => "{position(found, use.span)} {scopes[use.definition]}")
     + found.mentions.undefined.map(each => "{position(found, each.span)} is undefined")
@@ -103,7 +103,7 @@ test "an annex's heading may name its schedule in many ways" {
   }
 }
 
-fn last_part(texts: [Str]) -> Text {
+fn last_part(texts: [Text]) -> Text {
   read = contract_of(texts)
   read.part(read.part_at(read.files[0].span.end - 1)).name
 }

@@ -1,6 +1,4 @@
-import ./helpers { contract_of }
-
-fn audit_of(text: Str) -> Audit { Audit(contract_of([text]), "") }
+import ./helpers { audit_of }
 
 // Returns a definition's term and line, as in Fee:2.
 fn Audit.tag(self, id: DefinitionId) -> Text {
@@ -9,12 +7,12 @@ fn Audit.tag(self, id: DefinitionId) -> Text {
 }
 
 fn unused_in(text: Str) -> Text {
-  found = audit_of(text)
+  found = audit_of([text])
   found.unused().map(id => found.tag(id)).join(" ")
 }
 
 fn circles_in(text: Str) -> Text {
-  found = audit_of(text)
+  found = audit_of([text])
   found.circles()
     .map(links => links.map(link => "{found.tag(link.source)}>{found.tag(link.target)}").join(" "))
     .join("; ")
@@ -49,7 +47,7 @@ test "an extension adds to its singular or its plural, whichever comes first" {
     (`"Fee" means x. The "Fees" are due.`, `"Fees" include late Fees.`),
   )
   both = each("{full}\n{extension}", "{extension}\n{full}")
-  found = audit_of("{both}\nPay the {each("Fee", "Fees")}.")
+  found = audit_of(["{both}\nPay the {each("Fee", "Fees")}."])
   expect found.unused().is_empty() and found.circles().is_empty() and found.duplicates().is_empty()
 
   use = found.mentions.uses[found.mentions.uses.size - 1]
@@ -60,18 +58,18 @@ test "an extension adds to its singular or its plural, whichever comes first" {
 
 test "an extension stays with a full definition that's spelled as it is" {
   text = "\"Fee\" means x.\n\"Fees\" means y.\n\"Fees\" include tax.\n"
-  expect audit_of(text).referrals.principal == [0, 1, 1]
+  expect audit_of([text]).referrals.principal == [0, 1, 1]
   expect unused_in(text + "Pay the Fees.") == "Fee:1"
 
   local = "\"Fees\" means x.\nSchedule 1\n\"Fee\" means y.\n\"Fees\" include tax."
-  expect audit_of(local).referrals.principal == [0, 1, 1]
-  expect audit_of(`"fee" means x. "Fees" include tax.`).referrals.principal == [0, 1]
+  expect audit_of([local]).referrals.principal == [0, 1, 1]
+  expect audit_of([`"fee" means x. "Fees" include tax.`]).referrals.principal == [0, 1]
 }
 
 test "only full definitions with one scope are duplicates" {
-  found = audit_of(
-    "\"Fee\" means x. \"Fee\" includes y. \"Fees\" means z.\nPay it (the \"Fee\").\nSchedule 1\n\"Fee\" means y."
-  )
+  found = audit_of([
+    "\"Fee\" means x. \"Fee\" includes y. \"Fees\" means z.\nPay it (the \"Fee\").\nSchedule 1\n\"Fee\" means y.",
+  ])
   expect found.duplicates().map(ids => ids.map(id => found.tag(id)).join(" ")) == ["Fee:1 Fee:2"]
 }
 
@@ -279,7 +277,7 @@ test "it makes no difference whether a term has & or and, wherever it's written"
   var text = "{pieces[0]}"
   for piece in pieces[1..] { text += "{each("and", "&")}{piece}" }
 
-  (found, plain) = (audit_of(text), audit_of(pieces.join("and")))
+  (found, plain) = (audit_of([text]), audit_of([pieces.join("and")]))
   expect found.mentions == plain.mentions and found.referrals == plain.referrals
   expect found.slips() == plain.slips()
 }

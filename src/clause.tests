@@ -1,4 +1,4 @@
-import ./helpers { contract_of }
+import ./helpers { audit_of, contract_of }
 
 const agreement = "It opens\nhere.\n\n1. Fees\n1.1 Pay:\n(a) now.\n2. Law\nIt applies."
 const schedule = "Schedule A\nPart 1\n1. It is.\nPart 2\n1. It is."
@@ -36,7 +36,7 @@ test "a name has to fit exactly one clause" {
 }
 
 fn lines_relied_on(text: Str, wanted: Str) -> List<Int> {
-  audited = Audit(contract_of([text]), "")
+  audited = audit_of([text])
   audited.relied_on(find(audited.contract, wanted).span)
     .map(id => audited.contract.quote(audited.definition(id).term).line)
 }
@@ -116,7 +116,7 @@ test "extensions never make their term used, and always rely on its definition" 
         ("has the meaning in clause 4.\n4.1 In this clause, \"Fee\" means x", 4),
       ] {
         whole = text.replace("_", rest)
-        audited = Audit(contract_of([whole]), "")
+        audited = audit_of([whole])
         expect audited.unused().has(audited.terms.definitions.size - 1)
         expect lines_relied_on(whole, "1.1").has(line) and lines_relied_on(whole, "1.2").has(line)
       }
@@ -137,17 +137,14 @@ table Wording | text: Str {
 
 test "all that's undefined in what's printed is listed, and nothing else" (wordings: [Wording; 4]) {
   [fee, levy, rent, duty] = wordings
-  audited = Audit(
-    contract_of([
-      """
+  audited = audit_of([
+    """
         1.1 {fee.text.replace("_", "Fee")}
         1.2 {levy.text.replace("_", "Levy")}
         1.3 {rent.text.replace("_", "Rent")}
         2.1 We pay the Fee. {duty.text.replace("_", "Duty")}
         """,
-    ]),
-    "",
-  )
+  ])
   printed = show(audited, find(audited.contract, "2.1"))
   quoted = printed.lines().filter(line => line.contains(" | ")).join("\n")
   expect printed.count(`"Toll" in: `) == quoted.count("Toll")

@@ -1,7 +1,7 @@
 import ./helpers { contract_of }
 
 // Returns the name of the part that each x is in.
-fn places(texts: [Str]) -> Text {
+fn places(texts: [Text]) -> Text {
   read = contract_of(texts)
   var names = List<Text>()
   for at, token in read.tokens {

@@ -1,6 +1,5 @@
 // Tries a term at each place in its own formula or table.
-import ./audit { Audit }
-import ./helpers { contract_of }
+import ./helpers { audit_of }
 
 // In a text that defines Late Fee, that term has to be a use at each NAME and each LOOP. It makes a
 // circle at a LOOP, and none at a NAME.
@@ -11,7 +10,7 @@ fn expect_circles_as_marked(marked: Str) {
       text = "{pieces[..at].join(mark)}Late Fee{pieces[at..].join(mark)}"
         .replace("NAME", "rent")
         .replace("LOOP", "rent")
-      found = Audit(contract_of([text]), "")
+      found = audit_of([text])
       expect "{found.mentions.uses.size} {found.circles().size} {text}" == "1 {circles} {text}"
     }
   }
@@ -94,7 +93,7 @@ test "a line is no header unless it's the first of several rows inside the meani
 test "another term in a key or a header still makes a circle" {
   display = each("Levy (%) = 2", "A = 2\n\nwhere A is the Levy.", "band\tLevy\nlow\t5%")
   text = "1.1 \"Levy\" means the Fee.\n1.2 \"Fee\" means:\n\n{display}"
-  expect Audit(contract_of([text]), "").circles().map(links => links.size) == [2]
+  expect audit_of([text]).circles().map(links => links.size) == [2]
 }
 
 test "a tab between two sentences makes no table of them, so the second is outside the meaning" {

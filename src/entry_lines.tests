@@ -1,22 +1,14 @@
 // Tests the reading of glossaries, from the text to the definitions.
-import ./audit { Audit }
 import ./citations
 import ./clause
-import ./helpers { contract_of }
+import ./helpers { audit_of, terms_in }
 import ./report
-
-fn audit_of(text: Str) -> Audit { Audit(contract_of([text]), "") }
-
-fn terms_in(text: Str) -> Text {
-  found = audit_of(text)
-  found.terms.definitions.map(each => citations.words(found.contract, each.term)).join("/")
-}
 
 fn glossary(entries: Str) -> Text { "1. Definitions\n\n{entries}\n\n2. Duties\n\nWe pay." }
 
 // Writes each definition in a glossary as its term and its meaning.
 fn meanings_in(entries: Str) -> Text {
-  found = audit_of(glossary(entries))
+  found = audit_of([glossary(entries)])
   found.terms.definitions
     .map(each => {
       term = citations.words(found.contract, each.term)
@@ -83,7 +75,7 @@ test "an entry may give other forms of its term" {
     `Control: power, and "Controlled" shall be construed accordingly.`,
     `Control (including the term "Controlled"): power.`,
   )
-  found = audit_of(glossary(entry) + " It is Controlled.")
+  found = audit_of([glossary(entry) + " It is Controlled."])
   expect report.findings(found).text.starts_with("1 definition and 1 use: 0 undefined, 0 unused")
 }
 
@@ -177,7 +169,7 @@ test "a tab starts an entry wherever its line is" {
 
 test "after a tab, a term is still extended" {
   term = each("Fee", `"Fee"`)
-  found = audit_of(glossary("{term}\tmeans money\n{term}\tincludes tax"))
+  found = audit_of([glossary("{term}\tmeans money\n{term}\tincludes tax")])
   expect found.terms.definitions.map(each => each.form) == [:stated, :extension]
 }
 
@@ -255,7 +247,7 @@ test "a tab or a row starts an entry at the top of any page" {
 
 test "a defined phrase stays whole, though its end looks like an entry at the top of a page" {
   defined = "Service: work.\nService Credit: a rebate.\nSum: money for one Service{page_break()}"
-  found = audit_of(glossary(defined + each("Credit: see below.", "Credit\n\neach day.")))
+  found = audit_of([glossary(defined + each("Credit: see below.", "Credit\n\neach day."))])
   expect found.terms.definitions.size == 3
   expect found.mentions.uses.map(use => use.definition) == [1]
   expect terms_in(glossary(defined + "Credit Note: a paper."))
@@ -285,7 +277,7 @@ test "a header defines nothing, holds no uses and ends no glossary or lead-in" {
     "| Term or Late Word | meaning |",
   )
   text = "DEFINITIONS\n{header}\nTerm\ta year\n\nIn this section:\n\n{header}\nFee\tmoney"
-  found = audit_of(text)
+  found = audit_of([text])
   expect found.terms.definitions.map(each => citations.scope(found.contract, each))
     == ["throughout", `in the section headed "DEFINITIONS"`]
   expect found.mentions.uses.is_empty() and found.mentions.undefined.is_empty()
@@ -365,7 +357,7 @@ test "being a glossary sets no scope, but a lead-in does" {
     ("In this clause:", "in clause 1"),
     ("In this Agreement:", "throughout"),
   )
-  found = audit_of(glossary("1.1 {lead_in}\nFee: money."))
+  found = audit_of([glossary("1.1 {lead_in}\nFee: money.")])
   expect found.terms.definitions.map(each => citations.scope(found.contract, each)) == [scope]
 }
 
@@ -387,16 +379,16 @@ test "other mentions of definitions head no glossary" {
 }
 
 test "a finding shows seven of the file's own words and marks on each side" {
-  printed = report.findings(audit_of(glossary("Fee: one two three four five six seven eight.")))
+  printed = report.findings(audit_of([glossary("Fee: one two three four five six seven eight.")]))
   expect printed.text.contains("\"Fee\" in: Fee: one two three four five six …\n")
 
-  printed_too = report.findings(audit_of(glossary("Late Fee - one two three four Levy.")))
+  printed_too = report.findings(audit_of([glossary("Late Fee - one two three four Levy.")]))
   expect printed_too.text.contains("\"Levy\" in: Late Fee - one two three four Levy.\n")
 }
 
 // Returns the places that a report says would define a term.
-fn hints_in(texts: [Str]) -> Text {
-  printed = report.findings(Audit(contract_of(texts), "")).text
+fn hints_in(texts: [Text]) -> Text {
+  printed = report.findings(audit_of(texts)).text
   printed.lines()
     .filter_map(line => line.trim().strip_suffix(" would define it in a glossary. See --glossary."))
     .join(" ")
@@ -415,7 +407,7 @@ test "outside a glossary, a layout defines nothing, and the term's finding point
   expect terms_in(text) == "" and hints_in([text]).starts_with("a:3")
   expect hints_in(["We pay the Late Fee.", line]) == "b:1"
 
-  found = audit_of(text)
+  found = audit_of([text])
   expect clause.show(found, clause.find(found.contract, "a:1")).contains("a:3 would define it")
 }
 

@@ -2,7 +2,7 @@
 // no glossary, which is read with no help from the modules for entries.
 import ./audit { Audit }
 import ./citations
-import ./helpers { contract_of }
+import ./helpers { audit_of, summary_of }
 
 table Head | plain: Str           | quoted: Str {
   fee      | "Fee"                | `"Fee"`
@@ -87,7 +87,7 @@ fn Row.text(self, is_quoted: Bool, precedes_bullet: Bool) -> Text {
   (if is_quoted { reference } else { entry }) + if @ends_page { "\n\n7\n\u{c}" } else { "\n" }
 }
 
-fn audit_of(sections: [Section], title: Str, is_quoted: Bool) -> Audit {
+fn audit_of_sections(sections: [Section], title: Str, is_quoted: Bool) -> Audit {
   texts = sections.map(section => {
     var rows = ""
     for at, row in section.rows {
@@ -103,35 +103,25 @@ fn audit_of(sections: [Section], title: Str, is_quoted: Bool) -> Audit {
       + "2.1 Each Party pays Fees and a Service Credit on an OF, once Serviced."
   })
 
-  Audit(contract_of([texts[0], "Schedule 1\n{texts[1]}"]), "")
+  audit_of([texts[0], "Schedule 1\n{texts[1]}"])
 }
 
-// Returns where a span begins, and its words without their marks.
-fn Audit.words_at(self, span: Span) -> Text {
-  words = @contract.tokens[span.start..span.end].filter(token => token.kind == :word)
-  keys = words.map(word => word.key[..]).join(" ")
-  "{citations.location(@contract, span)} {keys}"
-}
-
-fn Audit.reading(self) -> List<Text> {
-  @terms.definitions.map(
-    each => "{each.form} {@words_at(each.term)} = {@words_at(each.passage)}, "
-      + "{each.meaning.size()} long, {citations.scope(@contract, each)}"
-  )
-    + @mentions.uses.map(use => "use {@words_at(use.span)} of {use.definition}")
-    + @mentions.undefined.map(each => "undefined {@words_at(each.span)} as {each.term}")
-    + @referrals.dead_ends.map(each => "dead end {each.definition}")
-    + @circles().map(links => "circle {links.map(link => (link.source, link.target))}")
-    + ["unused {@unused()}", "duplicates {@duplicates()}", "targets {@referrals.targets}"]
+// The two ways to write a passage have the same words, but not the same marks.
+fn summary_without_marks(found: Audit) -> List<Text> {
+  summary_of(found, each => {
+    passage = found.contract.tokens[each.passage.start..each.passage.end]
+    words = passage.filter(token => token.kind == :word).map(word => "{word.key}").join(" ")
+    "{citations.location(found.contract, each.passage)} {words}, {each.meaning.size()} long"
+  })
 }
 
 test "an entry is read as it would be with its term in quotation marks" (sections: [Section; 2]) {
-  expect audit_of(sections, "Definitions", is_quoted: false).reading()
-    == audit_of(sections, "Words", is_quoted: true).reading()
+  expect summary_without_marks(audit_of_sections(sections, "Definitions", is_quoted: false))
+    == summary_without_marks(audit_of_sections(sections, "Words", is_quoted: true))
 }
 
 test "no layout defines an unquoted term outside a glossary" (sections: [Section; 2]) {
-  found = audit_of(sections, "Words", is_quoted: false)
+  found = audit_of_sections(sections, "Words", is_quoted: false)
   expect not found.contract.tokens.any(token => token.is_supplied() or token.starts_entry())
   for definition in found.terms.definitions {
     head = found.contract.tokens[definition.head.start..definition.head.end]
@@ -142,7 +132,7 @@ test "no layout defines an unquoted term outside a glossary" (sections: [Section
 test "the marks that entries are given leave every word of the file as it was" (
   sections: [Section; 2],
 ) {
-  marked = audit_of(sections, "Definitions", is_quoted: false).contract
+  marked = audit_of_sections(sections, "Definitions", is_quoted: false).contract
   for file in marked.files {
     written = marked.tokens[file.span.start..file.span.end].filter(token => not token.is_supplied())
     expect written.map(token => (token.start, token.end))

@@ -1,26 +1,17 @@
 // Tests which rows of a glossary are entries, and which are in a meaning's own table.
-import ./audit { Audit }
-import ./citations
 import ./clause
-import ./helpers { contract_of }
-import ./listing
-import ./report
+import ./helpers { audit_of, findings_of, terms_in }
 
-fn audit_under(heading: Str, text: Str) -> Audit {
-  Audit(contract_of(["1. {heading}\n\n{text}\n\n2. Duties\n\n2.1 We pay the Fees in Gold."]), "")
+fn under(heading: Str, text: Str) -> Text {
+  "1. {heading}\n\n{text}\n\n2. Duties\n\n2.1 We pay the Fees in Gold."
 }
 
 fn outputs_under(heading: Str, text: Str) -> Text {
-  found = audit_under(heading, text)
-  report.findings(found).text
-    + listing.definitions_with_uses(found)
-    + clause.show(found, clause.find(found.contract, "2.1"))
+  found = audit_of([under(heading, text)])
+  findings_of(found) + clause.show(found, clause.find(found.contract, "2.1"))
 }
 
-fn terms_in(text: Str) -> Text {
-  found = audit_under("Definitions", text)
-  found.terms.definitions.map(each => citations.words(found.contract, each.term)).join("/")
-}
+fn glossary_terms(text: Str) -> Text { terms_in(under("Definitions", text)) }
 
 table Setting | row: Str        | rule: Str     | gap: Str {
   bars        | "| < | > |"     | ""            | "\n"
@@ -64,7 +55,8 @@ test "a meaning's table is read in a glossary just as it is outside one" (
 test "the entries after a meaning's table are still entries" {
   own = each(Setting.all).text([(:undefined, :number), (:phrase, :number)])
   for entry in ["Levy: a tax.", "- Levy - a tax", "Levy\n\na tax.", "| Levy | a tax |"] {
-    expect terms_in("Fees: the sums below:\n\n{own}\n\n{entry}\nDuty\ta tax") == "Fees/Levy/Duty"
+    expect glossary_terms("Fees: the sums below:\n\n{own}\n\n{entry}\nDuty\ta tax")
+      == "Fees/Levy/Duty"
   }
 }
 
@@ -76,7 +68,7 @@ test "a table ends at a row of another kind, or at an entry that's no row" {
     "Gold\tall of it.\nLevy: a tax.",
     "Gold: £5\n\nLevy: £5 or these:\n\n| Tin | 5% |",
   )
-  expect terms_in("Fees: the sums below:{each("\n", "\n\n")}{rest}") == "Fees/Levy"
+  expect glossary_terms("Fees: the sums below:{each("\n", "\n\n")}{rest}") == "Fees/Levy"
 }
 
 test "rows are entries unless they're straight below the colon of a meaning that's in no row" {
@@ -100,12 +92,14 @@ test "rows are entries unless they're straight below the colon of a meaning that
     "| Fees | the sums below:",
   )
   for below in ["| Gold | 5% |\n| Tin | 2% |", "Gold\t5%\nTin\t2%"] {
-    for gap in ["\n", "\n\n"] { expect terms_in("{above}{gap}{below}") == "Fees/Gold/Tin" }
+    for gap in ["\n", "\n\n"] {
+      expect glossary_terms("{above}{gap}{below}") == "Fees/Gold/Tin"
+    }
   }
 }
 
 test "a parenthesis in a row doesn't make a meaning of the lead-in" {
-  expect terms_in("We use these:\nFees: £5 (the \"Price\").") == "Fees/Price"
+  expect glossary_terms("We use these:\nFees: £5 (the \"Price\").") == "Fees/Price"
 }
 
 test "a definition straight below a meaning's table leaves all the rows to that meaning" {
@@ -113,7 +107,8 @@ test "a definition straight below a meaning's table leaves all the rows to that 
   heading = each("Definitions", "Words")
   for next in [`"Levy" means`, "Levy means", `The "Levy" shall mean`] {
     for gap in ["\n", "\n\n"] {
-      found = audit_under(heading, "\"Fees\" means the sums below:{gap}{own}\n{next} the Fees.")
+      found =
+        audit_of([under(heading, "\"Fees\" means the sums below:{gap}{own}\n{next} the Fees.")])
       expect found.terms.definitions.size == 2 and found.circles().map(links => links.size) == [2]
     }
   }

@@ -1,9 +1,7 @@
 // Numbers a contract's lettered lists, which mustn't change what's found in it.
 import ./audit { Audit }
 import ./drafting { Step, Steps, write }
-import ./helpers { contract_of }
-import ./listing
-import ./report
+import ./helpers { audit_of, findings_of }
 import ./tokens { Span }
 
 // Rewrites each label such as (b), with its number in place of the _.
@@ -26,15 +24,14 @@ fn lines_of(found: Audit, span: Span) -> Text {
 
 // Returns the findings and the links, and the lines of each part, meaning and passage.
 fn reading_of(texts: [Text]) -> Text {
-  found = Audit(contract_of(texts.map(text => text[..])), "")
+  found = audit_of(texts)
   extents = found.contract.outline.parts[1..].map(
     part => "{part.name} {lines_of(found, part.span)}"
   )
     + found.terms.definitions.map(
       each => "{lines_of(found, each.meaning)} {lines_of(found, each.passage)}"
     )
-  var printed =
-    report.findings(found).text + listing.definitions_with_uses(found) + extents.join("\n")
+  var printed = findings_of(found) + extents.join("\n")
 
   // A finding may quote an item's label.
   for number in 1..=5 { printed = printed.replace(" {number}. ", " ({number}) ") }

@@ -1,7 +1,6 @@
 // Sets a meaning out in many ways, and tries a term at each place in it and around it.
-import ./audit { Audit }
 import ./clause
-import ./helpers { contract_of }
+import ./helpers { audit_of }
 
 // In a text that defines Fees, each IN is in its meaning, and each OUT is outside its passage. A
 // term at the first has to count for circles and for `show`, and one at the second mustn't.
@@ -13,7 +12,7 @@ fn expect_meaning_as_marked(marked: Str) {
         .replace("IN", "Rent")
         .replace("OUT", "Rent")
       text = "1.1 \"Charges\" means the Fees.\n1.2 Pay the Fees.\n\n{words}"
-      found = Audit(contract_of([text]), "")
+      found = audit_of([text])
       fees = found.mentions.uses[0].definition
       is_circular =
         found.circles().any(links => links.any(link => link.source == fees and link.target == 0))
@@ -77,7 +76,7 @@ test "a parenthesis that repeats its own term makes no circle, and no use of it"
     "1.1 Pay these (the \"Fees\"):\n(a) rent; and\n(b) late Fees.",
     `1.1 Pay late Fees (the "Levy") and rent (together, the "Fees"). Pay the Levy.`,
   )
-  found = Audit(contract_of([text]), "")
+  found = audit_of([text])
   expect found.circles().is_empty() and found.unused().size == 1
 }
 
@@ -187,7 +186,7 @@ test "what's below a colon is never a heading, a clause, another definition or a
 
 test "a term makes no circle straight before the = of its own formula, and does after it" {
   (formula, count) = each(("Fees = rent + tax", 0), ("**Fees**=rent", 0), ("Fees = 2 × Fees", 1))
-  found = Audit(contract_of(["1.1 \"Fees\" means:\n\n{formula}"]), "")
+  found = audit_of(["1.1 \"Fees\" means:\n\n{formula}"])
   expect found.circles().size == count and found.unused().size == 1
 }
 
@@ -196,7 +195,7 @@ test "a meaning stays in its own file" {
     ("Pay the Fees:", `(together, the "Fees")`),
     (`Pay the Fees. "Fees" means:`, "where it is."),
   )
-  found = Audit(contract_of([one, other]), "")
+  found = audit_of([one, other])
   passage = found.definition(0).passage
   expect passage.end <= found.contract.file_at(passage.start).span.end
 }

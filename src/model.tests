@@ -6,7 +6,7 @@ import ./clause
 import ./drafting {
   Address, Draft, Limit, Line, Lowering, Mention, Spot, Step, Steps, Subject, Wording, write,
 }
-import ./helpers { contract_of }
+import ./helpers { audit_of, contract_of }
 import ./listing
 import ./report
 import ./tokens { Span }
@@ -203,7 +203,7 @@ fn Comparison.new(draft: Draft) -> Comparison {
   Comparison {
     written: draft.lines,
     model: Model(draft),
-    found: Audit(contract_of(texts.map(text => text[..])), listed_names: "Agreement"),
+    found: audit_of(texts, listed_names: "Agreement"),
   }
 }
 

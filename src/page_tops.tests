@@ -1,14 +1,14 @@
 import ./audit { Audit }
 import ./citations
-import ./helpers { contract_of }
+import ./helpers { audit_of }
 
 // In these tests, ^ is a page break.
-fn audit_of(text: Str) -> Audit {
-  Audit(contract_of([text.replace("^", each("\u{c}", "\n\u{c}", "\n\n- 7 -\n\n\u{c}\n"))]), "")
+fn paged_audit(text: Str) -> Audit {
+  audit_of([text.replace("^", each("\u{c}", "\n\u{c}", "\n\n- 7 -\n\n\u{c}\n"))])
 }
 
 fn starts_paragraph(text: Str) -> Bool {
-  read = audit_of(text).contract
+  read = paged_audit(text).contract
   read.files[0].paragraphs.any(paragraph => read.tokens[paragraph.start].starts_page)
 }
 
@@ -87,7 +87,7 @@ test "a title stays one at the foot of a page" {
 }
 
 fn uses_in(text: Str) -> List<Text> {
-  found = audit_of("1.1 \"Service\" means x.\n1.2 Service Credit means y.\n{text}")
+  found = paged_audit("1.1 \"Service\" means x.\n1.2 Service Credit means y.\n{text}")
   found.mentions.uses.map(use => citations.words(found.contract, use.span))
 }
 
@@ -97,13 +97,13 @@ test "a defined phrase stays whole where a line break would end a heading" {
 }
 
 test "a quotation goes on over a page" {
-  found = audit_of("1.1 'Late^Fees' means x.\n1.2 Pay the Late Fees.")
+  found = paged_audit("1.1 'Late^Fees' means x.\n1.2 Pay the Late Fees.")
   expect found.terms.definitions.map(each => citations.words(found.contract, each.term))
     == ["Late Fees"]
 }
 
 test "a quoted term goes on over a page, though its number is alone on a line" {
-  found = audit_of("1.1 It is.\n1.2 We fix a fault (the \"Priority^2\nIncident\").")
+  found = paged_audit("1.1 It is.\n1.2 We fix a fault (the \"Priority^2\nIncident\").")
   expect found.terms.definitions.map(each => citations.words(found.contract, each.term))
     == ["Priority 2 Incident"]
 }

@@ -1,8 +1,6 @@
 // Lays a generated contract out on pages, which mustn't change what's found in it.
-import ./audit { Audit }
 import ./drafting { Lowering, Step, Steps, write }
-import ./helpers { contract_of }
-import ./listing
+import ./helpers { audit_of, findings_in }
 import ./report
 
 table PageBreak | text: Str {
@@ -15,17 +13,12 @@ table PageBreak | text: Str {
   blank_page    | "\n\nPage 3 of 12\n\n\u{c}\n\nPage 4 of 12\n\u{c}"
 }
 
-fn audit_of(texts: [Text]) -> Audit { Audit(contract_of(texts.map(text => text[..])), "") }
-
 fn without_line_numbers(printed: Str) -> Text {
   printed.split(':').map(piece => "{piece.trim_start_chars(ascii_set("0123456789"))}").join(":")
 }
 
 // Returns all that `report` and `list` print, but for the line numbers.
-fn findings_in(texts: [Text]) -> Text {
-  found = audit_of(texts)
-  without_line_numbers(report.findings(found).text + listing.definitions_with_uses(found))
-}
+fn unnumbered_findings(texts: [Text]) -> Text { without_line_numbers(findings_in(texts)) }
 
 // Returns the report's section of slips, but for the line numbers.
 fn slips_in(texts: [Text]) -> Text {
@@ -92,7 +85,8 @@ test "it makes no difference where the pages end" (
   has_stops: Bool,
 ) {
   whole = write(steps).texts().map(text => if has_stops { text } else { without_last_stops(text) })
-  expect findings_in(whole.map(text => on_pages(text, breaks))) == findings_in(whole)
+  expect unnumbered_findings(whole.map(text => on_pages(text, breaks)))
+    == unnumbered_findings(whole)
 }
 
 test "it makes no difference where the lines end too" (
@@ -102,8 +96,8 @@ test "it makes no difference where the lines end too" (
   has_stops: Bool,
 ) {
   whole = write(steps).texts().map(text => if has_stops { text } else { without_last_stops(text) })
-  expect findings_in(whole.map(text => on_pages(wrapped(text, wraps), breaks)))
-    == findings_in(whole)
+  expect unnumbered_findings(whole.map(text => on_pages(wrapped(text, wraps), breaks)))
+    == unnumbered_findings(whole)
 }
 
 test "it makes no difference to the slips where the lines and the pages end" (
@@ -163,8 +157,8 @@ test "a numbered term stays whole, however its lines and pages end" {
     })
   }
 
-  expected = findings_in([layouts[0]])
-  expect layouts.first_where(layout => findings_in([layout]) != expected) == none
+  expected = unnumbered_findings([layouts[0]])
+  expect layouts.first_where(layout => unnumbered_findings([layout]) != expected) == none
 }
 
 test "Markdown's quotation marks and escapes make no difference" (steps: Steps, wraps: [Bool; 7]) {
@@ -180,7 +174,7 @@ test "it makes no difference if a line or a page ends at a hyphen" {
   term = each("Sub-processor", "Non-Service Credit", "Go-Live Date", "sub-contract")
   text = "1.1 \"Service Credit\" means x. \"{term}\" means y.\n1.2 We see a {term} and a Mark-up."
   cut = text.replace("-", "-{each("\n", "\r\n   ", PageBreak.tight.text, PageBreak.page.text)}")
-  expect findings_in([cut]).replace("- ", "-") == findings_in([text])
+  expect unnumbered_findings([cut]).replace("- ", "-") == unnumbered_findings([text])
 }
 
 test "it makes no difference which spaces are written as &nbsp;" (
@@ -196,11 +190,11 @@ test "it makes no difference which spaces are written as &nbsp;" (
       .join("")
   })
 
-  expect findings_in(marked).replace("&nbsp;", " ") == findings_in(whole)
+  expect unnumbered_findings(marked).replace("&nbsp;", " ") == unnumbered_findings(whole)
 }
 
 test "a line that's only &nbsp; is one of a page break's blank lines" {
-  found = findings_in(["We pay a Late&nbsp;Service\n&nbsp;\n3\n\u{c}&nbsp;\nCredit now."])
+  found = unnumbered_findings(["We pay a Late&nbsp;Service\n&nbsp;\n3\n\u{c}&nbsp;\nCredit now."])
   expect found.contains(`"Late&nbsp;Service Credit" is not defined`)
 }
 
@@ -216,6 +210,6 @@ test "it makes no difference where pages end among a meaning's sentences" {
   )
   whole = "1.1 {text}\n2.1 \"Levy\" means a Fee that's Paid. \"Toll\" means tax."
   (plain, paged) = (whole.replace("_", " "), whole.replace("_", each(PageBreak.all).text))
-  expect findings_in([paged]) == findings_in([plain])
+  expect unnumbered_findings([paged]) == unnumbered_findings([plain])
   expect audit_of([paged]).terms.definitions == audit_of([plain]).terms.definitions
 }

@@ -1,27 +1,11 @@
 // Compares `(Term)` with `(the Term)` where a pointer leads, and checks that it's left alone
 // elsewhere.
-import ./audit { Audit }
-import ./citations
 import ./drafting { Term }
-import ./helpers { contract_of }
-import ./tokens { Span }
+import ./helpers { audit_of, summary_of, words_at }
 
-fn audit_of(text: Str) -> Audit { Audit(contract_of([text]), "") }
-
-fn Audit.words_at(self, span: Span) -> Text {
-  "{citations.location(@contract, span)} {citations.words(@contract, span)}"
-}
-
-fn Audit.reading(self) -> List<Text> {
-  @terms.definitions.map(
-    each => "{each.form} {@words_at(each.term)} = {@words_at(each.meaning)}, "
-      + citations.scope(@contract, each)
-  )
-    + @mentions.uses.map(use => "use {@words_at(use.span)} of {use.definition}")
-    + @mentions.undefined.map(each => "undefined {@words_at(each.span)}")
-    + @referrals.dead_ends.map(each => "dead end {each.definition}")
-    + @circles().map(links => "circle {links.map(link => (link.source, link.target))}")
-    + ["unused {@unused()}", "duplicates {@duplicates()}", "targets {@referrals.targets}"]
+fn summary_in(text: Str) -> List<Text> {
+  found = audit_of([text])
+  summary_of(found, each => words_at(found, each.meaning))
 }
 
 // The words on each side of a parenthesis.
@@ -65,8 +49,7 @@ fn contract_with(namings: [Naming], article: Str) -> Text {
 test "where a pointer leads, a parenthesis is read as it would be with an article" (
   namings: [Naming; 5],
 ) {
-  expect audit_of(contract_with(namings, "")).reading()
-    == audit_of(contract_with(namings, "the ")).reading()
+  expect summary_in(contract_with(namings, "")) == summary_in(contract_with(namings, "the "))
 }
 
 test "a pointer finds its parenthesis, whatever others there are" {
@@ -74,20 +57,20 @@ test "a pointer finds its parenthesis, whatever others there are" {
   (setting, slot) = (each(Setting.all), each(Slot.all))
   namings =
     Slot.all.map(it => Naming { term, is_plural: false, setting, is_pointed_at: it == slot })
-  found = audit_of(contract_with(namings, ""))
+  found = audit_of([contract_with(namings, "")])
   expect found.referrals.targets[0].map(id => found.definition(id).form) == [:unquoted]
 }
 
-fn terms_in(text: Str) -> List<Text> {
-  found = audit_of(text)
-  found.terms.definitions.map(each => found.words_at(each.term))
+fn terms_with_lines(text: Str) -> List<Text> {
+  found = audit_of([text])
+  found.terms.definitions.map(each => words_at(found, each.term))
 }
 
 const pointer = "1. \"Late Fee\" has the meaning given in clause 2.\n"
 
 test "a pointer finds a term in bold or in a passage in full capitals" {
   sentence = each("We pay a sum (**Late Levy**).", "WE SHALL PAY NO MORE THAN THIS (LATE LEVY).")
-  expect audit_of("{pointer.replace("Fee", "Levy")}2. {sentence}").referrals.targets == [[1], []]
+  expect audit_of(["{pointer.replace("Fee", "Levy")}2. {sentence}"]).referrals.targets == [[1], []]
 }
 
 test "a reference's title defines nothing, even where a pointer leads" {
@@ -109,12 +92,12 @@ test "a reference's title defines nothing, even where a pointer leads" {
     "the Schedule",
     "the First Schedule",
   )
-  found = audit_of("{pointer}2. We pay under {reference} (Late Fee).")
+  found = audit_of(["{pointer}2. We pay under {reference} (Late Fee)."])
   expect found.terms.definitions.size == 1 and found.referrals.dead_ends.size == 1
 }
 
 test "a sum after a reference is no clause's number, so its parenthesis is no title" {
-  found = audit_of(`"Fee" means x. We pay, subject to clause 9, £500 (Fee).`)
+  found = audit_of([`"Fee" means x. We pay, subject to clause 9, £500 (Fee).`])
   expect found.mentions.uses.size == 1
 }
 
@@ -125,22 +108,23 @@ test "a parenthesis is no definition for a pointer to another place or term" {
     "2. We pay 500 (Fee) and 600 (Late Fee Cap).",
     "2. We pay the interest (Late Fee's).",
   )
-  expect terms_in(pointer + rest) == ["a:1 Late Fee"]
+  expect terms_with_lines(pointer + rest) == ["a:1 Late Fee"]
 
   place = each("this Agreement", "clause 2 of the Lease")
-  expect terms_in("1. \"Fee\" has the meaning in {place}.\n2. We pay a sum (Fee).") == ["a:1 Fee"]
+  expect terms_with_lines("1. \"Fee\" has the meaning in {place}.\n2. We pay a sum (Fee).")
+    == ["a:1 Fee"]
 }
 
 test "where a pointer leads, a parenthesis is still a use if the term has a full definition" {
-  expect terms_in("{pointer}2. We pay a sum (Late Fee).\n\"Late Fee\" means x.")
+  expect terms_with_lines("{pointer}2. We pay a sum (Late Fee).\n\"Late Fee\" means x.")
     == ["a:1 Late Fee", "a:3 Late Fee"]
-  expect terms_in("{pointer}2. We pay a sum (Late Fee).\nYou keep it (Late Fee).")
+  expect terms_with_lines("{pointer}2. We pay a sum (Late Fee).\nYou keep it (Late Fee).")
     == ["a:1 Late Fee", "a:2 Late Fee"]
 }
 
 test "a schedule's pointer names the agreement's clause only if its own has no such definition" {
   text = "1. We pay 500 (Fee).\n\nSchedule 1\n1. _\n2. \"Fee\" has the meaning in clause 1."
-  expect terms_in(text.replace("_", "It is.")) == ["a:1 Fee", "a:5 Fee"]
-  expect terms_in(text.replace("_", each(`"Fee" means x.`, "We pay 600 (Fee).")))
+  expect terms_with_lines(text.replace("_", "It is.")) == ["a:1 Fee", "a:5 Fee"]
+  expect terms_with_lines(text.replace("_", each(`"Fee" means x.`, "We pay 600 (Fee).")))
     == ["a:4 Fee", "a:5 Fee"]
 }

@@ -1,7 +1,6 @@
-import ./audit { Audit }
 import ./citations
 import ./drafting
-import ./helpers { contract_of }
+import ./helpers { audit_of, terms_of }
 import ./tokens { scan }
 
 fn variants(text: Str) -> Text {
@@ -56,8 +55,8 @@ test "what isn't a remark" {
 
 // Returns the terms, then each use with its term, and then what's undefined.
 fn linked(text: Str) -> Text {
-  found = Audit(contract_of([text]), "")
-  terms = found.terms.definitions.map(each => citations.words(found.contract, each.term))
+  found = audit_of([text])
+  terms = terms_of(found)
   uses = found.mentions.uses.map(
     use => "{citations.words(found.contract, use.span)}>{terms[use.definition]}"
   )
@@ -281,8 +280,7 @@ test "a remark at the top of a page belongs to the definition that ended the pag
   text = "1.1 {definition}_{remark}. We keep it.\n1.2 All is Held."
   (paged, plain) = (text.replace("_", page_break), text.replace("_", " "))
   expect linked(paged) == linked(plain)
-  expect Audit(contract_of([paged]), "").terms.definitions
-    == Audit(contract_of([plain]), "").terms.definitions
+  expect audit_of([paged]).terms.definitions == audit_of([plain]).terms.definitions
 }
 
 test "if no definition ended the page before, a remark begins a paragraph as usual" {

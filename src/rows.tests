@@ -1,10 +1,9 @@
-import ./audit { Audit }
 import ./citations
-import ./helpers { contract_of }
+import ./helpers { audit_of }
 
 // Returns the uses, and then the undefined terms.
 fn mentions_in(text: Str) -> Text {
-  found = Audit(contract_of(["1 Terms\n\"Setup Fee\" means x.\n\n{text}"]), listed_names: "CHF")
+  found = audit_of(["1 Terms\n\"Setup Fee\" means x.\n\n{text}"], listed_names: "CHF")
   [found.mentions.uses.map(use => use.span), found.mentions.undefined.map(each => each.span)]
     .map(spans => spans.map(span => citations.words(found.contract, span)).join(", "))
     .join(" / ")

@@ -1,7 +1,7 @@
 import ./helpers { contract_of }
 
 // Returns where each definition applies.
-fn scopes_in(texts: [Str]) -> Text {
+fn scopes_in(texts: [Text]) -> Text {
   read = contract_of(texts)
   var all = definitions.find(read)
   assign(read, edit all)

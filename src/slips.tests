@@ -1,11 +1,10 @@
-import ./audit { Audit }
 import ./citations
-import ./helpers { contract_of }
+import ./helpers { audit_of }
 import ./report
 
 // Returns each slip with the line of its definition, as in "business days:1".
 fn slips_in(text: Str, listed_names: Str = "") -> Text {
-  found = Audit(contract_of([text]), listed_names).with_whole_slips()
+  found = audit_of([text], listed_names).with_whole_slips()
   found.slips()
     .map(slip => {
       line = found.contract.quote(found.definition(slip.definition).term).line
@@ -171,7 +170,7 @@ test "a term that's a whole title is no slip, just as it would be no use with it
   )
   text = "1.1 \"Service Credit\" means x.\n\n{layout}"
   expect slips_in(text.replace("_", "Service credits")) == "Service credits:1".repeat(count)
-  expect Audit(contract_of([text.replace("_", "Service Credits")]), "").mentions.uses.size == count
+  expect audit_of([text.replace("_", "Service Credits")]).mentions.uses.size == count
   if layout.contains("_)") {
     expect slips_in(text.replace("_", "service credits")) == "service credits:1".repeat(count)
   }
@@ -198,7 +197,7 @@ test "a pointer or an extension shares its finding, and a schedule's own definit
     2. We pay more late fees.
     """
 
-  printed = report.findings(Audit(contract_of([text]), ""), lists_slips: true).text
+  printed = report.findings(audit_of([text]), lists_slips: true).text
   named = printed.lines()
     .filter_map(row => "{(try row.strip_prefix(`"Late Fee", defined at a:`)).cut(',').0}")
   expect named.join(" ") == lines

@@ -1,12 +1,6 @@
-import ./audit { Audit }
-import ./helpers { contract_of }
-import ./listing
-import ./report
+import ./helpers { findings_in }
 
-fn findings_in(schedule: Str) -> Text {
-  found = Audit(contract_of(["1.1 Pay the Late Fee.\n\n{schedule}"]), "")
-  report.findings(found).text + listing.definitions_with_uses(found)
-}
+fn findings_with(schedule: Str) -> Text { findings_in(["1.1 Pay the Late Fee.\n\n{schedule}"]) }
 
 const statements: List<Text> = [
   "Late Fee means money.",
@@ -28,22 +22,22 @@ test "a glossary's title reads the same under its label as beside it" {
   title = each("Definitions", "GLOSSARY", "Defined terms", "glossary of terms", "Interpretation")
   (above, colon, below) = (each("\n", "\n\n"), each("", ":"), each("\n", "\n\n"))
   for text in statements + other_openings {
-    expect findings_in("Schedule 1{above}{title}{colon}{below}{text}")
-      == findings_in("{above}Schedule 1 - {title}{below}{text}")
+    expect findings_with("Schedule 1{above}{title}{colon}{below}{text}")
+      == findings_with("{above}Schedule 1 - {title}{below}{text}")
   }
 }
 
 test "no other title swallows the definition below it" {
   for text in statements {
-    expect findings_in("Schedule 1\nService levels\n{text}")
-      == findings_in("\nSchedule 1 - Service levels\n{text}")
+    expect findings_with("Schedule 1\nService levels\n{text}")
+      == findings_with("\nSchedule 1 - Service levels\n{text}")
   }
 }
 
 test "nor is a glossary's title text under a schedule that has another" {
   title = each("Definitions:", "Defined terms")
   for text in statements + other_openings {
-    expect findings_in("Schedule 1 - Support\n{title}\n{text}")
-      == findings_in("Schedule 1 - Support\n## Definitions\n{text}")
+    expect findings_with("Schedule 1 - Support\n{title}\n{text}")
+      == findings_with("Schedule 1 - Support\n## Definitions\n{text}")
   }
 }

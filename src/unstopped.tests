@@ -1,20 +1,11 @@
-import ./audit { Audit }
 import ./citations
-import ./helpers { contract_of }
-import ./listing
-import ./report
-
-fn terms_in(text: Str) -> Text {
-  found = Audit(contract_of([text]), "")
-  found.terms.definitions.map(each => citations.words(found.contract, each.term)).join(", ")
-}
+import ./helpers { audit_of, findings_of, terms_in }
 
 // Returns the report, the list and each meaning, without their full stops.
 fn reading_of(text: Str) -> Text {
-  found = Audit(contract_of([text]), "")
+  found = audit_of([text])
   meanings = found.terms.definitions.map(each => citations.words(found.contract, each.meaning))
-  printed = report.findings(found).text + listing.definitions_with_uses(found)
-  (printed + meanings.join("\n")).replace(".", "").replace(" …", "")
+  (findings_of(found) + meanings.join("\n")).replace(".", "").replace(" …", "")
 }
 
 table Opening | text: Str {
@@ -59,14 +50,13 @@ test "a wrapped term stays whole" {
   term = each("Service\nCredit", "Change of\nControl", "Tier 2\nService", "Late\nService\nCredit")
   whole = term.replace("\n", " ")
   for before in ["x. ", "x; ", "x,\n", "x, and ", "x:\n(a) "] {
-    expect terms_in("Fee means {before}{term} means y. Pay the {whole}.") == "Fee, {whole}"
+    expect terms_in("Fee means {before}{term} means y. Pay the {whole}.") == "Fee/{whole}"
   }
 
-  expect terms_in("Fee means x\n{term} means y\n\n2. Pay the {whole}.") == "Fee, {whole}"
-  expect terms_in("\"{whole}\" means y.\nFee means x, though a {term} means less.")
-    == "{whole}, Fee"
+  expect terms_in("Fee means x\n{term} means y\n\n2. Pay the {whole}.") == "Fee/{whole}"
+  expect terms_in("\"{whole}\" means y.\nFee means x, though a {term} means less.") == "{whole}/Fee"
   expect terms_in("Tax means z\n{whole} means y\nFee means x, though a {term} means less.")
-    == "Tax, {whole}, Fee"
+    == "Tax/{whole}/Fee"
 }
 
 test "other lines start no definition" {
@@ -80,19 +70,19 @@ test "a line inside a list's entry or a parenthesis doesn't cut the outer meanin
     ":\n(a) rent, where\nRate means y; and\n(b) Fees.",
     " rent (where\nRate means y) and Fees.",
   )
-  expect terms_in("1.1 Fee means{meaning}") == "Fee, Rate"
+  expect terms_in("1.1 Fee means{meaning}") == "Fee/Rate"
   expect reading_of("1.1 Fee means{meaning}").contains(`"Fee" depends on itself`)
-  expect terms_in("1.1 Here:\n(a) Fee means x\nRate means y\n(b) Tax means z") == "Fee, Rate, Tax"
+  expect terms_in("1.1 Here:\n(a) Fee means x\nRate means y\n(b) Tax means z") == "Fee/Rate/Tax"
 }
 
 test "a definition may begin a line after any kind of statement" {
   first =
     each(`"Fee" includes tax`, `"Fee" is ten`, `"Fee" - tax`, "Fee has the meaning in clause 2")
-  expect terms_in("1.1 {first}\nTerm means a year") == "Fee, Term"
+  expect terms_in("1.1 {first}\nTerm means a year") == "Fee/Term"
   expect terms_in("Service Credit means part of the Service\nCredit Note means y")
-    == "Service Credit, Credit Note"
+    == "Service Credit/Credit Note"
 }
 
 test "the last line of a meaning is no part of the next term, even if that happens twice" {
-  expect terms_in("Fee means all\nCosts\nTax means all\nCosts\nTax means x") == "Fee, Tax, Tax"
+  expect terms_in("Fee means all\nCosts\nTax means all\nCosts\nTax means x") == "Fee/Tax/Tax"
 }
