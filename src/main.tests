@@ -1,13 +1,6 @@
 // These tests run the real main on a simulated machine.
 import server/scenarios { CommandResult, run_command, write_file }
-
-fn with_files(files: [(Str, [u8])], scene: fn()) {
-  scenarios.run(main, autostart: false, files: files, scene)
-}
-
-fn refused(message: Str) -> CommandResult {
-  CommandResult { exit_code: 2, stderr: "terms: {message}\n" }
-}
+import ./machine { expect_output, refused, with_files }
 
 test "files that can't be audited are refused" with scenarios {
   with_files([("a", "Text.")], () => {
@@ -175,14 +168,8 @@ test "words that are construed accordingly make no circle, and aren't undefined"
 
     """
 
-  expected = """
-    1 definition and 2 uses: 0 undefined, 0 unused, 0 circular, 0 duplicated.
-
-    """
-
-  with_files([("a.txt", text)], () => {
-    expect run_command("report a.txt") == CommandResult { stdout: expected }
-  })
+  expected = "1 definition and 2 uses: 0 undefined, 0 unused, 0 circular, 0 duplicated.\n"
+  expect_output("report", [text], expected)
 }
 
 test "words that are construed accordingly aren't definitions, even at the start of a line"
@@ -202,9 +189,7 @@ test "words that are construed accordingly aren't definitions, even at the start
 
     """
 
-  with_files([("a.txt", text)], () => {
-    expect run_command("list a.txt") == CommandResult { stdout: expected }
-  })
+  expect_output("list", [text], expected)
 }
 
 test "the other forms of a term have its scope" with scenarios {
@@ -230,9 +215,7 @@ test "the other forms of a term have its scope" with scenarios {
 
     """
 
-  with_files([("a.txt", text)], () => {
-    expect run_command("report a.txt") == CommandResult { exit_code: 1, stdout: expected }
-  })
+  expect_output("report", [text], expected, exit_code: 1)
 }
 
 test "a meaning may speak of its own term without being circular" with scenarios {
@@ -258,9 +241,7 @@ test "a meaning may speak of its own term without being circular" with scenarios
 
     """
 
-  with_files([("a.txt", text)], () => {
-    expect run_command("report a.txt") == CommandResult { exit_code: 1, stdout: expected }
-  })
+  expect_output("report", [text], expected, exit_code: 1)
 }
 
 test "a term goes on over a page break" with scenarios {
@@ -288,9 +269,7 @@ test "a term goes on over a page break" with scenarios {
 
     """
 
-  with_files([("a.txt", text)], () => {
-    expect run_command("list a.txt") == CommandResult { stdout: expected }
-  })
+  expect_output("list", [text], expected)
 }
 
 test "a finding shows a page break as a space, and a schedule starts at the top of a page"
@@ -329,9 +308,7 @@ test "a finding shows a page break as a space, and a schedule starts at the top 
 
     """
 
-  with_files([("a.txt", text)], () => {
-    expect run_command("report a.txt") == CommandResult { exit_code: 1, stdout: expected }
-  })
+  expect_output("report", [text], expected, exit_code: 1)
 }
 
 test "a missing numbered term is reported whole" with scenarios {
@@ -369,9 +346,7 @@ test "a missing numbered term is reported whole" with scenarios {
 
     """
 
-  with_files([("a.txt", text)], () => {
-    expect run_command("report a.txt") == CommandResult { exit_code: 1, stdout: expected }
-  })
+  expect_output("report", [text], expected, exit_code: 1)
 }
 
 test "a parenthesis names a term straight after a quotation" with scenarios {
@@ -382,14 +357,8 @@ test "a parenthesis names a term straight after a quotation" with scenarios {
 
     """
 
-  expected = """
-    1 definition and 1 use: 0 undefined, 0 unused, 0 circular, 0 duplicated.
-
-    """
-
-  with_files([("a.txt", text)], () => {
-    expect run_command("report a.txt") == CommandResult { stdout: expected }
-  })
+  expected = "1 definition and 1 use: 0 undefined, 0 unused, 0 circular, 0 duplicated.\n"
+  expect_output("report", [text], expected)
 }
 
 test "a parenthesis after a quotation stands for the words before it" with scenarios {
@@ -418,9 +387,7 @@ test "a parenthesis after a quotation stands for the words before it" with scena
 
     """
 
-  with_files([("a.txt", text)], () => {
-    expect run_command("show 2.1 a.txt") == CommandResult { stdout: expected }
-  })
+  expect_output("show 2.1", [text], expected)
 }
 
 test "a quotation that's being defined shares its meaning with its parenthesis" with scenarios {
@@ -447,9 +414,7 @@ test "a quotation that's being defined shares its meaning with its parenthesis" 
 
     """
 
-  with_files([("a.txt", text)], () => {
-    expect run_command("list a.txt") == CommandResult { stdout: expected }
-  })
+  expect_output("list", [text], expected)
 }
 
 test "a remark may be a sentence of its own" with scenarios {
@@ -475,9 +440,7 @@ test "a remark may be a sentence of its own" with scenarios {
 
     """
 
-  with_files([("a.txt", text)], () => {
-    expect run_command("report a.txt") == CommandResult { exit_code: 1, stdout: expected }
-  })
+  expect_output("report", [text], expected, exit_code: 1)
 }
 
 test "a parenthesis before the verb may give a term's other forms" with scenarios {
@@ -500,9 +463,7 @@ test "a parenthesis before the verb may give a term's other forms" with scenario
 
     """
 
-  with_files([("a.txt", text)], () => {
-    expect run_command("list a.txt") == CommandResult { stdout: expected }
-  })
+  expect_output("list", [text], expected)
 }
 
 test "forms with correlative meanings make their term used" with scenarios {
@@ -515,14 +476,8 @@ test "forms with correlative meanings make their term used" with scenarios {
 
     """
 
-  expected = """
-    2 definitions and 2 uses: 0 undefined, 0 unused, 0 circular, 0 duplicated.
-
-    """
-
-  with_files([("a.txt", text)], () => {
-    expect run_command("report a.txt") == CommandResult { stdout: expected }
-  })
+  expected = "2 definitions and 2 uses: 0 undefined, 0 unused, 0 circular, 0 duplicated.\n"
+  expect_output("report", [text], expected)
 }
 
 test "a clause is shown without its form feeds" with scenarios {
@@ -554,9 +509,7 @@ test "a clause is shown without its form feeds" with scenarios {
 
     """
 
-  with_files([("a.txt", text)], () => {
-    expect run_command("show 2.1 a.txt") == CommandResult { stdout: expected }
-  })
+  expect_output("show 2.1", [text], expected)
 }
 
 test "UTF-16 with no byte-order mark isn't passed as clean" with scenarios {
@@ -611,9 +564,7 @@ test "THE SCHEDULE keeps its definitions to itself" with scenarios {
 
     """
 
-  with_files([("a.txt", text)], () => {
-    expect run_command("report a.txt") == CommandResult { exit_code: 1, stdout: expected }
-  })
+  expect_output("report", [text], expected, exit_code: 1)
 }
 
 test "an annex has its schedule's meanings, wherever it is" with scenarios {
@@ -658,9 +609,7 @@ test "an annex has its schedule's meanings, wherever it is" with scenarios {
 
     """
 
-  with_files([("a.txt", text), ("b.txt", annex)], () => {
-    expect run_command("list a.txt b.txt") == CommandResult { stdout: expected }
-  })
+  expect_output("list", [text, annex], expected)
 }
 
 test "a lead-in limits the definitions in the next sub-clause" with scenarios {
@@ -688,9 +637,7 @@ test "a lead-in limits the definitions in the next sub-clause" with scenarios {
 
     """
 
-  with_files([("a.txt", text)], () => {
-    expect run_command("report a.txt") == CommandResult { exit_code: 1, stdout: expected }
-  })
+  expect_output("report", [text], expected, exit_code: 1)
 }
 
 test "unstopped definitions, an extension with no comma, and a term with &nbsp; in it"
@@ -729,9 +676,7 @@ test "unstopped definitions, an extension with no comma, and a term with &nbsp; 
 
     """
 
-  with_files([("a.txt", text)], () => {
-    expect run_command("list a.txt") == CommandResult { stdout: expected }
-  })
+  expect_output("list", [text], expected)
 }
 
 test "remarks, an extension, a pointer and an Act are each read for what they are" with scenarios {
@@ -774,9 +719,7 @@ test "remarks, an extension, a pointer and an Act are each read for what they ar
 
     """
 
-  with_files([("a.txt", text)], () => {
-    expect run_command("report a.txt") == CommandResult { exit_code: 1, stdout: expected }
-  })
+  expect_output("report", [text], expected, exit_code: 1)
 }
 
 test "an extension is shown with the definition that it adds to" with scenarios {
@@ -805,9 +748,7 @@ test "an extension is shown with the definition that it adds to" with scenarios 
 
     """
 
-  with_files([("a.txt", text)], () => {
-    expect run_command("show 1.2 a.txt") == CommandResult { stdout: expected }
-  })
+  expect_output("show 1.2", [text], expected)
 }
 
 test "a term is noticed after a name, and in lower case before its definition" with scenarios {
@@ -832,9 +773,7 @@ test "a term is noticed after a name, and in lower case before its definition" w
 
     """
 
-  with_files([("a.txt", text)], () => {
-    expect run_command("report a.txt") == CommandResult { exit_code: 1, stdout: expected }
-  })
+  expect_output("report", [text], expected, exit_code: 1)
 }
 
 test "a clause is shown with each undefined term and broken pointer in what's printed"
@@ -875,9 +814,7 @@ test "a clause is shown with each undefined term and broken pointer in what's pr
 
     """
 
-  with_files([("a.txt", text)], () => {
-    expect run_command("show 2.1 a.txt") == CommandResult { stdout: expected }
-  })
+  expect_output("show 2.1", [text], expected)
 }
 
 test "an extension in the plural is shown with the singular that it adds to" with scenarios {
@@ -906,9 +843,7 @@ test "an extension in the plural is shown with the singular that it adds to" wit
 
     """
 
-  with_files([("a.txt", text)], () => {
-    expect run_command("show 2.1 a.txt") == CommandResult { stdout: expected }
-  })
+  expect_output("show 2.1", [text], expected)
 }
 
 test "a glossary's entries need no quotation marks, and a wrapped line is none" with scenarios {
@@ -942,9 +877,7 @@ test "a glossary's entries need no quotation marks, and a wrapped line is none" 
 
     """
 
-  with_files([("a.txt", text)], () => {
-    expect run_command("list a.txt") == CommandResult { stdout: expected }
-  })
+  expect_output("list", [text], expected)
 }
 
 test "entries may be circular, unused or broken pointers" with scenarios {
@@ -992,9 +925,7 @@ test "entries may be circular, unused or broken pointers" with scenarios {
 
     """
 
-  with_files([("a.txt", text)], () => {
-    expect run_command("report a.txt") == CommandResult { exit_code: 1, stdout: expected }
-  })
+  expect_output("report", [text], expected, exit_code: 1)
 }
 
 test "a clause may be named as a glossary, and keeps its lead-in" with scenarios {
@@ -1027,10 +958,7 @@ test "a clause may be named as a glossary, and keeps its lead-in" with scenarios
 
     """
 
-  with_files([("a.txt", text)], () => {
-    expect run_command("report --glossary 2.1 a.txt")
-      == CommandResult { exit_code: 1, stdout: expected }
-  })
+  expect_output("report --glossary 2.1", [text], expected, exit_code: 1)
 }
 
 test "each command takes any number of glossaries, written as for show" with scenarios {
@@ -1132,9 +1060,7 @@ test "a table's rows are entries, and each is shown by itself" with scenarios {
 
     """
 
-  with_files([("a.txt", text)], () => {
-    expect run_command("show 'Schedule 1, clause 2' a.txt") == CommandResult { stdout: expected }
-  })
+  expect_output("show 'Schedule 1, clause 2'", [text], expected)
 }
 
 test "a glossary may mix its layouts, and give several terms one meaning" with scenarios {
@@ -1180,9 +1106,7 @@ test "a glossary may mix its layouts, and give several terms one meaning" with s
 
     """
 
-  with_files([("a.txt", text)], () => {
-    expect run_command("list a.txt") == CommandResult { stdout: expected }
-  })
+  expect_output("list", [text], expected)
 }
 
 test "a finding says which line would define its term in a glossary" with scenarios {
@@ -1217,9 +1141,7 @@ test "a finding says which line would define its term in a glossary" with scenar
 
     """
 
-  with_files([("a.txt", text)], () => {
-    expect run_command("report a.txt") == CommandResult { exit_code: 1, stdout: expected }
-  })
+  expect_output("report", [text], expected, exit_code: 1)
 }
 
 test "a schedule of definitions applies throughout" with scenarios {
@@ -1250,9 +1172,7 @@ test "a schedule of definitions applies throughout" with scenarios {
 
     """
 
-  with_files([("a.txt", text)], () => {
-    expect run_command("report a.txt") == CommandResult { exit_code: 1, stdout: expected }
-  })
+  expect_output("report", [text], expected, exit_code: 1)
 }
 
 test "an exhibit of definitions may have its title below, and a local definition beats it"
@@ -1294,9 +1214,7 @@ test "an exhibit of definitions may have its title below, and a local definition
 
     """
 
-  with_files([("a.txt", text), ("b.txt", exhibit)], () => {
-    expect run_command("list a.txt b.txt") == CommandResult { stdout: expected }
-  })
+  expect_output("list", [text, exhibit], expected)
 }
 
 test "another title, a numbered heading or a lead-in leaves a schedule's definitions local"
@@ -1352,9 +1270,7 @@ test "another title, a numbered heading or a lead-in leaves a schedule's definit
 
     """
 
-  with_files([("a.txt", text)], () => {
-    expect run_command("report a.txt") == CommandResult { exit_code: 1, stdout: expected }
-  })
+  expect_output("report", [text], expected, exit_code: 1)
 }
 
 test "an annex of definitions applies in all of its schedule" with scenarios {
@@ -1384,9 +1300,7 @@ test "an annex of definitions applies in all of its schedule" with scenarios {
 
     """
 
-  with_files([("a.txt", text)], () => {
-    expect run_command("report a.txt") == CommandResult { exit_code: 1, stdout: expected }
-  })
+  expect_output("report", [text], expected, exit_code: 1)
 }
 
 test "a clause is shown with the parenthesis that its term's pointer leads to" with scenarios {
@@ -1424,9 +1338,7 @@ test "a clause is shown with the parenthesis that its term's pointer leads to" w
 
     """
 
-  with_files([("a.txt", text)], () => {
-    expect run_command("show 2.2 a.txt") == CommandResult { stdout: expected }
-  })
+  expect_output("show 2.2", [text], expected)
 }
 
 test "a pointer finds a term that's alone in a parenthesis, only in the clause that it names"
@@ -1458,9 +1370,7 @@ test "a pointer finds a term that's alone in a parenthesis, only in the clause t
 
     """
 
-  with_files([("a.txt", text)], () => {
-    expect run_command("report a.txt") == CommandResult { exit_code: 1, stdout: expected }
-  })
+  expect_output("report", [text], expected, exit_code: 1)
 }
 
 test "each entry of a bulleted list is read, though none has a stop" with scenarios {
@@ -1491,9 +1401,7 @@ test "each entry of a bulleted list is read, though none has a stop" with scenar
 
     """
 
-  with_files([("a.txt", text)], () => {
-    expect run_command("list a.txt") == CommandResult { stdout: expected }
-  })
+  expect_output("list", [text], expected)
 }
 
 test "only `report --capitals` lists a term that has lost its capitals" with scenarios {
@@ -1574,10 +1482,7 @@ test "slips come last, with one finding for each term in all the files" with sce
 
     """
 
-  with_files([("a.txt", text), ("b.txt", schedule)], () => {
-    expect run_command("report --capitals a.txt b.txt")
-      == CommandResult { exit_code: 1, stdout: expected }
-  })
+  expect_output("report --capitals", [text, schedule], expected, exit_code: 1)
 }
 
 test "one word, a term's own meaning and a heading have no slips" with scenarios {
@@ -1598,14 +1503,9 @@ test "one word, a term's own meaning and a heading have no slips" with scenarios
 
     """
 
-  expected = """
-    4 definitions and 4 uses: 0 undefined, 0 unused, 0 circular, 0 duplicated, 0 uncapitalized.
-
-    """
-
-  with_files([("a.txt", text)], () => {
-    expect run_command("report --capitals a.txt") == CommandResult { stdout: expected }
-  })
+  expected =
+    "4 definitions and 4 uses: 0 undefined, 0 unused, 0 circular, 0 duplicated, 0 uncapitalized.\n"
+  expect_output("report --capitals", [text], expected)
 }
 
 test "a slip may go over a line break, and is no use of its term" with scenarios {
@@ -1636,10 +1536,7 @@ test "a slip may go over a line break, and is no use of its term" with scenarios
 
     """
 
-  with_files([("a.txt", text)], () => {
-    expect run_command("report --capitals a.txt")
-      == CommandResult { exit_code: 1, stdout: expected }
-  })
+  expect_output("report --capitals", [text], expected, exit_code: 1)
 }
 
 test "a slip may go over a page break" with scenarios {
@@ -1665,10 +1562,7 @@ test "a slip may go over a page break" with scenarios {
 
     """
 
-  with_files([("a.txt", text)], () => {
-    expect run_command("report --capitals a.txt")
-      == CommandResult { exit_code: 1, stdout: expected }
-  })
+  expect_output("report --capitals", [text], expected, exit_code: 1)
 }
 
 test "a numbered list stays in its clause and its meaning" with scenarios {
@@ -1707,9 +1601,7 @@ test "a numbered list stays in its clause and its meaning" with scenarios {
 
     """
 
-  with_files([("a.txt", text)], () => {
-    expect run_command("report a.txt") == CommandResult { exit_code: 1, stdout: expected }
-  })
+  expect_output("report", [text], expected, exit_code: 1)
 }
 
 test "an addendum and Schedule A1 each start a schedule" with scenarios {
@@ -1751,9 +1643,7 @@ test "an addendum and Schedule A1 each start a schedule" with scenarios {
 
     """
 
-  with_files([("a.txt", text)], () => {
-    expect run_command("list a.txt") == CommandResult { stdout: expected }
-  })
+  expect_output("list", [text], expected)
 }
 
 test "a parenthesis takes in the list after its colon, or the sub-clauses that it sums up"
@@ -1790,9 +1680,7 @@ test "a parenthesis takes in the list after its colon, or the sub-clauses that i
 
     """
 
-  with_files([("a.txt", text)], () => {
-    expect run_command("report a.txt") == CommandResult { exit_code: 1, stdout: expected }
-  })
+  expect_output("report", [text], expected, exit_code: 1)
 }
 
 test "a parenthesis may sum up an earlier one" with scenarios {
@@ -1817,9 +1705,7 @@ test "a parenthesis may sum up an earlier one" with scenarios {
 
     """
 
-  with_files([("a.txt", text)], () => {
-    expect run_command("report a.txt") == CommandResult { exit_code: 1, stdout: expected }
-  })
+  expect_output("report", [text], expected, exit_code: 1)
 }
 
 test "a price list is ordinary text, and a table of contents isn't" with scenarios {
@@ -1854,9 +1740,7 @@ test "a price list is ordinary text, and a table of contents isn't" with scenari
 
     """
 
-  with_files([("a.txt", text)], () => {
-    expect run_command("report a.txt") == CommandResult { exit_code: 1, stdout: expected }
-  })
+  expect_output("report", [text], expected, exit_code: 1)
 }
 
 test "a meaning may be a formula below its colon" with scenarios {
@@ -1894,9 +1778,7 @@ test "a meaning may be a formula below its colon" with scenarios {
 
     """
 
-  with_files([("a.txt", text)], () => {
-    expect run_command("show 2.1 a.txt") == CommandResult { stdout: expected }
-  })
+  expect_output("show 2.1", [text], expected)
 }
 
 test "a meaning goes on over a page break, and & matches and" with scenarios {
@@ -1935,9 +1817,7 @@ test "a meaning goes on over a page break, and & matches and" with scenarios {
 
     """
 
-  with_files([("a.txt", text)], () => {
-    expect run_command("report a.txt") == CommandResult { exit_code: 1, stdout: expected }
-  })
+  expect_output("report", [text], expected, exit_code: 1)
 }
 
 test "a schedule of definitions may have its title straight under its label" with scenarios {
@@ -1960,14 +1840,8 @@ test "a schedule of definitions may have its title straight under its label" wit
 
     """
 
-  expected = """
-    3 definitions and 3 uses: 0 undefined, 0 unused, 0 circular, 0 duplicated.
-
-    """
-
-  with_files([("a.txt", text)], () => {
-    expect run_command("report a.txt") == CommandResult { stdout: expected }
-  })
+  expected = "3 definitions and 3 uses: 0 undefined, 0 unused, 0 circular, 0 duplicated.\n"
+  expect_output("report", [text], expected)
 }
 
 test "a key that names its formula's result makes no circle" with scenarios {
@@ -1986,14 +1860,8 @@ test "a key that names its formula's result makes no circle" with scenarios {
 
     """
 
-  expected = """
-    2 definitions and 3 uses: 0 undefined, 0 unused, 0 circular, 0 duplicated.
-
-    """
-
-  with_files([("a.txt", text)], () => {
-    expect run_command("report a.txt") == CommandResult { stdout: expected }
-  })
+  expected = "2 definitions and 3 uses: 0 undefined, 0 unused, 0 circular, 0 duplicated.\n"
+  expect_output("report", [text], expected)
 }
 
 test "a result may be a percentage, or be named in a list or in its formula's sentence"
@@ -2018,14 +1886,8 @@ test "a result may be a percentage, or be named in a list or in its formula's se
 
     """
 
-  expected = """
-    3 definitions and 6 uses: 0 undefined, 0 unused, 0 circular, 0 duplicated.
-
-    """
-
-  with_files([("a.txt", text)], () => {
-    expect run_command("report a.txt") == CommandResult { stdout: expected }
-  })
+  expected = "3 definitions and 6 uses: 0 undefined, 0 unused, 0 circular, 0 duplicated.\n"
+  expect_output("report", [text], expected)
 }
 
 test "a term makes a circle elsewhere in its own key" with scenarios {
@@ -2055,9 +1917,7 @@ test "a term makes a circle elsewhere in its own key" with scenarios {
 
     """
 
-  with_files([("a.txt", text)], () => {
-    expect run_command("report a.txt") == CommandResult { exit_code: 1, stdout: expected }
-  })
+  expect_output("report", [text], expected, exit_code: 1)
 }
 
 test "a term that heads a column of its own table makes no circle" with scenarios {
@@ -2079,14 +1939,8 @@ test "a term that heads a column of its own table makes no circle" with scenario
 
     """
 
-  expected = """
-    3 definitions and 5 uses: 0 undefined, 0 unused, 0 circular, 0 duplicated.
-
-    """
-
-  with_files([("a.txt", text)], () => {
-    expect run_command("report a.txt") == CommandResult { stdout: expected }
-  })
+  expected = "3 definitions and 5 uses: 0 undefined, 0 unused, 0 circular, 0 duplicated.\n"
+  expect_output("report", [text], expected)
 }
 
 test "show follows a meaning's table in a glossary" with scenarios {
@@ -2131,9 +1985,7 @@ test "show follows a meaning's table in a glossary" with scenarios {
 
     """
 
-  with_files([("a.txt", text)], () => {
-    expect run_command("show 2.1 a.txt") == CommandResult { stdout: expected }
-  })
+  expect_output("show 2.1", [text], expected)
 }
 
 test "a circle goes through a meaning's table in a glossary" with scenarios {
@@ -2170,9 +2022,7 @@ test "a circle goes through a meaning's table in a glossary" with scenarios {
 
     """
 
-  with_files([("a.txt", text)], () => {
-    expect run_command("report a.txt") == CommandResult { exit_code: 1, stdout: expected }
-  })
+  expect_output("report", [text], expected, exit_code: 1)
 }
 
 test "rows below a lead-in are still entries" with scenarios {
@@ -2190,14 +2040,8 @@ test "rows below a lead-in are still entries" with scenarios {
 
     """
 
-  expected = """
-    2 definitions and 2 uses: 0 undefined, 0 unused, 0 circular, 0 duplicated.
-
-    """
-
-  with_files([("a.txt", text)], () => {
-    expect run_command("report a.txt") == CommandResult { stdout: expected }
-  })
+  expected = "2 definitions and 2 uses: 0 undefined, 0 unused, 0 circular, 0 duplicated.\n"
+  expect_output("report", [text], expected)
 }
 
 test "a capital that merely starts a row or a cell is no term" with scenarios {
@@ -2218,12 +2062,6 @@ test "a capital that merely starts a row or a cell is no term" with scenarios {
 
     """
 
-  expected = """
-    2 definitions and 4 uses: 0 undefined, 0 unused, 0 circular, 0 duplicated.
-
-    """
-
-  with_files([("a.txt", text)], () => {
-    expect run_command("report a.txt") == CommandResult { stdout: expected }
-  })
+  expected = "2 definitions and 4 uses: 0 undefined, 0 unused, 0 circular, 0 duplicated.\n"
+  expect_output("report", [text], expected)
 }
