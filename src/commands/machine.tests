@@ -1,7 +1,7 @@
 // Runs the real main on a simulated machine.
 import server/scenarios { CommandResult, run_command }
-import ./helpers
-import ./main
+import ../helpers
+import ../main
 
 pub fn with_files(files: [(Str, [u8])], scene: fn()) {
   scenarios.run(main.main, autostart: false, files: files, scene)
