@@ -7,6 +7,7 @@ test "files that can't be audited are refused" with scenarios {
     write_file("latin", [u8(0x93), 'A', 0x94])
     expect run_command("report a x") == refused(`"x": no such file or folder`)
     expect run_command("report latin") == refused(`"latin": it isn't UTF-8 text`)
+    expect run_command("report a a") == refused("a is given twice")
     expect run_command("report a ./a") == refused("./a is given twice")
     expect run_command("report").exit_code == 2
   })
@@ -125,5 +126,45 @@ test "a clause is shown with the definitions that govern there" with scenarios {
     expect shown.ends_with("It relies on 6 definitions.\n")
 
     expect run_command("show 9 a 1 2") == refused(`there's no clause "9" in these files`)
+  })
+}
+
+test "a listed name is left out, and the other findings stay" with scenarios {
+  text = """
+    1.1 "Fee" means ten pounds.
+    1.2 "Fee" means five pounds.
+    2.1 Pay the Fee to Acme Cloud.
+    2.2 Pay the Exit Charge.
+
+    """
+
+  expected = """
+    UNDEFINED
+
+    "Exit Charge" is not defined
+      a.txt:4: "Exit Charge" in: Pay the Exit Charge.
+
+    DUPLICATED
+
+    "Fee" has 2 definitions that apply throughout
+      a.txt:1: "Fee" in: "Fee" means ten pounds.
+      a.txt:2: "Fee" in: "Fee" means five pounds.
+
+    2 definitions and 1 use: 1 undefined, 0 unused, 0 circular, 1 duplicated.
+
+    """
+
+  with_files([("a.txt", text), ("names.txt", "Acme Cloud\n")], () => {
+    expect run_command("report --names names.txt a.txt")
+      == CommandResult { exit_code: 1, stdout: expected }
+  })
+}
+
+test "a clause that's in two parts of a schedule is refused" with scenarios {
+  text = "1.1 We agree.\n\nSchedule 1\n\nPart A\n1. We host.\n\nPart B\n1. You pay.\n"
+  with_files([("a.txt", text)], () => {
+    expect run_command("show 'Schedule 1, clause 1' a.txt") == refused(
+      `"Schedule 1, clause 1" could be any of these, so give one in its place: a.txt:6, a.txt:9`
+    )
   })
 }

@@ -330,3 +330,43 @@ test "a finding says which line would define its term in a glossary" with scenar
 
   expect_output("report", [text], expected, exit_code: 1)
 }
+
+test "one contract may need every pass: entries, a table, a missing stop and a page break"
+    with scenarios {
+  text = """
+    1. Definitions
+
+    We use these:
+
+    | Service | hosting |
+
+    Service Credit: the sum below:
+
+    | Gold | one Fee |
+
+    Fee means ten pounds
+    Site means a place.
+
+    2. Payment
+    2.1 The Service
+    \u{c}Credit is due.
+    2.2 We visit each Site.
+
+    """
+
+  expected = """
+    "Service", defined at a.txt:5, applies throughout
+
+    "Service Credit", defined at a.txt:7, applies throughout
+      a.txt:15: "Service Credit" in: The Service Credit is due.
+
+    "Fee", defined at a.txt:11, applies throughout
+      a.txt:9: "Fee" in: | Gold | one Fee |
+
+    "Site", defined at a.txt:12, applies throughout
+      a.txt:17: "Site" in: We visit each Site.
+
+    """
+
+  expect_output("list", [text], expected)
+}

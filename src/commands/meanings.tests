@@ -242,3 +242,38 @@ test "a term makes a circle elsewhere in its own key" with scenarios {
 
   expect_output("report", [text], expected, exit_code: 1)
 }
+
+test "a clause that's named by its line is shown with the circle that it relies on" with scenarios {
+  text = """
+    1.1 "Fee" means half the Levy.
+    1.2 "Levy" means twice the Fee.
+    2.1 Pay the Fee.
+
+    """
+
+  expected = """
+    clause 2.1, at a.txt:3
+        3 | 2.1 Pay the Fee.
+
+    DEFINITIONS
+
+    "Fee", defined at a.txt:1, applies throughout
+        1 | "Fee" means half the Levy.
+
+    "Levy", defined at a.txt:2, applies throughout
+        2 | "Levy" means twice the Fee.
+
+    CIRCULAR
+
+    "Fee" and "Levy" depend on each other
+      "Fee" relies on "Levy"
+        a.txt:1: "Levy" in: "Fee" means half the Levy.
+      "Levy" relies on "Fee"
+        a.txt:2: "Fee" in: "Levy" means twice the Fee.
+
+    It relies on 2 definitions.
+
+    """
+
+  expect_output("show a.txt:3", [text], expected)
+}

@@ -329,3 +329,29 @@ test "an annex of definitions applies in all of its schedule" with scenarios {
 
   expect_output("report", [text], expected, exit_code: 1)
 }
+
+test "a schedule's definition may build on the agreement's" with scenarios {
+  text = """
+    1.1 "Services" means hosting.
+    1.2 We supply the Services.
+
+    """
+
+  schedule = """
+    1. "Services" means the Services and training.
+    2. You pay for the Services.
+
+    """
+
+  expected = """
+    "Services", defined at a.txt:1, applies throughout
+      a.txt:2: "Services" in: We supply the Services.
+      b.txt:1: "Services" in: "Services" means the Services and training.
+
+    "Services", defined at b.txt:1, applies in b.txt
+      b.txt:2: "Services" in: You pay for the Services.
+
+    """
+
+  expect_output("list", [text, schedule], expected)
+}

@@ -182,3 +182,66 @@ test "rows below a lead-in are still entries" with scenarios {
   expected = "2 definitions and 2 uses: 0 undefined, 0 unused, 0 circular, 0 duplicated.\n"
   expect_output("report", [text], expected)
 }
+
+test "a meaning goes on past a stop in its table, as far as the next definition" with scenarios {
+  text = """
+    1. Definitions
+
+    "Fees" means the sums below:
+    Gold\tten pounds.
+    Silver\thalf the Levy
+    "Levy" means a tax.
+
+    2. Payment
+    2.1 Pay the Fees.
+
+    """
+
+  expected = """
+    clause 2.1, at a.txt:9
+        9 | 2.1 Pay the Fees.
+
+    DEFINITIONS
+
+    "Fees", defined at a.txt:3, applies throughout
+        3 | "Fees" means the sums below:
+        4 | Gold    ten pounds.
+        5 | Silver    half the Levy
+
+    "Levy", defined at a.txt:6, applies throughout
+        6 | "Levy" means a tax.
+
+    It relies on 2 definitions.
+
+    """
+
+  expect_output("show 2.1", [text], expected)
+}
+
+test "a price list may have a row that's free, but a wrapped line with a price is no row"
+    with scenarios {
+  text = """
+    1.1 "User" means a person.
+    1.2 You pay these prices.
+
+    Each User: £10
+    Hosting: £20
+    Training: free
+
+    1.3 We also charge a monthly
+    Levy: £10 in all.
+
+    """
+
+  expected = """
+    UNDEFINED
+
+    "Levy" is not defined
+      a.txt:9: "Levy" in: We also charge a monthly Levy: £10 in all.
+
+    1 definition and 1 use: 1 undefined, 0 unused, 0 circular, 0 duplicated.
+
+    """
+
+  expect_output("report", [text], expected, exit_code: 1)
+}
