@@ -9,19 +9,19 @@ import ./entry_hints { Hints }
 import ./entry_layouts { EntryLine }
 import ./entry_lines
 import ./entry_places
-import ./glossary { DefinitionId, Entry, Glossary }
+import ./entry_tables
 import ./mentions { Mentions, Unlinked, Use }
 import ./names { Names }
 import ./referrals { Referrals }
 import ./slips { Slip }
+import ./term_index { DefinitionId, Headword, TermIndex }
 import ./tokens { Span }
 import ./unstopped
 import ./walks
-import ./entry_tables
 
 pub type Audit {
   pub readonly contract: Contract,
-  pub readonly terms: Glossary,
+  pub readonly terms: TermIndex,
   pub readonly mentions: Mentions,
   pub readonly referrals: Referrals,
   pub readonly hints: Hints,
@@ -65,32 +65,32 @@ fn with_entries(take draft: Contract, entries: [EntryLine]) -> Contract {
   }
 
   // Service Credit stays whole wherever a page ends, even if a colon comes after it.
-  terms = Glossary(draft.with_entries(entries))
+  terms = TermIndex(draft.with_entries(entries))
   draft.with_entries(entries.filter(entry => not entry_lines.ends_phrase(draft, terms, entry)))
 }
 
 // If some meanings have run on into the definitions below them, this reads the contract again.
-fn with_all_definitions(take draft: Contract) -> (Contract, Glossary) {
+fn with_all_definitions(take draft: Contract) -> (Contract, TermIndex) {
   claim result.1.text == result.0.tokens
 
-  draft_terms = Glossary(draft)
+  draft_terms = TermIndex(draft)
   found = unstopped.find(draft, draft_terms)
   if found.is_empty() { return (draft, draft_terms) }
 
   split = draft.split_at(found.map(each => each.head.start))
-  split_terms = Glossary(split)
+  split_terms = TermIndex(split)
   kept = found.filter(each => not unstopped.ends_phrase(split, split_terms, each))
   if kept.size == found.size { return (split, split_terms) }
 
   rejoined = split.split_at(kept.map(each => each.head.start))
-  terms = Glossary(rejoined)
+  terms = TermIndex(rejoined)
   (rejoined, terms)
 }
 
 // The layout is read before any term is known, so "The Service" at the foot of a page may be taken
 // for a heading though "Credit" comes next, and a definition may be parted from a remark or from
 // the rest of its meaning. If so, this reads the contract again.
-fn with_whole_phrases(take first: Contract) -> (Contract, Glossary) {
+fn with_whole_phrases(take first: Contract) -> (Contract, TermIndex) {
   claim result.1.text == result.0.tokens
 
   (draft, draft_terms) = with_all_definitions(first)
@@ -100,13 +100,13 @@ fn with_whole_phrases(take first: Contract) -> (Contract, Glossary) {
   if cuts.is_empty() { return (draft, draft_terms) }
 
   joined = draft.joined_at(cuts)
-  terms = Glossary(joined)
+  terms = TermIndex(joined)
   (joined, terms)
 }
 
 fn linked(
   take contract: Contract,
-  take terms: Glossary,
+  take terms: TermIndex,
   take known: Names,
   take hints: Hints,
 ) -> Audit {
@@ -120,7 +120,7 @@ fn linked(
 
 // Reads the contract with the entries of its glossaries. Only a first reading can say which tables
 // are in a meaning. If any others have entries, this reads it again.
-fn with_glossaries(take draft: Contract, glossaries: [Span]) -> (Contract, Glossary, Hints) {
+fn with_glossaries(take draft: Contract, glossaries: [Span]) -> (Contract, TermIndex, Hints) {
   claim result.1.text == result.0.tokens
 
   lines = entry_lines.find(draft)
@@ -162,7 +162,7 @@ pub fn Audit.new(take draft: Contract, listed_names: Str, glossaries: [Span] = [
 // If so, this reads the contract again. That's only for the slips, which change no other finding.
 pub fn Audit.with_whole_slips(take self) -> Audit {
   joined = slips.rejoined(@contract, @terms) else return self
-  terms = Glossary(joined)
+  terms = TermIndex(joined)
   linked(joined, terms, @known, @hints)
 }
 
@@ -205,16 +205,16 @@ fn Audit.describes(self, id: DefinitionId, use: Use) -> Bool {
     return false
   }
 
-  entries = @terms.entries_for(text, use.span)
-  own = entries.filter(entry => @definition(entry.definition).head == @definition(id).head)
+  headwords = @terms.headwords_for(text, use.span)
+  own = headwords.filter(headword => @definition(headword.definition).head == @definition(id).head)
 
   // If Service and Services are defined separately, each is a term of its own.
   words = text[use.span.start..use.span.end]
-  is_other_term = not own.any(entry => @terms.is_spelled_as(entry, words))
+  is_other_term = not own.any(headword => @terms.is_spelled_as(headword, words))
     and not @definition(use.definition).form.is_partial()
     and @definition(use.definition).spelling != @definition(id).spelling
-    and entries.any(
-      entry => entry.definition == use.definition and @terms.is_spelled_as(entry, words)
+    and headwords.any(
+      headword => headword.definition == use.definition and @terms.is_spelled_as(headword, words)
     )
   not own.is_empty() and not is_other_term
 }
@@ -349,10 +349,10 @@ pub fn Audit.slips(self) -> List<Slip> {
 // Returns the definition of the same term that a pointer or an extension leads to in the end. Any
 // other is its own origin.
 pub fn Audit.origin(self, id: DefinitionId) -> DefinitionId {
-  entries = @terms.entries_for(@contract.tokens, @definition(id).term)
+  headwords = @terms.headwords_for(@contract.tokens, @definition(id).term)
   @referrals.sources[id].min_by(
     source => (
-      not entries.has(Entry { definition: source }),
+      not headwords.has(Headword { definition: source }),
       @referrals.principal[source] != source,
       not @referrals.targets[source].is_empty(),
       source,

@@ -14,9 +14,9 @@ spec fn are_companions(companions: [List<DefinitionId>], principal: [DefinitionI
 spec fn Audit.is_own_term(self, id: DefinitionId, use: Use) -> Bool {
   all = @terms.definitions
   own = all.get(id) else return false
-  all.get(use.definition)?.head == own.head or any entry: Entry {
-    @terms.mentions(entry, @contract.tokens, use.span.start, use.span.end)
-      and all[entry.definition].head == own.head
+  all.get(use.definition)?.head == own.head or any headword: Headword {
+    @terms.mentions(headword, @contract.tokens, use.span.start, use.span.end)
+      and all[headword.definition].head == own.head
   }
 }
 

@@ -2,7 +2,7 @@
 part proofs/circles
 
 import graph { Graph }
-import ./glossary { DefinitionId }
+import ./term_index { DefinitionId }
 import ./tokens { Span }
 import ./walks { has_edge }
 

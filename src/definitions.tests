@@ -1,5 +1,5 @@
-import ./glossary { Glossary }
 import ./helpers { contract_of }
+import ./term_index { TermIndex }
 
 fn extents(text: Str, pick: fn(Definition) -> Span) -> List<Text> {
   read = contract_of([text])
@@ -67,7 +67,7 @@ test "a definition in a parenthesis keeps its meaning and its limit there" {
     `x ("B" means y, for purposes of this clause only) and z.`,
     "y, for purposes of this clause only",
   ]
-  expect Glossary(contract_of([text])).definitions.map(each => "{each.scope[0].name}")
+  expect TermIndex(contract_of([text])).definitions.map(each => "{each.scope[0].name}")
     == ["the agreement", "clause 1"]
 }
 

@@ -3,13 +3,13 @@ import ./contract { Contract }
 import ./english
 import ./entry_layouts { EntryLine }
 import ./entry_places
-import ./glossary { Glossary }
 import ./limits
 import ./page_tops
 import ./paragraphs { Paragraph }
 import ./phrases { Phrase }
 import ./sentences
 import ./stretches
+import ./term_index { TermIndex }
 import ./tokens { Span }
 
 type Finder {
@@ -190,11 +190,11 @@ pub fn is_carried_over(contract: Contract, entry: EntryLine) -> Bool {
 }
 
 // Whether what was taken for a term is only the end of a defined phrase from the page before.
-pub fn ends_phrase(contract: Contract, terms: Glossary, entry: EntryLine) -> Bool {
+pub fn ends_phrase(contract: Contract, terms: TermIndex, entry: EntryLine) -> Bool {
   if not is_carried_over(contract, entry) { return false }
   top = entry.span.start
   above = stretches.split_at(contract, top - 1).0.last() else return false
   any start in max(above.start, top - page_tops.max_term_tokens)..top {
-    not terms.entries_for(contract.tokens, Span { start, end: entry.terms[0].end }).is_empty()
+    not terms.headwords_for(contract.tokens, Span { start, end: entry.terms[0].end }).is_empty()
   }
 }

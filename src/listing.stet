@@ -1,8 +1,8 @@
 // The list of every definition, with the uses that are linked to it.
 import ./audit { Audit }
 import ./citations
-import ./glossary { DefinitionId }
 import ./report
+import ./term_index { DefinitionId }
 
 // As in: "Fee", defined at agreement.txt:12, applies throughout.
 pub fn heading(audit: Audit, id: DefinitionId) -> Text {

@@ -1,11 +1,11 @@
 // Decides what each run of capitalized words is: uses of terms, an undefined term, or neither.
 import ./contract { Contract }
-import ./glossary { DefinitionId, Glossary }
 import ./labels
 import ./names { Names }
 import ./phrases { Phrase, PhraseBook }
 import ./runs { Piece, Run, are_looked_up, span_of }
 import ./sentences { Sentence }
+import ./term_index { DefinitionId, TermIndex }
 import ./tokens { Span, Token }
 
 pub data Use { span: Span, definition: DefinitionId }
@@ -32,7 +32,7 @@ spec fn through(contract: Contract, sentence: Sentence) -> [Token] {
 }
 
 // Whether a use is the longest term at its place, and is linked to the definition that governs it.
-pub spec fn is_rightly_linked(contract: Contract, terms: Glossary, use: Use) -> Bool {
+pub spec fn is_rightly_linked(contract: Contract, terms: TermIndex, use: Use) -> Bool {
   opaque
   any sentence in contract.sentences {
     terms.is_longest(through(contract, sentence), use.span)
@@ -41,7 +41,7 @@ pub spec fn is_rightly_linked(contract: Contract, terms: Glossary, use: Use) -> 
 }
 
 // Whether no definition of these words applies where they are.
-pub spec fn is_undefined(contract: Contract, terms: Glossary, span: Span) -> Bool {
+pub spec fn is_undefined(contract: Contract, terms: TermIndex, span: Span) -> Bool {
   opaque
   any sentence in contract.sentences {
     0 <= span.start < span.end <= through(contract, sentence).size
@@ -49,27 +49,27 @@ pub spec fn is_undefined(contract: Contract, terms: Glossary, span: Span) -> Boo
   }
 }
 
-spec fn are_from_sentence(contract: Contract, terms: Glossary, pieces: [Piece]) -> Bool {
+spec fn are_from_sentence(contract: Contract, terms: TermIndex, pieces: [Piece]) -> Bool {
   any sentence in contract.sentences { are_looked_up(through(contract, sentence), terms, pieces) }
 }
 
 // Whether a linked term is among the uses, or else is in its own meaning or a remark about itself.
-spec fn is_counted(terms: Glossary, uses: [Use], piece: Piece) -> Bool {
+spec fn is_counted(terms: TermIndex, uses: [Use], piece: Piece) -> Bool {
   opaque
   :term(found) = piece.reading else return true
-  id = found.entry?.definition else return true
+  id = found.headword?.definition else return true
   at = found.span.start
   uses.has(Use { span: found.span, definition: id })
     or (terms.definitions.get(id) is some(own) and own.meaning.start <= at < own.meaning.end)
-    or any entry in found.candidates {
-      terms.definitions.get(entry.definition) is some(each)
+    or any headword in found.candidates {
+      terms.definitions.get(headword.definition) is some(each)
         and any remark in each.remarks { remark.start <= at < remark.end }
     }
 }
 
 type Collector {
   contract: read Contract,
-  terms: read Glossary,
+  terms: read TermIndex,
   uses: List<Use> = [],
   undefined: List<Unlinked> = [],
   seen: PhraseBook = PhraseBook(),  // The undefined terms so far.
@@ -123,15 +123,15 @@ fn Collector.add(edit self, pieces: [Piece]) {
   for piece in pieces {
     :term(found) = piece.reading else panic("they're all terms")
     if @terms.is_remarked_on(found) { continue }
-    entry = found.entry else {
+    headword = found.headword else {
       @add_undefined(found.span)
       continue
     }
 
     // In "control" means the power to control, the second is the ordinary word.
-    definition = @terms.definitions[entry.definition]
-    if @terms.is_capitalized(entry) or not definition.meaning.has(found.span.start) {
-      @uses.push(Use { span: found.span, definition: entry.definition })
+    definition = @terms.definitions[headword.definition]
+    if @terms.is_capitalized(headword) or not definition.meaning.has(found.span.start) {
+      @uses.push(Use { span: found.span, definition: headword.definition })
     }
   }
 }
@@ -212,7 +212,7 @@ fn without_names(text: [Token], run: Run, named: Map<Int, Span>) -> List<Run> {
   left
 }
 
-pub fn find(contract: Contract, terms: Glossary, known: Names) -> Mentions {
+pub fn find(contract: Contract, terms: TermIndex, known: Names) -> Mentions {
   claim every use in result.uses { is_rightly_linked(contract, terms, use) }
   claim every each in result.undefined { is_undefined(contract, terms, each.span) }
 

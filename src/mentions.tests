@@ -6,7 +6,7 @@ const preamble =
 // Returns the words of each use, and then of each undefined term with its number.
 fn mentioned(text: Str) -> Text {
   read = contract_of([preamble + text])
-  found = find(read, Glossary(read), Names(read, "Jo Bloggs"))
+  found = find(read, TermIndex(read), Names(read, "Jo Bloggs"))
   uses = found.uses.map(use => "{read.quote(use.span).words}")
   undefined = found.undefined.map(each => "{read.quote(each.span).words}?{each.term}")
   (uses + undefined).join(", ")

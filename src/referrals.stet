@@ -1,17 +1,17 @@
 // How the definitions of one term lead to each other.
 import ./contract { Contract }
 import ./definitions { SpelledWord }
-import ./glossary { DefinitionId, Glossary }
 import ./outline
 import ./phrases { Phrase }
 import ./references { Place, Reference }
+import ./term_index { DefinitionId, TermIndex }
 import ./tokens { Span }
 import ./walks
 
 // `reference` is the "clause 5" of: "Fees" has the meaning given in clause 5.
 pub data DeadEnd { definition: DefinitionId, reference: Span, is_place_found: Bool }
 
-// The lists have an entry for each definition.
+// The lists have an item for each definition.
 pub data Referrals {
   // The definition that governs among those with the same spelling and scope.
   principal: List<DefinitionId>,
@@ -28,7 +28,7 @@ pub fn Referrals.leads(self) -> List<List<DefinitionId>> {
 }
 
 // An extension gives way to any other definition, and a pointer to a full one.
-fn principals(terms: Glossary) -> List<DefinitionId> {
+fn principals(terms: TermIndex) -> List<DefinitionId> {
   keys =
     terms.definitions.map(each => (copy each.spelling, each.scope.map(place => copy place.extent)))
   var best = Map<(List<SpelledWord>, List<List<Span>>), DefinitionId>()
@@ -73,7 +73,7 @@ pub fn parts_named(contract: Contract, meaning: Span, passage: Span) -> List<Spa
 
 fn defined_in(
   contract: Contract,
-  terms: Glossary,
+  terms: TermIndex,
   namesakes: [DefinitionId],
   place: Place,
 ) -> List<DefinitionId> {
@@ -85,7 +85,7 @@ fn defined_in(
 }
 
 // For each pointer, returns where the parentheses open that have only its term and are no titles.
-fn lone_terms(contract: Contract, terms: Glossary) -> Map<DefinitionId, List<Int>> {
+fn lone_terms(contract: Contract, terms: TermIndex) -> Map<DefinitionId, List<Int>> {
   var found = Map<DefinitionId, List<Int>>()
   for sentence in contract.sentences {
     text = contract.tokens[..sentence.span.end]
@@ -93,14 +93,14 @@ fn lone_terms(contract: Contract, terms: Glossary) -> Map<DefinitionId, List<Int
       words = Span { start: open + 1, end: references.after_title(text, open) - 1 }
       if words.is_empty() { continue }
 
-      for entry in terms.entries_for(text, words) {
-        pointer = terms.definitions[entry.definition]
+      for headword in terms.headwords_for(text, words) {
+        pointer = terms.definitions[headword.definition]
         term = contract.tokens[pointer.term.start..pointer.term.end]
         if pointer.form == :pointer
-            and entry.variant is none
+            and headword.variant is none
             and Phrase.of(text[words.start..words.end]).begins(term)
             and not references.awaits_title(text[sentence.span.start..open]) {
-          found.get_or_insert(entry.definition, []).push(open)
+          found.get_or_insert(headword.definition, []).push(open)
         }
       }
     }
@@ -111,7 +111,7 @@ fn lone_terms(contract: Contract, terms: Glossary) -> Map<DefinitionId, List<Int
 
 // Returns where each parenthesis such as (Fee) opens that's in a clause or a schedule which a
 // pointer for its term names.
-pub fn parentheses_pointed_at(contract: Contract, terms: Glossary) -> Set<Int> {
+pub fn parentheses_pointed_at(contract: Contract, terms: TermIndex) -> Set<Int> {
   whole = references.place_of(contract, outline.whole_contract)
   var found = Set<Int>()
   for id, opens in lone_terms(contract, terms) {
@@ -130,7 +130,7 @@ pub fn parentheses_pointed_at(contract: Contract, terms: Glossary) -> Set<Int> {
 }
 
 // Returns the narrowest definition around an extension, as for a schedule's: "Fees" includes tax.
-fn extended(contract: Contract, terms: Glossary, id: DefinitionId) -> DefinitionId? {
+fn extended(contract: Contract, terms: TermIndex, id: DefinitionId) -> DefinitionId? {
   definition = terms.definitions[id]
   at = (try definition.scope.first()).span.start
   if not definition.applies_at(at) { return none }
@@ -144,7 +144,7 @@ fn extended(contract: Contract, terms: Glossary, id: DefinitionId) -> Definition
     )
 }
 
-pub fn find(contract: Contract, terms: Glossary) -> Referrals {
+pub fn find(contract: Contract, terms: TermIndex) -> Referrals {
   var found = Referrals {
     principal: principals(terms),
     targets: List.filled(terms.definitions.size, []),

@@ -2,7 +2,7 @@ import ./helpers { contract_of }
 
 fn referrals_in(text: Str) -> Referrals {
   read = contract_of([text])
-  find(read, Glossary(read))
+  find(read, TermIndex(read))
 }
 
 test "a pointer leads to the definition in the place that it names" {

@@ -2,10 +2,10 @@
 import ./audit { Audit }
 import ./circles { Link }
 import ./citations { cite }
-import ./glossary { DefinitionId }
 import ./mentions { Unlinked }
 import ./referrals { DeadEnd }
 import ./slips { Slip }
+import ./term_index { DefinitionId }
 
 pub data Report { text: Text, finding_count: Int }
 

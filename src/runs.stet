@@ -1,10 +1,10 @@
 // Cuts a sentence into runs of capitalized words, each made of the longest phrases that are known.
 import ./english
-import ./glossary { Glossary, Match }
 import ./labels
 import ./names { Names }
 import ./references
 import ./rows
+import ./term_index { Match, TermIndex }
 import ./tokens { Span, Token, key_at }
 
 // A `renumbered` phrase is a defined term with another number, which nothing defines.
@@ -19,7 +19,7 @@ pub data Scan { runs: List<Run>, skipped: List<Span> }
 
 // Whether a piece came from a lookup at its own place. A term is the longest phrase there and is
 // settled, and anything else has no term that applies and is as long as itself.
-pub spec fn is_looked_up(text: [Token], terms: Glossary, piece: Piece) -> Bool {
+pub spec fn is_looked_up(text: [Token], terms: TermIndex, piece: Piece) -> Bool {
   opaque
   span = piece.span
   0 <= span.start < span.end <= text.size and match piece.reading {
@@ -31,7 +31,7 @@ pub spec fn is_looked_up(text: [Token], terms: Glossary, piece: Piece) -> Bool {
   }
 }
 
-pub spec fn are_looked_up(text: [Token], terms: Glossary, pieces: [Piece]) -> Bool {
+pub spec fn are_looked_up(text: [Token], terms: TermIndex, pieces: [Piece]) -> Bool {
   every at, piece in pieces {
     is_looked_up(text, terms, piece)
       and every earlier in 0..at { pieces[earlier].span.end < piece.span.end }
@@ -102,7 +102,7 @@ fn renumbered_piece(text: [Token], span: Span) -> Piece {
   Piece { span, reading: if is_name { :name } else { :renumbered } }
 }
 
-fn piece_at(text: [Token], terms: Glossary, known: Names, at: Int) -> Piece? {
+fn piece_at(text: [Token], terms: TermIndex, known: Names, at: Int) -> Piece? {
   claim if result is some(piece) {
     piece.span.start == at and at < piece.span.end and is_looked_up(text, terms, piece)
   }
@@ -134,8 +134,8 @@ fn piece_at(text: [Token], terms: Glossary, known: Names, at: Int) -> Piece? {
 // Whether a piece is another form of a term, even one that has no meaning there.
 fn is_variant(piece: Piece) -> Bool {
   :term(found) = piece.reading else return false
-  entry = found.entry else return found.candidates.any(each => each.variant is not none)
-  entry.variant is not none
+  headword = found.headword else return found.candidates.any(each => each.variant is not none)
+  headword.variant is not none
 }
 
 // Whether two pieces are in one phrase. An unknown word takes an "of", as in Change of Control.
@@ -165,7 +165,7 @@ fn are_joined(text: [Token], left: Piece, right: Piece) -> Bool {
 }
 
 // `text` ends where the sentence does.
-pub fn find(text: [Token], start: Int, terms: Glossary, known: Names) -> Scan {
+pub fn find(text: [Token], start: Int, terms: TermIndex, known: Names) -> Scan {
   claim every run in result.runs { are_looked_up(text, terms, run.pieces) }
 
   loud = shouted(text, start)
@@ -197,7 +197,7 @@ pub fn find(text: [Token], start: Int, terms: Glossary, known: Names) -> Scan {
     at = piece.span.end
     first = text[piece.span.start]
     if loud.has(piece.span.start) {
-      if piece.reading is :term(found) and found.entry is not none {
+      if piece.reading is :term(found) and found.headword is not none {
         runs.push(Run { pieces: [piece], is_initial: false })
       }
     } else if edit runs.last() is some(run)

@@ -7,7 +7,7 @@ fn cut_up(sentence: Str) -> Text {
     `"Service" means x. "Service Credit" means x. "Buyer" means x. "day" means x. ` + sentence,
   ])
   span = read.sentences[read.sentences.size - 1].span
-  find(read.tokens[..span.end], span.start, Glossary(read), Names(read, "")).runs
+  find(read.tokens[..span.end], span.start, TermIndex(read), Names(read, "")).runs
     .map(run => {
       pieces = run.pieces.map(piece => {
         sign = match piece.reading {

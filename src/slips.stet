@@ -3,24 +3,24 @@
 import ./contract { Contract }
 import ./definitions { Definition }
 import ./english
-import ./glossary { DefinitionId, Entry, Glossary, Match }
 import ./names { Names }
 import ./paragraphs
 import ./references
 import ./runs { Scan }
 import ./sentences { Sentence }
+import ./term_index { DefinitionId, Headword, Match, TermIndex }
 import ./tokens { Span, Token, key_at }
 
 pub data Slip { span: Span, definition: DefinitionId }
 
 // Whether a slip is in its definition's scope, is as long as the term, which has several words, and
 // begins one in lower case where the term has a capital.
-pub spec fn is_real(text: [Token], terms: Glossary, slip: Slip) -> Bool {
+pub spec fn is_real(text: [Token], terms: TermIndex, slip: Slip) -> Bool {
   opaque
-  term = glossary.written(text, terms.definitions, Entry { definition: slip.definition })
+  term = term_index.written(text, terms.definitions, Headword { definition: slip.definition })
   start = slip.span.start
   0 <= slip.definition < terms.definitions.size
-    and glossary.is_in_scope(terms.definitions[slip.definition], start)
+    and term_index.is_in_scope(terms.definitions[slip.definition], start)
     and 0 <= start < slip.span.end <= text.size
     and slip.span.end - start == term.size
     and (any i in 1..term.size { term[i].kind == :word and term[i].gap != :hyphen })
@@ -37,13 +37,13 @@ fn in_full_capitals(text: [Token]) -> List<Token> {
 }
 
 // A term that's being defined at the top of a page is never the rest of a slip.
-fn cuts_in(contract: Contract, terms: Glossary, capitalized: [Token]) -> List<Int> {
+fn cuts_in(contract: Contract, terms: TermIndex, capitalized: [Token]) -> List<Int> {
   terms.cuts_in(contract, capitalized).filter(top => not terms.defining.has(top))
 }
 
 // Returns the contract without the page breaks that cut a phrase in two, whatever its capitals, or
 // none if it has no such break.
-pub fn rejoined(contract: Contract, terms: Glossary) -> Contract? {
+pub fn rejoined(contract: Contract, terms: TermIndex) -> Contract? {
   capitalized = in_full_capitals(contract.tokens)
   var cuts = cuts_in(contract, terms, capitalized)
   if cuts.is_empty() { return none }
@@ -113,7 +113,7 @@ fn Obstacles.new(scan: Scan) -> Obstacles {
     for piece in run.pieces {
       if piece.reading is :unknown { continue }
       for at in piece.span.start + 1..piece.span.end { found.inner.add(at) }
-      if piece.reading is :name or (piece.reading is :term(term) and term.entry is not none) {
+      if piece.reading is :name or (piece.reading is :term(term) and term.headword is not none) {
         found.settled.add(piece.span)
       }
     }
@@ -128,7 +128,7 @@ fn Obstacles.is_cut_at(self, text: [Token], at: Int) -> Bool {
 }
 
 // `capitalized` is the same text in full capitals.
-type Finder { text: [Token], capitalized: [Token], terms: read Glossary, known: read Names }
+type Finder { text: [Token], capitalized: [Token], terms: read TermIndex, known: read Names }
   claim @terms.text == @text
 
 fn Finder.term(self, id: DefinitionId) -> [Token] {
@@ -138,8 +138,9 @@ fn Finder.term(self, id: DefinitionId) -> [Token] {
 
 // Whether a phrase is as long as each of the terms and forms that it may be.
 spec fn Finder.fits(self, found: Match) -> Bool {
-  every entry in found.candidates {
-    glossary.written(@text, @terms.definitions, entry).size == found.span.end - found.span.start
+  every headword in found.candidates {
+    term_index.written(@text, @terms.definitions, headword).size
+      == found.span.end - found.span.start
   }
 }
 
@@ -167,21 +168,21 @@ fn Finder.slipped(self, found: Match) -> DefinitionId? {
 
   span = found.span
   words = @text[span.start..span.end]
-  lost = found.candidates.filter(entry => {
-    term = @term(entry.definition)
-    entry.variant is none and has_several_words(term) and has_lost_capital(term, words)
+  lost = found.candidates.filter(headword => {
+    term = @term(headword.definition)
+    headword.variant is none and has_several_words(term) and has_lost_capital(term, words)
   })
 
   model = @term((try lost.first()).definition)
   if @terms.is_remarked_on(found)
       or found.candidates.any(
-        entry => is_explained_at(@terms.definitions[entry.definition], span.start)
+        headword => is_explained_at(@terms.definitions[headword.definition], span.start)
       ) {
     return none
   }
 
   mended = List.filled_by(words.size, i => Token { ..words[i], shape: model[i].shape })
-  glossary.governing(@terms.definitions, lost, span.start, mended)?.definition
+  term_index.governing(@terms.definitions, lost, span.start, mended)?.definition
 }
 
 fn Finder.slips_in(self, sentence: Sentence) -> List<Slip> {
@@ -205,7 +206,7 @@ fn Finder.slips_in(self, sentence: Sentence) -> List<Slip> {
 }
 
 // Returns the slips in the order of the text.
-pub fn find(contract: Contract, terms: Glossary, known: Names) -> List<Slip> {
+pub fn find(contract: Contract, terms: TermIndex, known: Names) -> List<Slip> {
   proved require terms.text == contract.tokens
   claim every slip in result { is_real(contract.tokens, terms, slip) }
 

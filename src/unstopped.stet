@@ -1,9 +1,9 @@
 // Finds the unquoted definitions that begin a line inside another's meaning, with no stop before
 // them. Only a first reading can say what's a meaning, and which words are one wrapped term.
 import ./contract { Contract }
-import ./glossary { Glossary }
 import ./introductions { Introduction }
 import ./phrases { Phrase }
+import ./term_index { TermIndex }
 import ./tokens { Span, Token }
 
 // Whether the lines of a term go together, unlike those in "the price of the / Services / Term".
@@ -22,7 +22,7 @@ fn is_one_term(text: [Token], term: Span) -> Bool {
 }
 
 // Each head starts where its line does.
-pub fn find(contract: Contract, terms: Glossary) -> List<Introduction> {
+pub fn find(contract: Contract, terms: TermIndex) -> List<Introduction> {
   known_verbs = Set.of(terms.definitions.map(definition => definition.head.end))
   var by_verb = Map<Int, Introduction>()
   for definition in terms.definitions {
@@ -45,7 +45,7 @@ pub fn find(contract: Contract, terms: Glossary) -> List<Introduction> {
 }
 
 // Whether what was taken for a term is only the end of a defined phrase from the line before.
-pub fn ends_phrase(contract: Contract, terms: Glossary, found: Introduction) -> Bool {
+pub fn ends_phrase(contract: Contract, terms: TermIndex, found: Introduction) -> Bool {
   var at = contract.sentence_at(found.head.start - 1).start
   while at < found.head.start {
     at = terms.term_at(contract.tokens, at)?.span.end else (at + 1)

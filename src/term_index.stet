@@ -1,5 +1,6 @@
-// Links a phrase in the text to the definition that governs it there.
-part glossary_rules
+// The index of all the contract's terms, wherever they're defined. It links a phrase in the text to
+// the definition that governs it there.
+part term_index_rules
 
 import ./contract { Contract }
 import ./definitions { Definition, SpelledWord, Variant }
@@ -9,29 +10,29 @@ import ./referrals
 import ./scopes
 import ./tokens { Span, Token }
 
-// A position in `Glossary.definitions`.
+// A position in `TermIndex.definitions`.
 pub type DefinitionId = Int
 
-// A definition's term, or else one of its variants.
-pub data Entry { definition: DefinitionId, variant: Int? = none }
+// What a definition is listed under in the index: its term, or else one of its variants.
+pub data Headword { definition: DefinitionId, variant: Int? = none }
 
-pub type Glossary {
+pub type TermIndex {
   pub readonly definitions: List<Definition>,
   // The words that are being defined and the remarks, which hold no uses, by where they start.
   pub readonly defining: Map<Int, Span>,
   book: PhraseBook,
-  by_phrase: List<List<Entry>>,  // The entries for each phrase in the book.
+  by_phrase: List<List<Headword>>,  // The headwords for each phrase in the book.
   // The book also has each numbered term with any numbers. Those come after the phrases that have
-  // entries, and these are the entries that they were made from.
-  by_pattern: List<List<Entry>>,
+  // headwords, and these are the headwords that they were made from.
+  by_pattern: List<List<Headword>>,
   pub readonly text: ProofOnly<List<Token>>,  // The contract's tokens, which the terms are among.
 }
   claim @by_phrase.size <= @book.phrases.size
 
   // Every term and every form is in the book.
-  claim every entry: Entry {
-    if is_entry(@definitions, entry) {
-      any listed in @by_phrase { listed.has(entry) }
+  claim every headword: Headword {
+    if is_headword(@definitions, headword) {
+      any listed in @by_phrase { listed.has(headword) }
     }
   }
 
@@ -43,35 +44,35 @@ pub type Glossary {
 // The longest phrase that's defined anywhere. If no definition of it applies where it's used, it
 // has no meaning there, and still isn't taken for a shorter one. It has no candidates if it's
 // only defined with another number, as Priority 2 Incident may be.
-pub data Match { span: Span, entry: Entry?, candidates: List<Entry> }
+pub data Match { span: Span, headword: Headword?, candidates: List<Headword> }
 
 // Returns each definition's term, followed by its variants.
-fn entries_of(all: [Definition]) -> List<Entry> {
-  claim every entry: Entry { result.has(entry) == is_entry(all, entry) }
+fn headwords_of(all: [Definition]) -> List<Headword> {
+  claim every headword: Headword { result.has(headword) == is_headword(all, headword) }
 
-  var entries = List<Entry>()
+  var headwords = List<Headword>()
   for id, definition in all {
-    entries.push(Entry { definition: id })
+    headwords.push(Headword { definition: id })
     for at in 0..definition.variants.size {
-      invariant every entry: Entry {
-        entries.has(entry)
-          == (is_entry(all, entry)
-            and (entry.definition < id
-              or (entry.definition == id and (entry.variant else -1) < at)))
+      invariant every headword: Headword {
+        headwords.has(headword)
+          == (is_headword(all, headword)
+            and (headword.definition < id
+              or (headword.definition == id and (headword.variant else -1) < at)))
       }
 
-      entries.push(Entry { definition: id, variant: at })
+      headwords.push(Headword { definition: id, variant: at })
     }
   }
 
-  entries
+  headwords
 }
 
-fn phrase_of(text: [Token], all: [Definition], entry: Entry) -> Phrase {
-  claim result.stands_for(written(text, all, entry))
+fn phrase_of(text: [Token], all: [Definition], headword: Headword) -> Phrase {
+  claim result.stands_for(written(text, all, headword))
 
-  definition = all[entry.definition]
-  words = if entry.variant is some(index) {
+  definition = all[headword.definition]
+  words = if headword.variant is some(index) {
     definition.variants[index].words
   } else {
     definition.term
@@ -80,35 +81,35 @@ fn phrase_of(text: [Token], all: [Definition], entry: Entry) -> Phrase {
   Phrase.of(text[words.start..words.end])
 }
 
-fn entries_by_phrase(text: [Token], all: [Definition]) -> Map<Phrase, List<Entry>> {
+fn headwords_by_phrase(text: [Token], all: [Definition]) -> Map<Phrase, List<Headword>> {
   claim every phrase, listed in result { are_under(text, all, phrase, listed) }
-  claim every entry: Entry {
-    if is_entry(all, entry) {
-      any _, listed in result { listed.has(entry) }
+  claim every headword: Headword {
+    if is_headword(all, headword) {
+      any _, listed in result { listed.has(headword) }
     }
   }
 
-  entries = entries_of(all)
-  var grouped = Map<Phrase, List<Entry>>()
-  for at, entry in entries {
+  headwords = headwords_of(all)
+  var grouped = Map<Phrase, List<Headword>>()
+  for at, headword in headwords {
     invariant every phrase, listed in grouped { are_under(text, all, phrase, listed) }
-    invariant every done in entries[..at] {
+    invariant every done in headwords[..at] {
       any _, listed in grouped { listed.has(done) }
     }
 
-    grouped.get_or_insert(phrase_of(text, all, entry), []).push(entry)
+    grouped.get_or_insert(phrase_of(text, all, headword), []).push(headword)
   }
 
   grouped
 }
 
-fn index(text: [Token], take all: List<Definition>, take defining: Map<Int, Span>) -> Glossary {
+fn index(text: [Token], take all: List<Definition>, take defining: Map<Int, Span>) -> TermIndex {
   claim result.text == text and identical(result.definitions, old all)
 
-  entries = entries_by_phrase(text, all)
-  var book = PhraseBook(), patterns = Map<Phrase, List<Entry>>()
-  for at, each in entries.entry_list() {
-    invariant book.phrases == entries.keys()[..at]
+  headwords = headwords_by_phrase(text, all)
+  var book = PhraseBook(), patterns = Map<Phrase, List<Headword>>()
+  for at, each in headwords.entry_list() {
+    invariant book.phrases == headwords.keys()[..at]
 
     book.add(each.key)
     if each.key.with_any_numbers() is some(pattern) {
@@ -117,64 +118,68 @@ fn index(text: [Token], take all: List<Definition>, take defining: Map<Int, Span
   }
 
   for pattern, _ in patterns {
-    invariant entries.keys().is_prefix_of(book.phrases)
+    invariant headwords.keys().is_prefix_of(book.phrases)
 
     book.add(pattern)
   }
 
-  Glossary {
+  TermIndex {
     definitions: all,
     defining,
     book,
-    by_phrase: entries.values(),
+    by_phrase: headwords.values(),
     by_pattern: patterns.values(),
     text: proof_only(text),
   }
 }
 
 // This is false for a term such as "control".
-pub fn Glossary.is_capitalized(self, entry: Entry) -> Bool {
-  @definitions[entry.definition].spelling_of(entry.variant).any(word => word.is_capitalized)
+pub fn TermIndex.is_capitalized(self, headword: Headword) -> Bool {
+  @definitions[headword.definition].spelling_of(headword.variant).any(word => word.is_capitalized)
 }
 
 // Whether words are in a remark about their own term, which holds no use of it.
-pub fn Glossary.is_remarked_on(self, found: Match) -> Bool {
+pub fn TermIndex.is_remarked_on(self, found: Match) -> Bool {
   found.candidates.any(
-    entry => @definitions[entry.definition].remarks.any(remark => remark.has(found.span.start))
+    headword => @definitions[headword.definition].remarks.any(
+      remark => remark.has(found.span.start)
+    )
   )
 }
 
-pub fn Glossary.is_spelled_as(self, entry: Entry, use: [Token]) -> Bool {
-  definitions.is_spelled_as(@definitions[entry.definition].spelling_of(entry.variant), use)
+pub fn TermIndex.is_spelled_as(self, headword: Headword, use: [Token]) -> Bool {
+  definitions.is_spelled_as(@definitions[headword.definition].spelling_of(headword.variant), use)
 }
 
-// Returns the longest phrase at `at`, and all its entries.
-fn Glossary.longest(self, text: [Token], at: Int) -> (Span, List<Entry>)? {
+// Returns the longest phrase at `at`, and all its headwords.
+fn TermIndex.longest(self, text: [Token], at: Int) -> (Span, List<Headword>)? {
   claim every phrase in @book.phrases {
     if phrase.begins(text[at..]) { result is some((span, _)) and span.end >= at + phrase.size() }
   }
 
   claim if result is some((span, _)) { span.start == at and 0 <= at < span.end <= text.size }
-  claim every entry: Entry, end: Int {
-    if @mentions(entry, text, at, end) {
-      result is some((span, entries)) and end <= span.end and (end < span.end or entries.has(entry))
+  claim every headword: Headword, end: Int {
+    if @mentions(headword, text, at, end) {
+      result is some((span, headwords))
+        and end <= span.end
+        and (end < span.end or headwords.has(headword))
     }
   }
 
-  claim if result is some((span, entries)) {
-    every entry in entries { @mentions(entry, text, at, span.end) }
+  claim if result is some((span, headwords)) {
+    every headword in headwords { @mentions(headword, text, at, span.end) }
   }
 
   found = @book.longest(text[at..])
   prove every id, listed in @by_phrase {
-    every entry in listed {
+    every headword in listed {
       every end: Int {
-        @mentions(entry, text, at, end)
+        @mentions(headword, text, at, end)
           == (@book.phrases[id].begins(text[at..]) and end == at + @book.phrases[id].size())
       }
     }
   } by {
-    book_finds_mentions(self, text, at, id, entry)
+    book_finds_mentions(self, text, at, id, headword)
   }
 
   size = @book.phrases[try found.first()].size()
@@ -184,36 +189,36 @@ fn Glossary.longest(self, text: [Token], at: Int) -> (Span, List<Entry>)? {
 
 // Whether the words that were found are a term, whether or not it has a meaning there. One in lower
 // case, such as "control", is an ordinary word outside its scope.
-fn Glossary.is_term(self, text: [Token], found: Match) -> Bool {
+fn TermIndex.is_term(self, text: [Token], found: Match) -> Bool {
   at = found.span.start
   if not found.candidates.is_empty() {
-    return found.entry is not none or found.candidates.any(entry => @is_capitalized(entry))
+    return found.headword is not none or found.candidates.any(headword => @is_capitalized(headword))
   }
 
   @book.longest(text[at..]).any(
     pattern => @by_pattern[pattern - @by_phrase.size].any(
-      entry => @is_capitalized(entry) or @definitions[entry.definition].applies_at(at)
+      headword => @is_capitalized(headword) or @definitions[headword.definition].applies_at(at)
     )
   )
 }
 
-// Returns every entry for exactly these words, in the singular or the plural.
-pub fn Glossary.entries_for(self, text: [Token], words: Span) -> List<Entry> {
-  claim every entry in result { @mentions(entry, text, words.start, words.end) }
+// Returns every headword for exactly these words, in the singular or the plural.
+pub fn TermIndex.headwords_for(self, text: [Token], words: Span) -> List<Headword> {
+  claim every headword in result { @mentions(headword, text, words.start, words.end) }
 
-  (span, entries) = @longest(text[..words.end], words.start) else return []
-  if span == words { entries } else { [] }
+  (span, headwords) = @longest(text[..words.end], words.start) else return []
+  if span == words { headwords } else { [] }
 }
 
 // Returns every definition that has exactly these words as its term or as a variant.
-pub fn Glossary.definitions_of(self, text: [Token], words: Span) -> List<DefinitionId> {
-  var ids = @entries_for(text, words).map(entry => entry.definition).sorted()
+pub fn TermIndex.definitions_of(self, text: [Token], words: Span) -> List<DefinitionId> {
+  var ids = @headwords_for(text, words).map(headword => headword.definition).sorted()
   ids.dedup()
   ids
 }
 
 // Returns the other definitions of the same term as this one.
-pub fn Glossary.namesakes(self, text: [Token], id: DefinitionId) -> List<DefinitionId> {
+pub fn TermIndex.namesakes(self, text: [Token], id: DefinitionId) -> List<DefinitionId> {
   @definitions_of(text, @definitions[id].term).filter(other => other != id)
 }
 
@@ -230,21 +235,23 @@ fn is_redundant(definition: Definition, other: Definition) -> Bool {
 
 // A variant is no rival to a definition, but (Processed) is a use of it. What a pointer leads to
 // doesn't give way to an earlier (Fee) that's itself a mere use.
-fn Glossary.is_mere_use(self, text: [Token], id: DefinitionId) -> Bool {
+fn TermIndex.is_mere_use(self, text: [Token], id: DefinitionId) -> Bool {
   definition = @definitions[id]
-  entries = @entries_for(text, definition.term)
+  headwords = @headwords_for(text, definition.term)
   is_target = definition.form == :unquoted
-    and entries.any(
-      entry => @definitions[entry.definition].points_at.any(part => part.has(definition.term.start))
+    and headwords.any(
+      headword => @definitions[headword.definition].points_at.any(
+        part => part.has(definition.term.start)
+      )
     )
   var doubtful = List<DefinitionId>()
-  for entry in entries {
-    other = @definitions[entry.definition]
-    if entry.definition != id
-        and (entry.variant is none or definition.form == :bare)
+  for headword in headwords {
+    other = @definitions[headword.definition]
+    if headword.definition != id
+        and (headword.variant is none or definition.form == :bare)
         and is_redundant(definition, other) {
       if not is_target or other.form != :bare { return true }
-      doubtful.push(entry.definition)
+      doubtful.push(headword.definition)
     }
   }
 
@@ -252,10 +259,10 @@ fn Glossary.is_mere_use(self, text: [Token], id: DefinitionId) -> Bool {
 }
 
 // Whether a variant of `owner` has a full definition of its own for the same scope.
-fn Glossary.has_own_definition(self, text: [Token], owner: Definition, variant: Variant) -> Bool {
-  @entries_for(text, variant.words).any(entry => {
-    other = @definitions[entry.definition]
-    entry.variant is none
+fn TermIndex.has_own_definition(self, text: [Token], owner: Definition, variant: Variant) -> Bool {
+  @headwords_for(text, variant.words).any(headword => {
+    other = @definitions[headword.definition]
+    headword.variant is none
       and other.form != :bare
       and not other.form.is_partial()
       and other.scope == owner.scope
@@ -264,16 +271,16 @@ fn Glossary.has_own_definition(self, text: [Token], owner: Definition, variant: 
 
 // Returns a definition's spelling. An extension has that of the definition with the same scope that
 // it adds to, which may be its singular or its plural.
-fn Glossary.settled_spelling(self, text: [Token], definition: Definition) -> List<SpelledWord> {
+fn TermIndex.settled_spelling(self, text: [Token], definition: Definition) -> List<SpelledWord> {
   if definition.form != :extension { return definition.spelling }
 
-  bases = @entries_for(text, definition.term).filter(
-    entry => entry.variant is none
-      and definition.may_extend(@definitions[entry.definition])
-      and not @is_mere_use(text, entry.definition)
+  bases = @headwords_for(text, definition.term).filter(
+    headword => headword.variant is none
+      and definition.may_extend(@definitions[headword.definition])
+      and not @is_mere_use(text, headword.definition)
   )
-  base = bases.min_by(entry => {
-    other = @definitions[entry.definition]
+  base = bases.min_by(headword => {
+    other = @definitions[headword.definition]
     (other.form.is_partial(), other.spelling != definition.spelling)
   }) else return definition.spelling
 
@@ -281,12 +288,12 @@ fn Glossary.settled_spelling(self, text: [Token], definition: Definition) -> Lis
 }
 
 // Returns where a definition's asides speak of its own term, as in (and other forms of Control).
-fn Glossary.own_words_in_asides(self, text: [Token], id: DefinitionId) -> List<Span> {
+fn TermIndex.own_words_in_asides(self, text: [Token], id: DefinitionId) -> List<Span> {
   var found = List<Span>()
   for aside in @definitions[id].asides {
     for at in aside.start..aside.end {
-      (span, entries) = @longest(text, at) else continue
-      if entries.any(entry => entry.definition == id) { found.push(span) }
+      (span, headwords) = @longest(text, at) else continue
+      if headwords.any(headword => headword.definition == id) { found.push(span) }
     }
   }
 
@@ -295,7 +302,7 @@ fn Glossary.own_words_in_asides(self, text: [Token], id: DefinitionId) -> List<S
 
 // Returns where a quotation that's a mere use shares its statement with the parenthesis after it,
 // as in: The "Fee" (the "Price") is due.
-fn Glossary.renamed_uses(self, contract: Contract) -> Set<Int> {
+fn TermIndex.renamed_uses(self, contract: Contract) -> Set<Int> {
   var starts = Set<Int>()
   for id, definition in @definitions {
     if definition.form == :loose
@@ -310,14 +317,14 @@ fn Glossary.renamed_uses(self, contract: Contract) -> Set<Int> {
   starts
 }
 
-// Returns a glossary that still has the definitions which are mere uses.
-fn draft_of(contract: Contract, known: Hindsight) -> Glossary {
+// Returns an index that still has the definitions which are mere uses.
+fn draft_of(contract: Contract, known: Hindsight) -> TermIndex {
   var all = definitions.find(contract, known)
   scopes.assign(contract, edit all)
   index(contract.tokens, all, Map())
 }
 
-pub fn Glossary.new(contract: Contract) -> Glossary {
+pub fn TermIndex.new(contract: Contract) -> TermIndex {
   claim result.text == contract.tokens
 
   var known = Hindsight {}
@@ -366,61 +373,61 @@ pub fn Glossary.new(contract: Contract) -> Glossary {
 // `around` has the candidates whose meaning the use is in.
 fn rank(
   all: [Definition],
-  around: [Entry],
-  entry: Entry,
+  around: [Headword],
+  headword: Headword,
   at: Int,
   use: [Token],
 ) -> (Bool, Bool, Int, Bool, Bool, Bool, Int) {
   claim if result.0 {
     any outer in around {
       0 <= outer.definition < all.size
-        and adds_or_points_to(all[entry.definition], all[outer.definition])
+        and adds_or_points_to(all[headword.definition], all[outer.definition])
     }
   }
 
-  definition = all[entry.definition]
+  definition = all[headword.definition]
   (
     around.any(outer => definition.defers_to(all[outer.definition])),
     definition.meaning.has(at),
     definition.reach(at),
-    entry.variant is not none,
-    not definitions.is_spelled_as(definition.spelling_of(entry.variant), use),
+    headword.variant is not none,
+    not definitions.is_spelled_as(definition.spelling_of(headword.variant), use),
     definition.form.is_partial(),
     definition.term.start,
   )
 }
 
 // Returns the candidate that gives a phrase its meaning at `at`.
-pub fn governing(all: [Definition], candidates: [Entry], at: Int, use: [Token]) -> Entry? {
+pub fn governing(all: [Definition], candidates: [Headword], at: Int, use: [Token]) -> Headword? {
   // A definition never applies outside its own schedule or clause.
-  claim if result is some(entry) {
-    candidates.has(entry) and is_in_scope(all[entry.definition], at)
+  claim if result is some(headword) {
+    candidates.has(headword) and is_in_scope(all[headword.definition], at)
   }
 
   // A term is never called undefined where one of its definitions applies.
   claim if result is none {
-    every entry in candidates { not is_in_scope(all[entry.definition], at) }
+    every headword in candidates { not is_in_scope(all[headword.definition], at) }
   }
 
   // A wider definition never beats a narrower one, except where the narrower one is being defined.
-  claim if result is some(entry) {
+  claim if result is some(headword) {
     every other in candidates {
       if is_in_scope(all[other.definition], at)
           and not is_being_defined(all, candidates, all[other.definition], at) {
-        is_as_narrow(all[entry.definition], all[other.definition], at)
+        is_as_narrow(all[headword.definition], all[other.definition], at)
       }
     }
   }
 
-  around = candidates.filter(entry => all[entry.definition].meaning.has(at))
+  around = candidates.filter(headword => all[headword.definition].meaning.has(at))
 
   candidates
-    .filter(entry => all[entry.definition].applies_at(at))
-    .min_by(entry => rank(all, around, entry, at, use))
+    .filter(headword => all[headword.definition].applies_at(at))
+    .min_by(headword => rank(all, around, headword, at, use))
 }
 
 // Looks up the words at `at`, as far as `limit`.
-fn Glossary.look_up(self, text: [Token], at: Int, limit: Int) -> Match? {
+fn TermIndex.look_up(self, text: [Token], at: Int, limit: Int) -> Match? {
   claim if result is some(found) {
     found.span.start == at
       and 0 <= at < found.span.end <= limit <= text.size
@@ -428,18 +435,18 @@ fn Glossary.look_up(self, text: [Token], at: Int, limit: Int) -> Match? {
   }
 
   claim if result is some(found) {
-    every entry: Entry {
-      found.candidates.has(entry) == @mentions(entry, text, at, found.span.end)
+    every headword: Headword {
+      found.candidates.has(headword) == @mentions(headword, text, at, found.span.end)
     }
   }
 
-  claim if result is some(found) and found.entry is some(entry) {
-    found.candidates.has(entry) and is_in_scope(@definitions[entry.definition], at)
+  claim if result is some(found) and found.headword is some(headword) {
+    found.candidates.has(headword) and is_in_scope(@definitions[headword.definition], at)
   }
 
   // The words that are linked are never fewer than those of a defined phrase that fits.
-  claim every entry: Entry, end: Int {
-    if @mentions(entry, text, at, end) and end <= limit {
+  claim every headword: Headword, end: Int {
+    if @mentions(headword, text, at, end) and end <= limit {
       result is some(found) and end <= found.span.end
     }
   }
@@ -453,23 +460,23 @@ fn Glossary.look_up(self, text: [Token], at: Int, limit: Int) -> Match? {
   words = text[..limit]
   proof mentions_in_prefix(self, text, limit)
   (span, candidates) = try @longest(words, at)
-  prove every entry: Entry {
-    candidates.has(entry) == @mentions(entry, text, at, span.end)
+  prove every headword: Headword {
+    candidates.has(headword) == @mentions(headword, text, at, span.end)
   }
 
-  entry = governing(@definitions, candidates, at, text[at..span.end])
-  Match { span, entry, candidates }
+  headword = governing(@definitions, candidates, at, text[at..span.end])
+  Match { span, headword, candidates }
 }
 
 // Returns the longest phrase at `at` that's a term there. Ordinary words hide no shorter one.
 // `text` is the contract's tokens, as far as the phrase may reach.
-pub fn Glossary.term_at(self, text: [Token], at: Int) -> Match? {
+pub fn TermIndex.term_at(self, text: [Token], at: Int) -> Match? {
   claim if result is some(found) {
     found.span.start == at and 0 <= at < found.span.end <= text.size
   }
 
   claim if result is some(found) { @is_longest(text, found.span) and @is_settled(text, found) }
-  claim if result is some(found) and found.candidates.is_empty() { found.entry is none }
+  claim if result is some(found) and found.candidates.is_empty() { found.headword is none }
   claim if result is some(found) { @are_mentioned(text, found) }
 
   // A term is never missed where one of its definitions applies.
@@ -479,8 +486,8 @@ pub fn Glossary.term_at(self, text: [Token], at: Int) -> Match? {
 
   var limit = text.size
   loop {
-    invariant every entry: Entry, end: Int {
-      if @mentions(entry, text, at, end) and end > limit { not @is_term_at(entry, at) }
+    invariant every headword: Headword, end: Int {
+      if @mentions(headword, text, at, end) and end > limit { not @is_term_at(headword, at) }
     }
 
     found = try @look_up(text, at, limit)
@@ -492,7 +499,7 @@ pub fn Glossary.term_at(self, text: [Token], at: Int) -> Match? {
 // Returns the first token of each page that was taken to begin a paragraph in the middle of a
 // phrase. The heading of a schedule or the like is never part of one. `words` are the contract's
 // tokens, perhaps with other capitals.
-pub fn Glossary.cuts_in(self, contract: Contract, words: [Token]) -> List<Int> {
+pub fn TermIndex.cuts_in(self, contract: Contract, words: [Token]) -> List<Int> {
   longest = @book.phrases.map(phrase => phrase.size()).max() else return []
   var cuts = List<Int>()
   for file in contract.files {
@@ -516,7 +523,7 @@ pub fn Glossary.cuts_in(self, contract: Contract, words: [Token]) -> List<Int> {
 
 // Returns the first token of each page that was taken to begin a paragraph between a definition and
 // a remark about it.
-pub fn Glossary.cuts_before_remarks(self, contract: Contract) -> List<Int> {
+pub fn TermIndex.cuts_before_remarks(self, contract: Contract) -> List<Int> {
   @definitions.flat_map(definition => definition.remarks.filter_map(remark => {
     sentence = contract.sentence_at(remark.start)
     is_cut = sentence.start >= definition.passage.end and contract.is_cut_off_by_page(sentence)
@@ -526,7 +533,7 @@ pub fn Glossary.cuts_before_remarks(self, contract: Contract) -> List<Int> {
 
 // Returns the first token of each page that was taken to begin a paragraph between two sentences of
 // one meaning.
-pub fn Glossary.cuts_in_meanings(self, contract: Contract) -> List<Int> {
+pub fn TermIndex.cuts_in_meanings(self, contract: Contract) -> List<Int> {
   contract.sentences
     .filter(sentence => contract.is_resumed_after_page(sentence.span))
     .map(sentence => sentence.span.start)

@@ -3,14 +3,14 @@ import ./helpers { contract_of }
 // For the phrase after each "use", returns the line of its definition, or ? if none applies there.
 fn links(text: Str) -> Text {
   read = contract_of([text])
-  terms = Glossary(read)
+  terms = TermIndex(read)
   var lines = List<Text>()
   for at, token in read.tokens {
     if token.key != "use" { continue }
     found = terms.term_at(read.tokens, at + 1) else panic("the phrase is defined somewhere")
     lines.push(
-      if found.entry is some(entry) {
-        "{read.quote(terms.definitions[entry.definition].term).line}"
+      if found.headword is some(headword) {
+        "{read.quote(terms.definitions[headword.definition].term).line}"
       } else {
         "?"
       }
@@ -20,7 +20,7 @@ fn links(text: Str) -> Text {
   lines.join(" ")
 }
 
-fn definition_count(text: Str) -> Int { Glossary(contract_of([text])).definitions.size }
+fn definition_count(text: Str) -> Int { TermIndex(contract_of([text])).definitions.size }
 
 test "the narrowest definition governs, and only within its scope" {
   text = """
