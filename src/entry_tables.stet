@@ -75,7 +75,7 @@ pub fn outside(tables: [Span], lines: [EntryLine]) -> List<EntryLine> {
 
 // Whether the words before a table lead into more entries, though they're read as part of a
 // meaning, as in: In this agreement (the "Agreement"):.
-fn is_lead_in(contract: Contract, definition: Definition, table: Int) -> Bool {
+fn announces_entries(contract: Contract, definition: Definition, table: Int) -> Bool {
   sentence = contract.sentence_at(table - 1)
   head = definition.head
   end = if definition.form.is_passing { head.start } else { table }
@@ -95,7 +95,7 @@ fn owns(contract: Contract, definition: Definition, table: Int) -> Bool {
     and definition.meaning.has(table)
     and definition.head.end < table
     and not rows.has_cells(rows.line_at(contract.tokens, definition.head.start))
-    and not is_lead_in(contract, definition, table)
+    and not announces_entries(contract, definition, table)
 }
 
 // Returns as much of each of the draft's tables as belongs to a definition. `trial` is the draft

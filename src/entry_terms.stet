@@ -44,8 +44,9 @@ fn read_name(tokens: [Token], start: Int) -> (Span, Int)? {
   (Span { start, end }, end)
 }
 
-// As in "In this Agreement" and "For the Purposes of Schedule 2".
-fn is_lead_in(words: [Token]) -> Bool {
+// As in "In this Agreement" and "For the Purposes of Schedule 2". A noun such as Part isn't enough,
+// since a term may have one.
+fn sets_scope(words: [Token]) -> Bool {
   words[0].key is "in" | "for" | "within" | "throughout" | "under" and any at in 1..words.size {
     words[at].key is "this" | "these" or references.read(words, at) is not none
   }
@@ -113,7 +114,7 @@ pub fn read(tokens: [Token], start: Int) -> Head? {
   terms = parted(tokens, names, Span { start, end })
   is_head = terms.all(term => is_term(tokens[term.start..term.end]))
     and words.count(word => word.key == "(") == words.count(word => word.key == ")")
-    and not is_lead_in(words)
+    and not sets_scope(words)
     and not is_label(tokens[start..first_end])
   if is_head { Head { terms, end: after_aside(tokens, end) } } else { none }
 }

@@ -65,7 +65,7 @@ pub fn allows_label(tokens: [Token], label: Label, line: Span) -> Bool {
 }
 
 // Whether the words before `end` only lead into a definition, as "In this clause, the term" does.
-fn is_lead_in(tokens: [Token], start: Int, end: Int) -> Bool {
+fn is_start_of_definition(tokens: [Token], start: Int, end: Int) -> Bool {
   var first = end
   while first > start
       and tokens[first - 1].key is not ";" | ":"
@@ -108,5 +108,6 @@ pub fn may_end_before_definition(tokens: [Token], body: Span) -> Bool {
 
   // As in: "Fees" and "Charges" mean.
   is_separator = tokens[top - 1].key is "," | "and" and tokens.get(top - 2)?.kind != :close_quote
-  (is_separator or not leads_on(tokens[top - 1])) and not is_lead_in(tokens, body.start, top)
+  (is_separator or not leads_on(tokens[top - 1]))
+    and not is_start_of_definition(tokens, body.start, top)
 }

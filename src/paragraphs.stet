@@ -49,8 +49,9 @@ pub fn is_phrase(words: [Token], max_words: Int) -> Bool {
     and not english.has_verb(words)
 }
 
-// As in "In this Schedule".
-fn is_lead_in(words: [Token]) -> Bool {
+// As in "In this Schedule". This is looser than `entry_terms.sets_scope`, since a limit that passed
+// for a heading would never be read.
+fn looks_like_limit(words: [Token]) -> Bool {
   words[0].key is "in" | "for"
     and words.any(token => labels.noun_of(token.key) is not none or token.key == "agreement")
 }
@@ -59,7 +60,7 @@ fn is_lead_in(words: [Token]) -> Bool {
 pub fn is_title(words: [Token]) -> Bool {
   is_phrase(words, max_title_words)
     and not words[0].is_lower_word()
-    and not is_lead_in(words)
+    and not looks_like_limit(words)
     and words.all(token => not token.is_lower_word() or english.minor_words.has(token.key))
 }
 
@@ -67,7 +68,7 @@ pub fn is_title(words: [Token]) -> Bool {
 pub fn is_caption(words: [Token]) -> Bool {
   is_phrase(words, max_caption_words)
     and words[0].is_capitalized()
-    and not is_lead_in(words)
+    and not looks_like_limit(words)
     and not english.determiners.has(words[0].key)
     and not (words[0].shape == :capital
       and words[0].key is "it" | "we" | "you" | "they"
