@@ -1,14 +1,13 @@
 // Finds the schedules that have only a heading such as "Data Processing Addendum".
 import ./english
 import ./labels { Label }
+import ./lines { after_hashes, lines_of }
 import ./page_tops
 import ./paragraphs { Paragraph }
 import ./sole_schedule { numbers_of, paragraph_at, paragraphs_before }
 import ./tokens { Span, Token }
 
-fn words_of(tokens: [Token], line: Span) -> [Token] {
-  tokens[paragraphs.after_hashes(tokens, line)..line.end]
-}
+fn words_of(tokens: [Token], line: Span) -> [Token] { tokens[after_hashes(tokens, line)..line.end] }
 
 // Whether words only name an addendum, unlike "Scope of this Addendum" and "DPA: Data Addendum".
 fn is_name(words: [Token]) -> Bool {
@@ -62,7 +61,7 @@ fn label_of(text: Str, words: [Token], line: Span) -> Label {
 // Returns the addenda's labels by where they start, in a file that was read as if it had none.
 pub fn find(text: Str, tokens: [Token], all: [Paragraph], is_agreement: Bool) -> Map<Int, Label> {
   var found = Map<Int, Label>(), title: Label? = none
-  lines = paragraphs.lines_of(tokens, all.first()?.start else tokens.size)
+  lines = lines_of(tokens, all.first()?.start else tokens.size)
   for at in 1..lines.size {
     line = lines[at - 1]
     words = words_of(tokens, line)

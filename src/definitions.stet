@@ -2,16 +2,17 @@
 import ./contract { Contract }
 import ./descriptions
 import ./displays
+import ./english
 import ./introductions { Form, Hindsight, Introduction }
 import ./limits
+import ./paragraphs
+import ./punctuation
 import ./references { Place }
 import ./referrals
 import ./remarks { Remark }
 import ./sentences { Sentence }
 import ./summaries
 import ./tokens { Span, Token }
-import ./english
-import ./paragraphs
 
 pub data SpelledWord { key: Text, is_capitalized: Bool }
 
@@ -286,7 +287,7 @@ fn statement_end(contract: Contract, first: Int, limit: Int, goes_on: fn(Sentenc
 // Whether a sentence is more of a table that's below the colon after a definition's head.
 fn is_in_table_below(text: [Token], head: Span, next: Sentence) -> Bool {
   start = next.span.start
-  (any at in head.end..start { text[at].starts_row and paragraphs.follows_colon(text, at) })
+  (any at in head.end..start { text[at].starts_row and punctuation.follows_colon(text, at) })
     and [start - 1, start].all(
       at => text[head.end..=at].last_where(token => token.starts_line())?.starts_row == true
     )

@@ -3,6 +3,7 @@
 // does the name of a formula's result or a table's column.
 import unicode
 import ./english
+import ./lines { is_rule, lines_of }
 import ./paragraphs
 import ./rows
 import ./tokens { Span, Token, key_at }
@@ -82,9 +83,9 @@ fn may_be_header(row: [Token]) -> Bool {
 // Returns the header of each table in these words.
 fn headers(tokens: [Token], words: Span) -> List<Span> {
   var found = List<Span>(), table = List<Span>()
-  for line in paragraphs.lines_of(tokens[..words.end], words.start) {
+  for line in lines_of(tokens[..words.end], words.start) {
     row = tokens[line.start..line.end]
-    if paragraphs.is_rule(row) { continue }
+    if is_rule(row) { continue }
 
     is_apart = row[0].gap == :blank_line
       and not row[0].starts_page

@@ -1,9 +1,11 @@
 // Finds what's set out below a meaning's colon: a paragraph or a table, and its "where" lines.
 import ./contract { Contract }
 import ./english
+import ./lines { line_at }
 import ./outline { Counter }
 import ./page_tops
 import ./paragraphs { Paragraph }
+import ./punctuation
 import ./rows
 import ./sentences { Sentence }
 import ./stretches
@@ -55,9 +57,9 @@ fn Display.takes(self, words: [Token]) -> Bool {
   is_next_row =
     rows.is_row(@above) and rows.is_row(words) and (first.key != "|" or first.starts_page)
   hangs_from_where = @above.last()?.key == "where"
-    or paragraphs.leads_into_list(@above, @above.size)
+    or punctuation.leads_into_list(@above, @above.size)
     or @explains_symbol(words)
-  paragraphs.follows_colon(@above, @above.size)
+  punctuation.follows_colon(@above, @above.size)
     or first.gap == :line
     or is_next_row
     or (first.is_lower_word() and not has_stop)
@@ -90,7 +92,7 @@ fn hangs_from(contract: Contract, opening: Paragraph, entry: Paragraph, own: [Co
   end = opening.body.end
   part = contract.part(contract.part_at(entry.start))
   is_led_into =
-    paragraphs.follows_colon(contract.tokens, end) or contract.key(end - 1) is "where" | "of"
+    punctuation.follows_colon(contract.tokens, end) or contract.key(end - 1) is "where" | "of"
   if part.counter is some(counter) {
     is_first_list = contract.part(contract.part_at(end)).counter == counter
     return contract.key(end - 1) != "."
@@ -106,16 +108,16 @@ fn hangs_from(contract: Contract, opening: Paragraph, entry: Paragraph, own: [Co
 fn leads_into_display(text: [Token], sentence: Sentence) -> Bool {
   end = sentence.span.end
   if end < sentence.paragraph.end { return false }
-  if paragraphs.follows_colon(text, end) { return true }
+  if punctuation.follows_colon(text, end) { return true }
 
   words = text[sentence.span.start..end]
   last = words.find_last_where(word => word.starts_line()) else return false
   is_cut_table = rows.is_row(words[last..])
     and end < text.size
-    and rows.is_row(rows.line_at(text, end))
-    and (paragraphs.follows_colon(words, last) or words[last].gap == :blank_line)
+    and rows.is_row(line_at(text, end))
+    and (punctuation.follows_colon(words, last) or words[last].gap == :blank_line)
   (is_cut_table or key_at(text, end) == "where")
-    and any at, word in words { paragraphs.follows_colon(words, at) and word.starts_line() }
+    and any at, word in words { punctuation.follows_colon(words, at) and word.starts_line() }
 }
 
 // Returns where the display below a sentence ends. It has no paragraph whose words begin at `limit`

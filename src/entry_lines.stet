@@ -4,9 +4,11 @@ import ./english
 import ./entry_layouts { EntryLine }
 import ./entry_places
 import ./limits
+import ./lines { is_rule, lines_of }
 import ./page_tops
 import ./paragraphs { Paragraph }
 import ./phrases { Phrase }
+import ./punctuation
 import ./sentences
 import ./stretches
 import ./term_index { TermIndex }
@@ -55,7 +57,7 @@ fn Finder.follows_stop(self, line: Span) -> Bool {
 fn Finder.opens_page(self, top: Int) -> Bool {
   text = @contract.tokens
   if not page_tops.is_carried_over(text, top)
-      or paragraphs.is_finished(text, top)
+      or punctuation.is_finished(text, top)
       or text[top].kind == :mark {  // This is a bullet.
     return true
   }
@@ -147,7 +149,7 @@ fn Finder.read_over_page(self, lines: [Span]) -> EntryLine? {
 // Whether a line is the rule under a Markdown table's first row.
 fn Finder.is_table_rule(self, line: Span) -> Bool {
   words = @contract.tokens[line.start..line.end]
-  paragraphs.is_rule(words) and words.any(token => token.key == "|")
+  is_rule(words) and words.any(token => token.key == "|")
 }
 
 // Notes what begins or ends with the first of these lines.
@@ -168,7 +170,7 @@ fn Finder.move_to(edit self, lines: [Span]) {
 pub fn find(contract: Contract) -> List<EntryLine> {
   var found = List<EntryLine>(), finder = Finder { contract }
   for file in contract.files {
-    lines = paragraphs.lines_of(contract.tokens[..file.span.end], file.span.start)
+    lines = lines_of(contract.tokens[..file.span.end], file.span.start)
     for at, line in lines {
       if found.last() is some(last) and last.span.has(line.start) { continue }
       finder.move_to(lines[at..])

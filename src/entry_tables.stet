@@ -5,7 +5,9 @@ import ./definitions { Definition }
 import ./entry_layouts { EntryLine }
 import ./entry_places
 import ./limits
+import ./lines { is_rule, line_at, lines_of }
 import ./paragraphs
+import ./punctuation
 import ./rows
 import ./tokens { Span, Token }
 
@@ -19,7 +21,7 @@ fn kind_of(line: [Token]) -> Kind? {
 
 // Whether a line could be in a table. Without bars, it may be the rest of a wrapped row.
 fn fits(kind: Kind, line: [Token], is_entry: Bool) -> Bool {
-  if paragraphs.is_rule(line) { return true }
+  if is_rule(line) { return true }
   if rows.leads_into_table(line) or entry_layouts.is_bullet(line, 0) { return false }
 
   is_straight_below = line[0].gap == :line or line[0].starts_page
@@ -43,7 +45,7 @@ fn heads_entries(draft: Contract, line: Span) -> Bool {
   first = draft.tokens[line.start]
   if first.is_capitalized() and limits.at_end_of(draft.tokens, line) is not none { return true }
   first.key != "where"
-    and (first.gap == :blank_line or paragraphs.is_finished(draft.tokens, line.start))
+    and (first.gap == :blank_line or punctuation.is_finished(draft.tokens, line.start))
     and entry_layouts.read(draft, [line])?.meaning == line.end
 }
 
@@ -52,7 +54,7 @@ pub fn find(draft: Contract, entries: [EntryLine]) -> List<Span> {
   entry_starts = Set.of(entries.map(entry => entry.span.start))
   var tables = List<Span>()
   for file in draft.files {
-    lines = paragraphs.lines_of(draft.tokens[..file.span.end], file.span.start)
+    lines = lines_of(draft.tokens[..file.span.end], file.span.start)
     for at, line in lines {
       if rows.leads_into_table(draft.tokens[line.start..line.end])
           and not heads_entries(draft, line)
@@ -94,7 +96,7 @@ fn owns(contract: Contract, definition: Definition, table: Int) -> Bool {
   definition.meaning.has(table - 1)
     and definition.meaning.has(table)
     and definition.head.end < table
-    and not rows.has_cells(rows.line_at(contract.tokens, definition.head.start))
+    and not rows.has_cells(line_at(contract.tokens, definition.head.start))
     and not announces_entries(contract, definition, table)
 }
 

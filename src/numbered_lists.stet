@@ -1,8 +1,10 @@
 // Tells the items of a list that's numbered 1., 2. and so on from the clauses around it.
 import ./english
 import ./labels { Label }
+import ./lines { after_hashes }
 import ./page_tops
 import ./paragraphs { Paragraph }
+import ./punctuation
 import ./tokens { Span, Token, key_at }
 
 // Returns the number of a label that could as well be an item's, unlike 3, 3.1 and Section 3.
@@ -43,10 +45,9 @@ pub type Lists {
 pub fn Lists.new(tokens: [Token], lines: [Span]) -> Lists {
   var lists = Lists {}, previous = List<u16>()
   for line in lines {
-    label =
-      labels.read_label(tokens[..line.end], paragraphs.after_hashes(tokens, line)) else continue
+    label = labels.read_label(tokens[..line.end], after_hashes(tokens, line)) else continue
     is_at_break =
-      tokens[line.start].gap == :blank_line or paragraphs.is_finished(tokens, line.start)
+      tokens[line.start].gap == :blank_line or punctuation.is_finished(tokens, line.start)
     has_stop = label.id.has('.') or tokens[label.end - 1].key == "."
     if label.unit == :item
         or not (is_at_break
@@ -57,7 +58,7 @@ pub fn Lists.new(tokens: [Token], lines: [Span]) -> Lists {
     numbers = if label.unit == :clause { labels.numbers_of(label.id) else [] } else { List<u16>() }
     landmark = Landmark { start: line.start, numbers, previous }
     if item_number(tokens, label) is some(number) {
-      is_first = number == 1 and paragraphs.follows_colon(tokens, line.start)
+      is_first = number == 1 and punctuation.follows_colon(tokens, line.start)
       if landmark.jumps() and not is_first { lists.landmarks.push(landmark) }
     } else {
       lists.landmarks.push(landmark)
@@ -125,7 +126,7 @@ fn Lists.is_first_clause(self, tokens: [Token], clause: [u16], found: Candidate)
 // Whether the words show that the list above goes on to this line.
 fn is_led_into(tokens: [Token], found: Candidate) -> Bool {
   start = found.line.start
-  paragraphs.leads_into_list(tokens, start)
+  punctuation.leads_into_list(tokens, start)
     or page_tops.leads_on(tokens[start - 1])
     or (tokens.get(found.label.end) is some(first) and first.is_lower_word())
 }
@@ -159,7 +160,7 @@ fn Lists.is_later_clause(
 pub fn Lists.depth_of(self, tokens: [Token], found: Candidate) -> Int? {
   clause = try @clause
   number = try item_number(tokens, found.label)
-  if number == 1 and paragraphs.follows_colon(tokens, found.line.start) {
+  if number == 1 and punctuation.follows_colon(tokens, found.line.start) {
     if @is_first_clause(tokens, clause, found) { return none }
     return (found.above.label?.list_depth else 0) + 1
   }

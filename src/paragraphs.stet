@@ -3,8 +3,10 @@
 import ./english
 import ./entry_places
 import ./labels { Label }
+import ./lines { after_hashes, is_rule, lines_of, runs_on }
 import ./numbered_lists { Candidate, Lists }
 import ./page_tops { follows_blank_line, is_carried_over }
+import ./punctuation { follows_colon, is_finished, leads_into_list }
 import ./remarks
 import ./rows
 import ./sentences
@@ -18,28 +20,10 @@ pub data Paragraph { start: Int, label: Label?, heading: Span, body: Span }
 pub const max_title_words = 12
 const max_caption_words = 8
 
-// A line of this many bytes has probably been wrapped at the margin.
-const full_line_bytes = 60
-
 // After one of these, a number such as 1.2 was a quantity.
 const units = english.word_set(
   "% per percent times million billion seconds minutes hours days weeks months years"
 )
-
-pub fn lines_of(tokens: [Token], start: Int) -> List<Span> {
-  var lines = List<Span>()
-  for at in start..tokens.size {
-    if at == start or tokens[at].starts_line() { lines.push(Span { start: at, end: at }) }
-    lines[lines.size - 1].end = at + 1
-  }
-
-  lines
-}
-
-// Returns where a line's own words begin, after the #s of a Markdown heading.
-pub fn after_hashes(tokens: [Token], line: Span) -> Int {
-  line.start + (tokens[line.start..line.end].find_where(token => token.key != "#") else line.size())
-}
 
 // Whether these words could name something, and don't state anything.
 pub fn is_phrase(words: [Token], max_words: Int) -> Bool {
@@ -83,61 +67,6 @@ fn starts_statement(words: [Token]) -> Bool {
     or english.common_words.has(first.key)
     or (words.first_where(token => not token.is_capitalized()) is some(next)
       and english.verbs.has(next.key))
-}
-
-// Whether the text before `end` leads into the next entry of a list.
-pub fn leads_into_list(tokens: [Token], end: Int) -> Bool {
-  match key_at(tokens, end - 1) {
-    ":" | ";" | "—" | "–" | "-" => true
-    "and" | "or" => key_at(tokens, end - 2) is ";" | ","
-    else => false
-  }
-}
-
-// Whether a colon, perhaps written as :-, comes straight before `at`.
-pub fn follows_colon(tokens: [Token], at: Int) -> Bool {
-  key_at(tokens, if key_at(tokens, at - 1) == "-" { at - 2 } else { at - 1 }) == ":"
-}
-
-// Whether the text before `end` finishes a sentence, or an entry of a list.
-pub fn is_finished(tokens: [Token], end: Int) -> Bool {
-  last = if end > 0 and tokens[end - 1].kind == :close_quote { end - 2 } else { end - 1 }
-  key_at(tokens, last) is "." | "?" | "!" | "|" or leads_into_list(tokens, end)
-}
-
-// Whether the line's last words are carried on by the next line. If it `is_set_as_heading`, only
-// the words can show that, and not its length or its capitals.
-fn runs_on(tokens: [Token], line: Span, is_set_as_heading: Bool = false) -> Bool {
-  next = tokens.get(line.end) else return false
-  if follows_blank_line(tokens, line.end) or next.kind == :mark or next.starts_entry() {
-    return false
-  }
-
-  last = tokens[line.end - 1]
-  if next.shape == :number {
-    return last.is_lower_word() and labels.noun_of(last.key) is not none
-  }
-
-  if next.is_lower_word() { return labels.read_label(tokens, line.end) is none }
-  if last.is_lower_word() and english.minor_words.has(last.key) { return true }
-  if is_set_as_heading { return false }
-
-  // A cover page or a schedule's title may be all that's on its page.
-  first = tokens[line.start]
-  if next.starts_page and first.shape != :number and not english.common_words.has(first.key) {
-    return false
-  }
-
-  if last.end - first.start >= full_line_bytes
-      and not english.common_words.has(next.key)
-      and labels.noun_of(next.key) is none {
-    return true
-  }
-
-  last.shape == :upper
-    and next.shape == :upper
-    and labels.noun_of(next.key) is none
-    and tokens.get(line.end + 1)?.shape is not some(:lower | :capital)
 }
 
 // Whether a line that's only "The Schedule" is apart from the sentences around it, and in no list.
@@ -461,10 +390,6 @@ fn is_whole_price(tokens: [Token], line: Span) -> Bool {
   may_end_in_term =
     tokens[line.end - 1].shape == :capital and tokens.get(line.end)?.shape == :capital
   is_title(words) and rows.has_price(words) and not may_end_in_term and not runs_on(tokens, line)
-}
-
-pub fn is_rule(line: [Token]) -> Bool {
-  line.size > 2 and line.all(token => token.key is "-" | "=" | "|" | ":")
 }
 
 fn Reader.add_line(edit self, line: Span) {

@@ -1,8 +1,10 @@
 // Tells the lines of price lists, tables and formulas, such as "Setup Fee: £100", from other text.
 import ./english
 import ./labels
+import ./lines { line_at, lines_of }
 import ./page_tops
 import ./paragraphs
+import ./punctuation
 import ./tokens { Span, Token, key_at }
 
 // ALL and TOP are left out, since they're likelier to be words.
@@ -91,7 +93,7 @@ pub fn has_cells(line: [Token]) -> Bool {
 
 // Whether a line stops at a colon, and isn't itself a row with cells.
 pub fn leads_into_table(line: [Token]) -> Bool {
-  paragraphs.follows_colon(line, line.size) and not has_cells(line)
+  punctuation.follows_colon(line, line.size) and not has_cells(line)
 }
 
 pub fn is_equation(line: [Token]) -> Bool { line.any(token => token.key == "=") }
@@ -119,14 +121,6 @@ fn is_in_formula(line: [Token]) -> Bool {
   is_equation(line) or (key_at(line, verb) == "is" and is_symbol(line[at]))
 }
 
-// Returns the line that a token is on.
-pub fn line_at(text: [Token], at: Int) -> [Token] {
-  var start = at, end = at + 1
-  while start > 0 and not text[start].starts_line() { start -= 1 }
-  while end < text.size and not text[end].starts_line() { end += 1 }
-  text[start..end]
-}
-
 // Whether there's a tab before a line's first word or after its last, as beside an empty cell.
 fn has_outer_tab(source: Str, line: [Token]) -> Bool {
   indent = source[..line[0].start].cut_last('\n').1 else ""
@@ -144,7 +138,7 @@ fn is_full_row(line: [Token]) -> Bool { has_cells(line) or has_price(line) }
 
 // Whether the line that starts here could be the rest of the one above.
 fn is_wrapped(text: [Token], start: Int) -> Bool {
-  text[start].gap == :line and not paragraphs.is_finished(text, start)
+  text[start].gap == :line and not punctuation.is_finished(text, start)
 }
 
 // Whether these lines come to a row after nothing but wrapped ones.
@@ -163,7 +157,7 @@ fn leads_to_row(text: [Token], lines: [Span]) -> Bool {
 // Returns where the rows of a file's tables and price lists start. A line that has a price and no
 // other row near it is wrapped prose.
 pub fn starts_in(source: Str, text: [Token]) -> List<Int> {
-  lines = paragraphs.lines_of(text, 0)
+  lines = lines_of(text, 0)
   var starts = List<Int>()
   var latest: [Token] = []  // The latest full row, if only partial ones have come since.
   var is_in_table = false   // Whether only wrapped lines have come since a full row.

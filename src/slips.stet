@@ -5,6 +5,7 @@ import ./definitions { Definition }
 import ./english
 import ./names { Names }
 import ./paragraphs
+import ./punctuation
 import ./references
 import ./runs { Scan }
 import ./sentences { Sentence }
@@ -90,7 +91,7 @@ fn is_whole_title(text: [Token], sentence: Sentence, words: Span) -> Bool {
 
   has_label = not first.starts_line()
   match text[words.end..sentence.paragraph.end] {
-    [] => not has_label and not paragraphs.leads_into_list(text, words.start)
+    [] => not has_label and not punctuation.leads_into_list(text, words.start)
     [stop, next, ..] => has_label and stop.key is "." | ":" and next.is_capitalized()
     else => false
   }

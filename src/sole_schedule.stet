@@ -1,12 +1,13 @@
 // Finds a schedule that has no number. Its heading is only "Schedule", which could as well head a
 // timetable in one of the agreement's clauses.
 import ./labels { Label }
-import ./paragraphs { Paragraph, lines_of }
+import ./lines { after_hashes, lines_of }
+import ./paragraphs { Paragraph }
 import ./tokens { Span, Token }
 
 // Returns the label that a line is, if it's such a heading.
 fn read_heading(tokens: [Token], all: [Paragraph], line: Span) -> Label? {
-  start = paragraphs.after_hashes(tokens, line)
+  start = after_hashes(tokens, line)
   label = try labels.read_sole_schedule(tokens[..line.end], start)
   is_heading = tokens[start].is_capitalized()
     and label.end == line.end

@@ -5,6 +5,7 @@ import ./introductions { Introduction }
 import ./labels
 import ./paragraphs
 import ./phrases { Phrase }
+import ./punctuation
 import ./tokens { Span }
 
 // What may stand between "together" and a term that's in no brackets.
@@ -40,7 +41,7 @@ fn goes_on(contract: Contract, sentence: Int) -> Bool {
   contract.sentences.get(sentence - 1)?.span.end == start
     and start > contract.file_at(start).span.start
     and (first.key == "("
-      or paragraphs.leads_into_list(contract.tokens, start)
+      or punctuation.leads_into_list(contract.tokens, start)
       or (first.is_lower_word() and not has_stop(contract, sentence - 1)))
 }
 
@@ -60,7 +61,7 @@ fn lead_in_of(contract: Contract, entry: Int, ends_sentence: Bool) -> Int {
   for at, earlier in reverse contract.sentences[..entry] {
     if not contract.part(parent).span.has(earlier.span.start) { break }
     if contract.part_at(earlier.span.start) == parent {
-      leads_in = paragraphs.leads_into_list(contract.tokens, earlier.span.end)
+      leads_in = punctuation.leads_into_list(contract.tokens, earlier.span.end)
         or (not has_stop(contract, at) and (part.unit() == :item or first == at + 1))
       return if leads_in { at } else { first }
     }
@@ -79,7 +80,7 @@ pub fn first_sentence(contract: Contract, own: Int, head: Span) -> Int {
   var first = own
   while goes_on(contract, first) {
     first -= 1
-    if paragraphs.follows_colon(contract.tokens, contract.sentences[first].span.end) {
+    if punctuation.follows_colon(contract.tokens, contract.sentences[first].span.end) {
       return first
     }
   }
