@@ -1,5 +1,6 @@
 // Finds the schedules that have only a heading such as "Data Processing Addendum".
 import ./english
+import ./headings
 import ./labels { Label }
 import ./lines { after_hashes, lines_of }
 import ./page_tops
@@ -12,7 +13,7 @@ fn words_of(tokens: [Token], line: Span) -> [Token] { tokens[after_hashes(tokens
 // Whether words only name an addendum, unlike "Scope of this Addendum" and "DPA: Data Addendum".
 fn is_name(words: [Token]) -> Bool {
   words.last()?.key == "addendum"
-    and paragraphs.is_phrase(words, paragraphs.max_title_words)
+    and headings.is_phrase(words, headings.max_title_words)
     and labels.read_label(words, 0) is none
     and words[0].key != "this"
     and not words[1..].any(
@@ -67,7 +68,7 @@ pub fn find(text: Str, tokens: [Token], all: [Paragraph], is_agreement: Bool) ->
     words = words_of(tokens, line)
     if not is_name(words)
         or not could_head(words, words_of(tokens, lines[at]))
-        or not paragraphs.is_set_off(tokens, line, paragraph_at(all, line.start) is not none) {
+        or not headings.is_set_off(tokens, line, paragraph_at(all, line.start) is not none) {
       continue
     }
 

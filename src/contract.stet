@@ -3,15 +3,16 @@ import ./addenda
 import ./contents
 import ./entry_layouts { EntryLine }
 import ./entry_marks
+import ./headings
 import ./labels { Label }
 import ./outline { Outline, Part, PartId }
 import ./pages { PageBreak }
 import ./paragraphs { Paragraph }
+import ./rows
 import ./sentences { Sentence }
 import ./sole_schedule
 import ./source { Quote, Source }
 import ./tokens { Span, Token }
-import ./rows
 
 pub data File {
   source: Source,
@@ -101,7 +102,7 @@ fn lay_out(take files: List<File>, take all_tokens: List<Token>) -> Contract {
   titles = files[1..].filter_map(file => copy file.title()?.label)
   files[0].paragraphs = read_agreement(files[0], all_tokens, titles)
   for edit file in files {
-    paragraphs.restore_short_clauses(all_tokens[..file.span.end], edit file.paragraphs)
+    headings.restore_short_clauses(all_tokens[..file.span.end], edit file.paragraphs)
   }
 
   tree = outline_of(files)

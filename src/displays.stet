@@ -1,6 +1,7 @@
 // Finds what's set out below a meaning's colon: a paragraph or a table, and its "where" lines.
 import ./contract { Contract }
 import ./english
+import ./headings
 import ./lines { line_at }
 import ./outline { Counter }
 import ./page_tops
@@ -78,7 +79,7 @@ fn is_heading(text: [Token], own: Paragraph, next: Paragraph, limit: Int) -> Boo
   }
 
   heads_next
-    and paragraphs.is_title(words)
+    and headings.is_title(words)
     and not words.any(word => english.determiners.has(word.key))
     and words[0].is_capitalized()
     and words[1..].all(

@@ -3,6 +3,7 @@ import ./contract { Contract }
 import ./english
 import ./entry_layouts { EntryLine }
 import ./entry_places
+import ./headings
 import ./limits
 import ./lines { is_rule, lines_of }
 import ./page_tops
@@ -44,7 +45,7 @@ fn Finder.follows_heading(self, line: Span) -> Bool {
   above.label?.unit != :item
     and not words[1..].any(word => word.starts_line())
     and (entry_places.is_glossary_title(words)
-      or (paragraphs.is_title(words) and not words[words.size - 1].is_lower_word()))
+      or (headings.is_title(words) and not words[words.size - 1].is_lower_word()))
 }
 
 fn Finder.follows_stop(self, line: Span) -> Bool {
@@ -81,7 +82,7 @@ fn Finder.has_meaning_below(self, line: Span, below: [Span]) -> Bool {
   if words.all(word => english.common_words.has(word.key)) { return false }  // as in "Where:"
 
   if @paragraph_at(line.start - 1) is some(above)
-      and paragraphs.is_title_under(@contract.tokens, above, line) {
+      and headings.is_title_under(@contract.tokens, above, line) {
     return false
   }
 

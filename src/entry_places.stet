@@ -2,6 +2,7 @@
 import ./contract { Contract }
 import ./english
 import ./entry_layouts { EntryLine }
+import ./headings
 import ./outline { PartId }
 import ./paragraphs { Paragraph }
 import ./tokens { Span, Token, key_at }
@@ -87,7 +88,7 @@ fn Finder.is_plain_heading(self, paragraph: Paragraph) -> Bool {
 
   words = @contract.tokens[paragraph.body.start..paragraph.body.end]
   not paragraph.heading.is_empty()
-    or (paragraphs.is_caption(words)
+    or (headings.is_caption(words)
       and words[1..].all(word => word.kind == :word and not word.starts_line())
       and entry_layouts.first_tab(@contract, paragraph.body) is none)
 }

@@ -1,5 +1,6 @@
 // Tells the items of a list that's numbered 1., 2. and so on from the clauses around it.
 import ./english
+import ./headings
 import ./labels { Label }
 import ./lines { after_hashes }
 import ./page_tops
@@ -136,7 +137,7 @@ fn is_heading(tokens: [Token], found: Candidate) -> Bool {
   line = found.line
   if found.heading.is_empty() or tokens[line.start - 1].key is "and" | "or" { return false }
   if found.heading.end < line.end { return found.above.heading.is_empty() }
-  tokens[line.end - 1].key != "." and paragraphs.has_text_below(tokens, found.label, line)
+  tokens[line.end - 1].key != "." and headings.has_text_below(tokens, found.label, line)
 }
 
 // Whether a line that has the next item's number is a later clause all the same.

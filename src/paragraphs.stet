@@ -2,6 +2,7 @@
 // wrapped at a margin, so a line that starts with "7.2" or "Schedule 1" may just go on a sentence.
 import ./english
 import ./entry_places
+import ./headings
 import ./labels { Label }
 import ./lines { after_hashes, is_rule, lines_of, runs_on }
 import ./numbered_lists { Candidate, Lists }
@@ -16,49 +17,10 @@ import ./tokens { Span, Token, key_at }
 // A paragraph is its label, then its heading, and then its body. Any of them may be missing.
 pub data Paragraph { start: Int, label: Label?, heading: Span, body: Span }
 
-// A longer line isn't taken for a heading, so that no wording escapes the audit.
-pub const max_title_words = 12
-const max_caption_words = 8
-
 // After one of these, a number such as 1.2 was a quantity.
 const units = english.word_set(
   "% per percent times million billion seconds minutes hours days weeks months years"
 )
-
-// Whether these words could name something, and don't state anything.
-pub fn is_phrase(words: [Token], max_words: Int) -> Bool {
-  1 <= words.count(token => token.kind == :word) <= max_words
-    and words[words.size - 1].key is not "," | ";" | "and" | "or"
-    and words.all(token => token.kind is :word | :mark and token.key != "|")
-    and not english.has_verb(words)
-}
-
-// As in "In this Schedule". This is looser than `entry_terms.sets_scope`, since a limit that passed
-// for a heading would never be read.
-fn looks_like_limit(words: [Token]) -> Bool {
-  words[0].key is "in" | "for"
-    and words.any(token => labels.noun_of(token.key) is not none or token.key == "agreement")
-}
-
-// As in "Limits on Liability".
-pub fn is_title(words: [Token]) -> Bool {
-  is_phrase(words, max_title_words)
-    and not words[0].is_lower_word()
-    and not looks_like_limit(words)
-    and words.all(token => not token.is_lower_word() or english.minor_words.has(token.key))
-}
-
-// As in "Limits on liability", but not "It ends in May".
-pub fn is_caption(words: [Token]) -> Bool {
-  is_phrase(words, max_caption_words)
-    and words[0].is_capitalized()
-    and not looks_like_limit(words)
-    and not english.determiners.has(words[0].key)
-    and not (words[0].shape == :capital
-      and words[0].key is "it" | "we" | "you" | "they"
-      and key_at(words, 1) != "and")
-    and words[words.size - 1].key is not "." | ":"
-}
 
 // As in "The Buyer pays" and "Service Credits are", but not "Service Credits for each day".
 fn starts_statement(words: [Token]) -> Bool {
@@ -67,27 +29,6 @@ fn starts_statement(words: [Token]) -> Bool {
     or english.common_words.has(first.key)
     or (words.first_where(token => not token.is_capitalized()) is some(next)
       and english.verbs.has(next.key))
-}
-
-// Whether a line that's only "The Schedule" is apart from the sentences around it, and in no list.
-pub fn is_set_off(tokens: [Token], line: Span, starts_paragraph: Bool) -> Bool {
-  first = tokens[line.start]
-  if runs_on(tokens, line, is_set_as_heading: true) { return false }
-  if starts_paragraph { return true }
-  if is_finished(tokens, line.start) {
-    return first.starts_page or not leads_into_list(tokens, line.start)
-  }
-
-  // A signature has no full stop.
-  before = tokens[line.start - 1]
-  not page_tops.leads_on(before)
-    and (first.starts_page or (first.shape == :upper and before.shape != :upper))
-}
-
-// Whether the next line is in this clause. If it isn't, "7. Pay the Fees." is all the clause says.
-pub fn has_text_below(tokens: [Token], clause: Label, line: Span) -> Bool {
-  next = labels.read_label(tokens, line.end) else return line.end < tokens.size
-  next.unit is :item | :part or next.id.starts_with("{clause.id.trim_suffix(".0")}.")
 }
 
 // Whether the next line could be the very first in this clause, unlike (b), a parenthesis, or an
@@ -113,23 +54,6 @@ fn is_cited(tokens: [Token], at: Int) -> Bool {
   key_at(tokens, at - 1) is "and" | "or" | "to"
     and labels.read_item(tokens, at - 4)?.end == at - 1
     and labels.noun_of(key_at(tokens, at - 5)) is not none
-}
-
-// Whether a line is a title under a schedule's heading, though it has a colon or lacks capitals.
-pub fn is_title_under(tokens: [Token], above: Paragraph, line: Span) -> Bool {
-  if above.label?.unit is not some(:schedule | :annex)
-      or runs_on(tokens, line, is_set_as_heading: true) {
-    return false
-  }
-
-  whole = tokens[line.start..line.end]
-  words = if whole.last()?.key == ":" { whole[..whole.size - 1] } else { whole }
-  if not above.heading.is_empty() { return titles.names_definitions(words) }
-  entry_places.is_glossary_title(words)
-    or (is_caption(whole)
-      and whole.all(word => word.kind == :word and not word.follows_tab)
-      and line.end < tokens.size
-      and page_tops.has_statement_at(tokens, line.end))
 }
 
 type Reader {
@@ -185,7 +109,8 @@ fn Reader.opens_page(self, label: Label, line: Span) -> Bool {
     and label.noun is none
     and @tokens[label.end - 1].kind == :word
     and not (@is_bare(label) and @has_bare_numbers)
-  is_heading = is_title(rest) and rest[rest.size - 1].key != "." and not runs_on(@tokens, line)
+  is_heading =
+    headings.is_title(rest) and rest[rest.size - 1].key != "." and not runs_on(@tokens, line)
 
   // In clause 1.1, "Priority / 2 Incidents are" has a numbered term for its subject.
   is_in_term = @is_bare(label)
@@ -217,8 +142,9 @@ fn Reader.accepts(self, label: Label, line: Span) -> Bool {
       is_listed =
         @is_in_list(line) and not follows_blank_line(@tokens, line.start) and not opens_page
       has_separator = @tokens[label.end - 1].kind == :mark
-      is_named =
-        is_title(rest) or is_caption(rest) or (has_separator and is_phrase(rest, max_title_words))
+      is_named = headings.is_title(rest)
+        or headings.is_caption(rest)
+        or (has_separator and headings.is_phrase(rest, headings.max_title_words))
       is_set_as_heading = has_separator and is_at_break
       is_subject = label.owner is not none and runs_on(@tokens, line, is_set_as_heading: true)
       not follows_word
@@ -262,7 +188,9 @@ fn Reader.heading_end(self, line: Span, label: Label?, rest: Span) -> Int {
   is_clause = label?.unit == :clause
   if not is_clause and @is_set_out(words) { return rest.start }
 
-  if label is none and @paragraphs.last() is some(above) and is_title_under(@tokens, above, line) {
+  if label is none
+      and @paragraphs.last() is some(above)
+      and headings.is_title_under(@tokens, above, line) {
     return rest.end
   }
 
@@ -273,7 +201,7 @@ fn Reader.heading_end(self, line: Span, label: Label?, rest: Span) -> Int {
 
   // A heading may run into its text, as in "7.2 Late Payment. Interest accrues daily."
   if label is not none and words.find_where(token => token.key is "." | ":") is some(stop) {
-    if is_title(words[..stop])
+    if headings.is_title(words[..stop])
         and words.get(stop + 1) is some(next)
         and (next.is_capitalized()
           or next.kind == :open_quote
@@ -294,12 +222,12 @@ fn Reader.heading_end(self, line: Span, label: Label?, rest: Span) -> Int {
 
   is_heading = if label is some(clause) and is_clause {
     if last.key == "." {
-      is_title(words) and has_text_below(@tokens, clause, line)
+      headings.is_title(words) and headings.has_text_below(@tokens, clause, line)
     } else {
-      is_title(words) or is_caption(words)
+      headings.is_title(words) or headings.is_caption(words)
     }
   } else {
-    label is none and is_title(words) and last.key != "."
+    label is none and headings.is_title(words) and last.key != "."
   }
 
   if is_heading { rest.end } else { rest.start }
@@ -389,7 +317,10 @@ fn is_whole_price(tokens: [Token], line: Span) -> Bool {
   words = tokens[line.start..line.end]
   may_end_in_term =
     tokens[line.end - 1].shape == :capital and tokens.get(line.end)?.shape == :capital
-  is_title(words) and rows.has_price(words) and not may_end_in_term and not runs_on(tokens, line)
+  headings.is_title(words)
+    and rows.has_price(words)
+    and not may_end_in_term
+    and not runs_on(tokens, line)
 }
 
 fn Reader.add_line(edit self, line: Span) {
@@ -439,48 +370,6 @@ fn Reader.add_line(edit self, line: Span) {
   @is_open = not body.is_empty() or (heading.is_empty() and label?.unit is some(:clause | :item))
   if words[words.size - 1].entry_edge == :row_end { @is_open = false }
   @paragraphs.push(Paragraph { start: line.start, label, heading, body })
-}
-
-// Whether a sub-clause is the next entry of a list that has no stops.
-fn is_next_entry(tokens: [Token], previous: Paragraph, clause: Label) -> Bool {
-  (parent, some(_)) = clause.id.cut_last('.') else return false
-  previous.label is some(sibling)
-    and sibling.id.cut_last('.').0 == parent
-    and previous.heading.is_empty()
-    and not is_finished(tokens, previous.body.end)
-}
-
-// A short clause with no stop looks like a heading. If it heads nothing, and isn't repeated as the
-// entries of a table of contents are, this makes it the clause's text.
-pub fn restore_short_clauses(tokens: [Token], edit all: List<Paragraph>) {
-  headings = all.map(
-    each => (
-      "{each.label?.id else ""}",
-      tokens[each.heading.start..each.heading.end].map(word => "{word.key}"),
-    )
-  )
-  var counts = Map<(Text, List<Text>), Int>()
-  for heading in headings { counts.increment(heading) }
-
-  for at in 0..all.size {
-    clause = all[at].label else continue
-    heading = all[at].heading
-    words = tokens[heading.start..heading.end]
-    if clause.unit != :clause or words.is_empty() or not all[at].body.is_empty() { continue }
-
-    precedes_schedule = all.get(at + 1)?.label?.unit is some(:schedule | :annex)
-    is_sentence = words[words.size - 1].key == "." and tokens[all[at].start].key != "#"
-    is_in_contents =
-      not is_sentence and (counts[headings[at]] > 1 or words[words.size - 1].shape == :number)
-    is_text =
-      not is_title(words) or is_sentence or (at > 0 and is_next_entry(tokens, all[at - 1], clause))
-    if is_text
-        and not is_in_contents
-        and (precedes_schedule or not has_text_below(tokens, clause, heading)) {
-      all[at].body = heading
-      all[at].heading.end = heading.start
-    }
-  }
 }
 
 // Reads the file whose tokens go from `start` to the end of the list. `schedules` has the labels of

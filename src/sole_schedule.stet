@@ -1,5 +1,6 @@
 // Finds a schedule that has no number. Its heading is only "Schedule", which could as well head a
 // timetable in one of the agreement's clauses.
+import ./headings
 import ./labels { Label }
 import ./lines { after_hashes, lines_of }
 import ./paragraphs { Paragraph }
@@ -11,7 +12,7 @@ fn read_heading(tokens: [Token], all: [Paragraph], line: Span) -> Label? {
   label = try labels.read_sole_schedule(tokens[..line.end], start)
   is_heading = tokens[start].is_capitalized()
     and label.end == line.end
-    and paragraphs.is_set_off(tokens, line, paragraph_at(all, line.start) is not none)
+    and headings.is_set_off(tokens, line, paragraph_at(all, line.start) is not none)
   if is_heading { label } else { none }
 }
 
