@@ -5,7 +5,7 @@ import ./labels { Label }
 import ./lines { after_hashes, lines_of }
 import ./page_tops
 import ./paragraphs { Paragraph }
-import ./sole_schedule { numbers_of, paragraph_at, paragraphs_before }
+import ./sole_schedule { numbers_of }
 import ./tokens { Span, Token }
 
 fn words_of(tokens: [Token], line: Span) -> [Token] { tokens[after_hashes(tokens, line)..line.end] }
@@ -34,8 +34,6 @@ fn could_head(words: [Token], below: [Token]) -> Bool {
     and not first.is_lower_word()
     and not (has_dash(words) and first.kind == :word and has_dash(below))
 }
-
-fn is_attachment(paragraph: Paragraph) -> Bool { paragraph.label?.unit is some(:schedule | :annex) }
 
 // Whether the words at `start` are the title of a bare label above them, or the rest of a title.
 fn is_title(tokens: [Token], before: [Paragraph], start: Int) -> Bool {
@@ -68,12 +66,16 @@ pub fn find(text: Str, tokens: [Token], all: [Paragraph], is_agreement: Bool) ->
     words = words_of(tokens, line)
     if not is_name(words)
         or not could_head(words, words_of(tokens, lines[at]))
-        or not headings.is_set_off(tokens, line, paragraph_at(all, line.start) is not none) {
+        or not headings.is_set_off(
+          tokens,
+          line,
+          paragraphs.starting_at(all, line.start) is not none,
+        ) {
       continue
     }
 
     label = label_of(text, words, line)
-    before = paragraphs_before(all, line.start)
+    before = paragraphs.starting_before(all, line.start)
     is_first = not before.any(each => numbers_of(each.label) is not none)
     if is_title(tokens, before, line.start) or (is_first and not is_agreement) {
       title = label
@@ -83,7 +85,9 @@ pub fn find(text: Str, tokens: [Token], all: [Paragraph], is_agreement: Bool) ->
     // A schedule's title may be repeated on each of its pages.
     is_repeated = title is some(own)
       and own.id == label.id
-      and not before[paragraphs_before(all, own.end).size..].any(is_attachment)
+      and not before[paragraphs.starting_before(all, own.end).size..].any(
+        each => each.is_attachment()
+      )
     if not is_repeated and sole_schedule.ends_clauses(tokens, all, lines[at - 1..]) {
       found[line.start] = label
     }

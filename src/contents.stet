@@ -16,8 +16,6 @@ fn heading_key(paragraph: Paragraph) -> Text? {
   if paragraph.body.is_empty() { full_key(label) } else { none }
 }
 
-fn is_attachment(paragraph: Paragraph) -> Bool { paragraph.label?.unit is some(:schedule | :annex) }
-
 fn is_contents_title(tokens: [Token], paragraph: Paragraph) -> Bool {
   paragraph.label is none
     and not paragraph.heading.is_empty()
@@ -50,7 +48,7 @@ fn do_numbers_go_on(paragraphs: [Paragraph], at: Int) -> Bool? {
   before = try paragraphs[..at].find_last_where(each => clause_numbers(each) is not none)
   if paragraphs[before..at].all(each => each.body.is_empty()) { return none }
 
-  next = try clause_numbers(try paragraphs[at..].first_where(each => not is_attachment(each)))
+  next = try clause_numbers(try paragraphs[at..].first_where(each => not each.is_attachment()))
   if next.all(number => number == 1) { return false }
   if labels.is_next(try clause_numbers(paragraphs[before]), next) { true } else { none }
 }
@@ -65,7 +63,7 @@ fn listed_schedules(tokens: [Token], paragraphs: [Paragraph], later: [Label]) ->
   }
 
   for at, paragraph in paragraphs {
-    if not is_attachment(paragraph) { continue }
+    if not paragraph.is_attachment() { continue }
     key = heading_key(paragraph) else panic("a schedule's heading fills its line")
     is_repeated = last_seen[key] > at or later_titles.has(key)
     is_introduced =
@@ -73,7 +71,7 @@ fn listed_schedules(tokens: [Token], paragraphs: [Paragraph], later: [Label]) ->
     precedes_entry = paragraphs.get(at + 1)?.label?.noun == paragraph.label?.noun
     first = tokens[paragraph.start]
     is_in_row =
-      entries.last() == at - 1 or (paragraphs.get(at + 1) is some(next) and is_attachment(next))
+      entries.last() == at - 1 or (paragraphs.get(at + 1) is some(next) and next.is_attachment())
     is_in_list = match do_numbers_go_on(paragraphs, at) {
       some(go_on) => go_on and (is_introduced or is_in_row or short_titles.has(key))
       none if short_titles.has(key) => is_introduced or is_in_row

@@ -31,7 +31,7 @@ pub type Contract {
 // Returns the heading that names a schedule which is in a file of its own.
 fn File.title(self) -> read Paragraph? {
   first = try @paragraphs.first_where(each => each.label is not none or not each.body.is_empty())
-  if (try first.label).unit.is_attachment() { first } else { none }
+  if first.is_attachment() { first } else { none }
 }
 
 fn outline_of(files: [File]) -> Outline {
@@ -169,6 +169,20 @@ pub fn Contract.key(self, at: Int) -> Str { tokens.key_at(@tokens, at) }
 pub fn Contract.file_at(self, at: Int) -> read File {
   @files[@files.partition_point(file => file.span.end <= at)]
 }
+
+// Returns the paragraphs of a token's file, up to and with its own.
+pub fn Contract.paragraphs_through(self, at: Int) -> [Paragraph] {
+  paragraphs.starting_before(@file_at(at).paragraphs, at + 1)
+}
+
+// Returns the rest of that file's paragraphs.
+pub fn Contract.paragraphs_after(self, at: Int) -> [Paragraph] {
+  all = @file_at(at).paragraphs
+  all[paragraphs.starting_before(all, at + 1).size..]
+}
+
+// Returns the paragraph that a token is in, or that comes before it if it's in a rule.
+pub fn Contract.paragraph_at(self, at: Int) -> read Paragraph? { @paragraphs_through(at).last() }
 
 // Returns the sentence that a token is in, or else the next one.
 pub fn Contract.sentence_at(self, at: Int) -> Span {

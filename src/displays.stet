@@ -127,7 +127,7 @@ pub fn end_below(contract: Contract, sentence: Sentence, limit: Int) -> Int? {
   if not leads_into_display(contract.tokens, sentence) { return none }
 
   start = sentence.span.end
-  after = stretches.split_at(contract, start - 1).1
+  after = contract.paragraphs_after(start - 1)
   if after is [first, second, ..] and is_heading(contract.tokens, first, second, limit) {
     return none
   }

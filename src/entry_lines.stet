@@ -24,20 +24,15 @@ type Finder {
   is_in_table: Bool = false,
 }
 
-// Returns the paragraph that a token is in, or that comes before it if it's in a rule.
-fn Finder.paragraph_at(self, at: Int) -> read Paragraph? {
-  stretches.split_at(@contract, at).0.last()
-}
-
 // Returns the paragraph that begins with this line, if it has a label.
 fn Finder.labeled(self, line: Span) -> read Paragraph? {
-  paragraph = try @paragraph_at(line.start)
+  paragraph = try @contract.paragraph_at(line.start)
   if paragraph.start == line.start and paragraph.label is not none { paragraph } else { none }
 }
 
 fn Finder.follows_heading(self, line: Span) -> Bool {
   if @meaning is not none { return false }
-  above = @paragraph_at(line.start - 1) else return true
+  above = @contract.paragraph_at(line.start - 1) else return true
   if not above.body.has(line.start - 1) { return true }
 
   // Without quotation marks, this line may have looked like the rest of a heading.
@@ -63,7 +58,7 @@ fn Finder.opens_page(self, top: Int) -> Bool {
     return true
   }
 
-  above = @paragraph_at(top - 1) else return true
+  above = @contract.paragraph_at(top - 1) else return true
   first = if above.body.has(top - 1) { above.body.start } else { above.start }
   words = Span { start: max(first, @meaning else first), end: top }
   page_tops.may_end_before_definition(text, words) or limits.at_end_of(text, words) is not none
@@ -81,7 +76,7 @@ fn Finder.has_meaning_below(self, line: Span, below: [Span]) -> Bool {
   words = @contract.tokens[line.start..line.end - 1]
   if words.all(word => english.common_words.has(word.key)) { return false }  // as in "Where:"
 
-  if @paragraph_at(line.start - 1) is some(above)
+  if @contract.paragraph_at(line.start - 1) is some(above)
       and headings.is_title_under(@contract.tokens, above, line) {
     return false
   }
@@ -101,7 +96,7 @@ fn Finder.has_meaning_below(self, line: Span, below: [Span]) -> Bool {
 // Whether a bulleted term that's alone could as well be in a list that's part of a sentence, with
 // the rest of that sentence below it.
 fn Finder.is_in_plain_list(self, entry: EntryLine) -> Bool {
-  above = @paragraph_at(entry.span.start - 1) else return false
+  above = @contract.paragraph_at(entry.span.start - 1) else return false
   if entry_layouts.is_bullet(@contract.tokens, above.start) { return above.start != @latest }
   @contract.tokens[entry.meaning].starts_page
 }
@@ -196,7 +191,7 @@ pub fn is_carried_over(contract: Contract, entry: EntryLine) -> Bool {
 pub fn ends_phrase(contract: Contract, terms: TermIndex, entry: EntryLine) -> Bool {
   if not is_carried_over(contract, entry) { return false }
   top = entry.span.start
-  above = stretches.split_at(contract, top - 1).0.last() else return false
+  above = contract.paragraph_at(top - 1) else return false
   any start in max(above.start, top - page_tops.max_term_tokens)..top {
     not terms.headwords_for(contract.tokens, Span { start, end: entry.terms[0].end }).is_empty()
   }

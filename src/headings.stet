@@ -65,10 +65,7 @@ pub fn is_set_off(tokens: [Token], line: Span, starts_paragraph: Bool) -> Bool {
 
 // Whether a line is a title under a schedule's heading, though it has a colon or lacks capitals.
 pub fn is_title_under(tokens: [Token], above: Paragraph, line: Span) -> Bool {
-  if above.label?.unit is not some(:schedule | :annex)
-      or runs_on(tokens, line, is_set_as_heading: true) {
-    return false
-  }
+  if not above.is_attachment() or runs_on(tokens, line, is_set_as_heading: true) { return false }
 
   whole = tokens[line.start..line.end]
   words = if whole.last()?.key == ":" { whole[..whole.size - 1] } else { whole }
@@ -113,7 +110,7 @@ pub fn restore_short_clauses(tokens: [Token], edit all: List<Paragraph>) {
     words = tokens[heading.start..heading.end]
     if clause.unit != :clause or words.is_empty() or not all[at].body.is_empty() { continue }
 
-    precedes_schedule = all.get(at + 1)?.label?.unit is some(:schedule | :annex)
+    precedes_schedule = all.get(at + 1) is some(next) and next.is_attachment()
     is_sentence = words[words.size - 1].key == "." and tokens[all[at].start].key != "#"
     is_in_contents =
       not is_sentence and (counts[headings[at]] > 1 or words[words.size - 1].shape == :number)

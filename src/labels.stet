@@ -32,6 +32,8 @@ const nouns: Map<Text, Noun> =
 // Returns the noun that's spelled so, in the singular or the plural.
 pub fn noun_of(key: Str) -> Noun? { nouns.get(key) }
 
+fn names_attachment(noun: Noun?) -> Bool { noun is some(named) and named.unit.is_attachment() }
+
 // `id` is in lower case, and is empty for a bullet or a part with no number. `end` is the position
 // after the label.
 pub data Label {
@@ -80,7 +82,7 @@ fn read_plain_id(tokens: [Token], at: Int, noun: Noun?) -> Label? {
   is_letters = token.is_capitalized()
     and (token.key.size == 1
       or is_roman(token.key)
-      or (noun?.unit is some(:schedule | :annex) and is_code(token.key)))
+      or (names_attachment(noun) and is_code(token.key)))
   if token.shape != :number and not (is_letters and noun is not none) { return none }
 
   var label = Label { unit: noun?.unit else :clause, noun, id: token.key, end: at + 1 }
@@ -97,7 +99,7 @@ fn read_plain_id(tokens: [Token], at: Int, noun: Noun?) -> Label? {
 
 // As `read_plain_id`, but a schedule may also be written as Exhibit "A" or Schedule No. 1.
 pub fn read_id(tokens: [Token], at: Int, noun: Noun?) -> Label? {
-  if noun?.unit is not some(:schedule | :annex) { return read_plain_id(tokens, at, noun) }
+  if not names_attachment(noun) { return read_plain_id(tokens, at, noun) }
   if key_at(tokens, at) == "no" {
     return read_plain_id(tokens, if key_at(tokens, at + 1) == "." { at + 2 } else { at + 1 }, noun)
   }

@@ -17,6 +17,21 @@ import ./tokens { Span, Token, key_at }
 // A paragraph is its label, then its heading, and then its body. Any of them may be missing.
 pub data Paragraph { start: Int, label: Label?, heading: Span, body: Span }
 
+// Whether it's the heading of a schedule, an annex or the like.
+pub fn Paragraph.is_attachment(self) -> Bool {
+  @label is some(label) and label.unit.is_attachment()
+}
+
+// Returns those of a file's paragraphs that start before a token.
+pub fn starting_before(all: [Paragraph], at: Int) -> [Paragraph] {
+  all[..all.partition_point(each => each.start < at)]
+}
+
+pub fn starting_at(all: [Paragraph], at: Int) -> read Paragraph? {
+  next = try all.get(starting_before(all, at).size)
+  if next.start == at { next } else { none }
+}
+
 // After one of these, a number such as 1.2 was a quantity.
 const units = english.word_set(
   "% per percent times million billion seconds minutes hours days weeks months years"
@@ -363,7 +378,7 @@ fn Reader.add_line(edit self, line: Span) {
   if label is some(found) and found.unit == :clause {
     @clause_numbers = labels.numbers_of(found.id) else []
     if @is_bare(found) { @has_bare_numbers = true }
-  } else if label?.unit is some(:schedule | :annex) {
+  } else if label is some(found) and found.unit.is_attachment() {
     @clause_numbers = []
   }
 

@@ -12,17 +12,8 @@ fn read_heading(tokens: [Token], all: [Paragraph], line: Span) -> Label? {
   label = try labels.read_sole_schedule(tokens[..line.end], start)
   is_heading = tokens[start].is_capitalized()
     and label.end == line.end
-    and headings.is_set_off(tokens, line, paragraph_at(all, line.start) is not none)
+    and headings.is_set_off(tokens, line, paragraphs.starting_at(all, line.start) is not none)
   if is_heading { label } else { none }
-}
-
-pub fn paragraphs_before(all: [Paragraph], at: Int) -> [Paragraph] {
-  all[..all.partition_point(each => each.start < at)]
-}
-
-pub fn paragraph_at(all: [Paragraph], at: Int) -> read Paragraph? {
-  next = try all.get(paragraphs_before(all, at).size)
-  if next.start == at { next } else { none }
 }
 
 pub fn numbers_of(label: Label?) -> List<u16>? {
@@ -36,8 +27,8 @@ pub fn numbers_of(label: Label?) -> List<u16>? {
 fn do_numbers_go_on(tokens: [Token], all: [Paragraph], lines: [Span], last: [u16]) -> Bool {
   var own = List<u16>(), has_clause = false
   for line in lines {
-    label = paragraph_at(all, line.start)?.label
-    if label?.unit is some(:schedule | :annex) { break }
+    label = paragraphs.starting_at(all, line.start)?.label
+    if label is some(next) and next.unit.is_attachment() { break }
     if label is some(item) and item.unit == :item and (has_clause or item.list_depth != 1) {
       continue
     }
@@ -64,7 +55,7 @@ fn do_numbers_go_on(tokens: [Token], all: [Paragraph], lines: [Span], last: [u16
 // Whether the first of these lines follows numbered clauses, and their numbers don't go on after
 // it.
 pub fn ends_clauses(tokens: [Token], all: [Paragraph], lines: [Span]) -> Bool {
-  before = paragraphs_before(all, lines[0].start)
+  before = paragraphs.starting_before(all, lines[0].start)
   first = before.find_where(each => numbers_of(each.label) is not none) else return false
   last = before.last_where(each => numbers_of(each.label) is not none)?.label
 
@@ -81,8 +72,8 @@ pub fn in_agreement(tokens: [Token], all: [Paragraph]) -> (Int, Label)? {
   lines = lines_of(tokens, 0)
   for at, line in lines {
     label = read_heading(tokens, all, line) else continue
-    before = paragraphs_before(all, line.start)
-    if before.any(each => each.label?.unit is some(:schedule | :annex)) { break }
+    before = paragraphs.starting_before(all, line.start)
+    if before.any(each => each.is_attachment()) { break }
     if ends_clauses(tokens, all, lines[at..]) { return (line.start, label) }
   }
 

@@ -6,19 +6,12 @@ import ./references { Place }
 import ./sentences
 import ./tokens { Span }
 
-// Returns the paragraphs of a file up to the one that has this position, and those after it.
-pub fn split_at(contract: Contract, at: Int) -> ([Paragraph], [Paragraph]) {
-  all = contract.file_at(at).paragraphs
-  count = all.partition_point(each => each.start <= at)
-  (all[..count], all[count..])
-}
-
 // Returns where a paragraph's last sentence ends, if it goes on through others that have no label.
 // Only a list goes on after a blank line or a semicolon, which may end one of a row of definitions.
 pub fn sentence_end(contract: Contract, paragraph: Span) -> Int {
   is_list = contract.key(paragraph.end - 1) is ":" | "—" | "–" | "-"
   var end = paragraph.end
-  for next in split_at(contract, paragraph.end - 1).1 {
+  for next in contract.paragraphs_after(paragraph.end - 1) {
     is_wrapped = contract.key(end - 1) is "," | "and"
       and not page_tops.follows_blank_line(contract.tokens, next.start)
     if not (is_list or is_wrapped)
@@ -38,7 +31,7 @@ pub fn sentence_end(contract: Contract, paragraph: Span) -> Int {
 pub fn with_list(contract: Contract, paragraph: Span) -> Span {
   own = contract.part_at(paragraph.end - 1)
   var end = paragraph.end
-  for next in split_at(contract, end - 1).1 {
+  for next in contract.paragraphs_after(end - 1) {
     if next.label?.unit != :item or not contract.part(own).span.has(next.start) { break }
     end = next.body.end
   }
@@ -58,12 +51,11 @@ fn is_divider(paragraph: Paragraph) -> Bool {
 // Returns the text under the heading before this position, if that has no number. It takes in any
 // Markdown headings that are deeper.
 pub fn section_at(contract: Contract, at: Int) -> Place? {
-  (before, after) = split_at(contract, at)
-  first = try before.last_where(is_divider)
+  first = try contract.paragraphs_through(at).last_where(is_divider)
   if first.label is not none { return none }
 
   depth = first.heading.start - first.start
-  next = after.first_where(
+  next = contract.paragraphs_after(at).first_where(
     each => is_divider(each)
       and (each.label is not none or each.heading.start - each.start <= depth)
   )

@@ -33,7 +33,7 @@ fn goes_on(text: [Token], at: Int) -> Bool {
 fn title_after(contract: Contract, label_end: Int) -> [Token] {
   rest = contract.tokens[label_end..contract.file_at(label_end - 1).span.end]
   first = rest.find_where(token => token.kind == :word) else return []
-  if stretches.split_at(contract, label_end + first).0.last() is some(paragraph)
+  if contract.paragraph_at(label_end + first) is some(paragraph)
       and paragraph.start >= label_end
       and paragraph.label is not none {
     return []
@@ -66,8 +66,7 @@ pub fn is_of_definitions(contract: Contract, id: PartId) -> Bool {
   // The "to Schedule 1" may be on the line after the label's.
   text = contract.tokens[..contract.file_at(label.end - 1).span.end]
   end = labels.with_owner(text, label)?.end else label.end
-  first =
-    stretches.split_at(contract, label.end - 1).0.last() else panic("a label is in a paragraph")
+  first = contract.paragraph_at(label.end - 1) else panic("a label is in a paragraph")
   heading = text[first.start..end]
   link = heading.find_where(word => word.key == "to") else panic("the annex is headed \"to\"")
   if closing_parenthesis(heading[..link]) is some(own) { return names_definitions(own) }
