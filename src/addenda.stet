@@ -3,9 +3,9 @@ import ./english
 import ./headings
 import ./labels { Label }
 import ./lines { after_hashes, lines_of }
+import ./numbering
 import ./page_tops
 import ./paragraphs { Paragraph }
-import ./sole_schedule { numbers_of }
 import ./tokens { Span, Token }
 
 fn words_of(tokens: [Token], line: Span) -> [Token] { tokens[after_hashes(tokens, line)..line.end] }
@@ -76,7 +76,7 @@ pub fn find(text: Str, tokens: [Token], all: [Paragraph], is_agreement: Bool) ->
 
     label = label_of(text, words, line)
     before = paragraphs.starting_before(all, line.start)
-    is_first = not before.any(each => numbers_of(each.label) is not none)
+    is_first = not before.any(numbering.has_numbers)
     if is_title(tokens, before, line.start) or (is_first and not is_agreement) {
       title = label
       continue
@@ -88,7 +88,7 @@ pub fn find(text: Str, tokens: [Token], all: [Paragraph], is_agreement: Bool) ->
       and not before[paragraphs.starting_before(all, own.end).size..].any(
         each => each.is_attachment()
       )
-    if not is_repeated and sole_schedule.ends_clauses(tokens, all, lines[at - 1..]) {
+    if not is_repeated and numbering.ends_clauses(tokens, all, lines[at - 1..]) {
       found[line.start] = label
     }
   }

@@ -1,6 +1,7 @@
 // Tells a table of contents, or a list of the schedules, from the headings that it repeats. If
 // "Schedule 1" were believed there, the whole agreement would become part of that schedule.
 import ./labels { Label }
+import ./numbering
 import ./outline
 import ./paragraphs { Paragraph }
 import ./tokens { Token }
@@ -37,22 +38,6 @@ fn table_entries(tokens: [Token], paragraphs: [Paragraph]) -> List<Int> {
   if entries.size > 1 { entries } else { [] }
 }
 
-fn clause_numbers(paragraph: Paragraph) -> List<u16>? {
-  label = try paragraph.label
-  if label.unit == :clause { labels.numbers_of(label.id) } else { none }
-}
-
-// Whether the clauses are numbered on after a row of schedule headings, or start again. It's none
-// if they do neither, or if the one before has no text, as in a table of contents.
-fn do_numbers_go_on(paragraphs: [Paragraph], at: Int) -> Bool? {
-  before = try paragraphs[..at].find_last_where(each => clause_numbers(each) is not none)
-  if paragraphs[before..at].all(each => each.body.is_empty()) { return none }
-
-  next = try clause_numbers(try paragraphs[at..].first_where(each => not each.is_attachment()))
-  if next.all(number => number == 1) { return false }
-  if labels.is_next(try clause_numbers(paragraphs[before]), next) { true } else { none }
-}
-
 // Returns the schedule headings that only list the schedules, before the first real one.
 fn listed_schedules(tokens: [Token], paragraphs: [Paragraph], later: [Label]) -> List<Int> {
   later_titles = Set.of(later.map(full_key))
@@ -72,10 +57,11 @@ fn listed_schedules(tokens: [Token], paragraphs: [Paragraph], later: [Label]) ->
     first = tokens[paragraph.start]
     is_in_row =
       entries.last() == at - 1 or (paragraphs.get(at + 1) is some(next) and next.is_attachment())
-    is_in_list = match do_numbers_go_on(paragraphs, at) {
-      some(go_on) => go_on and (is_introduced or is_in_row or short_titles.has(key))
-      none if short_titles.has(key) => is_introduced or is_in_row
-      none => entries.last() == at - 1 and first.gap == :line and not first.starts_page
+    is_in_list = match numbering.after_list(paragraphs, at) {
+      :goes_on => is_introduced or is_in_row or short_titles.has(key)
+      :starts_again => false
+      :unclear if short_titles.has(key) => is_introduced or is_in_row
+      :unclear => entries.last() == at - 1 and first.gap == :line and not first.starts_page
     }
 
     if not (later_titles.has(key)
