@@ -6,6 +6,7 @@ import ./lines { after_hashes, lines_of }
 import ./numbering
 import ./page_tops
 import ./paragraphs { Paragraph }
+import ./punctuation
 import ./tokens { Span, Token }
 
 fn words_of(tokens: [Token], line: Span) -> [Token] { tokens[after_hashes(tokens, line)..line.end] }
@@ -23,7 +24,7 @@ fn is_name(words: [Token]) -> Bool {
     )
 }
 
-fn has_dash(words: [Token]) -> Bool { words[1..].any(word => word.key is "-" | "–" | "—") }
+fn has_dash(words: [Token]) -> Bool { words[1..].any(word => punctuation.is_dash(word.key)) }
 
 // Whether the next line could be under this one. It isn't in a list of the schedules, or in a
 // glossary, where it's a meaning or the next entry.

@@ -46,9 +46,10 @@ fn Display.explains_symbol(self, words: [Token]) -> Bool {
     words.find_where(word => not @symbols.has(word.key)) else 0
   }
 
-  rows.is_equation(words)
-    or ((is_short or @has_key)
-      and key_at(words, verb) is "is" | "are" | "equals" | "means" | ":" | "-" | "–")
+  // An em dash isn't read here, which README.md gives as a limit.
+  link = key_at(words, verb)
+  is_explained = link is "is" | "are" | "equals" | "means" | ":" or punctuation.is_short_dash(link)
+  rows.is_equation(words) or ((is_short or @has_key) and is_explained)
 }
 
 // Whether a paragraph with no label is more of the display.

@@ -3,6 +3,7 @@ import ./contract { Contract }
 import ./english
 import ./entry_terms
 import ./labels
+import ./punctuation
 import ./tokens { Span, Token }
 
 pub type Layout =
@@ -35,8 +36,7 @@ fn is_separator(tokens: [Token], at: Int) -> Bool {
   is_spaced = next?.gap != :nothing
   match mark.key {
     ":" => is_spaced or tokens[at - 1].shape != :number or next?.shape != :number  // unlike 9:30
-    "-" | "‐" | "‑" | "–" | "—" => is_spaced and mark.gap != :nothing
-    else => false
+    else => punctuation.is_dash_or_hyphen(mark.key) and is_spaced and mark.gap != :nothing
   }
 }
 

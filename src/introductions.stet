@@ -2,6 +2,7 @@
 import ./english
 import ./labels
 import ./limits
+import ./punctuation
 import ./references
 import ./remarks { Remark }
 import ./runs
@@ -246,7 +247,8 @@ fn Reader.is_added_extension(self, quoted: Span) -> Bool {
 fn Reader.read_statement(self, quoted: Span) -> (Form, Int)? {
   if not @is_subject(quoted.start) and not @is_added_extension(quoted) { return none }
   verb = read_verb(@tokens, quoted.end)
-  has_separator = key_at(@tokens, quoted.end) is ":" | "|" | "-" | "–" | "—"
+  mark = key_at(@tokens, quoted.end)
+  has_separator = mark == "|" or punctuation.is_colon_or_dash(mark)
   var remark_end = quoted.end
   for at in quoted.end..@tokens.size {
     if at >= remark_end {

@@ -1,5 +1,6 @@
 // The labels that name the parts of a contract, such as Schedule 2, 7.3 and (b).
 import ./outline
+import ./punctuation
 import ./references
 import ./tokens { Token, key_at }
 
@@ -166,8 +167,8 @@ fn read_named(tokens: [Token], at: Int) -> Label? {
 // Adds the "to Schedule 1" or the "(Prices) to Part 2 of Schedule 1" that follows an annex's label.
 pub fn with_owner(tokens: [Token], annex: Label) -> Label? {
   var end = references.after_title(tokens, annex.end), owner: Text? = none
-  if key_at(tokens, annex.end) is "(" | ":" | "-" | "–" | "—"
-      and key_at(tokens, annex.end + 1) == "to" {
+  mark = key_at(tokens, annex.end)
+  if (mark == "(" or punctuation.is_colon_or_dash(mark)) and key_at(tokens, annex.end + 1) == "to" {
     end = annex.end + 1
   }
 
@@ -187,7 +188,7 @@ pub fn with_owner(tokens: [Token], annex: Label) -> Label? {
 // Reads what looks like a label at the start of a line. `tokens` ends where the line does.
 pub fn read_label(tokens: [Token], at: Int) -> Label? {
   first = try tokens.get(at)
-  if ["-", "*", "•", "·", "–", "▪"].has(first.key) {
+  if first.key is "*" | "•" | "·" | "▪" or punctuation.is_short_dash(first.key) {
     return Label { unit: :item, id: "", end: at + 1 }
   }
 
@@ -208,7 +209,9 @@ pub fn read_label(tokens: [Token], at: Int) -> Label? {
   head = numbered else Label { unit: (try noun).unit, noun, id: "", end: at + 1 }
   var label = with_owner(tokens, head) else (try numbered)
   if noun is none and numbers_of(label.id) is none { return none }
-  if key_at(tokens, label.end) is "." | ":" | "-" | "–" | "—" {
+
+  mark = key_at(tokens, label.end)
+  if mark == "." or punctuation.is_colon_or_dash(mark) {
     label.end += 1
   } else if tokens.get(label.end)?.gap is some(:nothing | :hyphen) {
     return none  // This is a quantity, such as 99.5% or 30-day.

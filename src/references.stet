@@ -2,6 +2,7 @@
 import ./contract { Contract }
 import ./labels { Noun }
 import ./outline { PartId }
+import ./punctuation
 import ./stretches
 import ./tokens { Span, Token, key_at }
 
@@ -63,7 +64,7 @@ fn read_numbered(tokens: [Token], at: Int, noun: Noun) -> (Target, Int)? {
   loop {
     is_hyphenated = tokens.get(end)?.gap == :hyphen
     link = if is_hyphenated { "-" } else { key_at(tokens, end) }
-    is_range = is_plural and link is "to" | "through" | "-" | "–"
+    is_range = is_plural and (link is "to" | "through" or punctuation.is_short_dash(link))
     if not is_range and link is not "and" | "or" and not (is_plural and link == ",") { break }
 
     var next = if is_hyphenated { end } else { end + 1 }

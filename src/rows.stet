@@ -70,7 +70,8 @@ pub fn has_price(line: [Token]) -> Bool {
   not is_in_contents(line) and any at in 1..line.size {
     is_set_off = line[at].follows_tab
       or line[at].gap == :hyphen
-      or line[at - 1].key is ":" | "-" | "‐" | "‑" | "–" | "—"
+      or line[at - 1].key == ":"
+      or punctuation.is_dash_or_hyphen(line[at - 1].key)
     is_set_off and begins_with_amount(line[at..].first_items(max_amount_tokens))
   }
 }

@@ -121,7 +121,9 @@ fn own_limit(contract: Contract, definition: Definition, inner: [Span]) -> Limit
 
 fn home_at(contract: Contract, at: Int) -> PartId { contract.outline.home(contract.part_at(at)) }
 
-// Whether these words announce definitions, as "In this clause:" does.
+// Whether these words announce definitions, as "In this clause:" does. Unlike the other dashes, a
+// hyphen counts only at their end, since elsewhere it may be a minus sign or end a word's first
+// half.
 fn announces(contract: Contract, words: Span) -> Bool {
   contract.tokens[words.start..words.end].any(
     token => token.key is ":" | "—" | "–" | "following" | "below" | "definitions"

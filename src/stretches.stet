@@ -2,6 +2,7 @@
 import ./contract { Contract }
 import ./page_tops
 import ./paragraphs { Paragraph }
+import ./punctuation
 import ./references { Place }
 import ./sentences
 import ./tokens { Span }
@@ -9,7 +10,7 @@ import ./tokens { Span }
 // Returns where a paragraph's last sentence ends, if it goes on through others that have no label.
 // Only a list goes on after a blank line or a semicolon, which may end one of a row of definitions.
 pub fn sentence_end(contract: Contract, paragraph: Span) -> Int {
-  is_list = contract.key(paragraph.end - 1) is ":" | "—" | "–" | "-"
+  is_list = punctuation.is_colon_or_dash(contract.key(paragraph.end - 1))
   var end = paragraph.end
   for next in contract.paragraphs_after(paragraph.end - 1) {
     is_wrapped = contract.key(end - 1) is "," | "and"
