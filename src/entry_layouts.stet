@@ -4,6 +4,7 @@ import ./english
 import ./entry_terms
 import ./labels
 import ./punctuation
+import ./rows
 import ./tokens { Span, Token }
 
 pub type Layout =
@@ -47,15 +48,6 @@ pub fn is_bullet(tokens: [Token], at: Int) -> Bool {
 // Returns what the file has between a token and the one before it.
 fn space_before(contract: Contract, at: Int) -> Str {
   contract.file_at(at).source.text[contract.tokens[at - 1].end..contract.tokens[at].start]
-}
-
-// Returns the position after the first tab that's between two of these words.
-pub fn first_tab(contract: Contract, words: Span) -> Int? {
-  if words.is_empty() { return none }
-  text = contract.file_at(words.start).source.text
-  inside = contract.tokens[words.start..words.end]
-  offset = try text[inside[0].start..inside[inside.size - 1].start].find('\t')
-  words.start + inside.partition_point(token => token.start <= inside[0].start + offset)
 }
 
 // Returns the cells of a table's row, if it has two. The bars at its ends may be left out.
@@ -112,7 +104,7 @@ fn read_line(contract: Contract, lines: [Span]) -> EntryLine? {
   line = lines[0]
   tokens = contract.tokens[..line.end]
   start = if is_bullet(tokens, line.start) { line.start + 1 } else { line.start }
-  tab = first_tab(contract, Span { ..line, start })
+  tab = rows.first_tab(tokens, Span { ..line, start })
   if tab is some(cell) and names_column(tokens[cell..]) { return header(line) }
 
   head = try entry_terms.read(tokens[..tab else line.end], start)

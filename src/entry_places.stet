@@ -5,6 +5,7 @@ import ./entry_layouts { EntryLine }
 import ./headings
 import ./outline { PartId }
 import ./paragraphs { Paragraph }
+import ./rows
 import ./tokens { Span, Token, key_at }
 
 const glossary_words = english.word_set("definitions interpretation glossary")
@@ -90,7 +91,7 @@ fn Finder.is_plain_heading(self, paragraph: Paragraph) -> Bool {
   not paragraph.heading.is_empty()
     or (headings.is_caption(words)
       and words[1..].all(word => word.kind == :word and not word.starts_line())
-      and entry_layouts.first_tab(@contract, paragraph.body) is none)
+      and rows.first_tab(@contract.tokens, paragraph.body) is none)
 }
 
 // Returns the part that the paragraph at `index` gives a title, if its label has none of its own.

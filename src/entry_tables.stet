@@ -11,28 +11,20 @@ import ./punctuation
 import ./rows
 import ./tokens { Span, Token }
 
-type Kind = bars | tabs | prices
-
-fn kind_of(line: [Token]) -> Kind? {
-  if line.any(token => token.key == "|") { return :bars }
-  if line.any(token => token.follows_tab) { return :tabs }
-  if rows.has_price(line) { :prices } else { none }
-}
-
 // Whether a line could be in a table. Without bars, it may be the rest of a wrapped row.
-fn fits(kind: Kind, line: [Token], is_entry: Bool) -> Bool {
+fn fits(kind: rows.Kind, line: [Token], is_entry: Bool) -> Bool {
   if is_rule(line) { return true }
   if rows.leads_into_table(line) or entry_layouts.is_bullet(line, 0) { return false }
 
   is_straight_below = line[0].gap == :line or line[0].starts_page
-  kind_of(line) == kind
+  rows.kind_of(line) == kind
     or (kind != :bars and is_straight_below and (rows.is_row(line) or not is_entry))
 }
 
 // Returns the table that these lines begin with.
 fn table_at(text: [Token], lines: [Span], entry_starts: Set<Int>) -> Span? {
   first = try lines.first()
-  kind = try kind_of(text[first.start..first.end])
+  kind = try rows.kind_of(text[first.start..first.end])
   count = lines.find_where(
     line => not fits(kind, text[line.start..line.end], entry_starts.has(line.start))
   ) else lines.size

@@ -76,10 +76,17 @@ pub fn has_price(line: [Token]) -> Bool {
   }
 }
 
-// Whether a line is in a table or a price list.
-pub fn is_row(line: [Token]) -> Bool {
-  line.any(token => token.follows_tab or token.key == "|") or has_price(line)
+// What sets off a row's cells. If it has several of these, the first counts.
+pub type Kind = bars | tabs | prices
+
+pub fn kind_of(line: [Token]) -> Kind? {
+  if line.any(token => token.key == "|") { return :bars }
+  if line.any(token => token.follows_tab) { return :tabs }
+  if has_price(line) { :prices } else { none }
 }
+
+// Whether a line is a row, where a colon or a meaning gives reason to expect a table.
+pub fn is_row(line: [Token]) -> Bool { kind_of(line) is not none }
 
 // Whether a line has bars or tabs. A tab that only sets off its number or its bullet doesn't count.
 pub fn has_cells(line: [Token]) -> Bool {
@@ -90,6 +97,20 @@ pub fn has_cells(line: [Token]) -> Bool {
   }
 
   any at, token in line { token.key == "|" or (token.follows_tab and at > start) }
+}
+
+// Whether a line is a row wherever it is. Any clause may have a tab after its number, so this asks
+// more than `is_row`.
+pub fn is_sure_row(line: [Token]) -> Bool { has_cells(line) or has_price(line) }
+
+// Returns the position after the first tab that's between two of these words. They're read as one
+// line, even over a page break or a wrapped hyphen, so a tab at that margin counts too.
+pub fn first_tab(text: [Token], words: Span) -> Int? {
+  for at in words.start + 1..words.end {
+    if text[at].follows_tab or text[at].follows_margin_tab { return at }
+  }
+
+  none
 }
 
 // Whether a line stops at a colon, and isn't itself a row with cells.
@@ -135,8 +156,6 @@ fn is_partial_row(source: Str, above: [Token], line: [Token]) -> Bool {
   line[..line.size - 1].any(token => token.key == ":") and has_price(above)
 }
 
-fn is_full_row(line: [Token]) -> Bool { has_cells(line) or has_price(line) }
-
 // Whether the line that starts here could be the rest of the one above.
 fn is_wrapped(text: [Token], start: Int) -> Bool {
   text[start].gap == :line and not punctuation.is_finished(text, start)
@@ -145,7 +164,7 @@ fn is_wrapped(text: [Token], start: Int) -> Bool {
 // Whether these lines come to a row after nothing but wrapped ones.
 fn leads_to_row(text: [Token], lines: [Span]) -> Bool {
   for line in lines {
-    if is_full_row(text[line.start..line.end]) {
+    if is_sure_row(text[line.start..line.end]) {
       return not page_tops.follows_blank_line(text, line.start)
     }
 
@@ -160,15 +179,15 @@ fn leads_to_row(text: [Token], lines: [Span]) -> Bool {
 pub fn starts_in(source: Str, text: [Token]) -> List<Int> {
   lines = lines_of(text, 0)
   var starts = List<Int>()
-  var latest: [Token] = []  // The latest full row, if only partial ones have come since.
-  var is_in_table = false   // Whether only wrapped lines have come since a full row.
+  var latest: [Token] = []  // The latest sure row, if only partial ones have come since.
+  var is_in_table = false   // Whether only wrapped lines have come since a sure row.
   for at, line in lines {
     words = text[line.start..line.end]
-    is_full = is_full_row(words)
+    is_sure = is_sure_row(words)
     follows_link = text.get(line.start - 1) is some(last)
       and last.is_lower_word()
       and english.minor_words.has(last.key)
-    is_new_row = if is_full {
+    is_new_row = if is_sure {
       is_in_table
         or (not follows_link and (has_cells(words) or leads_to_row(text, lines[at + 1..])))
     } else {
@@ -176,8 +195,8 @@ pub fn starts_in(source: Str, text: [Token]) -> List<Int> {
     }
 
     if is_new_row { starts.push(line.start) }
-    if is_full { latest = words } else if not is_new_row { latest = [] }
-    is_in_table = is_full or (is_in_table and is_wrapped(text, line.start))
+    if is_sure { latest = words } else if not is_new_row { latest = [] }
+    is_in_table = is_sure or (is_in_table and is_wrapped(text, line.start))
   }
 
   starts

@@ -97,3 +97,15 @@ test "a wrapped line of prose starts no row, and nor does an indent" {
   )
   expect "{mentions_in(text)}: {text}" == " / Levy: {text}"
 }
+
+test "a tab after a clause's number makes a row only where a table is expected" {
+  line = tokens.scan(each("1.1\tWe pay", "(a)\tthe rent", "-\tthe rent"))
+  expect kind_of(line) == :tabs and not is_sure_row(line)
+}
+
+test "a tab at the margin makes no row, but parts words that are read as one line" {
+  words = tokens.scan(each("Late\n\u{c}\tFee", "Late\t\n\u{c}Fee", "Sub-\n\tProcessor"))
+  expect not is_row(words)
+  expect first_tab(words, Span { start: 0, end: 2 }) == 1
+  expect first_tab(words, Span { start: each(1, 2), end: 2 }) is none
+}

@@ -22,9 +22,10 @@ pub data Token {
   gap: Gap,
   // If so, the gap is a page break, and counts as a line or a blank one.
   starts_page: Bool = false,
-  follows_tab: Bool = false,        // One that only indents its line doesn't count.
-  starts_row: Bool = false,         // That's in a table or a price list.
-  starts_definition: Bool = false,  // This is set only where no stop shows it.
+  follows_tab: Bool = false,         // That's on the same line as the token before.
+  follows_margin_tab: Bool = false,  // That's beside a line break or a page break.
+  starts_row: Bool = false,          // That's in a table or a price list.
+  starts_definition: Bool = false,   // This is set only where no stop shows it.
   entry_edge: EntryEdge = :neither,
   start: Size,  // These two count bytes in the token's file.
   end: Size,
@@ -215,8 +216,10 @@ fn Scanner.push(edit self, take token: Token) {
     token.starts_page = @is_at_page_top
   }
 
-  token.follows_tab =
-    token.gap == :space and @tokens.last() is some(last) and @text[last.end..token.start].has('\t')
+  if @tokens.last() is some(last) and @text[last.end..token.start].has('\t') {
+    if token.gap == :space { token.follows_tab = true } else { token.follows_margin_tab = true }
+  }
+
   @at = token.end
   @gap = :nothing
   @is_at_page_top = false
