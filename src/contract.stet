@@ -12,6 +12,7 @@ import ./rows
 import ./sentences { Sentence }
 import ./sole_schedule
 import ./source { Quote, Source }
+import ./tables
 import ./tokens { Span, Token }
 
 pub data File {
@@ -119,7 +120,7 @@ pub fn Contract.new(take sources: List<Source>) -> Contract {
   for text in take sources {
     start = all_tokens.size
     all_tokens.append(tokens.scan(text.text))
-    for at in rows.starts_in(text.text, all_tokens[start..]) {
+    for at in tables.row_starts(text.text, all_tokens[start..]) {
       all_tokens[start + at].starts_row = true
     }
 

@@ -12,6 +12,7 @@ import ./referrals
 import ./remarks { Remark }
 import ./sentences { Sentence }
 import ./summaries
+import ./tables
 import ./tokens { Span, Token }
 
 pub data SpelledWord { key: Text, is_capitalized: Bool }
@@ -122,7 +123,7 @@ fn Reading.definitions_start(self, contract: Contract, sentence: Span) -> Int {
 
   found = @statement else return start
   limit = contract.file_at(found.start).span.end
-  end = meaning_end(contract, found, min(limit, sentence.end))
+  end = statement_end(contract, found, min(limit, sentence.end), :meaning)
   if end > sentence.start { min(start, found.start) } else { start }
 }
 
@@ -252,10 +253,22 @@ fn last_displayed(contract: Contract, index: Int, limit: Int) -> Int? {
   contract.sentences.partition_point(each => each.span.end < end)
 }
 
+// How much of a statement's paragraph is wanted. A stop in its table ends none of these.
+type Stretch =
+  | sentence
+  | meaning  // That takes in the sentences that go on about it.
+  | paragraph
+
+// Whether a later sentence of the paragraph belongs to the statement that has this head.
+fn Stretch.takes(self, text: [Token], head: Span, next: Span) -> Bool {
+  self == :paragraph
+    or (self == :meaning and sentences.refers_back(text, next.start))
+    or tables.goes_on_past_stop(text, Span { start: head.end, end: next.start })
+}
+
 // Returns where a statement ends, with any list or display below it, but no later than `limit`.
-// `goes_on` says whether a later sentence of its paragraph belongs to it.
-fn statement_end(contract: Contract, first: Int, limit: Int, goes_on: fn(Sentence) -> Bool) -> Int {
-  var opening = first, last = first, is_meaning = true
+fn statement_end(contract: Contract, found: Found, limit: Int, wanted: Stretch) -> Int {
+  var opening = found.sentence, last = found.sentence, is_meaning = true
   while contract.sentences.get(last + 1) is some(next) and next.span.start < limit {
     if contract.tokens[contract.sentences[last].span.end - 1].entry_edge == :row_end { break }
     if is_meaning and last_displayed(contract, last, limit) is some(displayed) {
@@ -267,7 +280,7 @@ fn statement_end(contract: Contract, first: Int, limit: Int, goes_on: fn(Sentenc
 
     is_resumed = contract.is_resumed_after_page(next.span)
     if next.paragraph == contract.sentences[opening].paragraph or (is_resumed and last == opening) {
-      if not goes_on(next) { break }
+      if not wanted.takes(contract.tokens, found.introduction.head, next.span) { break }
       if not sentences.refers_back(contract.tokens, next.span.start) { is_meaning = false }
       opening = last + 1
     } else if not is_resumed and not is_in_list_of(contract, contract.sentences[opening], next) {
@@ -282,25 +295,6 @@ fn statement_end(contract: Contract, first: Int, limit: Int, goes_on: fn(Sentenc
   }
 
   min(contract.sentences[last].span.end, limit)
-}
-
-// Whether a sentence is more of a table that's below the colon after a definition's head.
-fn is_in_table_below(text: [Token], head: Span, next: Sentence) -> Bool {
-  start = next.span.start
-  (any at in head.end..start { text[at].starts_row and punctuation.follows_colon(text, at) })
-    and [start - 1, start].all(
-      at => text[head.end..=at].last_where(token => token.starts_line())?.starts_row == true
-    )
-}
-
-fn meaning_end(contract: Contract, found: Found, limit: Int) -> Int {
-  statement_end(
-    contract,
-    found.sentence,
-    limit,
-    next => sentences.refers_back(contract.tokens, next.span.start)
-      or is_in_table_below(contract.tokens, found.introduction.head, next),
-  )
 }
 
 // Returns the word or the mark before a statement's own words, and where those begin.
@@ -343,8 +337,9 @@ fn statement_limit(contract: Contract, found: Found, later: [Found]) -> Int {
 // Returns the meaning and the passage of a definition such as: "Fees" means.
 fn stated_extent(contract: Contract, found: Found, limit: Int) -> (Span, Span) {
   head = found.introduction.head
-  passage_end = statement_end(contract, found.sentence, limit, _ => true)
-  meaning = Span { start: head.end, end: max(head.end, meaning_end(contract, found, limit)) }
+  passage_end = statement_end(contract, found, limit, :paragraph)
+  meaning_end = statement_end(contract, found, limit, :meaning)
+  meaning = Span { start: head.end, end: max(head.end, meaning_end) }
   (meaning, Span { start: found.start, end: max(head.end, passage_end) })
 }
 
@@ -386,15 +381,7 @@ fn passing_extent(contract: Contract, found: Found, opening: Span, later: [Found
   }
 
   limit = statement_limit(contract, found, later)
-  end = max(
-    head.end,
-    statement_end(
-      contract,
-      found.sentence,
-      limit,
-      next => is_in_table_below(contract.tokens, head, next),
-    ),
-  )
+  end = max(head.end, statement_end(contract, found, limit, :sentence))
   (Span { start, end }, Span { ..opening, end })
 }
 

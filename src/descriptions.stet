@@ -1,11 +1,11 @@
 // Tells a use that only describes its term from one that relies on it. In the term's own meaning,
 // "this Agreement", "the Fee excludes tax" and "Fee =" are descriptions, and make no circle. Nor
 // does the name of a formula's result or a table's column.
-import unicode
 import ./english
 import ./lines { is_rule, lines_of }
 import ./paragraphs
 import ./rows
+import ./tables
 import ./tokens { Span, Token, key_at }
 
 // The words that a subject may follow: conjunctions, and the ends of stock phrases such as "for the
@@ -74,35 +74,9 @@ fn result_names(tokens: [Token], meaning: Span) -> List<Span> {
   names
 }
 
-fn may_be_header(row: [Token]) -> Bool {
-  row[0].starts_line()
-    and rows.has_cells(row)
-    and not row.any(token => token.key.chars.any(c => unicode.is_digit(c)))
-}
-
-// Returns the header of each table in these words.
-fn headers(tokens: [Token], words: Span) -> List<Span> {
-  var found = List<Span>(), table = List<Span>()
-  for line in lines_of(tokens[..words.end], words.start) {
-    row = tokens[line.start..line.end]
-    if is_rule(row) { continue }
-
-    is_apart = row[0].gap == :blank_line
-      and not row[0].starts_page
-      and (row[0].key == "|" or not rows.is_row(row))
-    if is_apart or rows.leads_into_table(row) { table.clear() }
-    if rows.leads_into_table(row) or not rows.is_row(row) { continue }
-
-    if table is [first] and may_be_header(tokens[first.start..first.end]) { found.push(first) }
-    table.push(line)
-  }
-
-  found
-}
-
 // Returns where a meaning only names its formula's result or its tables' columns.
 pub fn captions(tokens: [Token], meaning: Span) -> List<Span> {
-  result_names(tokens, meaning) + headers(tokens, meaning)
+  result_names(tokens, meaning) + tables.headers(tokens, meaning)
 }
 
 pub fn is_description(tokens: [Token], sentence: Span, use: Span) -> Bool {

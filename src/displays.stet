@@ -10,7 +10,8 @@ import ./punctuation
 import ./rows
 import ./sentences { Sentence }
 import ./stretches
-import ./tokens { Token, key_at }
+import ./tables
+import ./tokens { Span, Token, key_at }
 
 // What's been taken in so far.
 type Display {
@@ -56,14 +57,12 @@ fn Display.explains_symbol(self, words: [Token]) -> Bool {
 fn Display.takes(self, words: [Token]) -> Bool {
   first = words[0]
   has_stop = @above[sentences.last_before(@above, 0, @above.size)].key == "."
-  is_next_row =
-    rows.is_row(@above) and rows.is_row(words) and (first.key != "|" or first.starts_page)
   hangs_from_where = @above.last()?.key == "where"
     or punctuation.leads_into_list(@above, @above.size)
     or @explains_symbol(words)
   punctuation.follows_colon(@above, @above.size)
     or first.gap == :line
-    or is_next_row
+    or tables.is_next_row(@above, words)
     or (first.is_lower_word() and not has_stop)
     or first.key == "where"
     or (@has_where and hangs_from_where)
@@ -114,10 +113,7 @@ fn leads_into_display(text: [Token], sentence: Sentence) -> Bool {
 
   words = text[sentence.span.start..end]
   last = words.find_last_where(word => word.starts_line()) else return false
-  is_cut_table = rows.is_row(words[last..])
-    and end < text.size
-    and rows.is_row(line_at(text, end))
-    and (punctuation.follows_colon(words, last) or words[last].gap == :blank_line)
+  is_cut_table = tables.is_cut_short(text, Span { start: sentence.span.start + last, end })
   (is_cut_table or key_at(text, end) == "where")
     and any at, word in words { punctuation.follows_colon(words, at) and word.starts_line() }
 }

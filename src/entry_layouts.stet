@@ -123,8 +123,8 @@ fn read_line(contract: Contract, lines: [Span]) -> EntryLine? {
 }
 
 // Reads the first of these lines by its layout alone, whatever comes before it. Unless it
-// `is_in_table`, a row has to begin with a bar.
-pub fn read(contract: Contract, lines: [Span], is_in_table: Bool = false) -> EntryLine? {
-  is_row = is_in_table or contract.key(lines[0].start) == "|"
+// `is_in_ruled_table`, a row has to begin with a bar.
+pub fn read(contract: Contract, lines: [Span], is_in_ruled_table: Bool = false) -> EntryLine? {
+  is_row = is_in_ruled_table or contract.key(lines[0].start) == "|"
   if is_row and read_row(contract, lines) is some(row) { row } else { read_line(contract, lines) }
 }

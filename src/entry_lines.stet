@@ -12,6 +12,7 @@ import ./phrases { Phrase }
 import ./punctuation
 import ./sentences
 import ./stretches
+import ./tables
 import ./term_index { TermIndex }
 import ./tokens { Span }
 
@@ -21,7 +22,7 @@ type Finder {
   // reading may have taken its lines for headings.
   meaning: Int? = none,
   latest: Int? = none,  // Where the latest entry starts.
-  is_in_table: Bool = false,
+  is_in_ruled_table: Bool = false,
 }
 
 // Returns the paragraph that begins with this line, if it has a label.
@@ -104,7 +105,7 @@ fn Finder.is_in_plain_list(self, entry: EntryLine) -> Bool {
 // Reads the first of these lines.
 fn Finder.read(self, lines: [Span]) -> EntryLine? {
   line = lines[0]
-  entry = try entry_layouts.read(@contract, lines, @is_in_table)
+  entry = try entry_layouts.read(@contract, lines, @is_in_ruled_table)
   if @labeled(line)?.label is some(label) and (label.unit != :item or not label.id.is_empty()) {
     return none
   }
@@ -142,12 +143,6 @@ fn Finder.read_over_page(self, lines: [Span]) -> EntryLine? {
   if term.start >= top or @is_one_term(term, top) { entry } else { none }
 }
 
-// Whether a line is the rule under a Markdown table's first row.
-fn Finder.is_table_rule(self, line: Span) -> Bool {
-  words = @contract.tokens[line.start..line.end]
-  is_rule(words) and words.any(token => token.key == "|")
-}
-
 // Notes what begins or ends with the first of these lines.
 fn Finder.move_to(edit self, lines: [Span]) {
   first = @contract.tokens[lines[0].start]
@@ -158,8 +153,7 @@ fn Finder.move_to(edit self, lines: [Span]) {
     @meaning = none
   }
 
-  if first.gap == :blank_line and not first.starts_page { @is_in_table = false }
-  if lines.get(1) is some(next) and @is_table_rule(next) { @is_in_table = true }
+  @is_in_ruled_table = tables.is_ruled(@contract.tokens, lines, @is_in_ruled_table)
 }
 
 // Returns them in the order of the text.

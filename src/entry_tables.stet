@@ -9,27 +9,8 @@ import ./lines { is_rule, line_at, lines_of }
 import ./paragraphs
 import ./punctuation
 import ./rows
+import ./tables { of_one_kind }
 import ./tokens { Span, Token }
-
-// Whether a line could be in a table. Without bars, it may be the rest of a wrapped row.
-fn fits(kind: rows.Kind, line: [Token], is_entry: Bool) -> Bool {
-  if is_rule(line) { return true }
-  if rows.leads_into_table(line) or entry_layouts.is_bullet(line, 0) { return false }
-
-  is_straight_below = line[0].gap == :line or line[0].starts_page
-  rows.kind_of(line) == kind
-    or (kind != :bars and is_straight_below and (rows.is_row(line) or not is_entry))
-}
-
-// Returns the table that these lines begin with.
-fn table_at(text: [Token], lines: [Span], entry_starts: Set<Int>) -> Span? {
-  first = try lines.first()
-  kind = try rows.kind_of(text[first.start..first.end])
-  count = lines.find_where(
-    line => not fits(kind, text[line.start..line.end], entry_starts.has(line.start))
-  ) else lines.size
-  Span { ..first, end: (try lines[..count].last()).end }
-}
 
 // Whether a line is a lead-in, or has nothing but a term and a colon. Either could also be the end
 // of a wrapped sentence.
@@ -50,7 +31,7 @@ pub fn find(draft: Contract, entries: [EntryLine]) -> List<Span> {
     for at, line in lines {
       if rows.leads_into_table(draft.tokens[line.start..line.end])
           and not heads_entries(draft, line)
-          and table_at(draft.tokens, lines[at + 1..], entry_starts) is some(table) {
+          and of_one_kind(draft.tokens, lines[at + 1..], entry_starts) is some(table) {
         tables.push(table)
       }
     }

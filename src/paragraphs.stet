@@ -11,6 +11,7 @@ import ./punctuation { follows_colon, is_finished, leads_into_list }
 import ./remarks
 import ./rows
 import ./sentences
+import ./tables
 import ./titles
 import ./tokens { Span, Token, key_at }
 
@@ -80,13 +81,15 @@ type Reader {
   has_bare_numbers: Bool = false,  // Whether any clause has had a number such as 7, with no stop.
   is_open: Bool = false,           // Whether the latest paragraph can take another line.
   follows_price: Bool = false,     // Whether the latest line is a whole row of a price list.
-  is_in_table: Bool = false,       // Whether only a table's rows have come since a colon.
+  table: tables.Tracker = tables.Tracker.new(),
+}
+
+fn Reader.follows_text(self) -> Bool {
+  @paragraphs.last() is some(last) and not last.body.is_empty()
 }
 
 fn Reader.is_in_list(self, line: Span) -> Bool {
-  @paragraphs.last() is some(last)
-    and not last.body.is_empty()
-    and leads_into_list(@tokens, line.start)
+  @follows_text() and leads_into_list(@tokens, line.start)
 }
 
 // Whether the line before this one is complete.
@@ -189,7 +192,7 @@ fn Reader.accepts(self, label: Label, line: Span) -> Bool {
 // Whether a line has a price, or is in a formula or a table, and so is text whatever its capitals.
 fn Reader.is_set_out(self, words: [Token]) -> Bool {
   is_where = key_at(words, 0) == "where" and words[1..].all(token => token.kind == :mark)
-  is_next_row = @is_in_table and rows.is_row(words) and words.last()?.shape != :number
+  is_next_row = @table.is_open and rows.is_row(words) and words.last()?.shape != :number
   is_where or is_next_row or rows.is_equation(words) or rows.has_price(words)
 }
 
@@ -309,7 +312,7 @@ fn Reader.looks_new(self, line: Span) -> Bool {
   }
 
   // A table's last row needs no stop before a definition.
-  if @is_in_table
+  if @table.is_open
       and not page_tops.leads_on(@tokens[line.start - 1])
       and page_tops.has_statement_at(@tokens[..line.end], line.start) {
     return true
@@ -357,7 +360,7 @@ fn Reader.add_line(edit self, line: Span) {
   if label is none and not @begins_paragraph(line) {
     @paragraphs[@paragraphs.size - 1].body.end = line.end
     @follows_price = @follows_price and is_whole_price(@tokens, line)
-    if follows_colon(@tokens, line.start) and rows.is_row(words) { @is_in_table = true }
+    @table.add_line(@tokens, line)
     return
   }
 
@@ -371,9 +374,8 @@ fn Reader.add_line(edit self, line: Span) {
   rest = Span { start: label?.end else after_hashes(@tokens, line), end: line.end }
   heading = Span { start: rest.start, end: @heading_end(line, label, rest) }
   body = Span { start: heading.end, end: line.end }
-  @is_in_table = (@is_in_table or (@is_in_list(line) and follows_colon(@tokens, line.start)))
-    and body == line
-    and rows.is_row(words)
+  paragraph = Paragraph { start: line.start, label, heading, body }
+  @table.add_paragraph(@tokens, paragraph, @follows_text())
   if label is some(found) { @lists.follow(found) }
   if label is some(found) and found.unit == :clause {
     @clause_numbers = labels.numbers_of(found.id) else []
@@ -384,7 +386,7 @@ fn Reader.add_line(edit self, line: Span) {
 
   @is_open = not body.is_empty() or (heading.is_empty() and label?.unit is some(:clause | :item))
   if words[words.size - 1].entry_edge == :row_end { @is_open = false }
-  @paragraphs.push(Paragraph { start: line.start, label, heading, body })
+  @paragraphs.push(paragraph)
 }
 
 // Reads the file whose tokens go from `start` to the end of the list. `schedules` has the labels of

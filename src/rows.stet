@@ -1,4 +1,6 @@
 // Tells the lines of price lists, tables and formulas, such as "Setup Fee: £100", from other text.
+// tables.stet says which rows go together.
+import unicode
 import ./english
 import ./labels
 import ./lines { line_at, lines_of }
@@ -118,6 +120,12 @@ pub fn leads_into_table(line: [Token]) -> Bool {
   punctuation.follows_colon(line, line.size) and not has_cells(line)
 }
 
+pub fn may_be_header(row: [Token]) -> Bool {
+  row[0].starts_line()
+    and has_cells(row)
+    and not row.any(token => token.key.chars.any(c => unicode.is_digit(c)))
+}
+
 pub fn is_equation(line: [Token]) -> Bool { line.any(token => token.key == "=") }
 
 const max_symbol_bytes = 3
@@ -151,55 +159,9 @@ fn has_outer_tab(source: Str, line: [Token]) -> Bool {
 }
 
 // Whether a line is a row like one above it, but for an empty cell or a price such as "free".
-fn is_partial_row(source: Str, above: [Token], line: [Token]) -> Bool {
+pub fn is_partial_row(source: Str, above: [Token], line: [Token]) -> Bool {
   if has_cells(above) { return has_outer_tab(source, line) }
   line[..line.size - 1].any(token => token.key == ":") and has_price(above)
-}
-
-// Whether the line that starts here could be the rest of the one above.
-fn is_wrapped(text: [Token], start: Int) -> Bool {
-  text[start].gap == :line and not punctuation.is_finished(text, start)
-}
-
-// Whether these lines come to a row after nothing but wrapped ones.
-fn leads_to_row(text: [Token], lines: [Span]) -> Bool {
-  for line in lines {
-    if is_sure_row(text[line.start..line.end]) {
-      return not page_tops.follows_blank_line(text, line.start)
-    }
-
-    if not is_wrapped(text, line.start) { break }
-  }
-
-  false
-}
-
-// Returns where the rows of a file's tables and price lists start. A line that has a price and no
-// other row near it is wrapped prose.
-pub fn starts_in(source: Str, text: [Token]) -> List<Int> {
-  lines = lines_of(text, 0)
-  var starts = List<Int>()
-  var latest: [Token] = []  // The latest sure row, if only partial ones have come since.
-  var is_in_table = false   // Whether only wrapped lines have come since a sure row.
-  for at, line in lines {
-    words = text[line.start..line.end]
-    is_sure = is_sure_row(words)
-    follows_link = text.get(line.start - 1) is some(last)
-      and last.is_lower_word()
-      and english.minor_words.has(last.key)
-    is_new_row = if is_sure {
-      is_in_table
-        or (not follows_link and (has_cells(words) or leads_to_row(text, lines[at + 1..])))
-    } else {
-      not follows_link and is_partial_row(source, latest, words)
-    }
-
-    if is_new_row { starts.push(line.start) }
-    if is_sure { latest = words } else if not is_new_row { latest = [] }
-    is_in_table = is_sure or (is_in_table and is_wrapped(text, line.start))
-  }
-
-  starts
 }
 
 // Whether a token begins a row, or a cell after a tab. Neither ever ends with "the".
