@@ -72,6 +72,12 @@ fn is_cited(tokens: [Token], at: Int) -> Bool {
     and labels.noun_of(key_at(tokens, at - 5)) is not none
 }
 
+// Which lines the latest paragraph can still take.
+type Room =
+  | nothing
+  | prices  // So far it has only whole rows of a price list.
+  | anything
+
 type Reader {
   tokens: [Token],
   schedules: read Map<Int, Label>,
@@ -79,8 +85,7 @@ type Reader {
   paragraphs: List<Paragraph> = [],
   clause_numbers: List<u16> = [],  // The number of the latest clause.
   has_bare_numbers: Bool = false,  // Whether any clause has had a number such as 7, with no stop.
-  is_open: Bool = false,           // Whether the latest paragraph can take another line.
-  follows_price: Bool = false,     // Whether the latest line is a whole row of a price list.
+  room: Room = :nothing,
   table: tables.Tracker = tables.Tracker.new(),
 }
 
@@ -94,10 +99,7 @@ fn Reader.is_in_list(self, line: Span) -> Bool {
 
 // Whether the line before this one is complete.
 fn Reader.is_at_break(self, line: Span) -> Bool {
-  not @is_open
-    or @follows_price
-    or follows_blank_line(@tokens, line.start)
-    or is_finished(@tokens, line.start)
+  @room != :anything or follows_blank_line(@tokens, line.start) or is_finished(@tokens, line.start)
 }
 
 fn Reader.is_bare(self, label: Label) -> Bool {
@@ -282,8 +284,8 @@ fn Reader.is_about_forms(self, line: Span) -> Bool {
 // Whether a line that has no label begins a paragraph.
 fn Reader.begins_paragraph(self, line: Span) -> Bool {
   first = @tokens[line.start]
-  if not @is_open or first.key is "#" | "|" or first.starts_entry() { return true }
-  if @follows_price and not rows.has_price(@tokens[line.start..line.end]) { return true }
+  if @room == :nothing or first.key is "#" | "|" or first.starts_entry() { return true }
+  if @room == :prices and not rows.has_price(@tokens[line.start..line.end]) { return true }
   @looks_new(line) and not @is_about_forms(line)
 }
 
@@ -330,63 +332,71 @@ fn Reader.looks_new(self, line: Span) -> Bool {
   is_set_apart and not first.is_lower_word()
 }
 
-// Whether a line has only a name and its price, and so needs no stop.
-fn is_whole_price(tokens: [Token], line: Span) -> Bool {
-  words = tokens[line.start..line.end]
-  may_end_in_term =
-    tokens[line.end - 1].shape == :capital and tokens.get(line.end)?.shape == :capital
-  headings.is_title(words)
-    and rows.has_price(words)
-    and not may_end_in_term
-    and not runs_on(tokens, line)
+fn Reader.extend_paragraph(edit self, line: Span) {
+  @paragraphs[@paragraphs.size - 1].body.end = line.end
+  @table.add_line(@tokens, line)
+  if @room == :prices and not rows.is_whole_price(@tokens, line) { @room = :anything }
 }
 
-fn Reader.add_line(edit self, line: Span) {
-  words = @tokens[line.start..line.end]
-  if is_rule(words) {
-    @is_open = false
-    return
-  }
-
-  // A glossary's header has no text, and isn't a heading either, which would end a lead-in.
-  if words[0].entry_edge == :header_start {
-    nothing = Span { start: line.end, end: line.end }
-    @paragraphs.push(Paragraph { start: line.start, label: none, heading: nothing, body: nothing })
-    @is_open = false
-    return
-  }
-
-  var label = @label_of(line)
-  if label is none and not @begins_paragraph(line) {
-    @paragraphs[@paragraphs.size - 1].body.end = line.end
-    @follows_price = @follows_price and is_whole_price(@tokens, line)
-    @table.add_line(@tokens, line)
-    return
-  }
-
-  @follows_price = label is none and is_whole_price(@tokens, line)
-
+// Returns the paragraph that a line begins.
+fn Reader.paragraph_from(self, line: Span, take label: Label?) -> Paragraph {
   // An annex's heading may name its schedule on the next line.
   if edit label is some(found) and found.end == line.end and found.owner is none {
     found.owner = labels.with_owner(@tokens, found)?.owner
   }
 
   rest = Span { start: label?.end else after_hashes(@tokens, line), end: line.end }
-  heading = Span { start: rest.start, end: @heading_end(line, label, rest) }
-  body = Span { start: heading.end, end: line.end }
-  paragraph = Paragraph { start: line.start, label, heading, body }
-  @table.add_paragraph(@tokens, paragraph, @follows_text())
-  if label is some(found) { @lists.follow(found) }
-  if label is some(found) and found.unit == :clause {
-    @clause_numbers = labels.numbers_of(found.id) else []
-    if @is_bare(found) { @has_bare_numbers = true }
-  } else if label is some(found) and found.unit.is_attachment() {
-    @clause_numbers = []
+  heading = Span { ..rest, end: @heading_end(line, label, rest) }
+  Paragraph { start: line.start, label, heading, body: Span { ..rest, start: heading.end } }
+}
+
+// Says what may be added to a paragraph that has only its first line so far.
+fn room_after(tokens: [Token], new: Paragraph) -> Room {
+  line = Span { start: new.start, end: new.body.end }
+  awaits_text = new.heading.is_empty() and new.label?.unit is some(:clause | :item)
+  if tokens[line.end - 1].entry_edge == :row_end or (new.body.is_empty() and not awaits_text) {
+    return :nothing
   }
 
-  @is_open = not body.is_empty() or (heading.is_empty() and label?.unit is some(:clause | :item))
-  if words[words.size - 1].entry_edge == :row_end { @is_open = false }
-  @paragraphs.push(paragraph)
+  if new.label is none and rows.is_whole_price(tokens, line) { :prices } else { :anything }
+}
+
+fn Reader.follow_numbering(edit self, label: Label) {
+  @lists.follow(label)
+  if label.unit == :clause {
+    @clause_numbers = labels.numbers_of(label.id) else []
+    if @is_bare(label) { @has_bare_numbers = true }
+  } else if label.unit.is_attachment() {
+    @clause_numbers = []
+  }
+}
+
+fn Reader.add_paragraph(edit self, take new: Paragraph) {
+  if new.label is some(label) { @follow_numbering(label) }
+  @table.add_paragraph(@tokens, new, @follows_text())
+  @room = room_after(@tokens, new)
+  @paragraphs.push(new)
+}
+
+// A glossary's header has no text, and isn't a heading either, which would end a lead-in.
+fn Reader.add_header(edit self, line: Span) {
+  empty = Span { start: line.end, end: line.end }
+  @paragraphs.push(Paragraph { start: line.start, label: none, heading: empty, body: empty })
+  @room = :nothing
+}
+
+fn Reader.add_line(edit self, line: Span) {
+  if is_rule(@tokens[line.start..line.end]) {
+    @room = :nothing
+  } else if @tokens[line.start].entry_edge == :header_start {
+    @add_header(line)
+  } else if @label_of(line) is some(label) {
+    @add_paragraph(@paragraph_from(line, label))
+  } else if @begins_paragraph(line) {
+    @add_paragraph(@paragraph_from(line, none))
+  } else {
+    @extend_paragraph(line)
+  }
 }
 
 // Reads the file whose tokens go from `start` to the end of the list. `schedules` has the labels of

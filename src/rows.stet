@@ -2,8 +2,9 @@
 // tables.stet says which rows go together.
 import unicode
 import ./english
+import ./headings
 import ./labels
-import ./lines { line_at, lines_of }
+import ./lines { line_at, lines_of, runs_on }
 import ./page_tops
 import ./paragraphs
 import ./punctuation
@@ -76,6 +77,17 @@ pub fn has_price(line: [Token]) -> Bool {
       or punctuation.is_dash_or_hyphen(line[at - 1].key)
     is_set_off and begins_with_amount(line[at..].first_items(max_amount_tokens))
   }
+}
+
+// Whether a line has only a name and its price, and so needs no stop.
+pub fn is_whole_price(tokens: [Token], line: Span) -> Bool {
+  words = tokens[line.start..line.end]
+  may_end_in_term =
+    tokens[line.end - 1].shape == :capital and tokens.get(line.end)?.shape == :capital
+  headings.is_title(words)
+    and has_price(words)
+    and not may_end_in_term
+    and not runs_on(tokens, line)
 }
 
 // What sets off a row's cells. If it has several of these, the first counts.
