@@ -83,6 +83,40 @@ pub fn has_text_below(tokens: [Token], clause: Label, line: Span) -> Bool {
   next.unit is :item | :part or next.id.starts_with("{clause.id.trim_suffix(".0")}.")
 }
 
+// Whether a line's # or its label makes it a heading, whatever its words.
+pub fn is_marked(tokens: [Token], line: Span, label: Label?) -> Bool {
+  tokens[line.start].key == "#" or label?.unit is some(:schedule | :annex | :part | :article)
+}
+
+// Returns the size of a heading that runs into its text, as in "Late Payment. Interest accrues."
+pub fn run_in_size(words: [Token]) -> Int? {
+  stop = try words.find_where(token => token.key is "." | ":")
+  next = try words.get(stop + 1)
+  starts_text = next.is_capitalized()
+    or next.kind == :open_quote
+    or (next.key == "(" and words[stop].key == ".")
+  if starts_text and is_title(words[..stop]) { stop + 1 } else { none }
+}
+
+// Whether the `words` after a line's label are all a heading. Those before a colon may be the
+// subject of a list, as in "7.2 The Supplier:".
+pub fn fills_line(tokens: [Token], line: Span, label: Label?, words: [Token]) -> Bool {
+  if label?.unit == :item or runs_on(tokens, line) { return false }
+
+  last = tokens[line.end - 1].key
+  if label is some(clause) {
+    return match last {
+      ":" => false
+      "." => is_title(words) and has_text_below(tokens, clause, line)
+      else => is_title(words) or is_caption(words)
+    }
+  }
+
+  is_subject =
+    last == ":" and words.any(token => token.is_lower_word() or english.determiners.has(token.key))
+  last != "." and not is_subject and is_title(words)
+}
+
 // Whether a sub-clause is the next entry of a list that has no stops.
 fn is_next_entry(tokens: [Token], previous: Paragraph, clause: Label) -> Bool {
   (parent, some(_)) = clause.id.cut_last('.') else return false

@@ -198,59 +198,32 @@ fn Reader.is_set_out(self, words: [Token]) -> Bool {
   is_where or is_next_row or rows.is_equation(words) or rows.has_price(words)
 }
 
+fn Reader.is_schedule_title(self, line: Span) -> Bool {
+  @paragraphs.last() is some(above) and headings.is_title_under(@tokens, above, line)
+}
+
+// A clause such as 7 is in no list, even after "We agree as follows:".
+fn Reader.is_list_entry(self, line: Span, label: Label?) -> Bool {
+  is_top_clause = label is some(found) and found.unit == :clause and not found.id.has('.')
+  @is_in_list(line) and not is_top_clause
+}
+
 // Returns where the heading ends, which is `rest.start` if the line has none.
 fn Reader.heading_end(self, line: Span, label: Label?, rest: Span) -> Int {
   words = @tokens[rest.start..rest.end]
-  if @tokens[line.start].key == "#" or label?.unit is some(:schedule | :annex | :part | :article) {
-    return rest.end
-  }
+  if headings.is_marked(@tokens, line, label) { return rest.end }
+  if label?.unit != :clause and @is_set_out(words) { return rest.start }
+  if label is none and @is_schedule_title(line) { return rest.end }
 
-  is_clause = label?.unit == :clause
-  if not is_clause and @is_set_out(words) { return rest.start }
-
-  if label is none
-      and @paragraphs.last() is some(above)
-      and headings.is_title_under(@tokens, above, line) {
-    return rest.end
-  }
-
-  is_top_clause = label is some(found) and is_clause and not found.id.has('.')
-  if @is_in_list(line) and not is_top_clause and key_at(@tokens, line.start - 1) != ":" {
-    return rest.start
-  }
-
-  // A heading may run into its text, as in "7.2 Late Payment. Interest accrues daily."
-  if label is not none and words.find_where(token => token.key is "." | ":") is some(stop) {
-    if headings.is_title(words[..stop])
-        and words.get(stop + 1) is some(next)
-        and (next.is_capitalized()
-          or next.kind == :open_quote
-          or (next.key == "(" and words[stop].key == ".")) {
-      return rest.start + stop + 1
-    }
-  }
-
-  if (@is_in_list(line) and not is_top_clause) or runs_on(@tokens, line) { return rest.start }
-
-  // Words before a colon may be the subject of a list, as in "7.2 The Supplier:".
-  last = @tokens[line.end - 1]
-  if last.key == ":"
-      and (is_clause
-        or words.any(token => token.is_lower_word() or english.determiners.has(token.key))) {
-    return rest.start
-  }
-
-  is_heading = if label is some(clause) and is_clause {
-    if last.key == "." {
-      headings.is_title(words) and headings.has_text_below(@tokens, clause, line)
-    } else {
-      headings.is_title(words) or headings.is_caption(words)
-    }
+  // A list's entry is never only a heading, though the first may open with one.
+  is_entry = @is_list_entry(line, label)
+  may_run_in = label is not none and (not is_entry or key_at(@tokens, line.start - 1) == ":")
+  if may_run_in and headings.run_in_size(words) is some(size) { return rest.start + size }
+  if not is_entry and headings.fills_line(@tokens, line, label, words) {
+    rest.end
   } else {
-    label is none and headings.is_title(words) and last.key != "."
+    rest.start
   }
-
-  if is_heading { rest.end } else { rest.start }
 }
 
 // Returns the label that a line really has.
@@ -281,55 +254,62 @@ fn Reader.is_about_forms(self, line: Span) -> Bool {
     or remarks.is_parenthesis_open(@tokens, @paragraphs[@paragraphs.size - 1].body)
 }
 
+// Whether the paragraph above ends a sentence, or an entry of a list. The stop after an item's
+// number doesn't.
+fn is_ended(tokens: [Token], above: Paragraph, line: Span) -> Bool {
+  is_only_number = above.body.is_empty() and (above.label?.list_depth else 0) > 0
+  (is_finished(tokens, line.start) and not is_only_number)
+    or sentences.is_ended_by_definition(tokens, above.body.start, line.start)
+}
+
+// Each field of a form, such as "Name: Jo Bloggs", is on a line of its own.
+fn starts_field(tokens: [Token], above: Paragraph, line: Span, is_after_end: Bool) -> Bool {
+  key_at(tokens, line.start + 1) == ":"
+    and tokens[line.start].is_capitalized()
+    and (is_after_end or key_at(tokens, above.start + 1) == ":")
+}
+
+// After a list, a definition needs no quotation marks to be outside the last item.
+fn defines_after_list(tokens: [Token], above: Paragraph, line: Span) -> Bool {
+  above.label?.unit == :item
+    and not english.common_words.has(tokens[line.start].key)
+    and page_tops.has_statement_at(tokens, line.start)
+}
+
+// A table's last row needs no stop before a definition.
+fn Reader.defines_after_table(self, line: Span) -> Bool {
+  @table.is_open
+    and not page_tops.leads_on(@tokens[line.start - 1])
+    and page_tops.has_statement_at(@tokens[..line.end], line.start)
+}
+
+fn Reader.starts_definition(self, above: Paragraph, line: Span, is_after_end: Bool) -> Bool {
+  is_quoted = @tokens[line.start].kind == :open_quote
+  (is_after_end and (is_quoted or defines_after_list(@tokens, above, line)))
+    or (is_carried_over(@tokens, line.start)
+      and page_tops.begins_definition(@tokens, above.body, is_after_end))
+    or @defines_after_table(line)
+}
+
+// Whether a line looks like the start of a paragraph, though the latest one could take it.
+fn Reader.looks_new(self, line: Span) -> Bool {
+  above = @paragraphs[@paragraphs.size - 1]
+  is_after_end = is_ended(@tokens, above, line)
+
+  // A page break that has no form feed may leave a blank line in the middle of a sentence.
+  is_set_apart = follows_blank_line(@tokens, line.start)
+    and (is_after_end or not @tokens[line.start].is_lower_word())
+  is_set_apart
+    or starts_field(@tokens, above, line, is_after_end)
+    or @starts_definition(above, line, is_after_end)
+}
+
 // Whether a line that has no label begins a paragraph.
 fn Reader.begins_paragraph(self, line: Span) -> Bool {
   first = @tokens[line.start]
   if @room == :nothing or first.key is "#" | "|" or first.starts_entry() { return true }
   if @room == :prices and not rows.has_price(@tokens[line.start..line.end]) { return true }
   @looks_new(line) and not @is_about_forms(line)
-}
-
-// Whether a line looks like the start of a paragraph, though the latest one could take it.
-fn Reader.looks_new(self, line: Span) -> Bool {
-  first = @tokens[line.start]
-  is_set_apart = follows_blank_line(@tokens, line.start)
-  body = @paragraphs[@paragraphs.size - 1].body
-
-  // The stop after an item's number ends no sentence.
-  follows_number = body.is_empty() and (@paragraphs.last()?.label?.list_depth else 0) > 0
-  is_after_end = (is_finished(@tokens, line.start) and not follows_number)
-    or sentences.is_ended_by_definition(@tokens, body.start, line.start)
-  if is_after_end and (is_set_apart or first.kind == :open_quote) { return true }
-  if is_carried_over(@tokens, line.start)
-      and page_tops.begins_definition(@tokens, body, is_after_end) {
-    return true
-  }
-
-  // After a list, a definition needs no quotation marks to be outside the last item.
-  if is_after_end
-      and @paragraphs.last()?.label?.unit == :item
-      and not english.common_words.has(first.key)
-      and page_tops.has_statement_at(@tokens, line.start) {
-    return true
-  }
-
-  // A table's last row needs no stop before a definition.
-  if @table.is_open
-      and not page_tops.leads_on(@tokens[line.start - 1])
-      and page_tops.has_statement_at(@tokens[..line.end], line.start) {
-    return true
-  }
-
-  // Each field of a form, such as "Name: Jo Bloggs", is on a line of its own.
-  follows_field = key_at(@tokens, @paragraphs[@paragraphs.size - 1].start + 1) == ":"
-  if key_at(@tokens, line.start + 1) == ":"
-      and first.is_capitalized()
-      and (follows_field or is_after_end) {
-    return true
-  }
-
-  // A page break that has no form feed may leave a blank line in the middle of a sentence.
-  is_set_apart and not first.is_lower_word()
 }
 
 fn Reader.extend_paragraph(edit self, line: Span) {
