@@ -3,6 +3,7 @@ part audit_rules
 
 import ./circles { Link }
 import ./contract { Contract }
+import ./cuts
 import ./definitions { Definition }
 import ./descriptions
 import ./entry_hints { Hints }
@@ -60,13 +61,13 @@ fn companions_of(principal: [DefinitionId]) -> List<List<DefinitionId>> {
 // again.
 fn with_entries(take draft: Contract, entries: [EntryLine]) -> Contract {
   if entries.is_empty() { return draft }
-  if not entries.any(entry => entry_lines.is_carried_over(draft, entry)) {
+  if not entries.any(entry => cuts.is_entry_carried_over(draft, entry)) {
     return draft.with_entries(entries)
   }
 
   // Service Credit stays whole wherever a page ends, even if a colon comes after it.
   terms = TermIndex(draft.with_entries(entries))
-  draft.with_entries(entries.filter(entry => not entry_lines.ends_phrase(draft, terms, entry)))
+  draft.with_entries(entries.filter(entry => not cuts.is_entry_in_phrase(draft, terms, entry)))
 }
 
 // If some meanings have run on into the definitions below them, this reads the contract again.
@@ -79,7 +80,7 @@ fn with_all_definitions(take draft: Contract) -> (Contract, TermIndex) {
 
   split = draft.split_at(found.map(each => each.head.start))
   split_terms = TermIndex(split)
-  kept = found.filter(each => not unstopped.ends_phrase(split, split_terms, each))
+  kept = found.filter(each => not cuts.is_statement_in_phrase(split, split_terms, each))
   if kept.size == found.size { return (split, split_terms) }
 
   rejoined = split.split_at(kept.map(each => each.head.start))
@@ -94,12 +95,12 @@ fn with_whole_phrases(take first: Contract) -> (Contract, TermIndex) {
   claim result.1.text == result.0.tokens
 
   (draft, draft_terms) = with_all_definitions(first)
-  cuts = draft_terms.cuts_in(draft, draft.tokens)
-    + draft_terms.cuts_before_remarks(draft)
-    + draft_terms.cuts_in_meanings(draft)
-  if cuts.is_empty() { return (draft, draft_terms) }
+  tops = cuts.in_phrases(draft, draft_terms, draft.tokens)
+    + cuts.before_remarks(draft, draft_terms)
+    + cuts.in_meanings(draft, draft_terms)
+  if tops.is_empty() { return (draft, draft_terms) }
 
-  joined = draft.joined_at(cuts)
+  joined = draft.joined_at(tops)
   terms = TermIndex(joined)
   (joined, terms)
 }

@@ -1,5 +1,6 @@
 // Finds the lines that are entries if they're in a glossary.
 import ./contract { Contract }
+import ./cuts
 import ./english
 import ./entry_layouts { EntryLine }
 import ./entry_places
@@ -122,16 +123,6 @@ fn Finder.read(self, lines: [Span]) -> EntryLine? {
   if is_entry { entry } else { none }
 }
 
-// Whether the two sides of a page break are one term, and not a heading and a term.
-fn Finder.is_one_term(self, term: Span, top: Int) -> Bool {
-  text = @contract.tokens
-  if text[top - 1..=top].any(word => word.is_lower_word()) { return true }
-  if @contract.tokens.get(term.start - 1)?.kind == :open_quote { return true }
-
-  phrase = Phrase.of(text[term.start..term.end])
-  any at in 0..text.size { at != term.start and phrase.begins(text[at..]) }
-}
-
 // Reads an entry whose terms go on over the page break after the first of these lines.
 fn Finder.read_over_page(self, lines: [Span]) -> EntryLine? {
   next = try lines.get(1)
@@ -140,7 +131,11 @@ fn Finder.read_over_page(self, lines: [Span]) -> EntryLine? {
 
   entry = try @read([Span { ..lines[0], end: next.end }] + lines[2..].first_items(2))
   term = try entry.terms.first_where(each => each.end > top)
-  if term.start >= top or @is_one_term(term, top) { entry } else { none }
+  if term.start >= top or cuts.is_one_term_over_page(@contract.tokens, term, top) {
+    entry
+  } else {
+    none
+  }
 }
 
 // Notes what begins or ends with the first of these lines.
@@ -172,21 +167,4 @@ pub fn find(contract: Contract) -> List<EntryLine> {
   }
 
   found
-}
-
-// Whether only a page break parts an entry from an unfinished sentence.
-pub fn is_carried_over(contract: Contract, entry: EntryLine) -> Bool {
-  entry.layout is :separated | :apart
-    and page_tops.is_carried_over(contract.tokens, entry.span.start)
-    and contract.tokens[entry.span.start - 1].kind == :word
-}
-
-// Whether what was taken for a term is only the end of a defined phrase from the page before.
-pub fn ends_phrase(contract: Contract, terms: TermIndex, entry: EntryLine) -> Bool {
-  if not is_carried_over(contract, entry) { return false }
-  top = entry.span.start
-  above = contract.paragraph_at(top - 1) else return false
-  any start in max(above.start, top - page_tops.max_term_tokens)..top {
-    not terms.headwords_for(contract.tokens, Span { start, end: entry.terms[0].end }).is_empty()
-  }
 }

@@ -1,6 +1,7 @@
 // Finds the terms that have lost their capitals, as "business days" has. It looks each phrase up as
 // if it were in full capitals, and then compares its real ones with the term's.
 import ./contract { Contract }
+import ./cuts
 import ./definitions { Definition }
 import ./english
 import ./names { Names }
@@ -39,21 +40,21 @@ fn in_full_capitals(text: [Token]) -> List<Token> {
 
 // A term that's being defined at the top of a page is never the rest of a slip.
 fn cuts_in(contract: Contract, terms: TermIndex, capitalized: [Token]) -> List<Int> {
-  terms.cuts_in(contract, capitalized).filter(top => not terms.defining.has(top))
+  cuts.in_phrases(contract, terms, capitalized).filter(top => not terms.defining.has(top))
 }
 
 // Returns the contract without the page breaks that cut a phrase in two, whatever its capitals, or
 // none if it has no such break.
 pub fn rejoined(contract: Contract, terms: TermIndex) -> Contract? {
   capitalized = in_full_capitals(contract.tokens)
-  var cuts = cuts_in(contract, terms, capitalized)
-  if cuts.is_empty() { return none }
+  var tops = cuts_in(contract, terms, capitalized)
+  if tops.is_empty() { return none }
 
   // Once one "tier / 2 Service" no longer starts clause 2, the next one may.
   var joined = contract
-  while not cuts.is_empty() {
-    joined = joined.joined_at(cuts)
-    cuts = cuts_in(joined, terms, capitalized)
+  while not tops.is_empty() {
+    joined = joined.joined_at(tops)
+    tops = cuts_in(joined, terms, capitalized)
   }
 
   joined

@@ -187,6 +187,11 @@ fn TermIndex.longest(self, text: [Token], at: Int) -> (Span, List<Headword>)? {
   (Span { start: at, end: at + size }, exact.flat_map(phrase => @by_phrase[phrase]))
 }
 
+// Returns where the longest phrase at `at` ends, whether or not it has a meaning there.
+pub fn TermIndex.phrase_end(self, text: [Token], at: Int) -> Int? { @longest(text, at)?.0.end }
+
+pub fn TermIndex.max_phrase_size(self) -> Int? { @book.phrases.map(phrase => phrase.size()).max() }
+
 // Whether the words that were found are a term, whether or not it has a meaning there. One in lower
 // case, such as "control", is an ordinary word outside its scope.
 fn TermIndex.is_term(self, text: [Token], found: Match) -> Bool {
@@ -494,48 +499,4 @@ pub fn TermIndex.term_at(self, text: [Token], at: Int) -> Match? {
     if @is_term(text[..limit], found) { return found }
     limit = found.span.end - 1
   }
-}
-
-// Returns the first token of each page that was taken to begin a paragraph in the middle of a
-// phrase. The heading of a schedule or the like is never part of one. `words` are the contract's
-// tokens, perhaps with other capitals.
-pub fn TermIndex.cuts_in(self, contract: Contract, words: [Token]) -> List<Int> {
-  longest = @book.phrases.map(phrase => phrase.size()).max() else return []
-  var cuts = List<Int>()
-  for file in contract.files {
-    text = words[..file.span.end]
-    for at in 1..file.paragraphs.size {
-      top = file.paragraphs[at].start
-      if text[top].starts_page
-          and file.paragraphs[at - 1..=at].all(
-            each => each.label?.unit is none | some(:clause | :item)
-          )
-          and any start in max(file.span.start, top - longest)..top {
-            @longest(text, start) is some((span, _)) and span.end > top
-          } {
-        cuts.push(top)
-      }
-    }
-  }
-
-  cuts
-}
-
-// Returns the first token of each page that was taken to begin a paragraph between a definition and
-// a remark about it.
-pub fn TermIndex.cuts_before_remarks(self, contract: Contract) -> List<Int> {
-  @definitions.flat_map(definition => definition.remarks.filter_map(remark => {
-    sentence = contract.sentence_at(remark.start)
-    is_cut = sentence.start >= definition.passage.end and contract.is_cut_off_by_page(sentence)
-    if is_cut { sentence.start } else { none }
-  }))
-}
-
-// Returns the first token of each page that was taken to begin a paragraph between two sentences of
-// one meaning.
-pub fn TermIndex.cuts_in_meanings(self, contract: Contract) -> List<Int> {
-  contract.sentences
-    .filter(sentence => contract.is_resumed_after_page(sentence.span))
-    .map(sentence => sentence.span.start)
-    .filter(top => @definitions.any(each => each.meaning.has(top - 1) and each.meaning.has(top)))
 }
