@@ -13,6 +13,7 @@ import ./entry_places
 import ./entry_tables
 import ./mentions { Mentions, Unlinked, Use }
 import ./names { Names }
+import ./passes { Reading }
 import ./referrals { Referrals }
 import ./slips { Slip }
 import ./term_index { DefinitionId, Headword, TermIndex }
@@ -57,114 +58,26 @@ fn companions_of(principal: [DefinitionId]) -> List<List<DefinitionId>> {
   companions
 }
 
-// Only a first reading can say what's a glossary. If one has entries, this reads the contract
-// again.
-fn with_entries(take draft: Contract, entries: [EntryLine]) -> Contract {
-  if entries.is_empty() { return draft }
-  if not entries.any(entry => cuts.is_entry_carried_over(draft, entry)) {
-    return draft.with_entries(entries)
-  }
-
-  // Service Credit stays whole wherever a page ends, even if a colon comes after it.
-  terms = TermIndex(draft.with_entries(entries))
-  draft.with_entries(entries.filter(entry => not cuts.is_entry_in_phrase(draft, terms, entry)))
-}
-
-// If some meanings have run on into the definitions below them, this reads the contract again.
-fn with_all_definitions(take draft: Contract) -> (Contract, TermIndex) {
-  claim result.1.text == result.0.tokens
-
-  draft_terms = TermIndex(draft)
-  found = unstopped.find(draft, draft_terms)
-  if found.is_empty() { return (draft, draft_terms) }
-
-  split = draft.split_at(found.map(each => each.head.start))
-  split_terms = TermIndex(split)
-  kept = found.filter(each => not cuts.is_statement_in_phrase(split, split_terms, each))
-  if kept.size == found.size { return (split, split_terms) }
-
-  rejoined = split.split_at(kept.map(each => each.head.start))
-  terms = TermIndex(rejoined)
-  (rejoined, terms)
-}
-
-// The layout is read before any term is known, so "The Service" at the foot of a page may be taken
-// for a heading though "Credit" comes next, and a definition may be parted from a remark or from
-// the rest of its meaning. If so, this reads the contract again.
-fn with_whole_phrases(take first: Contract) -> (Contract, TermIndex) {
-  claim result.1.text == result.0.tokens
-
-  (draft, draft_terms) = with_all_definitions(first)
-  tops = cuts.in_phrases(draft, draft_terms, draft.tokens)
-    + cuts.before_remarks(draft, draft_terms)
-    + cuts.in_meanings(draft, draft_terms)
-  if tops.is_empty() { return (draft, draft_terms) }
-
-  joined = draft.joined_at(tops)
-  terms = TermIndex(joined)
-  (joined, terms)
-}
-
-fn linked(
-  take contract: Contract,
-  take terms: TermIndex,
-  take known: Names,
-  take hints: Hints,
-) -> Audit {
-  proved require terms.text == contract.tokens
-
+fn linked(take reading: Reading, take known: Names, take hints: Hints) -> Audit {
+  (contract, terms) = reading.into_parts()
   found = mentions.find(contract, terms, known)
   leads = referrals.find(contract, terms)
   companions = companions_of(leads.principal)
   Audit { contract, terms, mentions: found, referrals: leads, hints, known, companions }
 }
 
-// Reads the contract with the entries of its glossaries. Only a first reading can say which tables
-// are in a meaning. If any others have entries, this reads it again.
-fn with_glossaries(take draft: Contract, glossaries: [Span]) -> (Contract, TermIndex, Hints) {
-  claim result.1.text == result.0.tokens
-
-  lines = entry_lines.find(draft)
-  places = entry_places.find(draft, lines) + glossaries
-  tables = entry_tables.find(draft, lines)
-  sure_lines = entry_tables.outside(tables, lines)
-  sure_entries = entry_places.within(places, sure_lines)
-
-  // With no row in doubt, there's no need to keep a copy of the draft.
-  if sure_lines.size == lines.size {
-    hints = Hints(draft, lines, sure_entries)
-    (contract, terms) = with_whole_phrases(with_entries(draft, sure_entries))
-    return (contract, terms, hints)
-  }
-
-  trial = with_whole_phrases(with_entries(draft, sure_entries))
-  own_tables = entry_tables.in_meanings(tables, trial.0, trial.1.definitions)
-  other_lines = entry_tables.outside(own_tables, lines)
-  entries = entry_places.within(places, other_lines)
-  hints = Hints(draft, other_lines, entries)
-  (contract, terms) = if entries == sure_entries {
-    trial
-  } else {
-    with_whole_phrases(with_entries(draft, entries))
-  }
-
-  (contract, terms, hints)
-}
-
 // `listed_names` has phrases that aren't terms, one on each line. `glossaries` are places in the
 // draft that count as glossaries, whatever its words say.
 pub fn Audit.new(take draft: Contract, listed_names: Str, glossaries: [Span] = []) -> Audit {
-  (contract, terms, hints) = with_glossaries(draft, glossaries)
-  known = Names(contract, listed_names)
-  linked(contract, terms, known, hints)
+  (reading, hints) = passes.read(draft, glossaries)
+  known = Names(reading.contract, listed_names)
+  linked(reading, known, hints)
 }
 
-// "One business" at the foot of a page may have been taken for a heading, though "Day" comes next.
-// If so, this reads the contract again. That's only for the slips, which change no other finding.
+// Returns the audit to take the slips from. No other finding may come from it.
 pub fn Audit.with_whole_slips(take self) -> Audit {
-  joined = slips.rejoined(@contract, @terms) else return self
-  terms = TermIndex(joined)
-  linked(joined, terms, @known, @hints)
+  reading = passes.join_slips(@contract, @terms) else return self
+  linked(reading, @known, @hints)
 }
 
 pub fn Audit.definition(self, id: DefinitionId) -> read Definition { @terms.definitions[id] }

@@ -92,6 +92,12 @@ pub fn in_phrases(contract: Contract, terms: TermIndex, words: [Token]) -> List<
   cuts
 }
 
+// Returns the same for slips, given the tokens in full capitals. A term that's being defined at the
+// top of a page is never the rest of a slip.
+pub fn in_slips(contract: Contract, terms: TermIndex, capitalized: [Token]) -> List<Int> {
+  in_phrases(contract, terms, capitalized).filter(top => not terms.defining.has(top))
+}
+
 // Returns the first token of each page that was taken to begin a paragraph between a definition and
 // a remark about it.
 pub fn before_remarks(contract: Contract, terms: TermIndex) -> List<Int> {

@@ -31,33 +31,11 @@ pub spec fn is_real(text: [Token], terms: TermIndex, slip: Slip) -> Bool {
     }
 }
 
-fn in_full_capitals(text: [Token]) -> List<Token> {
+pub fn in_full_capitals(text: [Token]) -> List<Token> {
   text.map(token => Token {
     ..token,
     shape: if token.kind == :word and token.shape != :number { :upper } else { token.shape },
   })
-}
-
-// A term that's being defined at the top of a page is never the rest of a slip.
-fn cuts_in(contract: Contract, terms: TermIndex, capitalized: [Token]) -> List<Int> {
-  cuts.in_phrases(contract, terms, capitalized).filter(top => not terms.defining.has(top))
-}
-
-// Returns the contract without the page breaks that cut a phrase in two, whatever its capitals, or
-// none if it has no such break.
-pub fn rejoined(contract: Contract, terms: TermIndex) -> Contract? {
-  capitalized = in_full_capitals(contract.tokens)
-  var tops = cuts_in(contract, terms, capitalized)
-  if tops.is_empty() { return none }
-
-  // Once one "tier / 2 Service" no longer starts clause 2, the next one may.
-  var joined = contract
-  while not tops.is_empty() {
-    joined = joined.joined_at(tops)
-    tops = cuts_in(joined, terms, capitalized)
-  }
-
-  joined
 }
 
 fn has_several_words(term: [Token]) -> Bool {
