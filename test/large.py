@@ -1,8 +1,10 @@
 #!/usr/bin/env python3
 # Runs the built program on contracts that are far larger than real ones. Each check writes one
-# contract, in a shape that could make some part of the reading slow.
+# contract, in a shape that could make some part of the reading slow. They run side by side.
 import os
 import subprocess
+import tempfile
+from concurrent.futures import ThreadPoolExecutor
 
 TERMS, CLAUSES, SCHEDULES = 5000, 20000, 200
 SCHEDULE_NUMBERS = range(1, SCHEDULES + 1)
@@ -29,14 +31,15 @@ def totals(definitions, uses, undefined=0, unused=0, circular=0):
 
 class Contract:
     def __init__(self, agreement, *schedules):
+        self.folder = tempfile.mkdtemp(dir=".")
         self.files = ["agreement.txt"] + [f"schedule-{n + 1}.txt" for n in range(len(schedules))]
         for name, text in zip(self.files, [agreement, *schedules]):
-            with open(name, "w", encoding="utf-8") as file:
+            with open(os.path.join(self.folder, name), "w", encoding="utf-8") as file:
                 file.write(text)
 
     def run(self, *arguments, exit_code=0):
         command = [os.environ["PROGRAM"], *arguments, *self.files]
-        done = subprocess.run(command, capture_output=True, text=True)
+        done = subprocess.run(command, cwd=self.folder, capture_output=True, text=True)
         assert done.stderr == "", done.stderr
         assert done.returncode == exit_code, (done.returncode, done.stdout[-200:])
         return done.stdout
@@ -211,14 +214,20 @@ def check_tables():
     contract.expect_shown("2.1", definitions)
 
 
-check_chain()
-check_page_breaks()
-check_american_wording()
-check_missing_stops()
-check_glossary()
-check_announcements()
-check_pointers()
-check_repeated_parenthesis()
-check_slips()
-check_set_out_meanings()
-check_tables()
+CHECKS = [
+    check_chain,
+    check_page_breaks,
+    check_american_wording,
+    check_missing_stops,
+    check_glossary,
+    check_announcements,
+    check_pointers,
+    check_repeated_parenthesis,
+    check_slips,
+    check_set_out_meanings,
+    check_tables,
+]
+
+with ThreadPoolExecutor(max_workers=4) as pool:
+    for outcome in [pool.submit(check) for check in CHECKS]:
+        outcome.result()
