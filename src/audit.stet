@@ -3,14 +3,9 @@ part audit_rules
 
 import ./circles { Link }
 import ./contract { Contract }
-import ./cuts
 import ./definitions { Definition }
 import ./descriptions
 import ./entry_hints { Hints }
-import ./entry_layouts { EntryLine }
-import ./entry_lines
-import ./entry_places
-import ./entry_tables
 import ./mentions { Mentions, Unlinked, Use }
 import ./names { Names }
 import ./passes { Reading }
@@ -18,7 +13,6 @@ import ./referrals { Referrals }
 import ./slips { Slip }
 import ./term_index { DefinitionId, Headword, TermIndex }
 import ./tokens { Span }
-import ./unstopped
 import ./walks
 
 pub type Audit {

@@ -4,7 +4,6 @@ import unicode
 import ./audit { Audit }
 import ./citations
 import ./contract { Contract }
-
 import ./listing
 import ./outline { PartId }
 import ./references { Place }

@@ -8,7 +8,6 @@ import ./labels { Label }
 import ./outline { Outline, Part, PartId }
 import ./pages { PageBreak }
 import ./paragraphs { Paragraph }
-import ./rows
 import ./sentences { Sentence }
 import ./sole_schedule
 import ./source { Quote, Source }

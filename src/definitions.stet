@@ -5,8 +5,6 @@ import ./displays
 import ./english
 import ./introductions { Form, Hindsight, Introduction }
 import ./limits
-import ./paragraphs
-import ./punctuation
 import ./references { Place }
 import ./referrals
 import ./remarks { Remark }

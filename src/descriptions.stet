@@ -2,8 +2,6 @@
 // "this Agreement", "the Fee excludes tax" and "Fee =" are descriptions, and make no circle. Nor
 // does the name of a formula's result or a table's column.
 import ./english
-import ./lines { is_rule, lines_of }
-import ./paragraphs
 import ./rows
 import ./tables
 import ./tokens { Span, Token, key_at }

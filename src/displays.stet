@@ -2,14 +2,11 @@
 import ./contract { Contract }
 import ./english
 import ./headings
-import ./lines { line_at }
 import ./outline { Counter }
-import ./page_tops
 import ./paragraphs { Paragraph }
 import ./punctuation
 import ./rows
 import ./sentences { Sentence }
-import ./stretches
 import ./tables
 import ./tokens { Span, Token, key_at }
 

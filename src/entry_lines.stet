@@ -6,15 +6,12 @@ import ./entry_layouts { EntryLine }
 import ./entry_places
 import ./headings
 import ./limits
-import ./lines { is_rule, lines_of }
+import ./lines { lines_of }
 import ./page_tops
 import ./paragraphs { Paragraph }
-import ./phrases { Phrase }
 import ./punctuation
 import ./sentences
-import ./stretches
 import ./tables
-import ./term_index { TermIndex }
 import ./tokens { Span }
 
 type Finder {

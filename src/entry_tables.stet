@@ -5,12 +5,11 @@ import ./definitions { Definition }
 import ./entry_layouts { EntryLine }
 import ./entry_places
 import ./limits
-import ./lines { is_rule, line_at, lines_of }
-import ./paragraphs
+import ./lines { line_at, lines_of }
 import ./punctuation
 import ./rows
 import ./tables { of_one_kind }
-import ./tokens { Span, Token }
+import ./tokens { Span }
 
 // Whether a line is a lead-in, or has nothing but a term and a colon. Either could also be the end
 // of a wrapped sentence.

@@ -1,5 +1,5 @@
 // The tree of a contract's parts: its schedules, clauses and lettered items.
-import ./labels { Label, Noun, Unit }
+import ./labels { Label, Unit }
 import ./paragraphs { Paragraph }
 import ./tokens { Span }
 

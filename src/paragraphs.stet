@@ -1,18 +1,16 @@
 // Groups a file's lines into paragraphs, and finds each one's label and heading. The text may be
 // wrapped at a margin, so a line that starts with "7.2" or "Schedule 1" may just go on a sentence.
 import ./english
-import ./entry_places
 import ./headings
 import ./labels { Label }
 import ./lines { after_hashes, is_rule, lines_of, runs_on }
 import ./numbered_lists { Candidate, Lists }
 import ./page_tops { follows_blank_line, is_carried_over }
-import ./punctuation { follows_colon, is_finished, leads_into_list }
+import ./punctuation { is_finished, leads_into_list }
 import ./remarks
 import ./rows
 import ./sentences
 import ./tables
-import ./titles
 import ./tokens { Span, Token, key_at }
 
 // A paragraph is its label, then its heading, and then its body. Any of them may be missing.

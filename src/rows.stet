@@ -4,9 +4,7 @@ import unicode
 import ./english
 import ./headings
 import ./labels
-import ./lines { line_at, lines_of, runs_on }
-import ./page_tops
-import ./paragraphs
+import ./lines { line_at, runs_on }
 import ./punctuation
 import ./tokens { Span, Token, key_at }
 

@@ -5,7 +5,7 @@ import ./names { Names }
 import ./references
 import ./rows
 import ./term_index { Match, TermIndex }
-import ./tokens { Span, Token, key_at }
+import ./tokens { Span, Token }
 
 // A `renumbered` phrase is a defined term with another number, which nothing defines.
 pub type Reading = term(Match) | renumbered | name | unknown

@@ -1,11 +1,9 @@
 // Finds the terms that have lost their capitals, as "business days" has. It looks each phrase up as
 // if it were in full capitals, and then compares its real ones with the term's.
 import ./contract { Contract }
-import ./cuts
 import ./definitions { Definition }
 import ./english
 import ./names { Names }
-import ./paragraphs
 import ./punctuation
 import ./references
 import ./runs { Scan }

@@ -3,7 +3,6 @@ import ./contract { Contract }
 import ./english
 import ./introductions { Introduction }
 import ./labels
-import ./paragraphs
 import ./phrases { Phrase }
 import ./punctuation
 import ./tokens { Span }

@@ -2,7 +2,6 @@
 import ./contract { Contract }
 import ./labels
 import ./outline { PartId }
-import ./stretches
 import ./tokens { Token }
 
 const definition_titles: List<Text> = [

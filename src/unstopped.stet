@@ -3,9 +3,7 @@
 import ./contract { Contract }
 import ./cuts
 import ./introductions { Introduction }
-import ./phrases { Phrase }
 import ./term_index { TermIndex }
-import ./tokens { Span, Token }
 
 // Each head starts where its line does.
 pub fn find(contract: Contract, terms: TermIndex) -> List<Introduction> {
