@@ -73,7 +73,10 @@ fn Reading.join_pages(take self) -> Reading {
     + cuts.before_remarks(@contract, @terms)
     + cuts.in_meanings(@contract, @terms)
   if tops.is_empty() { return self }
-  Reading(@contract.joined_at(tops))
+
+  // This frees the old index before the new one is built.
+  (cut, _) = @into_parts()
+  Reading(cut.joined_at(tops))
 }
 
 fn read_with(take draft: Contract, entries: [EntryLine]) -> Reading {
